@@ -1,0 +1,98 @@
+// An application's claims, their features, and what each claim inherits. Claims and features are
+// known by their positions in the application's lists.
+
+// `synonyms` are other names to search the documents for. They aren't part of the claim.
+pub data Feature { name: Text, owner: Size, wording: Text, synonyms: List<Text> }
+
+// `own` are the features that the claim adds, and `features` has those and all that it inherits.
+pub data Claim { label: Text, parents: List<Size>, own: List<Size>, features: Set<Size> }
+
+pub type Application {
+  pub readonly claims: List<Claim> = [],
+  pub readonly features: List<Feature> = [],
+}
+  // A claim depends only on earlier claims, and always adds something.
+  claim every at in 0..@claims.size {
+    not @claims[at].own.is_empty() and every parent in @claims[at].parents { parent < at }
+  }
+  // A claim has its own features and all those of its parents, and no others.
+  claim every at in 0..@claims.size { inherits_exactly(@claims, @claims[at]) }
+
+pub spec fn inherits_exactly(claims: [Claim], child: Claim) -> Bool {
+  every feature: Size {
+    child.features.has(feature)
+      == (child.own.has(feature) or any parent in child.parents {
+        parent < claims.size and claims[parent].features.has(feature)
+      })
+  }
+}
+
+pub data NewFeature { wording: Text, synonyms: List<Text> = [] }
+
+pub fn Application.new() -> Application { Application {} }
+
+pub fn Application.add_claim(edit self, label: Str, parents: [Size], added: [NewFeature]) {
+  require not added.is_empty(), every parent in parents { parent < @claims.size }
+
+  own = List.filled_by(added.size, at => Size(@features.size + at))
+  child = Claim { label, parents, own, features: with_inherited(@claims, parents, own) }
+  @features.append(List.filled_by(added.size, at => Feature {
+    name: "{label}.{at + 1}",
+    owner: @claims.size,
+    wording: added[at].wording,
+    synonyms: added[at].synonyms,
+  }))
+
+  @claims.push(child)
+}
+
+// Returns the parents' features, and then `own`.
+fn with_inherited(claims: [Claim], parents: [Size], own: [Size]) -> Set<Size> {
+  require every parent in parents { parent < claims.size }
+
+  claim every feature: Size {
+    result.has(feature)
+      == (own.has(feature) or any parent in parents { claims[parent].features.has(feature) })
+  }
+
+  var features = Set<Size>()
+  for at, parent in parents {
+    invariant every feature: Size {
+      features.has(feature) == any done in parents[..at] { claims[done].features.has(feature) }
+    }
+
+    features.add_all(claims[parent].features)
+  }
+
+  features.extend(own)
+  features
+}
+
+pub fn Application.find_claim(self, label: Str) -> Size? {
+  @claims.find_where(each => each.label == label)
+}
+
+// Returns the claim that states this feature, followed by those that inherit it.
+pub fn Application.claims_with(self, feature: Size) -> List<Size> {
+  var found = List<Size>()
+  for at, each in @claims {
+    if each.features.has(feature) { found.push(at) }
+  }
+
+  found
+}
+
+// Words a list of claims, as in "claim 1" or "claims 1, 2 and 4".
+pub fn Application.name_claims(self, claims: [Size]) -> Text {
+  labels = claims.map(at => @claims[at].label)
+  last = labels.last() else return "no claim"
+  if labels.size == 1 { return "claim {last}" }
+  "claims {labels[..labels.size - 1].join(", ")} and {last}"
+}
+
+// Such as "Claim 3, with all of claims 1 and 2".
+pub fn Application.heading(self, at: Size) -> Text {
+  each = @claims[at]
+  if each.parents.is_empty() { return "Claim {each.label}" }
+  "Claim {each.label}, with all of {@name_claims(each.parents)}"
+}

@@ -1,0 +1,67 @@
+fn feature_names(application: Application, at: Size) -> List<Text> {
+  application.claims[at].features.keys().map(feature => application.features[feature].name)
+}
+
+test "a claim inherits through every generation, and from several parents" {
+  application = parse("""
+    Claim 1
+    - water
+    - salt
+    Claim 2 depends on 1
+    - sugar
+    claim 3 depends on claim 1.
+    - lemon
+    Claim 4 depends on claims 2, and 3:
+    - ice
+    Claim 5
+    - sand
+    """)
+  expect feature_names(application, 1) == ["1.1", "1.2", "2.1"]
+  expect feature_names(application, 2) == ["1.1", "1.2", "3.1"]
+  expect feature_names(application, 3) == ["1.1", "1.2", "2.1", "3.1", "4.1"]
+  expect feature_names(application, 4) == ["5.1"]
+  expect application.name_claims(application.claims_with(0)) == "claims 1, 2, 3 and 4"
+  expect application.heading(3) == "Claim 4, with all of claims 2 and 3"
+}
+
+test "a feature can wrap, and have synonyms" {
+  application = parse(
+    "\u{feff}# Filed 2026\r\nClaim 4/2\r\n- the salt of\r\n  claim 1,  at\r\n"
+      + "  -5 °C\r\n  Also: NaCl; 1,2-diol;\r\n"
+  )
+  expect application.features == [
+    claims.Feature {
+      name: "4/2.1",
+      owner: 0,
+      wording: "the salt of claim 1, at -5 °C",
+      synonyms: ["nacl", "1,2-diol"],
+    },
+  ]
+}
+
+fn mistake(text: Str) -> (Int, Problem)? {
+  _ = parse(text) catch e { return (e.line, e.problem) }
+  none
+}
+
+test "each mistake is refused, with its line" {
+  first = "Claim 1\n- water\n"
+  expect mistake("\n# nothing\n") == (1, :no_claims)
+  expect mistake("- water") == (1, :unknown_line)
+  expect mistake("Claim 1\n  water") == (2, :unknown_line)
+  expect mistake(first + "and salt") == (3, :unknown_line)
+  expect mistake(first + "-") == (3, :empty_feature)
+  expect mistake(first + "- water") == (1, :repeated_feature)
+  expect mistake(first + "Claim 1\n- salt") == (3, :repeated_claim)
+  expect mistake(first + "Claim 2 depends on 1") == (3, :no_features)
+  expect mistake(first + "Claim 2 depends on 2\n- salt") == (3, :unknown_parent)
+  expect mistake(first + "Claim 2 depends on claim\n- salt") == (3, :bad_heading)
+  expect mistake(first + "Claim 2 depends on 1, with salt\n- ice") == (3, :bad_heading)
+  expect mistake(first + "Claim 3 depends on 1 or 2\n- ice") == (3, :alternatives)
+}
+
+test "a heading that was indented by mistake doesn't become part of a feature" {
+  expect parse("Claim 1\n- water\n  Claim 2 depends on 1\n  - salt").claims.size == 2
+}
+
+test "any text is read or refused" (text: Text) { _ = mistake("Claim 1\n{text}") }

@@ -1,0 +1,53 @@
+// claimchart FOLDER
+//
+// Asks a patent examiner whether earlier documents disclose each feature of an application's
+// claims.
+import cli
+import io
+import screen_io { ScreenIo }
+import system
+import terminal
+import extra/term_ui as ui
+import ./claims { Application }
+import ./folder
+import ./view
+
+// Charts the claims in FOLDER/claims.txt.
+data Options { folder: cli.File }
+
+Options is cli.Cli { folder as "FOLDER" }
+
+// How long the program has to finish after a signal such as SIGTERM.
+const time_to_stop = 5s
+
+// Takes over the terminal, runs the view until it ends, and then puts the terminal back.
+fn run_on_screen(edit application: Application) -> ui.Ending {
+  (ending, received) = terminal.full_screen(time_to_stop, screen => with ScreenIo = screen.io() {
+    ui.run(edit application, (edit draft, edit provider) => with ui.View = edit provider {
+      view.show(draft)
+    })
+  })
+
+  // If a signal stopped the program, it exits by that signal once main has returned.
+  if received is some(signal) { Signals.exit_with_signal(signal) }
+  ending
+}
+
+fn run(path: Path) -> ui.Ending {
+  var application = folder.load(path)
+  run_on_screen(edit application) catch e {
+    fail folder.Trouble { message: "can't use the terminal: {e}" }
+  }
+}
+
+fn main() -> u8 {
+  options = cli.read<Options>("claimchart") catch e { return cli.report(e) }
+  ending = run(options.folder.path()) catch trouble {
+    return io.report(1, "claimchart: {system.unquoted_line(trouble.message)}")
+  }
+
+  match ending {
+    :quit => 0
+    :interrupted => 130  // as a shell reports Ctrl-C
+  }
+}
