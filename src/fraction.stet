@@ -1,0 +1,82 @@
+// Exact numbers of any size. Nothing is rounded when a unit is converted or two ends are compared.
+import big { Integer }
+
+// It isn't kept in lowest terms, so compare two with `compare`, and not with `==`.
+pub type Fraction { pub readonly numerator: Integer, pub readonly denominator: Integer }
+  claim @denominator.value() > 0
+
+// Any rational number n/d, for claims.
+pub spec data Point { n: Int, d: Int }
+
+pub spec fn is_below(a: Point, b: Point) -> Bool { a.n * b.d < b.n * a.d }
+
+pub spec fn Fraction.point(self) -> Point {
+  Point { n: @numerator.value(), d: @denominator.value() }
+}
+
+pub fn Fraction.new(numerator: Int, denominator: Int = 1) -> Fraction {
+  require denominator > 0
+
+  Fraction { numerator: Integer.from_int(numerator), denominator: Integer.from_int(denominator) }
+}
+
+// Reads digits with an optional sign and decimal point, such as "-0.25".
+pub fn Fraction.read(decimal: Str) -> Fraction? {
+  (whole, after_point) = decimal.cut('.')
+  places = after_point else ""
+  digits = try Integer.parse_decimal(whole + places)
+  Fraction { numerator: digits, denominator: Integer.from_int(1) }.times_ten_to(-places.size)
+}
+
+// Returns -1, 0 or 1, as this is less than, equal to or greater than `other`.
+pub fn Fraction.compare(self, other: Fraction) -> Int {
+  claim (result < 0) == is_below(@point(), other.point())
+  claim (result > 0) == is_below(other.point(), @point())
+
+  @numerator.mul(other.denominator).compare(other.numerator.mul(@denominator))
+}
+
+pub fn Fraction.plus(self, other: Fraction) -> Fraction {
+  Fraction {
+    numerator: @numerator.mul(other.denominator).add(other.numerator.mul(@denominator)),
+    denominator: @denominator.mul(other.denominator),
+  }
+}
+
+pub fn Fraction.minus(self, other: Fraction) -> Fraction { @plus(other.times(Fraction(-1))) }
+
+pub fn Fraction.times(self, other: Fraction) -> Fraction {
+  Fraction {
+    numerator: @numerator.mul(other.numerator),
+    denominator: @denominator.mul(other.denominator),
+  }
+}
+
+// Returns none unless the divisor is above zero.
+pub fn Fraction.over(self, divisor: Fraction) -> Fraction? {
+  if divisor.numerator.compare(Integer.from_int(0)) <= 0 { return none }
+  @times(Fraction { numerator: divisor.denominator, denominator: divisor.numerator })
+}
+
+pub fn Fraction.times_ten_to(self, exponent: Int) -> Fraction {
+  power = Fraction {
+    numerator: Integer.from_int(10).pow(Size(exponent.abs())),
+    denominator: Integer.from_int(1),
+  }
+
+  if exponent >= 0 { @times(power) } else { @over(power) else panic("a power of ten is positive") }
+}
+
+// For drawing only. Returns none if it's too large.
+pub fn Fraction.to_float(self) -> F64? { @numerator.divide_to_float(@denominator) }
+
+fn number(decimal: Str) -> Fraction { Fraction.read(decimal) else panic("that's a number") }
+
+test "decimals are exact" {
+  expect number("0.1").plus(number(".2")).compare(number("0.30")) == 0
+  expect number("1.000000000000000000000000000001").compare(Fraction(1)) == 1
+  expect number("-2.5").compare(Fraction(-5, 2)) == 0
+  expect number("1.5").times_ten_to(-3).compare(number("0.0015")) == 0
+  expect Fraction(1).minus(Fraction(1, 3)).over(Fraction(2))?.compare(Fraction(1, 3)) == 0
+  expect Fraction(1).over(Fraction(0)) is none and Fraction.read("1.2.3") is none
+}
