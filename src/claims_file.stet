@@ -75,7 +75,7 @@ fn read_heading(application: Application, heading: Str, line: Int) -> Draft {
     if word is "claim" | "claims" | "and" { continue }
     if not is_label(word) { fail Mistake { line, problem: :bad_heading } }
     parent = application.find_claim(word) else fail Mistake { line, problem: :unknown_parent }
-    _ = parents.push_unique(parent)
+    parents.push_unique(parent)
   }
 
   if parents.is_empty() and not parent_words.is_empty() {

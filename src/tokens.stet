@@ -1,0 +1,165 @@
+// Splits a passage into words, numerals and symbols, and reads numbers from them.
+import unicode
+import ./fraction { Fraction }
+
+pub type Kind = word | numeral | superscript | symbol
+
+// `start` and `end` are byte offsets. A token is glued if there's no space before it. Every kind of
+// dash has the text "-", and `lower` is the text in lower case.
+pub data Token { kind: Kind, text: Text, lower: Text, start: Size, end: Size, is_glued: Bool }
+
+pub data Tokens { all: List<Token> }
+
+pub fn Tokens.new(text: Str) -> Tokens {
+  var all = List<Token>(), at: Size = 0, is_glued = false
+  while text[at..].chars.first() is some(first) {
+    rest = text[at..]
+    if first.is_space() {
+      at += first.utf8_size()
+      is_glued = false
+      continue
+    }
+
+    is_point = first == '.' and not is_glued and rest.get(1) is some('0'..='9')
+    (kind, size): (Kind, Size) = match first {
+      _ if first.is_digit() or is_point => (:numeral, numeral_size(rest))
+      _ if is_superscript(first) => (:superscript, prefix_size(rest, is_superscript))
+      _ if is_word_letter(first) => (:word, prefix_size(rest, is_word_letter))
+      else => (:symbol, first.utf8_size())
+    }
+
+    plain = plain_spelling(rest[..size])
+    all.push(Token {
+      kind,
+      text: plain,
+      lower: plain.lower_ascii(),
+      start: at,
+      end: at + size,
+      is_glued,
+    })
+
+    at += size
+    is_glued = true
+  }
+
+  Tokens { all }
+}
+
+fn prefix_size(text: Str, accepts: fn(Char) -> Bool) -> Size {
+  unicode.split_prefix_where(text, accepts).0.size
+}
+
+fn is_superscript(char: Char) -> Bool { char is '⁰' | '¹' | '²' | '³' | '⁴'..='⁹' | '⁻' }
+
+// Scanned patents often have the letter º in place of a degree sign.
+fn is_word_letter(char: Char) -> Bool { unicode.is_letter(char) and char != 'º' }
+
+fn plain_spelling(text: Str) -> Text {
+  if text.is_ascii() { return text }
+  if text is "‐" | "‑" | "‒" | "–" | "—" { return "-" }
+  if text is "º" | "˚" { return "°" }
+  unicode.nfkc(text).replace("−", "-")
+}
+
+// A numeral runs on over a point or a comma between digits, and over a space before three digits.
+fn numeral_size(text: Str) -> Size {
+  var end = text.bytes.skip(1, digits)
+  loop {
+    next = text.bytes.skip(min(end + 1, text.size), digits)
+    is_part = match text.get(end) {
+      some('.' | ',') => next > end + 1
+      some(' ') => next == end + 4 and is_grouped(text[..next], ' ')
+      else => false
+    }
+
+    if not is_part { return end }
+    end = next
+  }
+}
+
+const digits = ascii_set("0123456789")
+
+// Whether these are digits in groups of three, such as 1,250,000.
+fn is_grouped(numeral: Str, separator: Ascii) -> Bool {
+  groups = numeral.split(separator).list()
+  [first, _, ..] = groups else return false
+  1 <= first.size <= 3
+    and not first.starts_with("0")
+    and groups[1..].all(group => group.size == 3)
+    and groups.all(group => group.bytes.all(byte => byte.is_digit()))
+}
+
+// Returns none where it would have to guess: "80 100 mg" may be one number or two.
+fn numeral_value(numeral: Str) -> Fraction? {
+  whole = numeral.cut('.').0
+  if numeral.has(' ') {
+    return if numeral.contains(" 0") { Fraction.read(numeral.replace(" ", "")) } else { none }
+  }
+
+  Fraction.read(numeral.replace(",", if is_grouped(whole, ',') { "" } else { "." }))
+}
+
+// The token's text in lower case, or "" beyond either end.
+pub fn Tokens.word(self, at: Int) -> Str {
+  token = @all.get(at) else return ""
+  token.lower
+}
+
+pub fn Tokens.is_kind(self, at: Int, kind: Kind) -> Bool { @all.get(at)?.kind == kind }
+
+pub fn Tokens.is_glued(self, at: Int) -> Bool { @all.get(at)?.is_glued == true }
+
+// If the phrase's words begin at `at`, returns the position after them.
+pub fn Tokens.after(self, at: Int, phrase: Str) -> Int? {
+  var next = at
+  for word in phrase.words() {
+    if @word(next) != word { return none }
+    next += 1
+  }
+
+  next
+}
+
+// The same, for the first of these phrases that's there.
+pub fn Tokens.after_any(self, at: Int, phrases: [Str]) -> Int? {
+  for phrase in phrases {
+    if @after(at, phrase) is some(next) { return next }
+  }
+
+  none
+}
+
+// Reads a number such as "-20", "0,5", "10,000" or "1.5 × 10⁻³", and returns the position after it.
+pub fn Tokens.number(self, at: Int) -> (Fraction, Int)? {
+  is_negative = @word(at) == "minus" or (@word(at) == "-" and @is_glued(at + 1))
+  first = if is_negative { at + 1 } else { at }
+  if not @is_kind(first, :numeral) { return none }
+
+  value = (try numeral_value(@word(first))).times(Fraction(if is_negative { -1 } else { 1 }))
+  next = first + 1
+  exponent_at = match @word(next) {
+    "x" | "×" | "*" | "·" if @word(next + 1) == "10" => next + 2
+    "e" if @is_glued(next) and @is_glued(next + 1) => next + 1
+    _ if @word(next) == "^" or @is_kind(next, :superscript) => {
+      if @word(at) != "10" { return none }
+      (exponent, end) = try @exponent(next)
+      return (Fraction(1).times_ten_to(exponent), end)
+    }
+    else => return (value, next)
+  }
+
+  (exponent, end) = try @exponent(exponent_at)
+  (value.times_ten_to(exponent), end)
+}
+
+// A float's exponent has three digits at most too.
+const max_exponent_digits = 3
+
+fn Tokens.exponent(self, at: Int) -> (Int, Int)? {
+  if not @is_glued(at) { return none }
+  sign_at = @after(at, "^") else at
+  digits_at = @after_any(sign_at, ["-", "+"]) else sign_at
+  if @word(digits_at).trim_prefix("-").size > max_exponent_digits { return none }
+  exponent = try @word(digits_at).to_int()
+  (if @word(sign_at) == "-" { -exponent } else { exponent }, digits_at + 1)
+}

@@ -1,0 +1,175 @@
+// The units that ranges are written in, and which of them can be compared.
+import ./fraction { Fraction }
+import ./tokens { Tokens }
+
+// What a number measures. Each has one base unit, which the table below converts to.
+pub type Measure =
+  | share  // a percentage or ppm that doesn't say of what
+  | weight_share
+  | volume_share
+  | mole_share
+  | mass_per_volume
+  | molarity
+  | parts_by_weight
+  | temperature
+  | acidity
+  | length
+  | duration
+  | pressure
+  | viscosity
+  | mass
+  | volume
+  | molar_mass
+  | ratio
+  | bare         // a number with no unit
+  | other(Text)  // a unit or a noun that isn't in the table
+
+// A value in this unit is `(value + offset) * factor` in the base unit.
+pub data Unit { measure: Measure, factor: Fraction = Fraction(1), offset: Fraction = Fraction(0) }
+
+pub fn Unit.to_base(self, value: Fraction) -> Fraction { value.plus(@offset).times(@factor) }
+
+// Spellings are run together, with no spaces, points, hyphens or parentheses.
+const known_units = unit_table()
+
+fn unit_table() -> Map<Text, Unit> {
+  rows: List<(Measure, Str, Str)> = [
+    (:share, "1", "% percent"),
+    (:share, "0.0001", "ppm partspermillion"),
+    (:share, "0.0000001", "ppb partsperbillion"),
+    (:weight_share, "1", percent_spellings("wt weight mass", "w/w wt/wt m/m")),
+    (:weight_share, "0.0001", "ppmw wtppm ppmbyweight ppmbymass"),
+    (:volume_share, "1", percent_spellings("vol volume", "v/v")),
+    (:volume_share, "0.0001", "ppmv ppmbyvolume"),
+    (:mole_share, "1", percent_spellings("mol mole molar", "mol/mol")),
+    (:mass_per_volume, "1000", "g/ml g/cm3 g/cc kg/l"),
+    (:mass_per_volume, "10", percent_spellings("", "w/v wt/vol weight/volume")),
+    (:mass_per_volume, "1", "g/l mg/ml kg/m3 gramsperliter gramsperlitre"),
+    (:mass_per_volume, "0.001", "mg/l μg/ml ug/ml mcg/ml"),
+    (:mass_per_volume, "0.000001", "μg/l ug/l ng/ml"),
+    (:molarity, "1", "M mol/l molar molesperliter molesperlitre"),
+    (:molarity, "0.001", "mM mmol/l millimolar"),
+    (:molarity, "0.000001", "μM uM μmol/l micromolar"),
+    (:molarity, "0.000000001", "nM nmol/l nanomolar"),
+    (:parts_by_weight, "1", "pbw partbyweight partsbyweight partbymass partsbymass"),
+    (:temperature, "1", "°C °c degc degreesc degreescelsius degreescentigrade"),
+    (:length, "1", "m"),
+    (:length, "0.01", "cm"),
+    (:length, "0.001", "mm"),
+    (:length, "0.000001", "μm um micron microns micrometers micrometres"),
+    (:length, "0.000000001", "nm nanometers nanometres"),
+    (:duration, "1", "s sec second seconds"),
+    (:duration, "60", "min mins minute minutes"),
+    (:duration, "3600", "h hr hrs hour hours"),
+    (:duration, "86400", "day days"),
+    (:pressure, "1", "Pa"),
+    (:pressure, "100", "hpa mbar"),
+    (:pressure, "1000", "kpa"),
+    (:pressure, "100000", "bar bars"),
+    (:pressure, "101325", "atm"),
+    (:pressure, "1000000", "MPa"),
+    (:viscosity, "1", "cP cp cps centipoise mPas mPa·s"),
+    (:viscosity, "1000", "Pas Pa·s"),
+    (:mass, "1000", "kg"),
+    (:mass, "1", "g gram grams"),
+    (:mass, "0.001", "mg"),
+    (:mass, "0.000001", "μg ug mcg"),
+    (:volume, "1", "L l liter liters litre litres"),
+    (:volume, "0.001", "mL ml cc cm3"),
+    (:volume, "0.000001", "μl uL ul"),
+    (:molar_mass, "1", "Da dalton daltons g/mol"),
+    (:molar_mass, "1000", "kda kg/mol"),
+  ]
+
+  var units = Map<Text, Unit>()
+  for (measure, decimal, spellings) in rows {
+    factor = Fraction.read(decimal) else panic("each factor is a decimal")
+    for spelling in spellings.words() { units[spelling] = Unit { measure, factor } }
+  }
+
+  for spelling in ["°F", "°f", "degf", "degreesf", "degreesfahrenheit"] {
+    units[spelling] = Unit { measure: :temperature, factor: Fraction(5, 9), offset: Fraction(-32) }
+  }
+
+  for spelling in ["K", "kelvin"] {
+    units[spelling] = Unit { measure: :temperature, offset: Fraction(-27315, 100) }
+  }
+
+  units
+}
+
+// Makes "wt%", "% by weight", "percent (w/w)" and the like.
+fn percent_spellings(bases: Str, ratios: Str) -> Text {
+  var spellings = ""
+  for sign in ["%", "percent"] {
+    for basis in bases.words() {
+      spellings.add(" {basis}{sign} {sign}{basis} {sign}by{basis}")
+    }
+
+    for ratio in ratios.words() { spellings.add(" {ratio}{sign} {sign}{ratio}") }
+  }
+
+  spellings
+}
+
+// "percent (wt./vol.)" is the longest.
+const max_unit_tokens = 7
+
+// Reads a unit, and returns the position after it. A compound unit that isn't in the table, such as
+// "°C/min", is never taken for its first part.
+pub fn read_unit(text: Tokens, at: Int) -> (Unit, Int)? {
+  var spelling = "", found: (Unit, Int)? = none, is_in_parentheses = false
+  for next in at..at + max_unit_tokens {
+    token = text.all.get(next) else break
+    if next > at and token.text is "." | "-" | "(" {
+      is_in_parentheses = is_in_parentheses or token.text == "("
+      continue
+    }
+
+    spelling.add(token.text)
+    if find_unit(spelling) is some(unit) {
+      is_closed = is_in_parentheses and text.word(next + 1) == ")"
+      found = (unit, if is_closed { next + 2 } else { next + 1 })
+    }
+  }
+
+  (unit, end) = try found
+  compound_end = end_of_compound(text, end)
+  if compound_end == end { return (unit, end) }
+  name = text.all[at..compound_end].map(token => token.lower.replace("per", "/")).join("")
+  (Unit { measure: :other(name) }, compound_end)
+}
+
+// Case matters in a short symbol: mM isn't mm, and Mg is magnesium.
+fn find_unit(spelling: Str) -> Unit? {
+  if known_units.get(spelling) is some(unit) { return unit }
+  if spelling.size > 2 { try known_units.get(spelling.lower_ascii()) } else { none }
+}
+
+// Skips what would make the unit before `at` into another one, such as "/kg", "per day" or "²".
+fn end_of_compound(text: Tokens, at: Int) -> Int {
+  var end = at
+  loop {
+    is_power = text.is_kind(end, :superscript) or text.word(end) is "2" | "3"
+    if text.word(end) is "/" | "per" | "·" and text.is_kind(end + 1, :word) {
+      end += 2
+    } else if is_power and text.is_glued(end) {
+      end += 1
+    } else {
+      return end
+    }
+  }
+}
+
+pub fn Measure.is_share(self) -> Bool {
+  self is :share | :weight_share | :volume_share | :mole_share
+}
+
+pub fn Measure.can_be_negative(self) -> Bool { self is :temperature | :bare | :other(_) }
+
+// Weight and volume percentages are never compared, since that would take a density.
+pub fn can_compare(first: Measure, second: Measure) -> Bool {
+  first == second
+    or (first == :share and second.is_share())
+    or (second == :share and first.is_share())
+}
