@@ -23,6 +23,7 @@ pub fn Tokens.new(text: Str) -> Tokens {
     is_point = first == '.' and not is_glued and rest.get(1) is some('0'..='9')
     (kind, size): (Kind, Size) = match first {
       _ if first.is_digit() or is_point => (:numeral, numeral_size(rest))
+      '₀'..='₉' => (:numeral, prefix_size(rest, char => char is '₀'..='₉'))
       _ if is_superscript(first) => (:superscript, prefix_size(rest, is_superscript))
       _ if is_word_letter(first) => (:word, prefix_size(rest, is_word_letter))
       else => (:symbol, first.utf8_size())

@@ -1,5 +1,6 @@
 // The units that ranges are written in, and which of them can be compared.
 import ./fraction { Fraction }
+import ./prose
 import ./tokens { Tokens }
 
 // What a number measures. Each has one base unit, which the table below converts to.
@@ -134,10 +135,19 @@ pub fn read_unit(text: Tokens, at: Int) -> (Unit, Int)? {
   }
 
   (unit, end) = try found
-  compound_end = end_of_compound(text, end)
-  if compound_end == end { return (unit, end) }
-  name = text.all[at..compound_end].map(token => token.lower.replace("per", "/")).join("")
-  (Unit { measure: :other(name) }, compound_end)
+  if end_of_compound(text, end) == end { (unit, end) } else { other_unit(text, at, end) }
+}
+
+// Reads a word that isn't in the table as a unit of its own, as in "5 psi" or "12 carbon atoms".
+pub fn read_noun(text: Tokens, at: Int) -> (Unit, Int)? {
+  if not text.is_kind(at, :word) or prose.is_filler(text.word(at)) { return none }
+  other_unit(text, at, at + 1)
+}
+
+fn other_unit(text: Tokens, start: Int, first_part_end: Int) -> (Unit, Int) {
+  end = end_of_compound(text, first_part_end)
+  name = text.all[start..end].map(token => if token.lower == "per" { "/" } else { token.lower })
+  (Unit { measure: :other(name.join("").trim_suffix("s")) }, end)
 }
 
 // Case matters in a short symbol: mM isn't mm, and Mg is magnesium.

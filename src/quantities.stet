@@ -1,0 +1,188 @@
+// Finds the ranges and single values in a sentence. Wording that can't be read with confidence is
+// passed over, since a wrong picture would mislead the examiner more than a missing one.
+part quantities_limits
+
+import ./fraction { Fraction }
+import ./prose
+import ./ranges { End, Range }
+import ./tokens { Tokens }
+import ./units { Measure, Unit }
+
+// `start` and `end` are the byte offsets of its wording. The range is in the measure's base unit.
+pub data Quantity { start: Size, end: Size, measure: Measure, range: Range, is_approximate: Bool }
+
+pub fn find_all(sentence: Str) -> List<Quantity> {
+  text = Tokens(sentence)
+  var found = List<Quantity>(), subject: Measure? = none, is_subject_used = false, at = 0
+  while at < text.all.size {
+    if can_start(text, at) and read_phrase(text, at) is some(phrase) {
+      if phrase.quantity(text, at, subject) is some(quantity) {
+        is_subject_used = is_subject_used or subject == quantity.measure
+        found.push(quantity)
+      }
+
+      at = phrase.next
+      continue
+    }
+
+    // A subject lasts through "pH of 5 to 6, preferably 5.5", but not into "and an HLB of 12".
+    word = text.word(at)
+    if named_measure(text, at) is some(named) {
+      (subject, is_subject_used) = (named, false)
+    } else if word is "." | ";" or (is_subject_used and is_name(text, at)) {
+      subject = none
+    }
+
+    at += 1
+  }
+
+  found
+}
+
+// The measures that are named before their numbers.
+fn named_measure(text: Tokens, at: Int) -> Measure? {
+  if text.word(at) == "ph" { return :acidity }
+  if text.word(at) == "mw" or text.after(at - 1, "molecular weight") is not none {
+    return :molar_mass
+  }
+
+  none
+}
+
+fn is_name(text: Tokens, at: Int) -> Bool {
+  text.is_kind(at, :word) and not prose.is_filler(text.word(at))
+}
+
+const references: List<Str> = [
+  "claim", "example", "table", "fig", "figure", "step", "formula", "paragraph", "sample", "page",
+]
+
+// Rules out the numbers in "PEG-40", "H2O" and "Example 3", and the tail of an unreadable range.
+fn can_start(text: Tokens, at: Int) -> Bool {
+  before = text.word(at - 1)
+  if text.is_kind(at, :numeral) and references.has(before.trim_suffix("s")) { return false }
+  if before is "to" | "-" | "~" | "/" | ":" | "x" | "×" | "±" and text.is_kind(at - 2, :numeral) {
+    return false
+  }
+
+  if not text.is_glued(at) or before == "ph" { return true }
+  if text.is_kind(at - 1, :symbol) { return not before is "-" | "/" | "^" | "°" }
+  text.word(at) is "<" | ">" | "≤" | "≥"
+}
+
+// One limit or two, the lower one first if their words say which that is. `next` is the position
+// after them. `is_clear` is false if they mean something, but it isn't certain what.
+type Phrase { first: Limit, second: Limit? = none, next: Int, is_clear: Bool = true }
+
+const range_words: List<Str> = ["to", "up to", "through", "-", "~"]
+const conjunctions: List<Str> = [", and", ", but", "and", "but", ","]
+
+fn read_phrase(text: Tokens, at: Int) -> Phrase? {
+  takes_unit = text.word(at - 1) != "ph" and text.after(at - 2, "ph of") is none
+  after_between = text.after(at, "between")
+  first = try read_limit(text, after_between else at, takes_unit)
+  alone = Phrase { first, next: first.next }
+
+  if text.after_any(first.next, ["±", "+ / -"]) is some(next) {
+    margin = read_limit(text, next, takes_unit) else return Phrase { ..alone, is_clear: false }
+    return with_margin(first, margin)
+  }
+
+  after_and = if after_between is none { none } else { text.after(first.next, "and") }
+  if (after_and else text.after_any(first.next, range_words)) is some(next) {
+    is_chain = text.word(first.next - 2) == "c" and text.is_glued(next)  // As in "C10-14 alkyl".
+    second = read_limit(text, next, takes_unit and not is_chain)
+      else return Phrase { ..alone, is_clear: not text.is_kind(next, :numeral) }
+    if not first.goes_with(second) { return alone }
+
+    // "10-3 M" is more likely a power of ten that lost its superscript than a falling range.
+    is_power =
+      text.word(first.next) == "-" and first.unit is none and first.value.compare(second.value) > 0
+    is_clear = first.side != :upper and second.side != :lower and not is_power
+    return Phrase { first, second, next: second.next, is_clear }
+  }
+
+  next = text.after_any(first.next, conjunctions) else first.next
+  second = read_limit(text, next, takes_unit) else return alone
+  both = match (first.side, second.side) {
+    (:lower, :upper) => Phrase { first, second, next: second.next }
+    (:upper, :lower) => Phrase { first: second, second: first, next: second.next }
+    else => return alone
+  }
+
+  // "Below 5 °C and above 40 °C" is two ranges.
+  if first.goes_with(second) and both.range(both.unit() else Unit { measure: :bare }) is not none {
+    both
+  } else {
+    alone
+  }
+}
+
+// Reads "5.5 ± 0.2". In "100 °C ± 5%" or "10% ± 5%" the margin may be relative.
+fn with_margin(middle: Limit, margin: Limit) -> Phrase {
+  unit = middle.unit else margin.unit
+  has_two_units = middle.unit is not none and margin.unit is not none
+  Phrase {
+    first: Limit { ..middle, unit, value: middle.value.minus(margin.value) },
+    second: Limit { ..middle, unit, value: middle.value.plus(margin.value) },
+    next: margin.next,
+    is_clear: middle.side == :exact
+      and (not has_two_units or (middle.unit == margin.unit and unit?.measure != :share)),
+  }
+}
+
+// The unit for a number that has none of its own. In "500 ppm to 1 wt%" it's the more exact one.
+fn Phrase.unit(self) -> Unit? {
+  last = @second?.unit else return @first.unit
+  if last.measure == :share { @first.unit else last } else { last }
+}
+
+fn Phrase.quantity(self, text: Tokens, start: Int, subject: Measure?) -> Quantity? {
+  if not @is_clear { return none }
+  unit = @unit() else Unit { measure: subject else :bare }
+  is_lone_number = @unit() is none and @second is none and @first.side == :exact
+  if is_lone_number and not introduces_value(text, start - 1, subject) { return none }
+
+  Quantity {
+    start: text.all[start].start,
+    end: text.all[@next - 1].end,
+    measure: unit.measure,
+    range: try @range(unit),
+    is_approximate: @first.is_approximate or @second?.is_approximate == true,
+  }
+}
+
+// Tells "an HLB of 12" and "pH 7" from "polysorbate 80".
+fn introduces_value(text: Tokens, at: Int, subject: Measure?) -> Bool {
+  if subject is none { return text.word(at) is "of" | "is" | "was" | "=" }
+  named_measure(text, at) is not none or not is_name(text, at)
+}
+
+fn Phrase.range(self, unit: Unit) -> Range? {
+  first = @first.end(unit)
+  range = match (@first.side, @second) {
+    (:exact, some(second)) if second.side == :exact => {
+      last = second.end(unit)
+      Range.of(first, last) else Range.of(last, first)  // A ratio often runs "10:1 to 1:10".
+    }
+    (_, some(second)) => Range.of(first, second.end(unit))
+    (:exact, none) => Range.of(first, first)
+    (:lower, none) => Range.of(first, ceiling(unit.measure, first))
+    (:upper, none) => Range.of(floor(unit.measure), first)
+  }
+
+  is_negative = range?.low is some(low) and low.value.compare(Fraction(0)) < 0
+  if is_negative and not unit.measure.can_be_negative() { none } else { range }
+}
+
+// "Up to 5 wt%" begins at zero.
+fn floor(measure: Measure) -> End? {
+  if measure.can_be_negative() { none } else { End { value: Fraction(0) } }
+}
+
+// "At least 95 wt%" ends at 100. A plain percentage, such as an elongation, may go higher.
+fn ceiling(measure: Measure, low: End) -> End? {
+  whole = Fraction(100)
+  is_part = measure.is_share() and measure != :share and low.value.compare(whole) < 0
+  if is_part { End { value: whole } } else { none }
+}

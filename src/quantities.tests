@@ -1,0 +1,109 @@
+fn shown(end: End?) -> Text {
+  value = end?.value.to_float() else return ""
+  "{value}"
+}
+
+// Writes each quantity as an interval in its base unit.
+fn read(sentence: Str) -> Text {
+  find_all(sentence)
+    .map(found => {
+      open = if found.range.low?.is_included == true { "[" } else { "(" }
+      close = if found.range.high?.is_included == true { "]" } else { ")" }
+      hedge = if found.is_approximate { "~" } else { "" }
+      measure = if found.measure is :other(name) { name } else { "{found.measure}" }
+      "{hedge}{open}{shown(found.range.low)},{shown(found.range.high)}{close} {measure}"
+    })
+    .join("; ")
+}
+
+test "ranges with two ends" {
+  for wording in [
+    "5 to 15 wt%",
+    "5-15 wt.%",
+    "5 – 15% by weight",
+    "from 5 wt% up to 15 wt%",
+    "between 5 and 15 weight percent",
+    "at least 5 but not more than 15 wt%",
+    "10 ± 5 wt%",
+    "5 wt% or more and 15 wt% or less",
+    "at most 15 wt%, and at least 5 wt%",
+    "50,000 ppm to 15 wt%",
+  ] {
+    expect read("water and {wording} of glycerol.") == "[5,15] weight_share"
+  }
+
+  expect read("more than 0 to less than 2 mM") == "(0,0.002) molarity"
+  expect read("from about 5% to about 15%") == "~[5,15] share"
+  expect read("−20 to -5 °C") == "[-20,-5] temperature"
+  expect read("5°C-10°C") == "[5,10] temperature"
+  expect read("a ratio of 10:1 to 1:4") == "[0.25,10] ratio"
+  expect read("C8-C18, C₁₂ or C10-14 alkyl") == "[8,18] carbon; [12,12] carbon; [10,14] carbon"
+  expect read("8 to 18 carbon atoms at 5 psi to 9 psi") == "[8,18] carbon; [5,9] psi"
+}
+
+test "ranges with one end" {
+  expect read("up to 5 wt%") == "[0,5] weight_share"
+  expect read("<5 wt%") == "[0,5) weight_share"
+  expect read("does not contain more than 5 wt%") == "[0,5] weight_share"
+  expect read("less than or equal to 5 °C") == "(,5] temperature"
+  expect read("equal to or greater than 95 mol%") == "[95,100] mole_share"
+  expect read("no less than about 300%") == "~[300,) share"
+  expect read("6 or more carbons") == "[6,) carbon"
+  expect read("below 5 °C and above 40 °C") == "(,5) temperature; (40,) temperature"
+  expect read("5% or more preferably 8%") == "[5,5] share; [8,8] share"
+}
+
+test "a measure can be named before its numbers" {
+  expect read("pH 7 buffer, or pH<4") == "[7,7] acidity; [0,4) acidity"
+  expect read("The pH of the final lotion is 5 to 6, preferably 5.5, and its HLB is 12.")
+    == "[5,6] acidity; [5.5,5.5] acidity; [12,12] bare"
+  expect read("The pH was set as in Example 3 for polysorbate 80. It took 4 to 5.") == "[4,5] bare"
+  expect read("a molecular weight of 10,000 to 50,000") == "[10000,50000] molar_mass"
+}
+
+test "amounts that only look like a range are kept apart" {
+  expect read("add 5 g to 100 mL over 30 min")
+    == "[5,5] mass; [0.1,0.1] volume; [1800,1800] duration"
+}
+
+test "names, references and unclear wording give no range" {
+  for wording in [
+    "PEG-40 oil",
+    "1,3-butanediol",
+    "H2O2",
+    "C12H25",
+    "claims 1 to 3",
+    "10-3 M",
+    "1/2 wt%",
+    "5 to 12 500 ppm",
+    "12 500 to 20,000 ppm",
+    "1:2:3",
+    "1:0",
+    "100 °C ± 5%",
+    "from 5 to more than 50 wt%",
+    "-5 wt%",
+    "less than 0 wt%",
+    "compound 2a",
+  ] {
+    expect (wording, read(wording)) == (wording, "")
+  }
+}
+
+test "a quantity knows where its wording is" {
+  sentence = "It has ≥ 5 % (w/w) salt."
+  expect find_all(sentence).map(found => Text(sentence[found.start..found.end])) == ["≥ 5 % (w/w)"]
+}
+
+const pieces: List<Str> = [
+  "5", "10", "0.5", " ", " ", "-", " to ", " and ", "between ", "not ", "less than ", " or more",
+  "wt%", "°C", "pH", "C", ":", "±", "/", "(", ")", ".", "about ", "x", "^", "salt",
+]
+
+test "any wording gives quantities in order, that don't overlap" (choices: List<u8>) {
+  sentence = choices.map(choice => pieces[Int(choice) % pieces.size]).join("")
+  var end = 0
+  for found in find_all(sentence) {
+    expect end <= found.start < found.end <= sentence.size
+    end = found.end
+  }
+}

@@ -1,0 +1,135 @@
+// One number with the words around it, such as "at least about 5 wt%" or "40 °C or lower".
+part of quantities
+
+type Side = exact | lower | upper
+
+// `next` is the position after it.
+type Limit {
+  value: Fraction,
+  unit: Unit?,
+  side: Side = :exact,
+  is_included: Bool = true,
+  is_approximate: Bool = false,
+  next: Int,
+}
+
+fn Limit.end(self, shared_unit: Unit) -> End {
+  End { value: (@unit else shared_unit).to_base(@value), is_included: @is_included }
+}
+
+// False for "5 g to 100 mL of water".
+fn Limit.goes_with(self, other: Limit) -> Bool {
+  (some(ours), some(theirs)) = (@unit, other.unit) else return true
+  units.can_compare(ours.measure, theirs.measure)
+}
+
+const more_words: List<Str> = ["more", "greater", "higher", "larger", "longer", "above"]
+const less_words: List<Str> = ["less", "fewer", "lower", "smaller", "shorter", "below"]
+const hedges: List<Str> = ["about", "approximately", "approx .", "around", "ca .", "~", "≈"]
+
+fn side_of(word: Str) -> Side? {
+  if more_words.has(word) { :lower } else if less_words.has(word) { :upper } else { none }
+}
+
+// The words before a number that make it a limit. `next` is the position after them.
+type Prefix { side: Side, is_included: Bool, next: Int }
+
+// Longer phrases come before those that they begin with.
+const fixed_prefixes: List<(Side, Bool, List<Str>)> = [
+  (:lower, true, ["at least", "a minimum of", "at or above", "≥", "≧", "⩾", "> ="]),
+  (:upper, true, ["at most", "a maximum of", "at or below", "≤", "≦", "⩽", "< ="]),
+  (:upper, false, ["up to but not including", "below", "under", "<"]),
+  (:upper, true, ["up to and including", "up to"]),
+  (:lower, false, ["above", "over", "in excess of", "exceeding", "exceeds", "exceed", ">"]),
+]
+
+fn read_prefix(text: Tokens, at: Int) -> Prefix? {
+  // "Not more than 5" is the opposite of "more than 5".
+  if text.after_any(at, ["no", "not", "never", "cannot"]) is some(after_not) {
+    verbs: List<Str> = ["be", "to", "contain", "comprise", "include", "have"]
+    denied = try read_plain_prefix(text, text.after_any(after_not, verbs) else after_not)
+    side: Side = if denied.side == :lower { :upper } else { :lower }
+    return Prefix { side, is_included: not denied.is_included, next: denied.next }
+  }
+
+  read_plain_prefix(text, at)
+}
+
+fn read_plain_prefix(text: Tokens, at: Int) -> Prefix? {
+  after_equal = text.after(at, "equal to or")
+  comparative = after_equal else at
+  if side_of(text.word(comparative)) is some(side) and text.word(comparative + 1) == "than" {
+    or_equal = text.after(comparative + 2, "or equal to")
+    is_included = after_equal is not none or or_equal is not none
+    return Prefix { side, is_included, next: or_equal else comparative + 2 }
+  }
+
+  for (side, is_included, phrases) in fixed_prefixes {
+    if text.after_any(at, phrases) is some(next) { return Prefix { side, is_included, next } }
+  }
+
+  none
+}
+
+// Reads the "or more" in "5% or more", but not in "5%, or more preferably 8%" or "or more than 8%".
+fn read_suffix(text: Tokens, at: Int) -> Side? {
+  is_suffix = text.word(at) == "or" or text.after_any(at, ["and above", "and below"]) is not none
+  following = text.word(at + 2)
+  goes_on = following == "than" or following.ends_with("ly") or text.is_kind(at + 2, :numeral)
+  if is_suffix and not goes_on { side_of(text.word(at + 1)) } else { none }
+}
+
+fn read_limit(text: Tokens, at: Int, takes_unit: Bool) -> Limit? {
+  prefix = read_prefix(text, at)
+  after_hedge = text.after_any(prefix?.next else at, hedges)
+  var limit = try read_amount(text, after_hedge else prefix?.next else at, takes_unit)
+  limit.is_approximate = after_hedge is not none
+
+  if prefix is some(words) {
+    // "Added over 30 minutes" and "heated under 5 bar" aren't limits.
+    if (text.word(at), limit.unit?.measure) is ("over", some(:duration))
+        | ("under", some(:pressure)) {
+      return none
+    }
+
+    (limit.side, limit.is_included) = (words.side, words.is_included)
+  } else if read_suffix(text, limit.next) is some(side) {
+    (limit.side, limit.next) = (side, limit.next + 2)
+    if takes_unit { limit.read_unit(text) }
+  }
+
+  limit
+}
+
+fn read_amount(text: Tokens, at: Int, takes_unit: Bool) -> Limit? {
+  // A chain length, as in "C12-C18 alkyl".
+  is_chain = text.word(at) == "c" and text.is_glued(at + 1) and text.is_kind(at + 1, :numeral)
+  (value, next) = try text.number(if is_chain { at + 1 } else { at })
+  var limit = Limit { value, unit: none, next }
+  if is_chain { limit.unit = Unit { measure: :other("carbon") } }
+
+  if text.word(next) == ":" and text.number(next + 1) is some((divisor, end)) {
+    if text.word(end) == ":" { return none }
+    return Limit { value: try value.over(divisor), unit: Unit { measure: :ratio }, next: end }
+  }
+
+  if takes_unit { limit.read_unit(text) }
+  if limit.next == next and runs_on(text, next) { none } else { limit }
+}
+
+// Whether the number before `at` is part of something else, as in "2a", "1/2" or "2-propanol".
+fn runs_on(text: Tokens, at: Int) -> Bool {
+  if not text.is_glued(at) { return false }
+  is_prefix = text.word(at) == "-" and text.is_kind(at + 1, :word) and text.word(at + 1) != "c"
+  is_prefix or text.is_kind(at, :word) or text.word(at) == "/"
+}
+
+// Reads a unit, unless it has one already.
+fn Limit.read_unit(edit self, text: Tokens) {
+  if @unit is not none { return }
+  is_noun = not text.is_glued(@next) and text.after_any(@next, range_words) is none
+  noun = if is_noun { units.read_noun(text, @next) } else { none }
+  if (units.read_unit(text, @next) else noun) is some((unit, next)) {
+    (@unit, @next) = (unit, next)
+  }
+}
