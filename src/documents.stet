@@ -1,0 +1,83 @@
+// An earlier document, cut into passages that are short enough to judge on one screen.
+import ./prose
+
+// `paragraph` is the document's own number for it, such as "[0012]". The text is on one line.
+pub data Passage { paragraph: Text?, line: Int, text: Text }
+
+// No two passages have the same text, since a saved verdict names its passage by that.
+pub data Document { name: Text, passages: List<Passage> }
+
+// A paragraph that's longer than this is cut between sentences. A sentence is never cut.
+const comfortable_bytes = 600
+
+// Such as "[0012], line 30".
+pub fn Passage.place(self) -> Text {
+  if @paragraph is some(number) { "{number}, line {@line}" } else { "line {@line}" }
+}
+
+type Word { text: Text, line: Int }
+type Paragraph { number: Text? = none, words: List<Word> = [] }
+
+pub fn Document.new(name: Str, text: Str) -> Document {
+  var passages = List<Passage>(), seen = Set<Text>()
+  for paragraph in paragraphs(text) {
+    for passage in paragraph.passages() {
+      if seen.add(passage.text) { passages.push(passage) }
+    }
+  }
+
+  Document { name, passages }
+}
+
+// A paragraph ends at a blank line, or where a line begins with the next one's number.
+fn paragraphs(text: Str) -> List<Paragraph> {
+  var done = List<Paragraph>(), current = Paragraph {}
+  for index, written in prose.lines(text) {
+    line = prose.one_line(written)
+    number = paragraph_number(line)
+
+    // A number may be alone on its line, with a blank line before its text.
+    if number is not none or (line.is_empty() and not current.words.is_empty()) {
+      done.push(replace(edit current, Paragraph { number }))
+    }
+
+    for word in line.trim_prefix(number else "").words() {
+      current.words.push(Word { text: word, line: index + 1 })
+    }
+  }
+
+  done + [current]
+}
+
+// Patents use at least three digits, which tells a paragraph's number from a citation such as [12].
+fn paragraph_number(line: Str) -> Str? {
+  (digits, some(_)) = (try line.strip_prefix("[")).cut(']') else return none
+  is_number = digits.size >= 3 and digits.bytes.all(byte => byte.is_digit())
+  if is_number { line[..digits.size + 2] } else { none }
+}
+
+fn Paragraph.passages(self) -> List<Passage> {
+  var passages = List<Passage>(), start = 0
+  for at, word in @words {
+    if at + 1 < @words.size and not ends_sentence(word.text, @words[at + 1].text) { continue }
+
+    sentence = @words[start..at + 1].map(each => each.text).join(" ")
+    if edit passages.last() is some(last) and last.text.size + sentence.size < comfortable_bytes {
+      last.text.add(" {sentence}")
+    } else {
+      passages.push(Passage { paragraph: @number, line: @words[start].line, text: sentence })
+    }
+
+    start = at + 1
+  }
+
+  passages
+}
+
+const abbreviations: List<Str> = ["e.g.", "i.e.", "wt.", "vol.", "u.s.", "pat.", "no.", "approx."]
+
+fn ends_sentence(word: Str, next_word: Str) -> Bool {
+  word.ends_with(".")
+    and next_word.get(0) is some('A'..='Z')
+    and not abbreviations.has(word.trim_prefix("(").lower_ascii())
+}

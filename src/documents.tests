@@ -1,0 +1,31 @@
+fn cited(text: Str) -> List<Text> {
+  Document("d", text).passages.map(passage => "{passage.place()}: {passage.text}")
+}
+
+test "paragraphs end at blank lines and at paragraph numbers" {
+  text = "Title\n\n[0001] A gel\n  with salt\n[12] as cited.\n[0002]\n\nA foam.\n\nTitle\n"
+  expect cited(text) == [
+    "line 1: Title",
+    "[0001], line 3: A gel with salt [12] as cited.",
+    "[0002], line 8: A foam.",
+  ]
+  expect cited(" \n\n").is_empty()
+}
+
+test "a long paragraph is cut between sentences, and never inside a range" {
+  first = "Water {"and water ".repeat(70)}is 5 wt. % to 9 wt. %, e.g. Evian."
+  expect cited("[0007] {first}\nSalt is next. So is sugar.")
+    == ["[0007], line 1: {first}", "[0007], line 2: Salt is next. So is sugar."]
+}
+
+test "no word is lost or moved" (gaps: List<u8>) {
+  separators: List<Str> = [" ", ". ", "\n", ".\r\n", "\n\n", "\n[0001] "]
+  var text = "", words = List<Text>()
+  for at, gap in gaps {
+    words.push("W{at}{"x".repeat(Int(gap))}")
+    text.add(words[at] + separators[Int(gap) % separators.size])
+  }
+
+  kept = Document("d", text).passages.map(passage => passage.text).join(" ")
+  expect kept.replace(".", "") == words.join(" ")
+}
