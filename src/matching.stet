@@ -1,0 +1,147 @@
+// Ranks a document's passages by how likely they are to disclose a feature. This only chooses what
+// to ask about, and no score ever counts as a verdict.
+import text_search
+import unicode
+import ./claims { Feature }
+import ./comparison
+import ./documents { Document }
+import ./prose
+import ./quantities
+
+// A score is the percentage of the feature's words that the passage has, with rare words counting
+// for more, plus a bonus for ranges that meet.
+pub data Match { passage: Size, score: Int }
+
+const likely_score = 25
+const range_bonus = 20
+const suggestions_per_document = 5
+
+// For each document, the passages that have each term.
+pub type Index { postings: List<Map<Text, List<Size>>>, passage_count: Int }
+
+pub fn Index.new(documents: [Document]) -> Index {
+  postings = documents.map(document => {
+    var by_term = Map<Text, List<Size>>()
+    for at, passage in document.passages {
+      for found in terms(passage.text) {
+        edit passages = by_term.get_or_insert(found.text, [])
+        if passages.last() != at { passages.push(at) }
+      }
+    }
+
+    by_term
+  })
+
+  Index { postings, passage_count: documents.sum(document => document.passages.size) }
+}
+
+// A word that's worth searching for, without its case, accents or ending, and where it was found.
+pub data Term { text: Text, start: Size, end: Size }
+
+pub fn terms(text: Str) -> List<Term> {
+  var found = List<Term>(), rest = text
+  while not rest.is_empty() {
+    from_word = unicode.split_prefix_where(rest, char => not is_word_char(char)).1
+    (word, after) = unicode.split_prefix_where(from_word, is_word_char)
+    rest = after
+    folded = text_search.fold(word)
+    if folded.is_empty() or prose.is_filler(folded) or word.chars.all(char => char.is_digit()) {
+      continue
+    }
+
+    found.push(Term {
+      text: stem(folded),
+      start: text.size - from_word.size,
+      end: text.size - after.size,
+    })
+  }
+
+  found
+}
+
+fn is_word_char(char: Char) -> Bool { char.is_digit() or unicode.is_letter(char) }
+
+// Chemical endings such as -ate, -ite and -ide name different compounds, so they're left alone.
+fn stem(word: Str) -> Text {
+  american = word.replace("sulph", "sulf").replace("aluminium", "aluminum")
+  if american.size <= 3 or american.ends_with("ss") { return american }
+  if american.strip_suffix("ies") is some(root) { return "{root}y" }
+  for ending in ["ing", "ed", "ers", "er"] {
+    if american.strip_suffix(ending) is some(root) and root.size >= 5 { return root }
+  }
+
+  american.trim_suffix("s")
+}
+
+// The terms to look for: those of the feature's wording, and then those of each synonym.
+pub fn search_terms(feature: Feature) -> List<Set<Text>> {
+  // Most passages have "wt" in them. But a noun, as in "8 to 18 carbon atoms", is worth finding.
+  amounts = quantities.find_all(feature.wording).filter(amount => not amount.measure is :other(_))
+  own = terms(feature.wording)
+    .filter(term => not amounts.any(amount => amount.start <= term.start < amount.end))
+  ([own] + feature.synonyms.map(synonym => terms(synonym))).map(
+    found => Set.of(found.map(term => term.text))
+  )
+}
+
+// For each of the feature's names, the percentage that each of its terms is worth.
+pub type Query { wording: Text, names: List<List<(Text, F64)>> }
+
+pub fn Index.query(self, feature: Feature) -> Query {
+  names = search_terms(feature).map(name => {
+    weights = name.keys().map(term => (term, @rarity(term)))
+    total = weights.sum(((_, weight)) => weight)
+    weights.map(((term, weight)) => (term, 100.0 * weight / total))
+  })
+
+  Query { wording: feature.wording, names }
+}
+
+// A term that no document has counts for little, or it would drown those that can be found.
+fn Index.rarity(self, term: Str) -> F64 {
+  uses = @postings.sum(by_term => by_term.get(term)?.size else 0)
+  if uses == 0 { 1.0 } else { (1.0 + F64(@passage_count) / F64(uses)).ln() }
+}
+
+// Every passage that shares a word with the feature, the best first.
+pub fn Index.rank(self, query: Query, document: Size) -> List<Match> {
+  var best = Map<Size, F64>()
+  for name in query.names {
+    var scores = Map<Size, F64>()
+    for (term, weight) in name {
+      passages = @postings[document].get(term) else continue
+      for passage in passages { scores.get_or_insert(passage, 0.0) += weight }
+    }
+
+    for passage, score in scores { best[passage] = max(best.get(passage) else 0.0, score) }
+  }
+
+  best
+    .map((passage, score) => Match {
+      passage,
+      score: score.round().to_int() else panic("a score is a percentage"),
+    })
+    .sorted_by(each => (-each.score, each.passage))
+}
+
+// The few passages that are worth asking about, the best first.
+pub fn Index.suggest(self, query: Query, documents: [Document], document: Size) -> List<Match> {
+  // Reading ranges is slow, so only the leaders are considered for the bonus.
+  leaders = @rank(query, document).filter(each => each.score >= likely_score)
+  var scored = leaders.first_items(4 * suggestions_per_document).map(each => {
+    text = documents[document].passages[each.passage].text
+    Match { ..each, score: each.score + bonus(query.wording, text) }
+  })
+
+  scored.sort_by(each => -each.score)
+  top = scored.first()?.score else return []
+  scored.truncate(suggestions_per_document)
+  scored.filter(each => 2 * each.score >= top)
+}
+
+fn bonus(wording: Str, passage: Str) -> Int {
+  relations = comparison.compare(wording, passage)
+    .flat_map(each => each.disclosed.map(disclosed => disclosed.relation))
+  if relations.any(relation => relation is :same | :inside) { return 2 * range_bonus }
+  if relations.any(relation => relation != :apart) { range_bonus } else { 0 }
+}

@@ -1,0 +1,37 @@
+fn suggested(wording: Str, paragraphs: [Str], synonyms: [Text] = []) -> List<Size> {
+  documents = [Document("d", paragraphs.join("\n\n"))]
+  index = Index(documents)
+  query = index.query(Feature { name: "1.1", owner: 0, wording, synonyms })
+  index.suggest(query, documents, 0).map(each => each.passage)
+}
+
+expect terms("The Sulphates, thickened with 5 crèmes").map(term => term.text)
+  == ["sulfate", "thicken", "creme"]
+
+test "a passage needs the feature's own words, and not just its units or boilerplate" {
+  paragraphs = ["It comprises 5 to 15 wt% of sand.", "Glycerol is added.", "Sulfites are not."]
+  expect suggested("comprising 5 to 15 wt% of glycerol", paragraphs) == [1]
+  expect suggested("a sulfate", paragraphs).is_empty()
+  expect suggested("wherein it is", paragraphs).is_empty()
+}
+
+test "a rare word counts for more than a common one" {
+  paragraphs = ["Sodium chloride.", "Sodium oleate.", "Sodium citrate.", "A benzoate salt."]
+  expect suggested("sodium benzoate", paragraphs) == [3, 0, 1, 2]
+}
+
+test "a contained range comes before an overlapping one, and that before one that's apart" {
+  paragraphs = ["Glycerol is 30 wt%.", "Glycerol is 10 to 20 wt%.", "Glycerol is 8 wt%."]
+  expect suggested("5 to 15 wt% glycerol", paragraphs) == [2, 1, 0]
+}
+
+test "a synonym finds what the wording doesn't" {
+  paragraphs = ["Water.", "SLES is the surfactant."]
+  expect suggested("sodium laureth sulfate", paragraphs).is_empty()
+  expect suggested("sodium laureth sulfate", paragraphs, ["sles"]) == [1]
+}
+
+test "only the best few of many passages are suggested" {
+  paragraphs = List.filled_by(40, at => "Glycerol, batch {at}.")
+  expect suggested("glycerol", paragraphs.map(text => text[..])) == [0, 1, 2, 3, 4]
+}
