@@ -1,0 +1,129 @@
+// What the examiner's verdicts add up to. It's worked out afresh each time, so it can't be stale.
+import ./claims { Application, Claim }
+import ./verdicts { Verdicts }
+
+// The rule, in the spec's words: this one document has a confirmed passage for each feature that
+// the claim adds, and likewise for every claim that it depends on, however far back.
+pub spec fn covers(claims: [Claim], verdicts: Verdicts, at: Int, document: Size) -> Bool {
+  decreases max(at, 0)
+
+  0 <= at < claims.size
+    and (every feature in claims[at].own { verdicts.has_confirmed_passage(feature, document) })
+    and every parent in claims[at].parents {
+      parent < at and covers(claims, verdicts, parent, document)
+    }
+}
+
+// The claim's features, inherited or not, that the document has no confirmed passage for.
+pub fn missing(
+  application: Application,
+  verdicts: Verdicts,
+  at: Size,
+  document: Size,
+) -> List<Size> {
+  require at < application.claims.size
+
+  claim every feature: Size {
+    result.has(feature)
+      == (application.claims[at].features.has(feature)
+        and not verdicts.has_confirmed_passage(feature, document))
+  }
+
+  application.claims[at].features.keys()
+    .filter(feature => not verdicts.is_confirmed(feature, document))
+}
+
+pub fn is_covered(application: Application, verdicts: Verdicts, at: Size, document: Size) -> Bool {
+  require at < application.claims.size
+
+  claim result == covers(application.claims, verdicts, at, document)
+
+  proof inherited_features_suffice(application, verdicts, at, document)
+  application.claims[at].features.all(feature => verdicts.is_confirmed(feature, document))
+}
+
+// The documents that fully cover the claim, each by itself.
+pub fn covering(
+  application: Application,
+  verdicts: Verdicts,
+  at: Size,
+  documents: Size,
+) -> List<Size> {
+  require at < application.claims.size
+
+  claim every document: Size {
+    result.has(document)
+      == (document < documents and covers(application.claims, verdicts, at, document))
+  }
+
+  var found = List<Size>()
+  for document in 0..documents {
+    if is_covered(application, verdicts, at, document) { found.push(document) }
+  }
+
+  found
+}
+
+// The features that no document has a confirmed passage for.
+pub fn unfound(application: Application, verdicts: Verdicts, documents: Size) -> List<Size> {
+  claim every feature: Size {
+    result.has(feature)
+      == (feature < application.features.size and every document in 0..documents {
+        not verdicts.has_confirmed_passage(feature, document)
+      })
+  }
+
+  var features = List<Size>()
+  for feature in 0..application.features.size {
+    if not any document in 0..documents { verdicts.is_confirmed(feature, document) } {
+      features.push(feature)
+    }
+  }
+
+  features
+}
+
+spec fn all_confirmed(each: Claim, verdicts: Verdicts, document: Size) -> Bool {
+  every feature in each.features { verdicts.has_confirmed_passage(feature, document) }
+}
+
+// Checking a claim's set of features is the same as walking up through its parents.
+proof fn inherited_features_suffice(
+  application: Application,
+  verdicts: Verdicts,
+  at: Size,
+  document: Size,
+) {
+  require at < application.claims.size
+
+  claim covers(application.claims, verdicts, at, document)
+    == all_confirmed(application.claims[at], verdicts, document)
+  decreases at
+
+  spec all = application.claims
+  prove every parent in all[at].parents {
+    parent < at
+      and covers(all, verdicts, parent, document) == all_confirmed(all[parent], verdicts, document)
+  } by {
+    inherited_features_suffice(application, verdicts, parent, document)
+  }
+}
+
+// The harm that must never happen: a claim counts as covered, though the document lacks something
+// that the claim or its parent asks for. It can't be covered on no evidence at all, either.
+pub proof fn no_claim_is_covered_cheaply(
+  application: Application,
+  verdicts: Verdicts,
+  at: Size,
+  document: Size,
+) {
+  require at < application.claims.size
+
+  claim if is_covered(application, verdicts, at, document) {
+    every parent in application.claims[at].parents {
+      is_covered(application, verdicts, parent, document)
+    }
+  }
+
+  claim not is_covered(application, Verdicts.new(), at, document)
+}

@@ -1,0 +1,76 @@
+// The examiner's answers. Each is about one feature and one passage, so a claim that inherits the
+// feature has the answer too, with nothing to copy.
+
+// Only `discloses` counts toward covering a claim.
+pub table Verdict | label: Str {
+  discloses       | "confirmed"
+  partly          | "only in part"
+  does_not        | "rejected"
+}
+
+// Does this passage of this document disclose this feature?
+pub data Question { feature: Size, document: Size, passage: Size }
+
+// By feature and document, and then by passage.
+pub type Verdicts { given: Map<(Size, Size), Map<Size, Verdict>> = Map() }
+
+pub fn Verdicts.new() -> Verdicts {
+  claim every question: Question { result.get(question) is none }
+
+  Verdicts {}
+}
+
+pub fn Verdicts.get(self, question: Question) -> Verdict? {
+  by_passage = try @given.get((question.feature, question.document))
+  try by_passage.get(question.passage)
+}
+
+// Gives a verdict, or takes one back.
+pub fn Verdicts.set(edit self, question: Question, verdict: Verdict?) {
+  claim @get(question) == verdict
+  claim every other: Question { other == question or @get(other) == (old self).get(other) }
+
+  edit by_passage = @given.get_or_insert((question.feature, question.document), Map())
+  match verdict {
+    some(given) => by_passage[question.passage] = given
+    none => _ = by_passage.swap_remove(question.passage)
+  }
+}
+
+// The examiner has said that some passage of the document discloses the feature.
+pub spec fn Verdicts.has_confirmed_passage(self, feature: Size, document: Size) -> Bool {
+  any passage: Size {
+    @get(Question { feature, document, passage }) == some(:discloses)
+  }
+}
+
+pub fn Verdicts.is_confirmed(self, feature: Size, document: Size) -> Bool {
+  claim result == @has_confirmed_passage(feature, document)
+
+  by_passage = @given.get((feature, document)) else return false
+  for passage, verdict in by_passage {
+    if verdict == :discloses {
+      prove @get(Question { feature, document, passage }) == some(:discloses)
+      return true
+    }
+  }
+
+  false
+}
+
+// The passages that have this verdict, in the document's order.
+pub fn Verdicts.passages(self, feature: Size, document: Size, verdict: Verdict) -> List<Size> {
+  by_passage = @given.get((feature, document)) else return []
+  by_passage.filter_map((passage, given) => if given == verdict { passage } else { none }).sorted()
+}
+
+pub fn Verdicts.list(self) -> List<(Question, Verdict)> {
+  var all = List<(Question, Verdict)>()
+  for (feature, document), by_passage in @given {
+    for passage, verdict in by_passage {
+      all.push((Question { feature, document, passage }, verdict))
+    }
+  }
+
+  all
+}
