@@ -1,0 +1,36 @@
+// All that the examiner supplied, and the passages to suggest. It doesn't change while she works.
+import ./claims { Application, Feature }
+import ./documents { Document, Passage }
+import ./matching { Index, Match }
+import ./verdicts { Question }
+
+pub type Case {
+  pub readonly application: Application,
+  pub readonly documents: List<Document>,
+  pub readonly index: Index,
+  // By feature and then by document, with the best passage first.
+  pub readonly suggestions: List<List<List<Match>>>,
+}
+
+pub fn Case.new(take application: Application, take documents: List<Document>) -> Case {
+  index = Index(documents)
+  suggestions = application.features.map(feature => {
+    query = index.query(feature)
+    List.filled_by(documents.size, document => index.suggest(query, documents, document))
+  })
+
+  Case { application, documents, index, suggestions }
+}
+
+pub fn Case.feature(self, question: Question) -> read Feature {
+  @application.features[question.feature]
+}
+
+pub fn Case.passage(self, question: Question) -> read Passage {
+  @documents[question.document].passages[question.passage]
+}
+
+// Examiners cite documents as D1, D2 and so on.
+pub fn tag(document: Size) -> Text { "D{document + 1}" }
+
+pub fn Case.title(self, document: Size) -> Text { "{tag(document)} {@documents[document].name}" }

@@ -1,0 +1,44 @@
+import ./samples
+
+// Each entry's feature and document, in order.
+fn order(case: Case, confirmed: [Question], rejected: [Question] = []) -> List<Text> {
+  var given = Verdicts.new()
+  for question in confirmed { given.set(question, :discloses) }
+  for question in rejected { given.set(question, :does_not) }
+  build(case, given, Map()).map(entry => {
+    "{case.feature(entry.question).name} {case.documents[entry.question.document].name}"
+  })
+}
+
+test "a document that could cover a claim comes before a better match that couldn't" {
+  expect order(samples.gel_case(), [])
+    == ["1.1 baker.txt", "1.2 baker.txt", "2.1 baker.txt", "1.1 abel.txt", "2.1 abel.txt"]
+}
+
+const twins: List<(Str, Str)> = [("a", "salt\n\nice\n\nlime"), ("b", "salt\n\nice\n\nlime")]
+const drink = "Claim 1\n- salt\n- ice\nClaim 2 depends on 1\n- lime"
+
+fn at(feature: Size, document: Size) -> Question {
+  Question { feature, document, passage: feature }
+}
+
+test "the last missing feature of a claim comes first" {
+  case = samples.case_of(drink, twins)
+  expect order(case, [at(0, 1)])[0] == "1.2 b"
+
+  var given = Verdicts.new()
+  given.set(at(0, 1), :discloses)
+  given.set(at(2, 1), :discloses)
+  expect completed_by(case, given, at(1, 1)) == [0, 1]
+  expect completed_by(case, given, at(1, 0)).is_empty()
+}
+
+test "a claim that's still open comes before a second document for a covered one" {
+  case = samples.case_of("Claim 1\n- salt\nClaim 2\n- ice\n- lime", twins)
+  expect order(case, [at(0, 0)]).last() == "1.1 b"
+}
+
+test "a document falls back once it has no passage left for a feature" {
+  expect order(samples.case_of(drink, twins), [at(0, 0)], rejected: [at(1, 0)])
+    == ["1.1 b", "1.2 b", "2.1 b", "2.1 a"]
+}

@@ -1,0 +1,34 @@
+// A small case that several modules' tests share.
+import ./case { Case }
+import ./claims_file
+import ./documents { Document }
+
+pub const claims_text = """
+  Claim 1
+  - 5 to 15 wt% glycerol
+  - a xanthan thickener
+  Claim 2 depends on 1
+  - a pH of 5 to 6
+  Claim 3 depends on 2
+  - menthol
+  """
+
+// This can't cover claim 1, since it has no thickener.
+pub const abel = "[0001] Glycerol is 8 wt%.\n[0002] The pH is 7.\n"
+
+pub const baker = """
+  [0010] Xanthan thickens the gel.
+  [0011] It has 10 to 20 wt% glycerol.
+  [0012] A rinse has 50 vol% glycerol.
+  [0013] The pH is 5.5.
+  [0014] Peppermint oil cools the skin.
+  """
+
+pub fn case_of(claims: Str, documents: [(Str, Str)]) -> Case {
+  application = claims_file.parse(claims) catch _ { panic("a sample's claims are valid") }
+  Case(application, documents.map(((name, text)) => Document(name, text)))
+}
+
+pub fn gel_case() -> Case {
+  case_of(claims_text, [("abel.txt", abel), ("baker.txt", baker)])
+}
