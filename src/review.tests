@@ -1,0 +1,135 @@
+import ./coverage
+import ./samples
+
+fn gel_review() -> Review { Review(samples.gel_case(), Verdicts.new()) }
+
+fn asked_text(review: Review) -> Text {
+  question = review.asked() else return "nothing"
+  review.case.passage(question).text
+}
+
+test "a no brings the next passage, and a yes settles the feature" {
+  var review = gel_review()
+  expect asked_text(review) == "It has 10 to 20 wt% glycerol."
+  review.answer(:does_not)
+  expect asked_text(review) == "A rinse has 50 vol% glycerol."
+  review.undo()
+  expect asked_text(review) == "It has 10 to 20 wt% glycerol." and review.verdicts.list().is_empty()
+  review.answer(:discloses)
+  expect asked_text(review) == "Xanthan thickens the gel."
+}
+
+test "skipping goes round every question, and records nothing" {
+  var review = gel_review(), seen = List<Text>()
+  for _ in 0..12 {
+    seen.push(asked_text(review))
+    review.skip()
+  }
+
+  expect Set.of(seen).size == 6 and seen[..6] == seen[6..] and review.verdicts.list().is_empty()
+}
+
+// A model of the spec, for three claims in a chain and a fourth by itself.
+const words: List<Str> = ["salt", "ice", "lime", "mint", "rum"]
+const needs: List<List<Size>> = [[0, 1], [0, 1, 2], [0, 1, 2, 3], [4]]
+const chain = """
+  Claim 1
+  - salt
+  - ice
+  Claim 2 depends on 1
+  - lime
+  Claim 3 depends on 2
+  - mint
+  Claim 4
+  - rum
+  """
+
+type Log = List<(Question, Verdict?)>
+
+fn model_verdicts(log: Log) -> Map<Question, Verdict?> { Map.of_pairs(log) }
+
+fn model_confirms(log: Log, feature: Size, document: Size) -> Bool {
+  model_verdicts(log).any((question, verdict) => {
+    question.feature == feature and question.document == document and verdict == :discloses
+  })
+}
+
+fn model_covering(log: Log, target: Size) -> List<Size> {
+  documents: List<Size> = [0, 1, 2]
+  documents.filter(document => needs[target].all(feature => model_confirms(log, feature, document)))
+}
+
+fn completes_open_claim(log: Log, question: Question) -> Bool {
+  any target in 0..needs.size {
+    model_covering(log, target).is_empty()
+      and not model_covering(log + [(question, :discloses)], target).is_empty()
+  }
+}
+
+// The questions whose passage names the feature, and whose answer could still matter.
+fn model_open(case: Case, log: Log) -> List<Question> {
+  var open = List<Question>()
+  for document, each in case.documents {
+    for passage, paragraph in each.passages {
+      feature = words.find_where(word => paragraph.text.starts_with(word)) else continue
+      question = Question { feature, document, passage }
+      is_answered = model_verdicts(log).get(question) is some(some(_))
+      if not is_answered and not model_confirms(log, feature, document) { open.push(question) }
+    }
+  }
+
+  open
+}
+
+type Step = answer(Verdict?) | yes | undo | skip | choose(u8, u8)
+
+test "a review agrees with a model of the spec" (contents: [u16; 3], steps: List<Step>) {
+  // Each bit leaves one of a word's two passages out of a document.
+  texts = contents.map(
+    bits => List
+      .filled_by(10, at => {
+        if ((bits >> at) & 1) == 1 { "nothing {at}" } else { "{words[at % 5]} {at}" }
+      })
+      .join("\n\n")
+  )
+  case = samples.case_of(chain, [("a", texts[0][..]), ("b", texts[1][..]), ("c", texts[2][..])])
+  var review = Review(case, Verdicts.new()), log: Log = [], skipped = Set<Question>()
+
+  for step in steps.first_items(25) {
+    asked = review.asked()
+    match step {
+      :yes | :answer(_) => {
+        verdict: Verdict? = if step is :answer(given) { given } else { :discloses }
+        review.answer(verdict)
+        if asked is some(question) { log.push((question, verdict)) }
+      }
+      :undo => {
+        review.undo()
+        _ = log.pop()
+      }
+      :skip => {
+        review.skip()
+        if asked is some(question) { _ = skipped.add(question) }
+      }
+      :choose(a, b) => review.choose(Question { feature: a % 5, document: a % 3, passage: b % 10 })
+    }
+
+    expect Map.of_pairs(
+      review.verdicts.list().map(((question, verdict)) => (question, some(verdict)))
+    )
+      == Map.of_pairs(
+        model_verdicts(log).filter_map((question, verdict) => (question, some(try verdict)))
+      )
+    for target in 0..needs.size {
+      expect coverage.covering(case.application, review.verdicts, target, 3)
+        == model_covering(log, target)
+    }
+
+    open = model_open(case, log)
+    expect review.waiting.all(entry => open.has(entry.question))
+    expect review.waiting.size == Set.of(open.map(each => (each.feature, each.document))).size
+    if open.any(each => not skipped.has(each) and completes_open_claim(log, each)) {
+      expect completes_open_claim(log, review.waiting[0].question)
+    }
+  }
+}
