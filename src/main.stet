@@ -8,11 +8,13 @@ import screen_io { ScreenIo }
 import system
 import terminal
 import extra/term_ui as ui
-import ./claims { Application }
+import ./app { App }
 import ./folder
+import ./review { Review }
+import ./verdicts { Verdicts }
 import ./view
 
-// Charts the claims in FOLDER/claims.txt.
+// Charts the claims in FOLDER/claims.txt against the text files in FOLDER/documents.
 data Options { folder: cli.File }
 
 Options is cli.Cli { folder as "FOLDER" }
@@ -21,10 +23,10 @@ Options is cli.Cli { folder as "FOLDER" }
 const time_to_stop = 5s
 
 // Takes over the terminal, runs the view until it ends, and then puts the terminal back.
-fn run_on_screen(edit application: Application) -> ui.Ending {
+fn run_on_screen(edit app: App) -> ui.Ending {
   (ending, received) = terminal.full_screen(time_to_stop, screen => with ScreenIo = screen.io() {
-    ui.run(edit application, (edit draft, edit provider) => with ui.View = edit provider {
-      view.show(draft)
+    ui.run(edit app, (edit draft, edit provider) => with ui.View = edit provider {
+      view.show(edit draft)
     })
   })
 
@@ -34,8 +36,8 @@ fn run_on_screen(edit application: Application) -> ui.Ending {
 }
 
 fn run(path: Path) -> ui.Ending {
-  var application = folder.load(path)
-  run_on_screen(edit application) catch e {
+  var app = App(Review(folder.load_case(path), Verdicts.new()))
+  run_on_screen(edit app) catch e {
     fail folder.Trouble { message: "can't use the terminal: {e}" }
   }
 }

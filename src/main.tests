@@ -1,11 +1,17 @@
 // These tests run the real main on a simulated machine.
 import extra/tui
 import server/scenarios { HostProcess, becomes_true, run_command, start_command, write_file }
+import ./samples
 
-const claims_text = "Claim 1\n- 5 to 15 wt% glycerol\nClaim 2 depends on 1\n- a xanthan thickener\n"
+const case_files: List<(Str, Str)> = [
+  ("case/claims.txt", samples.claims_text),
+  ("case/documents/abel.txt", samples.abel),
+  ("case/documents/baker.txt", samples.baker),
+  ("case/documents/.DS_Store", "\x00"),
+]
 
 fn with_case(scene: fn()) {
-  scenarios.run(main, autostart: false, files: [("case/claims.txt", claims_text)], scene)
+  scenarios.run(main, autostart: false, files: case_files.map(x => (x.0, x.1.bytes)), scene)
 }
 
 fn screen(program: HostProcess) -> Text {
@@ -50,5 +56,17 @@ test "it says why it can't start" with scenarios {
     write_file("case/claims.txt", "Claim 1\n- water\nClaim 2\n")
     expect refusal("case")
       == "claimchart: claims.txt, line 3: this claim has no features of its own\n"
+  })
+}
+
+test "a document that can't be read is never passed over" with scenarios {
+  with_case(() => {
+    for contents in ["%PDF-1.7", "A\x00 \x00g\x00e\x00l\x00"] {
+      write_file("case/documents/cole", contents)
+      expect refusal("case") == "claimchart: cole isn't plain text. Save it as text, in UTF-8\n"
+    }
+
+    write_file("case/documents/cole", "\n")
+    expect refusal("case") == "claimchart: cole has no text in it\n"
   })
 }

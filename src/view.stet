@@ -1,19 +1,60 @@
-// What the screen shows, and what each key does.
+// What the screen shows, and what each key does. This runs again after every key, so change the
+// state only inside a handler.
 import extra/term_ui as ui
-import ./claims { Application }
+import extra/tui { Style }
+import ./app { App }
+import ./coverage
+import ./question_view
+import ./review { Review }
+import ./styles
 
-pub fn show(application: Application) {
-  ui.scroll(
-    "claims",
-    () => for at, each in application.claims {
-      ui.label(application.heading(at))
-      for own in each.own {
-        feature = application.features[own]
-        ui.text("  {feature.name} {feature.wording}")
-      }
-    },
-  )
+// A window has to be this tall before any of it is given to the rest of the queue.
+const roomy_rows = 30
+const next_rows = 4
 
+pub fn show(edit app: App) {
+  title_bar(app.review)
+  queue_screen(edit app)
   if ui.is_pressed(:char('q'), help: "quit") { ui.quit() }
+  ui.text(app.notice.text, style: styles.good)
   ui.key_help()
+}
+
+fn title_bar(review: Review) {
+  application = review.case.application
+  covered = List
+    .filled_by(application.claims.size, at => {
+      coverage.covering(application, review.verdicts, at, review.case.documents.size)
+    })
+    .count(documents => not documents.is_empty())
+
+  ui.row(padding: (1, 0), style: Style { reverse: true }, () => {
+    ui.label("{covered} of {application.claims.size.with_noun("claim", "claims")} fully covered")
+    ui.spacer()
+    ui.label("{review.waiting.size.with_noun("question", "questions")} waiting")
+  })
+}
+
+fn queue_screen(edit app: App) {
+  if app.review.asked() is some(question) {
+    ui.with_size((_, rows) => {
+      question_view.show(app.review, question)
+      if rows >= roomy_rows { question_view.show_next(app.review, question, next_rows) }
+    })
+
+    verdict_keys(edit app)
+    if ui.is_pressed(:char('s'), help: "skip") { app.skip() }
+  } else {
+    ui.panel("Done", height: :fill, padding: (1, 0), () => {
+      ui.text("No likely passages are left to ask about.")
+    })
+  }
+
+  if ui.is_pressed(:char('u'), help: "undo") { app.undo() }
+}
+
+fn verdict_keys(edit app: App) {
+  if ui.is_pressed(:char('y'), help: "yes") { app.answer(:discloses) }
+  if ui.is_pressed(:char('p'), help: "in part") { app.answer(:partly) }
+  if ui.is_pressed(:char('n'), help: "no") { app.answer(:does_not) }
 }

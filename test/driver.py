@@ -2,19 +2,40 @@
 import fcntl
 import os
 import pty
+import re
 import select
 import struct
 import subprocess
 import termios
 
+ROWS, COLUMNS = 30, 100
+
+
+def screen_text(output):
+    """Plays the output on a grid, since the program sends only the cells that have changed."""
+    grid = [[" "] * COLUMNS for _ in range(ROWS)]
+    row = column = 0
+    pattern = r"\x1b\[([0-9;?<>]*)[ $]?([A-Za-z])|([^\x00-\x1f])"
+    for numbers, command, char in re.findall(pattern, output.decode(errors="ignore")):
+        if command == "H":
+            row, column = (int(number) - 1 for number in (numbers or "1;1").split(";"))
+        elif command == "K":
+            start = 0 if numbers == "2" else column
+            grid[row][start:] = " " * (COLUMNS - start)
+        elif char and column < COLUMNS:
+            grid[row][column] = char
+            column += 1
+    return "\n".join("".join(cells) for cells in grid)
+
 
 class Program:
     def __init__(self, folder):
         self.keyboard, terminal = pty.openpty()
-        fcntl.ioctl(terminal, termios.TIOCSWINSZ, struct.pack("4H", 30, 100, 0, 0))
+        fcntl.ioctl(terminal, termios.TIOCSWINSZ, struct.pack("4H", ROWS, COLUMNS, 0, 0))
         command = [os.environ["PROGRAM"], folder]
         self.process = subprocess.Popen(command, stdin=terminal, stdout=terminal)
         os.close(terminal)
+        self.output = b""
 
     def read(self):
         """Returns the next output, or nothing once the program has closed the terminal."""
@@ -29,11 +50,10 @@ class Program:
     def press(self, keys, expected):
         """Types the keys, and waits until the program draws the expected text."""
         os.write(self.keyboard, keys.encode())
-        drawn = b""
-        while expected.encode() not in drawn:
+        while expected not in screen_text(self.output):
             output = self.read()
-            assert output, f"it ended without showing {expected!r}: {drawn!r}"
-            drawn += output
+            assert output, f"it ended without showing {expected!r}: {screen_text(self.output)}"
+            self.output += output
 
     def quit(self, keys="q"):
         os.write(self.keyboard, keys.encode())

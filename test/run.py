@@ -4,8 +4,10 @@ from pathlib import Path
 
 from driver import Program
 
-Path("case").mkdir()
+Path("case/documents").mkdir(parents=True)
+Path("case/documents/abel.txt").write_text("Glycerol is 8 wt%.\n")
 Path("case/claims.txt").write_text("Claim 1\n- 5 to 15 wt% glycerol\n")
 program = Program("case")
 program.press("", "glycerol")
+program.press("y", "now fully covers")
 program.quit()

@@ -1,0 +1,92 @@
+// One question: a feature, a passage, and what hangs on the answer.
+import extra/term_ui as ui
+import extra/tui { Style, StyledRange }
+import ./case { Case, tag }
+import ./matching
+import ./queue { Entry }
+import ./review { Review }
+import ./styles
+import ./verdicts { Question }
+
+pub fn show(review: Review, question: Question) {
+  case = review.case
+  feature = case.feature(question)
+  passage = case.passage(question)
+
+  // The name makes each question start at its top.
+  ui.scroll("{question}", () => {
+    ui.panel(feature_title(case, question.feature), padding: (1, 0), () => {
+      ui.text(feature.wording, style: styles.strong)
+    })
+
+    ui.panel("{case.title(question.document)} · {passage.place()}", padding: (1, 0), () => {
+      ui.styled_text(tui.styled_runs(passage.text, shared_words(case, question)))
+    })
+
+    ui.column(padding: (2, 0), () => {
+      ui.text("Does this passage disclose the feature?", style: styles.strong)
+      ui.text(stakes(review, question), style: styles.muted)
+    })
+  })
+}
+
+fn feature_title(case: Case, feature: Size) -> Text {
+  name = case.application.features[feature].name
+  heirs = case.application.claims_with(feature)[1..]
+  if heirs.is_empty() { return "Feature {name}" }
+  "Feature {name} · inherited by {case.application.name_claims(heirs)}"
+}
+
+// Marks the passage's words that the feature has too.
+fn shared_words(case: Case, question: Question) -> List<StyledRange> {
+  names = matching.search_terms(case.feature(question))
+  matching.terms(case.passage(question).text)
+    .filter(term => names.any(name => name.has(term.text)))
+    .map(term => StyledRange {
+      start: term.start,
+      end: term.end,
+      style: Style { ..styles.claimed, bold: true },
+    })
+}
+
+// Says why this question is worth her time.
+fn stakes(review: Review, question: Question) -> Text {
+  application = review.case.application
+  document = tag(question.document)
+  if review.verdicts.get(question) is some(verdict) {
+    return "Your verdict so far: {verdict.label}."
+  }
+
+  if review.verdicts.is_confirmed(question.feature, question.document) {
+    return "You've already confirmed another passage of {document} for this feature."
+  }
+
+  completed = queue.completed_by(review.case, review.verdicts, question)
+  if not completed.is_empty() {
+    return "With a yes, {document} fully covers {application.name_claims(completed)}."
+  }
+
+  entry = review.waiting.first_where(each => each.question == question)
+    else return "You chose this passage yourself."
+  goal = entry.goal
+    else return "This can't complete a claim yet: {document} has no likely passage for another feature."
+  "{document} needs {goal.missing} more features to cover {application.name_claims([goal.target])}."
+}
+
+// The questions that come after this one, as things stand.
+pub fn show_next(review: Review, question: Question, rows: Size) {
+  next = review.waiting.first_items(rows + 1).filter(entry => entry.question != question)
+  if next.is_empty() { return }
+
+  ui.panel("Next in the queue", padding: (1, 0), border_style: styles.muted, () => {
+    for entry in next.first_items(rows) {
+      ui.label(summary(review.case, entry), style: styles.muted)
+    }
+  })
+}
+
+fn summary(case: Case, entry: Entry) -> Text {
+  feature = case.feature(entry.question)
+  skipped = if entry.turn > 0 { "(skipped) " } else { "" }
+  "{tag(entry.question.document).pad_end(4)}{feature.name.pad_end(5)} {skipped}{feature.wording}"
+}

@@ -1,0 +1,59 @@
+// A Session runs the view with no terminal.
+import ./samples
+import ./verdicts { Verdicts }
+
+type Desk { app: App, session: ui.Session }
+
+fn Desk.new(size: (Int, Int) = (80, 24)) -> Desk {
+  var desk = Desk {
+    app: App(Review(samples.gel_case(), Verdicts.new())),
+    session: ui.Session.new(size),
+  }
+
+  _ = desk.press("")
+  desk
+}
+
+// Types the keys, and returns the text on the screen.
+fn Desk.press(edit self, keys: Str) -> Text {
+  Desk { app, session } = edit self
+  session.send_keys(keys)
+  session.render((edit provider) => with ui.View = edit provider { show(edit app) }).text()
+}
+
+fn shows(screen: Str, parts: [Str]) -> Bool { parts.all(part => screen.contains(part)) }
+
+test "a question shows the feature, the passage and what hangs on it" {
+  var desk = Desk()
+  expect shows(desk.press(""), [
+    "0 of 3 claims fully covered",
+    "Feature 1.1 · inherited by claims 2 and 3",
+    "5 to 15 wt% glycerol",
+    "D2 baker.txt · [0011], line 2",
+    "It has 10 to 20 wt% glycerol.",
+    "D2 needs 2 more features to cover claim 1.",
+  ])
+  expect desk.press("y").contains("With a yes, D2 fully covers claim 1.")
+  expect shows(desk.press("y"), ["It now fully covers claim 1.", "1 of 3 claims", "Feature 2.1"])
+  expect shows(desk.press("u"), ["0 of 3 claims", "Xanthan thickens"])
+}
+
+test "each key gives its own verdict, until the queue is empty" {
+  var desk = Desk()
+  _ = desk.press("pnys")
+  expect desk.app.review.verdicts.list().map(((_, verdict)) => verdict)
+    == [:partly, :does_not, :discloses]
+  expect desk.press("nnnnn").contains("No likely passages are left")
+  expect desk.app.review.verdicts.list().size == 6
+}
+
+test "a paste isn't a verdict" {
+  var desk = Desk()
+  _ = desk.press("\x1b[200~yyy\x1b[201~")
+  expect desk.app.review.verdicts.list().is_empty()
+}
+
+test "a tall window shows the next questions too" {
+  var desk = Desk((80, 40))
+  expect shows(desk.press(""), ["Next in the queue", "D2  1.2   a xanthan thickener"])
+}
