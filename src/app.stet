@@ -1,18 +1,45 @@
 // The state of the interface, and what each of the examiner's commands does to it.
 import ./case { tag }
+import ./folder
 import ./queue
-import ./review { Review }
-import ./verdicts { Verdict }
+import ./review { Change, Review }
+import ./verdicts { Question, Verdict }
+import ./verdicts_file { Record }
 
 // What her last command did.
-pub data Notice { text: Text = "" }
+pub data Notice { text: Text = "", is_warning: Bool = false }
 
-pub type App { pub readonly review: Review, pub notice: Notice = Notice {} }
+pub type App {
+  path: Path,
+  pub readonly review: Review,
+  unmatched: Frozen<List<Record>>,
+  pub readonly notice: Notice,
+}
+  // No other command changes a verdict.
+  claim every method except [answer, undo, commit] {
+    identical(@review.verdicts, old @review.verdicts)
+  }
 
-pub fn App.new(take review: Review) -> App { App { review } }
+pub fn App.new(take path: Path, take review: Review, take unmatched: List<Record>) -> App {
+  var notice = Notice {}
+  if not unmatched.is_empty() {
+    count = unmatched.size.with_noun("saved verdict", "saved verdicts")
+    notice = Notice {
+      text: "Not counted: {count} on wording that has changed or gone.",
+      is_warning: true,
+    }
+  }
+
+  App { path, review, unmatched: Frozen.of(unmatched), notice }
+}
 
 // Gives a verdict on the question that's on the screen, or with none, withdraws its verdict.
 pub fn App.answer(edit self, verdict: Verdict?) {
+  claim every each: Question {
+    @review.verdicts.get(each) == (old @review).verdicts.get(each)
+      or ((old @review).asked() == each and @review.verdicts.get(each) == verdict)
+  }
+
   question = @review.asked() else return
   case = @review.case
   var text = "{case.feature(question).name} in {tag(question.document)}: "
@@ -22,13 +49,41 @@ pub fn App.answer(edit self, verdict: Verdict?) {
     text.add(" It now fully covers {case.application.name_claims(completed)}.")
   }
 
-  @review.answer(verdict)
-  @notice = Notice { text }
+  var next = @review
+  next.answer(verdict)
+  @commit(next, text)
 }
 
 pub fn App.undo(edit self) {
-  @notice = Notice { text: if @review.changes.is_empty() { "Nothing to undo." } else { "Undone." } }
-  @review.undo()
+  claim every each: Question {
+    @review.verdicts.get(each) == (old @review).verdicts.get(each)
+      or (old @review).changes.last()
+        == Change { question: each, before: @review.verdicts.get(each) }
+  }
+
+  if @review.changes.is_empty() {
+    @notice = Notice { text: "Nothing to undo in this sitting." }
+    return
+  }
+
+  var next = @review
+  next.undo()
+  @commit(next, "Undone.")
+}
+
+// The screen moves on only once the verdicts are on the disk.
+fn App.commit(edit self, take next: Review, success: Str) {
+  claim identical(@review, old @review) or identical(@review, old next)
+  claim identical(@review, old @review)
+    or any folder.save_verdicts(_, saved, _) returned _ { identical(@review, saved) }
+
+  folder.save_verdicts(@path, next, @unmatched) catch trouble {
+    @notice = Notice { text: "Not saved, so try again: {trouble.message}", is_warning: true }
+    return
+  }
+
+  @review = next
+  @notice = Notice { text: success }
 }
 
 pub fn App.skip(edit self) {

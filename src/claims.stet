@@ -32,7 +32,8 @@ pub data NewFeature { wording: Text, synonyms: List<Text> = [] }
 pub fn Application.new() -> Application { Application {} }
 
 pub fn Application.add_claim(edit self, label: Str, parents: [Size], added: [NewFeature]) {
-  require not added.is_empty(), every parent in parents { parent < @claims.size }
+  require not added.is_empty()
+  require every parent in parents { parent < @claims.size }
 
   own = List.filled_by(added.size, at => Size(@features.size + at))
   child = Claim { label, parents, own, features: with_inherited(@claims, parents, own) }

@@ -114,5 +114,6 @@ fn add_draft(edit application: Application, draft: Draft) {
     fail Mistake { line: draft.line, problem: :repeated_feature }
   }
 
+  // allow(slow-guard): a claim has only a few parents.
   application.add_claim(draft.label, draft.parents, draft.features)
 }

@@ -1,11 +1,49 @@
 // The files in a case's folder. No other module touches the disk.
 import io
+import json
 import ./case { Case }
 import ./claims { Application }
 import ./claims_file
 import ./documents { Document }
+import ./review { Review }
+import ./verdicts { Verdicts }
+import ./verdicts_file { Loaded, Record }
 
 pub data Trouble { message: Text }
+
+// Each run saves all the verdicts that it knows of, so a second one would erase the first one's.
+pub fn lock(folder: Path) -> io.Lock {
+  io.lock("{folder}/", 0s) catch e {
+    if e.reason is :busy {
+      fail Trouble { message: "this case is already open in another window" }
+    }
+
+    fail Trouble { message: e.unquoted() }
+  }
+}
+
+pub fn load_verdicts(folder: Path, case: Case) -> Loaded {
+  bytes = io.read("{folder}/verdicts.json") catch e {
+    if e.reason is :missing { return Loaded { verdicts: Verdicts.new(), unmatched: [] } }
+    fail Trouble { message: e.unquoted() }
+  }
+
+  verdicts_file.decode(case, bytes) catch e {
+    reason = match e {
+      json.Error(problem) => "{problem}"
+      verdicts_file.Repeated(second) => "verdict {second.position} repeats an earlier question"
+    }
+
+    fail Trouble { message: "verdicts.json is damaged: {reason}" }
+  }
+}
+
+pub fn save_verdicts(folder: Path, review: Review, unmatched: [Record]) {
+  claim if succeeds { io.save returned _ }
+
+  text = verdicts_file.encode(review.case, review.verdicts, unmatched)
+  io.save("{folder}/verdicts.json", text) catch e { fail Trouble { message: e.unquoted() } }
+}
 
 pub fn load_case(folder: Path) -> Case { Case(load_claims(folder), load_documents(folder)) }
 

@@ -11,13 +11,16 @@ import extra/term_ui as ui
 import ./app { App }
 import ./folder
 import ./review { Review }
-import ./verdicts { Verdicts }
 import ./view
 
 // Charts the claims in FOLDER/claims.txt against the text files in FOLDER/documents.
 data Options { folder: cli.File }
 
 Options is cli.Cli { folder as "FOLDER" }
+
+// A verdict is given or taken back only in the handlers of the keys that say so.
+claim never uses App.answer except [view.verdict_keys]
+claim never uses App.undo except [view.verdict_keys]
 
 // How long the program has to finish after a signal such as SIGTERM.
 const time_to_stop = 5s
@@ -36,7 +39,10 @@ fn run_on_screen(edit app: App) -> ui.Ending {
 }
 
 fn run(path: Path) -> ui.Ending {
-  var app = App(Review(folder.load_case(path), Verdicts.new()))
+  case = folder.load_case(path)
+  _lock = folder.lock(path)
+  loaded = folder.load_verdicts(path, case)
+  var app = App(path, Review(case, loaded.verdicts), loaded.unmatched)
   run_on_screen(edit app) catch e {
     fail folder.Trouble { message: "can't use the terminal: {e}" }
   }

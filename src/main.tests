@@ -1,6 +1,8 @@
 // These tests run the real main on a simulated machine.
 import extra/tui
-import server/scenarios { HostProcess, becomes_true, run_command, start_command, write_file }
+import server/scenarios {
+  HostProcess, becomes_true, read_file, run_command, start_command, write_file,
+}
 import ./samples
 
 const case_files: List<(Str, Str)> = [
@@ -68,5 +70,44 @@ test "a document that can't be read is never passed over" with scenarios {
 
     write_file("case/documents/cole", "\n")
     expect refusal("case") == "claimchart: cole has no text in it\n"
+  })
+}
+
+test "a verdict on the screen survives a kill, and the next run goes on from it" with scenarios {
+  with_case(() => {
+    first = start("glycerol")
+    press(first, "y", "confirmed")
+    first.signal(:kill)
+    _ = first.wait_for_exit(1s)
+    press(start("Xanthan thickens"), "y", "1 of 3 claims")
+  })
+}
+
+test "a second copy can't open a case that's being worked on" with scenarios {
+  with_case(() => {
+    first = start("glycerol")
+    first.type_text("y")
+    expect refusal("case") == "claimchart: this case is already open in another window\n"
+    press(first, "y", "1 of 3 claims")
+  })
+}
+
+test "damaged verdicts are left alone" with scenarios {
+  with_case(() => {
+    write_file("case/verdicts.json", "\{\"verdicts\": [")
+    expect refusal("case").starts_with("claimchart: verdicts.json is damaged")
+    expect read_file("case/verdicts.json") == "\{\"verdicts\": ["
+  })
+}
+
+test "an amended feature is asked about afresh" with scenarios {
+  with_case(() => {
+    first = start("glycerol")
+    press(first, "yy", "1 of 3 claims")
+    first.type_text("q")
+    _ = first.wait_for_exit(1s)
+    write_file("case/claims.txt", samples.claims_text.replace("5 to 15", "5 to 9"))
+    second = start("Not counted: 1 saved verdict")
+    expect screen(second).contains("0 of 3 claims") and screen(second).contains("5 to 9 wt%")
   })
 }

@@ -16,7 +16,7 @@ pub fn show(edit app: App) {
   title_bar(app.review)
   queue_screen(edit app)
   if ui.is_pressed(:char('q'), help: "quit") { ui.quit() }
-  ui.text(app.notice.text, style: styles.good)
+  ui.text(app.notice.text, style: if app.notice.is_warning { styles.bad } else { styles.good })
   ui.key_help()
 }
 
@@ -41,20 +41,33 @@ fn queue_screen(edit app: App) {
       question_view.show(app.review, question)
       if rows >= roomy_rows { question_view.show_next(app.review, question, next_rows) }
     })
-
-    verdict_keys(edit app)
-    if ui.is_pressed(:char('s'), help: "skip") { app.skip() }
   } else {
     ui.panel("Done", height: :fill, padding: (1, 0), () => {
       ui.text("No likely passages are left to ask about.")
     })
   }
 
-  if ui.is_pressed(:char('u'), help: "undo") { app.undo() }
+  verdict_keys(edit app)
+  if app.review.asked() is not none and ui.is_pressed(:char('s'), help: "skip") { app.skip() }
 }
 
 fn verdict_keys(edit app: App) {
-  if ui.is_pressed(:char('y'), help: "yes") { app.answer(:discloses) }
-  if ui.is_pressed(:char('p'), help: "in part") { app.answer(:partly) }
-  if ui.is_pressed(:char('n'), help: "no") { app.answer(:does_not) }
+  claim before App.answer(_, verdict) {
+    match verdict {
+      some(:discloses) => last ui.is_pressed(key: :char('y')) returned true
+      some(:partly) => last ui.is_pressed(key: :char('p')) returned true
+      some(:does_not) => last ui.is_pressed(key: :char('n')) returned true
+      none => last ui.is_pressed(key: :char('x')) returned true
+    }
+  }
+
+  claim before App.undo(_) { last ui.is_pressed(key: :char('u')) returned true }
+
+  if app.review.asked() is not none {
+    if ui.is_pressed(:char('y'), help: "yes") { app.answer(:discloses) }
+    if ui.is_pressed(:char('p'), help: "in part") { app.answer(:partly) }
+    if ui.is_pressed(:char('n'), help: "no") { app.answer(:does_not) }
+  }
+
+  if ui.is_pressed(:char('u'), help: "undo") { app.undo() }
 }

@@ -1,12 +1,15 @@
 // A Session runs the view with no terminal.
+import system { FakeDisk }
 import ./samples
 import ./verdicts { Verdicts }
+
+with Fs, Disk, FileInfo, FileControl = FakeDisk.new()
 
 type Desk { app: App, session: ui.Session }
 
 fn Desk.new(size: (Int, Int) = (80, 24)) -> Desk {
   var desk = Desk {
-    app: App(Review(samples.gel_case(), Verdicts.new())),
+    app: App(".", Review(samples.gel_case(), Verdicts.new()), []),
     session: ui.Session.new(size),
   }
 
@@ -56,4 +59,13 @@ test "a paste isn't a verdict" {
 test "a tall window shows the next questions too" {
   var desk = Desk((80, 40))
   expect shows(desk.press(""), ["Next in the queue", "D2  1.2   a xanthan thickener"])
+}
+
+test "a verdict that can't be saved isn't accepted, and can be given again" {
+  var desk = Desk()
+  Fs.free_bytes = 0
+  expect shows(desk.press("y"), ["Not saved", "10 to 20 wt% glycerol"])
+  expect desk.app.review.verdicts.list().is_empty()
+  Fs.free_bytes = 1_000_000
+  expect desk.press("y").contains("1.1 in D2: confirmed.")
 }

@@ -1,5 +1,6 @@
 #!/usr/bin/env python3
 """Types into the built program."""
+import json
 from pathlib import Path
 
 from driver import Program
@@ -11,3 +12,6 @@ program = Program("case")
 program.press("", "glycerol")
 program.press("y", "now fully covers")
 program.quit()
+
+saved = json.loads(Path("case/verdicts.json").read_text())["verdicts"]
+assert [record["verdict"] for record in saved] == ["discloses"], saved

@@ -1,0 +1,18 @@
+import system { FakeDisk }
+import ./samples
+import ./verdicts { Verdicts }
+
+with Fs, Disk, FileInfo, FileControl = FakeDisk.new()
+
+test "a power cut loses no verdict that was accepted" {
+  case = samples.gel_case()
+  var app = App(".", Review(case, Verdicts.new()), [])
+  Disk.power_loss_after = each(0..18)
+  for _ in 0..3 { app.answer(:discloses) }
+  Disk.restart(each(0..10))
+
+  // The one that was being saved may have reached the disk too.
+  accepted = app.review.verdicts.list()
+  kept = folder.load_verdicts(".", case).verdicts.list()
+  expect kept.first_items(accepted.size) == accepted and kept.size <= accepted.size + 1
+}
