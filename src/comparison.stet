@@ -34,10 +34,13 @@ fn may_be_name(quantity: Quantity) -> Bool {
 pub fn cautions(claimed: Quantity, disclosed: Quantity) -> List<Text> {
   var found = List<Text>()
   if claimed.is_approximate or disclosed.is_approximate {
-    found.push("\"about\" isn't allowed for")
+    found.push("\"about\" is taken as exact")
   }
 
-  if claimed.measure != disclosed.measure { found.push("only one says what it's a share of") }
+  if claimed.measure != disclosed.measure {
+    found.push("only one side says by weight, volume or moles")
+  }
+
   if claimed.measure == :bare { found.push("neither has a unit") }
   found
 }

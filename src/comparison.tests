@@ -20,5 +20,6 @@ test "ends that floats would get wrong are compared exactly" {
 test "what the numbers don't settle is pointed out" {
   warnings = compare("5 to 15 wt%", "6 wt%, about 7 wt% or 8%")
     .flat_map(each => each.disclosed.map(disclosed => cautions(each.claimed, disclosed.quantity)))
-  expect warnings == [[], ["\"about\" isn't allowed for"], ["only one says what it's a share of"]]
+  expect warnings
+    == [[], ["\"about\" is taken as exact"], ["only one side says by weight, volume or moles"]]
 }

@@ -11,6 +11,8 @@ import ./units { Measure, Unit }
 // `start` and `end` are the byte offsets of its wording. The range is in the measure's base unit.
 pub data Quantity { start: Size, end: Size, measure: Measure, range: Range, is_approximate: Bool }
 
+pub fn Quantity.quote(self, sentence: Str) -> Text { sentence[@start..@end] }
+
 pub fn find_all(sentence: Str) -> List<Quantity> {
   text = Tokens(sentence)
   var found = List<Quantity>(), subject: Measure? = none, is_subject_used = false, at = 0

@@ -2,16 +2,20 @@
 import extra/term_ui as ui
 import extra/tui { Style, StyledRange }
 import ./case { Case, tag }
+import ./comparison
 import ./matching
 import ./queue { Entry }
+import ./ranges_view
 import ./review { Review }
 import ./styles
 import ./verdicts { Question }
 
-pub fn show(review: Review, question: Question) {
+pub fn show(review: Review, question: Question, columns: Size) {
   case = review.case
   feature = case.feature(question)
   passage = case.passage(question)
+  comparisons = comparison.compare(feature.wording, passage.text)
+  highlights = shared_words(case, question) + ranges_view.highlights(comparisons)
 
   // The name makes each question start at its top.
   ui.scroll("{question}", () => {
@@ -20,9 +24,10 @@ pub fn show(review: Review, question: Question) {
     })
 
     ui.panel("{case.title(question.document)} · {passage.place()}", padding: (1, 0), () => {
-      ui.styled_text(tui.styled_runs(passage.text, shared_words(case, question)))
+      ui.styled_text(tui.styled_runs(passage.text, highlights))
     })
 
+    ranges_view.show(comparisons, feature.wording, passage.text, columns)
     ui.column(padding: (2, 0), () => {
       ui.text("Does this passage disclose the feature?", style: styles.strong)
       ui.text(stakes(review, question), style: styles.muted)

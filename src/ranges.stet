@@ -10,13 +10,13 @@ pub type Range { pub readonly low: End?, pub readonly high: End? }
   // A range is never empty.
   claim ends_meet(@low, @high)
 
-pub table Relation | label: Str {
-  same             | "same as the claimed range"
-  inside           | "inside the claimed range"
-  surrounds        | "contains the claimed range, and more"
-  overlaps         | "overlaps it only in part"
-  touches          | "touches it only at an end"
-  apart            | "outside the claimed range"
+pub table Relation | word: Str  | label: Str {
+  same             | "same"     | "is the same as"
+  inside           | "inside"   | "is contained in"
+  surrounds        | "broader"  | "is broader than"
+  overlaps         | "overlaps" | "overlaps, but isn't contained in,"
+  touches          | "touches"  | "shares only an end point with"
+  apart            | "outside"  | "is outside"
 }
 
 // Returns none if no number lies between the ends.

@@ -37,8 +37,8 @@ fn title_bar(review: Review) {
 
 fn queue_screen(edit app: App) {
   if app.review.asked() is some(question) {
-    ui.with_size((_, rows) => {
-      question_view.show(app.review, question)
+    ui.with_size((columns, rows) => {
+      question_view.show(app.review, question, columns)
       if rows >= roomy_rows { question_view.show_next(app.review, question, next_rows) }
     })
   } else {

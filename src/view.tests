@@ -69,3 +69,13 @@ test "a verdict that can't be saved isn't accepted, and can be given again" {
   Fs.free_bytes = 1_000_000
   expect desk.press("y").contains("1.1 in D2: confirmed.")
 }
+
+test "ranges are drawn against each other, or it says why not" {
+  var desk = Desk()
+  expect shows(desk.press(""), [
+    "claimed    [━━━━━━━━━━━━━━━━━]            5 to 15 wt% glycerol",
+    "overlaps   ┊        [━━━━━━━━━━━━━━━━━]   10 to 20 wt% glycerol",
+  ])
+  expect desk.press("n")
+    .contains("No number in the passage was read as comparable with 5 to 15 wt%.")
+}
