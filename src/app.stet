@@ -86,6 +86,14 @@ fn App.commit(edit self, take next: Review, success: Str) {
   @notice = Notice { text: success }
 }
 
+pub fn App.save_chart(self) { folder.save_chart(@path, @review, @unmatched) }
+
+// Saves the chart in the middle of a sitting.
+pub fn App.write_chart(edit self) {
+  @notice = Notice { text: "Wrote chart.md." }
+  @save_chart() catch trouble { @notice = Notice { text: trouble.message, is_warning: true } }
+}
+
 pub fn App.skip(edit self) {
   @review.skip()
   @notice = Notice { text: "Skipped, with no verdict. It'll come round again." }

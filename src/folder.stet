@@ -2,6 +2,7 @@
 import io
 import json
 import ./case { Case }
+import ./chart
 import ./claims { Application }
 import ./claims_file
 import ./documents { Document }
@@ -43,6 +44,13 @@ pub fn save_verdicts(folder: Path, review: Review, unmatched: [Record]) {
 
   text = verdicts_file.encode(review.case, review.verdicts, unmatched)
   io.save("{folder}/verdicts.json", text) catch e { fail Trouble { message: e.unquoted() } }
+}
+
+pub fn save_chart(folder: Path, review: Review, unmatched: [Record]) {
+  text = chart.markdown(review.case, review.verdicts, unmatched)
+  io.save("{folder}/chart.md", text) catch e {
+    fail Trouble { message: "the verdicts are saved, but the chart isn't: {e.unquoted()}" }
+  }
 }
 
 pub fn load_case(folder: Path) -> Case { Case(load_claims(folder), load_documents(folder)) }

@@ -43,9 +43,13 @@ fn run(path: Path) -> ui.Ending {
   _lock = folder.lock(path)
   loaded = folder.load_verdicts(path, case)
   var app = App(path, Review(case, loaded.verdicts), loaded.unmatched)
-  run_on_screen(edit app) catch e {
+  ending = run_on_screen(edit app) catch e {
     fail folder.Trouble { message: "can't use the terminal: {e}" }
   }
+
+  // However the sitting ended, the chart mustn't be left behind the verdicts.
+  app.save_chart()
+  ending
 }
 
 fn main() -> u8 {
@@ -54,6 +58,7 @@ fn main() -> u8 {
     return io.report(1, "claimchart: {system.unquoted_line(trouble.message)}")
   }
 
+  Console.print("The chart is in {options.folder.text().trim_end_chars("/")}/chart.md")
   match ending {
     :quit => 0
     :interrupted => 130  // as a shell reports Ctrl-C

@@ -111,3 +111,31 @@ test "an amended feature is asked about afresh" with scenarios {
     expect screen(second).contains("0 of 3 claims") and screen(second).contains("5 to 9 wt%")
   })
 }
+
+test "the chart is written on w, and however the sitting ends" with scenarios {
+  with_case(() => {
+    program = start("glycerol")
+    press(program, "yw", "Wrote chart.md")
+    expect read_file("case/chart.md")?.contains("Not covered: 1.2 unfound") == true
+    press(program, "y", "1 of 3 claims")
+    match each(0..4) {
+      0 => program.type_text("q")
+      1 => program.type_text("\x03")
+      2 => program.signal(:term)
+      else => program.signal(:hup)
+    }
+
+    expect program.wait_for_exit(10s) is not none
+    expect read_file("case/chart.md")?.contains("| Claim 1 | Fully covered by D2 |") == true
+  })
+}
+
+test "a chart that can't be written is a failure" with scenarios {
+  with_case(() => {
+    write_file("case/chart.md/in-the-way", "")
+    program = start("glycerol")
+    press(program, "w", "but the chart isn't")
+    program.type_text("q")
+    expect program.wait_for_exit(1s) == 1
+  })
+}

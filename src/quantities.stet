@@ -13,6 +13,15 @@ pub data Quantity { start: Size, end: Size, measure: Measure, range: Range, is_a
 
 pub fn Quantity.quote(self, sentence: Str) -> Text { sentence[@start..@end] }
 
+// The few words after it, which often name the ingredient.
+pub fn Quantity.following(self, sentence: Str) -> Text {
+  clause = sentence[@end..].cut_in(ascii_set(",;.()0123456789")).0
+  var words = clause.words().list()
+  words.truncate(min(4, words.find_where(word => word is "and" | "or" | "-") else words.size))
+  while words.last() is some(word) and prose.is_filler(word) { _ = words.pop() }
+  words.map(word => " {word}").join("")
+}
+
 pub fn find_all(sentence: Str) -> List<Quantity> {
   text = Tokens(sentence)
   var found = List<Quantity>(), subject: Measure? = none, is_subject_used = false, at = 0

@@ -65,9 +65,7 @@ fn show_bar(label: Str, bar: [Char], quantity: Quantity, source: Str, style: Sty
   var runs = [Run { text: label.pad_end(label_columns), style }]
     + bar.map(char => Run { text: "{char}", style: if char == '┊' { styles.muted } else { style } })
 
-  // The words that follow usually name the ingredient.
-  following = source[quantity.end..].cut_in(ascii_set(",;.")).0
   runs.push(Run { text: " {quantity.quote(source)}", style })
-  runs.push(Run { text: following, style: styles.muted })
+  runs.push(Run { text: quantity.following(source), style: styles.muted })
   ui.styled_text(runs, wraps: false)
 }

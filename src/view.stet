@@ -15,6 +15,7 @@ const next_rows = 4
 pub fn show(edit app: App) {
   title_bar(app.review)
   queue_screen(edit app)
+  if ui.is_pressed(:char('w'), help: "write") { app.write_chart() }
   if ui.is_pressed(:char('q'), help: "quit") { ui.quit() }
   ui.text(app.notice.text, style: if app.notice.is_warning { styles.bad } else { styles.good })
   ui.key_help()

@@ -13,5 +13,6 @@ program.press("", "glycerol")
 program.press("y", "now fully covers")
 program.quit()
 
+assert "Fully covered by D1" in Path("case/chart.md").read_text()
 saved = json.loads(Path("case/verdicts.json").read_text())["verdicts"]
 assert [record["verdict"] for record in saved] == ["discloses"], saved

@@ -1,0 +1,107 @@
+import ./samples
+
+fn chart_of(case: Case, answers: [(Size, Size, Size, Verdict)], unmatched: [Record] = []) -> Text {
+  var given = Verdicts.new()
+  for (feature, document, passage, verdict) in answers {
+    given.set(Question { feature, document, passage }, verdict)
+  }
+
+  markdown(case, given, unmatched)
+}
+
+test "a whole chart" {
+  answers: List<(Size, Size, Size, Verdict)> = [
+    (0, 1, 1, :discloses),
+    (1, 1, 0, :discloses),
+    (0, 0, 0, :partly),
+    (2, 0, 1, :does_not),
+  ]
+  expect chart_of(samples.gel_case(), answers) == "# Claim chart\n\n{preface}\n\n" + """
+    ## Documents
+
+    - D1 abel.txt
+    - D2 baker.txt
+
+    ## Claims
+
+    | Claim | Finding | D1 | D2 |
+    |---|---|---|---|
+    | Claim 1 | Fully covered by D2 | 0/2 | 2/2 |
+    | Claim 2, with all of claim 1 | Not covered: 2.1 unfound | 0/3 | 2/3 |
+    | Claim 3, with all of claim 2 | Not covered: 2.1, 3.1 unfound | 0/4 | 2/4 |
+
+    ## What remains unfound
+
+    - 2.1 a pH of 5 to 6
+      - Needed by claims 2 and 3. 1 passage rejected. 1 likely passage not yet judged.
+    - 3.1 menthol
+      - Needed by claim 3. The word search found no likely passage.
+
+    ## Features
+
+    | Feature | D1 | D2 |
+    |---|---|---|
+    | 1.1 5 to 15 wt% glycerol | only in part | confirmed |
+    | 1.2 a xanthan thickener | no likely passage | confirmed |
+    | 2.1 a pH of 5 to 6 | rejected | not yet judged |
+    | 3.1 menthol | no likely passage | no likely passage |
+
+    ## D1 abel.txt
+
+    Fully covers no claim. No confirmed passage for 1.1, 1.2, 2.1, 3.1.
+
+    ### 1.1 5 to 15 wt% glycerol
+
+    [0001], line 1: **only in part**
+
+    > “Glycerol is 8 wt%.”
+
+    - “8 wt%” is contained in the claimed 5 to 15 wt%
+
+    ## D2 baker.txt
+
+    Fully covers claim 1. No confirmed passage for 2.1, 3.1.
+
+    ### 1.1 5 to 15 wt% glycerol
+
+    [0011], line 2: **confirmed**
+
+    > “It has 10 to 20 wt% glycerol.”
+
+    - “10 to 20 wt% glycerol” overlaps, but isn't contained in, the claimed 5 to 15 wt%
+
+    ### 1.2 a xanthan thickener
+
+    [0010], line 1: **confirmed**
+
+    > “Xanthan thickens the gel.”
+
+    """
+}
+
+test "features that are spread over two documents don't cover a claim" {
+  chart = chart_of(samples.gel_case(), [(0, 0, 0, :discloses), (1, 1, 0, :discloses)])
+  expect chart.contains(
+    "| Claim 1 | Not covered: every feature is found, but not in one document |"
+  )
+  expect not chart.contains("Fully covered")
+}
+
+test "verdicts that no longer count are listed" {
+  stale = Record {
+    claim_label: "1",
+    feature: "oil",
+    document: "c",
+    passage: "Oil.",
+    verdict: :discloses,
+  }
+
+  expect chart_of(samples.gel_case(), [], [stale]).ends_with("- Claim 1, “oil”, in c: confirmed\n")
+}
+
+test "other people's words can't break a table or add markup" {
+  case = samples.case_of("Claim 1\n- salt | <b>*ice*", [("a\n# b", "[salt](x) \x1b[2J")])
+  chart = chart_of(case, [(0, 0, 0, :discloses)])
+  expect chart.contains(`| 1.1 salt \| \<b>\*ice\* | confirmed |`) and chart.contains(`\[salt](x)`)
+  expect not chart.contains("\x1b") and not chart.contains("\n# b")
+}
