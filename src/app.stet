@@ -1,6 +1,7 @@
 // The state of the interface, and what each of the examiner's commands does to it.
 import ./case { tag }
 import ./folder
+import ./overview { Cursor }
 import ./queue
 import ./review { Change, Review }
 import ./verdicts { Question, Verdict }
@@ -9,11 +10,15 @@ import ./verdicts_file { Record }
 // What her last command did.
 pub data Notice { text: Text = "", is_warning: Bool = false }
 
+pub type Screen = question | overview
+
 pub type App {
   path: Path,
   pub readonly review: Review,
   unmatched: Frozen<List<Record>>,
   pub readonly notice: Notice,
+  pub readonly screen: Screen = :question,
+  pub cursor: Cursor = Cursor {},
 }
   // No other command changes a verdict.
   claim every method except [answer, undo, commit] {
@@ -97,4 +102,9 @@ pub fn App.write_chart(edit self) {
 pub fn App.skip(edit self) {
   @review.skip()
   @notice = Notice { text: "Skipped, with no verdict. It'll come round again." }
+}
+
+pub fn App.go_to(edit self, take screen: Screen) {
+  @screen = screen
+  @notice = Notice {}
 }

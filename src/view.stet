@@ -4,6 +4,7 @@ import extra/term_ui as ui
 import extra/tui { Style }
 import ./app { App }
 import ./coverage
+import ./overview
 import ./question_view
 import ./review { Review }
 import ./styles
@@ -14,7 +15,11 @@ const next_rows = 4
 
 pub fn show(edit app: App) {
   title_bar(app.review)
-  queue_screen(edit app)
+  match app.screen {
+    :question => queue_screen(edit app)
+    :overview => overview_screen(edit app)
+  }
+
   if ui.is_pressed(:char('w'), help: "write") { app.write_chart() }
   if ui.is_pressed(:char('q'), help: "quit") { ui.quit() }
   ui.text(app.notice.text, style: if app.notice.is_warning { styles.bad } else { styles.good })
@@ -50,6 +55,12 @@ fn queue_screen(edit app: App) {
 
   verdict_keys(edit app)
   if app.review.asked() is not none and ui.is_pressed(:char('s'), help: "skip") { app.skip() }
+  if ui.is_pressed(:char('c'), help: "chart") { app.go_to(:overview) }
+}
+
+fn overview_screen(edit app: App) {
+  overview.show(app.review, edit app.cursor)
+  if ui.is_pressed(:char('c'), help: "questions") or ui.is_pressed(:escape) { app.go_to(:question) }
 }
 
 fn verdict_keys(edit app: App) {

@@ -79,3 +79,30 @@ test "ranges are drawn against each other, or it says why not" {
   expect desk.press("n")
     .contains("No number in the passage was read as comparable with 5 to 15 wt%.")
 }
+
+const down = "\x1b[B"
+const right = "\x1b[C"
+
+// The words on the screen's first line that has this text.
+fn line_with(screen: Str, text: Str) -> Text {
+  (screen.lines().first_where(line => line.contains(text)) else "").words().list().join(" ")
+}
+
+test "the overview shows each document's coverage, and takes no verdicts" {
+  var desk = Desk()
+  screen = desk.press("yync{right}")
+  expect line_with(screen, "Claim 1") == "Claim 1 0/2 [FULL]"
+  expect line_with(screen, "Claim 3") == "Claim 3, with all of claim 2 0/4 2/4"
+  expect line_with(screen, "2.1") == "2.1 a pH of 5 to 6 ? ✗"
+  expect shows(screen, ["D2 baker.txt", "Fully covered by D2."])
+  expect desk.press(down.repeat(3)).contains("D2 has no confirmed passage for 2.1.")
+  _ = desk.press("ypnu")
+  expect desk.app.review.verdicts.list().size == 3
+  expect desk.press("c").contains("Does this passage disclose")
+}
+
+test "documents that don't fit are reached by moving right" {
+  var desk = Desk((44, 24))
+  expect line_with(desk.press("c"), "documents") == "1 of 2 documents D1"
+  expect line_with(desk.press(right + right), "documents") == "1 of 2 documents D2"
+}

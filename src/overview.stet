@@ -1,0 +1,135 @@
+// The chart on the screen: a row for each claim and feature, and a column for each document.
+import unicode
+import extra/term_ui as ui
+import extra/tui { Run, Style }
+import ./case { tag }
+import ./claims { Application }
+import ./coverage
+import ./findings { Finding, Mark }
+import ./review { Review }
+import ./styles
+
+pub data Cursor { row: Size = 0, document: Size = 0 }
+
+type Row = heading(Size) | feature(Size)
+
+const cell_columns = 8
+const min_wording_columns = 36
+
+table style_of(mark: Mark) -> Style {
+  :confirmed => styles.good
+  :partly    => styles.doubtful
+  :waiting   => styles.claimed
+  :rejected  => styles.bad
+  :nothing   => styles.muted
+}
+
+fn rows_of(application: Application) -> List<Row> {
+  var rows = List<Row>()
+  for at, each in application.claims {
+    rows.push(:heading(at))
+    for feature in each.own { rows.push(:feature(feature)) }
+  }
+
+  rows
+}
+
+pub fn show(review: Review, edit cursor: Cursor) {
+  case = review.case
+  rows = rows_of(case.application)
+  claim_findings = findings.for_claims(case, review.verdicts)
+  ui.with_size((columns, _) => {
+    // The documents are shown a page at a time.
+    per_page = max(1, (columns - min_wording_columns) / cell_columns)
+    first = cursor.document - cursor.document % per_page
+    shown = List.filled_by(min(per_page, case.documents.size - first), at => Size(first + at))
+
+    more = if shown.size < case.documents.size {
+      "{shown.size} of {case.documents.size} documents"
+    } else {
+      ""
+    }
+
+    headings = shown.map(document => cell(tag(document), false, styles.strong))
+
+    // The list keeps its last column for a scroll bar.
+    ui.column(width: :fixed(max(columns - 1, 0)), () => show_line(more, styles.muted, headings))
+    selected = cursor
+    cursor.row = ui.list("rows", rows.size, cursor.row, at => {
+      show_row(
+        review,
+        rows[at],
+        claim_findings,
+        shown,
+        if at == selected.row { selected.document } else { none },
+      )
+    })
+  })
+
+  show_details(review, rows[cursor.row], claim_findings, cursor.document)
+  if ui.is_pressed(:left) and cursor.document > 0 { cursor.document -= 1 }
+  if ui.is_pressed(:right) and cursor.document + 1 < case.documents.size { cursor.document += 1 }
+}
+
+fn show_row(review: Review, row: Row, claim_findings: [Finding], shown: [Size], selected: Size?) {
+  case = review.case
+  match row {
+    :heading(at) => {
+      style = Style {
+        ..if claim_findings[at] is :covered(_) { styles.good } else { Style {} },
+        bold: true,
+      }
+
+      show_line(case.application.heading(at), style, shown.map(document => {
+        is_covered = coverage.is_covered(case.application, review.verdicts, at, document)
+        text = if is_covered { "FULL" } else { findings.tally(case, review.verdicts, at, document) }
+        cell(text, selected == document, if is_covered { style } else { Style {} })
+      }))
+    }
+    :feature(at) => {
+      feature = case.application.features[at]
+      show_line("  {feature.name} {feature.wording}", Style {}, shown.map(document => {
+        mark = findings.mark(case, review.verdicts, at, document)
+        cell(mark.symbol, selected == document, style_of(mark))
+      }))
+    }
+  }
+}
+
+fn cell(text: Str, is_selected: Bool, style: Style) -> Run {
+  marked = if is_selected { "[{text}]" } else { text }
+  Run { text: unicode.center(marked, cell_columns), style }
+}
+
+fn show_line(text: Str, style: Style, take cells: List<Run>) {
+  ui.row(() => {
+    ui.label(text, style: style, width: :fill)
+    ui.styled_text(cells, wraps: false, width: :fixed(Size(cells.size * cell_columns)))
+  })
+}
+
+fn show_details(review: Review, row: Row, claim_findings: [Finding], document: Size) {
+  case = review.case
+  ui.panel(case.title(document), height: :fixed(4), padding: (1, 0), () => {
+    match row {
+      :heading(at) => {
+        ui.label("{claim_findings[at].describe(case)}.")
+        missing = coverage.missing(case.application, review.verdicts, at, document)
+        if not missing.is_empty() {
+          ui.label(
+            "{tag(document)} has no confirmed passage for {findings.feature_names(case, missing)}."
+          )
+        }
+      }
+      :feature(at) => {
+        mark = findings.mark(case, review.verdicts, at, document)
+        ui.text("{mark.label}: {case.application.features[at].wording}")
+      }
+    }
+  })
+
+  ui.styled_text(
+    Mark.all.map(mark => Run { text: "{mark.symbol} {mark.label}  ", style: style_of(mark) }),
+    wraps: false,
+  )
+}
