@@ -2,6 +2,7 @@
 import ./case { tag }
 import ./folder
 import ./overview { Cursor }
+import ./picker { Picker }
 import ./queue
 import ./review { Change, Review }
 import ./verdicts { Question, Verdict }
@@ -10,14 +11,14 @@ import ./verdicts_file { Record }
 // What her last command did.
 pub data Notice { text: Text = "", is_warning: Bool = false }
 
-pub type Screen = question | overview
+pub type Screen = question | overview | passages(Picker, is_from_overview: Bool)
 
 pub type App {
   path: Path,
   pub readonly review: Review,
   unmatched: Frozen<List<Record>>,
   pub readonly notice: Notice,
-  pub readonly screen: Screen = :question,
+  pub screen: Screen = :question,
   pub cursor: Cursor = Cursor {},
 }
   // No other command changes a verdict.
@@ -107,4 +108,14 @@ pub fn App.skip(edit self) {
 pub fn App.go_to(edit self, take screen: Screen) {
   @screen = screen
   @notice = Notice {}
+}
+
+pub fn App.browse(edit self, feature: Size, document: Size) {
+  @go_to(:passages(Picker(@review, feature, document), @screen is :overview))
+}
+
+// Puts this question on the screen, or with none, the first one in the queue.
+pub fn App.ask(edit self, question: Question?) {
+  @review.choose(question)
+  @go_to(:question)
 }

@@ -34,6 +34,11 @@ fn rows_of(application: Application) -> List<Row> {
   rows
 }
 
+// Returns none on a claim's own row.
+pub fn Cursor.feature(self, application: Application) -> Size? {
+  if rows_of(application)[@row] is :feature(at) { at } else { none }
+}
+
 pub fn show(review: Review, edit cursor: Cursor) {
   case = review.case
   rows = rows_of(case.application)

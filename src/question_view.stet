@@ -59,7 +59,7 @@ fn stakes(review: Review, question: Question) -> Text {
   application = review.case.application
   document = tag(question.document)
   if review.verdicts.get(question) is some(verdict) {
-    return "Your verdict so far: {verdict.label}."
+    return "Your verdict so far: {verdict.label}. Press x to withdraw it, or Esc to keep it."
   }
 
   if review.verdicts.is_confirmed(question.feature, question.document) {

@@ -2,9 +2,10 @@
 // state only inside a handler.
 import extra/term_ui as ui
 import extra/tui { Style }
-import ./app { App }
+import ./app { App, Screen }
 import ./coverage
 import ./overview
+import ./picker
 import ./question_view
 import ./review { Review }
 import ./styles
@@ -18,10 +19,9 @@ pub fn show(edit app: App) {
   match app.screen {
     :question => queue_screen(edit app)
     :overview => overview_screen(edit app)
+    :passages(_, _) => passages_screen(edit app)
   }
 
-  if ui.is_pressed(:char('w'), help: "write") { app.write_chart() }
-  if ui.is_pressed(:char('q'), help: "quit") { ui.quit() }
   ui.text(app.notice.text, style: if app.notice.is_warning { styles.bad } else { styles.good })
   ui.key_help()
 }
@@ -49,18 +49,47 @@ fn queue_screen(edit app: App) {
     })
   } else {
     ui.panel("Done", height: :fill, padding: (1, 0), () => {
-      ui.text("No likely passages are left to ask about.")
+      ui.text("No likely passages are left to ask about.", style: styles.strong)
+      ui.text(
+        "The word search can miss a passage. To look for one yourself, press c for the chart, "
+          + "and Enter on a feature that's still unfound. Quitting writes chart.md."
+      )
     })
   }
 
   verdict_keys(edit app)
-  if app.review.asked() is not none and ui.is_pressed(:char('s'), help: "skip") { app.skip() }
+  if app.review.asked() is some(question) {
+    if ui.is_pressed(:char('s'), help: "skip") { app.skip() }
+    if ui.is_pressed(:char('b'), help: "browse") { app.browse(question.feature, question.document) }
+  }
+
+  if app.review.chosen is not none and ui.is_pressed(:escape) { app.ask(none) }
   if ui.is_pressed(:char('c'), help: "chart") { app.go_to(:overview) }
+  leaving_keys(edit app)
 }
 
 fn overview_screen(edit app: App) {
   overview.show(app.review, edit app.cursor)
+  if app.cursor.feature(app.review.case.application) is some(feature)
+      and ui.is_pressed(:enter, help: "passages") {
+    app.browse(feature, app.cursor.document)
+  }
+
   if ui.is_pressed(:char('c'), help: "questions") or ui.is_pressed(:escape) { app.go_to(:question) }
+  leaving_keys(edit app)
+}
+
+// Letters go to the search box here.
+fn passages_screen(edit app: App) {
+  :passages(list, is_from_overview) = edit app.screen else return
+  back: Screen = if is_from_overview { :overview } else { :question }
+  if picker.show(app.review, edit list) is some(question) { app.ask(question) }
+  if ui.is_pressed(:escape, help: "back") { app.go_to(back) }
+}
+
+fn leaving_keys(edit app: App) {
+  if ui.is_pressed(:char('w'), help: "write") { app.write_chart() }
+  if ui.is_pressed(:char('q'), help: "quit") { ui.quit() }
 }
 
 fn verdict_keys(edit app: App) {
@@ -81,5 +110,7 @@ fn verdict_keys(edit app: App) {
     if ui.is_pressed(:char('n'), help: "no") { app.answer(:does_not) }
   }
 
+  is_judged = app.review.asked() is some(question) and app.review.verdicts.get(question) is not none
+  if is_judged and ui.is_pressed(:char('x')) { app.answer(none) }
   if ui.is_pressed(:char('u'), help: "undo") { app.undo() }
 }

@@ -1,5 +1,6 @@
 // A Session runs the view with no terminal.
 import system { FakeDisk }
+import ./folder
 import ./samples
 import ./verdicts { Verdicts }
 
@@ -105,4 +106,69 @@ test "documents that don't fit are reached by moving right" {
   var desk = Desk((44, 24))
   expect line_with(desk.press("c"), "documents") == "1 of 2 documents D1"
   expect line_with(desk.press(right + right), "documents") == "1 of 2 documents D2"
+}
+
+test "she can find and confirm a passage that the word search missed" {
+  var desk = Desk()
+  expect desk.press("yyy").contains("2 of 3 claims")
+  expect shows(desk.press("c{right}{down.repeat(6)}\r"), [
+    "3.1 menthol",
+    "D2 baker.txt · 5 passages",
+  ])
+  expect desk.press("zzz\r").contains("0 passages")
+  expect desk.press("\x7f\x7f\x7fskin pepper").contains("1 passage ")
+  expect shows(desk.press("\r"), ["Peppermint oil", "With a yes, D2 fully covers claim 3."])
+  expect desk.press("y").contains("3 of 3 claims")
+}
+
+test "an earlier verdict can be changed or withdrawn" {
+  var desk = Desk()
+  expect desk.press("yyc{right}{down}\r").contains("(confirmed) It has 10 to 20 wt% glycerol.")
+  expect desk.press("\r").contains("Your verdict so far: confirmed.")
+  expect shows(desk.press("x"), ["verdict withdrawn", "0 of 3 claims"])
+  expect desk.press("u").contains("1 of 3 claims")
+  expect shows(desk.press("p"), ["only in part", "0 of 3 claims"])
+}
+
+test "Esc goes back to where she came from" {
+  var desk = Desk()
+  expect desk.press("b").contains("5 passages")
+  expect desk.press("\x1b").contains("Does this passage disclose")
+  expect desk.press("b{down}\r").contains("A rinse has")
+  expect desk.press("\x1b").contains("It has 10 to 20")
+  _ = desk.press("c{down}\r")
+  expect desk.press("\x1b").contains("Claim 2, with all of claim 1")
+}
+
+test "whatever she presses, only a verdict key gives a verdict, on the passage that's shown" (
+  choices: List<u8>,
+) {
+  var desk = Desk(), screen = desk.press("")
+  for choice in choices.first_items(40) {
+    events = desk.session.active_events()
+    event = events[choice % events.size]
+    before = desk.app.review.verdicts
+    desk.session.send_event(event)
+    shown = replace(edit screen, desk.press(""))
+
+    after = desk.app.review.verdicts
+    for (question, _) in before.list() + after.list() {
+      if before.get(question) == after.get(question) or event is :key(:char('u'), _) { continue }
+
+      case = desk.app.review.case
+      expect event is :key(:char('y' | 'p' | 'n' | 'x'), :plain)
+      expect shows(shown, [
+        case.feature(question).wording[..],
+        case.passage(question).text[..],
+        "Does this",
+      ])
+    }
+
+    expect folder.load_verdicts(".", desk.app.review.case).verdicts.list() == after.list()
+  }
+}
+
+test "every screen can be drawn at any size" (columns: u8, rows: u8) {
+  var desk = Desk((Int(columns), Int(rows)))
+  for keys in ["b", "\r", "c", down, "\r"] { _ = desk.press(keys) }
 }
