@@ -76,8 +76,11 @@ fn can_start(text: Tokens, at: Int) -> Bool {
     return false
   }
 
+  // A limit that could be read would have begun at these words.
+  if before is "than" | "equal" or hedges.has(before) { return false }
+
   if not text.is_glued(at) or before == "ph" { return true }
-  if text.is_kind(at - 1, :symbol) { return not before is "-" | "/" | "^" | "°" }
+  if text.is_kind(at - 1, :symbol) { return not before is "-" | "+" | "/" | "^" | "°" }
   text.word(at) is "<" | ">" | "≤" | "≥"
 }
 
@@ -86,46 +89,113 @@ fn can_start(text: Tokens, at: Int) -> Bool {
 type Phrase { first: Limit, second: Limit? = none, next: Int, is_clear: Bool = true }
 
 const range_words: List<Str> = ["to", "up to", "through", "-", "~"]
+const max_aside_tokens = 6  // How many words may come between the parts of one range.
 const conjunctions: List<Str> = [", and", ", but", "and", "but", ","]
 
 fn read_phrase(text: Tokens, at: Int) -> Phrase? {
   takes_unit = text.word(at - 1) != "ph" and text.after(at - 2, "ph of") is none
   after_between = text.after(at, "between")
   first = try read_limit(text, after_between else at, takes_unit)
-  alone = Phrase { first, next: first.next }
+  if first.side != :exact and follows_denial(text, at) { return Phrase.unclear(first, first.next) }
 
   if text.after_any(first.next, ["±", "+ / -"]) is some(next) {
-    margin = read_limit(text, next, takes_unit) else return Phrase { ..alone, is_clear: false }
+    margin = read_limit(text, next, takes_unit) else return Phrase.unclear(first, first.next)
     return with_margin(first, margin)
   }
 
-  after_and = if after_between is none { none } else { text.after(first.next, "and") }
-  if (after_and else text.after_any(first.next, range_words)) is some(next) {
-    is_chain = text.word(first.next - 2) == "c" and text.is_glued(next)  // As in "C10-14 alkyl".
-    second = read_limit(text, next, takes_unit and not is_chain)
-      else return Phrase { ..alone, is_clear: not text.is_kind(next, :numeral) }
-    if not first.goes_with(second) { return alone }
+  read_joined(text, at, first, takes_unit)
+    else read_two_sided(text, first, takes_unit)
+    else read_list(text, first)
+    else Phrase { first, next: first.next }
+}
 
-    // "10-3 M" is more likely a power of ten that lost its superscript than a falling range.
-    is_power =
-      text.word(first.next) == "-" and first.unit is none and first.value.compare(second.value) > 0
-    is_clear = first.side != :upper and second.side != :lower and not is_power
-    return Phrase { first, second, next: second.next, is_clear }
+fn Phrase.unclear(take first: Limit, next: Int) -> Phrase {
+  Phrase { first, next, is_clear: false }
+}
+
+// As in "must not be allowed to exceed 5%", where the limit means the opposite of what it says.
+fn follows_denial(text: Tokens, at: Int) -> Bool {
+  for before in reverse at - max_aside_tokens..at {
+    if denials.has(text.word(before)) { return true }
+    if text.is_kind(before, :numeral) or text.word(before) is "." | ";" { return false }
   }
 
+  false
+}
+
+// Reads the rest of "5 to 10%" or "between 5% of the gel and 10%". Taking those for two single
+// values would be the worst mistake, since one could be inside a range that the whole only
+// overlaps.
+fn read_joined(text: Tokens, start: Int, first: Limit, takes_unit: Bool) -> Phrase? {
+  is_between = text.word(start) == "between"
+  joiners: List<Str> = if is_between { range_words + ["and"] } else { range_words }
+  var join = first.next
+  while text.after_any(join, joiners) is none {
+    is_aside = text.is_kind(join, :word) and text.word(join) != "and"
+    if not is_aside or join - first.next == max_aside_tokens { return none }
+    join += 1
+  }
+
+  next = try text.after_any(join, joiners)
+  is_chain = text.word(join - 2) == "c" and text.is_glued(next)  // As in "C10-14 alkyl".
+  second = read_limit(text, next, takes_unit and not is_chain) else {
+    is_unreadable = join == first.next and text.is_kind(next, :numeral)
+    return if is_unreadable { Phrase.unclear(first, first.next) } else { none }
+  }
+
+  are_shares = first.is_share() and second.is_share()
+  if not first.goes_with(second) {
+    return if are_shares { Phrase.unclear(first, second.next) } else { none }
+  }
+
+  // "5 g of salt to 100 g of water" is two amounts, but "5% salt to 10%" could be either.
+  if join > first.next {
+    if second.unit is none or first.unit is none { return none }
+    if not is_between and text.word(start - 1) != "from" {
+      return if are_shares and first.side == :exact {
+        Phrase.unclear(first, second.next)
+      } else {
+        none
+      }
+    }
+  }
+
+  // "10-3 M" is more likely a power of ten that lost its superscript than a falling range.
+  is_power = text.word(join) == "-" and first.unit is none and first.value.compare(second.value) > 0
+  is_clear = first.side != :upper and second.side != :lower and not is_power
+  Phrase { first, second, next: second.next, is_clear }
+}
+
+// Reads the rest of "at least 5, 10 or 15%", whose later numbers aren't single values.
+fn read_list(text: Tokens, first: Limit) -> Phrase? {
+  if first.side == :exact { return none }
+
+  var end = first.next
+  while text.after_any(end, [", or", "or", ","]) is some(next)
+      and read_limit(text, next, true) is some(item)
+      and item.side == :exact
+      and first.goes_with(item) {
+    end = item.next
+  }
+
+  if end == first.next { none } else { Phrase.unclear(first, end) }
+}
+
+// Reads the rest of "at least 5% but less than 10%".
+fn read_two_sided(text: Tokens, first: Limit, takes_unit: Bool) -> Phrase? {
   next = text.after_any(first.next, conjunctions) else first.next
-  second = read_limit(text, next, takes_unit) else return alone
+  second = try read_limit(text, next, takes_unit)
   both = match (first.side, second.side) {
     (:lower, :upper) => Phrase { first, second, next: second.next }
     (:upper, :lower) => Phrase { first: second, second: first, next: second.next }
-    else => return alone
+    else => return none
   }
 
   // "Below 5 °C and above 40 °C" is two ranges.
   if first.goes_with(second) and both.range(both.unit() else Unit { measure: :bare }) is not none {
     both
   } else {
-    alone
+    none
   }
 }
 

@@ -107,3 +107,42 @@ test "any wording gives quantities in order, that don't overlap" (choices: List<
     end = found.end
   }
 }
+
+test "a range isn't taken for two single values" {
+  expect read("from about 20° C. to about 30° C. for 5 min. to 10 min. Then")
+    == "~[20,30] temperature; [300,600] duration"
+  expect read("-5°C to +10°C") == "[-5,10] temperature"
+  expect read("from 5 wt% of the gel to 10 wt% of the gel") == "[5,10] weight_share"
+  expect read("between 5% glycerol and 10% glycerol") == "[5,10] share"
+  expect read("zero to 5 wt%") == "[0,5] weight_share"
+  expect read("add 5 g of salt to 100 g of water") == "[5,5] mass; [100,100] mass"
+  expect read("2% salt and water to 100%") == "[2,2] share; [100,100] share"
+  expect read("2 wt% salt is added to the gel") == "[2,2] weight_share"
+  for wording in ["5% glycerol to 10% glycerol", "5 vol% to 10 wt%", "12 500 to about 20,000 ppm"] {
+    expect (wording, read(wording)) == (wording, "")
+  }
+}
+
+test "a limit isn't taken for a single value, or for its opposite" {
+  for wording in [
+    "max. 5 wt%",
+    "5 wt% maximum",
+    "as much as 5 wt%",
+    "without exceeding 5 wt%",
+    "less than or equal 5 wt%",
+    "5 wt% or less",
+  ] {
+    expect (wording, read(wording)) == (wording, "[0,5] weight_share")
+  }
+
+  expect read("up to, but not including, 5%") == "[0,5) share"
+  expect read("equal or greater than 5%") == "[5,) share"
+  for wording in [
+    "must not be allowed to exceed 5%",
+    "does not, in general, exceed 5%",
+    "at least 5, 10 or 15 wt%",
+    "at least 5%, 10%, or 15%",
+  ] {
+    expect (wording, read(wording)) == (wording, "")
+  }
+}

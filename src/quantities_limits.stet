@@ -23,8 +23,11 @@ fn Limit.goes_with(self, other: Limit) -> Bool {
   units.can_compare(ours.measure, theirs.measure)
 }
 
+fn Limit.is_share(self) -> Bool { @unit?.measure.is_share() == true }
+
 const more_words: List<Str> = ["more", "greater", "higher", "larger", "longer", "above"]
 const less_words: List<Str> = ["less", "fewer", "lower", "smaller", "shorter", "below"]
+const denials: List<Str> = ["no", "not", "never", "cannot", "without", "neither", "nor"]
 const hedges: List<Str> = ["about", "approximately", "approx .", "around", "ca .", "~", "≈"]
 
 fn side_of(word: Str) -> Side? {
@@ -36,16 +39,34 @@ type Prefix { side: Side, is_included: Bool, next: Int }
 
 // Longer phrases come before those that they begin with.
 const fixed_prefixes: List<(Side, Bool, List<Str>)> = [
-  (:lower, true, ["at least", "a minimum of", "at or above", "≥", "≧", "⩾", "> ="]),
-  (:upper, true, ["at most", "a maximum of", "at or below", "≤", "≦", "⩽", "< ="]),
-  (:upper, false, ["up to but not including", "below", "under", "<"]),
+  (
+    :lower,
+    true,
+    [
+      "at least", "a minimum of", "minimum", "min .", "as low as", "as little as", "at or above",
+      "≥", "≧", "⩾", "> =",
+    ],
+  ),
+  (
+    :upper,
+    true,
+    [
+      "at most", "a maximum of", "maximum", "max .", "max", "as high as", "as much as",
+      "at or below", "≤", "≦", "⩽", "< =",
+    ],
+  ),
+  (
+    :upper,
+    false,
+    ["up to but not including", "up to , but not including ,", "below", "under", "<"],
+  ),
   (:upper, true, ["up to and including", "up to"]),
   (:lower, false, ["above", "over", "in excess of", "exceeding", "exceeds", "exceed", ">"]),
 ]
 
 fn read_prefix(text: Tokens, at: Int) -> Prefix? {
   // "Not more than 5" is the opposite of "more than 5".
-  if text.after_any(at, ["no", "not", "never", "cannot"]) is some(after_not) {
+  if text.after_any(at, denials) is some(after_not) {
     verbs: List<Str> = ["be", "to", "contain", "comprise", "include", "have"]
     denied = try read_plain_prefix(text, text.after_any(after_not, verbs) else after_not)
     side: Side = if denied.side == :lower { :upper } else { :lower }
@@ -56,10 +77,10 @@ fn read_prefix(text: Tokens, at: Int) -> Prefix? {
 }
 
 fn read_plain_prefix(text: Tokens, at: Int) -> Prefix? {
-  after_equal = text.after(at, "equal to or")
+  after_equal = text.after_any(at, ["equal to or", "equal or"])
   comparative = after_equal else at
   if side_of(text.word(comparative)) is some(side) and text.word(comparative + 1) == "than" {
-    or_equal = text.after(comparative + 2, "or equal to")
+    or_equal = text.after_any(comparative + 2, ["or equal to", "or equal"])
     is_included = after_equal is not none or or_equal is not none
     return Prefix { side, is_included, next: or_equal else comparative + 2 }
   }
@@ -72,11 +93,15 @@ fn read_plain_prefix(text: Tokens, at: Int) -> Prefix? {
 }
 
 // Reads the "or more" in "5% or more", but not in "5%, or more preferably 8%" or "or more than 8%".
-fn read_suffix(text: Tokens, at: Int) -> Side? {
+fn read_suffix(text: Tokens, at: Int) -> (Side, Int)? {
+  if text.word(at) is "max" | "maximum" | "minimum" and not text.is_kind(at + 1, :numeral) {
+    return (if text.word(at) == "minimum" { :lower } else { :upper }, at + 1)
+  }
+
   is_suffix = text.word(at) == "or" or text.after_any(at, ["and above", "and below"]) is not none
   following = text.word(at + 2)
   goes_on = following == "than" or following.ends_with("ly") or text.is_kind(at + 2, :numeral)
-  if is_suffix and not goes_on { side_of(text.word(at + 1)) } else { none }
+  if is_suffix and not goes_on { (try side_of(text.word(at + 1)), at + 2) } else { none }
 }
 
 fn read_limit(text: Tokens, at: Int, takes_unit: Bool) -> Limit? {
@@ -93,8 +118,8 @@ fn read_limit(text: Tokens, at: Int, takes_unit: Bool) -> Limit? {
     }
 
     (limit.side, limit.is_included) = (words.side, words.is_included)
-  } else if read_suffix(text, limit.next) is some(side) {
-    (limit.side, limit.next) = (side, limit.next + 2)
+  } else if read_suffix(text, limit.next) is some((side, next)) {
+    (limit.side, limit.next) = (side, next)
     if takes_unit { limit.read_unit(text) }
   }
 
@@ -132,4 +157,8 @@ fn Limit.read_unit(edit self, text: Tokens) {
   if (units.read_unit(text, @next) else noun) is some((unit, next)) {
     (@unit, @next) = (unit, next)
   }
+
+  // The point in "80° C. to 90° C." doesn't end the sentence.
+  goes_on = text.all.get(@next + 1) is some(token) and token.text is "to" | "and" | "or" | "-" | "±"
+  if @unit is not none and text.word(@next) == "." and goes_on { @next += 1 }
 }

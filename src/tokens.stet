@@ -133,7 +133,14 @@ pub fn Tokens.after_any(self, at: Int, phrases: [Str]) -> Int? {
 // Reads a number such as "-20", "0,5", "10,000" or "1.5 × 10⁻³", and returns the position after it.
 pub fn Tokens.number(self, at: Int) -> (Fraction, Int)? {
   is_negative = @word(at) == "minus" or (@word(at) == "-" and @is_glued(at + 1))
-  first = if is_negative { at + 1 } else { at }
+  is_positive = @word(at) == "+" and @is_glued(at + 1)
+  first = if is_negative or is_positive { at + 1 } else { at }
+
+  // A number that's spelled out counts only where it begins a range, as in "zero to 5%".
+  if @word(at + 1) == "to" and small_numbers.find(@word(at)) is some(spelled) {
+    return (Fraction(spelled), at + 1)
+  }
+
   if not @is_kind(first, :numeral) { return none }
 
   value = (try numeral_value(@word(first))).times(Fraction(if is_negative { -1 } else { 1 }))
@@ -152,6 +159,10 @@ pub fn Tokens.number(self, at: Int) -> (Fraction, Int)? {
   (exponent, end) = try @exponent(exponent_at)
   (value.times_ten_to(exponent), end)
 }
+
+const small_numbers: List<Str> = [
+  "zero", "one", "two", "three", "four", "five", "six", "seven", "eight", "nine", "ten",
+]
 
 // A float's exponent has three digits at most too.
 const max_exponent_digits = 3
