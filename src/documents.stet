@@ -1,5 +1,7 @@
 // An earlier document, cut into passages that are short enough to judge on one screen.
 import ./prose
+import ./tokens { Tokens }
+import ./units
 
 // `paragraph` is the document's own number for it, such as "[0012]". The text is on one line.
 pub data Passage { paragraph: Text?, line: Int, text: Text }
@@ -7,8 +9,11 @@ pub data Passage { paragraph: Text?, line: Int, text: Text }
 // No two passages have the same text, since a saved verdict names its passage by that.
 pub data Document { name: Text, passages: List<Passage> }
 
-// A paragraph that's longer than this is cut between sentences. A sentence is never cut.
+// A paragraph that's longer than this is cut between sentences.
 const comfortable_bytes = 600
+
+// A sentence that's longer than this is probably a table or a list, and is cut between words.
+const runaway_words = 300
 
 // Such as "[0012], line 30".
 pub fn Passage.place(self) -> Text {
@@ -59,7 +64,10 @@ fn paragraph_number(line: Str) -> Str? {
 fn Paragraph.passages(self) -> List<Passage> {
   var passages = List<Passage>(), start = 0
   for at, word in @words {
-    if at + 1 < @words.size and not ends_sentence(word.text, @words[at + 1].text) { continue }
+    is_end = at + 1 == @words.size
+      or ends_sentence(word.text, @words[at + 1].text)
+      or (at - start >= runaway_words and is_clear_of_ranges(@words[at - 1..at + 2]))
+    if not is_end { continue }
 
     sentence = @words[start..at + 1].map(each => each.text).join(" ")
     if edit passages.last() is some(last) and last.text.size + sentence.size < comfortable_bytes {
@@ -80,4 +88,17 @@ fn ends_sentence(word: Str, next_word: Str) -> Bool {
   word.ends_with(".")
     and next_word.get(0) is some('A'..='Z')
     and not abbreviations.has(word.trim_prefix("(").lower_ascii())
+}
+
+// Whether a cut after the second of these words is unlikely to fall inside a range or its unit.
+fn is_clear_of_ranges(words: [Word]) -> Bool {
+  words[..2].all(word => is_subject_word(word.text)) and not prose.is_filler(words[2].text)
+}
+
+fn is_subject_word(word: Str) -> Bool {
+  not word is "weight" | "volume" | "parts" | "degrees"
+    and word.size > 3
+    and not prose.is_filler(word)
+    and not word.bytes.any(byte => byte.is_digit())
+    and units.read_unit(Tokens(word), 0) is none
 }

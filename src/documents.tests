@@ -29,3 +29,9 @@ test "no word is lost or moved" (gaps: List<u8>) {
   kept = Document("d", text).passages.map(passage => passage.text).join(" ")
   expect kept.replace(".", "") == words.join(" ")
 }
+
+test "a table with no sentences is cut too, between its rows' ranges" {
+  rows = List.filled_by(200, at => "{at} weight percent to 500 weight percent sodium oleate")
+  passages = Document("d", rows.join("\n")).passages
+  expect passages.size == 6 and passages.all(passage => passage.text.ends_with("sodium oleate"))
+}

@@ -1,0 +1,58 @@
+#!/usr/bin/env python3
+"""Runs cases far larger than a usual one through every screen, and prints how long each part took."""
+import json
+import random
+import time
+from pathlib import Path
+
+from driver import Program
+
+random.seed(1)
+SYLLABLES = ["meth", "eth", "prop", "but", "hex", "oxy", "amin", "chlor", "sulf", "phen", "glyc"]
+CHEMICALS = [a + b + c + "ate" for a in SYLLABLES for b in SYLLABLES for c in SYLLABLES]
+
+
+def amount():
+    low = random.randint(1, 40)
+    return f"{low} to {low + random.randint(1, 30)} wt% sodium {random.choice(CHEMICALS)}"
+
+
+def make_case(name, documents):
+    """Has 100 claims in one chain, with 300 features."""
+    Path(name, "documents").mkdir(parents=True)
+    with open(f"{name}/claims.txt", "w") as claims:
+        for number in range(1, 101):
+            claims.write(f"Claim {number}" + (f" depends on {number - 1}\n" if number > 1 else "\n"))
+            claims.writelines(f"- {amount()}\n" for _ in range(3))
+    for number, text in enumerate(documents):
+        Path(name, "documents", f"{number:02}.txt").write_text(text)
+
+
+def work_through(name, answers):
+    def timed(title, action):
+        start = time.monotonic()
+        action()
+        print(f"{name}: {title}: {time.monotonic() - start:.2f} s")
+
+    program = Program(name)
+    timed("start", lambda: program.press("", "0 of 100 claims"))
+    timed(f"{answers} verdicts", lambda: program.press("y" * answers + "c", "no likely passage"))
+    timed("passages", lambda: program.press("\x1b[B\r", "Type to search"))
+    timed("search", lambda: program.press("zzz", "· 0 passages"))
+    program.press("\x1b", "no likely passage")
+    timed("chart", program.quit)
+    assert len(json.loads(Path(name, "verdicts.json").read_text())["verdicts"]) == answers
+    assert "| Claim 1 | Fully covered by D" in Path(name, "chart.md").read_text()
+
+
+def paragraph(number):
+    return f"[{number:04}] " + " ".join(f"The blend may also have {amount()}." for _ in range(8))
+
+
+# 30 documents of about 100 pages each.
+make_case("many", ["\n".join(map(paragraph, range(700))) for _ in range(30)])
+work_through("many", 60)
+
+# A table that lost its layout: 300 KB with no end to a sentence or a paragraph.
+make_case("unbroken", [" ".join(amount() for _ in range(9000))])
+work_through("unbroken", 6)
