@@ -23,3 +23,32 @@ test "what the numbers don't settle is pointed out" {
   expect warnings
     == [[], ["\"about\" is taken as exact"], ["only one side says by weight, volume or moles"]]
 }
+
+// Words a range whose ends are in tenths of a percent by weight.
+fn worded(low: Int, high: Int, style: Int) -> Text {
+  (a, b) = ("{low / 10}.{low % 10}", "{high / 10}.{high % 10}")
+  match style {
+    0 => "{a} to {b} wt%"
+    1 => "{a}–{b}% by weight"
+    2 => "between {a} wt. % and {b} wt. %"
+    3 => "not less than {a} and not more than {b} mass%"
+    4 => "from {low * 1000} ppm to {b}% (w/w)"
+    else => "{a.replace(".", ",")} wt% or more but {b.replace(".", ",")} wt% or less"
+  }
+}
+
+type Tenths = Int where 0 <= it <= 12
+
+test "however two ranges are worded, an overlap is never taken for containment" (
+  first: [Tenths; 2],
+  second: [Tenths; 2],
+  styles: [u8; 2],
+) {
+  (claimed, disclosed) = (first.sorted(), second.sorted())
+  wording = "salt at {worded(claimed[0], claimed[1], styles[0] % 6)}"
+  passage = "The salt is {worded(disclosed[0], disclosed[1], styles[1] % 6)} of the gel."
+  [[relation]] = relations(wording, passage) else panic("each has one range")
+  expect (relation is :same | :inside)
+    == (claimed[0] <= disclosed[0] and disclosed[1] <= claimed[1])
+  expect (relation is :apart) == (disclosed[1] < claimed[0] or claimed[1] < disclosed[0])
+}

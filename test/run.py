@@ -1,18 +1,24 @@
 #!/usr/bin/env python3
-"""Types into the built program."""
+"""Works through the example case in the built program, over two sittings."""
 import json
+import shutil
 from pathlib import Path
 
 from driver import Program
 
-Path("case/documents").mkdir(parents=True)
-Path("case/documents/abel.txt").write_text("Glycerol is 8 wt%.\n")
-Path("case/claims.txt").write_text("Claim 1\n- 5 to 15 wt% glycerol\n")
-program = Program("case")
-program.press("", "glycerol")
-program.press("y", "now fully covers")
-program.quit()
+example = Path(__file__).parent.parent / "example"
+shutil.copytree(example, "case", ignore=shutil.ignore_patterns("verdicts.json", "chart.md"))
 
-assert "Fully covered by D1" in Path("case/chart.md").read_text()
+program = Program("case")
+program.press("", "broader")
+program.press("yyy", "With a yes, D1 fully covers claim 1.")
+program.quit()
+assert "Fully covered" not in Path("case/chart.md").read_text()
+
+program = Program("case")
+program.press("", "With a yes, D1 fully covers claim 1.")
+program.press("y", "1 of 5 claims fully covered")
+program.quit()
+assert "| Claim 1 | Fully covered by D1 | 4/4 | 0/4 |" in Path("case/chart.md").read_text()
 saved = json.loads(Path("case/verdicts.json").read_text())["verdicts"]
-assert [record["verdict"] for record in saved] == ["discloses"], saved
+assert [record["verdict"] for record in saved] == ["discloses"] * 4, saved
