@@ -18,7 +18,8 @@ pub fn markdown(case: Case, verdicts: Verdicts, unmatched: [Record]) -> Text {
 
 const preface: Text = """
   Every verdict here is the examiner's. A claim is fully covered only if one document has confirmed
-  passages for all of its features, including inherited ones. This file is rewritten at each sitting.
+  passages for all of its features, including inherited ones. Below a quotation are all its ranges
+  of the feature's kind, even those of other ingredients. This file is rewritten at each sitting.
   """
 
 fn summary(case: Case, verdicts: Verdicts) -> List<Text> {

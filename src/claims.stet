@@ -35,6 +35,11 @@ pub fn Application.add_claim(edit self, label: Str, parents: [Size], added: [New
   require not added.is_empty()
   require every parent in parents { parent < @claims.size }
 
+  // No parent or feature is dropped, which would make the claim too easy to cover.
+  claim @claims.last() is some(newest)
+    and newest.parents == parents
+    and newest.own.size == added.size
+
   own = List.filled_by(added.size, at => Size(@features.size + at))
   child = Claim { label, parents, own, features: with_inherited(@claims, parents, own) }
   @features.append(List.filled_by(added.size, at => Feature {
