@@ -8,6 +8,8 @@
   advice to write each alternative as a claim of its own.
 - **How wide is "about"?** The spec doesn't say. The numbers are compared as they're written, with a
   warning beside them.
+- **May one claim's passages come from different examples in a document?** The spec asks only for
+  one document, so they may. The chart cites each passage, for the examiner to weigh.
 
 ## Rules that must always hold
 1. A claim is called fully covered only when I've confirmed, in one single document, a passage for
@@ -19,3 +21,43 @@
 5. A question that could complete a claim comes before one that couldn't.
 6. A verdict that the screen has accepted is never lost.
 7. The chart says what each document covers, and leaves out no feature that's still unfound.
+
+## Other rules
+### Claims and documents
+- A claim needs a feature of its own, and its heading holds nothing but numbers. A preamble counts
+  only if it's listed as a feature. Claims may be numbered like 4a or 4/2.
+- The same words in two claims are two features, and each is asked about.
+- Documents are D1, D2 and so on in the order of their file names, so adding one can renumber them.
+- Hidden files in documents/ are ignored. Anything else there that's empty or isn't UTF-8 text stops
+  the program, as does a link that leaves the case's folder.
+- A passage is a paragraph, which ends at a blank line or at a number such as [0012]. One of over 600
+  bytes is cut between sentences, and a sentence of over 300 words between words. A passage that's
+  repeated in a document is kept once.
+
+### The queue
+- Up to five passages are suggested for each feature and document. The count of waiting questions is
+  of features and documents, and not of passages.
+- First come the questions for a claim that nothing covers yet, by fewest answers to go. Then come
+  those that would give a covered claim another document, then the rest, and last the skipped ones.
+- One confirmed passage ends the questions about that feature in that document.
+- Skips and undo last for one sitting.
+
+### Ranges
+- "5 to 10" and "between 5 and 10" include both ends. "Less than" and "more than" leave the end out.
+- A range with only an upper limit starts at zero, unless it's a temperature or its unit is missing
+  or unknown. A percentage by weight, volume or moles with only a lower limit stops at 100.
+- Percentages by weight, volume and moles aren't compared with each other. A plain % or ppm is
+  compared with any of them, with a warning. An unknown unit is compared only with the same word.
+- "1,500" is fifteen hundred, and "1,5" and "0,500" are decimals.
+- Wording that could be read two ways, such as "10-3 M" or "at least 5, 10 or 15%", isn't drawn.
+- Bars are to scale, except that ends which differ are moved apart until that can be seen.
+
+### Files
+- A verdict on a feature, passage or document that has since been changed or renamed isn't counted.
+  It stays in verdicts.json, is listed in the chart, and counts again if the wording comes back.
+- A verdict that can't be saved is refused, and a damaged verdicts.json stops the program untouched.
+- Only one copy of the program can have a case open.
+- chart.md is overwritten, so keep edits in a copy. After a kill it's out of date until the next sitting
+  ends.
+- The exit code is 0 after `q`, 130 after Ctrl-C, 2 for a wrong command line, and 1 if the case can't
+  be opened or the chart can't be written.
