@@ -48,14 +48,7 @@ pub fn Verdicts.is_confirmed(self, feature: Size, document: Size) -> Bool {
   claim result == @has_confirmed_passage(feature, document)
 
   by_passage = @given.get((feature, document)) else return false
-  for passage, verdict in by_passage {
-    if verdict == :discloses {
-      prove @get(Question { feature, document, passage }) == some(:discloses)
-      return true
-    }
-  }
-
-  false
+  by_passage.any((_, verdict) => verdict == :discloses)
 }
 
 // The passages that have this verdict, in the document's order.
