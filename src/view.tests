@@ -1,5 +1,6 @@
 // A Session runs the view with no terminal.
 import system { FakeDisk }
+import ./case { Case }
 import ./folder
 import ./samples
 import ./verdicts { Verdicts }
@@ -8,11 +9,8 @@ with Fs, Disk, FileInfo, FileControl = FakeDisk.new()
 
 type Desk { app: App, session: ui.Session }
 
-fn Desk.new(size: (Int, Int) = (80, 24)) -> Desk {
-  var desk = Desk {
-    app: App(".", Review(samples.gel_case(), Verdicts.new()), []),
-    session: ui.Session.new(size),
-  }
+fn Desk.new(size: (Int, Int) = (80, 24), take case: Case = samples.gel_case()) -> Desk {
+  var desk = Desk { app: App(".", Review(case, Verdicts.new()), []), session: ui.Session.new(size) }
 
   _ = desk.press("")
   desk
@@ -79,6 +77,18 @@ test "ranges are drawn against each other, or it says why not" {
   ])
   expect desk.press("n")
     .contains("No number in the passage was read as comparable with 5 to 15 wt%.")
+}
+
+// The words in the panel of ranges, on one line, for a case with one feature and one passage.
+fn ranges_panel(feature: Str, passage: Str, columns: Int = 80) -> Text {
+  var desk = Desk((columns, 60), samples.case_of("Claim 1\n- {feature}", [("a.txt", passage)]))
+  panel = desk.press("").cut_text("Ranges").1 else panic("the feature has a range")
+  panel.cut_text("╰").0.replace("│", " ").words().list().join(" ")
+}
+
+test "a long wording keeps its last end on the screen" {
+  wording = "not less than 8 wt% and not more than 20 wt%"
+  expect ranges_panel("5 to 15 wt% glycerol", "Glycerol is {wording}.").contains(wording)
 }
 
 const down = "\x1b[B"
