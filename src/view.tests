@@ -91,6 +91,26 @@ test "a long wording keeps its last end on the screen" {
   expect ranges_panel("5 to 15 wt% glycerol", "Glycerol is {wording}.").contains(wording)
 }
 
+type Columns = Int where 40 <= it <= 140
+
+test "at any width, the screen quotes the whole of each range that it draws" (
+  columns: Columns,
+  styles: [u8; 2],
+) {
+  (claimed, disclosed) = (long_or_short("5", "15", styles[0]), long_or_short("8", "20", styles[1]))
+  panel = ranges_panel("glycerol at {claimed}", "Glycerol is {disclosed} in the gel.", columns)
+  expect shows(panel, [claimed[..], disclosed[..]])
+}
+
+fn long_or_short(low: Str, high: Str, style: u8) -> Text {
+  match style % 4 {
+    0 => "{low}-{high} wt%"
+    1 => "about {low}% by weight to about {high}% by weight"
+    2 => "between {low} wt% of the gel and {high} wt%"
+    else => "greater than or equal to {low} weight percent but less than {high} weight percent"
+  }
+}
+
 const down = "\x1b[B"
 const right = "\x1b[C"
 
