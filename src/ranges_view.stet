@@ -10,6 +10,7 @@ import ./styles
 // More bars than this are drawn in groups, each under the claimed one.
 const group_size = 4
 const label_columns = 9
+const frame_columns = 5  // The panel's border and padding, and the scroll bar's column.
 
 table style_of(relation: Relation) -> Style {
   :same or :inside                    => styles.good
@@ -29,7 +30,6 @@ pub fn highlights(comparisons: [Comparison]) -> List<StyledRange> {
 pub fn show(comparisons: [Comparison], wording: Str, passage: Str, columns: Size) {
   if comparisons.is_empty() { return }
 
-  width = max(bars.min_width(group_size + 1), columns * 2 / 5)
   ui.panel("Ranges", padding: (1, 0), () => {
     for each in comparisons {
       if each.disclosed.is_empty() {
@@ -37,7 +37,7 @@ pub fn show(comparisons: [Comparison], wording: Str, passage: Str, columns: Size
       }
 
       for group in each.disclosed.chunks(group_size) {
-        show_group(each.claimed, group, wording, passage, width)
+        show_group(each.claimed, group, wording, passage, columns)
       }
 
       cautions =
@@ -53,19 +53,30 @@ fn nothing_to_compare(claimed: Str) -> Text {
   "No number in the passage was read as comparable with {claimed}."
 }
 
-fn show_group(claimed: Quantity, group: [Disclosed], wording: Str, passage: Str, width: Size) {
+fn show_group(claimed: Quantity, group: [Disclosed], wording: Str, passage: Str, columns: Size) {
+  width = max(bars.min_width(group_size + 1), columns * 2 / 5)
   rows = bars.draw([claimed.range] + group.map(found => found.quantity.range), width)
-  show_bar("claimed", rows[0], claimed, wording, styles.claimed)
+  show_bar("claimed", rows[0], claimed, wording, styles.claimed, columns)
   for at, found in group {
-    show_bar(found.relation.word, rows[at + 1], found.quantity, passage, style_of(found.relation))
+    style = style_of(found.relation)
+    show_bar(found.relation.word, rows[at + 1], found.quantity, passage, style, columns)
   }
 }
 
-fn show_bar(label: Str, bar: [Char], quantity: Quantity, source: Str, style: Style) {
-  var runs = [Run { text: label.pad_end(label_columns), style }]
+// The quoted words are all that gives a bar's ends, so they go below it if they don't fit beside
+// it.
+fn show_bar(label: Str, bar: [Char], quantity: Quantity, source: Str, style: Style, columns: Size) {
+  drawing = [Run { text: label.pad_end(label_columns), style }]
     + bar.map(char => Run { text: "{char}", style: if char == '┊' { styles.muted } else { style } })
+    + [Run { text: " ", style }]
+  quote = Run { text: quantity.quote(source), style }
+  following = Run { text: quantity.following(source), style: styles.muted }
 
-  runs.push(Run { text: " {quantity.quote(source)}", style })
-  runs.push(Run { text: quantity.following(source), style: styles.muted })
-  ui.styled_text(runs, wraps: false)
+  // The ellipsis of a line that's cut takes one column.
+  if tui.row_width(drawing + [quote]) < columns - frame_columns {
+    ui.styled_text(drawing + [quote, following], wraps: false)
+  } else {
+    ui.styled_text(drawing, wraps: false)
+    ui.column(padding: (label_columns, 0), () => ui.styled_text([quote, following]))
+  }
 }
