@@ -15,6 +15,11 @@ test "a passage needs the feature's own words, and not just its units or boilerp
   expect suggested("wherein it is", paragraphs).is_empty()
 }
 
+test "an ingredient that's named within a range is searched for" {
+  paragraphs = ["Sand is 8 wt%.", "Glycerol is added."]
+  expect suggested("from 5 wt% glycerol to 15 wt%", paragraphs) == [1]
+}
+
 test "a rare word counts for more than a common one" {
   paragraphs = ["Sodium chloride.", "Sodium oleate.", "Sodium citrate.", "A benzoate salt."]
   expect suggested("sodium benzoate", paragraphs) == [3, 0, 1, 2]
