@@ -20,6 +20,24 @@ test "an ingredient that's named within a range is searched for" {
   expect suggested("from 5 wt% glycerol to 15 wt%", paragraphs) == [1]
 }
 
+test "wherever a feature names its subject, that's searched for, and its amounts aren't" {
+  (wording, subject) = each(
+    ("5 through 15 wt% glycerol", "glycerol"),
+    ("glycerol in excess of 5 percent by weight", "glycerol"),
+    ("between 5 wt% glycerol and 15 wt%", "glycerol"),
+    ("from 5 wt% (50,000 ppm) of glycerol to 15 wt%", "glycerol"),
+    ("12 wt% glycerol or less", "glycerol"),
+    ("at least 5 wt% glycerol but at most 15 wt%", "glycerol"),
+    ("5 wt% ≤ glycerol ≤ 15 wt%", "glycerol"),
+    ("from 5 wt%, 6 wt% or 7 wt% to 15 wt% glycerol", "glycerol"),
+    ("between pH 5 and pH 7", "ph"),
+    ("below pH 6", "ph"),
+    ("8 to 18 carbons", "carbon"),
+  )
+  feature = Feature { name: "1.1", owner: 0, wording, synonyms: [] }
+  expect search_terms(feature)[0].keys() == [subject]
+}
+
 test "a rare word counts for more than a common one" {
   paragraphs = ["Sodium chloride.", "Sodium oleate.", "Sodium citrate.", "A benzoate salt."]
   expect suggested("sodium benzoate", paragraphs) == [3, 0, 1, 2]
