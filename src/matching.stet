@@ -75,10 +75,9 @@ fn stem(word: Str) -> Text {
 
 // The terms to look for: those of the feature's wording, and then those of each synonym.
 pub fn search_terms(feature: Feature) -> List<Set<Text>> {
-  // Most passages have "wt" in them. But a noun, as in "8 to 18 carbon atoms", is worth finding.
-  amounts = quantities.find_all(feature.wording).filter(amount => not amount.measure is :other(_))
-  own = terms(feature.wording)
-    .filter(term => not amounts.any(amount => amount.start <= term.start < amount.end))
+  // Most passages have "wt" in them.
+  amount_words = quantities.amount_words(feature.wording)
+  own = terms(feature.wording).filter(term => not amount_words.has(term.start))
   ([own] + feature.synonyms.map(synonym => terms(synonym))).map(
     found => Set.of(found.map(term => term.text))
   )

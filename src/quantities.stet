@@ -50,6 +50,23 @@ pub fn find_all(sentence: Str) -> List<Quantity> {
   found
 }
 
+// The byte offsets of the words that say how much, and not of what. A range can have both kinds
+// between its ends, and a noun, as in "8 to 18 carbon atoms", says what.
+pub fn amount_words(sentence: Str) -> Set<Size> {
+  text = Tokens(sentence)
+  var starts = Set<Size>()
+  for start in 0..text.all.size {
+    limit = read_limit(text, start, true) else continue
+    if limit.unit?.measure is some(:other(_)) { continue }
+
+    for at in start..(text.after_any(limit.next, range_words) else limit.next) {
+      if named_measure(text, at) is none { _ = starts.add(text.all[at].start) }
+    }
+  }
+
+  starts
+}
+
 // The measures that are named before their numbers.
 fn named_measure(text: Tokens, at: Int) -> Measure? {
   if text.word(at) == "ph" { return :acidity }
