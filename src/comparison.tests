@@ -52,3 +52,28 @@ test "however two ranges are worded, an overlap is never taken for containment" 
     == (claimed[0] <= disclosed[0] and disclosed[1] <= claimed[1])
   expect (relation is :apart) == (disclosed[1] < claimed[0] or claimed[1] < disclosed[0])
 }
+
+// The passage's bars under the feature's only one, as in "broader, point inside".
+fn bars(wording: Str, passage: Str) -> Text {
+  [only] = compare(wording, passage) else return "not one claimed bar"
+  only.disclosed
+    .map(found => {
+      range = found.quantity.range
+      "{if range.low == range.high { "point " } else { "" }}{found.relation.word}"
+    })
+    .join(", ")
+}
+
+test "a letter between two limits is one range" {
+  (passage, expected) = each(
+    ("The oxide has 0 < x < 1", "overlaps"),
+    ("The oxide has 0.95 ≤ x ≤ 1.05", "inside"),
+    ("The oxide has 0<x≤0.9", "touches"),
+    ("The oxide has 0 < x < 0.9", "outside"),
+    ("The oxide has 1.1 ≥ x ≥ 0.9", "same"),
+    ("In the oxide, x is 0.5", "point outside"),
+  )
+  expect bars("LixCoO2 where 0.9 ≤ x ≤ 1.1", passage) == expected
+  expect bars("5 to 15 wt% glycerol", "The glycerol content x satisfies 8 wt% ≤ x ≤ 20 wt%")
+    == "overlaps"
+}
