@@ -1,6 +1,6 @@
 // Finds the ranges and single values in a sentence. Wording that can't be read with confidence is
 // passed over, since a wrong picture would mislead the examiner more than a missing one.
-part quantities_limits
+part quantities_inequalities, quantities_limits
 
 import ./fraction { Fraction }
 import ./prose
@@ -27,6 +27,8 @@ pub fn find_all(sentence: Str) -> List<Quantity> {
   var found = List<Quantity>(), subject: Measure? = none, is_subject_used = false, at = 0
   while at < text.all.size {
     if can_start(text, at) and read_phrase(text, at) is some(phrase) {
+      if phrase.has_letter and is_subject_used { subject = none }
+      for inner in at..phrase.next { subject = named_measure(text, inner) else subject }
       if phrase.quantity(text, at, subject) is some(quantity) {
         is_subject_used = is_subject_used or subject == quantity.measure
         found.push(quantity)
@@ -103,7 +105,13 @@ fn can_start(text: Tokens, at: Int) -> Bool {
 
 // One limit or two, the lower one first if their words say which that is. `next` is the position
 // after them. `is_clear` is false if they mean something, but it isn't certain what.
-type Phrase { first: Limit, second: Limit? = none, next: Int, is_clear: Bool = true }
+type Phrase {
+  first: Limit,
+  second: Limit? = none,
+  next: Int,
+  is_clear: Bool = true,
+  has_letter: Bool = false,  // It names its own subject, as "0 < x < 1" does.
+}
 
 const range_words: List<Str> = ["to", "up to", "through", "-", "~"]
 const max_aside_tokens = 6  // How many words may come between the parts of one range.
@@ -113,14 +121,17 @@ fn read_phrase(text: Tokens, at: Int) -> Phrase? {
   takes_unit = text.word(at - 1) != "ph" and text.after(at - 2, "ph of") is none
   after_between = text.after(at, "between")
   first = try read_limit(text, after_between else at, takes_unit)
-  if first.side != :exact and follows_denial(text, at) { return Phrase.unclear(first, first.next) }
+  if first.side != :exact and (follows_denial(text, at) or ends_inequality(text, at)) {
+    return Phrase.unclear(first, first.next)
+  }
 
   if text.after_any(first.next, ["±", "+ / -"]) is some(next) {
     margin = read_limit(text, next, takes_unit) else return Phrase.unclear(first, first.next)
     return with_margin(first, margin)
   }
 
-  read_joined(text, at, first, takes_unit)
+  read_inequality(text, first)
+    else read_joined(text, at, first, takes_unit)
     else read_two_sided(text, first, takes_unit)
     else read_list(text, first)
     else Phrase { first, next: first.next }

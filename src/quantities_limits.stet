@@ -1,7 +1,11 @@
 // One number with the words around it, such as "at least about 5 wt%" or "40 °C or lower".
 part of quantities
 
-type Side = exact | lower | upper
+table Side | opposite: Side {
+  exact    | :exact
+  lower    | :upper
+  upper    | :lower
+}
 
 // `next` is the position after it.
 type Limit {
@@ -69,8 +73,11 @@ fn read_prefix(text: Tokens, at: Int) -> Prefix? {
   if text.after_any(at, denials) is some(after_not) {
     verbs: List<Str> = ["be", "to", "contain", "comprise", "include", "have"]
     denied = try read_plain_prefix(text, text.after_any(after_not, verbs) else after_not)
-    side: Side = if denied.side == :lower { :upper } else { :lower }
-    return Prefix { side, is_included: not denied.is_included, next: denied.next }
+    return Prefix {
+      side: denied.side.opposite,
+      is_included: not denied.is_included,
+      next: denied.next,
+    }
   }
 
   read_plain_prefix(text, at)
@@ -126,6 +133,15 @@ fn read_limit(text: Tokens, at: Int, takes_unit: Bool) -> Limit? {
   limit
 }
 
+// Takes a unit only from the table.
+fn read_limit_without_noun(text: Tokens, at: Int) -> Limit? {
+  if read_limit(text, at, false) is some(bare) and units.read_unit(text, bare.next) is none {
+    return bare
+  }
+
+  read_limit(text, at, true)
+}
+
 fn read_amount(text: Tokens, at: Int, takes_unit: Bool) -> Limit? {
   // A chain length, as in "C12-C18 alkyl".
   is_chain = text.word(at) == "c" and text.is_glued(at + 1) and text.is_kind(at + 1, :numeral)
@@ -160,5 +176,6 @@ fn Limit.read_unit(edit self, text: Tokens) {
 
   // The point in "80° C. to 90° C." doesn't end the sentence.
   goes_on = text.all.get(@next + 1) is some(token) and token.text is "to" | "and" | "or" | "-" | "±"
-  if @unit is not none and text.word(@next) == "." and goes_on { @next += 1 }
+  is_point = @unit is not none and text.word(@next) == "."
+  if is_point and (goes_on or read_sign(text, @next + 1) is not none) { @next += 1 }
 }
