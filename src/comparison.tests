@@ -77,3 +77,14 @@ test "a letter between two limits is one range" {
   expect bars("5 to 15 wt% glycerol", "The glycerol content x satisfies 8 wt% ≤ x ≤ 20 wt%")
     == "overlaps"
 }
+
+test "pH may come before each number" {
+  (passage, expected) = each(
+    ("It is buffered from pH 6 to pH 8", "overlaps"),
+    ("It is buffered between pH 6 and pH 8", "overlaps"),
+    ("It is kept below pH 6", "overlaps"),
+    ("It is kept above pH 7", "outside"),
+  )
+  expect bars("a pH of 5 to 7", passage) == expected
+  expect bars("from pH 5 to pH 7", "The pH is 6") == "point inside"
+}
