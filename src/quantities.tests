@@ -153,8 +153,6 @@ type Ends { low: Step, width: Step }
 
 fn Ends.high(self) -> Int { @low + @width }
 
-fn Ends.closed(self, measure: Str) -> Text { "[{@low},{@high()}] {measure}" }
-
 fn pick(choices: [Str], choice: u8) -> Text { choices[Int(choice) % choices.size] }
 
 fn quotes(sentence: Str) -> List<Text> { find_all(sentence).map(found => found.quote(sentence)) }
@@ -202,4 +200,40 @@ test "each inequality has its own subject" {
   expect read("The pH x satisfies 5 ≤ x ≤ 7") == "[5,7] acidity"
   expect read("Tween 20 < 5 wt%, at 25 °C >99% pure")
     == "[0,5) weight_share; [25,25] temperature; (99,) share"
+}
+
+// Returns a wording with these ends, and the interval that it means. `floor` is the measure's own.
+fn framed(ends: Ends, low: Str, high: Str, floor: Str, frame: u8) -> (Text, Text) {
+  (a, b) = (ends.low, ends.high())
+  match frame % 8 {
+    0 => ("from {low} to {high}", "[{a},{b}]")
+    1 => ("between {low} and {high}", "[{a},{b}]")
+    2 => ("{low} to {high}", "[{a},{b}]")
+    3 => ("{low} - {high}", "[{a},{b}]")
+    4 => ("above {low} but not more than {high}", "({a},{b}]")
+    5 => ("{low} or higher and {high} or lower", "[{a},{b}]")
+    6 => ("above {low}", "({a},)")
+    else => ("below {high}", "{floor},{b})")
+  }
+}
+
+test "naming pH before a number changes nothing about its range" (ends: Ends, choices: [u8; 4]) {
+  labels: List<Str> = ["pH ", "pH", "a pH of ", "a pH value of ", "pH = "]
+  low = "{pick(labels, choices[0])}{ends.low}"
+  high = "{pick(labels + [""], choices[1])}{ends.high()}"
+  (wording, interval) = framed(ends, low, high, "[0", choices[2])
+  ending = pick([".", " throughout.", " with citric acid."], choices[3])
+  if wording.contains("pH") {
+    expect read("It is kept {wording}{ending}") == "{interval} acidity"
+  }
+
+  expect read("The pH is {wording}.") == "{interval} acidity"
+}
+
+test "a pH is joined only to another pH" {
+  expect quotes("from pH 6 to pH 8, or at pH 7") == ["pH 6 to pH 8", "7"]
+  expect read("from about pH 6 to about pH 8, preferably 7") == "~[6,8] acidity; [7,7] acidity"
+  expect read("above pH 5 and below 80 °C") == "(5,) acidity; (,80) temperature"
+  expect read("Bring solution 2 to pH 7") == "[7,7] acidity"
+  expect read("Add 5 wt% acid to pH 7") == "[5,5] weight_share; [7,7] acidity"
 }
