@@ -118,9 +118,12 @@ const max_aside_tokens = 6  // How many words may come between the parts of one 
 const conjunctions: List<Str> = [", and", ", but", "and", "but", ","]
 
 fn read_phrase(text: Tokens, at: Int) -> Phrase? {
-  takes_unit = text.word(at - 1) != "ph" and text.after(at - 2, "ph of") is none
+  follows_ph = text.word(at - 1) == "ph" or text.after(at - 2, "ph of") is not none
   after_between = text.after(at, "between")
-  first = try read_limit(text, after_between else at, takes_unit)
+  var first = try read_limit(text, after_between else at, not follows_ph)
+  if follows_ph and first.unit is none { first.unit = Unit { measure: :acidity } }
+
+  takes_unit = not first.is_ph()
   if first.side != :exact and (follows_denial(text, at) or ends_inequality(text, at)) {
     return Phrase.unclear(first, first.next)
   }
@@ -132,7 +135,7 @@ fn read_phrase(text: Tokens, at: Int) -> Phrase? {
 
   read_inequality(text, first)
     else read_joined(text, at, first, takes_unit)
-    else read_two_sided(text, first, takes_unit)
+    else read_two_sided(text, first)
     else read_list(text, first)
     else Phrase { first, next: first.next }
 }
@@ -176,6 +179,11 @@ fn read_joined(text: Tokens, start: Int, first: Limit, takes_unit: Bool) -> Phra
     return if are_shares { Phrase.unclear(first, second.next) } else { none }
   }
 
+  // "Bring solution 2 to pH 7".
+  if second.is_ph() and first.unit is none and is_name(text, start - 1) and not is_between {
+    return none
+  }
+
   // "5 g of salt to 100 g of water" is two amounts, but "5% salt to 10%" could be either.
   if join > first.next {
     if second.unit is none or first.unit is none { return none }
@@ -210,9 +218,14 @@ fn read_list(text: Tokens, first: Limit) -> Phrase? {
 }
 
 // Reads the rest of "at least 5% but less than 10%".
-fn read_two_sided(text: Tokens, first: Limit, takes_unit: Bool) -> Phrase? {
+fn read_two_sided(text: Tokens, first: Limit) -> Phrase? {
   next = text.after_any(first.next, conjunctions) else first.next
-  second = try read_limit(text, next, takes_unit)
+  second = try if first.is_ph() {
+    read_limit_without_noun(text, next)
+  } else {
+    read_limit(text, next, true)
+  }
+
   both = match (first.side, second.side) {
     (:lower, :upper) => Phrase { first, second, next: second.next }
     (:upper, :lower) => Phrase { first: second, second: first, next: second.next }
@@ -252,8 +265,11 @@ fn Phrase.quantity(self, text: Tokens, start: Int, subject: Measure?) -> Quantit
   is_lone_number = @unit() is none and @second is none and @first.side == :exact
   if is_lone_number and not introduces_value(text, start - 1, subject) { return none }
 
+  // "pH 5 to 7" is quoted by its numbers, but "pH 5 to pH 7" would read oddly that way.
+  after_label = text.after_any(start, ph_labels) else start
+  is_repeated = text.all[after_label..@next].any(token => token.lower == "ph")
   Quantity {
-    start: text.all[start].start,
+    start: text.all[if is_repeated { start } else { after_label }].start,
     end: text.all[@next - 1].end,
     measure: unit.measure,
     range: try @range(unit),

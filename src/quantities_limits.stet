@@ -27,6 +27,8 @@ fn Limit.goes_with(self, other: Limit) -> Bool {
   units.can_compare(ours.measure, theirs.measure)
 }
 
+fn Limit.is_ph(self) -> Bool { @unit?.measure == :acidity }
+
 fn Limit.is_share(self) -> Bool { @unit?.measure.is_share() == true }
 
 const more_words: List<Str> = ["more", "greater", "higher", "larger", "longer", "above"]
@@ -113,9 +115,7 @@ fn read_suffix(text: Tokens, at: Int) -> (Side, Int)? {
 
 fn read_limit(text: Tokens, at: Int, takes_unit: Bool) -> Limit? {
   prefix = read_prefix(text, at)
-  after_hedge = text.after_any(prefix?.next else at, hedges)
-  var limit = try read_amount(text, after_hedge else prefix?.next else at, takes_unit)
-  limit.is_approximate = after_hedge is not none
+  var limit = try read_hedged(text, prefix?.next else at, takes_unit)
 
   if prefix is some(words) {
     // "Added over 30 minutes" and "heated under 5 bar" aren't limits.
@@ -130,6 +130,21 @@ fn read_limit(text: Tokens, at: Int, takes_unit: Bool) -> Limit? {
     if takes_unit { limit.read_unit(text) }
   }
 
+  limit
+}
+
+const ph_labels: List<Str> = ["a ph value of", "a ph of", "ph value of", "ph of", "ph =", "ph"]
+
+// Reads "about 5%", "about pH 7" or "a pH of about 7".
+fn read_hedged(text: Tokens, at: Int, takes_unit: Bool) -> Limit? {
+  after_hedge = text.after_any(at, hedges)
+  after_label = text.after_any(after_hedge else at, ph_labels)
+  last_hedge = if after_label is some(next) { text.after_any(next, hedges) } else { none }
+  number_at = last_hedge else after_label else after_hedge else at
+
+  var limit = try read_amount(text, number_at, takes_unit and after_label is none)
+  limit.is_approximate = (after_hedge else last_hedge) is not none
+  if after_label is not none { limit.unit = Unit { measure: :acidity } }
   limit
 }
 
