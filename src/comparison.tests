@@ -88,3 +88,10 @@ test "pH may come before each number" {
   expect bars("a pH of 5 to 7", passage) == expected
   expect bars("from pH 5 to pH 7", "The pH is 6") == "point inside"
 }
+
+test "an aside doesn't split a range" {
+  heated = "It is heated at from 70° C. (158° F.) to 90° C. (194° F.)"
+  expect bars("heating at 60 to 80 °C", heated) == "overlaps"
+  based = "Glycerol is present from 8 wt%, based on the total weight of the composition, to 20 wt%"
+  expect bars("5 to 15 wt% glycerol", based) == "overlaps"
+}
