@@ -1,6 +1,6 @@
 // Finds the ranges and single values in a sentence. Wording that can't be read with confidence is
 // passed over, since a wrong picture would mislead the examiner more than a missing one.
-part quantities_inequalities, quantities_limits
+part quantities_asides, quantities_inequalities, quantities_limits
 
 import ./fraction { Fraction }
 import ./prose
@@ -110,14 +110,20 @@ type Phrase {
   second: Limit? = none,
   next: Int,
   is_clear: Bool = true,
-  has_letter: Bool = false,  // It names its own subject, as "0 < x < 1" does.
+  has_letter: Bool = false,       // It names its own subject, as "0 < x < 1" does.
+  has_restatement: Bool = false,  // Its first end has one in brackets, so its second may too.
 }
 
+fn Phrase.is_value(self) -> Bool { @is_clear and @second is none and @first.side == :exact }
+
 const range_words: List<Str> = ["to", "up to", "through", "-", "~"]
-const max_aside_tokens = 6  // How many words may come between the parts of one range.
-const conjunctions: List<Str> = [", and", ", but", "and", "but", ","]
 
 fn read_phrase(text: Tokens, at: Int) -> Phrase? {
+  phrase = try read_ends(text, at)
+  Phrase { ..phrase, next: after_restatement(text, phrase) else phrase.next }
+}
+
+fn read_ends(text: Tokens, at: Int) -> Phrase? {
   follows_ph = text.word(at - 1) == "ph" or text.after(at - 2, "ph of") is not none
   after_between = text.after(at, "between")
   var first = try read_limit(text, after_between else at, not follows_ph)
@@ -159,47 +165,76 @@ fn follows_denial(text: Tokens, at: Int) -> Bool {
 // overlaps.
 fn read_joined(text: Tokens, start: Int, first: Limit, takes_unit: Bool) -> Phrase? {
   is_between = text.word(start) == "between"
+  is_opened = is_between or text.word(start - 1) == "from"
   joiners: List<Str> = if is_between { range_words + ["and"] } else { range_words }
-  var join = first.next
-  while text.after_any(join, joiners) is none {
-    is_aside = text.is_kind(join, :word) and text.word(join) != "and"
-    if not is_aside or join - first.next == max_aside_tokens { return none }
-    join += 1
+  for aside in asides(text, first.next, is_opened) {
+    join = aside.next
+    next = text.after_any(join, joiners) else continue
+    if join > first.next and continues_name(text, join) { continue }
+
+    is_chain = text.word(join - 2) == "c" and text.is_glued(next)  // As in "C10-14 alkyl".
+    if read_limit(text, next, takes_unit and not is_chain) is some(second) {
+      return join_ends(text, start, is_opened, first, aside, second)
+    }
+
+    if join == first.next and text.is_kind(next, :numeral) {
+      return Phrase.unclear(first, first.next)
+    }
   }
 
-  next = try text.after_any(join, joiners)
-  is_chain = text.word(join - 2) == "c" and text.is_glued(next)  // As in "C10-14 alkyl".
-  second = read_limit(text, next, takes_unit and not is_chain) else {
-    is_unreadable = join == first.next and text.is_kind(next, :numeral)
-    return if is_unreadable { Phrase.unclear(first, first.next) } else { none }
-  }
+  none
+}
 
+// Returns none if they're two amounts, and not the ends of a range.
+fn join_ends(
+  text: Tokens,
+  start: Int,
+  is_opened: Bool,
+  first: Limit,
+  aside: Aside,
+  second: Limit,
+) -> Phrase? {
+  joiner = text.word(aside.next)
   are_shares = first.is_share() and second.is_share()
   if not first.goes_with(second) {
     return if are_shares { Phrase.unclear(first, second.next) } else { none }
   }
 
   // "Bring solution 2 to pH 7".
-  if second.is_ph() and first.unit is none and is_name(text, start - 1) and not is_between {
+  if second.is_ph() and first.unit is none and not is_opened and is_name(text, start - 1) {
     return none
   }
 
-  // "5 g of salt to 100 g of water" is two amounts, but "5% salt to 10%" could be either.
-  if join > first.next {
+  if aside.next > first.next {
     if second.unit is none or first.unit is none { return none }
-    if not is_between and text.word(start - 1) != "from" {
-      return if are_shares and first.side == :exact {
-        Phrase.unclear(first, second.next)
-      } else {
-        none
+    if joiner == "up" and names_differ(text, first, second) { return none }
+    if not is_opened {
+      // "5 g of salt to 100 g of water" is two amounts, but "5% salt to 10%" could be either.
+      if aside.has_comma and joiner != "to" { return none }
+      if aside.words > 0 {
+        is_doubtful = are_shares and first.side == :exact
+        return if is_doubtful { Phrase.unclear(first, second.next) } else { none }
       }
+
+      if first.unit?.measure is some(:mass | :volume) and not aside.has_restatement { return none }
     }
   }
 
   // "10-3 M" is more likely a power of ten that lost its superscript than a falling range.
-  is_power = text.word(join) == "-" and first.unit is none and first.value.compare(second.value) > 0
-  is_clear = first.side != :upper and second.side != :lower and not is_power
-  Phrase { first, second, next: second.next, is_clear }
+  is_power = joiner == "-" and first.unit is none and first.value.compare(second.value) > 0
+  leaves_end_out = text.all[first.next..aside.next].any(
+    token => token.lower == "not" or token.lower.starts_with("exclu")
+  )
+  Phrase {
+    first,
+    second,
+    next: second.next,
+    is_clear: first.side != :upper
+      and second.side != :lower
+      and not is_power
+      and not leaves_end_out,
+    has_restatement: aside.has_restatement,
+  }
 }
 
 // Reads the rest of "at least 5, 10 or 15%", whose later numbers aren't single values.
@@ -219,25 +254,36 @@ fn read_list(text: Tokens, first: Limit) -> Phrase? {
 
 // Reads the rest of "at least 5% but less than 10%".
 fn read_two_sided(text: Tokens, first: Limit) -> Phrase? {
-  next = text.after_any(first.next, conjunctions) else first.next
-  second = try if first.is_ph() {
-    read_limit_without_noun(text, next)
-  } else {
-    read_limit(text, next, true)
+  if first.side == :exact { return none }
+
+  for aside in asides(text, first.next, true) {
+    is_adjacent = aside.next <= (text.after(first.next, ",") else first.next)
+    next = text.after_any(aside.next, ["and", "but"]) else aside.next
+    if next == aside.next and not is_adjacent { continue }
+
+    other = if first.is_ph() {
+      read_limit_without_noun(text, next)
+    } else {
+      read_limit(text, next, true)
+    }
+
+    second = other else continue
+    if second.side != first.side.opposite or names_differ(text, first, second) { return none }
+
+    (low, high) = if first.side == :lower { (first, second) } else { (second, first) }
+    both = Phrase {
+      first: low,
+      second: high,
+      next: second.next,
+      has_restatement: aside.has_restatement,
+    }
+
+    // "Below 5 °C and above 40 °C" is two ranges.
+    is_range = both.range(both.unit() else Unit { measure: :bare }) is not none
+    return if first.goes_with(second) and is_range { both } else { none }
   }
 
-  both = match (first.side, second.side) {
-    (:lower, :upper) => Phrase { first, second, next: second.next }
-    (:upper, :lower) => Phrase { first: second, second: first, next: second.next }
-    else => return none
-  }
-
-  // "Below 5 °C and above 40 °C" is two ranges.
-  if first.goes_with(second) and both.range(both.unit() else Unit { measure: :bare }) is not none {
-    both
-  } else {
-    none
-  }
+  none
 }
 
 // Reads "5.5 ± 0.2". In "100 °C ± 5%" or "10% ± 5%" the margin may be relative.
@@ -262,7 +308,7 @@ fn Phrase.unit(self) -> Unit? {
 fn Phrase.quantity(self, text: Tokens, start: Int, subject: Measure?) -> Quantity? {
   if not @is_clear { return none }
   unit = @unit() else Unit { measure: subject else :bare }
-  is_lone_number = @unit() is none and @second is none and @first.side == :exact
+  is_lone_number = @unit() is none and @is_value()
   if is_lone_number and not introduces_value(text, start - 1, subject) { return none }
 
   // "pH 5 to 7" is quoted by its numbers, but "pH 5 to pH 7" would read oddly that way.

@@ -73,8 +73,8 @@ const fixed_prefixes: List<(Side, Bool, List<Str>)> = [
 fn read_prefix(text: Tokens, at: Int) -> Prefix? {
   // "Not more than 5" is the opposite of "more than 5".
   if text.after_any(at, denials) is some(after_not) {
-    verbs: List<Str> = ["be", "to", "contain", "comprise", "include", "have"]
-    denied = try read_plain_prefix(text, text.after_any(after_not, verbs) else after_not)
+    links: List<Str> = ["be", "to", "contain", "comprise", "include", "have"]
+    denied = try read_plain_prefix(text, text.after_any(after_not, links) else after_not)
     return Prefix {
       side: denied.side.opposite,
       is_included: not denied.is_included,
@@ -125,9 +125,15 @@ fn read_limit(text: Tokens, at: Int, takes_unit: Bool) -> Limit? {
     }
 
     (limit.side, limit.is_included) = (words.side, words.is_included)
-  } else if read_suffix(text, limit.next) is some((side, next)) {
+    return limit
+  }
+
+  for aside in asides(text, limit.next, false) {
+    if aside.words > 0 or aside.has_comma { break }
+    (side, next) = read_suffix(text, aside.next) else continue
     (limit.side, limit.next) = (side, next)
     if takes_unit { limit.read_unit(text) }
+    break
   }
 
   limit

@@ -1,0 +1,137 @@
+// What may come between the parts of one range: a few words, brackets, and a remark between commas.
+part of quantities
+
+// `next` is the position after it, and `words` counts those that aren't set off.
+type Aside { next: Int, words: Int = 0, has_comma: Bool = false, has_restatement: Bool = false }
+
+const max_aside_tokens = 6  // How many words may come between the parts of one range.
+const max_bracket_depth = 2
+
+// Each place from `start` on where a range could carry on, the nearest first. An aside may be
+// longer if the range `is_opened` by "from" or the like, or if it says what a percentage is based
+// on.
+fn asides(text: Tokens, start: Int, is_opened: Bool) -> List<Aside> {
+  var aside = Aside { next: start }, found: List<Aside> = [aside], may_be_long = is_opened
+  loop {
+    at = aside.next
+    may_be_long = may_be_long or text.word(at) is "based" | "relative"
+    has_room = aside.words < max_aside_tokens or (may_be_long and not is_verb(text, at))
+    if text.word(at) == "," {
+      found.push(Aside { ..aside, next: at + 1, has_comma: true })
+      if after_remark(text, at) is some(next) {
+        found.push(Aside { ..aside, next, has_comma: true })
+      }
+
+      return found
+    } else if after_brackets(text, at) is some(next) {
+      aside.next = next
+      aside.has_restatement = aside.has_restatement or has_numeral(text, at, next)
+    } else if (text.word(at) == "." and not ends_sentence(text, at)) or continues_name(text, at) {
+      aside.next += 1
+    } else if text.is_kind(at, :word) and text.word(at) != "and" and has_room {
+      (aside.next, aside.words) = (at + 1, aside.words + 1)
+    } else {
+      return found
+    }
+
+    found.push(aside)
+  }
+}
+
+fn has_numeral(text: Tokens, start: Int, end: Int) -> Bool {
+  text.all[start..end].any(token => token.kind == :numeral)
+}
+
+// The later parts of "PEG-40" or "water/ethanol".
+fn continues_name(text: Tokens, at: Int) -> Bool {
+  is_link = text.word(at) is "-" | "/" and text.is_kind(at - 1, :word) and text.is_glued(at + 1)
+  is_part = text.is_kind(at, :numeral) and not text.word(at - 1) is "(" | "["
+  text.is_glued(at) and (is_link or is_part)
+}
+
+fn after_brackets(text: Tokens, start: Int) -> Int? {
+  if not text.word(start) is "(" | "[" { return none }
+
+  var depth = 0
+  for at in start..text.all.size {
+    if text.word(at) is "(" | "[" { depth += 1 }
+    if text.word(at) is ")" | "]" { depth -= 1 }
+    if depth == 0 { return at + 1 }
+    if depth > max_bracket_depth { break }
+  }
+
+  none
+}
+
+// Skips ", based on 100 parts of resin,", but not the next item of a list, or ", preferably 8%,".
+fn after_remark(text: Tokens, comma: Int) -> Int? {
+  if text.word(comma + 1) is "and" | "or" | "but" | "a" | "an" { return none }
+
+  var may_have_number = false
+  for at in comma + 1..text.all.size {
+    if text.word(at) == "," { return at + 1 }
+    if ends_sentence(text, at) or (text.is_kind(at, :numeral) and not may_have_number) { break }
+    may_have_number = may_have_number or text.word(at) is "based" | "relative" | "measured" | "at"
+  }
+
+  none
+}
+
+// A semicolon counts too. The point in "90° C. (194° F.)" or "max. 5%" doesn't.
+fn ends_sentence(text: Tokens, at: Int) -> Bool {
+  if text.word(at) != "." { return text.word(at) == ";" }
+  next = text.all.get(at + 1) else return true
+  before = text.word(at - 1)
+  is_abbreviation = text.is_kind(at - 1, :word) and (before.size <= 3 or before == "approx")
+  not next.is_glued and (next.text.get(0) is some('A'..='Z') or not is_abbreviation)
+}
+
+const verbs: List<Str> = [
+  "is", "are", "was", "were", "be", "has", "have", "had", "contains", "contain", "contained",
+  "comprises", "comprise", "comprised", "includes", "include", "included", "uses", "used",
+]
+
+fn is_verb(text: Tokens, at: Int) -> Bool { verbs.has(text.word(at)) }
+
+// Words that could be said of any ingredient.
+const generic_words: List<Str> = ["composition", "formulation", "mixture", "weight", "mass"]
+
+// The words from `start` on that say what an amount is of, such as "sodium chloride" or "(A)".
+fn name_at(text: Tokens, start: Int) -> List<Text> {
+  var name = List<Text>()
+  for at in start..text.all.size {
+    word = text.word(at)
+    if is_name(text, at) or continues_name(text, at) or text.all[at].text == "A" {
+      if not generic_words.has(word) { name.push(word) }
+    } else if not word is "of" | "the" | "a" | "an" | "(" | ")" {
+      break
+    }
+  }
+
+  name
+}
+
+// True for "at least 2% salt" and "at most 9% oil", which aren't the two ends of one range.
+fn names_differ(text: Tokens, first: Limit, second: Limit) -> Bool {
+  (ours, theirs) = (name_at(text, first.next), name_at(text, second.next))
+  not ours.all(word => theirs.has(word)) and not theirs.all(word => ours.has(word))
+}
+
+// Returns the position after "(158° F.)", if that only says the phrase again in another unit.
+fn after_restatement(text: Tokens, phrase: Phrase) -> Int? {
+  is_point = text.word(phrase.next) == "." and not ends_sentence(text, phrase.next)
+  open = if is_point { phrase.next + 1 } else { phrase.next }
+  end = try after_brackets(text, open)
+  if phrase.has_restatement and has_numeral(text, open, end) { return end }
+
+  inner = try read_phrase(text, text.after_any(open + 1, ["i . e . ,", "i . e ."]) else open + 1)
+  (ours, theirs) = (try phrase.unit(), try inner.unit())
+  if (text.after(inner.next, ".") else inner.next) != end - 1 or ours == theirs { return none }
+  if units.can_compare(ours.measure, theirs.measure) {
+    return if phrase.is_value() and not inner.is_value() { none } else { end }
+  }
+
+  // "At least 50 psi (345 kPa)" is one limit, but "at least 500 cP (25 °C)" has a condition.
+  is_condition = theirs.measure is :temperature | :duration | :acidity
+  if not phrase.is_value() and inner.is_value() and not is_condition { end } else { none }
+}
