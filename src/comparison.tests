@@ -95,3 +95,21 @@ test "an aside doesn't split a range" {
   based = "Glycerol is present from 8 wt%, based on the total weight of the composition, to 20 wt%"
   expect bars("5 to 15 wt% glycerol", based) == "overlaps"
 }
+
+const glycerol = "5 to 15 wt% glycerol"
+
+test "a limit isn't drawn as a single value" {
+  expect bars(glycerol, "The gel contains 12 wt% glycerol or less") == "overlaps"
+  expect bars(glycerol, "The gel contains 8 wt% or over of glycerol") == "overlaps"
+  expect bars(glycerol, "Glycerol is added up to a concentration of 12 wt%") == ""
+  expect bars(glycerol, "The upper limit of the glycerol content is preferably 12 wt%") == ""
+  expect bars(glycerol, "The maximum glycerol content is 12 wt%") == ""
+}
+
+test "a real single value is still a point" {
+  expect bars(glycerol, "Glycerol is present at 12 wt%") == "point inside"
+  expect bars(glycerol, "Glycerol is present at 5 to 20 wt%, preferably 12 wt%")
+    == "broader, point inside"
+  expect bars(glycerol, "Example 1 has 12 wt% glycerol and water to 100 wt%")
+    == "point inside, point outside"
+}
