@@ -111,9 +111,11 @@ fn name_at(text: Tokens, start: Int) -> List<Text> {
   name
 }
 
+fn Limit.name(self, text: Tokens) -> List<Text> { name_at(text, @name_start else @next) }
+
 // True for "at least 2% salt" and "at most 9% oil", which aren't the two ends of one range.
 fn names_differ(text: Tokens, first: Limit, second: Limit) -> Bool {
-  (ours, theirs) = (name_at(text, first.next), name_at(text, second.next))
+  (ours, theirs) = (first.name(text), second.name(text))
   not ours.all(word => theirs.has(word)) and not theirs.all(word => ours.has(word))
 }
 

@@ -15,6 +15,7 @@ type Limit {
   is_included: Bool = true,
   is_approximate: Bool = false,
   next: Int,
+  name_start: Int? = none,  // Where its ingredient is named, if that's before its last words.
 }
 
 fn Limit.end(self, shared_unit: Unit) -> End {
@@ -102,15 +103,51 @@ fn read_plain_prefix(text: Tokens, at: Int) -> Prefix? {
 }
 
 // Reads the "or more" in "5% or more", but not in "5%, or more preferably 8%" or "or more than 8%".
-fn read_suffix(text: Tokens, at: Int) -> (Side, Int)? {
+fn read_suffix(text: Tokens, at: Int, limit: Limit) -> (Side, Int)? {
   if text.word(at) is "max" | "maximum" | "minimum" and not text.is_kind(at + 1, :numeral) {
     return (if text.word(at) == "minimum" { :lower } else { :upper }, at + 1)
   }
 
-  is_suffix = text.word(at) == "or" or text.after_any(at, ["and above", "and below"]) is not none
-  following = text.word(at + 2)
-  goes_on = following == "than" or following.ends_with("ly") or text.is_kind(at + 2, :numeral)
-  if is_suffix and not goes_on { (try side_of(text.word(at + 1)), at + 2) } else { none }
+  (word, following) = (text.word(at + 1), text.word(at + 2))
+  if following == "than" or following.ends_with("ly") or text.is_kind(at + 2, :numeral) {
+    return none
+  }
+
+  side: Side = match (text.word(at), word) {
+    ("or" | "and", "over") => :lower
+    ("or" | "and", "under") => :upper
+    ("or", _) | ("and", "above" | "below") => try side_of(word)
+    else => return none
+  }
+
+  // "25 °C or under argon" isn't a limit, but "8% or over glycerol" is.
+  is_preposition = word is "over" | "under" and begins_noun(text, at + 2)
+  if is_preposition and not (text.word(at) == "or" and limit.is_share()) { return none }
+  (side, at + 2)
+}
+
+fn begins_noun(text: Tokens, at: Int) -> Bool {
+  is_name(text, at) or text.word(at) is "a" | "an" | "the"
+}
+
+// Reads the rest of "12% or less" or "12% glycerol or less", but not of "12% ethanol or lower
+// alcohols" or "12% glycerol at room temperature or below".
+fn Limit.read_side(edit self, text: Tokens) {
+  for aside in asides(text, @next, false) {
+    last = text.word(aside.next - 1)
+    if last is "at" | "in" | "with" | "for" | "one" | "two" or is_verb(text, aside.next - 1) {
+      return
+    }
+
+    (side, next) = read_suffix(text, aside.next, self) else continue
+    if aside.words > 0 or aside.has_comma {
+      if not text.word(aside.next) is "or" | "and" or begins_noun(text, next) { return }
+      @name_start = @next
+    }
+
+    (@side, @next) = (side, next)
+    return
+  }
 }
 
 fn read_limit(text: Tokens, at: Int, takes_unit: Bool) -> Limit? {
@@ -125,15 +162,9 @@ fn read_limit(text: Tokens, at: Int, takes_unit: Bool) -> Limit? {
     }
 
     (limit.side, limit.is_included) = (words.side, words.is_included)
-    return limit
-  }
-
-  for aside in asides(text, limit.next, false) {
-    if aside.words > 0 or aside.has_comma { break }
-    (side, next) = read_suffix(text, aside.next) else continue
-    (limit.side, limit.next) = (side, next)
-    if takes_unit { limit.read_unit(text) }
-    break
+  } else {
+    limit.read_side(text)
+    if takes_unit and limit.side != :exact { limit.read_unit(text) }
   }
 
   limit
