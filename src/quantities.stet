@@ -1,6 +1,6 @@
 // Finds the ranges and single values in a sentence. Wording that can't be read with confidence is
 // passed over, since a wrong picture would mislead the examiner more than a missing one.
-part quantities_asides, quantities_inequalities, quantities_limits
+part quantities_asides, quantities_clauses, quantities_inequalities, quantities_limits
 
 import ./fraction { Fraction }
 import ./prose
@@ -24,16 +24,25 @@ pub fn Quantity.following(self, sentence: Str) -> Text {
 
 pub fn find_all(sentence: Str) -> List<Quantity> {
   text = Tokens(sentence)
-  var found = List<Quantity>(), subject: Measure? = none, is_subject_used = false, at = 0
+  var readings = read_all(text)
+  rule_out_limits(text, edit readings)
+  readings.filter_map(reading => reading.phrase.quantity(text, reading.start, reading.subject))
+}
+
+// A phrase, where it starts, and the measure that was named before it.
+type Reading { start: Int, phrase: Phrase, subject: Measure? }
+
+fn read_all(text: Tokens) -> List<Reading> {
+  var found = List<Reading>(), subject: Measure? = none, is_subject_used = false, at = 0
   while at < text.all.size {
     if can_start(text, at) and read_phrase(text, at) is some(phrase) {
       if phrase.has_letter and is_subject_used { subject = none }
       for inner in at..phrase.next { subject = named_measure(text, inner) else subject }
-      if phrase.quantity(text, at, subject) is some(quantity) {
-        is_subject_used = is_subject_used or subject == quantity.measure
-        found.push(quantity)
+      if subject is not none and phrase.quantity(text, at, subject)?.measure == subject {
+        is_subject_used = true
       }
 
+      found.push(Reading { start: at, phrase, subject })
       at = phrase.next
       continue
     }
@@ -61,7 +70,8 @@ pub fn amount_words(sentence: Str) -> Set<Size> {
     limit = read_limit(text, start, true) else continue
     if limit.unit?.measure is some(:other(_)) { continue }
 
-    for at in start..(text.after_any(limit.next, range_words) else limit.next) {
+    end = limit.name_start else text.after_any(limit.next, range_words) else limit.next
+    for at in start..end {
       if named_measure(text, at) is none { _ = starts.add(text.all[at].start) }
     }
   }
@@ -172,8 +182,8 @@ fn read_joined(text: Tokens, start: Int, first: Limit, takes_unit: Bool) -> Phra
     next = text.after_any(join, joiners) else continue
     if join > first.next and continues_name(text, join) { continue }
 
-    is_chain = text.word(join - 2) == "c" and text.is_glued(next)  // As in "C10-14 alkyl".
-    if read_limit(text, next, takes_unit and not is_chain) is some(second) {
+    ends_chain = text.word(join - 2) == "c" and text.is_glued(next)  // As in "C10-14 alkyl".
+    if read_limit(text, next, takes_unit and not ends_chain) is some(second) {
       return join_ends(text, start, is_opened, first, aside, second)
     }
 

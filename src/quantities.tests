@@ -333,7 +333,6 @@ const limit_clauses: List<Str> = [
   "the upper limit of the glycerol content is preferably _",
   "the lower limit of the glycerol, sorbitol and xylitol content is _",
   "the upper limit of polysorbate 80 is _",
-  "the upper limit of C8-C18 alcohols is _",
   "the upper limit is not particularly limited, but from the viewpoint of cost is _",
   "the upper limit, based on the total weight of the gel, is _",
   "the upper limit is, when the gel is used on skin, _",
@@ -396,6 +395,10 @@ test "a limit's words reach no further than its own clause" {
     "It has at least 5, 10 or 15 wt% ethanol and 7 wt% glycerol",
   )
   expect read(passage) == "[7,7] weight_share"
+}
+
+test "a range in an ingredient's name doesn't use up a limit's words" {
+  expect read("the upper limit of C8-C18 alcohols is {each(amounts)}") == "[8,18] carbon"
 }
 
 test "a range uses up the words that introduce it" {

@@ -94,7 +94,14 @@ const verbs: List<Str> = [
 fn is_verb(text: Tokens, at: Int) -> Bool { verbs.has(text.word(at)) }
 
 // Words that could be said of any ingredient.
-const generic_words: List<Str> = ["composition", "formulation", "mixture", "weight", "mass"]
+const generic_words: List<Str> = [
+  "composition", "formulation", "mixture", "weight", "mass", "content", "concentration", "level",
+  "proportion", "embodiment", "embodiments", "aspect", "some", "other", "another", "still", "yet",
+]
+
+fn is_subject(text: Tokens, at: Int) -> Bool {
+  is_name(text, at) and not generic_words.has(text.word(at)) and not text.word(at).ends_with("ly")
+}
 
 // The words from `start` on that say what an amount is of, such as "sodium chloride" or "(A)".
 fn name_at(text: Tokens, start: Int) -> List<Text> {
@@ -134,6 +141,6 @@ fn after_restatement(text: Tokens, phrase: Phrase) -> Int? {
   }
 
   // "At least 50 psi (345 kPa)" is one limit, but "at least 500 cP (25 °C)" has a condition.
-  is_condition = theirs.measure is :temperature | :duration | :acidity
-  if not phrase.is_value() and inner.is_value() and not is_condition { end } else { none }
+  is_setting = theirs.measure is :temperature | :duration | :acidity
+  if not phrase.is_value() and inner.is_value() and not is_setting { end } else { none }
 }

@@ -155,12 +155,7 @@ fn read_limit(text: Tokens, at: Int, takes_unit: Bool) -> Limit? {
   var limit = try read_hedged(text, prefix?.next else at, takes_unit)
 
   if prefix is some(words) {
-    // "Added over 30 minutes" and "heated under 5 bar" aren't limits.
-    if (text.word(at), limit.unit?.measure) is ("over", some(:duration))
-        | ("under", some(:pressure)) {
-      return none
-    }
-
+    if is_condition(text.word(at), limit) { return none }
     (limit.side, limit.is_included) = (words.side, words.is_included)
   } else {
     limit.read_side(text)
@@ -168,6 +163,11 @@ fn read_limit(text: Tokens, at: Int, takes_unit: Bool) -> Limit? {
   }
 
   limit
+}
+
+// "Added over 30 minutes" and "heated under 5 bar" aren't limits.
+fn is_condition(word: Str, amount: Limit) -> Bool {
+  (word, amount.unit?.measure) is ("over", some(:duration)) | ("under", some(:pressure))
 }
 
 const ph_labels: List<Str> = ["a ph value of", "a ph of", "ph value of", "ph of", "ph =", "ph"]
@@ -194,12 +194,15 @@ fn read_limit_without_noun(text: Tokens, at: Int) -> Limit? {
   read_limit(text, at, true)
 }
 
+// A chain length, as in "C12-C18 alkyl".
+fn is_chain(text: Tokens, at: Int) -> Bool {
+  text.word(at) == "c" and text.is_glued(at + 1) and text.is_kind(at + 1, :numeral)
+}
+
 fn read_amount(text: Tokens, at: Int, takes_unit: Bool) -> Limit? {
-  // A chain length, as in "C12-C18 alkyl".
-  is_chain = text.word(at) == "c" and text.is_glued(at + 1) and text.is_kind(at + 1, :numeral)
-  (value, next) = try text.number(if is_chain { at + 1 } else { at })
+  (value, next) = try text.number(if is_chain(text, at) { at + 1 } else { at })
   var limit = Limit { value, unit: none, next }
-  if is_chain { limit.unit = Unit { measure: :other("carbon") } }
+  if is_chain(text, at) { limit.unit = Unit { measure: :other("carbon") } }
 
   if text.word(next) == ":" and text.number(next + 1) is some((divisor, end)) {
     if text.word(end) == ":" { return none }

@@ -1,0 +1,262 @@
+// A number that couldn't be read as part of a range may still be one. This finds those that their
+// clause marks as a limit or an end, so that they aren't drawn as single values.
+part of quantities
+
+// A noun such as "maximum" speaks for its whole clause. The others are used up by one range.
+table Marker | can_follow: Bool {
+  noun       | true
+  adverb     | true
+  lead       | false
+}
+
+const marker_nouns: List<Str> = [
+  "limit", "limits", "limited to", "restricted to", "capped at", "maximum", "maximal", "maximally",
+  "max", "minimum", "minimal", "minimally", "min", "highest", "lowest", "threshold", "ceiling",
+  "upper end", "lower end", "high end", "low end", "upper bound", "lower bound", "exceeded",
+]
+
+const marker_adverbs: List<Str> = [
+  "range", "ranges", "ranged", "ranging", "at least", "at most", "at the least", "at the most",
+  "upward", "upwards", "downward", "downwards", "onward", "onwards", "±", "plus or",
+]
+
+// These come before a number, as do the words that `read_plain_prefix` knows.
+const marker_leads: List<Str> = ["than", "% to", "room temperature to", "ambient temperature to"]
+
+// These have so many senses that they count only where they lead straight to the number.
+const prepositions: List<Str> = [
+  "from", "between", "above", "below", "over", "under", "beyond", "within",
+]
+
+// Phrases with a marker in them that limit no number.
+const idioms: List<Str> = [
+  "at least one",
+  "at least two",
+  "at least a portion",
+  "at least part",
+  "at least partly",
+  "at least partially",
+  "one or more",
+  "two or more",
+  "more than one",
+  "other than",
+  "rather than",
+  "not limited to",
+  "for maximum",
+  "for minimum",
+  "wide range",
+  "broad range",
+  "in this range",
+  "within this range",
+  "temperature or below",
+  "temperature or lower",
+  "temperature or above",
+  "temperature or higher",
+]
+
+fn marker_at(text: Tokens, at: Int) -> Marker? {
+  if text.after_any(at, marker_nouns) is not none { return :noun }
+  if text.after_any(at, marker_adverbs) is not none or is_stray_suffix(text, at) { return :adverb }
+  is_prefix = read_plain_prefix(text, at) is not none and not prepositions.has(text.word(at))
+  if is_prefix or text.after_any(at, marker_leads) is not none { :lead } else { none }
+}
+
+// An "or less" that's too far from its number to have been read with it.
+fn is_stray_suffix(text: Tokens, at: Int) -> Bool {
+  if text.word(at) == "and" {
+    return text.word(at + 1) == "up" and text.word(at + 2) != "to"
+  }
+
+  if text.word(at) != "or" { return false }
+  match text.word(at + 1) {
+    "less" => true
+    "more" => not text.word(at + 2).ends_with("ly")
+    "over" | "under" => not begins_noun(text, at + 2)
+    word => side_of(word) is not none and not begins_noun(text, at + 2)
+  }
+}
+
+// The markers from `start` up to `end`, with their positions.
+fn markers(text: Tokens, start: Int, end: Int) -> List<(Int, Marker)> {
+  var found = List<(Int, Marker)>(), at = start
+  while at < end {
+    if text.after_any(at, idioms) is some(next) {
+      at = next
+      continue
+    }
+
+    if marker_at(text, at) is some(marker) { found.push((at, marker)) }
+    at += 1
+  }
+
+  found
+}
+
+fn is_break(text: Tokens, at: Int) -> Bool {
+  text.word(at) is "," | "and" | "but" | "while" | "whereas" | "where" | "wherein" | "although"
+}
+
+fn is_copula(word: Str) -> Bool { word is "is" | "are" | "was" | "were" | "be" | ":" | "=" }
+
+fn has_word(text: Tokens, start: Int, end: Int, accepts: fn(Str) -> Bool) -> Bool {
+  text.all[start..end].any(token => accepts(token.lower))
+}
+
+// Where clauses begin, among the words between two numbers. A clause ends with its sentence, or,
+// once it has had a verb or a number, at a comma or a conjunction that brings a new subject.
+fn clause_starts(text: Tokens, start: Int, end: Int) -> List<Int> {
+  var found = List<Int>(), is_complete = start > 0
+  for at in start..end {
+    opening = text.word(found.last() else 0)
+    is_fronted = text.word(at) == ","  // As in "To limit drying, the gel has".
+      and opening is "to" | "for" | "in" | "with" | "although" | "because" | "since" | "when"
+      and marker_at(text, at - 1) is none
+
+    if ends_sentence(text, at) {
+      found.push(at + 1)
+      is_complete = false
+    } else if (is_complete or is_fronted)
+        and is_break(text, at)
+        and has_subject(text, at + 1, end) {
+      found.push(at + 1)
+      is_complete = false
+    } else if is_verb(text, at) {
+      is_complete = true
+    }
+  }
+
+  found
+}
+
+// True for "the gel has" and "glycerol at", but not for "more preferably" or "that of glycerol is".
+fn has_subject(text: Tokens, start: Int, end: Int) -> Bool {
+  var stop = start
+  while stop < end and not is_break(text, stop) and not ends_sentence(text, stop) { stop += 1 }
+
+  opening = text.word(start)
+  if stop < end and opening is "when" | "if" | "which" | "as" | "based" { return false }
+  if has_word(text, start, stop, word => verbs.has(word) and not is_copula(word)) { return true }
+  if opening is "that" | "from" | "for" | "in" | "on" | "to" | "of" { return false }
+
+  var is_named = false
+  for at in start..stop {
+    if is_named and is_verb(text, at) { return true }
+    is_named = is_named or is_subject(text, at) or text.word(at) == "range"
+  }
+
+  is_named and stop == end and text.word(end - 1) is "at" | "of" | "="
+}
+
+// Whether the number at `start` is what the words before it were about, as in "a maximum of 5%".
+fn is_introduced(text: Tokens, start: Int) -> Bool {
+  before = text.word(if text.word(start - 1).ends_with("ly") { start - 2 } else { start - 1 })
+  is_copula(before)
+    or before is "of" | "to" | "from"
+    or text.word(start) == "between"
+    or marker_at(text, start - 1) is not none
+}
+
+// Whether a preposition from `start` on leads to it, as in "below a level of" or "from a trace to".
+fn Reading.follows_preposition(self, text: Tokens, start: Int) -> Bool {
+  if text.word(@start) == "between" { return true }
+
+  last = text.word(@start - 1)
+  var is_direct = last is "of" | "the"
+  for at in reverse start..@start {
+    word = text.word(at)
+    if (word, last) is ("from", "to" | "through") | ("between", "and") { return true }
+    if prepositions.has(word) and (is_direct or at == @start - 1) {
+      is_source = word == "from" and sources.has(text.word(at - 1))
+      return not is_source and not is_condition(word, @phrase.first)
+    }
+
+    if word == "," or is_verb(text, at) { break }
+    if word is "at" | "in" | "with" | "for" | "and" { is_direct = false }
+  }
+
+  false
+}
+
+// "A gel made from 12% glycerol" is no range.
+const sources: List<Str> = [
+  "made", "prepared", "obtained", "formed", "produced", "derived", "cast", "selected", "chosen",
+]
+
+// Whether a marker before `end` looks back to it, as in "12% is the maximum". It `has_next` if
+// the clause goes on with another number at `end`.
+fn Reading.precedes_marker(self, text: Tokens, end: Int, has_next: Bool) -> Bool {
+  start = @phrase.next
+  if start < end and text.after(start, "up to") is not none { return true }
+
+  markers(text, start, end).any(((at, marker)) => {
+    leads_on = has_next and is_introduced(text, end) and last_break(text, at + 1, end) is none
+    marker.can_follow and not leads_on
+  })
+}
+
+fn last_break(text: Tokens, start: Int, end: Int) -> Int? {
+  for at in reverse start..end {
+    if is_break(text, at) { return at }
+  }
+
+  none
+}
+
+// What the clause has said so far. A marker `is_waiting` until it has met its number, and `limit`
+// is the last one that wasn't drawn, whose alternatives may follow.
+type Clause { has_noun: Bool = false, is_waiting: Bool = false, limit: Limit? = none }
+
+// True for the 10 in "the maximum is 12%, preferably 10%".
+fn Clause.continues_with(self, text: Tokens, start: Int, reading: Reading) -> Bool {
+  limit = @limit else return false
+  is_linked = @has_noun or has_word(text, start, reading.start, word => word == "to")
+  limit.goes_with(reading.phrase.first)
+    and (is_linked or not names_differ(text, limit, reading.phrase.first))
+}
+
+// Makes each single value unclear if its clause marks it as a limit or an end.
+fn rule_out_limits(text: Tokens, edit readings: List<Reading>) {
+  if not readings.any(reading => reading.phrase.is_value()) { return }
+
+  var clause = Clause {}, start = 0
+  var starts = clause_starts(text, 0, readings[0].start)
+  for index in 0..readings.size {
+    reading = readings[index]
+    phrase = reading.phrase
+    if starts.last() is some(first) { (clause, start) = (Clause {}, first) }
+
+    before = markers(text, start, reading.start)
+    clause.has_noun = clause.has_noun or before.any(((_, marker)) => marker == :noun)
+    clause.is_waiting = clause.is_waiting
+      or not before.is_empty()
+      or (clause.has_noun and has_word(text, start, reading.start, is_copula))
+
+    end = readings.get(index + 1)?.start else text.all.size
+    starts = clause_starts(text, phrase.next, end)
+    has_next = starts.is_empty() and index + 1 < readings.size
+    looks_back =
+      phrase.is_value() and reading.precedes_marker(text, starts.first() else end, has_next)
+    is_limit = phrase.is_value()
+      and (clause.is_waiting
+        or looks_back
+        or reading.follows_preposition(text, start)
+        or clause.continues_with(text, start, reading))
+
+    if is_limit or not phrase.is_clear or (clause.is_waiting and clause.has_noun) {
+      clause.limit = Limit { ..phrase.first, unit: phrase.unit(), next: phrase.next }
+    }
+
+    // The C12 in "up to a C12 alcohol content of 5%" isn't what the marker was waiting for.
+    if is_introduced(text, reading.start) and not is_chain(text, reading.start) {
+      clause.is_waiting = false
+    }
+
+    start = if looks_back {
+      last_break(text, phrase.next, end) else phrase.next
+    } else {
+      phrase.next
+    }
+
+    if is_limit { readings[index].phrase.is_clear = false }
+  }
+}
