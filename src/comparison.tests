@@ -113,3 +113,9 @@ test "a real single value is still a point" {
   expect bars(glycerol, "Example 1 has 12 wt% glycerol and water to 100 wt%")
     == "point inside, point outside"
 }
+
+test "alternative ends aren't drawn as values" {
+  passage = "Glycerol is present from 6 wt%, 8 wt%, or 10 wt% to 20 wt%, 25 wt%, or 30 wt%"
+  expect bars(glycerol, passage) == ""
+  expect bars(glycerol, "Glycerol is present from 6 wt% to 20 wt%, 14 wt%, or 12 wt%") == ""
+}
