@@ -1,6 +1,10 @@
 // Finds the ranges and single values in a sentence. Wording that can't be read with confidence is
 // passed over, since a wrong picture would mislead the examiner more than a missing one.
-part quantities_asides, quantities_clauses, quantities_inequalities, quantities_limits
+part quantities_asides
+part quantities_choices
+part quantities_clauses
+part quantities_inequalities
+part quantities_limits
 
 import ./fraction { Fraction }
 import ./prose
@@ -25,6 +29,7 @@ pub fn Quantity.following(self, sentence: Str) -> Text {
 pub fn find_all(sentence: Str) -> List<Quantity> {
   text = Tokens(sentence)
   var readings = read_all(text)
+  rule_out_choices(text, edit readings)
   rule_out_limits(text, edit readings)
   readings.filter_map(reading => reading.phrase.quantity(text, reading.start, reading.subject))
 }
@@ -252,9 +257,10 @@ fn read_list(text: Tokens, first: Limit) -> Phrase? {
   if first.side == :exact { return none }
 
   var end = first.next
-  while text.after_any(end, [", or", "or", ","]) is some(next)
+  while text.after_any(end, separators) is some(next)
       and read_limit(text, next, true) is some(item)
       and item.side == :exact
+      and read_sign(text, item.next) is none
       and first.goes_with(item) {
     end = item.next
   }

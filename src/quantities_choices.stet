@@ -1,0 +1,72 @@
+// A range with a choice of ends, as in "from 6, 8 or 10% to 20 or 30%", is many ranges. None of
+// them is drawn, and nor is any of its numbers.
+part of quantities
+
+const separators: List<Str> = [", or", "or", ","]
+
+fn rule_out_choices(text: Tokens, edit readings: List<Reading>) {
+  for index in 0..readings.size {
+    range = readings[index].phrase
+    if range.second is none or is_chain(text, readings[index].start) { continue }
+
+    var first = index, last = index
+    while first > 0
+        and is_listed(text, readings[first - 1], readings[first])
+        and range.could_begin_at(readings[first - 1].phrase) {
+      first -= 1
+    }
+
+    while last + 1 < readings.size
+        and is_listed(text, readings[last], readings[last + 1])
+        and range.could_end_at(readings[last + 1].phrase) {
+      last += 1
+    }
+
+    // A comma alone may part two ingredients, as in "salt at 1%, 2 to 8% oil".
+    is_opened = text.word(readings[first].start - 1) == "from"
+    if not is_opened and not has_or(text, readings[first], readings[index]) { first = index }
+    if last == index + 1 and not has_or(text, readings[index], readings[last]) { last = index }
+    if first < last {
+      for edit reading in readings[first..last + 1] { reading.phrase.is_clear = false }
+    } else if edit readings.get(index + 1) is some(next) and range.is_extended_by(text, next) {
+      next.phrase.is_clear = false
+    }
+  }
+}
+
+fn is_listed(text: Tokens, earlier: Reading, later: Reading) -> Bool {
+  end = text.after(earlier.phrase.next, ".") else earlier.phrase.next
+  text.after_any(end, separators) == later.start
+}
+
+fn has_or(text: Tokens, earlier: Reading, later: Reading) -> Bool {
+  earlier.start < later.start
+    and has_word(text, earlier.phrase.next, later.start, word => word == "or")
+}
+
+fn Phrase.could_begin_at(self, other: Phrase) -> Bool {
+  @second is some(second) and @could_replace(@first, second, other)
+}
+
+fn Phrase.could_end_at(self, other: Phrase) -> Bool {
+  @second is some(second) and @could_replace(second, @first, other)
+}
+
+// The 25 in "60 to 80 °C or 25 °C" can't stand for 80, since it's on the wrong side of 60.
+fn Phrase.could_replace(self, end: Limit, far_end: Limit, other: Phrase) -> Bool {
+  unit = @unit() else other.unit() else Unit { measure: :bare }
+  far = far_end.end(unit).value
+  is_on_its_side = other.first.end(unit).value.compare(far) == end.end(unit).value.compare(far)
+  other.is_value()
+    and Limit { ..end, unit }.goes_with(other.first)
+    and (is_on_its_side or end.side != :exact)
+}
+
+// True for "from 1 to 9%, preferably to 8%".
+fn Phrase.is_extended_by(self, text: Tokens, later: Reading) -> Bool {
+  text.word(later.start - 1) == "to"
+    and @could_end_at(later.phrase)
+    and text.all[@next..later.start - 1].all(
+      token => token.lower is "." | "," | "or" | "more" | "most" or token.lower.ends_with("ly")
+    )
+}
