@@ -119,3 +119,9 @@ test "alternative ends aren't drawn as values" {
   expect bars(glycerol, passage) == ""
   expect bars(glycerol, "Glycerol is present from 6 wt% to 20 wt%, 14 wt%, or 12 wt%") == ""
 }
+
+test "a range isn't drawn without one of its ends" {
+  expect bars("at least 5 wt% glycerol, with an upper limit of 15 wt%", "Glycerol is 30 wt%")
+    == "not one claimed bar"
+  expect bars(glycerol, "Glycerol is at least 8 wt%, and preferably at most 12 wt%") == ""
+}
