@@ -3,6 +3,7 @@
 part quantities_asides
 part quantities_choices
 part quantities_clauses
+part quantities_halves
 part quantities_inequalities
 part quantities_limits
 
@@ -31,6 +32,7 @@ pub fn find_all(sentence: Str) -> List<Quantity> {
   var readings = read_all(text)
   rule_out_choices(text, edit readings)
   rule_out_limits(text, edit readings)
+  rule_out_halves(text, edit readings)
   readings.filter_map(reading => reading.phrase.quantity(text, reading.start, reading.subject))
 }
 
@@ -256,16 +258,16 @@ fn join_ends(
 fn read_list(text: Tokens, first: Limit) -> Phrase? {
   if first.side == :exact { return none }
 
-  var end = first.next
+  var end = first.next, unit = first.unit
   while text.after_any(end, separators) is some(next)
       and read_limit(text, next, true) is some(item)
       and item.side == :exact
       and read_sign(text, item.next) is none
       and first.goes_with(item) {
-    end = item.next
+    (end, unit) = (item.next, unit else item.unit)
   }
 
-  if end == first.next { none } else { Phrase.unclear(first, end) }
+  if end == first.next { none } else { Phrase.unclear(Limit { ..first, unit }, end) }
 }
 
 // Reads the rest of "at least 5% but less than 10%".

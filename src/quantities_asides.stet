@@ -122,7 +122,11 @@ fn Limit.name(self, text: Tokens) -> List<Text> { name_at(text, @name_start else
 
 // True for "at least 2% salt" and "at most 9% oil", which aren't the two ends of one range.
 fn names_differ(text: Tokens, first: Limit, second: Limit) -> Bool {
-  (ours, theirs) = (first.name(text), second.name(text))
+  differ(first.name(text), second.name(text))
+}
+
+// One name may be the other with more words, or missing.
+fn differ(ours: [Text], theirs: [Text]) -> Bool {
   not ours.all(word => theirs.has(word)) and not theirs.all(word => ours.has(word))
 }
 

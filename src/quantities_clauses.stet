@@ -128,15 +128,21 @@ fn clause_starts(text: Tokens, start: Int, end: Int) -> List<Int> {
   found
 }
 
+// Whether this word begins a remark, such as "when it's dry" or "from the viewpoint of cost".
+fn is_remark(word: Str) -> Bool {
+  word is "when" | "if" | "which" | "as" | "based" | "relative" | "from" | "for" | "in" | "on"
+    | "to"
+}
+
 // True for "the gel has" and "glycerol at", but not for "more preferably" or "that of glycerol is".
 fn has_subject(text: Tokens, start: Int, end: Int) -> Bool {
   var stop = start
   while stop < end and not is_break(text, stop) and not ends_sentence(text, stop) { stop += 1 }
 
   opening = text.word(start)
-  if stop < end and opening is "when" | "if" | "which" | "as" | "based" { return false }
+  if stop < end and is_remark(opening) { return false }
   if has_word(text, start, stop, word => verbs.has(word) and not is_copula(word)) { return true }
-  if opening is "that" | "from" | "for" | "in" | "on" | "to" | "of" { return false }
+  if is_remark(opening) or opening is "that" | "of" { return false }
 
   var is_named = false
   for at in start..stop {
@@ -156,22 +162,35 @@ fn is_introduced(text: Tokens, start: Int) -> Bool {
     or marker_at(text, start - 1) is not none
 }
 
-// Whether a preposition from `start` on leads to it, as in "below a level of" or "from a trace to".
+// Whether a preposition from `start` on leads straight to it, as in "below a level of 5%".
 fn Reading.follows_preposition(self, text: Tokens, start: Int) -> Bool {
   if text.word(@start) == "between" { return true }
 
-  last = text.word(@start - 1)
-  var is_direct = last is "of" | "the"
   for at in reverse start..@start {
     word = text.word(at)
-    if (word, last) is ("from", "to" | "through") | ("between", "and") { return true }
-    if prepositions.has(word) and (is_direct or at == @start - 1) {
+    if prepositions.has(word) {
       is_source = word == "from" and sources.has(text.word(at - 1))
       return not is_source and not is_condition(word, @phrase.first)
     }
 
-    if word == "," or is_verb(text, at) { break }
-    if word is "at" | "in" | "with" | "for" | "and" { is_direct = false }
+    is_direct = text.word(@start - 1) is "of" | "the" and not is_verb(text, at)
+    if not is_direct or word is "," | "at" | "in" | "with" | "for" | "and" { break }
+  }
+
+  false
+}
+
+// Whether it ends a range that was opened from `start` on, as in "from a trace to 5%".
+fn Reading.ends_opened_range(self, text: Tokens, start: Int) -> Bool {
+  joiner = if text.word(@start) == "up" { "to" } else { text.word(@start - 1) }
+  for at in reverse start..@start {
+    if (text.word(at), joiner) is ("from", "to" | "through") | ("between", "and") {
+      return at < @start - 1 and not sources.has(text.word(at - 1))
+    }
+
+    if text.word(at) is "," | "at" | "with" or is_verb(text, at) or ends_sentence(text, at) {
+      break
+    }
   }
 
   false
@@ -240,6 +259,7 @@ fn rule_out_limits(text: Tokens, edit readings: List<Reading>) {
       and (clause.is_waiting
         or looks_back
         or reading.follows_preposition(text, start)
+        or reading.ends_opened_range(text, start)
         or clause.continues_with(text, start, reading))
 
     if is_limit or not phrase.is_clear or (clause.is_waiting and clause.has_noun) {

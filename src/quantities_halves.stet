@@ -1,0 +1,124 @@
+// A limit whose other end couldn't be read with it is only half of a range. Drawn alone, it would
+// take in numbers that the sentence rules out, so it isn't drawn.
+part of quantities
+
+const max_numbers_apart = 12  // How far apart the two halves of a range are looked for.
+
+fn rule_out_halves(text: Tokens, edit readings: List<Reading>) {
+  if not readings.any(reading => reading.phrase.is_one_sided()) { return }
+
+  topics = find_topics(text, readings)
+  var halves = List<Int>()
+  for index, reading in readings {
+    if not reading.phrase.is_one_sided() { continue }
+
+    var is_half = reading.has_end_in_words(text, gap_start(readings, index))
+    for other in max(index - max_numbers_apart, 0)..min(
+      index + max_numbers_apart + 1,
+      readings.size,
+    ) {
+      is_half = is_half
+        or (topics[index].agrees_with(topics[other]) and reading.is_closed_by(readings[other]))
+    }
+
+    if is_half { halves.push(index) }
+  }
+
+  for index in halves { readings[index].phrase.is_clear = false }
+}
+
+fn Phrase.is_one_sided(self) -> Bool { @is_clear and @second is none and @first.side != :exact }
+
+// Where the words between this reading and the one before it begin.
+fn gap_start(readings: [Reading], index: Int) -> Int { readings.get(index - 1)?.phrase.next else 0 }
+
+// True for "from a trace up to 5%" and "above 60 °C but below the boiling point".
+fn Reading.has_end_in_words(self, text: Tokens, start: Int) -> Bool {
+  limit = @phrase.first
+  if limit.side == :upper and @ends_opened_range(text, start) { return true }
+
+  next = text.after(@phrase.next, ".") else @phrase.next
+  if text.word(next) == "to" and text.word(@start - 1) == "from" { return true }
+
+  at = text.after_any(next, [", and", ", but", "and", "but"]) else next
+  is_other_sense = text.word(at) is "over" | "under" or text.after_any(at, idioms) is not none
+  read_prefix(text, at)?.side == limit.side.opposite
+    and not is_other_sense
+    and read_limit(text, at, true) is none
+}
+
+// Whether the other reading has a limit on this one's open side. One that's unclear may be.
+fn Reading.is_closed_by(self, other: Reading) -> Bool {
+  ours = @phrase.first
+  ends = [other.phrase.first, other.phrase.second else other.phrase.first]
+
+  // A value, or a range such as "10 to less than 20", is whole in itself.
+  if other.phrase.is_clear and ends.any(theirs => theirs.side == :exact) { return false }
+  ends.any(theirs => {
+    order = theirs.end(other.unit()).value.compare(ours.end(@unit()).value)
+    (theirs.side == ours.side.opposite or not other.phrase.is_clear)
+      and (if ours.side == :lower { order > 0 } else { order < 0 })
+  })
+}
+
+fn Reading.unit(self) -> Unit { @phrase.unit() else Unit { measure: @subject else :bare } }
+
+// What a number is about: the words that name it before and after, as far as they can be told.
+type Topic { sentence: Int, measure: Measure, before: List<Text>, after: List<Text> }
+
+fn Topic.is_like(self, other: Topic) -> Bool {
+  @sentence == other.sentence and units.can_compare(@measure, other.measure)
+}
+
+fn Topic.agrees_with(self, other: Topic) -> Bool {
+  @is_like(other) and not differ(@before + @after, other.before + other.after)
+}
+
+fn find_topics(text: Tokens, readings: [Reading]) -> List<Topic> {
+  var topics = List<Topic>(), sentence = 0
+  for index, reading in readings {
+    var start = gap_start(readings, index), is_first = index == 0
+    for at in start..reading.start {
+      if text.word(at) == "." and ends_sentence(text, at) {
+        (sentence, start, is_first) = (sentence + 1, at + 1, true)
+      }
+    }
+
+    var topic = Topic {
+      sentence,
+      measure: reading.unit().measure,
+      before: subject_words(text, start, reading.start, is_first),
+      after: name_at(text, reading.phrase.first.name_start else reading.phrase.next),
+    }
+
+    // A number with no subject of its own is about the same thing as the last one of its kind.
+    recent = topics.last_items(max_numbers_apart)
+    if topic.before.is_empty() and recent.last_where(each => each.is_like(topic)) is some(earlier) {
+      topic.before = earlier.before
+      if topic.after.is_empty() { topic.after = earlier.after }
+    }
+
+    topics.push(topic)
+  }
+
+  topics
+}
+
+const helping_verbs: List<Str> = ["must", "shall", "will", "would", "do", "does", "never", "kept"]
+
+// The words that name a subject, without those of remarks such as "from the viewpoint of cost".
+// Unless the number `is_first` in its sentence, the first words belong to the number before it.
+fn subject_words(text: Tokens, start: Int, end: Int, is_first: Bool) -> List<Text> {
+  var words = List<Text>(), counts = is_first
+  for at in start..end {
+    word = text.word(at)
+    if is_break(text, at) or word is "with" | ";" {
+      counts = not is_remark(text.word(at + 1)) and text.after(at + 1, "e . g") is none
+    } else if counts and is_subject(text, at) and marker_at(text, at) is none {
+      is_grammar = helping_verbs.has(word) or word.ends_with("ed") or side_of(word) is not none
+      if not is_grammar and word != "upper" { words.push(word) }
+    }
+  }
+
+  words
+}
