@@ -223,7 +223,8 @@ fn join_ends(
   }
 
   if aside.next > first.next {
-    if second.unit is none or first.unit is none { return none }
+    may_share_unit = is_opened and aside.words == 0
+    if (second.unit is none or first.unit is none) and not may_share_unit { return none }
     if joiner == "up" and names_differ(text, first, second) { return none }
     if not is_opened {
       // "5 g of salt to 100 g of water" is two amounts, but "5% salt to 10%" could be either.

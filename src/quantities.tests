@@ -231,6 +231,7 @@ test "naming pH before a number changes nothing about its range" (ends: Ends, ch
 }
 
 test "a pH is joined only to another pH" {
+  expect read("pH 6–pH 8") == "[6,8] acidity"
   expect quotes("from pH 6 to pH 8, or at pH 7") == ["pH 6 to pH 8", "7"]
   expect read("from about pH 6 to about pH 8, preferably 7") == "~[6,8] acidity; [7,7] acidity"
   expect read("above pH 5 and below 80 °C") == "(5,) acidity; (,80) temperature"
@@ -280,6 +281,7 @@ test "brackets that restate nothing keep their bars" {
   expect read("at least 500 cP (25 °C)") == "[500,) viscosity; [25,25] temperature"
   expect read("5 to 20 wt% (e.g. 12 wt%)") == "[5,20] weight_share; [12,12] weight_share"
   expect read("8 wt%, based on the gel, to 20 wt%") == "[8,20] weight_share"
+  expect read("from 8, based on the gel, to 20 wt%") == "[8,20] weight_share"
   expect read("from 0 wt% (exclusive) to 5 wt%") == ""
 }
 
@@ -346,6 +348,11 @@ const limit_clauses: List<Str> = [
   "it has _ (max.)",
   "it has _ of a glycerol that is used in the trade or less",
   "_ must not be exceeded",
+  "it has _ or even less",
+  "it has _ at the very most",
+  "it has _ to roughly _",
+  "it has _ to, for example, _",
+  "it has more glycerol than a level of _",
 ]
 
 // In each of these, _ is a single value, whatever other words are near it.
@@ -361,6 +368,11 @@ const value_clauses: List<Str> = [
   "the gel described above has _ glycerol",
   "the gel has _ glycerol for maximum stability",
   "the gel has _ glycerol at room temperature or below",
+  "the gel has _ glycerol to limit drying",
+  "the gel has _ glycerol, which is within the claimed range",
+  "a range of gels was made with _ glycerol",
+  "apart from _ glycerol, the gel is water",
+  "the gel is softer than the control at _ glycerol",
   "the gel has _ of a polyol, including but not limited to glycerol",
 ]
 
@@ -385,6 +397,7 @@ test "a limit's words reach no further than its own clause" {
     "The maximum temperature is 80 °C, and the gel has 7 wt% glycerol",
     "The maximum water content is 80 wt%, and glycerol is present at 7 wt%",
     "There is no upper limit on water, but Example 1 has 7 wt% glycerol",
+    "The upper limit is 20 wt%, but 7 wt% glycerol was used in Example 1",
     "To limit drying, the gel contains 7 wt% glycerol",
     "Within this range, 7 wt% is preferred",
     "Glycerol is 7 wt%, although the upper limit is not critical",
@@ -438,6 +451,10 @@ test "a list of whole ranges, or of values, is still drawn" {
   expect read("at 1%, 2% or 3%") == "[1,1] share; [2,2] share; [3,3] share"
   expect read("salt at 1%, 2 to 8% oil, 3% gum") == "[1,1] share; [2,8] share; [3,3] share"
   expect read("from 1 to 9%, preferably to 8%") == "[1,9] share"
+  expect read("8%, preferably 10%, to 20%") == ""
+  expect read("from 6% salt to 20% salt or 12% salt") == ""
+  expect read("6 to 20% salt or 12% sugar") == "[6,20] share; [12,12] share"
+  expect read("60 to 80 °C or 25 °C") == "[60,80] temperature; [25,25] temperature"
   expect read("x<1, 2≤y≤3") == "(,1) bare; [2,3] bare"
 }
 

@@ -148,3 +148,13 @@ fn after_restatement(text: Tokens, phrase: Phrase) -> Int? {
   is_setting = theirs.measure is :temperature | :duration | :acidity
   if not phrase.is_value() and inner.is_value() and not is_setting { end } else { none }
 }
+
+// Whether there's nothing from `start` up to `end` but "more preferably", "for example" or the
+// like.
+fn are_adverbs(text: Tokens, start: Int, end: Int) -> Bool {
+  not has_word(text, start, end, word => not is_adverb(word) and not word is "." | ",")
+}
+
+fn is_adverb(word: Str) -> Bool {
+  word.ends_with("ly") or word is "or" | "more" | "most" | "even" | "for" | "example" | "e" | "g"
+}

@@ -23,9 +23,21 @@ fn rule_out_choices(text: Tokens, edit readings: List<Reading>) {
     }
 
     // A comma alone may part two ingredients, as in "salt at 1%, 2 to 8% oil".
-    is_opened = text.word(readings[first].start - 1) == "from"
-    if not is_opened and not has_or(text, readings[first], readings[index]) { first = index }
+    has_comma = has_word(text, readings[index].start, range.next, word => word == ",")
+    is_list = text.word(readings[first].start - 1) == "from"
+      or has_or(text, readings[first], readings[index])
+    if not is_list { first = index }
     if last == index + 1 and not has_or(text, readings[index], readings[last]) { last = index }
+
+    // As in "8%, preferably 10%, to 20%".
+    if first == index
+        and has_comma
+        and readings.get(index - 1) is some(earlier)
+        and are_adverbs(text, earlier.phrase.next, readings[index].start)
+        and range.could_begin_at(earlier.phrase) {
+      first -= 1
+    }
+
     if first < last {
       for edit reading in readings[first..last + 1] { reading.phrase.is_clear = false }
     } else if edit readings.get(index + 1) is some(next) and range.is_extended_by(text, next) {
@@ -34,8 +46,10 @@ fn rule_out_choices(text: Tokens, edit readings: List<Reading>) {
   }
 }
 
+// The items may each name the same ingredient, as in "20% salt or 30% salt".
 fn is_listed(text: Tokens, earlier: Reading, later: Reading) -> Bool {
-  end = text.after(earlier.phrase.next, ".") else earlier.phrase.next
+  var end = text.after(earlier.phrase.next, ".") else earlier.phrase.next
+  for word in name_at(text, later.phrase.next) { end = text.after(end, word) else end }
   text.after_any(end, separators) == later.start
 }
 
@@ -66,7 +80,5 @@ fn Phrase.could_replace(self, end: Limit, far_end: Limit, other: Phrase) -> Bool
 fn Phrase.is_extended_by(self, text: Tokens, later: Reading) -> Bool {
   text.word(later.start - 1) == "to"
     and @could_end_at(later.phrase)
-    and text.all[@next..later.start - 1].all(
-      token => token.lower is "." | "," | "or" | "more" | "most" or token.lower.ends_with("ly")
-    )
+    and are_adverbs(text, @next, later.start - 1)
 }

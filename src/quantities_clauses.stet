@@ -5,7 +5,7 @@ part of quantities
 // A noun such as "maximum" speaks for its whole clause. The others are used up by one range.
 table Marker | can_follow: Bool {
   noun       | true
-  adverb     | true
+  phrase     | true
   lead       | false
 }
 
@@ -15,48 +15,34 @@ const marker_nouns: List<Str> = [
   "upper end", "lower end", "high end", "low end", "upper bound", "lower bound", "exceeded",
 ]
 
-const marker_adverbs: List<Str> = [
+const marker_phrases: List<Str> = [
   "range", "ranges", "ranged", "ranging", "at least", "at most", "at the least", "at the most",
+  "at the very least", "at the very most",
   "upward", "upwards", "downward", "downwards", "onward", "onwards", "±", "plus or",
 ]
 
 // These come before a number, as do the words that `read_plain_prefix` knows.
-const marker_leads: List<Str> = ["than", "% to", "room temperature to", "ambient temperature to"]
+const marker_leads: List<Str> = ["% to", "room temperature to", "ambient temperature to"]
 
 // These have so many senses that they count only where they lead straight to the number.
 const prepositions: List<Str> = [
-  "from", "between", "above", "below", "over", "under", "beyond", "within",
+  "from", "between", "above", "below", "over", "under", "beyond", "within", "than",
 ]
 
 // Phrases with a marker in them that limit no number.
-const idioms: List<Str> = [
-  "at least one",
-  "at least two",
-  "at least a portion",
-  "at least part",
-  "at least partly",
-  "at least partially",
-  "one or more",
-  "two or more",
-  "more than one",
-  "other than",
-  "rather than",
-  "not limited to",
-  "for maximum",
-  "for minimum",
-  "wide range",
-  "broad range",
-  "in this range",
-  "within this range",
-  "temperature or below",
-  "temperature or lower",
-  "temperature or above",
-  "temperature or higher",
-]
+const idioms: List<Str> = """
+  at least one, at least two, at least a portion, at least part, at least partly, at least partially,
+  one or more, two or more, more than one, not limited to, for maximum, for minimum, wide range,
+  broad range, in this range, within this range, the claimed range, temperature or below,
+  temperature or lower, temperature or above, temperature or higher
+  """.split(',')
+  .map(idiom => idiom.trim())
 
 fn marker_at(text: Tokens, at: Int) -> Marker? {
+  if text.after(at - 1, "to limit") is not none { return :lead }
+  if text.after(at - 1, "a range of") is some(next) and is_subject(text, next) { return none }
   if text.after_any(at, marker_nouns) is not none { return :noun }
-  if text.after_any(at, marker_adverbs) is not none or is_stray_suffix(text, at) { return :adverb }
+  if text.after_any(at, marker_phrases) is not none or is_stray_suffix(text, at) { return :phrase }
   is_prefix = read_plain_prefix(text, at) is not none and not prepositions.has(text.word(at))
   if is_prefix or text.after_any(at, marker_leads) is not none { :lead } else { none }
 }
@@ -68,11 +54,13 @@ fn is_stray_suffix(text: Tokens, at: Int) -> Bool {
   }
 
   if text.word(at) != "or" { return false }
-  match text.word(at + 1) {
+  is_softened = text.word(at + 1) is "even" | "much" | "slightly" | "somewhat"
+  side_at = if is_softened { at + 2 } else { at + 1 }
+  match text.word(side_at) {
     "less" => true
-    "more" => not text.word(at + 2).ends_with("ly")
-    "over" | "under" => not begins_noun(text, at + 2)
-    word => side_of(word) is not none and not begins_noun(text, at + 2)
+    "more" => not text.word(side_at + 1).ends_with("ly")
+    "over" | "under" => not begins_noun(text, side_at + 1)
+    word => side_of(word) is not none and not begins_noun(text, side_at + 1)
   }
 }
 
@@ -199,13 +187,18 @@ fn Reading.ends_opened_range(self, text: Tokens, start: Int) -> Bool {
 // "A gel made from 12% glycerol" is no range.
 const sources: List<Str> = [
   "made", "prepared", "obtained", "formed", "produced", "derived", "cast", "selected", "chosen",
+  "apart", "aside",
 ]
 
 // Whether a marker before `end` looks back to it, as in "12% is the maximum". It `has_next` if
 // the clause goes on with another number at `end`.
 fn Reading.precedes_marker(self, text: Tokens, end: Int, has_next: Bool) -> Bool {
   start = @phrase.next
-  if start < end and text.after(start, "up to") is not none { return true }
+
+  // As in "8% to roughly 12%" and "8% up to saturation".
+  is_joined =
+    has_next and text.word(start) == "to" and start + 1 < end and are_adverbs(text, start + 1, end)
+  if is_joined or (start < end and text.after(start, "up to") is not none) { return true }
 
   markers(text, start, end).any(((at, marker)) => {
     leads_on = has_next and is_introduced(text, end) and last_break(text, at + 1, end) is none
@@ -228,9 +221,19 @@ type Clause { has_noun: Bool = false, is_waiting: Bool = false, limit: Limit? = 
 // True for the 10 in "the maximum is 12%, preferably 10%".
 fn Clause.continues_with(self, text: Tokens, start: Int, reading: Reading) -> Bool {
   limit = @limit else return false
+  if reading.begins_clause(text) { return false }
+
   is_linked = @has_noun or has_word(text, start, reading.start, word => word == "to")
   limit.goes_with(reading.phrase.first)
     and (is_linked or not names_differ(text, limit, reading.phrase.first))
+}
+
+// True for the 7 in ", but 7% glycerol was used".
+fn Reading.begins_clause(self, text: Tokens) -> Bool {
+  name_size = name_at(text, @phrase.next).size
+  text.after_any(@start - 2, [", and", ", but"]) is not none
+    and name_size > 0
+    and is_verb(text, @phrase.next + name_size)
 }
 
 // Makes each single value unclear if its clause marks it as a limit or an end.

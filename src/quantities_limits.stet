@@ -216,7 +216,8 @@ fn read_amount(text: Tokens, at: Int, takes_unit: Bool) -> Limit? {
 // Whether the number before `at` is part of something else, as in "2a", "1/2" or "2-propanol".
 fn runs_on(text: Tokens, at: Int) -> Bool {
   if not text.is_glued(at) { return false }
-  is_prefix = text.word(at) == "-" and text.is_kind(at + 1, :word) and text.word(at + 1) != "c"
+  is_prefix =
+    text.word(at) == "-" and text.is_kind(at + 1, :word) and not text.word(at + 1) is "c" | "ph"
   is_prefix or text.is_kind(at, :word) or text.word(at) == "/"
 }
 
