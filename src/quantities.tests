@@ -96,7 +96,8 @@ test "a quantity knows where its wording is" {
 
 const pieces: List<Str> = [
   "5", "10", "0.5", " ", " ", "-", " to ", " and ", "between ", "not ", "less than ", " or more",
-  "wt%", "°C", "pH", "C", ":", "±", "/", "(", ")", ".", "about ", "x", "^", "salt",
+  "wt%", "°C", "pH", "C", ":", "±", "/", "(", ")", ".", "about ", "x", "^", "salt", ", ", " or ",
+  "<", "≥", " from ", " maximum ", " is ", " up to ", "; ",
 ]
 
 test "any wording gives quantities in order, that don't overlap" (choices: List<u8>) {

@@ -18,7 +18,7 @@ fn rule_out_halves(text: Tokens, edit readings: List<Reading>) {
       readings.size,
     ) {
       is_half = is_half
-        or (topics[index].agrees_with(topics[other]) and reading.is_closed_by(readings[other]))
+        or (reading.is_closed_by(readings[other]) and topics[index].agrees_with(topics[other]))
     }
 
     if is_half { halves.push(index) }
@@ -49,16 +49,19 @@ fn Reading.has_end_in_words(self, text: Tokens, start: Int) -> Bool {
 
 // Whether the other reading has a limit on this one's open side. One that's unclear may be.
 fn Reading.is_closed_by(self, other: Reading) -> Bool {
-  ours = @phrase.first
-  ends = [other.phrase.first, other.phrase.second else other.phrase.first]
+  first = other.phrase.first
+  second = other.phrase.second else return @is_closed_at(first, other)
 
-  // A value, or a range such as "10 to less than 20", is whole in itself.
-  if other.phrase.is_clear and ends.any(theirs => theirs.side == :exact) { return false }
-  ends.any(theirs => {
-    order = theirs.end(other.unit()).value.compare(ours.end(@unit()).value)
-    (theirs.side == ours.side.opposite or not other.phrase.is_clear)
-      and (if ours.side == :lower { order > 0 } else { order < 0 })
-  })
+  // A range such as "10 to less than 20" is whole in itself.
+  if other.phrase.is_clear and (first.side == :exact or second.side == :exact) { return false }
+  @is_closed_at(first, other) or @is_closed_at(second, other)
+}
+
+fn Reading.is_closed_at(self, theirs: Limit, other: Reading) -> Bool {
+  ours = @phrase.first
+  if other.phrase.is_clear and theirs.side != ours.side.opposite { return false }
+  order = theirs.end(other.unit()).value.compare(ours.end(@unit()).value)
+  if ours.side == :lower { order > 0 } else { order < 0 }
 }
 
 fn Reading.unit(self) -> Unit { @phrase.unit() else Unit { measure: @subject else :bare } }

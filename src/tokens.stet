@@ -123,8 +123,9 @@ pub fn Tokens.after(self, at: Int, phrase: Str) -> Int? {
 
 // The same, for the first of these phrases that's there.
 pub fn Tokens.after_any(self, at: Int, phrases: [Str]) -> Int? {
+  first = @word(at)
   for phrase in phrases {
-    if @after(at, phrase) is some(next) { return next }
+    if phrase.starts_with(first) and @after(at, phrase) is some(next) { return next }
   }
 
   none
