@@ -105,3 +105,16 @@ test "other people's words can't break a table or add markup" {
   expect chart.contains(`| 1.1 salt \| \<b>\*ice\* | confirmed |`) and chart.contains(`\[salt](x)`)
   expect not chart.contains("\x1b") and not chart.contains("\n# b")
 }
+
+test "the chart quotes both ends of a range, and lists no limit as a value" {
+  passage = "The oxide has 0 < x < 1. It is fired from 70° C. (158° F.) to 90° C. (194° F.), "
+    + "and the maximum drying temperature is 75 °C."
+  case =
+    samples.case_of("Claim 1\n- an oxide, 0.9 ≤ x ≤ 1.1, fired at 60 to 80 °C", [("a", passage)])
+  overlaps = "overlaps, but isn't contained in, the claimed"
+  expect chart_of(case, [(0, 0, 0, :discloses)]).lines().filter(line => line.starts_with("- “"))
+    == [
+      "- “0 \\< x \\< 1” {overlaps} 0.9 ≤ x ≤ 1.1 (neither has a unit)",
+      "- “70° C. (158° F.) to 90° C. (194° F.)” {overlaps} 60 to 80 °C",
+    ]
+}

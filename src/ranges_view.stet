@@ -77,6 +77,9 @@ fn show_bar(label: Str, bar: [Char], quantity: Quantity, source: Str, style: Sty
     ui.styled_text(drawing + [quote, following], wraps: false)
   } else {
     ui.styled_text(drawing, wraps: false)
-    ui.column(padding: (label_columns, 0), () => ui.styled_text([quote, following]))
+    ui.row(() => {
+      ui.label(" ".repeat(label_columns))
+      ui.styled_text([quote, following], width: :fill)
+    })
   }
 }

@@ -103,10 +103,11 @@ test "at any width, the screen quotes the whole of each range that it draws" (
 }
 
 fn long_or_short(low: Str, high: Str, style: u8) -> Text {
-  match style % 4 {
+  match style % 5 {
     0 => "{low}-{high} wt%"
     1 => "about {low}% by weight to about {high}% by weight"
     2 => "between {low} wt% of the gel and {high} wt%"
+    3 => "{low} wt%, based on the total weight of the composition, to {high} wt%"
     else => "greater than or equal to {low} weight percent but less than {high} weight percent"
   }
 }
