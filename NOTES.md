@@ -10,6 +10,9 @@
   warning beside them.
 - **May one claim's passages come from different examples in a document?** The spec asks only for
   one document, so they may. The chart cites each passage, for the examiner to weigh.
+- **Is the 12 in "at most 20 wt%, preferably 12 wt%" a value or a tighter limit?** Its own clause
+  doesn't mark it, so it's a point, as after "5 to 20 wt%". After a limit that isn't drawn, such as
+  "the upper limit is 20 wt%", it's taken for another limit.
 
 ## Rules that must always hold
 1. A claim is called fully covered only when I've confirmed, in one single document, a passage for
@@ -21,6 +24,8 @@
 5. A question that could complete a claim comes before one that couldn't.
 6. A verdict that the screen has accepted is never lost.
 7. The chart says what each document covers, and leaves out no feature that's still unfound.
+8. One end of a range, or a limit, is never shown as a single value where its clause marks it as such.
+9. A range that's drawn has every end that its wording gives it, on the screen and in the chart alike.
 
 ## Other rules
 ### Claims and documents
@@ -50,6 +55,15 @@
   compared with any of them, with a warning. An unknown unit is compared only with the same word.
 - "1,500" is fifteen hundred, and "1,5" and "0,500" are decimals.
 - Wording that could be read two ways, such as "10-3 M" or "at least 5, 10 or 15%", isn't drawn.
+- A range with a choice of ends, such as "from 6 or 8 to 20 or 30%", isn't drawn. Nor is "5 to 10% or
+  12%", which may be one.
+- A limit isn't drawn alone if its sentence gives the same thing another end that can't be read with
+  it, as in "at least 5%, preferably at least 8%, and preferably at most 20%".
+- A clause ends at a full stop or a semicolon, or at a comma or a conjunction that brings a new subject.
+- Brackets that restate a value or a range in another unit get no bar. Nor does a number in an aside
+  between a range's ends. A single value's restatement keeps its bar if the units can't be compared.
+- The letter in "0 < x < 1" isn't matched with the feature's: every number with no unit is drawn.
+- A range's words go below its bar if they don't fit beside it.
 - Bars are to scale, except that ends which differ are moved apart until that can be seen.
 
 ### Files

@@ -50,6 +50,25 @@ The search goes by words, and can miss a passage, so use `b` before you rely on 
 range of the right kind in a passage is drawn, whichever ingredient it's about. NOTES.md says how
 ranges are read.
 
+## Limits and single values
+Where the words of a number's own clause mark it as a limit or as one end of a range, it's drawn as
+the whole range or not at all, and never as a point. Such words include "from", "between", "range",
+"up to", "limit", "maximum", "minimum", "at most", "or less" and the inequality signs. So
+"0 < x < 1", "from pH 6 to pH 8" and "12 wt% glycerol or less" each get one bar, and "the upper limit
+is 12 wt%" gets none. An example's "12 wt% glycerol" is a point. Features are read in the same way.
+
+The rule goes by a list of English words and by punctuation, so read the passage before you cite a
+bar. It can still miss:
+- A limit in words that it doesn't know, such as "glycerol tops out at 12 wt%", or a range with none
+  of those words and an end that isn't a number, such as "80 °C to reflux". Each is drawn as a point.
+- A limit that's marked only in another clause, another sentence or a table's heading. That includes
+  the 12 in "at most 20 wt%, preferably 12 wt%", which is drawn as a point.
+- The other end of a range, if that's in another sentence or passage, or calls the ingredient by
+  another name. Each end is then drawn as a limit of its own.
+
+It can also leave out a real value that shares its clause with such a word, as in "the maximum yield
+is reached at 12 wt%". No bar doesn't mean no disclosure.
+
 ## What's proved
 - A claim is found fully covered by a document exactly when that one document has a confirmed
   passage for each of its features, and for those of every claim that it depends on, however far back.
@@ -63,7 +82,8 @@ ranges are read.
   and document.
 
 ## What's only tested
-Reading claims.txt and the documents, reading ranges out of prose and converting their units, choosing
-passages, the order of the queue (against a model), what verdicts.json holds after a kill or a power
-cut, and all that's drawn on the screen or worded in the chart. test/large.py runs 100 claims against
-30 documents of about 100 pages each, which open in about 3 seconds.
+Reading claims.txt and the documents, reading ranges out of prose (with the rule on limits above)
+and converting their units, choosing passages, the order of the queue (against a model), what
+verdicts.json holds after a kill or a power cut, and all that's drawn on the screen or worded in the
+chart. test/large.py runs 100 claims against 30 documents of about 100 pages each, which open in
+about 3 seconds.
