@@ -456,6 +456,7 @@ test "a list of whole ranges, or of values, is still drawn" {
   expect read("from 6% salt to 20% salt or 12% salt") == ""
   expect read("6 to 20% salt or 12% sugar") == "[6,20] share; [12,12] share"
   expect read("60 to 80 °C or 25 °C") == "[60,80] temperature; [25,25] temperature"
+  expect read("1 to 5 g/to 8") == "[1,5] g/to"
   expect read("x<1, 2≤y≤3") == "(,1) bare; [2,3] bare"
 }
 

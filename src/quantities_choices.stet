@@ -78,7 +78,8 @@ fn Phrase.could_replace(self, end: Limit, far_end: Limit, other: Phrase) -> Bool
 
 // True for "from 1 to 9%, preferably to 8%".
 fn Phrase.is_extended_by(self, text: Tokens, later: Reading) -> Bool {
-  text.word(later.start - 1) == "to"
+  @next < later.start
+    and text.word(later.start - 1) == "to"
     and @could_end_at(later.phrase)
     and are_adverbs(text, @next, later.start - 1)
 }
