@@ -65,3 +65,53 @@ test "a heading that was indented by mistake doesn't become part of a feature" {
 }
 
 test "any text is read or refused" (text: Text) { _ = mistake("Claim 1\n{text}") }
+
+// A claim to write out. Each bit of `parents` picks an earlier claim, and `layouts` has a byte for
+// each feature.
+type Planned { parents: u8, style: u8, layouts: Layouts }
+type Layouts = List<u8> where 1 <= it.size <= 4
+type Plan = List<Planned> where 1 <= it.size <= 8
+
+fn pick(choices: [Str], choice: u8) -> Text { choices[Int(choice) % choices.size] }
+
+fn written_heading(label: Int, parents: [Int], style: u8) -> Text {
+  opening = pick(["Claim ", "claim ", "CLAIM  ", "  Claim ", "\n# Claim 9\nClaim\u{a0}"], style)
+  if parents.is_empty() { return "{opening}{label}" }
+
+  list =
+    parents.map(parent => "{parent}").join(pick([" and ", ", ", ",", ", and claim "], style / 5))
+  "{opening}{label} depends on {pick(["_", "claims _.", "_:"], style / 20).replace("_", list)}"
+}
+
+const feature_layouts: List<Str> = [
+  "- _ of claim 1",
+  "\t-  _ of\n\tclaim 1",
+  "- _\n\n# - ice\n  of claim 1",
+  "- _ of claim 1\n  also: brine; ice",
+  "- _\n  also: brine\n  of\n  claim 1",
+]
+
+test "however the claims are laid out, each has all its features" (plan: Plan, is_crlf: Bool) {
+  var text = "", expected = List<Set<Text>>()
+  for at, planned in plan {
+    parents =
+      List.filled_by(at, each => each + 1).filter(n => ((planned.parents >> (n - 1)) & 1) == 1)
+    text.add("{written_heading(at + 1, parents, planned.style)}\n")
+
+    var wordings = Set<Text>()
+    for parent in parents { wordings.add_all(expected[parent - 1]) }
+    for index, layout in planned.layouts {
+      text.add(pick(feature_layouts, layout).replace("_", "salt {at}/{index}") + "\n")
+      _ = wordings.add("salt {at}/{index} of claim 1")
+    }
+
+    expected.push(wordings)
+  }
+
+  application = parse(if is_crlf { text.replace("\n", "\r\n") } else { text })
+  read = application.claims.map(each => {
+    Set.of(each.features.map(feature => application.features[feature].wording))
+  })
+
+  expect read == expected
+}
