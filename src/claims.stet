@@ -17,6 +17,23 @@ pub type Application {
   }
   // A claim has its own features and all those of its parents, and no others.
   claim every at in 0..@claims.size { inherits_exactly(@claims, @claims[at]) }
+  // Each feature is one claim's own, so the chart can't leave it out or look for one that's gone.
+  claim every at, each in @claims {
+    every feature in each.own { feature < @features.size and @features[feature].owner == at }
+  }
+  claim every at, each in @features {
+    each.owner < @claims.size and @claims[each.owner].own.has(at)
+  }
+  // A claim's label and a wording name one feature at most, which a saved verdict relies on.
+  claim every later in 0..@claims.size {
+    every at in 0..later { @claims[at].label != @claims[later].label }
+  }
+  claim every later in 0..@features.size {
+    every at in 0..later {
+      @features[at].owner != @features[later].owner
+        or @features[at].wording != @features[later].wording
+    }
+  }
 
 pub spec fn inherits_exactly(claims: [Claim], child: Claim) -> Bool {
   every feature: Size {
@@ -29,16 +46,31 @@ pub spec fn inherits_exactly(claims: [Claim], child: Claim) -> Bool {
 
 pub data NewFeature { wording: Text, synonyms: List<Text> = [] }
 
+pub spec fn are_distinct(added: [NewFeature]) -> Bool {
+  every later in 0..added.size {
+    every at in 0..later { added[at].wording != added[later].wording }
+  }
+}
+
 pub fn Application.new() -> Application { Application {} }
 
 pub fn Application.add_claim(edit self, label: Str, parents: [Size], added: [NewFeature]) {
   require not added.is_empty()
   require every parent in parents { parent < @claims.size }
+  proved require every each in @claims { each.label != label }
+  proved require are_distinct(added)
 
   // No parent or feature is dropped, which would make the claim too easy to cover.
   claim @claims.last() is some(newest)
+    and newest.label == label
     and newest.parents == parents
     and newest.own.size == added.size
+    and every at, feature in newest.own { @features[feature].wording == added[at].wording }
+
+  // The earlier claims and their features stay as they were.
+  claim @claims.size == old @claims.size + 1
+    and identical(@claims[..@claims.size - 1], old @claims[..])
+  claim (old @features).is_prefix_of(@features)
 
   own = List.filled_by(added.size, at => Size(@features.size + at))
   child = Claim { label, parents, own, features: with_inherited(@claims, parents, own) }

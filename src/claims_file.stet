@@ -9,7 +9,9 @@
 //
 // A line that isn't understood is refused, since a limitation that was skipped could make a claim
 // look covered.
-import ./claims { Application, NewFeature }
+part claims_file_meaning
+
+import ./claims { Application, Claim, NewFeature }
 import ./prose
 
 pub table Problem  | message: Str {
@@ -26,63 +28,129 @@ pub table Problem  | message: Str {
 
 pub data Mistake { line: Int, problem: Problem }
 
-// A claim whose features are still being read.
-type Draft { line: Int, label: Text, parents: List<Size>, features: List<NewFeature> = [] }
+// A line with single spaces between its words. A comment has no text, like a blank line.
+type Line { text: Text, is_indented: Bool }
 
 pub fn parse(text: Str) -> Application {
-  var application = Application.new(), draft: Draft? = none
-  for index, written in prose.lines(text) {
-    line = prose.one_line(written)
-    if line.is_empty() or written.starts_with("#") { continue }
+  claim if succeeds { says_the_same(result, lines_of(text)) }
 
-    is_indented = not written.starts_with(line.first_chars(1))
-    if is_heading(line, is_indented) {
-      if draft is some(finished) { add_draft(edit application, finished) }
-      draft = read_heading(application, line, index + 1)
-    } else {
-      edit current = draft else fail Mistake { line: index + 1, problem: :unknown_line }
-      current.add_line(line, is_indented) catch problem {
-        fail Mistake { line: index + 1, problem }
-      }
-    }
+  read_claims(lines_of(text))
+}
+
+fn lines_of(text: Str) -> List<Line> {
+  claim result.size == prose.lines(text).size
+  claim every at, written in prose.lines(text) {
+    written.starts_with("#") or result[at].text == prose.one_line(written)
   }
 
-  add_draft(edit application, draft else fail Mistake { line: 1, problem: :no_claims })
+  prose.lines(text).map(written => {
+    line = if written.starts_with("#") { "" } else { prose.one_line(written) }
+    Line { text: line, is_indented: not written.starts_with(line.first_chars(1)) }
+  })
+}
+
+fn read_claims(lines: [Line]) -> Application {
+  claim if succeeds { says_the_same(result, lines) }
+
+  starts = find_headings(lines)
+  for at, line in lines[..starts.first() else lines.size] {
+    if not line.text.is_empty() { fail Mistake { line: at + 1, problem: :unknown_line } }
+  }
+
+  if starts.is_empty() { fail Mistake { line: 1, problem: :no_claims } }
+
+  var application = Application.new()
+  for at, start in starts {
+    invariant application.claims.size == at
+    invariant every done in 0..at { states(application, done, section(lines, starts, done)) }
+
+    read_claim(edit application, lines[start..starts.get(at + 1) else lines.size], start + 1)
+  }
+
   application
 }
 
-// An indented line may begin with "claim" only because a feature wrapped there.
-fn is_heading(line: Str, is_indented: Bool) -> Bool {
-  if is_indented { line.starts_with("Claim ") } else { line.lower_ascii().starts_with("claim ") }
+fn find_headings(lines: [Line]) -> List<Size> {
+  claim result == heading_positions(lines)
+
+  var found = List<Size>()
+  for at, line in lines {
+    if is_heading(line) { found.push(at) }
+  }
+
+  found
 }
 
-fn read_heading(application: Application, heading: Str, line: Int) -> Draft {
+// An indented line may begin with "claim" only because a feature wrapped there.
+fn is_heading(line: Line) -> Bool {
+  if line.is_indented {
+    line.text.starts_with("Claim ")
+  } else {
+    line.text.lower_ascii().starts_with("claim ")
+  }
+}
+
+// Reads a heading, which is on line number `first`, and the lines up to the next one.
+fn read_claim(edit application: Application, lines: [Line], first: Int) {
+  require not lines.is_empty()
+
+  claim if succeeds {
+    application.claims.size == old application.claims.size + 1
+      and states(application, old application.claims.size, lines)
+  }
+
+  claim if succeeds {
+    every at in 0..old application.claims.size {
+      identical(application.claims[at], (old application).claims[at])
+    }
+  }
+
+  claim (old application).features.is_prefix_of(application.features)
+
+  heading = read_heading(application, lines[0].text) catch problem {
+    fail Mistake { line: first, problem }
+  }
+
+  features = read_features(lines[1..], first + 1)
+  if features.is_empty() { fail Mistake { line: first, problem: :no_features } }
+
+  // A saved verdict names its feature by the claim and the wording, so those have to be unique.
+  if Set.of(features.map(feature => feature.wording)).size < features.size {
+    fail Mistake { line: first, problem: :repeated_feature }
+  }
+
+  // allow(slow-guard): a claim has only a few parents.
+  application.add_claim(heading.label, heading.parents, features)
+}
+
+type Heading { label: Text, parents: List<Size> }
+
+fn read_heading(application: Application, heading: Str) -> Heading {
+  claim if succeeds {
+    is_headed(application.claims, result.label, result.parents, heading_words(heading))
+      and every each in application.claims { each.label != result.label }
+  }
+
   lower = heading.lower_ascii().replace(",", " ")
   words = lower.trim_end_chars(ascii_set(".:")).words().list()
   (label, parent_words) = match words {
     [_, label] if is_label(label) => (label, words[2..])
     [_, label, "depends", "on", _, ..] if is_label(label) => (label, words[4..])
-    else => fail Mistake { line, problem: :bad_heading }
+    else => fail Problem.bad_heading
   }
 
-  if application.find_claim(label) is not none { fail Mistake { line, problem: :repeated_claim } }
-  if parent_words.any(word => word is "or" | "any" | "and/or") {
-    fail Mistake { line, problem: :alternatives }
-  }
+  if application.find_claim(label) is not none { fail Problem.repeated_claim }
+  if parent_words.any(word => word is "or" | "any" | "and/or") { fail Problem.alternatives }
 
   var parents = List<Size>()
   for word in parent_words {
     if word is "claim" | "claims" | "and" { continue }
-    if not is_label(word) { fail Mistake { line, problem: :bad_heading } }
-    parent = application.find_claim(word) else fail Mistake { line, problem: :unknown_parent }
-    parents.push_unique(parent)
+    if not is_label(word) { fail Problem.bad_heading }
+    parents.push_unique(application.find_claim(word) else fail Problem.unknown_parent)
   }
 
-  if parents.is_empty() and not parent_words.is_empty() {
-    fail Mistake { line, problem: :bad_heading }
-  }
-
-  Draft { line, label, parents }
+  if parents.is_empty() and not parent_words.is_empty() { fail Problem.bad_heading }
+  Heading { label, parents }
 }
 
 // Such as "4", "4a" or "4/2".
@@ -91,29 +159,31 @@ fn is_label(word: Str) -> Bool {
     and word.bytes.all(byte => byte.is_digit() or byte.is_letter() or byte == '/')
 }
 
-fn Draft.add_line(edit self, line: Str, is_indented: Bool) {
-  if line == "-" { fail Problem.empty_feature }
-  if line.strip_prefix("- ") is some(wording) { return @features.push(NewFeature { wording }) }
-  if not is_indented or @features.is_empty() { fail Problem.unknown_line }
+fn read_features(lines: [Line], first: Int) -> List<NewFeature> {
+  claim if succeeds { has_wordings(result, wordings(lines)) }
 
-  edit feature = @features[@features.size - 1]
-  if line.lower_ascii().strip_prefix("also:") is some(names) {
+  var features = List<NewFeature>()
+  for at, line in lines {
+    invariant has_wordings(features, wordings(lines[..at]))
+
+    add_line(edit features, line) catch problem { fail Mistake { line: first + at, problem } }
+  }
+
+  features
+}
+
+fn add_line(edit features: List<NewFeature>, line: Line) {
+  if line.text.is_empty() { return }
+  if line.text == "-" { fail Problem.empty_feature }
+  if line.text.strip_prefix("- ") is some(wording) { return features.push(NewFeature { wording }) }
+  if not line.is_indented or features.is_empty() { fail Problem.unknown_line }
+
+  edit feature = features[features.size - 1]
+  if line.text.lower_ascii().strip_prefix("also:") is some(names) {
     feature.synonyms.append(names.split(';').filter_map(name => {
       if name.is_blank() { none } else { Text(name.trim()) }
     }))
   } else {
-    feature.wording.add(" {line}")
+    feature.wording.add(" {line.text}")
   }
-}
-
-fn add_draft(edit application: Application, draft: Draft) {
-  if draft.features.is_empty() { fail Mistake { line: draft.line, problem: :no_features } }
-
-  // A saved verdict names its feature by the claim and the wording, so those have to be unique.
-  if Set.of(draft.features.map(feature => feature.wording)).size < draft.features.size {
-    fail Mistake { line: draft.line, problem: :repeated_feature }
-  }
-
-  // allow(slow-guard): a claim has only a few parents.
-  application.add_claim(draft.label, draft.parents, draft.features)
 }

@@ -1,0 +1,91 @@
+// What claims.txt says. A feature or a "depends on" that was lost on the way in would let a claim
+// be called covered, so the reader is proved against this.
+part of claims_file
+
+// There's a claim for each heading, in order, and nothing is written above the first.
+spec fn says_the_same(application: Application, lines: [Line]) -> Bool {
+  starts = heading_positions(lines)
+  application.claims.size == starts.size
+    and starts.size > 0
+    and (every at in 0..starts[0] { lines[at].text.is_empty() })
+    and every at in 0..starts.size { states(application, at, section(lines, starts, at)) }
+}
+
+spec fn heading_positions(lines: [Line]) -> [Size] {
+  claim every at in result { at < lines.size }
+  claim every later in 1..result.size { result[later - 1] < result[later] }
+
+  last = lines.last() else return []
+  earlier = heading_positions(lines[..lines.size - 1])
+  if begins_claim(last) { earlier + [Size(lines.size - 1)] } else { earlier }
+}
+
+spec fn begins_claim(line: Line) -> Bool {
+  if line.is_indented {
+    line.text.starts_with("Claim ")
+  } else {
+    line.text.lower_ascii().starts_with("claim ")
+  }
+}
+
+// A heading, and the lines up to the next one.
+spec fn section(lines: [Line], starts: [Size], at: Int) -> [Line] {
+  start = starts.get(at) else return []
+  end = starts.get(at + 1) else lines.size
+  if start <= end <= lines.size { lines[start..end] } else { [] }
+}
+
+// The claim has its heading's number and parents, and the features below it, word for word.
+spec fn states(application: Application, at: Int, lines: [Line]) -> Bool {
+  (some(stated), some(heading)) = (application.claims.get(at), lines.first()) else return false
+  written = wordings(lines[1..])
+  is_headed(application.claims, stated.label, stated.parents, heading_words(heading.text))
+    and stated.own.size == written.size
+    and every index, feature in stated.own {
+      application.features.get(feature) is some(found) and found.wording.bytes == written[index]
+    }
+}
+
+spec fn heading_words(heading: [u8]) -> [[u8]] {
+  heading.lower_ascii().replace(",", " ").trim_end_chars(ascii_set(".:")).word_list()
+}
+
+// The first number is the claim's own. Its parents are the claims with the later numbers, and no
+// others.
+spec fn is_headed(claims: [Claim], label: [u8], parents: [Size], words: [[u8]]) -> Bool {
+  words.size >= 2
+    and label == words[1]
+    and (every word in words[2..] {
+      if is_number(word) {
+        any parent in parents { has_label(claims, parent, word) }
+      }
+    })
+    and every parent in parents {
+      any word in words[2..] { has_label(claims, parent, word) }
+    }
+}
+
+spec fn is_number(word: [u8]) -> Bool {
+  any byte in word { '0' <= byte <= '9' }
+}
+
+spec fn has_label(claims: [Claim], at: Int, label: [u8]) -> Bool {
+  claims.get(at) is some(found) and found.label.bytes == label
+}
+
+// Each dash begins a feature, and any other line but "also:" is added to the latest one.
+spec fn wordings(lines: [Line]) -> [[u8]] {
+  claim result.size == lines.count(line => line.text.starts_with("- "))
+
+  line = lines.last()?.text.bytes else return []
+  earlier = wordings(lines[..lines.size - 1])
+  if line.starts_with("- ") { return earlier + [line[2..]] }
+  if line.is_empty() or line.lower_ascii().starts_with("also:") { return earlier }
+  latest = earlier.last() else return earlier
+  earlier.with_item_at(earlier.size - 1, latest + " " + line)
+}
+
+spec fn has_wordings(features: [NewFeature], written: [[u8]]) -> Bool {
+  features.size == written.size
+    and every at, feature in features { feature.wording.bytes == written[at] }
+}
