@@ -31,6 +31,8 @@
 ### Claims and documents
 - A claim needs a feature of its own, and its heading holds nothing but numbers. A preamble counts
   only if it's listed as a feature. Claims may be numbered like 4a or 4/2.
+- An indented line is a heading if it begins with "Claim", or with "claim" and has "depends on" in it.
+- A comment or an `also:` line is refused if it has a lone CR or another unusual line break within it.
 - The same words in two claims are two features, and each is asked about.
 - Documents are D1, D2 and so on in the order of their file names, so adding one can renumber them.
 - Hidden files in documents/ are ignored. Anything else there that's empty or isn't UTF-8 text stops

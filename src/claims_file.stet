@@ -11,6 +11,7 @@
 // look covered.
 part claims_file_meaning
 
+import unicode
 import ./claims { Application, Claim, NewFeature }
 import ./prose
 
@@ -24,6 +25,7 @@ pub table Problem  | message: Str {
   no_features      | "this claim has no features of its own"
   empty_feature    | "this feature is empty"
   repeated_feature | "this claim has the same feature twice"
+  hidden_line      | "this line has a break of an unusual kind within it. Type the break again"
 }
 
 pub data Mistake { line: Int, problem: Problem }
@@ -34,7 +36,19 @@ type Line { text: Text, is_indented: Bool }
 pub fn parse(text: Str) -> Application {
   claim if succeeds { says_the_same(result, lines_of(text)) }
 
+  if prose.lines(text).find_where(may_hide_line) is some(at) {
+    fail Mistake { line: at + 1, problem: :hidden_line }
+  }
+
   read_claims(lines_of(text))
+}
+
+// An editor may show what follows one of these breaks as a line of its own. If that were a feature,
+// it would be lost as part of the comment or the synonyms before it.
+fn may_hide_line(written: Str) -> Bool {
+  line = unicode.trim(written)
+  (written.starts_with("#") or line.lower_ascii().starts_with("also:"))
+    and line.chars.any(char => char is '\r' | '\x0b' | '\x0c' | '\u{85}' | '\u{2028}' | '\u{2029}')
 }
 
 fn lines_of(text: Str) -> List<Line> {
@@ -83,11 +97,9 @@ fn find_headings(lines: [Line]) -> List<Size> {
 
 // An indented line may begin with "claim" only because a feature wrapped there.
 fn is_heading(line: Line) -> Bool {
-  if line.is_indented {
-    line.text.starts_with("Claim ")
-  } else {
-    line.text.lower_ascii().starts_with("claim ")
-  }
+  lower = line.text.lower_ascii()
+  may_be_wrapped = line.is_indented and not line.text.starts_with("Claim ")
+  lower.starts_with("claim ") and (not may_be_wrapped or lower.contains(" depends on "))
 }
 
 // Reads a heading, which is on line number `first`, and the lines up to the next one.

@@ -61,7 +61,16 @@ test "each mistake is refused, with its line" {
 }
 
 test "a heading that was indented by mistake doesn't become part of a feature" {
-  expect parse("Claim 1\n- water\n  Claim 2 depends on 1\n  - salt").claims.size == 2
+  application =
+    parse("Claim 1\n- water\n  {each("Claim", "claim", "CLAIM")} 2 depends on 1\n  - salt")
+  expect application.claims.size == 2 and feature_names(application, 1) == ["1.1", "2.1"]
+}
+
+test "a feature isn't lost in a comment or a synonym that ends with an unusual break" {
+  line = each("# Amended", "  also: brine")
+  end = each("\r", "\x0b", "\x0c", "\u{85}", "\u{2028}", "\u{2029}")
+  expect mistake("Claim 1\n- salt\n{line}{end}- ice") == (3, :hidden_line)
+  expect parse("Claim 1\n- salt\n{line}{end}\n- ice").features.size == 2
 }
 
 test "any text is read or refused" (text: Text) { _ = mistake("Claim 1\n{text}") }

@@ -21,11 +21,9 @@ spec fn heading_positions(lines: [Line]) -> [Size] {
 }
 
 spec fn begins_claim(line: Line) -> Bool {
-  if line.is_indented {
-    line.text.starts_with("Claim ")
-  } else {
-    line.text.lower_ascii().starts_with("claim ")
-  }
+  lower = line.text.lower_ascii()
+  lower.starts_with("claim ")
+    and (not line.is_indented or line.text.starts_with("Claim ") or lower.contains(" depends on "))
 }
 
 // A heading, and the lines up to the next one.
