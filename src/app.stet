@@ -25,8 +25,14 @@ pub type App {
   claim every method except [answer, undo, commit] {
     identical(@review.verdicts, old @review.verdicts)
   }
+  // The verdicts that were set aside are saved again with every change, in the same folder.
+  claim every method {
+    identical(@unmatched, old @unmatched) and identical(@path, old @path)
+  }
 
 pub fn App.new(take path: Path, take review: Review, take unmatched: List<Record>) -> App {
+  claim identical(result.review, old review) and result.unmatched[..] == old unmatched[..]
+
   var notice = Notice {}
   if not unmatched.is_empty() {
     count = unmatched.size.with_noun("saved verdict", "saved verdicts")
@@ -81,7 +87,9 @@ pub fn App.undo(edit self) {
 fn App.commit(edit self, take next: Review, success: Str) {
   claim identical(@review, old @review) or identical(@review, old next)
   claim identical(@review, old @review)
-    or any folder.save_verdicts(_, saved, _) returned _ { identical(@review, saved) }
+    or any folder.save_verdicts(path, saved, set_aside) returned _ {
+      path == @path and identical(@review, saved) and set_aside == @unmatched[..]
+    }
 
   folder.save_verdicts(@path, next, @unmatched) catch trouble {
     @notice = Notice { text: "Not saved, so try again: {trouble.message}", is_warning: true }

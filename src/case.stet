@@ -11,8 +11,14 @@ pub type Case {
   // By feature and then by document, with the best passage first.
   pub readonly suggestions: List<List<List<Match>>>,
 }
+  // A saved verdict names its document.
+  claim @documents.all_distinct(document => document.name)
 
 pub fn Case.new(take application: Application, take documents: List<Document>) -> Case {
+  require Set.of(documents.map(document => document.name)).size == documents.size
+
+  claim identical(result.application, old application) and result.documents == old documents
+
   index = Index(documents)
   suggestions = application.features.map(feature => {
     query = index.query(feature)
@@ -20,6 +26,12 @@ pub fn Case.new(take application: Application, take documents: List<Document>) -
   })
 
   Case { application, documents, index, suggestions }
+}
+
+pub spec fn Case.has(self, question: Question) -> Bool {
+  question.feature < @application.features.size
+    and question.document < @documents.size
+    and question.passage < @documents[question.document].passages.size
 }
 
 pub fn Case.feature(self, question: Question) -> read Feature {

@@ -6,8 +6,9 @@ import ./units
 // `paragraph` is the document's own number for it, such as "[0012]". The text is on one line.
 pub data Passage { paragraph: Text?, line: Int, text: Text }
 
-// No two passages have the same text, since a saved verdict names its passage by that.
-pub data Document { name: Text, passages: List<Passage> }
+pub type Document { pub readonly name: Text, pub readonly passages: List<Passage> }
+  // No two passages have the same text, since a saved verdict names its passage by that.
+  claim @passages.all_distinct(passage => passage.text)
 
 // A paragraph that's longer than this is cut between sentences.
 const comfortable_bytes = 600

@@ -7,7 +7,7 @@ import ./claims { Application }
 import ./claims_file
 import ./documents { Document }
 import ./review { Review }
-import ./verdicts { Verdicts }
+import ./verdicts { Question, Verdicts }
 import ./verdicts_file { Loaded, Record }
 
 pub data Trouble { message: Text }
@@ -23,8 +23,22 @@ pub fn lock(folder: Path) -> io.Lock {
   }
 }
 
+fn verdicts_path(folder: Path) -> Path { "{folder}/verdicts.json" }
+
 pub fn load_verdicts(folder: Path, case: Case) -> Loaded {
-  bytes = io.read("{folder}/verdicts.json") catch e {
+  // It starts with no verdicts only if there's no file.
+  claim if succeeds {
+    (io.read failed io.Error { reason: :missing, .. }) or any io.read(path, _) returned bytes {
+      path == verdicts_path(folder) and identical(result, verdicts_file.decode(case, bytes))
+    }
+  }
+
+  claim if succeeds and io.read failed _ {
+    result.unmatched.is_empty()
+      and every question: Question { result.verdicts.get(question) is none }
+  }
+
+  bytes = io.read(verdicts_path(folder)) catch e {
     if e.reason is :missing { return Loaded { verdicts: Verdicts.new(), unmatched: [] } }
     fail Trouble { message: e.unquoted() }
   }
@@ -40,10 +54,16 @@ pub fn load_verdicts(folder: Path, case: Case) -> Loaded {
 }
 
 pub fn save_verdicts(folder: Path, review: Review, unmatched: [Record]) {
-  claim if succeeds { io.save returned _ }
+  claim if succeeds {
+    any io.save(path, bytes, is_durable) returned _ {
+      path == verdicts_path(folder)
+        and is_durable
+        and bytes == verdicts_file.encode(review.case, review.verdicts, unmatched).bytes
+    }
+  }
 
   text = verdicts_file.encode(review.case, review.verdicts, unmatched)
-  io.save("{folder}/verdicts.json", text) catch e { fail Trouble { message: e.unquoted() } }
+  io.save(verdicts_path(folder), text) catch e { fail Trouble { message: e.unquoted() } }
 }
 
 pub fn save_chart(folder: Path, review: Review, unmatched: [Record]) {

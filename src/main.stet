@@ -39,6 +39,16 @@ fn run_on_screen(edit app: App) -> ui.Ending {
 }
 
 fn run(path: Path) -> ui.Ending {
+  // A sitting begins with just what was loaded, and that's read only once the case is locked.
+  claim before folder.load_verdicts(_, _) { folder.lock returned _ }
+  claim before App.new(_, review, unmatched) {
+    any folder.load_verdicts(_, read_for) returned saved {
+      identical(review.case, read_for)
+        and identical(review.verdicts, saved.verdicts)
+        and unmatched == saved.unmatched
+    }
+  }
+
   case = folder.load_case(path)
   _lock = folder.lock(path)
   loaded = folder.load_verdicts(path, case)

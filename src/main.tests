@@ -112,6 +112,25 @@ test "an amended feature is asked about afresh" with scenarios {
   })
 }
 
+test "a verdict that was set aside outlasts later sittings, and counts when its words are back"
+    with scenarios {
+  with_case(() => {
+    amended = samples.claims_text.replace("5 to 15", "5 to 9")
+    sittings: List<(Str, Str, Str, Str)> = [
+      (samples.claims_text, "0 of 3 claims", "yy", "1 of 3 claims"),
+      (amended, "Not counted: 1 saved verdict", "n", "rejected"),
+      (samples.claims_text, "Not counted: 1 saved verdict", "y", "2 of 3 claims"),
+    ]
+    for (claims, at_first, keys, at_last) in sittings {
+      write_file("case/claims.txt", claims)
+      program = start(at_first)
+      press(program, keys, at_last)
+      program.signal(:kill)
+      _ = program.wait_for_exit(1s)
+    }
+  })
+}
+
 test "the chart is written on w, and however the sitting ends" with scenarios {
   with_case(() => {
     program = start("glycerol")

@@ -58,11 +58,29 @@ pub fn Verdicts.passages(self, feature: Size, document: Size, verdict: Verdict) 
 }
 
 pub fn Verdicts.list(self) -> List<(Question, Verdict)> {
+  claim every (question, verdict) in result { @get(question) == verdict }
+  claim every question: Question {
+    if @get(question) is some(verdict) { result.has((question, verdict)) }
+  }
+
+  claim result.all_distinct(((question, _)) => question)
+
   var all = List<(Question, Verdict)>()
   for (feature, document), by_passage in @given {
-    for passage, verdict in by_passage {
-      all.push((Question { feature, document, passage }, verdict))
+    invariant all.all_distinct(((question, _)) => question)
+    invariant every (question, verdict) in all {
+      @get(question) == verdict and not _rest.has((question.feature, question.document))
     }
+
+    invariant every question: Question {
+      if @get(question) is some(verdict) and not _rest.has((question.feature, question.document)) {
+        all.has((question, verdict))
+      }
+    }
+
+    all.append(
+      by_passage.map((passage, verdict) => (Question { feature, document, passage }, verdict))
+    )
   }
 
   all

@@ -1,5 +1,7 @@
 // verdicts.json. A verdict is saved with the very words that it was given on, and not with their
 // positions, so editing a claim or a document can't move it to words that she never judged.
+part verdicts_file_meaning
+
 import json { Json }
 import ./case { Case }
 import ./verdicts { Question, Verdict, Verdicts }
@@ -25,20 +27,56 @@ pub data Loaded { verdicts: Verdicts, unmatched: List<Record> }
 pub data Repeated { position: Int }
 
 pub fn encode(case: Case, verdicts: Verdicts, unmatched: [Record]) -> Text {
-  records = verdicts.list().map(((question, verdict)) => Record {
+  claim is_written(result, file_of(case, verdicts, unmatched))
+
+  json.pretty(json.encode(file_of(case, verdicts, unmatched))) + "\n"
+}
+
+fn file_of(case: Case, verdicts: Verdicts, unmatched: [Record]) -> File {
+  claim if every record in unmatched { is_unmatched(case, record) } {
+    holds(case, result.verdicts, verdicts, unmatched) and has_no_repeat(case, result.verdicts)
+  }
+
+  records = verdicts.list().map(((question, verdict)) => record_of(case, question, verdict))
+  File { verdicts: records + unmatched }
+}
+
+fn record_of(case: Case, question: Question, verdict: Verdict) -> Record {
+  claim result.verdict == verdict
+  claim is_about(case, result, question)
+  claim every other: Question {
+    if is_about(case, result, other) { other == question }
+  }
+
+  Record {
     claim_label: case.application.claims[case.feature(question).owner].label,
     feature: case.feature(question).wording,
     document: case.documents[question.document].name,
     passage: case.passage(question).text,
     verdict,
-  })
-
-  json.pretty(json.encode(File { verdicts: records + unmatched })) + "\n"
+  }
 }
 
 pub fn decode(case: Case, bytes: [u8]) -> Loaded {
+  // This holds even if the claims or the documents were edited after the file was saved.
+  claim every file: File {
+    if is_written(bytes, file) and has_no_repeat(case, file.verdicts) {
+      succeeds and holds(case, file.verdicts, result.verdicts, result.unmatched)
+    }
+  }
+
+  match_up(case, json.decode_saved<File>(bytes).verdicts)
+}
+
+fn match_up(case: Case, records: [Record]) -> Loaded {
+  claim succeeds == has_no_repeat(case, records)
+  claim if succeeds { holds(case, records, result.verdicts, result.unmatched) }
+
   var loaded = Loaded { verdicts: Verdicts.new(), unmatched: [] }
-  for at, record in json.decode_saved<File>(bytes).verdicts {
+  for at, record in records {
+    invariant holds(case, records[..at], loaded.verdicts, loaded.unmatched)
+    invariant has_no_repeat(case, records[..at])
+
     if find_question(case, record) is some(question) {
       if loaded.verdicts.get(question) is not none { fail Repeated { position: at + 1 } }
       loaded.verdicts.set(question, record.verdict)
@@ -51,12 +89,7 @@ pub fn decode(case: Case, bytes: [u8]) -> Loaded {
 }
 
 fn find_question(case: Case, record: Record) -> Question? {
-  claim if result is some(question) {
-    case.feature(question).wording == record.feature
-      and case.application.claims[case.feature(question).owner].label == record.claim_label
-      and case.documents[question.document].name == record.document
-      and case.passage(question).text == record.passage
-  }
+  claim every question: Question { (result == question) == is_about(case, record, question) }
 
   owner = try case.application.find_claim(record.claim_label)
   feature = try case.application.features.find_where(each => {
