@@ -24,6 +24,9 @@ pub type Application {
   claim every at, each in @features {
     each.owner < @claims.size and @claims[each.owner].own.has(at)
   }
+  claim every each in @claims {
+    every feature in each.features { feature < @features.size }
+  }
   // A claim's label and a wording name one feature at most, which a saved verdict relies on.
   claim every later in 0..@claims.size {
     every at in 0..later { @claims[at].label != @claims[later].label }
@@ -112,6 +115,10 @@ pub fn Application.find_claim(self, label: Str) -> Size? {
 
 // Returns the claim that states this feature, followed by those that inherit it.
 pub fn Application.claims_with(self, feature: Size) -> List<Size> {
+  claim every at: Size {
+    result.has(at) == (at < @claims.size and @claims[at].features.has(feature))
+  }
+
   var found = List<Size>()
   for at, each in @claims {
     if each.features.has(feature) { found.push(at) }

@@ -14,6 +14,22 @@ pub spec fn covers(claims: [Claim], verdicts: Verdicts, at: Int, document: Size)
     }
 }
 
+// Some one of the documents fully covers the claim.
+pub spec fn is_covered_by_any(
+  claims: [Claim],
+  verdicts: Verdicts,
+  at: Int,
+  documents: Int,
+) -> Bool {
+  any document: Size {
+    document < documents and covers(claims, verdicts, at, document)
+  }
+}
+
+pub spec fn missing_count(each: Claim, verdicts: Verdicts, document: Size) -> Int {
+  each.features.count(feature => not verdicts.has_confirmed_passage(feature, document))
+}
+
 // The claim's features, inherited or not, that the document has no confirmed passage for.
 pub fn missing(
   application: Application,
@@ -28,6 +44,9 @@ pub fn missing(
       == (application.claims[at].features.has(feature)
         and not verdicts.has_confirmed_passage(feature, document))
   }
+
+  claim result.all_distinct(feature => feature)
+  claim result.size == missing_count(application.claims[at], verdicts, document)
 
   application.claims[at].features.keys()
     .filter(feature => not verdicts.is_confirmed(feature, document))
@@ -62,6 +81,18 @@ pub fn covering(
   }
 
   found
+}
+
+// For each claim, whether some one document fully covers it.
+pub fn covered_claims(application: Application, verdicts: Verdicts, documents: Size) -> List<Bool> {
+  claim result.size == application.claims.size
+  claim every at, is_so in result {
+    is_so == is_covered_by_any(application.claims, verdicts, at, documents)
+  }
+
+  List.filled_by(application.claims.size, at => {
+    any document in 0..documents { is_covered(application, verdicts, at, document) }
+  })
 }
 
 // The features that no document has a confirmed passage for.

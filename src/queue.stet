@@ -1,4 +1,6 @@
 // Which questions are waiting, and which to ask first.
+part queue_meaning
+
 import ./case { Case }
 import ./coverage
 import ./verdicts { Question, Verdicts }
@@ -11,26 +13,20 @@ pub data Goal { target: Size, is_covered_elsewhere: Bool, missing: Size, promise
 pub data Entry { question: Question, score: Int, turn: Int, goal: Goal? = none }
 
 // For each skipped question, a number that's higher the later it was skipped.
-pub type Skips = Map<Question, Int>
+pub type Skips = Map<Question, Turn>
+pub type Turn = Int where it > 0
 
 pub fn build(case: Case, verdicts: Verdicts, skips: Skips) -> List<Entry> {
-  application = case.application
-  is_covered = List.filled_by(application.claims.size, at => {
-    not coverage.covering(application, verdicts, at, case.documents.size).is_empty()
-  })
+  claim is_queue(case, verdicts, skips, result)
 
+  application = case.application
+  is_covered = coverage.covered_claims(application, verdicts, case.documents.size)
   var entries = List<Entry>()
   for document in 0..case.documents.size {
-    var waiting = List.filled_by(application.features.size, feature => {
-      next_entry(case, verdicts, skips, feature, document)
-    })
+    invariant every entry in entries { is_sound(case, verdicts, skips, entry) }
+    invariant every done in 0..document { asks_all(case, verdicts, skips, entries, done) }
 
-    for target in 0..application.claims.size {
-      missing = coverage.missing(application, verdicts, target, document)
-      aim(edit waiting, missing, target, is_covered[target])
-    }
-
-    entries.append(waiting.filter_map(entry => entry))
+    entries.append(document_entries(case, verdicts, skips, is_covered, document))
   }
 
   // Among equals, a feature that more claims inherit is worth more.
@@ -41,6 +37,62 @@ pub fn build(case: Case, verdicts: Verdicts, skips: Skips) -> List<Entry> {
   )
 }
 
+fn document_entries(
+  case: Case,
+  verdicts: Verdicts,
+  skips: Skips,
+  is_covered: [Bool],
+  document: Size,
+) -> List<Entry> {
+  proved require is_covered.size == case.application.claims.size
+  proved require every at, is_so in is_covered { is_so == is_won(case, verdicts, at) }
+
+  claim every entry in result { is_sound(case, verdicts, skips, entry) }
+  claim asks_all(case, verdicts, skips, result, document)
+
+  application = case.application
+  var waiting = List.filled_by(application.features.size, feature => {
+    next_entry(case, verdicts, skips, feature, document)
+  })
+
+  for target in 0..application.claims.size {
+    invariant waiting.size == application.features.size
+    invariant every feature in 0..waiting.size {
+      is_next(case, verdicts, skips, feature, document, waiting[feature])
+    }
+
+    invariant every each in waiting {
+      if each is some(entry) { has_best_goal(case, verdicts, entry, target) }
+    }
+
+    missing = coverage.missing(application, verdicts, target, document)
+    prove every feature in 0..waiting.size {
+      (waiting[feature] is not none) == can_be_asked(case, verdicts, feature, document)
+    }
+
+    spec is_in_reach = every each in missing { waiting.get(each) is some(some(_)) }
+    prove every feature in 0..waiting.size {
+      if waiting[feature] is some(entry) {
+        could_complete(case, verdicts, entry.question, target)
+          == (missing.has(feature) and is_in_reach)
+      }
+    }
+
+    spec before = waiting
+    aim(edit waiting, missing, target, is_covered[target])
+    prove every feature in 0..waiting.size {
+      if waiting[feature] is some(entry) {
+        before[feature] is some(was)
+          and was.question == entry.question
+          and has_best_goal(case, verdicts, was, target)
+          and has_best_goal(case, verdicts, entry, target + 1)
+      }
+    }
+  }
+
+  waiting.filter_map(entry => entry)
+}
+
 // One confirmed passage settles a feature for that document, and for every claim that has it.
 fn next_entry(
   case: Case,
@@ -49,6 +101,9 @@ fn next_entry(
   feature: Size,
   document: Size,
 ) -> Entry? {
+  claim is_next(case, verdicts, skips, feature, document, result)
+  claim result?.goal is none
+
   if verdicts.is_confirmed(feature, document) { return none }
 
   unanswered = case.suggestions[feature][document].filter_map(suggested => {
@@ -63,11 +118,38 @@ fn next_entry(
 // If every missing feature has a question waiting, makes the claim their goal, unless they have a
 // more urgent one.
 fn aim(edit waiting: [Entry?], missing: [Size], target: Size, is_covered_elsewhere: Bool) {
+  claim waiting.size == old waiting.size
+  claim every feature in 0..waiting.size {
+    if missing.has(feature)
+        and (every each in missing { (old waiting).get(each) is some(some(_)) }) {
+      (old waiting)[feature] is some(was)
+        and waiting[feature] is some(now)
+        and is_aimed(was, now, target, is_covered_elsewhere, missing.size)
+    } else {
+      waiting[feature] == (old waiting)[feature]
+    }
+  }
+
   var promise = 0
-  for feature in missing { promise += waiting[feature]?.score else return }
+  for at, feature in missing {
+    invariant every done in missing[..at] { waiting.get(done) is some(some(_)) }
+
+    promise += waiting[feature]?.score else return
+  }
 
   goal = Goal { target, is_covered_elsewhere, missing: missing.size, promise }
-  for feature in missing {
+  for at, feature in missing {
+    invariant waiting.size == old waiting.size
+    invariant every each in 0..waiting.size {
+      if missing[..at].has(each) {
+        (old waiting)[each] is some(was)
+          and waiting[each] is some(now)
+          and is_aimed(was, now, target, is_covered_elsewhere, missing.size)
+      } else {
+        waiting[each] == (old waiting)[each]
+      }
+    }
+
     if edit waiting[feature] is some(entry) and urgency(goal) < urgency(entry.goal) {
       entry.goal = goal
     }
@@ -82,6 +164,10 @@ fn urgency(goal: Goal?) -> (Int, Int, Int) {
 
 // The claims that this document would newly cover if the answer were yes.
 pub fn completed_by(case: Case, verdicts: Verdicts, question: Question) -> List<Size> {
+  claim every at: Size {
+    result.has(at) == is_last_missing(case, verdicts, question, at)
+  }
+
   case.application.claims_with(question.feature).filter(at => {
     coverage.missing(case.application, verdicts, at, question.document) == [question.feature]
   })

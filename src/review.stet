@@ -15,13 +15,15 @@ pub type Review {
   pub readonly chosen: Question? = none,
   pub readonly changes: List<Change> = [],
   skips: Skips = Map(),
-  skip_count: Int = 0,
+  skip_count: Size = 0,
 }
   // Nothing but her own answer or undo changes a verdict.
   claim every method except [answer, undo] { identical(@verdicts, old @verdicts) }
+  // The queue is never out of date.
+  claim queue.is_queue(@case, @verdicts, @skips, @waiting)
 
 pub fn Review.new(take case: Case, take verdicts: Verdicts) -> Review {
-  claim identical(result.verdicts, old verdicts)
+  claim identical(result.verdicts, old verdicts) and identical(result.case, old case)
 
   waiting = queue.build(case, verdicts, Map())
   Review { case: Frozen.of(case), verdicts, waiting: Frozen.of(waiting) }
@@ -44,7 +46,7 @@ pub fn Review.answer(edit self, verdict: Verdict?) {
   @changes.push(Change { question, before: @verdicts.get(question) })
   @verdicts.set(question, verdict)
   @chosen = none
-  @requeue()
+  @waiting = Frozen.of(queue.build(@case, @verdicts, @skips))
 }
 
 // Takes back her latest change, and asks that question again.
@@ -61,7 +63,7 @@ pub fn Review.undo(edit self) {
   change = @changes.pop() else return
   @verdicts.set(change.question, change.before)
   @chosen = change.question
-  @requeue()
+  @waiting = Frozen.of(queue.build(@case, @verdicts, @skips))
 }
 
 // Sends the question to the back of the queue, with no verdict.
@@ -70,10 +72,8 @@ pub fn Review.skip(edit self) {
   @skip_count += 1
   @skips[question] = @skip_count
   @chosen = none
-  @requeue()
+  @waiting = Frozen.of(queue.build(@case, @verdicts, @skips))
 }
 
 // Calls up any question, or with none, goes back to the queue.
 pub fn Review.choose(edit self, question: Question?) { @chosen = question }
-
-fn Review.requeue(edit self) { @waiting = Frozen.of(queue.build(@case, @verdicts, @skips)) }
