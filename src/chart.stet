@@ -1,8 +1,9 @@
 // chart.md: what each document covers, and what remains unfound.
 import ./case { Case, tag }
-import ./comparison
+import ./comparison { Disclosed }
 import ./coverage
 import ./findings
+import ./quantities { Quantity }
 import ./verdicts { Question, Verdict, Verdicts }
 import ./verdicts_file { Record }
 
@@ -118,15 +119,41 @@ fn evidence(case: Case, verdicts: Verdicts, document: Size) -> List<Text> {
 fn quotation(case: Case, question: Question, verdict: Verdict) -> List<Text> {
   wording = case.feature(question).wording
   passage = case.passage(question)
-  ranges = comparison.compare(wording, passage.text).flat_map(each => each.disclosed.map(found => {
-    ours = escape(found.quantity.quote(passage.text) + found.quantity.following(passage.text))
-    cautions =
-      comparison.cautions(each.claimed, found.quantity).map(caution => " ({caution})").join("")
-    "- “{ours}” {found.relation.label} the claimed {escape(each.claimed.quote(wording))}{cautions}"
-  }))
-
+  lines = range_lines(wording, passage.text)
   blocks: List<Text> = ["{passage.place()}: **{verdict.label}**", "> “{escape(passage.text)}”"]
-  if ranges.is_empty() { blocks } else { blocks + [ranges.join("\n")] }
+  if lines.is_empty() { blocks } else { blocks + [lines.join("\n")] }
+}
+
+fn range_lines(wording: Str, passage: Str) -> List<Text> {
+  claim every line in result {
+    any each in comparison.compare(wording, passage) {
+      any found in each.disclosed {
+        line == range_line(each.claimed, found, wording, passage)
+          and comparison.is_told_truly(found, each.claimed)
+      }
+    }
+  }
+
+  claim every each in comparison.compare(wording, passage) {
+    every found in each.disclosed {
+      result.has(range_line(each.claimed, found, wording, passage))
+    }
+  }
+
+  comparison.compare(wording, passage).flat_map(each => {
+    each.disclosed.map(found => range_line(each.claimed, found, wording, passage))
+  })
+}
+
+fn range_line(claimed: Quantity, found: Disclosed, wording: Str, passage: Str) -> Text {
+  // Both ranges are quoted whole, with the disclosed one first, as the relation's words need.
+  claim result.starts_with(
+    "- “{escape(found.quantity.quote(passage) + found.quantity.following(passage))}” {found.relation.label} the claimed {escape(claimed.quote(wording))}"
+  )
+
+  ours = escape(found.quantity.quote(passage) + found.quantity.following(passage))
+  cautions = comparison.cautions(claimed, found.quantity).map(caution => " ({caution})").join("")
+  "- “{ours}” {found.relation.label} the claimed {escape(claimed.quote(wording))}{cautions}"
 }
 
 fn not_counted(unmatched: [Record]) -> List<Text> {

@@ -7,9 +7,23 @@ pub data Disclosed { quantity: Quantity, relation: Relation }
 
 // `disclosed` is in the passage's order. The program can't tell which of them is about the
 // feature's ingredient, so it keeps them all.
-pub data Comparison { claimed: Quantity, disclosed: List<Disclosed> }
+pub type Comparison { pub readonly claimed: Quantity, pub readonly disclosed: List<Disclosed> }
+  claim every found in @disclosed { is_told_truly(found, @claimed) }
+
+// They measure the same thing, and the words for the screen and for the chart are both true.
+pub spec fn is_told_truly(found: Disclosed, claimed: Quantity) -> Bool {
+  units.can_compare(found.quantity.measure, claimed.measure)
+    and ranges.is_true_of(found.relation.word, found.quantity.range, claimed.range)
+    and ranges.is_true_of(found.relation.label, found.quantity.range, claimed.range)
+}
 
 pub fn compare(wording: Str, passage: Str) -> List<Comparison> {
+  // The claimed ranges are the feature's, and the disclosed ones are the passage's.
+  claim every each in result {
+    quantities.find_all(wording).has(each.claimed)
+      and every found in each.disclosed { quantities.find_all(passage).has(found.quantity) }
+  }
+
   in_feature = quantities.find_all(wording)
   if in_feature.is_empty() { return [] }
 
@@ -20,6 +34,10 @@ pub fn compare(wording: Str, passage: Str) -> List<Comparison> {
 }
 
 fn comparable(claimed: Quantity, candidates: [Quantity]) -> List<Disclosed> {
+  claim every found in result {
+    is_told_truly(found, claimed) and candidates.has(found.quantity)
+  }
+
   candidates
     .filter(quantity => units.can_compare(quantity.measure, claimed.measure))
     .map(quantity => Disclosed { quantity, relation: ranges.relate(quantity.range, claimed.range) })

@@ -29,6 +29,7 @@ pub fn relate(disclosed: Range, claimed: Range) -> Relation {
   claim (result is :same | :surrounds) == is_subset(claimed, disclosed)
   claim (result is :apart) == not share_a_value(disclosed, claimed)
   claim if result is :touches { share_one_value_at_most(disclosed, claimed) }
+  claim is_true_of(result.word, disclosed, claimed) and is_true_of(result.label, disclosed, claimed)
 
   // Neither range is empty, so one that's within the other isn't apart from it.
   proof find_shared_point(disclosed, disclosed)

@@ -33,6 +33,22 @@ spec fn share_one_value_at_most(a: Range, b: Range) -> Bool {
   }
 }
 
+// What each wording tells the examiner. They're spelled out again here, so that a slip in the table
+// of relations can't go unnoticed.
+pub spec fn is_true_of(words: [u8], disclosed: Range, claimed: Range) -> Bool {
+  (is_within, is_around) = (is_subset(disclosed, claimed), is_subset(claimed, disclosed))
+  meet_in_part = share_a_value(disclosed, claimed) and not is_within and not is_around
+  if words == "same" or words == "is the same as" { return is_within and is_around }
+  if words == "inside" or words == "is contained in" { return is_within and not is_around }
+  if words == "broader" or words == "is broader than" { return is_around and not is_within }
+  if words == "overlaps" or words == "overlaps, but isn't contained in," { return meet_in_part }
+  if words == "touches" or words == "shares only an end point with" {
+    return meet_in_part and share_one_value_at_most(disclosed, claimed)
+  }
+
+  (words == "outside" or words == "is outside") and not share_a_value(disclosed, claimed)
+}
+
 spec fn comes_before(a: End, b: End, wins_tie: Bool) -> Bool {
   is_below(a.value.point(), b.value.point())
     or (wins_tie and not is_below(b.value.point(), a.value.point()))

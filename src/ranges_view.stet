@@ -54,6 +54,17 @@ fn nothing_to_compare(claimed: Str) -> Text {
 }
 
 fn show_group(claimed: Quantity, group: [Disclosed], wording: Str, passage: Str, columns: Size) {
+  proved require every found in group { comparison.is_told_truly(found, claimed) }
+
+  // Each bar has a word that's true of the range that it quotes.
+  claim before show_bar(label, _, quantity, source, _, _) {
+    if label == "claimed" {
+      quantity == claimed and source == wording
+    } else {
+      ranges.is_true_of(label, quantity.range, claimed.range) and source == passage
+    }
+  }
+
   width = max(bars.min_width(group_size + 1), columns * 2 / 5)
   rows = bars.draw([claimed.range] + group.map(found => found.quantity.range), width)
   show_bar("claimed", rows[0], claimed, wording, styles.claimed, columns)
@@ -66,6 +77,15 @@ fn show_group(claimed: Quantity, group: [Disclosed], wording: Str, passage: Str,
 // The quoted words are all that gives a bar's ends, so they go below it if they don't fit beside
 // it.
 fn show_bar(label: Str, bar: [Char], quantity: Quantity, source: Str, style: Style, columns: Size) {
+  // The label is drawn, and so is all of the quotation.
+  claim any ui.styled_text(runs, _, _, _, _) returned _ {
+    runs.first()?.text == label.pad_end(label_columns)
+  }
+
+  claim any ui.styled_text(runs, _, _, _, _) returned _ {
+    any run in runs { run.text == quantity.quote(source) }
+  }
+
   drawing = [Run { text: label.pad_end(label_columns), style }]
     + bar.map(char => Run { text: "{char}", style: if char == '┊' { styles.muted } else { style } })
     + [Run { text: " ", style }]
