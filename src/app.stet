@@ -53,17 +53,27 @@ pub fn App.answer(edit self, verdict: Verdict?) {
   }
 
   question = @review.asked() else return
-  case = @review.case
-  var text = "{case.feature(question).name} in {tag(question.document)}: "
-  text.add("{verdict?.label else "verdict withdrawn"}.")
-  completed = queue.completed_by(case, @review.verdicts, question)
-  if verdict == :discloses and not completed.is_empty() {
-    text.add(" It now fully covers {case.application.name_claims(completed)}.")
-  }
-
   var next = @review
   next.answer(verdict)
-  @commit(next, text)
+  @commit(next, receipt(@review, question, verdict))
+}
+
+// Says what her answer has done.
+fn receipt(review: Review, question: Question, verdict: Verdict?) -> Text {
+  // Only a yes is said to cover anything.
+  claim if verdict == :discloses
+      and queue.gain(review.case, review.verdicts, question) is some(gain) {
+    result.ends_with(" It now {gain}.")
+  } else {
+    result
+      == "{review.case.feature(question).name} in {tag(question.document)}: {verdict?.label else "verdict withdrawn"}."
+  }
+
+  name = review.case.feature(question).name
+  text = "{name} in {tag(question.document)}: {verdict?.label else "verdict withdrawn"}."
+  if verdict != :discloses { return text }
+  gain = queue.gain(review.case, review.verdicts, question) else return text
+  "{text} It now {gain}."
 }
 
 pub fn App.undo(edit self) {

@@ -56,6 +56,7 @@ pub fn is_covered(application: Application, verdicts: Verdicts, at: Size, docume
   require at < application.claims.size
 
   claim result == covers(application.claims, verdicts, at, document)
+  claim result == all_confirmed(application.claims[at], verdicts, document)
 
   proof inherited_features_suffice(application, verdicts, at, document)
   application.claims[at].features.all(feature => verdicts.is_confirmed(feature, document))

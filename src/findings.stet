@@ -1,4 +1,6 @@
 // Where things stand for each feature and claim, in the words that the screen and the chart share.
+part findings_meaning
+
 import ./case { Case, tag }
 import ./coverage { covers }
 import ./verdicts { Question, Verdicts }
@@ -14,6 +16,8 @@ pub table Mark | symbol: Str | label: Str {
 
 pub fn mark(case: Case, verdicts: Verdicts, feature: Size, document: Size) -> Mark {
   claim (result == :confirmed) == verdicts.has_confirmed_passage(feature, document)
+  claim (result.label == "confirmed") == verdicts.has_confirmed_passage(feature, document)
+  claim (result.symbol == "✓") == verdicts.has_confirmed_passage(feature, document)
 
   if verdicts.is_confirmed(feature, document) { return :confirmed }
   if not verdicts.passages(feature, document, :partly).is_empty() { return :partly }
@@ -35,20 +39,17 @@ pub type Finding =
 
 // Returns a finding for each claim.
 pub fn for_claims(case: Case, verdicts: Verdicts) -> List<Finding> {
+  claim are_right(case, verdicts, result)
+
   unfound = Set.of(coverage.unfound(case.application, verdicts, case.documents.size))
   List.filled_by(case.application.claims.size, at => finding(case, verdicts, at, unfound))
 }
 
 fn finding(case: Case, verdicts: Verdicts, at: Size, unfound: Set<Size>) -> Finding {
   require at < case.application.claims.size
+  proved require every feature: Size { unfound.has(feature) == is_unfound(case, verdicts, feature) }
 
-  claim every document: Size {
-    (result is :covered(cited) and cited.has(document))
-      == (document < case.documents.size
-        and covers(case.application.claims, verdicts, at, document))
-  }
-
-  claim if result is :covered(cited) { not cited.is_empty() }
+  claim is_right(case, verdicts, at, result)
 
   documents = coverage.covering(case.application, verdicts, at, case.documents.size)
   if not documents.is_empty() { return :covered(documents) }
@@ -57,12 +58,24 @@ fn finding(case: Case, verdicts: Verdicts, at: Size, unfound: Set<Size>) -> Find
 }
 
 pub fn Finding.describe(self, case: Case) -> Text {
+  claim result.starts_with("Fully covered") == (self is :covered(_))
+  claim result.starts_with("Not covered") == (self is not :covered(_))
+  claim if self is :covered(documents) { result == "Fully covered by {citations(documents)}" }
+  claim if self is :lacking(features) {
+    result == "Not covered: {feature_names(case, features)} unfound"
+  }
+
+  claim if self is :scattered { not result.contains("unfound") }
+
   match self {
-    :covered(documents) => "Fully covered by {documents.map(each => tag(each)).join(", and by ")}"
+    :covered(documents) => "Fully covered by {citations(documents)}"
     :scattered => "Not covered: every feature is found, but not in one document"
     :lacking(features) => "Not covered: {feature_names(case, features)} unfound"
   }
 }
+
+// Each of the documents covers the claim by itself, which "D1 and D2" wouldn't say.
+fn citations(documents: [Size]) -> Text { documents.map(each => tag(each)).join(", and by ") }
 
 pub fn feature_names(case: Case, features: [Size]) -> Text {
   features.map(feature => case.application.features[feature].name).join(", ")
@@ -70,6 +83,34 @@ pub fn feature_names(case: Case, features: [Size]) -> Text {
 
 // Such as "3/5": how many of the claim's features, inherited or not, the document has.
 pub fn tally(case: Case, verdicts: Verdicts, at: Size, document: Size) -> Text {
+  require at < case.application.claims.size
+
+  spec features = case.application.claims[at].features
+  claim result
+    == "{features.count(feature => verdicts.has_confirmed_passage(feature, document))}/{features.size}"
+
   total = case.application.claims[at].features.size
   "{total - coverage.missing(case.application, verdicts, at, document).size}/{total}"
+}
+
+// A claim's cell in the chart on the screen.
+pub fn standing(case: Case, verdicts: Verdicts, at: Size, document: Size) -> Text {
+  require at < case.application.claims.size
+
+  claim (result == "FULL") == covers(case.application.claims, verdicts, at, document)
+  claim result == "FULL" or result == tally(case, verdicts, at, document)
+
+  if coverage.is_covered(case.application, verdicts, at, document) { return "FULL" }
+  tally(case, verdicts, at, document)
+}
+
+// Such as "1 of 3 claims fully covered".
+pub fn progress(case: Case, verdicts: Verdicts) -> Text {
+  spec claims = case.application.claims
+  claim result.starts_with(
+    "{range_list(0, claims.size).count(at => coverage.is_covered_by_any(claims, verdicts, at, case.documents.size))} of "
+  )
+
+  is_covered = coverage.covered_claims(case.application, verdicts, case.documents.size)
+  "{is_covered.count(is_so => is_so)} of {is_covered.size.with_noun("claim", "claims")} fully covered"
 }

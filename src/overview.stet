@@ -77,6 +77,19 @@ pub fn show(review: Review, edit cursor: Cursor) {
 }
 
 fn show_row(review: Review, row: Row, claim_findings: [Finding], shown: [Size], selected: Size?) {
+  // Each cell is about its own row and column.
+  claim before show_line(_, _, cells) {
+    cells.size == shown.size and every column, document in shown {
+      cells[column].text == cell_text(
+        match row {
+          :heading(at) => findings.standing(review.case, review.verdicts, at, document)
+          :feature(at) => Text(findings.mark(review.case, review.verdicts, at, document).symbol)
+        },
+        selected == document,
+      )
+    }
+  }
+
   case = review.case
   match row {
     :heading(at) => {
@@ -87,7 +100,7 @@ fn show_row(review: Review, row: Row, claim_findings: [Finding], shown: [Size], 
 
       show_line(case.application.heading(at), style, shown.map(document => {
         is_covered = coverage.is_covered(case.application, review.verdicts, at, document)
-        text = if is_covered { "FULL" } else { findings.tally(case, review.verdicts, at, document) }
+        text = findings.standing(case, review.verdicts, at, document)
         cell(text, selected == document, if is_covered { style } else { Style {} })
       }))
     }
@@ -102,8 +115,11 @@ fn show_row(review: Review, row: Row, claim_findings: [Finding], shown: [Size], 
 }
 
 fn cell(text: Str, is_selected: Bool, style: Style) -> Run {
-  marked = if is_selected { "[{text}]" } else { text }
-  Run { text: unicode.center(marked, cell_columns), style }
+  Run { text: cell_text(text, is_selected), style }
+}
+
+fn cell_text(text: Str, is_selected: Bool) -> Text {
+  unicode.center(if is_selected { "[{text}]" } else { text }, cell_columns)
 }
 
 fn show_line(text: Str, style: Style, take cells: List<Run>) {
@@ -114,6 +130,14 @@ fn show_line(text: Str, style: Style, take cells: List<Run>) {
 }
 
 fn show_details(review: Review, row: Row, claim_findings: [Finding], document: Size) {
+  proved require findings.are_right(review.case, review.verdicts, claim_findings)
+
+  claim if row is :heading(at) {
+    any ui.label(text, _, _, _, _) returned _ {
+      text == "{claim_findings[at].describe(review.case)}."
+    }
+  }
+
   case = review.case
   ui.panel(case.title(document), height: :fixed(4), padding: (1, 0), () => {
     match row {

@@ -56,6 +56,11 @@ fn shared_words(case: Case, question: Question) -> List<StyledRange> {
 
 // Says why this question is worth her time.
 fn stakes(review: Review, question: Question) -> Text {
+  claim if result.starts_with("With a yes") {
+    queue.gain(review.case, review.verdicts, question) is some(gain)
+      and result == "With a yes, {tag(question.document)} {gain}."
+  }
+
   application = review.case.application
   document = tag(question.document)
   if review.verdicts.get(question) is some(verdict) {
@@ -66,9 +71,8 @@ fn stakes(review: Review, question: Question) -> Text {
     return "You've already confirmed another passage of {document} for this feature."
   }
 
-  completed = queue.completed_by(review.case, review.verdicts, question)
-  if not completed.is_empty() {
-    return "With a yes, {document} fully covers {application.name_claims(completed)}."
+  if queue.gain(review.case, review.verdicts, question) is some(gain) {
+    return "With a yes, {document} {gain}."
   }
 
   entry = review.waiting.first_where(each => each.question == question)

@@ -172,3 +172,14 @@ pub fn completed_by(case: Case, verdicts: Verdicts, question: Question) -> List<
     coverage.missing(case.application, verdicts, at, question.document) == [question.feature]
   })
 }
+
+// Such as "fully covers claims 1 and 2", for those that a yes would complete, if there are any.
+pub fn gain(case: Case, verdicts: Verdicts, question: Question) -> Text? {
+  claim (result is not none) == any at: Size { is_last_missing(case, verdicts, question, at) }
+  claim if result is some(words) {
+    words == "fully covers {case.application.name_claims(completed_by(case, verdicts, question))}"
+  }
+
+  completed = completed_by(case, verdicts, question)
+  if completed.is_empty() { none } else { "fully covers {case.application.name_claims(completed)}" }
+}

@@ -197,3 +197,25 @@ pub proof fn no_hopeless_question_comes_first(
       and could_complete(case, verdicts, entries[0].question, goal.target)
   }
 }
+
+// The screen promises that a yes completes a claim. It's then kept, by the rule for coverage.
+pub proof fn a_yes_completes(
+  case: Case,
+  before: Verdicts,
+  after: Verdicts,
+  question: Question,
+  at: Size,
+) {
+  require after.get(question) == some(:discloses)
+  require every other: Question { other == question or after.get(other) == before.get(other) }
+  require at < case.application.claims.size
+
+  claim completed_by(case, before, question).has(at)
+    == (coverage.is_covered(case.application, after, at, question.document)
+      and not coverage.is_covered(case.application, before, at, question.document))
+
+  prove every feature: Size {
+    after.has_confirmed_passage(feature, question.document)
+      == (feature == question.feature or before.has_confirmed_passage(feature, question.document))
+  }
+}

@@ -3,7 +3,7 @@
 import extra/term_ui as ui
 import extra/tui { Style }
 import ./app { App, Screen }
-import ./coverage
+import ./findings
 import ./overview
 import ./picker
 import ./question_view
@@ -27,15 +27,12 @@ pub fn show(edit app: App) {
 }
 
 fn title_bar(review: Review) {
-  application = review.case.application
-  covered = List
-    .filled_by(application.claims.size, at => {
-      coverage.covering(application, review.verdicts, at, review.case.documents.size)
-    })
-    .count(documents => not documents.is_empty())
+  claim any ui.label(text, _, _, _, _) returned _ {
+    text == findings.progress(review.case, review.verdicts)
+  }
 
   ui.row(padding: (1, 0), style: Style { reverse: true }, () => {
-    ui.label("{covered} of {application.claims.size.with_noun("claim", "claims")} fully covered")
+    ui.label(findings.progress(review.case, review.verdicts))
     ui.spacer()
     ui.label("{review.waiting.size.with_noun("question", "questions")} waiting")
   })
