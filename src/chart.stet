@@ -1,20 +1,49 @@
 // chart.md: what each document covers, and what remains unfound.
+part chart_lemmas
+
 import ./case { Case, tag }
 import ./comparison { Disclosed }
 import ./coverage
-import ./findings
+import ./findings { Finding }
 import ./quantities { Quantity }
 import ./verdicts { Question, Verdict, Verdicts }
 import ./verdicts_file { Record }
 
 pub fn markdown(case: Case, verdicts: Verdicts, unmatched: [Record]) -> Text {
+  // No claim's finding, unfound feature or document's standing is left out.
+  claim every at, finding in findings.for_claims(case, verdicts) {
+    says(result, table_line(claim_row(case, verdicts, at, finding)))
+  }
+
+  claim every feature: Size {
+    if findings.is_unfound(case, verdicts, feature) {
+      says(result, unfound_item(case, verdicts, feature))
+    }
+  }
+
+  claim every document in 0..case.documents.size {
+    says(result, standing(case, verdicts, document))
+  }
+
+  // Nor is any passage that she confirmed, or any range that was read in it.
+  claim every question: Question {
+    if case.has(question) and verdicts.get(question) == some(:discloses) {
+      every block in quotation(case, question, :discloses) { says(result, block) }
+    }
+  }
+
+  sections = List.filled_by(case.documents.size, at => document_section(case, verdicts, at))
   blocks = ["# Claim chart", preface]
     + summary(case, verdicts)
     + unfound(case, verdicts)
     + grid(case, verdicts)
-    + List.filled_by(case.documents.size, at => evidence(case, verdicts, at).join("\n\n"))
+    + sections
     + not_counted(unmatched)
-  blocks.join("\n\n") + "\n"
+  prove every document in 0..case.documents.size {
+    blocks.has(document_section(case, verdicts, document))
+  }
+
+  joined(blocks, "\n\n", ending: "\n")
 }
 
 const preface: Text = """
@@ -24,30 +53,72 @@ const preface: Text = """
   """
 
 fn summary(case: Case, verdicts: Verdicts) -> List<Text> {
-  var rows: List<List<Text>> = [["Claim", "Finding"] + tags(case)]
-  for at, finding in findings.for_claims(case, verdicts) {
-    tallies =
-      List.filled_by(case.documents.size, document => findings.tally(case, verdicts, at, document))
-    rows.push([case.application.heading(at), finding.describe(case)] + tallies)
+  claim every at, finding in findings.for_claims(case, verdicts) {
+    any block in result {
+      says(block, table_line(claim_row(case, verdicts, at, finding)))
+    }
   }
 
+  found = findings.for_claims(case, verdicts)
+  rows = List.filled_by(found.size, at => claim_row(case, verdicts, at, found[at]))
   titles = List.filled_by(case.documents.size, document => "- {escape(case.title(document))}")
-  ["## Documents", titles.join("\n"), "## Claims", table_of(rows)]
+  [
+    "## Documents",
+    titles.join("\n"),
+    "## Claims",
+    table_of(["Claim", "Finding"] + tags(case), rows),
+  ]
+}
+
+fn claim_row(case: Case, verdicts: Verdicts, at: Size, finding: Finding) -> List<Text> {
+  claim result.size == case.documents.size + 2
+  claim result[0] == case.application.heading(at) and result[1] == finding.describe(case)
+  claim every document in 0..case.documents.size {
+    result[document + 2] == findings.tally(case, verdicts, at, document)
+  }
+
+  tallies =
+    List.filled_by(case.documents.size, document => findings.tally(case, verdicts, at, document))
+  [case.application.heading(at), finding.describe(case)] + tallies
 }
 
 fn unfound(case: Case, verdicts: Verdicts) -> List<Text> {
-  items = coverage.unfound(case.application, verdicts, case.documents.size).map(feature => {
-    needed_by = case.application.name_claims(case.application.claims_with(feature))
-    "- {feature_line(case, feature)}\n  - Needed by {needed_by}. {search_so_far(case, verdicts, feature)}"
-  })
+  claim every feature: Size {
+    if findings.is_unfound(case, verdicts, feature) {
+      any block in result { says(block, unfound_item(case, verdicts, feature)) }
+    }
+  }
 
+  claim result.has("Each feature is confirmed in some document.")
+    == every feature: Size { not findings.is_unfound(case, verdicts, feature) }
+
+  items = unfound_items(case, verdicts)
   body = if items.is_empty() {
     "Each feature is confirmed in some document."
   } else {
-    items.join("\n")
+    joined(items, "\n")
   }
 
   ["## What remains unfound", body]
+}
+
+fn unfound_items(case: Case, verdicts: Verdicts) -> List<Text> {
+  // No other feature is called unfound.
+  claim every item in result {
+    any feature: Size {
+      findings.is_unfound(case, verdicts, feature) and item == unfound_item(case, verdicts, feature)
+    }
+  }
+
+  coverage.unfound(case.application, verdicts, case.documents.size)
+    .map(feature => unfound_item(case, verdicts, feature))
+}
+
+fn unfound_item(case: Case, verdicts: Verdicts, feature: Size) -> Text {
+  claim result.starts_with("- {feature_line(case, feature)}\n")
+
+  needed_by = case.application.name_claims(case.application.claims_with(feature))
+  "- {feature_line(case, feature)}\n  - Needed by {needed_by}. {search_so_far(case, verdicts, feature)}"
 }
 
 // Tells a feature that she has looked for in vain from one that she hasn't got to.
@@ -76,52 +147,102 @@ fn search_so_far(case: Case, verdicts: Verdicts, feature: Size) -> Text {
 }
 
 fn grid(case: Case, verdicts: Verdicts) -> List<Text> {
-  var rows: List<List<Text>> = [["Feature"] + tags(case)]
-  for feature in 0..case.application.features.size {
-    rows.push(
-      [feature_line(case, feature)] + List.filled_by(case.documents.size, document => {
-        Text(findings.mark(case, verdicts, feature, document).label)
-      })
-    )
+  rows = List.filled_by(case.application.features.size, at => feature_row(case, verdicts, at))
+  ["## Features", table_of(["Feature"] + tags(case), rows)]
+}
+
+fn feature_row(case: Case, verdicts: Verdicts, feature: Size) -> List<Text> {
+  claim result.size == case.documents.size + 1 and result[0] == feature_line(case, feature)
+  claim every document in 0..case.documents.size {
+    (result[document + 1] == "confirmed") == verdicts.has_confirmed_passage(feature, document)
   }
 
-  ["## Features", table_of(rows)]
+  [feature_line(case, feature)] + List.filled_by(case.documents.size, document => {
+    Text(findings.mark(case, verdicts, feature, document).label)
+  })
 }
 
 // One document's section, which quotes each passage that she accepted in whole or in part.
-fn evidence(case: Case, verdicts: Verdicts, document: Size) -> List<Text> {
-  application = case.application
-  var covered = List<Size>(), lacking = List<Size>(), quotations = List<Text>()
-  for at in 0..application.claims.size {
-    if coverage.is_covered(application, verdicts, at, document) { covered.push(at) }
+fn document_section(case: Case, verdicts: Verdicts, document: Size) -> Text {
+  claim says(result, standing(case, verdicts, document))
+  claim every question: Question {
+    if question.document == document
+        and case.has(question)
+        and verdicts.get(question) == some(:discloses) {
+      every block in quotation(case, question, :discloses) { says(result, block) }
+    }
   }
 
-  for feature in 0..application.features.size {
-    if not verdicts.is_confirmed(feature, document) { lacking.push(feature) }
-    quoted = [Verdict.discloses, Verdict.partly].flat_map(verdict => {
-      verdicts.passages(feature, document, verdict)
-        .flat_map(passage => quotation(case, Question { feature, document, passage }, verdict))
-    })
+  var quotations = List<Text>()
+  for feature in 0..case.application.features.size {
+    invariant every question: Question {
+      if question.document == document
+          and question.feature < feature
+          and case.has(question)
+          and verdicts.get(question) == some(:discloses) {
+        every block in quotation(case, question, :discloses) { quotations.has(block) }
+      }
+    }
 
+    quoted = quotations_for(case, verdicts, feature, document, :discloses)
+      + quotations_for(case, verdicts, feature, document, :partly)
     if not quoted.is_empty() {
       quotations.append(["### {feature_line(case, feature)}"] + quoted)
     }
   }
 
-  var standing = "Fully covers {application.name_claims(covered)}."
+  heading = "## {escape(case.title(document))}"
+  joined([heading, standing(case, verdicts, document)] + quotations, "\n\n")
+}
+
+// What one document covers, and what it lacks.
+fn standing(case: Case, verdicts: Verdicts, document: Size) -> Text {
+  claim result.starts_with(
+    "Fully covers {case.application.name_claims(coverage.covered_by(case.application, verdicts, document))}."
+  )
+
+  covered = coverage.covered_by(case.application, verdicts, document)
+  lacking = List
+    .filled_by(case.application.features.size, at => Size(at))
+    .filter(feature => not verdicts.is_confirmed(feature, document))
+
+  var text = "Fully covers {case.application.name_claims(covered)}."
   if not lacking.is_empty() {
-    standing.add(" No confirmed passage for {findings.feature_names(case, lacking)}.")
+    text.add(" No confirmed passage for {findings.feature_names(case, lacking)}.")
   }
 
-  ["## {escape(case.title(document))}", standing] + quotations
+  text
+}
+
+fn quotations_for(
+  case: Case,
+  verdicts: Verdicts,
+  feature: Size,
+  document: Size,
+  verdict: Verdict,
+) -> List<Text> {
+  claim every question: Question {
+    if question.feature == feature
+        and question.document == document
+        and verdicts.get(question) == verdict {
+      every block in quotation(case, question, verdict) { result.has(block) }
+    }
+  }
+
+  verdicts.passages(feature, document, verdict)
+    .flat_map(passage => quotation(case, Question { feature, document, passage }, verdict))
 }
 
 fn quotation(case: Case, question: Question, verdict: Verdict) -> List<Text> {
+  claim every line in range_lines(case.feature(question).wording, case.passage(question).text) {
+    any block in result { says(block, line) }
+  }
+
   wording = case.feature(question).wording
   passage = case.passage(question)
   lines = range_lines(wording, passage.text)
   blocks: List<Text> = ["{passage.place()}: **{verdict.label}**", "> “{escape(passage.text)}”"]
-  if lines.is_empty() { blocks } else { blocks + [lines.join("\n")] }
+  if lines.is_empty() { blocks } else { blocks + [joined(lines, "\n")] }
 }
 
 fn range_lines(wording: Str, passage: Str) -> List<Text> {
@@ -181,11 +302,15 @@ fn feature_line(case: Case, at: Size) -> Text {
   "{feature.name} {escape(feature.wording)}"
 }
 
-// The first row has the headings.
-fn table_of(rows: [List<Text>]) -> Text {
-  lines = rows.map(cells => "| {cells.join(" | ")} |")
-  ([lines[0], "|{"---|".repeat(rows[0].size)}"] + lines[1..]).join("\n")
+fn table_of(headings: [Text], rows: [List<Text>]) -> Text {
+  claim every cells in rows { says(result, table_line(cells)) }
+
+  lines: List<Text> =
+    [table_line(headings), "|{"---|".repeat(headings.size)}"] + rows.map(cells => table_line(cells))
+  joined(lines, "\n")
 }
+
+fn table_line(cells: [Text]) -> Text { "| {cells.join(" | ")} |" }
 
 // Keeps a document's words from being read as Markdown, or as commands by a terminal.
 fn escape(text: Str) -> Text {

@@ -84,6 +84,24 @@ pub fn covering(
   found
 }
 
+// The claims that this one document fully covers.
+pub fn covered_by(application: Application, verdicts: Verdicts, document: Size) -> List<Size> {
+  claim every at: Size {
+    result.has(at) == covers(application.claims, verdicts, at, document)
+  }
+
+  var found = List<Size>()
+  for at in 0..application.claims.size {
+    invariant every each: Size {
+      found.has(each) == (each < at and covers(application.claims, verdicts, each, document))
+    }
+
+    if is_covered(application, verdicts, at, document) { found.push(at) }
+  }
+
+  found
+}
+
 // For each claim, whether some one document fully covers it.
 pub fn covered_claims(application: Application, verdicts: Verdicts, documents: Size) -> List<Bool> {
   claim result.size == application.claims.size

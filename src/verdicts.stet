@@ -53,6 +53,10 @@ pub fn Verdicts.is_confirmed(self, feature: Size, document: Size) -> Bool {
 
 // The passages that have this verdict, in the document's order.
 pub fn Verdicts.passages(self, feature: Size, document: Size, verdict: Verdict) -> List<Size> {
+  claim every passage: Size {
+    result.has(passage) == (@get(Question { feature, document, passage }) == verdict)
+  }
+
   by_passage = @given.get((feature, document)) else return []
   by_passage.filter_map((passage, given) => if given == verdict { passage } else { none }).sorted()
 }
