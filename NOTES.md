@@ -55,6 +55,8 @@
   or unknown. A percentage by weight, volume or moles with only a lower limit stops at 100.
 - Percentages by weight, volume and moles aren't compared with each other. A plain % or ppm is
   compared with any of them, with a warning. An unknown unit is compared only with the same word.
+- Capitals count in a symbol, so mW isn't MW, and "Mbar" isn't mbar. Units such as "g L-1", "cm-1" and
+  "g/10 min" are unknown ones, and aren't converted.
 - "1,500" is fifteen hundred, and "1,5" and "0,500" are decimals.
 - Wording that could be read two ways, such as "10-3 M" or "at least 5, 10 or 15%", isn't drawn.
 - A range with a choice of ends, such as "from 6 or 8 to 20 or 30%", isn't drawn. Nor is "5 to 10% or

@@ -125,3 +125,51 @@ test "a range isn't drawn without one of its ends" {
     == "not one claimed bar"
   expect bars(glycerol, "Glycerol is at least 8 wt%, and preferably at most 12 wt%") == ""
 }
+
+test "the word after a unit isn't run into it" {
+  expect bars("0.1 to 1 M salt", "The salt is 0.5 M in ethanol") == "point inside"
+  expect bars("stirring for 1 to 9 min", "The salt is 5 M in water, in a pipe 5 m in length") == ""
+}
+
+test "an amount isn't found inside a range of another unit that's spelled much like it" {
+  (claimed, disclosed) = each(
+    ("mW", "MW"),
+    ("mHz", "MHz"),
+    ("meV", "MeV"),
+    ("mPa", "Mpa"),
+    ("mbar", "Mbar"),
+    ("g/L", "Mg/L"),
+    ("ms", "mS"),
+    ("ns", "N"),
+    ("mm/min", "mM/min"),
+    ("mg", "mg kg-1"),
+    ("g", "g L⁻¹"),
+    ("g cm-3", "g m-3"),
+    ("°C", "°C min-1"),
+    ("cm", "cm-1"),
+    ("g", "g/10 min"),
+    ("mg/10 mL", "mg/100 mL"),
+    ("g per 1 kg", "g per 100 g"),
+  )
+  expect bars("0.001 to 9 {claimed}", "It is 5 {disclosed} in all") == ""
+  expect bars("0.001 to 9 {disclosed}", "It is 5 {disclosed} in all") == "point inside"
+}
+
+test "a unit that isn't in the table still meets its usual spellings" {
+  (claimed, disclosed) = each(
+    ("rpm", "RPM"),
+    ("mL/min", "ml per min"),
+    ("lb", "lbs"),
+    ("mg kg-1", "mg kg⁻¹"),
+    ("mg/100 ml", "mg per 100 mL"),
+  )
+  expect bars("1 to 9 {claimed}", "It is 5 {disclosed}") == "point inside"
+}
+
+test "a dash or a slash after a unit needn't make it another one" {
+  expect bars("0.1 to 3 h", "It takes {each("0.5 h-1 h", "30 min-2 hours", "0.5h-3h")}") == "inside"
+  expect bars("0.1 to 3 psi", "It is at 0.5 psi-2 psi") == "inside"
+  expect bars("0.1 to 3 wt%", "It has 5000 ppm-1 wt%") == "inside"
+  expect bars("1 to 9 g", "Add 5 g {each("laureth-2", "IL-2", "omega-3")}") == "point inside"
+  expect bars("60 to 90 °C", "It cures at 80 °C/2 h") == "point inside"
+}

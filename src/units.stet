@@ -1,7 +1,7 @@
 // The units that ranges are written in, and which of them can be compared.
 import ./fraction { Fraction }
 import ./prose
-import ./tokens { Tokens }
+import ./tokens { Token, Tokens }
 
 // What a number measures. Each has one base unit, which the table below converts to.
 pub type Measure =
@@ -128,7 +128,9 @@ pub fn read_unit(text: Tokens, at: Int) -> (Unit, Int)? {
     }
 
     spelling.add(token.text)
-    if find_unit(spelling) is some(unit) {
+
+    // "5 M in water" isn't five minutes.
+    if find_unit(spelling) is some(unit) and not prose.is_filler(token.lower) {
       is_closed = is_in_parentheses and text.word(next + 1) == ")"
       found = (unit, if is_closed { next + 2 } else { next + 1 })
     }
@@ -146,29 +148,74 @@ pub fn read_noun(text: Tokens, at: Int) -> (Unit, Int)? {
 
 fn other_unit(text: Tokens, start: Int, first_part_end: Int) -> (Unit, Int) {
   end = end_of_compound(text, first_part_end)
-  name = text.all[start..end].map(token => if token.lower == "per" { "/" } else { token.lower })
-  (Unit { measure: :other(name.join("").trim_suffix("s")) }, end)
+  (Unit { measure: :other(text.all[start..end].map(token => name_part(token)).join("")) }, end)
+}
+
+// A word loses its capitals and its plural. A symbol keeps them, since MW isn't mW, nor ns N.
+fn name_part(token: Token) -> Text {
+  if token.lower == "per" { return "/" }
+  if token.text is "L" | "mL" | "dL" | "μL" { return token.lower }
+
+  later = token.text[token.text.first_chars(1).size..]
+  is_mixed = later != later.lower_ascii() and token.text != token.text.upper_ascii()
+  if later.size <= 1 or is_mixed { token.text } else { token.lower.trim_suffix("s") }
 }
 
 // Case matters in a short symbol: mM isn't mm, and Mg is magnesium.
 fn find_unit(spelling: Str) -> Unit? {
   if known_units.get(spelling) is some(unit) { return unit }
-  if spelling.size > 2 { try known_units.get(spelling.lower_ascii()) } else { none }
+  if spelling.size <= 2 { return none }
+
+  lower = spelling.lower_ascii()
+  unit = try known_units.get(lower)
+
+  // The M of "Mbar" may be mega or a capital of milli.
+  may_be_mega =
+    spelling.starts_with("M") and spelling.get(1) == lower.get(1) and known_units.has(lower[1..])
+  if may_be_mega { Unit { measure: :other(spelling) } } else { unit }
 }
 
 // Skips what would make the unit before `at` into another one, such as "/kg", "per day" or "²".
 fn end_of_compound(text: Tokens, at: Int) -> Int {
   var end = at
   loop {
+    is_divided = text.word(end) is "/" | "per" | "·"
     is_power = text.is_kind(end, :superscript) or text.word(end) is "2" | "3"
-    if text.word(end) is "/" | "per" | "·" and text.is_kind(end + 1, :word) {
+    if is_divided and text.is_kind(end + 1, :word) {
       end += 2
     } else if is_power and text.is_glued(end) {
       end += 1
+    } else if is_divided
+        and text.is_kind(end + 1, :numeral)
+        and is_symbol(text, end - 1)
+        and is_symbol(text, end + 2) {
+      end += 3  // As in "g/10 min".
+    } else if after_reciprocal(text, end) is some(next) {
+      end = next  // As in "g L-1".
+    } else if after_reciprocal(text, end - 1) is some(next) and not is_symbol(text, next) {
+      end = next  // As in "1700 cm-1", but not "0.5 h-1 h".
     } else {
       return end
     }
   }
+}
+
+// If there's a unit with a negative power at `at`, returns the position after it.
+fn after_reciprocal(text: Tokens, at: Int) -> Int? {
+  if not text.word(at + 1).starts_with("-")
+      or not text.is_glued(at + 1)
+      or not is_symbol(text, at) {
+    return none
+  }
+
+  if text.is_kind(at + 1, :superscript) { return at + 2 }
+  if text.is_glued(at + 2) and text.word(at + 2) is "1" | "2" | "3" { at + 3 } else { none }
+}
+
+// Whether this one token is a unit that a compound can be made of.
+fn is_symbol(text: Tokens, at: Int) -> Bool {
+  token = text.all.get(at) else return false
+  token.text == "mol" or find_unit(token.text)?.measure.is_share() == false
 }
 
 pub fn Measure.is_share(self) -> Bool {

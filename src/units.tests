@@ -36,10 +36,18 @@ test "conversions are exact" {
 }
 
 test "a compound unit isn't taken for its first part" {
-  expect amount("5 °C/min").0 == :other("°c/min")
+  expect amount("5 °C/min").0 == :other("°C/min")
   expect amount("5 mg per kg").0 == amount("5 mg/kg").0
   expect amount("5 m²/g").0 == :other("m2/g") and amount("5 m2/g").0 == :other("m2/g")
   expect read_unit(Tokens("Mg"), 0) is none and read_unit(Tokens("glycerol"), 0) is none
+}
+
+test "no word of grammar changes the unit before it" {
+  for spelling, unit in known_units {
+    for word in ["in", "a", "as", "at", "an", "is", "it", "of", "on", "or", "to", "by", "and"] {
+      expect read_unit(Tokens("{spelling} {word} water"), 0) == (unit, Tokens(spelling).all.size)
+    }
+  }
 }
 
 test "percentages of different things aren't compared" {
