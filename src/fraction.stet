@@ -10,12 +10,20 @@ pub spec data Point { n: Int, d: Int }
 
 pub spec fn is_below(a: Point, b: Point) -> Bool { a.n * b.d < b.n * a.d }
 
+pub spec fn is_equal(a: Point, b: Point) -> Bool { a.n * b.d == b.n * a.d }
+
+pub spec fn sum_of(a: Point, b: Point) -> Point { Point { n: a.n * b.d + b.n * a.d, d: a.d * b.d } }
+
+pub spec fn product_of(a: Point, b: Point) -> Point { Point { n: a.n * b.n, d: a.d * b.d } }
+
 pub spec fn Fraction.point(self) -> Point {
   Point { n: @numerator.value(), d: @denominator.value() }
 }
 
 pub fn Fraction.new(numerator: Int, denominator: Int = 1) -> Fraction {
   require denominator > 0
+
+  claim result.point() == Point { n: numerator, d: denominator }
 
   Fraction { numerator: Integer.from_int(numerator), denominator: Integer.from_int(denominator) }
 }
@@ -37,15 +45,23 @@ pub fn Fraction.compare(self, other: Fraction) -> Int {
 }
 
 pub fn Fraction.plus(self, other: Fraction) -> Fraction {
+  claim result.point() == sum_of(@point(), other.point())
+
   Fraction {
     numerator: @numerator.mul(other.denominator).add(other.numerator.mul(@denominator)),
     denominator: @denominator.mul(other.denominator),
   }
 }
 
-pub fn Fraction.minus(self, other: Fraction) -> Fraction { @plus(other.times(Fraction(-1))) }
+pub fn Fraction.minus(self, other: Fraction) -> Fraction {
+  claim is_equal(sum_of(result.point(), other.point()), @point())
+
+  @plus(other.times(Fraction(-1)))
+}
 
 pub fn Fraction.times(self, other: Fraction) -> Fraction {
+  claim result.point() == product_of(@point(), other.point())
+
   Fraction {
     numerator: @numerator.mul(other.numerator),
     denominator: @denominator.mul(other.denominator),
@@ -54,6 +70,11 @@ pub fn Fraction.times(self, other: Fraction) -> Fraction {
 
 // Returns none unless the divisor is above zero.
 pub fn Fraction.over(self, divisor: Fraction) -> Fraction? {
+  claim (result is not none) == (divisor.point().n > 0)
+  claim if result is some(quotient) {
+    is_equal(product_of(quotient.point(), divisor.point()), @point())
+  }
+
   if divisor.numerator.compare(Integer.from_int(0)) <= 0 { return none }
   @times(Fraction { numerator: divisor.denominator, denominator: divisor.numerator })
 }
@@ -69,3 +90,9 @@ pub fn Fraction.times_ten_to(self, exponent: Int) -> Fraction {
 
 // For drawing only. Returns none if it's too large.
 pub fn Fraction.to_float(self) -> F64? { @numerator.divide_to_float(@denominator) }
+
+pub proof fn scaling_keeps_sign(n: Int, scale: Int) {
+  require scale > 0
+
+  claim (n * scale > 0) == (n > 0)
+}

@@ -1,5 +1,7 @@
 // The units that ranges are written in, and which of them can be compared.
-import ./fraction { Fraction }
+part units_definitions
+
+import ./fraction { Fraction, is_below, product_of, sum_of }
 import ./prose
 import ./tokens { Token, Tokens }
 
@@ -28,7 +30,25 @@ pub type Measure =
 // A value in this unit is `(value + offset) * factor` in the base unit.
 pub data Unit { measure: Measure, factor: Fraction = Fraction(1), offset: Fraction = Fraction(0) }
 
-pub fn Unit.to_base(self, value: Fraction) -> Fraction { value.plus(@offset).times(@factor) }
+pub fn Unit.to_base(self, value: Fraction) -> Fraction {
+  claim result.point() == product_of(sum_of(value.point(), @offset.point()), @factor.point())
+
+  value.plus(@offset).times(@factor)
+}
+
+// The harm that must never happen: converting two ends swaps them, or makes them the same.
+pub proof fn converting_keeps_order(unit: Unit, a: Fraction, b: Fraction) {
+  require unit.factor.point().n > 0
+
+  claim is_below(unit.to_base(a).point(), unit.to_base(b).point()) == is_below(a.point(), b.point())
+
+  (x, y, offset, factor) = (a.point(), b.point(), unit.offset.point(), unit.factor.point())
+  (p, q) = (product_of(sum_of(x, offset), factor), product_of(sum_of(y, offset), factor))
+  scale = offset.d * offset.d * factor.n * factor.d
+  prove scale > 0
+  prove q.n * p.d - p.n * q.d == (y.n * x.d - x.n * y.d) * scale
+  fraction.scaling_keeps_sign(y.n * x.d - x.n * y.d, scale)
+}
 
 // Spellings are run together, with no spaces, points, hyphens or parentheses.
 const known_units = unit_table()
