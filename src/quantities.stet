@@ -6,8 +6,9 @@ part quantities_clauses
 part quantities_halves
 part quantities_inequalities
 part quantities_limits
+part quantities_meaning
 
-import ./fraction { Fraction }
+import ./fraction { Fraction, is_below, product_of, sum_of }
 import ./prose
 import ./ranges { End, Range }
 import ./tokens { Tokens }
@@ -28,12 +29,26 @@ pub fn Quantity.following(self, sentence: Str) -> Text {
 }
 
 pub fn find_all(sentence: Str) -> List<Quantity> {
+  claim every found in result {
+    any reading in read_with_care(Tokens(sentence)) {
+      is_drawn_from(found, Tokens(sentence), reading)
+    }
+  }
+
   text = Tokens(sentence)
+  read_with_care(text)
+    .filter_map(reading => reading.phrase.quantity(text, reading.start, reading.subject))
+}
+
+// Reads every number, and then makes unclear those that mustn't be drawn.
+fn read_with_care(text: Tokens) -> List<Reading> {
+  claim only_rules_out(read_all(text), result)
+
   var readings = read_all(text)
   rule_out_choices(text, edit readings)
   rule_out_limits(text, edit readings)
   rule_out_halves(text, edit readings)
-  readings.filter_map(reading => reading.phrase.quantity(text, reading.start, reading.subject))
+  readings
 }
 
 // A phrase, where it starts, and the measure that was named before it.
@@ -130,6 +145,8 @@ type Phrase {
   has_letter: Bool = false,       // It names its own subject, as "0 < x < 1" does.
   has_restatement: Bool = false,  // Its first end has one in brackets, so its second may too.
 }
+  // Its words are quoted up to `next`, so that has to take in both ends.
+  claim @first.next <= @next and if @second is some(last) { last.next <= @next }
 
 fn Phrase.is_value(self) -> Bool { @is_clear and @second is none and @first.side == :exact }
 
@@ -164,6 +181,8 @@ fn read_ends(text: Tokens, at: Int) -> Phrase? {
 }
 
 fn Phrase.unclear(take first: Limit, next: Int) -> Phrase {
+  proved require first.next <= next
+
   Phrase { first, next, is_clear: false }
 }
 
@@ -211,6 +230,8 @@ fn join_ends(
   aside: Aside,
   second: Limit,
 ) -> Phrase? {
+  proved require first.next <= second.next
+
   joiner = text.word(aside.next)
   are_shares = first.is_share() and second.is_share()
   if not first.goes_with(second) {
@@ -307,6 +328,8 @@ fn read_two_sided(text: Tokens, first: Limit) -> Phrase? {
 
 // Reads "5.5 ± 0.2". In "100 °C ± 5%" or "10% ± 5%" the margin may be relative.
 fn with_margin(middle: Limit, margin: Limit) -> Phrase {
+  proved require middle.next <= margin.next
+
   unit = middle.unit else margin.unit
   has_two_units = middle.unit is not none and margin.unit is not none
   Phrase {
@@ -325,6 +348,10 @@ fn Phrase.unit(self) -> Unit? {
 }
 
 fn Phrase.quantity(self, text: Tokens, start: Int, subject: Measure?) -> Quantity? {
+  claim if result is some(found) {
+    is_drawn_from(found, text, Reading { start, phrase: self, subject })
+  }
+
   if not @is_clear { return none }
   unit = @unit() else Unit { measure: subject else :bare }
   is_lone_number = @unit() is none and @is_value()
@@ -349,6 +376,8 @@ fn introduces_value(text: Tokens, at: Int, subject: Measure?) -> Bool {
 }
 
 fn Phrase.range(self, unit: Unit) -> Range? {
+  claim if result is some(range) { has_its_ends(range, self, unit) }
+
   first = @first.end(unit)
   range = match (@first.side, @second) {
     (:exact, some(second)) if second.side == :exact => {

@@ -11,6 +11,8 @@ const max_bracket_depth = 2
 // longer if the range `is_opened` by "from" or the like, or if it says what a percentage is based
 // on.
 fn asides(text: Tokens, start: Int, is_opened: Bool) -> List<Aside> {
+  claim every each in result { each.next >= start }
+
   var aside = Aside { next: start }, found: List<Aside> = [aside], may_be_long = is_opened
   loop {
     at = aside.next
@@ -50,6 +52,8 @@ fn continues_name(text: Tokens, at: Int) -> Bool {
 }
 
 fn after_brackets(text: Tokens, start: Int) -> Int? {
+  claim if result is some(end) { end > start }
+
   if not text.word(start) is "(" | "[" { return none }
 
   var depth = 0
@@ -132,6 +136,8 @@ fn differ(ours: [Text], theirs: [Text]) -> Bool {
 
 // Returns the position after "(158° F.)", if that only says the phrase again in another unit.
 fn after_restatement(text: Tokens, phrase: Phrase) -> Int? {
+  claim if result is some(after) { after > phrase.next }
+
   is_point = text.word(phrase.next) == "." and not ends_sentence(text, phrase.next)
   open = if is_point { phrase.next + 1 } else { phrase.next }
   end = try after_brackets(text, open)

@@ -5,6 +5,8 @@ part of quantities
 const separators: List<Str> = [", or", "or", ","]
 
 fn rule_out_choices(text: Tokens, edit readings: List<Reading>) {
+  claim only_rules_out(old readings, readings)
+
   for index in 0..readings.size {
     range = readings[index].phrase
     if range.second is none or is_chain(text, readings[index].start) { continue }

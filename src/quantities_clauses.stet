@@ -238,6 +238,8 @@ fn Reading.begins_clause(self, text: Tokens) -> Bool {
 
 // Makes each single value unclear if its clause marks it as a limit or an end.
 fn rule_out_limits(text: Tokens, edit readings: List<Reading>) {
+  claim only_rules_out(old readings, readings)
+
   if not readings.any(reading => reading.phrase.is_value()) { return }
 
   var clause = Clause {}, start = 0

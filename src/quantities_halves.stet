@@ -5,6 +5,8 @@ part of quantities
 const max_numbers_apart = 12  // How far apart the two halves of a range are looked for.
 
 fn rule_out_halves(text: Tokens, edit readings: List<Reading>) {
+  claim only_rules_out(old readings, readings)
+
   if not readings.any(reading => reading.phrase.is_one_sided()) { return }
 
   topics = find_topics(text, readings)

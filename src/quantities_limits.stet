@@ -87,6 +87,8 @@ fn read_prefix(text: Tokens, at: Int) -> Prefix? {
 }
 
 fn read_plain_prefix(text: Tokens, at: Int) -> Prefix? {
+  claim if result is some(prefix) { prefix.next >= at }
+
   after_equal = text.after_any(at, ["equal to or", "equal or"])
   comparative = after_equal else at
   if side_of(text.word(comparative)) is some(side) and text.word(comparative + 1) == "than" {
@@ -133,6 +135,8 @@ fn begins_noun(text: Tokens, at: Int) -> Bool {
 // Reads the rest of "12% or less" or "12% glycerol or less", but not of "12% ethanol or lower
 // alcohols" or "12% glycerol at room temperature or below".
 fn Limit.read_side(edit self, text: Tokens) {
+  claim @next >= old @next
+
   for aside in asides(text, @next, false) {
     last = text.word(aside.next - 1)
     if last is "at" | "in" | "with" | "for" | "one" | "two" or is_verb(text, aside.next - 1) {
@@ -151,6 +155,8 @@ fn Limit.read_side(edit self, text: Tokens) {
 }
 
 fn read_limit(text: Tokens, at: Int, takes_unit: Bool) -> Limit? {
+  claim if result is some(read) { read.next > at }
+
   prefix = read_prefix(text, at)
   var limit = try read_hedged(text, prefix?.next else at, takes_unit)
 
@@ -174,6 +180,8 @@ const ph_labels: List<Str> = ["a ph value of", "a ph of", "ph value of", "ph of"
 
 // Reads "about 5%", "about pH 7" or "a pH of about 7".
 fn read_hedged(text: Tokens, at: Int, takes_unit: Bool) -> Limit? {
+  claim if result is some(read) { read.next > at }
+
   after_hedge = text.after_any(at, hedges)
   after_label = text.after_any(after_hedge else at, ph_labels)
   last_hedge = if after_label is some(next) { text.after_any(next, hedges) } else { none }
@@ -200,6 +208,8 @@ fn is_chain(text: Tokens, at: Int) -> Bool {
 }
 
 fn read_amount(text: Tokens, at: Int, takes_unit: Bool) -> Limit? {
+  claim if result is some(read) { read.next > at }
+
   (value, next) = try text.number(if is_chain(text, at) { at + 1 } else { at })
   var limit = Limit { value, unit: none, next }
   if is_chain(text, at) { limit.unit = Unit { measure: :other("carbon") } }
@@ -223,6 +233,8 @@ fn runs_on(text: Tokens, at: Int) -> Bool {
 
 // Reads a unit, unless it has one already.
 fn Limit.read_unit(edit self, text: Tokens) {
+  claim @next >= old @next
+
   if @unit is not none { return }
   is_noun = not text.is_glued(@next) and text.after_any(@next, range_words) is none
   noun = if is_noun { units.read_noun(text, @next) } else { none }

@@ -112,6 +112,8 @@ pub fn Tokens.is_glued(self, at: Int) -> Bool { @all.get(at)?.is_glued == true }
 
 // If the phrase's words begin at `at`, returns the position after them.
 pub fn Tokens.after(self, at: Int, phrase: Str) -> Int? {
+  claim if result is some(end) { end >= at }
+
   var next = at
   for word in phrase.words() {
     if @word(next) != word { return none }
@@ -123,6 +125,8 @@ pub fn Tokens.after(self, at: Int, phrase: Str) -> Int? {
 
 // The same, for the first of these phrases that's there.
 pub fn Tokens.after_any(self, at: Int, phrases: [Str]) -> Int? {
+  claim if result is some(end) { end >= at }
+
   first = @word(at)
   for phrase in phrases {
     if phrase.starts_with(first) and @after(at, phrase) is some(next) { return next }
@@ -133,6 +137,8 @@ pub fn Tokens.after_any(self, at: Int, phrases: [Str]) -> Int? {
 
 // Reads a number such as "-20", "0,5", "10,000" or "1.5 × 10⁻³", and returns the position after it.
 pub fn Tokens.number(self, at: Int) -> (Fraction, Int)? {
+  claim if result is some((_, after)) { after > at }
+
   is_negative = @word(at) == "minus" or (@word(at) == "-" and @is_glued(at + 1))
   is_positive = @word(at) == "+" and @is_glued(at + 1)
   first = if is_negative or is_positive { at + 1 } else { at }

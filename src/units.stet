@@ -139,6 +139,8 @@ const max_unit_tokens = 7
 // Reads a unit, and returns the position after it. A compound unit that isn't in the table, such as
 // "°C/min", is never taken for its first part.
 pub fn read_unit(text: Tokens, at: Int) -> (Unit, Int)? {
+  claim if result is some((_, after)) { after > at }
+
   var spelling = "", found: (Unit, Int)? = none, is_in_parentheses = false
   for next in at..at + max_unit_tokens {
     token = text.all.get(next) else break
@@ -197,6 +199,8 @@ fn find_unit(spelling: Str) -> Unit? {
 
 // Skips what would make the unit before `at` into another one, such as "/kg", "per day" or "²".
 fn end_of_compound(text: Tokens, at: Int) -> Int {
+  claim result >= at
+
   var end = at
   loop {
     is_divided = text.word(end) is "/" | "per" | "·"
