@@ -42,6 +42,7 @@ pub fn find_all(sentence: Str) -> List<Quantity> {
 
 // Reads every number, and then makes unclear those that mustn't be drawn.
 fn read_with_care(text: Tokens) -> List<Reading> {
+  claim has_no_marked_value(text, result)
   claim only_rules_out(read_all(text), result)
 
   var readings = read_all(text)

@@ -66,8 +66,21 @@ fn is_stray_suffix(text: Tokens, at: Int) -> Bool {
 
 // The markers from `start` up to `end`, with their positions.
 fn markers(text: Tokens, start: Int, end: Int) -> List<(Int, Marker)> {
+  claim every at in start..end {
+    if marker_at(text, at) is some(marker) and is_outside_idioms(text, start, at) {
+      result.has((at, marker))
+    }
+  }
+
   var found = List<(Int, Marker)>(), at = start
   while at < end {
+    invariant at >= start
+    invariant every done in start..min(at, end) {
+      if marker_at(text, done) is some(marker) and is_outside_idioms(text, start, done) {
+        found.has((done, marker))
+      }
+    }
+
     if text.after_any(at, idioms) is some(next) {
       at = next
       continue
@@ -93,6 +106,10 @@ fn has_word(text: Tokens, start: Int, end: Int, accepts: fn(Str) -> Bool) -> Boo
 // Where clauses begin, among the words between two numbers. A clause ends with its sentence, or,
 // once it has had a verb or a number, at a comma or a conjunction that brings a new subject.
 fn clause_starts(text: Tokens, start: Int, end: Int) -> List<Int> {
+  claim every first in result {
+    start < first <= end and (is_break(text, first - 1) or ends_sentence(text, first - 1))
+  }
+
   var found = List<Int>(), is_complete = start > 0
   for at in start..end {
     opening = text.word(found.last() else 0)
@@ -152,6 +169,8 @@ fn is_introduced(text: Tokens, start: Int) -> Bool {
 
 // Whether a preposition from `start` on leads straight to it, as in "below a level of 5%".
 fn Reading.follows_preposition(self, text: Tokens, start: Int) -> Bool {
+  claim if is_led_up_to(text, self, start) { result }
+
   if text.word(@start) == "between" { return true }
 
   for at in reverse start..@start {
@@ -193,6 +212,12 @@ const sources: List<Str> = [
 // Whether a marker before `end` looks back to it, as in "12% is the maximum". It `has_next` if
 // the clause goes on with another number at `end`.
 fn Reading.precedes_marker(self, text: Tokens, end: Int, has_next: Bool) -> Bool {
+  claim if not has_next and any at in @phrase.next..end {
+    marker_at(text, at) is some(:noun | :phrase) and is_outside_idioms(text, @phrase.next, at)
+  } {
+    result
+  }
+
   start = @phrase.next
 
   // As in "8% to roughly 12%" and "8% up to saturation".
@@ -207,6 +232,8 @@ fn Reading.precedes_marker(self, text: Tokens, end: Int, has_next: Bool) -> Bool
 }
 
 fn last_break(text: Tokens, start: Int, end: Int) -> Int? {
+  claim if result is some(at) { start <= at < end and is_break(text, at) }
+
   for at in reverse start..end {
     if is_break(text, at) { return at }
   }
@@ -238,6 +265,7 @@ fn Reading.begins_clause(self, text: Tokens) -> Bool {
 
 // Makes each single value unclear if its clause marks it as a limit or an end.
 fn rule_out_limits(text: Tokens, edit readings: List<Reading>) {
+  claim has_no_marked_value(text, readings)
   claim only_rules_out(old readings, readings)
 
   if not readings.any(reading => reading.phrase.is_value()) { return }
@@ -245,6 +273,23 @@ fn rule_out_limits(text: Tokens, edit readings: List<Reading>) {
   var clause = Clause {}, start = 0
   var starts = clause_starts(text, 0, readings[0].start)
   for index in 0..readings.size {
+    invariant only_rules_out(old readings, readings)
+    invariant every at in 0..index {
+      if readings[at].phrase.is_value() {
+        not is_marked(text, readings[at], words_start(readings, at), at + 1 == readings.size)
+      }
+    }
+
+    invariant if index < readings.size {
+      begins_clause_at(text, start, words_start(readings, index), readings[index].start)
+    }
+
+    invariant if index < readings.size {
+      every first in starts {
+        begins_clause_at(text, first, words_start(readings, index), readings[index].start)
+      }
+    }
+
     reading = readings[index]
     phrase = reading.phrase
     if starts.last() is some(first) { (clause, start) = (Clause {}, first) }

@@ -56,3 +56,65 @@ spec fn only_rules_out(before: [Reading], after: [Reading]) -> Bool {
           == Reading { ..before[at], phrase: Phrase { ..before[at].phrase, is_clear: false } })
   }
 }
+
+// Rule 8 in NOTES.md: no reading that's still a single value is marked as a limit or an end.
+spec fn has_no_marked_value(text: Tokens, readings: [Reading]) -> Bool {
+  every at, reading in readings {
+    if reading.phrase.is_value() {
+      not is_marked(text, reading, words_start(readings, at), at + 1 == readings.size)
+    }
+  }
+}
+
+// Where the words before this reading begin.
+spec fn words_start(readings: [Reading], at: Int) -> Int {
+  readings.get(at - 1)?.phrase.next else 0
+}
+
+spec fn is_marked(text: Tokens, reading: Reading, start: Int, is_last: Bool) -> Bool {
+  is_marked_before(text, start, reading.start)
+    or (is_last and is_marked_after(text, reading.phrase.next))
+    or is_led_up_to(text, reading, start)
+}
+
+// As in "the upper limit is preferably 12 wt%".
+spec fn is_marked_before(text: Tokens, start: Int, number: Int) -> Bool {
+  any at in start..number {
+    marker_at(text, at) is not none
+      and is_unbroken(text, at, number)
+      and is_outside_idioms(text, start, at)
+  }
+}
+
+// As in "12 wt% is the maximum", where no other number follows that the word could be about.
+spec fn is_marked_after(text: Tokens, start: Int) -> Bool {
+  any at in start..text.all.size {
+    marker_at(text, at) is some(:noun | :phrase)
+      and is_unbroken(text, start, at + 1)
+      and is_outside_idioms(text, start, at)
+  }
+}
+
+// As in "from 12 wt%", but not "made from 12 wt%".
+spec fn is_led_up_to(text: Tokens, reading: Reading, start: Int) -> Bool {
+  text.word(reading.start) == "between"
+    or (start < reading.start
+      and text.word(reading.start - 1) == "from"
+      and not sources.has(text.word(reading.start - 2)))
+}
+
+// No comma, conjunction or full stop comes between, so it's all one clause.
+spec fn is_unbroken(text: Tokens, start: Int, end: Int) -> Bool {
+  every at in start..end { not is_break(text, at) and not ends_sentence(text, at) }
+}
+
+spec fn is_outside_idioms(text: Tokens, start: Int, at: Int) -> Bool {
+  every opening in start..at + 1 {
+    if text.after_any(opening, idioms) is some(end) { end <= at }
+  }
+}
+
+// No word from `start` up to `first` is in one clause with the number, with nothing to part them.
+spec fn begins_clause_at(text: Tokens, first: Int, start: Int, number: Int) -> Bool {
+  first == start or (start <= first <= number and not is_unbroken(text, first - 1, number))
+}
