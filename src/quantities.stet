@@ -42,6 +42,7 @@ pub fn find_all(sentence: Str) -> List<Quantity> {
 
 // Reads every number, and then makes unclear those that mustn't be drawn.
 fn read_with_care(text: Tokens) -> List<Reading> {
+  claim rule_out_halves returned _
   claim has_no_marked_value(text, result)
   claim only_rules_out(read_all(text), result)
 
@@ -159,6 +160,11 @@ fn read_phrase(text: Tokens, at: Int) -> Phrase? {
 }
 
 fn read_ends(text: Tokens, at: Int) -> Phrase? {
+  // A value that follows "between" is ruled out later.
+  claim if result is some(phrase) and phrase.is_value() and text.word(at) != "between" {
+    not has_second_end(text, phrase.first)
+  }
+
   follows_ph = text.word(at - 1) == "ph" or text.after(at - 2, "ph of") is not none
   after_between = text.after(at, "between")
   var first = try read_limit(text, after_between else at, not follows_ph)
@@ -201,10 +207,22 @@ fn follows_denial(text: Tokens, at: Int) -> Bool {
 // values would be the worst mistake, since one could be inside a range that the whole only
 // overlaps.
 fn read_joined(text: Tokens, start: Int, first: Limit, takes_unit: Bool) -> Phrase? {
+  claim if result is some(phrase) { not phrase.is_value() }
+  claim if text.word(start) != "between"
+      and takes_unit == not first.is_ph()
+      and has_second_end(text, first) {
+    result is not none
+  }
+
   is_between = text.word(start) == "between"
   is_opened = is_between or text.word(start - 1) == "from"
   joiners: List<Str> = if is_between { range_words + ["and"] } else { range_words }
-  for aside in asides(text, first.next, is_opened) {
+  for index, aside in asides(text, first.next, is_opened) {
+    invariant index == 0
+      or is_between
+      or takes_unit == first.is_ph()
+      or not has_second_end(text, first)
+
     join = aside.next
     next = text.after_any(join, joiners) else continue
     if join > first.next and continues_name(text, join) { continue }
@@ -279,6 +297,8 @@ fn join_ends(
 
 // Reads the rest of "at least 5, 10 or 15%", whose later numbers aren't single values.
 fn read_list(text: Tokens, first: Limit) -> Phrase? {
+  claim if result is some(phrase) { not phrase.is_value() }
+
   if first.side == :exact { return none }
 
   var end = first.next, unit = first.unit
@@ -295,6 +315,8 @@ fn read_list(text: Tokens, first: Limit) -> Phrase? {
 
 // Reads the rest of "at least 5% but less than 10%".
 fn read_two_sided(text: Tokens, first: Limit) -> Phrase? {
+  claim if result is some(phrase) { not phrase.is_value() }
+
   if first.side == :exact { return none }
 
   for aside in asides(text, first.next, true) {

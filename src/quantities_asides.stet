@@ -11,6 +11,7 @@ const max_bracket_depth = 2
 // longer if the range `is_opened` by "from" or the like, or if it says what a percentage is based
 // on.
 fn asides(text: Tokens, start: Int, is_opened: Bool) -> List<Aside> {
+  claim result.first()?.next == start
   claim every each in result { each.next >= start }
 
   var aside = Aside { next: start }, found: List<Aside> = [aside], may_be_long = is_opened

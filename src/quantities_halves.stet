@@ -6,27 +6,50 @@ const max_numbers_apart = 12  // How far apart the two halves of a range are loo
 
 fn rule_out_halves(text: Tokens, edit readings: List<Reading>) {
   claim only_rules_out(old readings, readings)
+  claim every at, reading in readings {
+    if (old readings)[at].phrase.is_one_sided()
+        and has_other_half(old readings, find_topics(text, old readings), at) {
+      not reading.phrase.is_clear
+    }
+  }
 
   if not readings.any(reading => reading.phrase.is_one_sided()) { return }
 
   topics = find_topics(text, readings)
-  var halves = List<Int>()
-  for index, reading in readings {
-    if not reading.phrase.is_one_sided() { continue }
-
-    var is_half = reading.has_end_in_words(text, gap_start(readings, index))
-    for other in max(index - max_numbers_apart, 0)..min(
-      index + max_numbers_apart + 1,
-      readings.size,
-    ) {
-      is_half = is_half
-        or (reading.is_closed_by(readings[other]) and topics[index].agrees_with(topics[other]))
+  are_half = List.filled_by(readings.size, index => is_half(text, readings, topics, index))
+  for index in 0..readings.size {
+    invariant only_rules_out(old readings, readings)
+    invariant every at in 0..index {
+      if are_half[at] { not readings[at].phrase.is_clear }
     }
 
-    if is_half { halves.push(index) }
+    if are_half[index] { readings[index].phrase.is_clear = false }
+  }
+}
+
+fn is_half(text: Tokens, readings: [Reading], topics: [Topic], index: Size) -> Bool {
+  require index < readings.size and topics.size == readings.size
+
+  claim if has_other_half(readings, topics, index) { result }
+
+  reading = readings[index]
+  if not reading.phrase.is_one_sided() { return false }
+  if reading.has_end_in_words(text, gap_start(readings, index)) { return true }
+
+  first = max(index - max_numbers_apart, 0)
+  end = min(index + max_numbers_apart + 1, readings.size)
+  for other in first..end {
+    invariant every done in first..other {
+      not ((are_halves(reading, readings[done]) or are_halves(readings[done], reading))
+        and topics[index].agrees_with(topics[done]))
+    }
+
+    if reading.is_closed_by(readings[other]) and topics[index].agrees_with(topics[other]) {
+      return true
+    }
   }
 
-  for index in halves { readings[index].phrase.is_clear = false }
+  false
 }
 
 fn Phrase.is_one_sided(self) -> Bool { @is_clear and @second is none and @first.side != :exact }
@@ -51,6 +74,8 @@ fn Reading.has_end_in_words(self, text: Tokens, start: Int) -> Bool {
 
 // Whether the other reading has a limit on this one's open side. One that's unclear may be.
 fn Reading.is_closed_by(self, other: Reading) -> Bool {
+  claim if are_halves(self, other) or are_halves(other, self) { result }
+
   first = other.phrase.first
   second = other.phrase.second else return @is_closed_at(first, other)
 
@@ -80,6 +105,8 @@ fn Topic.agrees_with(self, other: Topic) -> Bool {
 }
 
 fn find_topics(text: Tokens, readings: [Reading]) -> List<Topic> {
+  claim result.size == readings.size
+
   var topics = List<Topic>(), sentence = 0
   for index, reading in readings {
     var start = gap_start(readings, index), is_first = index == 0

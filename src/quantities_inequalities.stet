@@ -21,6 +21,8 @@ fn find_sign(text: Tokens, start: Int, step: Int) -> Int? {
 
 // Reads the rest of an inequality that begins with a number.
 fn read_inequality(text: Tokens, first: Limit) -> Phrase? {
+  claim if result is some(phrase) { not phrase.is_value() }
+
   sign = try read_sign(text, first.next)
   if first.side != :exact { return none }
 

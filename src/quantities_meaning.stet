@@ -118,3 +118,35 @@ spec fn is_outside_idioms(text: Tokens, start: Int, at: Int) -> Bool {
 spec fn begins_clause_at(text: Tokens, first: Int, start: Int, number: Int) -> Bool {
   first == start or (start <= first <= number and not is_unbroken(text, first - 1, number))
 }
+
+// "To" or a dash comes straight after it, and then a second number of its kind. That leaves out
+// "5 g to 100 mL", "solution 2 to pH 7" and "C10-14 alkyl".
+spec fn has_second_end(text: Tokens, first: Limit) -> Bool {
+  (first.next < 2 or text.word(first.next - 2) != "c")
+    and text.after_any(first.next, range_words) is some(next)
+    and read_limit(text, next, not first.is_ph()) is some(second)
+    and first.goes_with(second)
+    and not second.is_ph()
+}
+
+// They're a lower and an upper limit that would make one range.
+spec fn are_halves(lower: Reading, upper: Reading) -> Bool {
+  lower.phrase.is_one_sided()
+    and lower.phrase.first.side == :lower
+    and upper.phrase.is_one_sided()
+    and upper.phrase.first.side == :upper
+    and is_below(
+      lower.phrase.first.end(lower.unit()).value.point(),
+      upper.phrase.first.end(upper.unit()).value.point(),
+    )
+}
+
+// Within a dozen numbers of this limit, there's one about the same thing that makes a range with
+// it.
+spec fn has_other_half(readings: [Reading], topics: [Topic], at: Int) -> Bool {
+  0 <= at < readings.size and topics.size == readings.size and any nearby, other in readings {
+    (at - nearby).abs() <= 12
+      and (are_halves(readings[at], other) or are_halves(other, readings[at]))
+      and topics[at].agrees_with(topics[nearby])
+  }
+}
