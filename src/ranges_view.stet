@@ -65,6 +65,13 @@ fn show_group(claimed: Quantity, group: [Disclosed], wording: Str, passage: Str,
     }
   }
 
+  // And it's that range's own bar, on the one axis that the group shares.
+  claim before show_bar(_, bar, quantity, _, _, _) {
+    last bars.draw(all, room) returned _ and bars.shows(bar, quantity.range, all, room)
+  }
+
+  claim bars.draw.calls.size <= 1
+
   width = max(bars.min_width(group_size + 1), columns * 2 / 5)
   rows = bars.draw([claimed.range] + group.map(found => found.quantity.range), width)
   show_bar("claimed", rows[0], claimed, wording, styles.claimed, columns)
