@@ -67,15 +67,32 @@ pub fn save_verdicts(folder: Path, review: Review, unmatched: [Record]) {
 }
 
 pub fn save_chart(folder: Path, review: Review, unmatched: [Record]) {
+  claim if succeeds {
+    any io.save(_, bytes, _) returned _ {
+      bytes == chart.markdown(review.case, review.verdicts, unmatched).bytes
+    }
+  }
+
   text = chart.markdown(review.case, review.verdicts, unmatched)
   io.save("{folder}/chart.md", text) catch e {
     fail Trouble { message: "the verdicts are saved, but the chart isn't: {e.unquoted()}" }
   }
 }
 
-pub fn load_case(folder: Path) -> Case { Case(load_claims(folder), load_documents(folder)) }
+pub fn load_case(folder: Path) -> Case {
+  claim if succeeds {
+    any load_claims(_) returned loaded { identical(result.application, loaded) }
+  }
+
+  Case(load_claims(folder), load_documents(folder))
+}
 
 fn load_claims(folder: Path) -> Application {
+  // The claims are read from all of the file.
+  claim if succeeds {
+    any read_plain_text(_, _) returned text { identical(result, claims_file.parse(text)) }
+  }
+
   claims_file.parse(
     read_plain_text("{folder}/claims.txt", "claims.txt")
   ) catch claims_file.Mistake(e) {
@@ -104,6 +121,10 @@ fn load_documents(folder: Path) -> List<Document> {
 }
 
 fn read_plain_text(path: Path, name: Str) -> Text {
+  claim if succeeds {
+    any io.read(from, _) returned bytes { from == path and result.bytes == bytes }
+  }
+
   bytes = io.read(path) catch e { fail Trouble { message: e.unquoted() } }
   if bytes.utf8() is some(text) and not text.has(0) and not text.starts_with("%PDF-") {
     return text
