@@ -90,11 +90,7 @@ fn distinct_values(all: [End]) -> List<Fraction> {
   claim is_rising(result)
 
   var values = List<Fraction>()
-  for end in all {
-    invariant is_rising(values)
-
-    add_in_order(edit values, end.value)
-  }
+  for end in all { add_in_order(edit values, end.value) }
 
   values
 }
@@ -107,9 +103,7 @@ fn add_in_order(edit values: List<Fraction>, added: Fraction) {
   at = values.find_where(value => value.compare(added) >= 0) else values.size
   if at < values.size and values[at].compare(added) == 0 { return }
 
-  prove every later in at..values.size { is_below(added.point(), values[later].point()) } by {
-    fraction.lies_either_side(values[at].point(), added.point(), values[later].point())
-  }
+  prove every later in at..values.size { is_below(added.point(), values[later].point()) }
 
   values.insert(at, added)
 }

@@ -62,10 +62,5 @@ proof fn ends_are_in_exact_order(axis: Axis, a: End, a_column: Int, b: End, b_co
         is_below(ours.point(), theirs.point()) == is_below(x, y)
       }
     }
-  } by {
-    fraction.lies_either_side(ours.point(), x, theirs.point())
-    fraction.lies_either_side(x, y, theirs.point())
-    fraction.lies_either_side(x, ours.point(), y)
-    fraction.lies_either_side(ours.point(), theirs.point(), y)
   }
 }

@@ -90,19 +90,3 @@ pub fn Fraction.times_ten_to(self, exponent: Int) -> Fraction {
 
 // For drawing only. Returns none if it's too large.
 pub fn Fraction.to_float(self) -> F64? { @numerator.divide_to_float(@denominator) }
-
-pub proof fn scaling_keeps_sign(n: Int, scale: Int) {
-  require scale > 0
-
-  claim (n * scale > 0) == (n > 0)
-}
-
-// Any third number is above the lower of two, or below the higher.
-pub proof fn lies_either_side(a: Point, b: Point, c: Point) {
-  require a.d > 0 and b.d > 0 and c.d > 0
-
-  claim not is_below(a, c) or is_below(a, b) or is_below(b, c)
-
-  prove (c.n * a.d - a.n * c.d) * b.d
-    == (b.n * a.d - a.n * b.d) * c.d + (c.n * b.d - b.n * c.d) * a.d
-}

@@ -75,11 +75,6 @@ fn markers(text: Tokens, start: Int, end: Int) -> List<(Int, Marker)> {
   var found = List<(Int, Marker)>(), at = start
   while at < end {
     invariant at >= start
-    invariant every done in start..min(at, end) {
-      if marker_at(text, done) is some(marker) and is_outside_idioms(text, start, done) {
-        found.has((done, marker))
-      }
-    }
 
     if text.after_any(at, idioms) is some(next) {
       at = next
@@ -273,7 +268,6 @@ fn rule_out_limits(text: Tokens, edit readings: List<Reading>) {
   var clause = Clause {}, start = 0
   var starts = clause_starts(text, 0, readings[0].start)
   for index in 0..readings.size {
-    invariant only_rules_out(old readings, readings)
     invariant every at in 0..index {
       if readings[at].phrase.is_value() {
         not is_marked(text, readings[at], words_start(readings, at), at + 1 == readings.size)

@@ -18,11 +18,6 @@ fn rule_out_halves(text: Tokens, edit readings: List<Reading>) {
   topics = find_topics(text, readings)
   are_half = List.filled_by(readings.size, index => is_half(text, readings, topics, index))
   for index in 0..readings.size {
-    invariant only_rules_out(old readings, readings)
-    invariant every at in 0..index {
-      if are_half[at] { not readings[at].phrase.is_clear }
-    }
-
     if are_half[index] { readings[index].phrase.is_clear = false }
   }
 }

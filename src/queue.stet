@@ -139,7 +139,6 @@ fn aim(edit waiting: [Entry?], missing: [Size], target: Size, is_covered_elsewhe
 
   goal = Goal { target, is_covered_elsewhere, missing: missing.size, promise }
   for at, feature in missing {
-    invariant waiting.size == old waiting.size
     invariant every each in 0..waiting.size {
       if missing[..at].has(each) {
         (old waiting)[each] is some(was)

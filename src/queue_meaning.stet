@@ -186,15 +186,9 @@ pub proof fn no_hopeless_question_comes_first(
   }
 
   prove asks_all(case, verdicts, skips, entries, waiting.document)
-  prove any entry in entries { stands_for(entry, skips, waiting) }
 
   if entries.find_where(entry => stands_for(entry, skips, waiting)) is some(at) {
-    prove is_sound(case, verdicts, skips, entries[at])
-      and is_sound(case, verdicts, skips, entries[0])
     prove could_complete(case, verdicts, entries[at].question, target)
-    prove at == 0 or may_precede(entries[0], entries[at])
-    prove entries[0].goal is some(goal)
-      and could_complete(case, verdicts, entries[0].question, goal.target)
   }
 }
 

@@ -42,12 +42,12 @@ pub proof fn converting_keeps_order(unit: Unit, a: Fraction, b: Fraction) {
 
   claim is_below(unit.to_base(a).point(), unit.to_base(b).point()) == is_below(a.point(), b.point())
 
+  // The gap between the two is only multiplied by a positive number.
   (x, y, offset, factor) = (a.point(), b.point(), unit.offset.point(), unit.factor.point())
   (p, q) = (product_of(sum_of(x, offset), factor), product_of(sum_of(y, offset), factor))
   scale = offset.d * offset.d * factor.n * factor.d
   prove scale > 0
   prove q.n * p.d - p.n * q.d == (y.n * x.d - x.n * y.d) * scale
-  fraction.scaling_keeps_sign(y.n * x.d - x.n * y.d, scale)
 }
 
 // Spellings are run together, with no spaces, points, hyphens or parentheses.
