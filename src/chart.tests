@@ -118,3 +118,30 @@ test "the chart quotes both ends of a range, and lists no limit as a value" {
       "- “70° C. (158° F.) to 90° C. (194° F.)” {overlaps} 60 to 80 °C",
     ]
 }
+
+test "escaping loses no character of a quotation" (text: Text) {
+  var shown = "", is_escaped = false
+  for char in escape(text).chars {
+    is_escaped = char == '\\' and not is_escaped
+    if not is_escaped { shown.push_char(char) }
+  }
+
+  expect shown.char_list()
+    == text.char_list().map(char => if char.is_unsafe_to_print() { '\u{fffd}' } else { char })
+}
+
+test "the chart quotes each range from its first word to its last" {
+  wordings: List<Str> = [
+    "_-# wt%",
+    "about _% by weight to about #% by weight",
+    "between _ wt% of the gel and # wt%",
+    "_ wt%, based on the total weight of the composition, to # wt%",
+    "at most # wt% and at least _ wt%",
+    "_ wt% ≤ x ≤ # wt%",
+  ]
+  claimed = each(wordings).replace("_", "5").replace("#", "15")
+  disclosed = each(wordings).replace("_", "8").replace("#", "20")
+  case = samples.case_of("Claim 1\n- glycerol at {claimed}", [("a", "Glycerol is {disclosed}.")])
+  expect chart_of(case, [(0, 0, 0, each(Verdict.discloses, Verdict.partly))])
+    .contains("\n- “{disclosed}” overlaps, but isn't contained in, the claimed {claimed}")
+}

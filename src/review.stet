@@ -19,6 +19,8 @@ pub type Review {
 }
   // Nothing but her own answer or undo changes a verdict.
   claim every method except [answer, undo] { identical(@verdicts, old @verdicts) }
+  // A verdict is kept by positions in the case, so the case mustn't change under it.
+  claim every method { identical(@case, old @case) }
   // The queue is never out of date.
   claim queue.is_queue(@case, @verdicts, @skips, @waiting)
 
