@@ -13,6 +13,8 @@
 - **Is the 12 in "at most 20 wt%, preferably 12 wt%" a value or a tighter limit?** Its own clause
   doesn't mark it, so it's a point, as after "5 to 20 wt%". After a limit that isn't drawn, such as
   "the upper limit is 20 wt%", it's taken for another limit.
+- **Does a feature's "the gel of claim 1" make its claim depend on claim 1?** Only a heading's
+  "depends on" does. Words below the heading are a feature's wording, for the examiner to judge.
 
 ## Rules that must always hold
 1. A claim is called fully covered only when I've confirmed, in one single document, a passage for

@@ -70,20 +70,72 @@ It can also leave out a real value that shares its clause with such a word, as i
 is reached at 12 wt%". No bar doesn't mean no disclosure.
 
 ## What's proved
+Each proof is about the calls that finish, so none rules out a crash. The files named `*_meaning.stet`
+spell out the terms.
+
+**Reading claims.txt**
+- If the file is accepted, each heading gives one claim, which depends on exactly the claims that the
+  heading numbers. Each dash below it gives one feature, with all of its wording. Only comments, blank
+  lines and `also:` lines are left out. Tidying a line's spaces, telling whether it's indented, and
+  accepting a good file are only tested.
+
+**Coverage**
 - A claim is found fully covered by a document exactly when that one document has a confirmed
   passage for each of its features, and for those of every claim that it depends on, however far back.
 - The list of unfound features has exactly those with no confirmed passage in any document.
+- "Fully covered by", "Fully covers", "FULL", "unfound", "confirmed", ✓, a tally such as 2/3 and the
+  count in the title all follow those findings. So do "With a yes, D1 fully covers" and "It now fully
+  covers". Which claims, features and documents a sentence is about is proved, and the names that are
+  printed for them are only tested.
+- The chart that's saved has every claim's finding, every unfound feature, what each document covers,
+  and every confirmed passage with its compared ranges. That it has nothing else is only tested.
+
+**Ranges**
 - Given two ranges, one is called contained in the other exactly when every number in it is in the
   other, and they're called apart exactly when they share none. That covers open and missing ends.
+- The word beside a bar, such as "inside" or "overlaps", and the chart's "is contained in" and the
+  like, are true of the two ranges that were read.
+- A bar runs from one end of its range to the other, with the right mark on each. Ends that differ
+  are in different columns, in their exact order.
+- Converting a unit rounds nothing. Every spelling in the table has the factor and offset that are
+  worked out separately from the SI prefixes and the unit's definition. Reading a number's digits, and
+  telling which unit some words name, are only tested.
+
+**Limits and ends.** These begin from the numbers and the marking words that the program recognizes.
+- A range that's drawn has each end that was read for it, converted from that end's own unit, and its
+  quotation goes on past both. A limit that was read alone is never a point, apart from "at most 0".
+- A number isn't read as a single value if "to" or a dash and a second number of its kind come straight
+  after it. The proof leaves out a second number that's a pH, and a carbon chain such as "C10-14".
+- A number isn't drawn as a single value if it comes straight after "between" or "from" (but not "made
+  from" or the like). Nor is it if a marking word such as "maximum" comes before it, or after it when
+  it's the passage's last number, with no other number, comma, conjunction or full stop in between.
+- A lower and an upper limit that would make one range aren't drawn apart, if they're within twelve
+  numbers of each other and were found to be about the same thing. Finding that is only tested.
+
+The rest of rules 8 and 9 in NOTES.md is only tested: the lists of words, a mark that reaches past a
+comma or another number, asides, inequalities and choices of ends.
+
+**The queue**
+- Among the questions that she hasn't skipped, one that could complete a claim comes before one that
+  couldn't. A claim that nothing covers comes first, and then the one with fewer answers to go. "Could"
+  means that a yes to suggested passages that are still unjudged would cover it.
+- The queue is never out of date, and has a question for each feature and document with such a passage.
+  It never asks about a passage that's judged, or a feature that the document is confirmed to have.
+
+**Verdicts**
 - During a sitting, a verdict is given or withdrawn only on its own key, and only for the question
   that's being asked. Undo restores only what the latest change replaced. No other command changes one.
 - The program accepts a changed verdict only after saving it has succeeded.
-- A saved verdict is matched only to a feature and a passage with the same words, in the same claim
-  and document.
+- If verdicts.json is as the program wrote it and the case is unchanged, the next sitting begins with
+  exactly the verdicts that were saved.
+- After an edit, a saved verdict counts exactly when the case still has a feature and a passage with the
+  same words, in the same claim and document. The others are set aside, and are saved again each time.
+
+That no two documents have the same name is checked each time that a case is opened.
 
 ## What's only tested
-Reading claims.txt and the documents, reading ranges out of prose (with the rule on limits above)
-and converting their units, choosing passages, the order of the queue (against a model), what
-verdicts.json holds after a kill or a power cut, and all that's drawn on the screen or worded in the
-chart. test/large.py runs 100 claims against 30 documents of about 100 pages each, which open in
-about 3 seconds.
+Besides what's named above: cutting documents into passages, choosing the passages to suggest, the
+order of equally urgent questions, what verdicts.json holds after a kill or a power cut, the chart's
+other remarks and its escaping, and how the screen is laid out. The chart, the overview and a whole
+sitting are each compared with a plain model. test/large.py runs 100 claims against 30 documents of
+about 100 pages each, which open in about 3 seconds.
