@@ -95,20 +95,21 @@ spell out the terms.
   other, and they're called apart exactly when they share none. That covers open and missing ends.
 - The word beside a bar, such as "inside" or "overlaps", and the chart's "is contained in" and the
   like, are true of the two ranges that were read.
-- A bar runs from one end of its range to the other, with the right mark on each. Ends that differ
-  are in different columns, in their exact order.
+- A bar runs from one end of its range to the other, with the right mark on each. Among the bars under
+  one claimed bar, ends that differ are in different columns, in their exact order.
 - Converting a unit rounds nothing. Every spelling in the table has the factor and offset that are
   worked out separately from the SI prefixes and the unit's definition. Reading a number's digits, and
   telling which unit some words name, are only tested.
 
 **Limits and ends.** These begin from the numbers and the marking words that the program recognizes.
 - A range that's drawn has each end that was read for it, converted from that end's own unit, and its
-  quotation goes on past both. A limit that was read alone is never a point, apart from "at most 0".
+  quotation reaches the last. A limit that was read alone is never a point, apart from "at most 0".
 - A number isn't read as a single value if "to" or a dash and a second number of its kind come straight
   after it. The proof leaves out a second number that's a pH, and a carbon chain such as "C10-14".
 - A number isn't drawn as a single value if it comes straight after "between" or "from" (but not "made
-  from" or the like). Nor is it if a marking word such as "maximum" comes before it, or after it when
-  it's the passage's last number, with no other number, comma, conjunction or full stop in between.
+  from" or the like). Nor is it if a marking word comes before it, with no other number, comma,
+  conjunction or full stop in between. For a passage's last number, the same goes for a word such as
+  "maximum" or "at most" after it. An idiom such as "at least one" marks nothing.
 - A lower and an upper limit that would make one range aren't drawn apart, if they're within twelve
   numbers of each other and were found to be about the same thing. Finding that is only tested.
 

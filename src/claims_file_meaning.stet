@@ -71,15 +71,16 @@ spec fn has_label(claims: [Claim], at: Int, label: [u8]) -> Bool {
   claims.get(at) is some(found) and found.label.bytes == label
 }
 
-// Each dash begins a feature, and any other line but "also:" is added to the latest one.
+// Each dash begins a feature, and any other line but "also:" is added to the latest one. Words
+// above the first dash count as a feature too, so the reader can't pass over them.
 spec fn wordings(lines: [Line]) -> [[u8]] {
-  claim result.size == lines.count(line => line.text.starts_with("- "))
+  claim result.size >= lines.count(line => line.text.starts_with("- "))
 
   line = lines.last()?.text.bytes else return []
   earlier = wordings(lines[..lines.size - 1])
   if line.starts_with("- ") { return earlier + [line[2..]] }
   if line.is_empty() or line.lower_ascii().starts_with("also:") { return earlier }
-  latest = earlier.last() else return earlier
+  latest = earlier.last() else return [line]
   earlier.with_item_at(earlier.size - 1, latest + " " + line)
 }
 

@@ -57,6 +57,12 @@ fn read_with_care(text: Tokens) -> List<Reading> {
 type Reading { start: Int, phrase: Phrase, subject: Measure? }
 
 fn read_all(text: Tokens) -> List<Reading> {
+  claim every reading in result {
+    if reading.phrase.is_value() and text.word(reading.start) != "between" {
+      not has_second_end(text, reading.phrase.first)
+    }
+  }
+
   var found = List<Reading>(), subject: Measure? = none, is_subject_used = false, at = 0
   while at < text.all.size {
     if can_start(text, at) and read_phrase(text, at) is some(phrase) {

@@ -98,6 +98,7 @@ spec fn is_marked_after(text: Tokens, start: Int) -> Bool {
 // As in "from 12 wt%", but not "made from 12 wt%".
 spec fn is_led_up_to(text: Tokens, reading: Reading, start: Int) -> Bool {
   text.word(reading.start) == "between"
+    or (start < reading.start and text.word(reading.start - 1) == "between")
     or (start < reading.start
       and text.word(reading.start - 1) == "from"
       and not sources.has(text.word(reading.start - 2)))
