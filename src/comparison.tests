@@ -173,3 +173,9 @@ test "a dash or a slash after a unit needn't make it another one" {
   expect bars("1 to 9 g", "Add 5 g {each("laureth-2", "IL-2", "omega-3")}") == "point inside"
   expect bars("60 to 90 °C", "It cures at 80 °C/2 h") == "point inside"
 }
+
+test "a range that changes its unit isn't taken for two values" {
+  expect bars("50 to 200 MPa", "It is pressed at 100 MPa to 2 GPa") == ""
+  expect bars("0.5 to 2 h", "It is aged for at least 1 hour and at most 2 weeks") == ""
+  expect bars("1 to 9 mg/kg", "Give 5 mg/kg body weight to 50 mg/kg body weight") == ""
+}
