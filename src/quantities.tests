@@ -523,3 +523,46 @@ test "the limits of different things are each drawn" {
   expect read("x ≥ 1 and y ≤ 2") == "[1,) bare; (,2] bare"
   expect read("at least 5%, preferably at least 8%") == "[5,) share; [8,) share"
 }
+
+// The units in each row measure one thing, whether or not the table has them. Of two that can be
+// converted, the smaller comes first.
+const kindred_units: List<List<Str>> = [
+  ["kPa", "MPa", "GPa", "Torr", "psi"],
+  ["ms", "s", "hours", "days", "weeks"],
+  ["ng", "mg", "g", "tonnes"],
+  ["Å", "nm", "mm", "inches"],
+  ["μg/kg", "mg/kg", "g/kg"],
+  ["pM", "mM", "g/L", "ppm", "wt%", "vol%"],
+]
+
+// What's drawn without both of these ends, in a sentence that has one range.
+fn fragments(sentence: Str, low: Str, high: Str) -> List<Text> {
+  quotes(sentence)
+    .filter(quote => not quote.contains(low) or not quote.contains(high))
+    .map(quote => "{quote}, of: {sentence}")
+}
+
+test "whatever units its ends have, a range is drawn whole or not at all" {
+  row = each(kindred_units)
+  frames: List<Str> = [
+    "_ to #",
+    "_ - #",
+    "_ up to #",
+    "from _ to #",
+    "between _ and #",
+    "_ salt to # salt",
+    "from _ salt to # salt",
+    "at least _ and at most #",
+    "_ or more, and preferably # or less",
+    "at least 5, and preferably at most #",
+    "_ to 70 or #",
+  ]
+  for frame in frames {
+    for at, first in row {
+      for second in row[at..] {
+        sentence = "It is " + frame.replace("_", "5 {first}").replace("#", "80 {second}")
+        expect fragments(sentence, "5", "80") == []
+      }
+    }
+  }
+}
