@@ -258,10 +258,7 @@ fn join_ends(
   proved require first.next <= second.next
 
   joiner = text.word(aside.next)
-  are_shares = first.is_share() and second.is_share()
-  if not first.goes_with(second) {
-    return if are_shares { Phrase.unclear(first, second.next) } else { none }
-  }
+  if not first.may_go_with(second) { return none }
 
   // "Bring solution 2 to pH 7".
   if second.is_ph() and first.unit is none and not is_opened and is_name(text, start - 1) {
@@ -276,7 +273,11 @@ fn join_ends(
       // "5 g of salt to 100 g of water" is two amounts, but "5% salt to 10%" could be either.
       if aside.has_comma and joiner != "to" { return none }
       if aside.words > 0 {
-        is_doubtful = are_shares and first.side == :exact
+        is_one_thing = not first.name(text).is_empty()
+          and not names_differ(text, first, second)
+          and text.word(aside.next - 1) != "relative"
+        are_shares = first.is_share() and second.is_share()
+        is_doubtful = (is_one_thing or are_shares) and first.side == :exact
         return if is_doubtful { Phrase.unclear(first, second.next) } else { none }
       }
 
@@ -289,12 +290,23 @@ fn join_ends(
   leaves_end_out = text.all[first.next..aside.next].any(
     token => token.lower == "not" or token.lower.starts_with("exclu")
   )
+
+  // The 2 in "1 hour to 2 or 3 weeks" isn't in hours.
+  awaits_unit = first.unit is not none
+    and second.unit is none
+    and text.after_any(second.next, separators) is some(next)
+    and read_limit(text, next, true) is some(item)
+    and not first.goes_with(item)
+    and first.may_go_with(item)
+
   Phrase {
     first,
     second,
     next: second.next,
     is_clear: first.side != :upper
       and second.side != :lower
+      and first.goes_with(second)
+      and not awaits_unit
       and not is_power
       and not leaves_end_out,
     has_restatement: aside.has_restatement,
@@ -312,7 +324,7 @@ fn read_list(text: Tokens, first: Limit) -> Phrase? {
       and read_limit(text, next, true) is some(item)
       and item.side == :exact
       and read_sign(text, item.next) is none
-      and first.goes_with(item) {
+      and first.may_go_with(item) {
     (end, unit) = (item.next, unit else item.unit)
   }
 

@@ -556,6 +556,8 @@ test "whatever units its ends have, a range is drawn whole or not at all" {
     "_ or more, and preferably # or less",
     "at least 5, and preferably at most #",
     "_ to 70 or #",
+    "2 to _ or #",
+    "at least _ or #",
   ]
   for frame in frames {
     for at, first in row {
@@ -565,4 +567,9 @@ test "whatever units its ends have, a range is drawn whole or not at all" {
       }
     }
   }
+}
+
+test "an amount that's given against another is still a value" {
+  link = each("relative to", "with respect to", "based on")
+  expect read("5 wt% {link} 100 parts of the mixture") == "[5,5] weight_share; [100,100] part"
 }

@@ -73,9 +73,10 @@ fn Phrase.could_replace(self, end: Limit, far_end: Limit, other: Phrase) -> Bool
   unit = @unit() else other.unit() else Unit { measure: :bare }
   far = far_end.end(unit).value
   is_on_its_side = other.first.end(unit).value.compare(far) == end.end(unit).value.compare(far)
+  ours = Limit { ..end, unit }
   other.is_value()
-    and Limit { ..end, unit }.goes_with(other.first)
-    and (is_on_its_side or end.side != :exact)
+    and ours.may_go_with(other.first)
+    and (is_on_its_side or end.side != :exact or not ours.goes_with(other.first))
 }
 
 // True for "from 1 to 9%, preferably to 8%".

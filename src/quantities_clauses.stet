@@ -246,7 +246,7 @@ fn Clause.continues_with(self, text: Tokens, start: Int, reading: Reading) -> Bo
   if reading.begins_clause(text) { return false }
 
   is_linked = @has_noun or has_word(text, start, reading.start, word => word == "to")
-  limit.goes_with(reading.phrase.first)
+  limit.may_go_with(reading.phrase.first)
     and (is_linked or not names_differ(text, limit, reading.phrase.first))
 }
 

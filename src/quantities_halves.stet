@@ -81,6 +81,10 @@ fn Reading.is_closed_by(self, other: Reading) -> Bool {
 
 fn Reading.is_closed_at(self, theirs: Limit, other: Reading) -> Bool {
   ours = @phrase.first
+  if not units.can_compare(@unit().measure, other.unit().measure) {
+    return theirs.side == ours.side.opposite
+  }
+
   if other.phrase.is_clear and theirs.side != ours.side.opposite { return false }
   order = theirs.end(other.unit()).value.compare(ours.end(@unit()).value)
   if ours.side == :lower { order > 0 } else { order < 0 }
@@ -96,7 +100,9 @@ fn Topic.is_like(self, other: Topic) -> Bool {
 }
 
 fn Topic.agrees_with(self, other: Topic) -> Bool {
-  @is_like(other) and not differ(@before + @after, other.before + other.after)
+  @sentence == other.sentence
+    and units.may_be_alike(@measure, other.measure)
+    and not differ(@before + @after, other.before + other.after)
 }
 
 fn find_topics(text: Tokens, readings: [Reading]) -> List<Topic> {

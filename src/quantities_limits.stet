@@ -22,10 +22,16 @@ fn Limit.end(self, shared_unit: Unit) -> End {
   End { value: (@unit else shared_unit).to_base(@value), is_included: @is_included }
 }
 
-// False for "5 g to 100 mL of water".
+// Whether the two can be drawn as the ends of one bar.
 fn Limit.goes_with(self, other: Limit) -> Bool {
   (some(ours), some(theirs)) = (@unit, other.unit) else return true
   units.can_compare(ours.measure, theirs.measure)
+}
+
+// True for "100 MPa to 2 GPa" too, but not for "5 g to 100 mL of water".
+fn Limit.may_go_with(self, other: Limit) -> Bool {
+  (some(ours), some(theirs)) = (@unit, other.unit) else return true
+  units.may_be_alike(ours.measure, theirs.measure)
 }
 
 fn Limit.is_ph(self) -> Bool { @unit?.measure == :acidity }

@@ -120,13 +120,13 @@ spec fn begins_clause_at(text: Tokens, first: Int, start: Int, number: Int) -> B
   first == start or (start <= first <= number and not is_unbroken(text, first - 1, number))
 }
 
-// "To" or a dash comes straight after it, and then a second number of its kind. That leaves out
-// "5 g to 100 mL", "solution 2 to pH 7" and "C10-14 alkyl".
+// "To" or a dash comes straight after it, and then a second number that may be of its kind. That
+// leaves out "5 g to 100 mL", "solution 2 to pH 7" and "C10-14 alkyl".
 spec fn has_second_end(text: Tokens, first: Limit) -> Bool {
   (first.next < 2 or text.word(first.next - 2) != "c")
     and text.after_any(first.next, range_words) is some(next)
     and read_limit(text, next, not first.is_ph()) is some(second)
-    and first.goes_with(second)
+    and first.may_go_with(second)
     and not second.is_ph()
 }
 

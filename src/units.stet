@@ -254,3 +254,18 @@ pub fn can_compare(first: Measure, second: Measure) -> Bool {
     or (first == :share and second.is_share())
     or (second == :share and first.is_share())
 }
+
+// Whether they may measure one thing, even if there's no converting between them. An unknown unit
+// may measure anything.
+pub fn may_be_alike(first: Measure, second: Measure) -> Bool {
+  claim if can_compare(first, second) or first is :other(_) or second is :other(_) { result }
+
+  first == second
+    or first is :other(_) | :bare
+    or second is :other(_) | :bare
+    or (is_concentration(first) and is_concentration(second))
+}
+
+fn is_concentration(measure: Measure) -> Bool {
+  measure.is_share() or measure is :mass_per_volume | :molarity | :parts_by_weight
+}
