@@ -179,3 +179,12 @@ test "a range that changes its unit isn't taken for two values" {
   expect bars("0.5 to 2 h", "It is aged for at least 1 hour and at most 2 weeks") == ""
   expect bars("1 to 9 mg/kg", "Give 5 mg/kg body weight to 50 mg/kg body weight") == ""
 }
+
+test "an end isn't drawn alone because the rest of its range is oddly written" {
+  heating = "heating at 25 to 85 °C"
+  expect bars(heating, "It is heated at 20° to 30° C.") == "overlaps"
+  expect bars(glycerol, "It has 2˜10 wt % glycerol") == "overlaps"
+  expect bars(glycerol, "It has 2 to almost 10 wt% glycerol") == ""
+  expect bars(heating, "It is heated at 80 °C to reflux") == ""
+  expect bars("below 90 °C", "It is kept above room temperature and below 80 °C") == ""
+}
