@@ -63,6 +63,8 @@
 - Wording that could be read two ways, such as "10-3 M" or "at least 5, 10 or 15%", isn't drawn.
 - A range whose ends can't be converted to one unit, such as "100 MPa to 2 GPa", isn't drawn. An unknown
   unit may measure anything, so neither are the two amounts in "5 mmol to 100 mL".
+- Nor is a number that's joined to an end which can't be read, as in "5 to almost 10%", "5 ÷ 10%",
+  "twelve to 24 hours" and "80 °C to reflux".
 - A range with a choice of ends, such as "from 6 or 8 to 20 or 30%", isn't drawn. Nor is "5 to 10% or
   12%", which may be one.
 - A limit isn't drawn alone if its sentence gives the same thing another end that can't be read with

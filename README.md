@@ -60,7 +60,8 @@ is 12 wt%" gets none. An example's "12 wt% glycerol" is a point. Features are re
 The rule goes by a list of English words and by punctuation, so read the passage before you cite a
 bar. It can still miss:
 - A limit in words that it doesn't know, such as "glycerol tops out at 12 wt%", or a range with none
-  of those words and an end that isn't a number, such as "80 °C to reflux". Each is drawn as a point.
+  of those words and an end that it doesn't know, such as "80 °C to the flash point". Each is drawn as
+  a point.
 - A limit that's marked only in another clause, another sentence or a table's heading. That includes
   the 12 in "at most 20 wt%, preferably 12 wt%", which is drawn as a point.
 - The other end of a range, if that's in another sentence or passage, or calls the ingredient by

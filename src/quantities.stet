@@ -5,6 +5,7 @@ part quantities_choices
 part quantities_clauses
 part quantities_halves
 part quantities_inequalities
+part quantities_joins
 part quantities_limits
 part quantities_meaning
 
@@ -47,6 +48,7 @@ fn read_with_care(text: Tokens) -> List<Reading> {
   claim only_rules_out(read_all(text), result)
 
   var readings = read_all(text)
+  rule_out_joined(text, edit readings)
   rule_out_choices(text, edit readings)
   rule_out_limits(text, edit readings)
   rule_out_halves(text, edit readings)
@@ -158,7 +160,7 @@ type Phrase {
 
 fn Phrase.is_value(self) -> Bool { @is_clear and @second is none and @first.side == :exact }
 
-const range_words: List<Str> = ["to", "up to", "through", "-", "~"]
+const range_words: List<Str> = ["to", "up to", "through", "thru", "-", "~"]
 
 fn read_phrase(text: Tokens, at: Int) -> Phrase? {
   phrase = try read_ends(text, at)
@@ -285,8 +287,11 @@ fn join_ends(
     }
   }
 
-  // "10-3 M" is more likely a power of ten that lost its superscript than a falling range.
-  is_power = joiner == "-" and first.unit is none and first.value.compare(second.value) > 0
+  // "10-3 M" is more likely a power of ten that lost its superscript than a falling range, and
+  // "5 °C--80 °C" a long dash.
+  is_odd_fall = joiner == "-"
+    and (first.unit is none or text.word(aside.next + 1) == "-")
+    and first.value.compare(second.value) > 0
   leaves_end_out = text.all[first.next..aside.next].any(
     token => token.lower == "not" or token.lower.starts_with("exclu")
   )
@@ -307,7 +312,7 @@ fn join_ends(
       and second.side != :lower
       and first.goes_with(second)
       and not awaits_unit
-      and not is_power
+      and not is_odd_fall
       and not leaves_end_out,
     has_restatement: aside.has_restatement,
   }

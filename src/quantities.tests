@@ -628,3 +628,5 @@ test "\"to\" beside a value needn't make it an end" {
   )
   expect read(sentence).trim_prefix("~") == "[80,80] temperature"
 }
+
+expect read("5 °C--80 °C") == ""

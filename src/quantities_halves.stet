@@ -61,9 +61,24 @@ fn Reading.has_end_in_words(self, text: Tokens, start: Int) -> Bool {
   if text.word(next) == "to" and text.word(@start - 1) == "from" { return true }
 
   at = text.after_any(next, [", and", ", but", "and", "but"]) else next
-  is_other_sense = text.word(at) is "over" | "under" or text.after_any(at, idioms) is not none
-  read_prefix(text, at)?.side == limit.side.opposite
-    and not is_other_sense
+  if is_limit_in_words(text, at, limit.side.opposite) { return true }
+
+  // The other end may come first, a few words before the "and".
+  link = @start - 1
+  text.word(link) is "and" | "but"
+    and any before in max(start, link - 2 * max_aside_tokens)..link - 1 {
+      is_limit_in_words(text, before, limit.side.opposite)
+    }
+}
+
+fn is_limit_in_words(text: Tokens, at: Int, side: Side) -> Bool {
+  // "At least one oil" limits no amount, but "at least one hour" does.
+  is_idiom = text.after_any(at, idioms) is some(next)
+    and after_unit(text, next) == next
+    and text.word(next) != "half"
+  read_prefix(text, at)?.side == side
+    and not is_idiom
+    and not text.word(at) is "over" | "under"
     and read_limit(text, at, true) is none
 }
 

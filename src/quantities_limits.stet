@@ -246,6 +246,8 @@ fn Limit.read_unit(edit self, text: Tokens) {
   noun = if is_noun { units.read_noun(text, @next) } else { none }
   if (units.read_unit(text, @next) else noun) is some((unit, next)) {
     (@unit, @next) = (unit, next)
+  } else if text.word(@next) == "°" {
+    @next += 1  // In "20° to 30° C." the scale comes last.
   }
 
   // The point in "80° C. to 90° C." doesn't end the sentence.

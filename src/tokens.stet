@@ -57,7 +57,8 @@ fn is_word_letter(char: Char) -> Bool { unicode.is_letter(char) and char != 'º'
 
 fn plain_spelling(text: Str) -> Text {
   if text.is_ascii() { return text }
-  if text is "‐" | "‑" | "‒" | "–" | "—" { return "-" }
+  if text is "‐" | "‑" | "‒" | "–" | "—" | "―" { return "-" }
+  if text is "˜" | "∼" | "〜" { return "~" }
   if text is "º" | "˚" { return "°" }
   unicode.nfkc(text).replace("−", "-")
 }

@@ -1,0 +1,90 @@
+// A number may be joined to another end that wasn't read with it, as in "5 to almost 10%", "5 ÷
+// 10%" or "80 °C to reflux". It's then a piece of a range, and isn't drawn.
+part of quantities
+
+// Any other symbol between two numbers may be a sign for "to".
+const parting_symbols: List<Str> =
+  `, ; : . ( ) [ ] { } | + = & / * • · " ' “ ” ‘ ’ @ # % ° ± × < > ≤ ≥ ≦ ≧ ⩽ ⩾ ®`.words().list()
+
+const ends_in_words: List<Str> = """
+  zero one two three four five six seven eight nine ten eleven twelve thirteen fourteen fifteen
+  sixteen seventeen eighteen nineteen twenty thirty forty fifty sixty seventy eighty ninety hundred
+  half reflux boiling melting room ambient rt overnight saturation trace
+  """.words()
+  .list()
+
+const max_padding_tokens = 4  // How many may come between "to" and an end.
+
+fn rule_out_joined(text: Tokens, edit readings: List<Reading>) {
+  claim only_rules_out(old readings, readings)
+
+  are_pieces = List.filled_by(readings.size, index => is_piece(text, readings, index))
+  for index in 0..readings.size {
+    if are_pieces[index] { readings[index].phrase.is_clear = false }
+  }
+}
+
+fn is_piece(text: Tokens, readings: [Reading], index: Size) -> Bool {
+  reading = readings[index]
+  if readings.get(index - 1) is some(earlier)
+      and joined_end(text, earlier.phrase.next) is some(end)
+      and end >= reading.start
+      and not are_two_amounts(text, earlier, reading) {
+    return true
+  }
+
+  if joined_end(text, reading.phrase.next) is not none {
+    later = readings.get(index + 1) else return true
+    if not are_two_amounts(text, reading, later) { return true }
+  }
+
+  for at in gap_start(readings, index)..reading.start {
+    if is_end_like(text, at)
+        and joined_end(text, after_unit(text, at + 1)) is some(end)
+        and end >= reading.start {
+      return true
+    }
+  }
+
+  false
+}
+
+// As in "5 g to 100 mL", which `join_ends` has weighed and kept apart.
+fn are_two_amounts(text: Tokens, earlier: Reading, later: Reading) -> Bool {
+  earlier.phrase.is_value() and text.after_any(earlier.phrase.next, range_words) == later.start
+}
+
+fn is_end_like(text: Tokens, at: Int) -> Bool {
+  text.is_kind(at, :numeral) or ends_in_words.has(text.word(at))
+}
+
+// Skips the "hours" of "twelve hours".
+fn after_unit(text: Tokens, at: Int) -> Int { units.read_unit(text, at)?.1 else at }
+
+// If "to" or a sign like it comes at `start`, and then something like an end, returns where that
+// is.
+fn joined_end(text: Tokens, start: Int) -> Int? {
+  var joiner = start
+  while text.word(joiner) is ")" | "]" | "°" or is_abbreviation_point(text, joiner) { joiner += 1 }
+
+  is_sign = text.is_kind(joiner, :symbol) and not parting_symbols.has(text.word(joiner))
+  next = text.after_any(joiner, range_words + [". ."])
+    else if is_sign { joiner + 1 } else { return none }
+  for at in next..=next + max_padding_tokens {
+    if is_end_like(text, at) { return at }
+    if not is_padding(text.word(at)) { break }
+  }
+
+  none
+}
+
+fn is_abbreviation_point(text: Tokens, at: Int) -> Bool {
+  text.word(at) == "." and text.is_kind(at - 1, :word) and not ends_sentence(text, at)
+}
+
+fn is_padding(word: Str) -> Bool {
+  word.ends_with("ly")
+    or side_of(word) is not none
+    or word is "about" | "approx" | "almost" | "just" | "some" | "very" | "over" | "under" | "than"
+      | "the" | "-" | "." | "("
+}
