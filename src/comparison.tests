@@ -188,3 +188,12 @@ test "an end isn't drawn alone because the rest of its range is oddly written" {
   expect bars(heating, "It is heated at 80 °C to reflux") == ""
   expect bars("below 90 °C", "It is kept above room temperature and below 80 °C") == ""
 }
+
+test "part of a number isn't taken for the whole of it" {
+  expect bars("4 to 6 wt% glycerol", "It has 0·5 wt% glycerol") == ""
+  expect bars("10 to 40 °C", "It is kept at from − 20 to 30 °C") == ""
+  expect bars("0.5 to 1 h", "It is stirred for 30 minutes to 1 hour 30 minutes") == ""
+  expect bars("a ratio of 1:2 to 10:1", "The ratio is 1:2-10") == ""
+  expect bars("1 to 3 million Da", "It has 500,000 to 2 million Da") == "not one claimed bar"
+  expect bars("1000000 to 3000000 Da", "It has 500,000 to 2 million Da") == "overlaps"
+}
