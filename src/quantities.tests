@@ -630,3 +630,54 @@ test "\"to\" beside a value needn't make it an end" {
 }
 
 expect read("5 °C--80 °C") == ""
+
+// Expects the range that the wording means, or else no bar.
+fn expect_right_or_absent(wording: Str, meant: Str) {
+  found = read(wording)
+  if not found.is_empty() { expect "{wording}: {found}" == "{wording}: {meant}" }
+}
+
+test "however a number is written, it's drawn at its own value or not at all" {
+  (written, value) = each(
+    ("0·5", "0.5"),
+    ("12·75", "12.75"),
+    ("10'000", "10000"),
+    ("10’500", "10500"),
+    ("½", "0.5"),
+    ("1½", "1.5"),
+    ("1 ½", "1.5"),
+    ("1 1/2", "1.5"),
+    ("2 3\u{2044}4", "2.75"),
+    ("− 20", "-20"),
+    ("- 20", "-20"),
+    ("20 thousand", "20000"),
+    ("1.5 million", "1500000"),
+    ("2·10⁴", "20000"),
+  )
+  expect_right_or_absent("at {written} °C", "[{value},{value}] temperature")
+  expect_right_or_absent("at least {written} °C", "[{value},) temperature")
+  expect_right_or_absent("at {written} to 9000000 °C", "[{value},9000000] temperature")
+  expect_right_or_absent("at -90 °C to {written} °C", "[-90,{value}] temperature")
+}
+
+test "a part that two ends may share isn't given to just one of them" {
+  scale = each("million", "× 10⁶", "x 10^6")
+  expect_right_or_absent("1 to 5 {scale} Da", "[1000000,5000000] molar_mass")
+  expect_right_or_absent("(1 to 5) {scale} Da", "[1000000,5000000] molar_mass")
+  expect_right_or_absent("5 ± 1 {scale}", "[4000000,6000000] bare")
+  expect read("2 {scale} to 5 {scale} Da") == "[2000000,5000000] molar_mass"
+  expect read("1,000 to 5 {scale} Da") == "[1000,5000000] molar_mass"
+
+  expect_right_or_absent("1:{each("2-10", "2 to 10")}", "[0.1,0.5] ratio")
+  expect_right_or_absent("10 to 50:100", "[0.1,0.5] ratio")
+  expect read("2 to 5:1") == "[2,5] ratio"
+  expect_right_or_absent("Component 2: 5 wt%", "[5,5] weight_share")
+}
+
+test "a time in two units is one time" {
+  time = each("1 h 30 min", "1 hour and 30 minutes")
+  expect_right_or_absent("for {time}", "[5400,5400] duration")
+  expect_right_or_absent("for 30 min to {time}", "[1800,5400] duration")
+  expect_right_or_absent("for {time} to 3 h", "[5400,10800] duration")
+  expect read("for 30 min and 1 h") == "[1800,1800] duration; [3600,3600] duration"
+}
