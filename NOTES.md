@@ -60,7 +60,9 @@
 - Capitals count in a symbol, so mW isn't MW, and "Mbar" isn't mbar. Units such as "g L-1", "cm-1" and
   "g/10 min" are unknown ones, and aren't converted.
 - "1,500" is fifteen hundred, and "1,5" and "0,500" are decimals.
-- Wording that could be read two ways, such as "10-3 M" or "at least 5, 10 or 15%", isn't drawn.
+- Wording that could be read two ways, such as "10-3 M" or "at least 5, 10 or 15%", isn't drawn. Nor
+  are "1 to 5 million", the ratio "1:2-10", or "- 20 °C" with its space.
+- Numbers such as "1½", "0·5", "10'000" and "1 h 30 min" aren't read, in whole or in part.
 - A range whose ends can't be converted to one unit, such as "100 MPa to 2 GPa", isn't drawn. An unknown
   unit may measure anything, so neither are the two amounts in "5 mmol to 100 mL".
 - Nor is a number that's joined to an end which can't be read, as in "5 to almost 10%", "5 ÷ 10%",

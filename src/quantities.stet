@@ -133,7 +133,8 @@ const references: List<Str> = [
 fn can_start(text: Tokens, at: Int) -> Bool {
   before = text.word(at - 1)
   if text.is_kind(at, :numeral) and references.has(before.trim_suffix("s")) { return false }
-  if before is "to" | "-" | "~" | "/" | ":" | "x" | "×" | "±" and text.is_kind(at - 2, :numeral) {
+  if before is "to" | "-" | "~" | "/" | ":" | "x" | "×" | "·" | "±"
+      and text.is_kind(at - 2, :numeral) {
     return false
   }
 
@@ -287,14 +288,29 @@ fn join_ends(
     }
   }
 
-  // "10-3 M" is more likely a power of ten that lost its superscript than a falling range, and
-  // "5 °C--80 °C" a long dash.
-  is_odd_fall = joiner == "-"
-    and (first.unit is none or text.word(aside.next + 1) == "-")
-    and first.value.compare(second.value) > 0
   leaves_end_out = text.all[first.next..aside.next].any(
     token => token.lower == "not" or token.lower.starts_with("exclu")
   )
+  Phrase {
+    first,
+    second,
+    next: second.next,
+    is_clear: first.side != :upper
+      and second.side != :lower
+      and first.goes_with(second)
+      and not reads_two_ways(text, first, aside.next, second)
+      and not leaves_end_out,
+    has_restatement: aside.has_restatement,
+  }
+}
+
+// Whether an end may mean something else than it would alone. `joiner` is where the "to" is.
+fn reads_two_ways(text: Tokens, first: Limit, joiner: Int, second: Limit) -> Bool {
+  // "10-3 M" is more likely a power of ten that lost its superscript than a falling range, and
+  // "5 °C--80 °C" a long dash.
+  is_odd_fall = text.word(joiner) == "-"
+    and (first.unit is none or text.word(joiner + 1) == "-")
+    and first.value.compare(second.value) > 0
 
   // The 2 in "1 hour to 2 or 3 weeks" isn't in hours.
   awaits_unit = first.unit is not none
@@ -304,18 +320,17 @@ fn join_ends(
     and not first.goes_with(item)
     and first.may_go_with(item)
 
-  Phrase {
-    first,
-    second,
-    next: second.next,
-    is_clear: first.side != :upper
-      and second.side != :lower
-      and first.goes_with(second)
-      and not awaits_unit
-      and not is_odd_fall
-      and not leaves_end_out,
-    has_restatement: aside.has_restatement,
-  }
+  // The 1 in "1 to 5 million" may be a million, but not the 1,000 in "1,000 to 5 million".
+  shares_multiplier = first.unit is none
+    and first.multiplicand is none
+    and second.multiplicand is some(written)
+    and not (written.compare(first.value) < 0 and first.value.compare(second.value) < 0)
+
+  // The ends of "1:2-10" and "10 to 50:100" share a term. In "2 to 5:1" that changes nothing.
+  shares_term = first.is_ratio() != second.is_ratio()
+    and (first.is_ratio() or text.word(second.next - 1) != "1")
+
+  is_odd_fall or awaits_unit or shares_multiplier or shares_term
 }
 
 // Reads the rest of "at least 5, 10 or 15%", whose later numbers aren't single values.
@@ -383,6 +398,7 @@ fn with_margin(middle: Limit, margin: Limit) -> Phrase {
     second: Limit { ..middle, unit, value: middle.value.plus(margin.value) },
     next: margin.next,
     is_clear: middle.side == :exact
+      and (margin.multiplicand is none or middle.multiplicand is not none)
       and (not has_two_units or (middle.unit == margin.unit and unit?.measure != :share)),
   }
 }

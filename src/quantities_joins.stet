@@ -18,13 +18,16 @@ const max_padding_tokens = 4  // How many may come between "to" and an end.
 fn rule_out_joined(text: Tokens, edit readings: List<Reading>) {
   claim only_rules_out(old readings, readings)
 
-  are_pieces = List.filled_by(readings.size, index => is_piece(text, readings, index))
+  are_pieces = List.filled_by(readings.size, index => {
+    is_piece_of_range(text, readings, index) or is_piece_of_number(text, readings, index)
+  })
+
   for index in 0..readings.size {
     if are_pieces[index] { readings[index].phrase.is_clear = false }
   }
 }
 
-fn is_piece(text: Tokens, readings: [Reading], index: Size) -> Bool {
+fn is_piece_of_range(text: Tokens, readings: [Reading], index: Size) -> Bool {
   reading = readings[index]
   if readings.get(index - 1) is some(earlier)
       and joined_end(text, earlier.phrase.next) is some(end)
@@ -52,6 +55,24 @@ fn is_piece(text: Tokens, readings: [Reading], index: Size) -> Bool {
 // As in "5 g to 100 mL", which `join_ends` has weighed and kept apart.
 fn are_two_amounts(text: Tokens, earlier: Reading, later: Reading) -> Bool {
   earlier.phrase.is_value() and text.after_any(earlier.phrase.next, range_words) == later.start
+}
+
+// True for "− 20 °C", whose dash may be a sign, for "(1 to 5) × 10⁶", and for each half of "1 h 30
+// min".
+fn is_piece_of_number(text: Tokens, readings: [Reading], index: Size) -> Bool {
+  reading = readings[index]
+  (text.word(reading.start - 1) == "-" and reading.unit().measure.can_be_negative())
+    or (text.after(reading.phrase.next, ")") is some(next) and text.is_multiplier(next))
+    or (readings.get(index - 1) is some(earlier) and are_one_time(text, earlier, reading))
+    or (readings.get(index + 1) is some(later) and are_one_time(text, reading, later))
+}
+
+fn are_one_time(text: Tokens, earlier: Reading, later: Reading) -> Bool {
+  (some(large), some(small)) = (earlier.phrase.unit(), later.phrase.first.unit) else return false
+  (text.after(earlier.phrase.next, "and") else earlier.phrase.next) == later.start
+    and large.measure == :duration
+    and small.measure == :duration
+    and large.factor.compare(small.factor) > 0
 }
 
 fn is_end_like(text: Tokens, at: Int) -> Bool {

@@ -10,6 +10,7 @@ table Side | opposite: Side {
 // `next` is the position after it.
 type Limit {
   value: Fraction,
+  multiplicand: Fraction? = none,  // The 5 of "5 million".
   unit: Unit?,
   side: Side = :exact,
   is_included: Bool = true,
@@ -35,6 +36,8 @@ fn Limit.may_go_with(self, other: Limit) -> Bool {
 }
 
 fn Limit.is_ph(self) -> Bool { @unit?.measure == :acidity }
+
+fn Limit.is_ratio(self) -> Bool { @unit?.measure == :ratio }
 
 fn Limit.is_share(self) -> Bool { @unit?.measure.is_share() == true }
 
@@ -217,11 +220,15 @@ fn read_amount(text: Tokens, at: Int, takes_unit: Bool) -> Limit? {
   claim if result is some(read) { read.next > at }
 
   (value, next) = try text.number(if is_chain(text, at) { at + 1 } else { at })
-  var limit = Limit { value, unit: none, next }
+  var limit = Limit { value, multiplicand: text.multiplicand(at, next), unit: none, next }
   if is_chain(text, at) { limit.unit = Unit { measure: :other("carbon") } }
 
   if text.word(next) == ":" and text.number(next + 1) is some((divisor, end)) {
-    if text.word(end) == ":" { return none }
+    // "Component 2: 5 wt%" is no ratio.
+    if text.word(end) == ":" or units.read_unit(text, end)?.0.measure.is_share() == true {
+      return none
+    }
+
     return Limit { value: try value.over(divisor), unit: Unit { measure: :ratio }, next: end }
   }
 

@@ -23,6 +23,7 @@ pub fn Tokens.new(text: Str) -> Tokens {
     is_point = first == '.' and not is_glued and rest.get(1) is some('0'..='9')
     (kind, size): (Kind, Size) = match first {
       _ if first.is_digit() or is_point => (:numeral, numeral_size(rest))
+      _ if is_vulgar_fraction(first) => (:numeral, first.utf8_size())
       '₀'..='₉' => (:numeral, prefix_size(rest, char => char is '₀'..='₉'))
       _ if is_superscript(first) => (:superscript, prefix_size(rest, is_superscript))
       _ if is_word_letter(first) => (:word, prefix_size(rest, is_word_letter))
@@ -52,6 +53,8 @@ fn prefix_size(text: Str, accepts: fn(Char) -> Bool) -> Size {
 
 fn is_superscript(char: Char) -> Bool { char is '⁰' | '¹' | '²' | '³' | '⁴'..='⁹' | '⁻' }
 
+fn is_vulgar_fraction(char: Char) -> Bool { char is '¼'..='¾' | '⅐'..='⅞' }
+
 // Scanned patents often have the letter º in place of a degree sign.
 fn is_word_letter(char: Char) -> Bool { unicode.is_letter(char) and char != 'º' }
 
@@ -74,9 +77,30 @@ fn numeral_size(text: Str) -> Size {
       else => false
     }
 
-    if not is_part { return end }
+    if not is_part { return end + tail_size(text[end..]) }
     end = next
   }
+}
+
+// The rest of "1 1/2", "1½", "10'000" or "0·5". Such a numeral isn't read, and so no part of it is.
+fn tail_size(text: Str) -> Size {
+  rest = text.trim_prefix(" ")
+  mark = rest.chars.first() else return 0
+  gap = text.size - rest.size
+  if is_vulgar_fraction(mark) { return gap + mark.utf8_size() }
+
+  after_mark = rest[mark.utf8_size()..]
+  figures = if gap > 0 and mark.is_digit() {
+    after_mark.strip_prefix("/") else after_mark.strip_prefix("\u{2044}") else return 0
+  } else if gap == 0 and mark is '\'' | '’' | '·' {
+    after_mark
+  } else {
+    return 0
+  }
+
+  count = figures.bytes.skip(0, digits)
+  is_power = mark == '·' and figures[..count] == "10"  // As in "2·10⁴".
+  if count == 0 or is_power { 0 } else { text.size - figures.size + count }
 }
 
 const digits = ascii_set("0123456789")
@@ -153,8 +177,10 @@ pub fn Tokens.number(self, at: Int) -> (Fraction, Int)? {
 
   value = (try numeral_value(@word(first))).times(Fraction(if is_negative { -1 } else { 1 }))
   next = first + 1
+  if power_named(@word(next)) is some(power) { return (value.times_ten_to(power), next + 1) }
+
   exponent_at = match @word(next) {
-    "x" | "×" | "*" | "·" if @word(next + 1) == "10" => next + 2
+    _ if @is_multiplier(next) => next + 2
     "e" if @is_glued(next) and @is_glued(next + 1) => next + 1
     _ if @word(next) == "^" or @is_kind(next, :superscript) => {
       if @word(at) != "10" { return none }
@@ -166,6 +192,28 @@ pub fn Tokens.number(self, at: Int) -> (Fraction, Int)? {
 
   (exponent, end) = try @exponent(exponent_at)
   (value.times_ten_to(exponent), end)
+}
+
+table power_named(word: Str) -> Int? {
+  "thousand" => 3
+  "million"  => 6
+  "billion"  => 9
+  else       => none
+}
+
+// Whether "million", "× 10⁶" or the like begins at `at`.
+pub fn Tokens.is_multiplier(self, at: Int) -> Bool {
+  power_named(@word(at)) is not none
+    or (@word(at) is "x" | "×" | "*" | "·" and @word(at + 1) == "10")
+}
+
+// The 5 of "5 million", if the number from `start` up to `end` has such a multiplier.
+pub fn Tokens.multiplicand(self, start: Int, end: Int) -> Fraction? {
+  for at in start + 1..end {
+    if @is_multiplier(at) { return numeral_value(@word(at - 1)) }
+  }
+
+  none
 }
 
 const small_numbers: List<Str> = [
