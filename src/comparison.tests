@@ -197,3 +197,8 @@ test "part of a number isn't taken for the whole of it" {
   expect bars("1 to 3 million Da", "It has 500,000 to 2 million Da") == "not one claimed bar"
   expect bars("1000000 to 3000000 Da", "It has 500,000 to 2 million Da") == "overlaps"
 }
+
+test "a limit that's denied isn't drawn as its opposite" {
+  expect bars("at least 3 wt% glycerol", "The glycerol doesn't exceed 5 wt%") == ""
+  expect bars("at least 3 wt% glycerol", "It's not less than 1 wt% or more than 5 wt%") == ""
+}
