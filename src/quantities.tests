@@ -681,3 +681,33 @@ test "a time in two units is one time" {
   expect_right_or_absent("for {time} to 3 h", "[5400,10800] duration")
   expect read("for 30 min and 1 h") == "[1800,1800] duration; [3600,3600] duration"
 }
+
+test "no bar takes in an amount that its sentence forbids" {
+  denial = each(
+    "is not",
+    "is never",
+    "cannot be",
+    "isn't",
+    "can't be",
+    "shouldn’t be",
+    "DOESN'T contain",
+    "is free of",
+    "avoids",
+  )
+  thirty = Range.of(End { value: Fraction(30) }, End { value: Fraction(30) }) else panic("a point")
+  for forbidden in [
+    "more than 20 wt%",
+    "less than 40 wt%",
+    "20 wt% or more",
+    "less than 5 wt% or more than 20 wt%",
+    "below 5 wt%, or above 20 wt%",
+    "above 50 wt% or below 40 wt%",
+    "less than 5 or more than 20 wt%",
+  ] {
+    sentence = "It {denial} {forbidden}."
+    wrong = find_all(sentence).filter(found => ranges.relate(found.range, thirty) != :apart)
+    expect wrong.map(found => "{found.quote(sentence)}, of: {sentence}") == []
+  }
+
+  expect read("The free acid is less than 5%") == "[0,5) share"
+}
