@@ -180,8 +180,11 @@ fn read_ends(text: Tokens, at: Int) -> Phrase? {
   if follows_ph and first.unit is none { first.unit = Unit { measure: :acidity } }
 
   takes_unit = not first.is_ph()
-  if first.side != :exact and (follows_denial(text, at) or ends_inequality(text, at)) {
-    return Phrase.unclear(first, first.next)
+  if first.side != :exact {
+    if after_denied_pair(text, at, first) is some(next) { return Phrase.unclear(first, next) }
+    if follows_denial(text, at) or ends_inequality(text, at) {
+      return Phrase.unclear(first, first.next)
+    }
   }
 
   if text.after_any(first.next, ["±", "+ / -"]) is some(next) {
@@ -205,11 +208,31 @@ fn Phrase.unclear(take first: Limit, next: Int) -> Phrase {
 // As in "must not be allowed to exceed 5%", where the limit means the opposite of what it says.
 fn follows_denial(text: Tokens, at: Int) -> Bool {
   for before in reverse at - max_aside_tokens..at {
-    if denials.has(text.word(before)) { return true }
+    if is_denial(text, before) { return true }
     if text.is_kind(before, :numeral) or text.word(before) is "." | ";" { return false }
   }
 
   false
+}
+
+fn is_denial(text: Tokens, at: Int) -> Bool {
+  denials.has(text.word(at))
+    or (text.word(at) == "t" and text.word(at - 1) is "'" | "’")
+    or text.after_any(at, ["free of", "free from", "avoid", "avoids", "avoiding"]) is not none
+}
+
+// Returns the position after "not less than 5% or more than 9%", whose "not" may deny both limits.
+fn after_denied_pair(text: Tokens, start: Int, first: Limit) -> Int? {
+  claim if result is some(end) { end >= first.next }
+
+  if not is_denial(text, start) and not follows_denial(text, start) { return none }
+
+  for aside in asides(text, first.next, false) {
+    next = text.after(aside.next, "or") else continue
+    if read_plain_prefix(text, next) is not none { return read_limit(text, next, true)?.next }
+  }
+
+  none
 }
 
 // Reads the rest of "5 to 10%" or "between 5% of the gel and 10%". Taking those for two single
