@@ -202,3 +202,9 @@ test "a limit that's denied isn't drawn as its opposite" {
   expect bars("at least 3 wt% glycerol", "The glycerol doesn't exceed 5 wt%") == ""
   expect bars("at least 3 wt% glycerol", "It's not less than 1 wt% or more than 5 wt%") == ""
 }
+
+test "an end that's excluded afterwards isn't drawn as included" {
+  expect bars("0.5% or less (excluding 0%) of Si", "It has 0 to 0.3% Si") == "overlaps"
+  expect bars("0% Si", "It has Si: 0.5% or less (not including 0%)") == "outside"
+  expect bars("5 to 10 wt% (exclusive) glycerol", "It has 10 wt% glycerol") == "not one claimed bar"
+}
