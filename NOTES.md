@@ -64,6 +64,8 @@
   are "1 to 5 million", the ratio "1:2-10", or "- 20 °C" with its space.
 - A limit that comes soon after "isn't", "free of" or the like isn't drawn, and nor is either one in
   "not less than 5% or more than 9%".
+- "0.5% or less (excluding 0%)" leaves zero out. A range that's followed by any other exclusion of a
+  number or an end, such as "(exclusive)", isn't drawn.
 - Numbers such as "1½", "0·5", "10'000" and "1 h 30 min" aren't read, in whole or in part.
 - A range whose ends can't be converted to one unit, such as "100 MPa to 2 GPa", isn't drawn. An unknown
   unit may measure anything, so neither are the two amounts in "5 mmol to 100 mL".

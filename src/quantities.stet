@@ -3,6 +3,7 @@
 part quantities_asides
 part quantities_choices
 part quantities_clauses
+part quantities_exclusions
 part quantities_halves
 part quantities_inequalities
 part quantities_joins
@@ -165,7 +166,8 @@ const range_words: List<Str> = ["to", "up to", "through", "thru", "-", "~"]
 
 fn read_phrase(text: Tokens, at: Int) -> Phrase? {
   phrase = try read_ends(text, at)
-  Phrase { ..phrase, next: after_restatement(text, phrase) else phrase.next }
+  read_exclusion(text, phrase)
+    else Phrase { ..phrase, next: after_restatement(text, phrase) else phrase.next }
 }
 
 fn read_ends(text: Tokens, at: Int) -> Phrase? {
