@@ -208,3 +208,12 @@ test "an end that's excluded afterwards isn't drawn as included" {
   expect bars("0% Si", "It has Si: 0.5% or less (not including 0%)") == "outside"
   expect bars("5 to 10 wt% (exclusive) glycerol", "It has 10 wt% glycerol") == "not one claimed bar"
 }
+
+test "a unit isn't taken for one that measures something else" {
+  expect bars(glycerol, "It has 10% {each("m/v", "weight by volume", "(v/w)")} glycerol") == ""
+  expect bars(glycerol, "Glycerol is 10%. Volume is lost on drying") == "point inside"
+  expect bars("drying below 30 °C", "It has a molecular weight of 10K to 50K") == ""
+  expect bars("a film of 1 to 20 mm", "The film is dried at 10 mm Hg") == ""
+  expect bars("a pressure of 1 to 20 Pa", "Its viscosity is 10 Pa⋅s") == ""
+  expect bars("0.001 to 1 wt% silica", "It expands by 50 ppm/°C") == ""
+}
