@@ -752,3 +752,13 @@ test "a range keeps its bar if zero is excluded, or something that's no end" {
   expect read("1 to 5% solids{each(" (excluding water)", ", exclusive of water,")}")
     == "[1,5] share"
 }
+
+test "a unit's letters may belong to another unit" {
+  expect read("at 5 {each("mm Hg", "cm H2O", "mg%", "Pa sec")}").cut(' ').1
+    is not some("length" | "mass" | "pressure")
+  expect not read("a molecular weight of {each("10K to 50K", "10 K to 50 K")}")
+    .contains("temperature")
+  expect not read("PEG 20K").contains("temperature")
+  expect read("5 parts by volume") != read("5 parts by mole")
+  expect read("at 5 mW and a ratio of 1 to 3") == "[5,5] mW; [1,3] bare"
+}

@@ -55,3 +55,72 @@ test "percentages of different things aren't compared" {
   expect not can_compare(:share, :mass_per_volume)
   expect can_compare(:share, :mole_share) and can_compare(:weight_share, :share)
 }
+
+fn measure_of(written: Str) -> Measure? { read_unit(Tokens("5 {written}"), 1)?.0.measure }
+
+test "no unit with more to it is taken for the unit alone" {
+  rest = each(
+    "/(m2·day)",
+    " / (kg h)",
+    "/°C",
+    "^2",
+    "^-1",
+    "½",
+    "1/2",
+    "*h",
+    "⋅h",
+    "∙h",
+    "•h",
+    " dm-3",
+    " dL⁻¹",
+    " mmol-1",
+    " KOH/g",
+    " salt/kg",
+  )
+  for spelling, unit in known_units {
+    // The word after a percentage names an ingredient.
+    if unit.measure.is_share() and rest is " KOH/g" | " salt/kg" { continue }
+
+    taken = measure_of(spelling + rest)
+    expect (spelling, taken is some(measure) and can_compare(measure, unit.measure))
+      != (spelling, true)
+  }
+}
+
+test "a percentage of one thing in another is of just those two, or is unknown" {
+  bases: List<(Str, Str)> = [
+    ("w", "mass"),
+    ("wt", "mass"),
+    ("weight", "mass"),
+    ("m", "mass"),
+    ("mass", "mass"),
+    ("v", "volume"),
+    ("vol", "volume"),
+    ("volume", "volume"),
+    ("mol", "moles"),
+  ]
+  frame = each("% _/#", "% (_/#)", "percent _/#", "% _ by #", "% _ in #", "% by _ per #")
+  for (part, part_is) in bases {
+    for (whole, whole_is) in bases {
+      written = frame.replace("_", part).replace("#", whole)
+      meant: Measure? = match (part_is, whole_is) {
+        ("mass", "mass") => :weight_share
+        ("volume", "volume") => :volume_share
+        ("moles", "moles") => :mole_share
+        ("mass", "volume") => :mass_per_volume
+        else => none
+      }
+
+      taken = measure_of(written)
+      if taken is not some(:other(_)) { expect "{written}: {[taken]}" == "{written}: {[meant]}" }
+    }
+  }
+}
+
+test "the next sentence doesn't change the unit before it" {
+  for spelling, unit in known_units {
+    for word in ["Weight", "Volume", "Mass", "Molar", "M", "Percent"] {
+      expect (spelling, measure_of("{spelling}. {word} is")) == (spelling, unit.measure)
+    }
+  }
+}
