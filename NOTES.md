@@ -58,7 +58,9 @@
 - Percentages by weight, volume and moles aren't compared with each other. A plain % or ppm is
   compared with any of them, with a warning. An unknown unit is compared only with the same word.
 - Capitals count in a symbol, so mW isn't MW, and "Mbar" isn't mbar. Units such as "g L-1", "cm-1" and
-  "g/10 min" are unknown ones, and aren't converted.
+  "g/10 min" are unknown ones, and aren't converted. So are "mm Hg", "mg KOH/g" and "% v/w".
+- A K straight after a number, or in a molecular weight, may mean thousands. So "77K" isn't drawn, but
+  "77 K" is.
 - "1,500" is fifteen hundred, and "1,5" and "0,500" are decimals.
 - Wording that could be read two ways, such as "10-3 M" or "at least 5, 10 or 15%", isn't drawn. Nor
   are "1 to 5 million", the ratio "1:2-10", or "- 20 °C" with its space.

@@ -115,11 +115,9 @@ pub fn amount_words(sentence: Str) -> Set<Size> {
 // The measures that are named before their numbers.
 fn named_measure(text: Tokens, at: Int) -> Measure? {
   if text.word(at) == "ph" { return :acidity }
-  if text.word(at) == "mw" or text.after(at - 1, "molecular weight") is not none {
-    return :molar_mass
-  }
 
-  none
+  is_mw = text.word(at) == "mw" and not text.is_kind(at - 1, :numeral)  // "5 mW" is a power.
+  if is_mw or text.after(at - 1, "molecular weight") is not none { :molar_mass } else { none }
 }
 
 fn is_name(text: Tokens, at: Int) -> Bool {

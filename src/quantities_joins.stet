@@ -63,8 +63,16 @@ fn is_piece_of_number(text: Tokens, readings: [Reading], index: Size) -> Bool {
   reading = readings[index]
   (text.word(reading.start - 1) == "-" and reading.unit().measure.can_be_negative())
     or (text.after(reading.phrase.next, ")") is some(next) and text.is_multiplier(next))
+    or reading.may_be_in_thousands(text)
     or (readings.get(index - 1) is some(earlier) and are_one_time(text, earlier, reading))
     or (readings.get(index + 1) is some(later) and are_one_time(text, reading, later))
+}
+
+// The K of "PEG 20K" or "a molecular weight of 20 K" isn't kelvin.
+fn Reading.may_be_in_thousands(self, text: Tokens) -> Bool {
+  @unit().measure == :temperature and text.all[@start..@phrase.next].any(token => {
+    token.text == "K" and (token.is_glued or @subject == :molar_mass)
+  })
 }
 
 fn are_one_time(text: Tokens, earlier: Reading, later: Reading) -> Bool {

@@ -62,6 +62,7 @@ fn plain_spelling(text: Str) -> Text {
   if text.is_ascii() { return text }
   if text is "‐" | "‑" | "‒" | "–" | "—" | "―" { return "-" }
   if text is "˜" | "∼" | "〜" { return "~" }
+  if text is "⋅" | "∙" { return "·" }
   if text is "º" | "˚" { return "°" }
   unicode.nfkc(text).replace("−", "-")
 }
@@ -92,14 +93,14 @@ fn tail_size(text: Str) -> Size {
   after_mark = rest[mark.utf8_size()..]
   figures = if gap > 0 and mark.is_digit() {
     after_mark.strip_prefix("/") else after_mark.strip_prefix("\u{2044}") else return 0
-  } else if gap == 0 and mark is '\'' | '’' | '·' {
+  } else if gap == 0 and mark is '\'' | '’' | '·' | '⋅' | '∙' {
     after_mark
   } else {
     return 0
   }
 
   count = figures.bytes.skip(0, digits)
-  is_power = mark == '·' and figures[..count] == "10"  // As in "2·10⁴".
+  is_power = mark is '·' | '⋅' | '∙' and figures[..count] == "10"  // As in "2·10⁴".
   if count == 0 or is_power { 0 } else { text.size - figures.size + count }
 }
 

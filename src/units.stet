@@ -64,7 +64,7 @@ fn unit_table() -> Map<Text, Unit> {
     (:volume_share, "0.0001", "ppmv ppmbyvolume"),
     (:mole_share, "1", percent_spellings("mol mole molar", "mol/mol")),
     (:mass_per_volume, "1000", "g/ml g/cm3 g/cc kg/l"),
-    (:mass_per_volume, "10", percent_spellings("", "w/v wt/vol weight/volume")),
+    (:mass_per_volume, "10", percent_spellings("", "w/v m/v wt/vol weight/volume")),
     (:mass_per_volume, "1", "g/l mg/ml kg/m3 gramsperliter gramsperlitre"),
     (:mass_per_volume, "0.001", "mg/l μg/ml ug/ml mcg/ml"),
     (:mass_per_volume, "0.000001", "μg/l ug/l ng/ml"),
@@ -89,8 +89,8 @@ fn unit_table() -> Map<Text, Unit> {
     (:pressure, "100000", "bar bars"),
     (:pressure, "101325", "atm"),
     (:pressure, "1000000", "MPa"),
-    (:viscosity, "1", "cP cp cps centipoise mPas mPa·s"),
-    (:viscosity, "1000", "Pas Pa·s"),
+    (:viscosity, "1", "cP cp cps centipoise mPas mPa·s mPasec mPa·sec"),
+    (:viscosity, "1000", "Pas Pa·s Pasec Pa·sec"),
     (:mass, "1000", "kg"),
     (:mass, "1", "g gram grams"),
     (:mass, "0.001", "mg"),
@@ -144,6 +144,7 @@ pub fn read_unit(text: Tokens, at: Int) -> (Unit, Int)? {
   var spelling = "", found: (Unit, Int)? = none, is_in_parentheses = false
   for next in at..at + max_unit_tokens {
     token = text.all.get(next) else break
+    if found is not none and begins_sentence(text, next) { break }
     if next > at and token.text is "." | "-" | "(" {
       is_in_parentheses = is_in_parentheses or token.text == "("
       continue
@@ -159,7 +160,33 @@ pub fn read_unit(text: Tokens, at: Int) -> (Unit, Int)? {
   }
 
   (unit, end) = try found
+  if unit.measure == :share and after_bases(text, end) is some(next) {
+    return other_unit(text, at, next)
+  }
+
   if end_of_compound(text, end) == end { (unit, end) } else { other_unit(text, at, end) }
+}
+
+fn begins_sentence(text: Tokens, at: Int) -> Bool {
+  text.word(at - 1) == "."
+    and not text.is_glued(at)
+    and text.all.get(at)?.text.get(0) is some('A'..='Z')
+}
+
+// Skips the "(v/w)" that says what a percentage is of.
+fn after_bases(text: Tokens, start: Int) -> Int? {
+  claim if result is some(end) { end > start }
+
+  at = text.after_any(start, ["(", "by"]) else start
+  is_link = text.word(at + 1) is "/" | "by" | "in" | "per"
+  if not (is_basis(text, at) and is_link and is_basis(text, at + 2)) { return none }
+  if text.word(start) == "(" { text.after(at + 3, ")") else at + 3 } else { at + 3 }
+}
+
+// The m of "m-xylene" isn't one.
+fn is_basis(text: Tokens, at: Int) -> Bool {
+  text.word(at) is "w" | "wt" | "weight" | "m" | "mass" | "v" | "vol" | "volume" | "mol" | "mole"
+    and text.word(at + 1) != "-"
 }
 
 // Reads a word that isn't in the table as a unit of its own, as in "5 psi" or "12 carbon atoms".
@@ -202,30 +229,80 @@ fn end_of_compound(text: Tokens, at: Int) -> Int {
   claim result >= at
 
   var end = at
-  loop {
-    is_divided = text.word(end) is "/" | "per" | "·"
-    is_power = text.is_kind(end, :superscript) or text.word(end) is "2" | "3"
-    if is_divided and text.is_kind(end + 1, :word) {
-      end += 2
-    } else if is_power and text.is_glued(end) {
-      end += 1
-    } else if is_divided
-        and text.is_kind(end + 1, :numeral)
-        and is_symbol(text, end - 1)
-        and is_symbol(text, end + 2) {
-      end += 3  // As in "g/10 min".
-    } else if after_reciprocal(text, end) is some(next) {
-      end = next  // As in "g L-1".
-    } else if after_reciprocal(text, end - 1) is some(next) and not is_symbol(text, next) {
-      end = next  // As in "1700 cm-1", but not "0.5 h-1 h".
-    } else {
-      return end
+  while (after_factor(text, end) else after_power(text, end) else after_qualifier(text, end))
+      is some(next) {
+    end = next
+  }
+
+  end
+}
+
+// Skips "/kg", "·s", "/°C", "/(m²·day)", "/10 min" or the "KOH/g" of "mg KOH/g".
+fn after_factor(text: Tokens, at: Int) -> Int? {
+  claim if result is some(end) { end > at }
+
+  // The K of "Na/K" is potassium.
+  is_named = text.is_kind(at, :word) and not prose.is_filler(text.word(at))
+  if is_named
+      and text.word(at + 1) == "/"
+      and is_symbol(text, at + 2)
+      and text.word(at + 2) != "k" {
+    return at + 3
+  }
+
+  is_times = text.word(at) is "*" | "•" and text.is_glued(at) and text.is_glued(at + 1)
+  if not is_times and not text.word(at) is "/" | "per" | "·" { return none }
+
+  if text.is_kind(at + 1, :word) { return at + 2 }
+  if text.word(at + 1) == "°" and text.is_kind(at + 2, :word) { return at + 3 }
+  if text.word(at + 1) == "(" {
+    for close in at + 2..at + 2 + max_unit_tokens {
+      if text.word(close) == ")" { return close + 1 }
     }
+
+    return at + 2
+  }
+
+  is_amount = text.is_kind(at + 1, :numeral) and is_symbol(text, at - 1) and is_symbol(text, at + 2)
+  if is_amount { at + 3 } else { none }
+}
+
+// Skips "²", "^2", the "L-1" of "g L-1", or the "-1" of "1700 cm-1" but not of "0.5 h-1 h".
+fn after_power(text: Tokens, at: Int) -> Int? {
+  claim if result is some(end) { end > at }
+
+  if text.is_glued(at) {
+    if text.is_kind(at, :superscript) or text.is_kind(at, :numeral) { return at + 1 }
+    if text.after_any(at, ["^ -", "^"]) is some(digits) and text.is_kind(digits, :numeral) {
+      return digits + 1
+    }
+  }
+
+  if after_reciprocal(text, at) is some(next) { return next }
+  next = try after_reciprocal(text, at - 1)
+  if is_symbol(text, next) { none } else { next }
+}
+
+// Skips the rest of "mm Hg", "cm H2O", "mg%", "parts by volume" or "% weight in volume".
+fn after_qualifier(text: Tokens, at: Int) -> Int? {
+  claim if result is some(end) { end >= at }
+
+  before = text.word(at - 1)
+  if before is "mm" | "cm" { return text.after_any(at, ["hg", "h 2 o"]) }
+  if text.word(at) == "%" and text.is_glued(at) { return at + 1 }
+
+  takes_basis = is_basis(text, at - 1) or before is "part" | "parts"
+  if takes_basis and text.word(at) is "by" | "in" and is_basis(text, at + 1) {
+    at + 2
+  } else {
+    none
   }
 }
 
 // If there's a unit with a negative power at `at`, returns the position after it.
 fn after_reciprocal(text: Tokens, at: Int) -> Int? {
+  claim if result is some(end) { end > at + 1 }
+
   if not text.word(at + 1).starts_with("-")
       or not text.is_glued(at + 1)
       or not is_symbol(text, at) {
@@ -239,7 +316,8 @@ fn after_reciprocal(text: Tokens, at: Int) -> Int? {
 // Whether this one token is a unit that a compound can be made of.
 fn is_symbol(text: Tokens, at: Int) -> Bool {
   token = text.all.get(at) else return false
-  token.text == "mol" or find_unit(token.text)?.measure.is_share() == false
+  token.text is "mol" | "mmol" | "μmol" | "dm" | "dL" | "dl" | "ng"
+    or find_unit(token.text)?.measure.is_share() == false
 }
 
 pub fn Measure.is_share(self) -> Bool {

@@ -78,9 +78,6 @@ test "no unit with more to it is taken for the unit alone" {
     " salt/kg",
   )
   for spelling, unit in known_units {
-    // The word after a percentage names an ingredient.
-    if unit.measure.is_share() and rest is " KOH/g" | " salt/kg" { continue }
-
     taken = measure_of(spelling + rest)
     expect (spelling, taken is some(measure) and can_compare(measure, unit.measure))
       != (spelling, true)

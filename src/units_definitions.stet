@@ -59,7 +59,7 @@ fn as_share(spelling: Str) -> Definition? {
     "v" | "vol" | "volume" | "v/v" => (:volume_share, percent)
     "mol" | "mole" | "molar" | "mol/mol" => (:mole_share, percent)
     // It's grams in each millilitre.
-    "w/v" | "wt/vol" | "weight/volume" => (:mass_per_volume, Fraction(1000, whole))
+    "w/v" | "m/v" | "wt/vol" | "weight/volume" => (:mass_per_volume, Fraction(1000, whole))
     else => none
   }
 }
@@ -125,7 +125,7 @@ fn as_root(spelling: Str) -> Definition? {
     "atm" => (:pressure, Fraction(101_325))
     // Viscosity is kept in centipoise, and a pascal second is ten poise.
     "P" | "p" | "ps" | "poise" => (:viscosity, Fraction(100))
-    "Pas" | "Pa·s" => (:viscosity, Fraction(10 * 100))
+    "Pas" | "Pa·s" | "Pasec" | "Pa·sec" => (:viscosity, Fraction(10 * 100))
     "pbw" | "partbyweight" | "partsbyweight" | "partbymass" | "partsbymass" =>
       (:parts_by_weight, one)
     else => none
