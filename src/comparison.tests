@@ -217,3 +217,8 @@ test "a unit isn't taken for one that measures something else" {
   expect bars("a pressure of 1 to 20 Pa", "Its viscosity is 10 Pa⋅s") == ""
   expect bars("0.001 to 1 wt% silica", "It expands by 50 ppm/°C") == ""
 }
+
+test "\"for example\" doesn't make a range the number of an example" {
+  expect bars(glycerol, "It has glycerol, for example 8 to 12 wt%") == "inside"
+  expect bars(glycerol, "It has glycerol, for example 8 wt% or more and 12 wt% or less") == "inside"
+}
