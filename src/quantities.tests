@@ -762,3 +762,12 @@ test "a unit's letters may belong to another unit" {
   expect read("5 parts by volume") != read("5 parts by mole")
   expect read("at 5 mW and a ratio of 1 to 3") == "[5,5] mW; [1,3] bare"
 }
+
+test "the words that lead up to a range don't change it" (ends: Ends, frame: u8) {
+  (wording, _) = framed(ends, "{ends.low} wt%", "{ends.high()} wt%", "[0", frame)
+  leads = references.map(word => "In this {word}") + ["For example", "Such as", "Preferably"]
+  for lead in leads { expect read("{lead} {wording} is used") == read(wording) }
+
+  expect read("It takes for example {ends.low} to {ends.high()} s")
+    == "[{ends.low},{ends.high()}] duration"
+}
