@@ -128,10 +128,19 @@ const references: List<Str> = [
   "claim", "example", "table", "fig", "figure", "step", "formula", "paragraph", "sample", "page",
 ]
 
+// True for the 3 in "for Example 3", but not in "for example 3 to 5" or "in this step 3 to 5%".
+fn is_reference(text: Tokens, at: Int) -> Bool {
+  is_for_example = text.word(at - 2) == "for" and text.all[at - 1].text == "example"
+  text.is_kind(at, :numeral)
+    and references.has(text.word(at - 1).trim_suffix("s"))
+    and not is_for_example
+    and text.word(at - 2) != "this"
+}
+
 // Rules out the numbers in "PEG-40", "H2O" and "Example 3", and the tail of an unreadable range.
 fn can_start(text: Tokens, at: Int) -> Bool {
   before = text.word(at - 1)
-  if text.is_kind(at, :numeral) and references.has(before.trim_suffix("s")) { return false }
+  if is_reference(text, at) { return false }
   if before is "to" | "-" | "~" | "/" | ":" | "x" | "×" | "·" | "±"
       and text.is_kind(at - 2, :numeral) {
     return false

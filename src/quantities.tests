@@ -771,3 +771,5 @@ test "the words that lead up to a range don't change it" (ends: Ends, frame: u8)
   expect read("It takes for example {ends.low} to {ends.high()} s")
     == "[{ends.low},{ends.high()}] duration"
 }
+
+expect read("The yield for Example 3 rose, as in Table 2 - 5 wt%") == ""
