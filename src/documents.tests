@@ -35,3 +35,10 @@ test "a table with no sentences is cut too, between its rows' ranges" {
   passages = Document("d", rows.join("\n")).passages
   expect passages.size == 6 and passages.all(passage => passage.text.ends_with("sodium oleate"))
 }
+
+test "a number that's cited at the start of a line doesn't begin a paragraph" {
+  expect cited("[0101] Use the polyols in paragraphs\n[0012] to [0034] of JP-1.\n[0102] Stir.") == [
+    "[0101], line 1: Use the polyols in paragraphs [0012] to [0034] of JP-1.",
+    "[0102], line 3: Stir.",
+  ]
+}
