@@ -42,3 +42,26 @@ test "a number that's cited at the start of a line doesn't begin a paragraph" {
     "[0102], line 3: Stir.",
   ]
 }
+
+test "where its lines wrap changes no passage's words or paragraph" (wraps: [Bool; 40]) {
+  paragraphs: List<(Str, Str)> = [
+    ("[0101]", "See paragraphs [0012] to [0034], and [0040]."),
+    ("[0102]", "It grows along the [001] axis or [110], as in"),
+    ("[0103]", "a) the gel, and"),
+    ("[0104]", "b) the foam of [0101] above."),
+    ("[0107]", "wherein it sets."),
+    ("[0200]", "Examples"),
+    ("[0300]", "The end."),
+  ]
+  var text = "", count = 0
+  for (number, body) in paragraphs {
+    text.add("\n{number}")
+    for word in body.words() {
+      text.add("{if wraps[count] { "\n" } else { " " }}{word}")
+      count += 1
+    }
+  }
+
+  expect Document("d", text).passages.map(passage => "{passage.paragraph else ""} {passage.text}")
+    == paragraphs.map(((number, body)) => "{number} {body}")
+}
