@@ -39,9 +39,10 @@
 - Documents are D1, D2 and so on in the order of their file names, so adding one can renumber them.
 - Hidden files in documents/ are ignored. Anything else there that's empty or isn't UTF-8 text stops
   the program, as does a link that leaves the case's folder.
-- A passage is a paragraph, which ends at a blank line or at a number such as [0012]. One of over 600
-  bytes is cut between sentences, and a sentence of over 300 words between words. A passage that's
-  repeated in a document is kept once.
+- A passage is a paragraph, which ends at a blank line or where a line begins with a number such as
+  [0012]. A number in the middle of a sentence counts only if it's the next in turn.
+- A paragraph of over 600 bytes is cut between sentences, and a sentence of over 300 words between
+  words. A passage that's repeated in a document is kept once.
 
 ### The queue
 - Up to five passages are suggested for each feature and document. The count of waiting questions is

@@ -37,10 +37,17 @@ pub fn Document.new(name: Str, text: Str) -> Document {
 
 // A paragraph ends at a blank line, or where a line begins with the next one's number.
 fn paragraphs(text: Str) -> List<Paragraph> {
-  var done = List<Paragraph>(), current = Paragraph {}
-  for index, written in prose.lines(text) {
-    line = prose.one_line(written)
-    number = paragraph_number(line)
+  lines = prose.lines(text).map(line => prose.one_line(line))
+  var done = List<Paragraph>(), current = Paragraph {}, latest: Str? = none
+  for index, line in lines {
+    var number = paragraph_number(line)
+    if number is some(found)
+        and current.goes_on_past(lines[index..], found)
+        and not follows(found, latest) {
+      number = none
+    }
+
+    latest = number else latest
 
     // A number may be alone on its line, with a blank line before its text.
     if number is not none or (line.is_empty() and not current.words.is_empty()) {
@@ -60,6 +67,21 @@ fn paragraph_number(line: Str) -> Str? {
   (digits, some(_)) = (try line.strip_prefix("[")).cut(']') else return none
   is_number = digits.size >= 3 and digits.bytes.all(byte => byte.is_digit())
   if is_number { line[..digits.size + 2] } else { none }
+}
+
+// Whether the number that begins these lines is in the middle of a sentence, as it is when "see
+// paragraph [0012] of" or "the [001] axis" wraps there.
+fn Paragraph.goes_on_past(self, lines: [Text], number: Str) -> Bool {
+  before = @words.last()?.text.bytes.last() else return false
+  after = lines.first_items(2).join(" ")[number.size..].trim_start().get(0) else return false
+  (before.is_letter() or before == ',') and after is 'a'..='z' | ',' | '.' | ';' | ')' | '-'
+}
+
+// The items of one sentence may each be a paragraph, and are then numbered in turn.
+fn follows(number: Str, earlier: Str?) -> Bool {
+  brackets = ascii_set("[]")
+  ours = number.trim_chars(brackets).to_int() else return false
+  earlier?.trim_chars(brackets).to_int() == ours - 1
 }
 
 fn Paragraph.passages(self) -> List<Passage> {
