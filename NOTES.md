@@ -65,8 +65,8 @@
 - "1,500" is fifteen hundred, and "1,5" and "0,500" are decimals.
 - Wording that could be read two ways, such as "10-3 M" or "at least 5, 10 or 15%", isn't drawn. Nor
   are "1 to 5 million", the ratio "1:2-10", or "- 20 °C" with its space.
-- A limit that comes soon after "isn't", "free of" or the like isn't drawn, and nor is either one in
-  "not less than 5% or more than 9%".
+- A limit that comes soon after "isn't", or straight after "free of", isn't drawn. Nor is either one
+  in "not less than 5% or more than 9%".
 - "0.5% or less (excluding 0%)" leaves zero out. A range that's followed by any other exclusion of a
   number or an end, such as "(exclusive)", isn't drawn.
 - Numbers such as "1½", "0·5", "10'000" and "1 h 30 min" aren't read, in whole or in part.

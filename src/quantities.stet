@@ -216,6 +216,11 @@ fn Phrase.unclear(take first: Limit, next: Int) -> Phrase {
 
 // As in "must not be allowed to exceed 5%", where the limit means the opposite of what it says.
 fn follows_denial(text: Tokens, at: Int) -> Bool {
+  if text.after_any(at - 2, ["free of", "free from"]) is not none
+      or text.word(at - 1) is "avoid" | "avoids" | "avoiding" {
+    return true
+  }
+
   for before in reverse at - max_aside_tokens..at {
     if is_denial(text, before) { return true }
     if text.is_kind(before, :numeral) or text.word(before) is "." | ";" { return false }
@@ -225,9 +230,7 @@ fn follows_denial(text: Tokens, at: Int) -> Bool {
 }
 
 fn is_denial(text: Tokens, at: Int) -> Bool {
-  denials.has(text.word(at))
-    or (text.word(at) == "t" and text.word(at - 1) is "'" | "’")
-    or text.after_any(at, ["free of", "free from", "avoid", "avoids", "avoiding"]) is not none
+  denials.has(text.word(at)) or (text.word(at) == "t" and text.word(at - 1) is "'" | "’")
 }
 
 // Returns the position after "not less than 5% or more than 9%", whose "not" may deny both limits.

@@ -710,6 +710,7 @@ test "no bar takes in an amount that its sentence forbids" {
   }
 
   expect read("The free acid is less than 5%") == "[0,5) share"
+  expect read("It is free of parabens and has less than 5% salt") == "[0,5) share"
 }
 
 test "no bar takes in an end that its sentence excludes" {
