@@ -24,10 +24,37 @@ pub fn compare(wording: Str, passage: Str) -> List<Comparison> {
       and every found in each.disclosed { quantities.find_all(passage).has(found.quantity) }
   }
 
+  // No range that could be compared is left out, which could hide an overlap behind an "inside".
+  claim leaves_none_out(result, quantities.find_all(wording), quantities.find_all(passage))
+
   in_feature = quantities.find_all(wording)
   if in_feature.is_empty() { return [] }
 
-  in_passage = quantities.find_all(passage)
+  pair_up(in_feature, quantities.find_all(passage))
+}
+
+spec fn leaves_none_out(all: [Comparison], in_feature: [Quantity], in_passage: [Quantity]) -> Bool {
+  every claimed in in_feature {
+    every theirs in in_passage {
+      if units.can_compare(theirs.measure, claimed.measure) {
+        any each in all { each.claimed == claimed and lists(each.disclosed, theirs) }
+      }
+    }
+  }
+}
+
+spec fn lists(disclosed: [Disclosed], quantity: Quantity) -> Bool {
+  any found in disclosed { found.quantity == quantity }
+}
+
+fn pair_up(in_feature: [Quantity], in_passage: [Quantity]) -> List<Comparison> {
+  claim every each in result {
+    in_feature.has(each.claimed)
+      and every found in each.disclosed { in_passage.has(found.quantity) }
+  }
+
+  claim leaves_none_out(result, in_feature, in_passage)
+
   in_feature
     .map(claimed => Comparison { claimed, disclosed: comparable(claimed, in_passage) })
     .filter(each => not each.disclosed.is_empty() or not may_be_name(each.claimed))
@@ -36,6 +63,10 @@ pub fn compare(wording: Str, passage: Str) -> List<Comparison> {
 fn comparable(claimed: Quantity, candidates: [Quantity]) -> List<Disclosed> {
   claim every found in result {
     is_told_truly(found, claimed) and candidates.has(found.quantity)
+  }
+
+  claim every theirs in candidates {
+    if units.can_compare(theirs.measure, claimed.measure) { lists(result, theirs) }
   }
 
   candidates
