@@ -1,5 +1,5 @@
-// A number may be joined to another end that wasn't read with it, as in "5 to almost 10%", "5 ÷
-// 10%" or "80 °C to reflux". It's then a piece of a range, and isn't drawn.
+// What was read may be joined to more that wasn't, as in "5 to almost 10%" or "1 h 30 min". It's
+// then only a piece of a range or of a number, and isn't drawn.
 part of quantities
 
 // Any other symbol between two numbers may be a sign for "to".
@@ -57,8 +57,7 @@ fn are_two_amounts(text: Tokens, earlier: Reading, later: Reading) -> Bool {
   earlier.phrase.is_value() and text.after_any(earlier.phrase.next, range_words) == later.start
 }
 
-// True for "− 20 °C", whose dash may be a sign, for "(1 to 5) × 10⁶", and for each half of "1 h 30
-// min".
+// True for "− 20 °C", whose dash may be a sign, "(1 to 5) × 10⁶" and each half of "1 h 30 min".
 fn is_piece_of_number(text: Tokens, readings: [Reading], index: Size) -> Bool {
   reading = readings[index]
   (text.word(reading.start - 1) == "-" and reading.unit().measure.can_be_negative())
@@ -90,8 +89,7 @@ fn is_end_like(text: Tokens, at: Int) -> Bool {
 // Skips the "hours" of "twelve hours".
 fn after_unit(text: Tokens, at: Int) -> Int { units.read_unit(text, at)?.1 else at }
 
-// If "to" or a sign like it comes at `start`, and then something like an end, returns where that
-// is.
+// If "to" or a sign like it comes at `start`, returns the position of the end that follows.
 fn joined_end(text: Tokens, start: Int) -> Int? {
   var joiner = start
   while text.word(joiner) is ")" | "]" | "°" or is_abbreviation_point(text, joiner) { joiner += 1 }
