@@ -1,6 +1,9 @@
 # Notes
 
 ## Open questions about the spec
+- **Does a feature's "the gel of claim 1" make its claim depend on claim 1?** Only a heading's
+  "depends on" does. So if she forgets that, the claim can be called fully covered while claim 1's
+  features are unfound. The file could be refused instead, but a claim may cite only a part of another.
 - **Does an overlapping range disclose a feature?** That's a legal judgment, so the program only
   shows how the ranges lie, and counts whatever the examiner confirms.
 - **May a claim depend on "claim 2 or 3"?** The spec speaks only of claims that include all the
@@ -13,8 +16,17 @@
 - **Is the 12 in "at most 20 wt%, preferably 12 wt%" a value or a tighter limit?** Its own clause
   doesn't mark it, so it's a point, as after "5 to 20 wt%". After a limit that isn't drawn, such as
   "the upper limit is 20 wt%", it's taken for another limit.
-- **Does a feature's "the gel of claim 1" make its claim depend on claim 1?** Only a heading's
-  "depends on" does. Words below the heading are a feature's wording, for the examiner to judge.
+- **Should a number be a point unless it's marked as a limit?** It is, so a limit in unknown words, such
+  as "NMT 5%" or "tops out at 12%", is drawn as a value. Drawing points only after known words, such as
+  "contains" or "at", would stop that, and lose many real values. README.md lists the other misses.
+- **Should keys that are typed ahead count?** They do, so a held `y` confirms passages as fast as they
+  come, and `u` takes them back. Dropping such keys would guard rule 3, and slow a quick examiner.
+- **May `also:` run on to a second line?** It can't: that line continues the feature's wording. It could
+  be refused instead.
+- **Should a paragraph's number count in the middle of a line?** It doesn't, since it may be a citation.
+  So a document that has lost its line breaks, or has only CRs, is all cited by its first number.
+- **Should a passage that a document repeats be cited at each place?** It's cited only at the first,
+  though the second may be in another example.
 
 ## Rules that must always hold
 1. A claim is called fully covered only when I've confirmed, in one single document, a passage for

@@ -65,7 +65,9 @@ bar. It can still miss:
 - A limit that's marked only in another clause, another sentence or a table's heading. That includes
   the 12 in "at most 20 wt%, preferably 12 wt%", which is drawn as a point.
 - The other end of a range, if that's in another sentence or passage, or calls the ingredient by
-  another name. Each end is then drawn as a limit of its own.
+  another name. Each end is then drawn by itself, as a limit or a point.
+- Words further off that change what a number means, as in "outside 5 to 10%", "20 °C above the melting
+  point" or "5 g of salt per litre". Each is drawn as if it stood alone.
 
 It can also leave out a real value that shares its clause with such a word, as in "the maximum yield
 is reached at 12 wt%". No bar doesn't mean no disclosure.
@@ -94,6 +96,8 @@ spell out the terms.
 **Ranges**
 - Given two ranges, one is called contained in the other exactly when every number in it is in the
   other, and they're called apart exactly when they share none. That covers open and missing ends.
+- Each range that was read in a feature is compared with every range of its kind that was read in the
+  passage.
 - The word beside a bar, such as "inside" or "overlaps", and the chart's "is contained in" and the
   like, are true of the two ranges that were read.
 - A bar runs from one end of its range to the other, with the right mark on each. Among the bars under
@@ -105,8 +109,8 @@ spell out the terms.
 **Limits and ends.** These begin from the numbers and the marking words that the program recognizes.
 - A range that's drawn has each end that was read for it, converted from that end's own unit, and its
   quotation reaches the last. A limit that was read alone is never a point, apart from "at most 0".
-- A number isn't read as a single value if "to" or a dash and a second number of its kind come straight
-  after it. The proof leaves out a second number that's a pH, and a carbon chain such as "C10-14".
+- A number isn't read as a single value if "to" or a dash and a second number of its kind, or with an
+  unknown unit, come straight after it. The proof leaves out a second number that's a pH, and a carbon chain such as "C10-14".
 - A number isn't drawn as a single value if it comes straight after "between" or "from" (but not "made
   from" or the like). Nor is it if a marking word comes before it, with no other number, comma,
   conjunction or full stop in between. For a passage's last number, the same goes for a word such as
@@ -115,7 +119,8 @@ spell out the terms.
   numbers of each other and were found to be about the same thing. Finding that is only tested.
 
 The rest of rules 8 and 9 in NOTES.md is only tested: the lists of words, a mark that reaches past a
-comma or another number, asides, inequalities and choices of ends.
+comma or another number, asides, inequalities, choices of ends, denials, excluded ends, and ends that
+can't be read. So is that an ordinary range gets a bar at all.
 
 **The queue**
 - Among the questions that she hasn't skipped, one that could complete a claim comes before one that
@@ -136,8 +141,9 @@ comma or another number, asides, inequalities and choices of ends.
 That no two documents have the same name is checked each time that a case is opened.
 
 ## What's only tested
-Besides what's named above: cutting documents into passages, choosing the passages to suggest, the
-order of equally urgent questions, what verdicts.json holds after a kill or a power cut, the chart's
-other remarks and its escaping, and how the screen is laid out. The chart, the overview and a whole
-sitting are each compared with a plain model. test/large.py runs 100 claims against 30 documents of
-about 100 pages each, which open in about 3 seconds.
+Besides what's named above: loading every document and cutting it into passages, choosing the passages
+to suggest, the order of equally urgent questions, what verdicts.json holds after a kill or a power
+cut, the chart's other remarks and its escaping, that the screen shows the question that's being
+asked, and how it's laid out. The chart, the overview and a whole sitting are each compared with a
+plain model. test/large.py runs 100 claims against 30 documents of about 100 pages each, which open in
+about 3 seconds.
