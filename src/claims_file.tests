@@ -124,3 +124,30 @@ test "however the claims are laid out, each has all its features" (plan: Plan, i
 
   expect read == expected
 }
+
+const two_claims = "Claim 1\n- a gel\nClaim 2 depends on 1\n- salt\n"
+
+test "a feature that mentions a claim is refused unless its own claim includes that one" {
+  third = each(
+    "Claim 3 depends on 1\n- the gel of Claim 2, with oil",
+    "Claim 3 depends on 1\n- the gel of claim 1 and the salt of claim 2",
+    "Claim 3\n- the gel of any one of the preceding claims, with oil",
+    "Claim 3\n- a tube of the gel according to\n  claim 1",
+  )
+  expect mistake(two_claims + third)?.0 == 6
+}
+
+test "a mention that's met adds nothing to what the heading gives" {
+  (later, expected) = each(
+    ("Claim 3 depends on 2\n- the gel of claim 1, with oil", "1.1 2.1 3.1"),
+    ("Claim 3 depends on 1\n- the gel of any one of claims 1 to 2, with oil", "1.1 3.1"),
+    (
+      "Claim 3/2 depends on 2\n- the gel of claim 1 or 2, with oil\n"
+        + "Claim 4 depends on 3/2\n- the gel of claim 3, with wax",
+      "1.1 2.1 3/2.1 4.1",
+    ),
+    ("Claim 3\n- a process to reclaim 2 kg of solvent", "3.1"),
+  )
+  application = parse(two_claims + later)
+  expect feature_names(application, application.claims.size - 1).join(" ") == expected
+}

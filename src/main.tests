@@ -158,3 +158,27 @@ test "a chart that can't be written is a failure" with scenarios {
     expect program.wait_for_exit(1s) == 1
   })
 }
+
+test "a claim that leaves out the one it mentions is refused, and mending it loses no verdict"
+    with scenarios {
+  claims = "Claim 1\n- 2 wt% xanthan\nClaim 2\n- the gel of claim 1, with glycerol\n"
+  saved = `{"verdicts": [{"claim": "2", "feature": "the gel of claim 1, with glycerol", `
+    + `"document": "a.txt", "passage": "The gel has glycerol.", "verdict": "discloses"}]}`
+  scenarios.run(main, autostart: false, () => {
+    write_file("case/claims.txt", claims)
+    write_file("case/documents/a.txt", "The gel has glycerol.")
+    write_file("case/verdicts.json", saved)
+    write_file("case/chart.md", "An earlier chart")
+    message = refusal("case")
+    expect message.starts_with("claimchart: claims.txt, line 4: ")
+    expect message.contains("\"depends on\"") and message.contains("write out the part")
+    expect read_file("case/verdicts.json") == saved
+    expect read_file("case/chart.md") == "An earlier chart"
+
+    write_file("case/claims.txt", claims.replace("Claim 2", "Claim 2 depends on 1"))
+    program = start("0 of 2 claims")
+    press(program, "w", "Wrote chart.md")
+    expect read_file("case/chart.md")?.contains("| Claim 2 | Not covered: 1.1 unfound | 1/2 |")
+      == true
+  })
+}
