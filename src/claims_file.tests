@@ -151,3 +151,66 @@ test "a mention that's met adds nothing to what the heading gives" {
   application = parse(two_claims + later)
   expect feature_names(application, application.claims.size - 1).join(" ") == expected
 }
+
+// Words a mention of claims, from the first of these numbers on. Returns those that it takes in.
+fn written_mention(first: Int, last: Int, style: u8) -> (Text, List<Int>) {
+  word = pick(["claim ", "Claims ", "CLAIM ", "claim(s) ", "claim no. "], style / 4)
+  match style % 4 {
+    0 => ("{word}{first}", [first])
+    1 => (
+      "{word}{first}{pick([" or ", " and ", ", ", ",", ", or ", " and/or "], style / 20)}{last}",
+      [first, last],
+    )
+    2 => (
+      "{word}{first}{pick([" to ", "-", " – ", " through "], style / 20)}{last}",
+      List.filled_by(last - first + 1, at => first + at),
+    )
+    else => ("{word}{first}, 98-99 or\n  {last}", [first, last])
+  }
+}
+
+// The number in each of these isn't a claim's.
+const after_mentions: List<Str> = [
+  "",
+  ", with _ oils",
+  ", _ wt% oil",
+  " and _ to 9.5% oil",
+  " and _ drops of oil",
+  " and _-propanol",
+  " and _,3-butanediol",
+  " and _ or more oils",
+  " or _ g of oil",
+  ", _:1 in oil",
+  " and _ to about 20% oil",
+  " and _.5 of oil",
+]
+
+type Number = Int where 1 <= it <= 12
+
+test "a file opens exactly when a feature's claim includes one of those that it mentions" (
+  parents: [Number; 12],
+  suffixes: [u8; 12],
+  ends: [Number; 2],
+  styles: [u8; 2],
+) {
+  // Each claim has one parent, or none if the number that was drawn isn't an earlier one.
+  labels = List.filled_by(12, at => "{at + 1}{pick(["", "a", "/2"], suffixes[at])}")
+  var text = ""
+  for at, label in labels[..11] {
+    link = if parents[at] <= at { " depends on {labels[parents[at] - 1]}" } else { "" }
+    text.add("Claim {label}{link}\n- salt\n")
+  }
+
+  var included = List<Int>(), number = 12
+  while parents[number - 1] < number {
+    number = parents[number - 1]
+    included.push(number)
+  }
+
+  link = if included.first() is some(parent) { " depends on {labels[parent - 1]}" } else { "" }
+  (mention, mentioned) = written_mention(min(ends[0], ends[1]), max(ends[0], ends[1]), styles[0])
+  rest = pick(after_mentions, styles[1]).replace("_", "{parents[11]}")
+  text.add("Claim {labels[11]}{link}\n- ice\n- the gel\n  of {mention}{rest}")
+  is_met = mentioned.any(each => included.has(each))
+  expect (text, mistake(text)?.0) == (text, if is_met { none } else { some(25) })
+}
