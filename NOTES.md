@@ -1,9 +1,8 @@
 # Notes
 
 ## Open questions about the spec
-- **Does a feature's "the gel of claim 1" make its claim depend on claim 1?** Only a heading's
-  "depends on" does. So if she forgets that, the claim can be called fully covered while claim 1's
-  features are unfound. The file could be refused instead, but a claim may cite only a part of another.
+- **Is "claim 1 or claim 2" one mention or two?** Each "claim" with a number begins a mention, so it's
+  two, and the claim has to include both. "Claim 1 or 2" is one.
 - **Does an overlapping range disclose a feature?** That's a legal judgment, so the program only
   shows how the ranges lie, and counts whatever the examiner confirms.
 - **May a claim depend on "claim 2 or 3"?** The spec speaks only of claims that include all the
@@ -40,11 +39,16 @@
 7. The chart says what each document covers, and leaves out no feature that's still unfound.
 8. One end of a range, or a limit, is never shown as a single value where its clause marks it as such.
 9. A range that's drawn has every end that its wording gives it, on the screen and in the chart alike.
+10. No claim is called fully covered while it leaves out the claim that its own wording refers to.
+11. Mending my claims file's headings loses none of my saved verdicts.
 
 ## Other rules
 ### Claims and documents
 - A claim needs a feature of its own, and its heading holds nothing but numbers. A preamble counts
   only if it's listed as a feature. Claims may be numbered like 4a or 4/2.
+- A claim doesn't meet a mention of itself, so "the gel of claim 3" under a plain "Claim 3a" is refused.
+- "Claim(s) 1" and "claim no. 1" are mentions too. The amount in "claim 2 and 1 to 5 wt% oil" or
+  "claim 2 and 1 drop" isn't part of one.
 - An indented line is a heading if it begins with "Claim", or with "claim" and has "depends on" in it.
 - A comment or an `also:` line is refused if it has a lone CR or another unusual line break within it.
 - The same words in two claims are two features, and each is asked about.
@@ -99,7 +103,8 @@
 
 ### Files
 - A verdict on a feature, passage or document that has since been changed or renamed isn't counted.
-  It stays in verdicts.json, is listed in the chart, and counts again if the wording comes back.
+  It stays in verdicts.json, is listed in the chart, and counts again if the wording comes back. The same
+  goes for a claim that's renumbered, but changing its "depends on" sets nothing aside.
 - A verdict that can't be saved is refused, and a damaged verdicts.json stops the program untouched.
 - Only one copy of the program can have a case open.
 - chart.md is overwritten, so keep edits in a copy. After a kill it's out of date until the next sitting

@@ -36,6 +36,12 @@ Its one argument is a case's folder:
 
 `also:` gives other names to search for. A claim can include several, as in `Claim 4 depends on 2 and 3`.
 
+A feature may mention claims, as in "the gel of claim 1 or 2" or "claims 1 to 3". For each mention,
+its own claim has to include at least one of them, directly or through others, or the file is
+refused. 3a and 3/2 count as claim 3, and any "depends on" will do for "preceding claim" or "previous
+claim". The program never adds a dependency itself. It doesn't notice other wordings, such as "claim
+one" or "the foregoing claims".
+
 | Key | What it does |
 |-|-|
 | `y` `p` `n` | The passage discloses the feature, does so only in part, or doesn't. Only `y` counts toward a claim |

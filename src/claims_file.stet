@@ -13,6 +13,7 @@ part claims_file_meaning
 
 import unicode
 import ./claims { Application, Claim, NewFeature }
+import ./mentions
 import ./prose
 
 pub table Problem  | message: Str {
@@ -26,6 +27,7 @@ pub table Problem  | message: Str {
   empty_feature    | "this feature is empty"
   repeated_feature | "this claim has the same feature twice"
   hidden_line      | "this line has a break of an unusual kind within it. Type the break again"
+  unmet_mention    | "this feature mentions a claim that its own claim doesn't include. Add \"depends on\" to the heading, or else write out the part that you mean"
 }
 
 pub data Mistake { line: Int, problem: Problem }
@@ -40,7 +42,33 @@ pub fn parse(text: Str) -> Application {
     fail Mistake { line: at + 1, problem: :hidden_line }
   }
 
-  read_claims(lines_of(text))
+  lines = lines_of(text)
+  application = read_claims(lines)
+  if find_unmet_mention(application) is some(feature) {
+    fail Mistake { line: first_lines(lines)[feature], problem: :unmet_mention }
+  }
+
+  application
+}
+
+// Returns a feature that mentions claims of which its own claim includes none. That claim could be
+// called covered without their features.
+fn find_unmet_mention(application: Application) -> Size? {
+  application.features.find_where(feature => {
+    own = application.claims[feature.owner]
+    mentions.find_all(feature.wording).any(mention => {
+      not application.claims[..feature.owner].any(earlier => {
+        mention.is_met_by(earlier.label) and own.features.has_all(earlier.features)
+      })
+    })
+  })
+}
+
+// The number of the line on which each feature begins.
+fn first_lines(lines: [Line]) -> List<Int> {
+  List
+    .filled_by(lines.size, at => at + 1)
+    .filter(number => lines[number - 1].text.starts_with("- "))
 }
 
 // An editor may show what follows one of these breaks as a line of its own. If that were a feature,

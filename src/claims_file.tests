@@ -26,13 +26,13 @@ test "a claim inherits through every generation, and from several parents" {
 
 test "a feature can wrap, and have synonyms" {
   application = parse(
-    "\u{feff}# Filed 2026\r\nClaim 4/2\r\n- the salt of\r\n  claim 1,  at\r\n"
+    "\u{feff}# Filed 2026\r\nClaim 1\r\n- ice\r\nClaim 4/2 depends on 1\r\n- the salt of\r\n  claim 1,  at\r\n"
       + "  -5 °C\r\n  Also: NaCl; 1,2-diol;\r\n"
   )
-  expect application.features == [
+  expect application.features[1..] == [
     claims.Feature {
       name: "4/2.1",
-      owner: 0,
+      owner: 1,
       wording: "the salt of claim 1, at -5 °C",
       synonyms: ["nacl", "1,2-diol"],
     },
@@ -93,11 +93,11 @@ fn written_heading(label: Int, parents: [Int], style: u8) -> Text {
 }
 
 const feature_layouts: List<Str> = [
-  "- _ of claim 1",
-  "\t-  _ of\n\tclaim 1",
-  "- _\n\n# - ice\n  of claim 1",
-  "- _ of claim 1\n  also: brine; ice",
-  "- _\n  also: brine\n  of\n  claim 1",
+  "- _ of claim one",
+  "\t-  _ of\n\tclaim one",
+  "- _\n\n# - ice\n  of claim one",
+  "- _ of claim one\n  also: brine; ice",
+  "- _\n  also: brine\n  of\n  claim one",
 ]
 
 test "however the claims are laid out, each has all its features" (plan: Plan, is_crlf: Bool) {
@@ -111,7 +111,7 @@ test "however the claims are laid out, each has all its features" (plan: Plan, i
     for parent in parents { wordings.add_all(expected[parent - 1]) }
     for index, layout in planned.layouts {
       text.add(pick(feature_layouts, layout).replace("_", "salt {at}/{index}") + "\n")
-      _ = wordings.add("salt {at}/{index} of claim 1")
+      _ = wordings.add("salt {at}/{index} of claim one")
     }
 
     expected.push(wordings)

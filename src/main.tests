@@ -178,7 +178,8 @@ test "a claim that leaves out the one it mentions is refused, and mending it los
     write_file("case/claims.txt", claims.replace("Claim 2", "Claim 2 depends on 1"))
     program = start("0 of 2 claims")
     press(program, "w", "Wrote chart.md")
-    expect read_file("case/chart.md")?.contains("| Claim 2 | Not covered: 1.1 unfound | 1/2 |")
+    expect read_file("case/chart.md")
+        ?.contains("| Claim 2, with all of claim 1 | Not covered: 1.1 unfound | 1/2 |")
       == true
   })
 }
