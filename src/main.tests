@@ -1,9 +1,12 @@
 // These tests run the real main on a simulated machine.
+import json { Json }
+import tasks
 import extra/tui
 import server/scenarios {
   HostProcess, becomes_true, read_file, run_command, start_command, write_file,
 }
 import ./samples
+import ./verdicts_file
 
 const case_files: List<(Str, Str)> = [
   ("case/claims.txt", samples.claims_text),
@@ -181,5 +184,51 @@ test "a claim that leaves out the one it mentions is refused, and mending it los
     expect read_file("case/chart.md")
         ?.contains("| Claim 2, with all of claim 1 | Not covered: 1.1 unfound | 1/2 |")
       == true
+  })
+}
+
+// Opens a case with four questions, and waits for a second after the first one appears.
+fn with_four_questions(scene: fn(HostProcess)) {
+  scenarios.run(main, autostart: false, () => {
+    write_file("case/claims.txt", "Claim 1\n- a gel\n- glycerol\n- xanthan\n- water")
+    write_file(
+      "case/documents/a.txt",
+      "A gel.\n\nNo glycerol is used.\n\nXanthan is avoided.\n\nIt is free of water.",
+    )
+    program = start("A gel.")
+    _ = tasks.sleep(1s)
+    scene(program)
+  })
+}
+
+fn saved_verdicts() -> Text {
+  file = json.decode<SavedFile>(read_file("case/verdicts.json") else "")
+  file.verdicts.map(record => "{record.feature}: {record.verdict.name}").join(", ")
+}
+
+data SavedFile { verdicts: List<verdicts_file.Record> }
+SavedFile is Json
+
+test "keys that are typed ahead confirm nothing that she hasn't seen" with scenarios {
+  with_four_questions(program => {
+    program.type_text("yyyy")
+    _ = tasks.sleep(1s)
+    expect saved_verdicts() == "a gel: discloses"
+    expect screen(program).contains("No glycerol") and screen(program).contains("wasn't counted")
+    press(program, "n", "rejected")
+    expect saved_verdicts() == "a gel: discloses, glycerol: does_not"
+  })
+}
+
+test "a held key gives one verdict, and presses that are apart give one each" with scenarios {
+  (presses, gap, expected) = each((60, 1s / 30, 1), (4, 500ms, 4))
+  with_four_questions(program => {
+    for _ in 0..presses {
+      program.type_text("y")
+      _ = tasks.sleep(gap)
+    }
+
+    _ = tasks.sleep(1s)
+    expect saved_verdicts().count("discloses") == expected
   })
 }
