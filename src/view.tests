@@ -3,7 +3,7 @@ import system { FakeDisk }
 import ./case { Case }
 import ./folder
 import ./samples
-import ./verdicts { Verdicts }
+import ./verdicts { Question, Verdicts }
 
 with Fs, Disk, FileInfo, FileControl = FakeDisk.new()
 
@@ -21,6 +21,17 @@ fn Desk.press(edit self, keys: Str) -> Text {
   Desk { app, session } = edit self
   session.send_keys(keys)
   session.render((edit provider) => with ui.View = edit provider { show(edit app) }).text()
+}
+
+// Lets time pass, with a frame for each timer, as the real event loop does.
+fn Desk.wait(edit self, time: Duration) {
+  var left = time
+  while left > 0ms {
+    step = min(@session.next_timeout() else left, left)
+    @session.advance(step)
+    left -= step
+    _ = @press("")
+  }
 }
 
 fn shows(screen: Str, parts: [Str]) -> Bool { parts.all(part => screen.contains(part)) }
@@ -196,6 +207,49 @@ test "whatever she presses, only a verdict key gives a verdict, on the passage t
     }
 
     expect folder.load_verdicts(".", desk.app.review.case).verdicts.list() == after.list()
+  }
+}
+
+// She waits and presses a key, and a y may arrive along with it.
+type Step { pause: u8, key: u8, has_yes: Bool }
+type Steps = List<Step> where it.size <= 30
+
+const pauses: List<Duration> = [0ms, 33ms, 100ms, 199ms, 205ms, 205ms, 1s, 1s]
+
+fn Desk.shown(edit self) -> Question? {
+  if @press("").contains("Does this") { @app.review.asked() } else { none }
+}
+
+test "a verdict key counts just when its question has been shown for a fifth of a second" (
+  steps: Steps,
+) {
+  // `age` is the time since the question appeared, or since a key was dropped.
+  var desk = Desk(), shown = desk.shown(), age = 0ms
+  for step in steps {
+    pause = pauses[step.pause % pauses.size]
+    desk.wait(pause)
+    age += pause
+
+    before = desk.app.review.verdicts
+    events = desk.session.active_events()
+    event = events[step.key % events.size]
+    desk.session.send_event(event)
+    if step.has_yes { desk.session.send_keys("y") }
+    judged = replace(edit shown, desk.shown())
+
+    after = desk.app.review.verdicts
+    for (question, _) in before.list() + after.list() {
+      if before.get(question) == after.get(question) or event is :key(:char('u'), _) { continue }
+      expect question == judged and age >= 200ms
+    }
+
+    gives_verdict = event is :key(:char('y' | 'p' | 'n'), :plain)
+    if gives_verdict and judged is some(question) and age >= 205ms {
+      expect after.get(question) is not none
+    }
+
+    is_dropped = (gives_verdict or event is :key(:char('x'), :plain)) and age <= 200ms
+    if shown != judged or is_dropped or step.has_yes { age = 0ms }
   }
 }
 
