@@ -3,6 +3,10 @@
 ## Open questions about the spec
 - **Is "claim 1 or claim 2" one mention or two?** Each "claim" with a number begins a mention, so it's
   two, and the claim has to include both. "Claim 1 or 2" is one.
+- **Is a fifth of a second enough against a held key?** Many keyboards pause for longer than that
+  before they begin to repeat. The first repeat then counts, for the next question, and the rest don't.
+- **Must the passage itself be in view?** The wait begins when the question is drawn, even if a small
+  window or a long feature leaves some or all of the passage to be scrolled to.
 - **Does an overlapping range disclose a feature?** That's a legal judgment, so the program only
   shows how the ranges lie, and counts whatever the examiner confirms.
 - **May a claim depend on "claim 2 or 3"?** The spec speaks only of claims that include all the
@@ -18,8 +22,6 @@
 - **Should a number be a point unless it's marked as a limit?** It is, so a limit in unknown words, such
   as "NMT 5%" or "tops out at 12%", is drawn as a value. Drawing points only after known words, such as
   "contains" or "at", would stop that, and lose many real values. README.md lists the other misses.
-- **Should keys that are typed ahead count?** They do, so a held `y` confirms passages as fast as they
-  come, and `u` takes them back. Dropping such keys would guard rule 3, and slow a quick examiner.
 - **May `also:` run on to a second line?** It can't: that line continues the feature's wording. It could
   be refused instead.
 - **Should a paragraph's number count in the middle of a line?** It doesn't, since it may be a citation.
@@ -41,6 +43,7 @@
 9. A range that's drawn has every end that its wording gives it, on the screen and in the chart alike.
 10. No claim is called fully covered while it leaves out the claim that its own wording refers to.
 11. Mending my claims file's headings loses none of my saved verdicts.
+12. No verdict is recorded on a passage that wasn't on my screen before I pressed the key.
 
 ## Other rules
 ### Claims and documents
@@ -67,6 +70,8 @@
   those that would give a covered claim another document, then the rest, and last the skipped ones.
 - One confirmed passage ends the questions about that feature in that document.
 - Skips and undo last for one sitting.
+- The wait for a verdict key begins again whenever a question comes back to the screen, as after `u`,
+  `b` or `c`. A passage's preview in `b` doesn't count toward it.
 
 ### Ranges
 - "5 to 10" and "between 5 and 10" include both ends. "Less than" and "more than" leave the end out.

@@ -52,6 +52,10 @@ one" or "the foregoing claims".
 | Up, Down, Esc | Scroll a long question, and go back |
 | `w` `q` | Write the chart, and quit |
 
+`y`, `p`, `n` and `x` count only once their question has been on the screen for a fifth of a second.
+One that comes sooner is dropped, the screen says so, and the wait starts again, so keys that are held
+or typed ahead can't run through the queue. Other keys don't wait.
+
 The search goes by words, and can miss a passage, so use `b` before you rely on "unfound". Every
 range of the right kind in a passage is drawn, whichever ingredient it's about. NOTES.md says how
 ranges are read.

@@ -13,6 +13,12 @@ pub data Notice { text: Text = "", is_warning: Bool = false }
 
 pub type Screen = question | overview | passages(Picker, is_from_overview: Bool)
 
+// A question that's on the screen, and when the wait for a verdict on it began.
+pub data Sighting { question: Question, since: Duration }
+
+// A verdict key that comes sooner than this was pressed before she could see the question.
+const time_to_see = 200ms
+
 pub type App {
   path: Path,
   pub readonly review: Review,
@@ -20,6 +26,8 @@ pub type App {
   pub readonly notice: Notice,
   pub screen: Screen = :question,
   pub cursor: Cursor = Cursor {},
+  sighting: Sighting? = none,
+  pub readonly wait_count: Size = 0,
 }
   // No other command changes a verdict.
   claim every method except [answer, undo, commit] {
@@ -45,14 +53,38 @@ pub fn App.new(take path: Path, take review: Review, take unmatched: List<Record
   App { path, review, unmatched: Frozen.of(unmatched), notice }
 }
 
+// No verdict key counts until `mark_drawn` is next called, and then `time_to_see` has passed.
+pub fn App.restart_wait(edit self) {
+  @sighting = none
+  @wait_count += 1
+}
+
+pub fn App.mark_drawn(edit self, question: Question, now: Duration) {
+  @sighting = Sighting { question, since: now }
+}
+
 // Gives a verdict on the question that's on the screen, or with none, withdraws its verdict.
-pub fn App.answer(edit self, verdict: Verdict?) {
+pub fn App.answer(edit self, verdict: Verdict?, now: Duration) {
   claim every each: Question {
     @review.verdicts.get(each) == (old @review).verdicts.get(each)
       or ((old @review).asked() == each and @review.verdicts.get(each) == verdict)
   }
 
   question = @review.asked() else return
+  is_seen =
+    @sighting is some(seen) and seen.question == question and now - seen.since >= time_to_see
+  if not is_seen {
+    @restart_wait()
+    @notice = Notice {
+      text: "A key came too soon for this question, and wasn't counted.",
+      is_warning: true,
+    }
+
+    return
+  }
+
+  if verdict is none and @review.verdicts.get(question) is none { return }
+
   var next = @review
   next.answer(verdict)
   @commit(next, receipt(@review, question, verdict))

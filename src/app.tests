@@ -8,7 +8,11 @@ test "a power cut loses no verdict that was accepted" {
   case = samples.gel_case()
   var app = App(".", Review(case, Verdicts.new()), [])
   Disk.power_loss_after = each(0..18)
-  for _ in 0..3 { app.answer(:discloses) }
+  for _ in 0..3 {
+    app.mark_drawn(app.review.asked() else panic("the case has more questions"), 0s)
+    app.answer(:discloses, 1s)
+  }
+
   Disk.restart(each(0..10))
 
   // The one that was being saved may have reached the disk too.

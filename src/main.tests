@@ -25,9 +25,13 @@ fn screen(program: HostProcess) -> Text {
   pane.frame(0).text()
 }
 
-// Types the keys, and waits for the screen to show the text.
+// Types the keys, with time to read before each, and waits for the screen to show the text.
 fn press(program: HostProcess, keys: Str, expected: Str) {
-  program.type_text(keys)
+  for key in keys.chars {
+    _ = tasks.sleep(300ms)
+    program.type_text("{key}")
+  }
+
   expect becomes_true(1s, () => screen(program).contains(expected))
 }
 
@@ -89,7 +93,7 @@ test "a verdict on the screen survives a kill, and the next run goes on from it"
 test "a second copy can't open a case that's being worked on" with scenarios {
   with_case(() => {
     first = start("glycerol")
-    first.type_text("y")
+    press(first, "y", "confirmed")
     expect refusal("case") == "claimchart: this case is already open in another window\n"
     press(first, "y", "1 of 3 claims")
   })

@@ -15,6 +15,7 @@ const roomy_rows = 30
 const next_rows = 4
 
 pub fn show(edit app: App) {
+  time_question(edit app)
   title_bar(app.review)
   match app.screen {
     :question => queue_screen(edit app)
@@ -24,6 +25,17 @@ pub fn show(edit app: App) {
 
   ui.text(app.notice.text, style: if app.notice.is_warning { styles.bad } else { styles.good })
   ui.key_help()
+}
+
+// Starts the wait for a verdict once the question is drawn. Saving and drawing can be slow, and
+// keys that pile up meanwhile mustn't count, so it's started by a timer, which comes after the
+// frame.
+fn time_question(edit app: App) {
+  shown = if app.screen is :question { app.review.asked() } else { none }
+  if ui.has_changed("shown", "{[shown]}") { app.restart_wait() }
+  if shown is some(question) and ui.after("wait {app.wait_count}", 1ms) {
+    app.mark_drawn(question, ui.elapsed())
+  }
 }
 
 fn title_bar(review: Review) {
@@ -90,7 +102,7 @@ fn leaving_keys(edit app: App) {
 }
 
 fn verdict_keys(edit app: App) {
-  claim before App.answer(_, verdict) {
+  claim before App.answer(_, verdict, _) {
     match verdict {
       some(:discloses) => last ui.is_pressed(key: :char('y')) returned true
       some(:partly) => last ui.is_pressed(key: :char('p')) returned true
@@ -101,13 +113,13 @@ fn verdict_keys(edit app: App) {
 
   claim before App.undo(_) { last ui.is_pressed(key: :char('u')) returned true }
 
+  now = ui.elapsed()
   if app.review.asked() is not none {
-    if ui.is_pressed(:char('y'), help: "yes") { app.answer(:discloses) }
-    if ui.is_pressed(:char('p'), help: "in part") { app.answer(:partly) }
-    if ui.is_pressed(:char('n'), help: "no") { app.answer(:does_not) }
+    if ui.is_pressed(:char('y'), help: "yes") { app.answer(:discloses, now) }
+    if ui.is_pressed(:char('p'), help: "in part") { app.answer(:partly, now) }
+    if ui.is_pressed(:char('n'), help: "no") { app.answer(:does_not, now) }
+    if ui.is_pressed(:char('x')) { app.answer(none, now) }
   }
 
-  is_judged = app.review.asked() is some(question) and app.review.verdicts.get(question) is not none
-  if is_judged and ui.is_pressed(:char('x')) { app.answer(none) }
   if ui.is_pressed(:char('u'), help: "undo") { app.undo() }
 }

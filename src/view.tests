@@ -16,8 +16,22 @@ fn Desk.new(size: (Int, Int) = (80, 24), take case: Case = samples.gel_case()) -
   desk
 }
 
-// Types the keys, and returns the text on the screen.
+// Types the keys, with time to read before each verdict, and returns the text on the screen.
 fn Desk.press(edit self, keys: Str) -> Text {
+  var start = 0
+  for at, key in keys.bytes {
+    if key is 'y' | 'p' | 'n' | 'x' {
+      _ = @send(keys[start..at])
+      @wait(1s)
+      start = at
+    }
+  }
+
+  @send(keys[start..])
+}
+
+// Sends the keys all at once, and returns the text on the screen.
+fn Desk.send(edit self, keys: Str) -> Text {
   Desk { app, session } = edit self
   session.send_keys(keys)
   session.render((edit provider) => with ui.View = edit provider { show(edit app) }).text()
@@ -30,7 +44,7 @@ fn Desk.wait(edit self, time: Duration) {
     step = min(@session.next_timeout() else left, left)
     @session.advance(step)
     left -= step
-    _ = @press("")
+    _ = @send("")
   }
 }
 
@@ -62,8 +76,28 @@ test "each key gives its own verdict, until the queue is empty" {
 
 test "a paste isn't a verdict" {
   var desk = Desk()
-  _ = desk.press("\x1b[200~yyy\x1b[201~")
+  desk.wait(1s)
+  _ = desk.send("\x1b[200~yyy\x1b[201~")
   expect desk.app.review.verdicts.list().is_empty()
+}
+
+test "a key that comes too soon is dropped, says so, and starts the wait again" {
+  var desk = Desk()
+  desk.wait(150ms)
+  expect desk.send(each("y", "p", "n", "x")).contains("wasn't counted")
+  desk.wait(150ms)
+  _ = desk.send("y")
+  desk.wait(1s)
+  expect desk.app.review.verdicts.list().is_empty()
+  expect desk.send("y").contains("1.1 in D2: confirmed.")
+}
+
+test "other keys don't wait, and don't make her wait again for the same question" {
+  var desk = Desk()
+  expect desk.send("s").contains("Skipped")
+  desk.wait(1s)
+  expect desk.send("{each("w", "u", "x")}y").contains(": confirmed.")
+  expect desk.send("u").contains("Undone.")
 }
 
 test "a tall window shows the next questions too" {
@@ -187,6 +221,7 @@ test "whatever she presses, only a verdict key gives a verdict, on the passage t
 ) {
   var desk = Desk(), screen = desk.press("")
   for choice in choices.first_items(40) {
+    desk.wait(1s)
     events = desk.session.active_events()
     event = events[choice % events.size]
     before = desk.app.review.verdicts

@@ -1,5 +1,6 @@
 """Runs the built program, $PROGRAM, on a pseudo-terminal, for the scripts in this folder."""
 import fcntl
+import json
 import os
 import pty
 import re
@@ -7,8 +8,10 @@ import select
 import struct
 import subprocess
 import termios
+from pathlib import Path
 
 ROWS, COLUMNS = 30, 100
+TIME_TO_READ = 0.4  # Seconds. The program asks for 0.2.
 
 
 def screen_text(output):
@@ -35,6 +38,7 @@ class Program:
         command = [os.environ["PROGRAM"], folder]
         self.process = subprocess.Popen(command, stdin=terminal, stdout=terminal)
         os.close(terminal)
+        self.folder = folder
         self.output = b""
 
     def read(self):
@@ -54,6 +58,21 @@ class Program:
             output = self.read()
             assert output, f"it ended without showing {expected!r}: {screen_text(self.output)}"
             self.output += output
+
+    def confirm(self, count):
+        """Says yes to this many questions, leaving each on the screen for long enough."""
+        for _ in range(count):
+            while select.select([self.keyboard], [], [], TIME_TO_READ)[0]:
+                assert self.process.poll() is None, screen_text(self.output)
+                self.output += self.read()
+            before = self.saved_verdicts()
+            os.write(self.keyboard, b"y")
+            self.output += self.read()
+            assert self.saved_verdicts() == before + 1, screen_text(self.output)
+
+    def saved_verdicts(self):
+        path = Path(self.folder, "verdicts.json")
+        return len(json.loads(path.read_text())["verdicts"]) if path.exists() else 0
 
     def quit(self, keys="q"):
         os.write(self.keyboard, keys.encode())

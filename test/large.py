@@ -36,7 +36,8 @@ def work_through(name, answers):
 
     program = Program(name)
     timed("start", lambda: program.press("", "0 of 100 claims"))
-    timed(f"{answers} verdicts", lambda: program.press("y" * answers + "c", "no likely passage"))
+    timed(f"{answers} verdicts, with pauses", lambda: program.confirm(answers))
+    timed("overview", lambda: program.press("c", "no likely passage"))
     timed("passages", lambda: program.press("\x1b[B\r", "Type to search"))
     timed("search", lambda: program.press("zzz", "· 0 passages"))
     program.press("\x1b", "no likely passage")

@@ -11,13 +11,15 @@ shutil.copytree(example, "case", ignore=shutil.ignore_patterns("verdicts.json", 
 
 program = Program("case")
 program.press("", "broader")
-program.press("yyy", "With a yes, D1 fully covers claim 1.")
+program.confirm(3)
+program.press("", "With a yes, D1 fully covers claim 1.")
 program.quit()
 assert "Fully covered" not in Path("case/chart.md").read_text()
 
 program = Program("case")
 program.press("", "With a yes, D1 fully covers claim 1.")
-program.press("y", "1 of 5 claims fully covered")
+program.confirm(1)
+program.press("", "1 of 5 claims fully covered")
 program.quit()
 assert "| Claim 1 | Fully covered by D1 | 4/4 | 0/4 |" in Path("case/chart.md").read_text()
 saved = json.loads(Path("case/verdicts.json").read_text())["verdicts"]
