@@ -37,6 +37,7 @@ class Program:
         fcntl.ioctl(terminal, termios.TIOCSWINSZ, struct.pack("4H", ROWS, COLUMNS, 0, 0))
         command = [os.environ["PROGRAM"], folder]
         self.process = subprocess.Popen(command, stdin=terminal, stdout=terminal)
+        self.terminal_name = os.ttyname(terminal)
         os.close(terminal)
         self.folder = folder
         self.output = b""
