@@ -9,6 +9,7 @@ import system
 import terminal
 import extra/term_ui as ui
 import ./app { App }
+import ./backlog { Backlog }
 import ./folder
 import ./review { Review }
 import ./view
@@ -28,9 +29,13 @@ const time_to_stop = 5s
 // Takes over the terminal, runs the view until it ends, and then puts the terminal back.
 fn run_on_screen(edit app: App) -> ui.Ending {
   (ending, received) = terminal.full_screen(time_to_stop, screen => with ScreenIo = screen.io() {
-    ui.run(edit app, (edit draft, edit provider) => with ui.View = edit provider {
-      view.show(edit draft)
-    })
+    with Backlog = backlog.Frames {} {
+      with ScreenIo = backlog.Watcher {} {
+        ui.run(edit app, (edit draft, edit provider) => with ui.View = edit provider {
+          view.show(edit draft, is_stalled: not Backlog.is_empty())
+        })
+      }
+    }
   })
 
   // If a signal stopped the program, it exits by that signal once main has returned.

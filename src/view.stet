@@ -14,8 +14,9 @@ import ./styles
 const roomy_rows = 30
 const next_rows = 4
 
-pub fn show(edit app: App) {
-  time_question(edit app)
+// The terminal `is_stalled` if it has yet to take an earlier frame.
+pub fn show(edit app: App, is_stalled: Bool = false) {
+  time_question(edit app, is_stalled)
   title_bar(app.review)
   match app.screen {
     :question => queue_screen(edit app)
@@ -30,11 +31,11 @@ pub fn show(edit app: App) {
 // Starts the wait for a verdict once the question is drawn. Saving and drawing can be slow, and
 // keys that pile up meanwhile mustn't count, so it's started by a timer, which comes after the
 // frame.
-fn time_question(edit app: App) {
+fn time_question(edit app: App, is_stalled: Bool) {
   shown = if app.screen is :question { app.review.asked() } else { none }
   if ui.has_changed("shown", "{[shown]}") { app.restart_wait() }
   if shown is some(question) and ui.after("wait {app.wait_count}", 1ms) {
-    app.mark_drawn(question, ui.elapsed())
+    if is_stalled { app.restart_wait() } else { app.mark_drawn(question, ui.elapsed()) }
   }
 }
 
