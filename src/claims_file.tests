@@ -73,6 +73,12 @@ test "a feature isn't lost in a comment or a synonym that ends with an unusual b
   expect parse("Claim 1\n- salt\n{line}{end}\n- ice").features.size == 2
 }
 
+test "a wrapped line of names doesn't become part of the feature" {
+  expect mistake("Claim 1\n- a gel\n  also: jelly;\n  paste")?.0 == 4
+  feature = parse("Claim 1\n- a gel\n  with glycerol\n  also: jelly\n  also: paste").features[0]
+  expect feature.wording == "a gel with glycerol" and feature.synonyms == ["jelly", "paste"]
+}
+
 test "any text is read or refused" (text: Text) { _ = mistake("Claim 1\n{text}") }
 
 // A claim to write out. Each bit of `parents` picks an earlier claim, and `layouts` has a byte for
