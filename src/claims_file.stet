@@ -201,6 +201,7 @@ fn is_label(word: Str) -> Bool {
 
 fn read_features(lines: [Line], first: Int) -> List<NewFeature> {
   claim if succeeds { has_wordings(result, wordings(lines)) }
+  claim if succeeds { has_names_last(lines) }
 
   var features = List<NewFeature>()
   for at, line in lines {

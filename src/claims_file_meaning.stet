@@ -38,6 +38,7 @@ spec fn states(application: Application, at: Int, lines: [Line]) -> Bool {
   (some(stated), some(heading)) = (application.claims.get(at), lines.first()) else return false
   written = wordings(lines[1..])
   is_headed(application.claims, stated.label, stated.parents, heading_words(heading.text))
+    and has_names_last(lines[1..])
     and stated.own.size == written.size
     and every index, feature in stated.own {
       application.features.get(feature) is some(found) and found.wording.bytes == written[index]
@@ -83,6 +84,23 @@ spec fn wordings(lines: [Line]) -> [[u8]] {
   latest = earlier.last() else return [line]
   earlier.with_item_at(earlier.size - 1, latest + " " + line)
 }
+
+// Below "also:" and above the next dash, there's nothing that would be taken for wording.
+spec fn has_names_last(lines: [Line]) -> Bool {
+  every at, line in lines {
+    if ends_in_names(lines[..at]) {
+      line.text.is_empty() or line.text.starts_with("- ") or gives_names(line)
+    }
+  }
+}
+
+// The last feature of these lines has had an "also:".
+spec fn ends_in_names(lines: [Line]) -> Bool {
+  line = lines.last() else return false
+  not line.text.starts_with("- ") and (gives_names(line) or ends_in_names(lines[..lines.size - 1]))
+}
+
+spec fn gives_names(line: Line) -> Bool { line.text.bytes.lower_ascii().starts_with("also:") }
 
 spec fn has_wordings(features: [NewFeature], written: [[u8]]) -> Bool {
   features.size == written.size
