@@ -22,8 +22,6 @@
 - **Should a number be a point unless it's marked as a limit?** It is, so a limit in unknown words, such
   as "NMT 5%" or "tops out at 12%", is drawn as a value. Drawing points only after known words, such as
   "contains" or "at", would stop that, and lose many real values. README.md lists the other misses.
-- **May `also:` run on to a second line?** It can't: that line continues the feature's wording. It could
-  be refused instead.
 - **Should a paragraph's number count in the middle of a line?** It doesn't, since it may be a citation.
   So a document that has lost its line breaks, or has only CRs, is all cited by its first number.
 - **Should a passage that a document repeats be cited at each place?** It's cited only at the first,

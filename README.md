@@ -34,7 +34,8 @@ Its one argument is a case's folder:
     Claim 2 depends on 1
     - a pH of 5.5 to 6.5
 
-`also:` gives other names to search for. A claim can include several, as in `Claim 4 depends on 2 and 3`.
+`also:` gives other names to search for. Each line of names begins with it, and wording that comes
+after it is refused. A claim can include several others, as in `Claim 4 depends on 2 and 3`.
 
 A feature may mention claims, as in "the gel of claim 1 or 2" or "claims 1 to 3". For each mention,
 its own claim has to include at least one of them, directly or through others, or the file is
@@ -89,8 +90,8 @@ spell out the terms.
 **Reading claims.txt**
 - If the file is accepted, each heading gives one claim, which depends on exactly the claims that the
   heading numbers. Each dash below it gives one feature, with all of its wording. Only comments, blank
-  lines and `also:` lines are left out. Tidying a line's spaces, telling whether it's indented, and
-  accepting a good file are only tested.
+  lines and `also:` lines are left out, and no wording comes from below the feature's `also:` line.
+  Tidying a line's spaces, telling whether it's indented, and accepting a good file are only tested.
 
 **Coverage**
 - A claim is found fully covered by a document exactly when that one document has a confirmed

@@ -27,6 +27,7 @@ pub table Problem  | message: Str {
   empty_feature    | "this feature is empty"
   repeated_feature | "this claim has the same feature twice"
   hidden_line      | "this line has a break of an unusual kind within it. Type the break again"
+  late_wording     | "a feature's wording goes before \"also:\", and each line of names begins with \"also:\""
   unmet_mention    | "this feature mentions a claim that its own claim doesn't include. Add \"depends on\" to the heading, or else write out the part that you mean"
 }
 
@@ -203,27 +204,38 @@ fn read_features(lines: [Line], first: Int) -> List<NewFeature> {
   claim if succeeds { has_wordings(result, wordings(lines)) }
   claim if succeeds { has_names_last(lines) }
 
-  var features = List<NewFeature>()
+  var features = List<NewFeature>(), has_names = false
   for at, line in lines {
     invariant has_wordings(features, wordings(lines[..at]))
+    invariant has_names_last(lines[..at]) and has_names == ends_in_names(lines[..at])
 
-    add_line(edit features, line) catch problem { fail Mistake { line: first + at, problem } }
+    add_line(edit features, edit has_names, line) catch problem {
+      fail Mistake { line: first + at, problem }
+    }
   }
 
   features
 }
 
-fn add_line(edit features: List<NewFeature>, line: Line) {
+// The latest feature `has_names` once it has had an "also:", even an empty one.
+fn add_line(edit features: List<NewFeature>, edit has_names: Bool, line: Line) {
   if line.text.is_empty() { return }
   if line.text == "-" { fail Problem.empty_feature }
-  if line.text.strip_prefix("- ") is some(wording) { return features.push(NewFeature { wording }) }
+  if line.text.strip_prefix("- ") is some(wording) {
+    has_names = false
+    return features.push(NewFeature { wording })
+  }
+
   if not line.is_indented or features.is_empty() { fail Problem.unknown_line }
 
   edit feature = features[features.size - 1]
   if line.text.lower_ascii().strip_prefix("also:") is some(names) {
+    has_names = true
     feature.synonyms.append(names.split(';').filter_map(name => {
       if name.is_blank() { none } else { Text(name.trim()) }
     }))
+  } else if has_names {
+    fail Problem.late_wording
   } else {
     feature.wording.add(" {line.text}")
   }

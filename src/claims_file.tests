@@ -50,6 +50,7 @@ test "each mistake is refused, with its line" {
   expect mistake("- water") == (1, :unknown_line)
   expect mistake("Claim 1\n  water") == (2, :unknown_line)
   expect mistake(first + "and salt") == (3, :unknown_line)
+  expect mistake(first + "  Also:\n\n# ice\n  brine") == (6, :late_wording)
   expect mistake(first + "-") == (3, :empty_feature)
   expect mistake(first + "- water") == (1, :repeated_feature)
   expect mistake(first + "Claim 1\n- salt") == (3, :repeated_claim)
@@ -103,7 +104,7 @@ const feature_layouts: List<Str> = [
   "\t-  _ of\n\tclaim one",
   "- _\n\n# - ice\n  of claim one",
   "- _ of claim one\n  also: brine; ice",
-  "- _\n  also: brine\n  of\n  claim one",
+  "- _\n  of\n  claim one\n  also: brine\n  also: ice",
 ]
 
 test "however the claims are laid out, each has all its features" (plan: Plan, is_crlf: Bool) {
