@@ -222,3 +222,21 @@ test "\"for example\" doesn't make a range the number of an example" {
   expect bars(glycerol, "It has glycerol, for example 8 to 12 wt%") == "inside"
   expect bars(glycerol, "It has glycerol, for example 8 wt% or more and 12 wt% or less") == "inside"
 }
+
+fn warnings(wording: Str, passage: Str) -> List<Text> {
+  compare(wording, passage)
+    .flat_map(each => each.disclosed.flat_map(found => cautions(each.claimed, found.quantity)))
+}
+
+test "ppm by mole is compared as a percentage by moles is" {
+  (by_weight, by_moles) = ("0.01 to 0.05 wt% water", "0.01 to 0.05 mol% water")
+  passage = "It has 200 to 300 ppm by mole of water"
+  expect bars(by_weight, passage) == ""
+  expect bars(by_moles, passage) == "inside" and warnings(by_moles, passage).is_empty()
+
+  plain = "It has 200 to 300 ppm of water"
+  for wording in [by_weight, by_moles] {
+    expect bars(wording, plain) == "inside"
+    expect warnings(wording, plain) == ["only one side says by weight, volume or moles"]
+  }
+}
