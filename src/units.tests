@@ -121,3 +121,31 @@ test "the next sentence doesn't change the unit before it" {
     }
   }
 }
+
+test "a share that says what it's by is of that kind, however small its parts are" {
+  wholes: List<(Str, Int)> = [
+    ("%", 100),
+    ("percent", 100),
+    ("ppm", 1_000_000),
+    ("parts per million", 1_000_000),
+    ("ppb", 1_000_000_000),
+    ("parts per billion", 1_000_000_000),
+  ]
+  bases: List<(Measure, List<Str>)> = [
+    (:weight_share, ["wt", "weight", "mass"]),
+    (:volume_share, ["vol", "volume"]),
+    (:mole_share, ["mol", "mole", "moles", "molar"]),
+  ]
+  frame = each("_ by #", "_ (by #)", "_ #", "_ (#)", "# _", "#-_", "_ on a # basis")
+  for (sign, whole) in wholes {
+    for (measure, words) in bases {
+      for word in words {
+        written = "{whole} {frame.replace("_", sign).replace("#", word)}"
+        expect (written, read_unit(Tokens(written), 1)?.0.measure) == (written, measure)
+        expect amount(written).1.compare(Fraction(100)) == 0
+      }
+    }
+
+    expect measure_of("{sign} (mol/mol)") == :mole_share
+  }
+}
