@@ -75,8 +75,9 @@
 - "5 to 10" and "between 5 and 10" include both ends. "Less than" and "more than" leave the end out.
 - A range with only an upper limit starts at zero, unless it's a temperature or its unit is missing
   or unknown. A percentage by weight, volume or moles with only a lower limit stops at 100.
-- Percentages by weight, volume and moles aren't compared with each other. A plain % or ppm is
-  compared with any of them, with a warning. An unknown unit is compared only with the same word.
+- Shares by weight, volume and moles aren't compared with each other, whether they're in %, ppm or ppb.
+  A plain one is compared with any of them, with a warning. The basis has to stand next to the unit, so
+  "5 ppm of water by mole" is plain. An unknown unit is compared only with the same word.
 - Capitals count in a symbol, so mW isn't MW, and "Mbar" isn't mbar. Units such as "g L-1", "cm-1" and
   "g/10 min" are unknown ones, and aren't converted. So are "mm Hg", "mg KOH/g" and "% v/w".
 - A K straight after a number, or in a molecular weight, may mean thousands. So "77K" isn't drawn, but

@@ -53,18 +53,15 @@ pub proof fn converting_keeps_order(unit: Unit, a: Fraction, b: Fraction) {
 // Spellings are run together, with no spaces, points, hyphens or parentheses.
 const known_units = unit_table()
 
+// A measure, a factor, and the spellings that have them.
+type Row = (Measure, Text, Text)
+
 fn unit_table() -> Map<Text, Unit> {
-  rows: List<(Measure, Str, Str)> = [
-    (:share, "1", "% percent"),
-    (:share, "0.0001", "ppm partspermillion"),
-    (:share, "0.0000001", "ppb partsperbillion"),
-    (:weight_share, "1", percent_spellings("wt weight mass", "w/w wt/wt m/m")),
-    (:weight_share, "0.0001", "ppmw wtppm ppmbyweight ppmbymass"),
-    (:volume_share, "1", percent_spellings("vol volume", "v/v")),
-    (:volume_share, "0.0001", "ppmv ppmbyvolume"),
-    (:mole_share, "1", percent_spellings("mol mole molar", "mol/mol")),
+  rows: List<Row> = [
+    (:weight_share, "0.0001", "ppmw"),
+    (:volume_share, "0.0001", "ppmv"),
     (:mass_per_volume, "1000", "g/ml g/cm3 g/cc kg/l"),
-    (:mass_per_volume, "10", percent_spellings("", "w/v m/v wt/vol weight/volume")),
+    (:mass_per_volume, "10", share_spellings("% percent", "", "w/v m/v wt/vol weight/volume")),
     (:mass_per_volume, "1", "g/l mg/ml kg/m3 gramsperliter gramsperlitre"),
     (:mass_per_volume, "0.001", "mg/l μg/ml ug/ml mcg/ml"),
     (:mass_per_volume, "0.000001", "μg/l ug/l ng/ml"),
@@ -103,7 +100,7 @@ fn unit_table() -> Map<Text, Unit> {
   ]
 
   var units = Map<Text, Unit>()
-  for (measure, decimal, spellings) in rows {
+  for (measure, decimal, spellings) in share_rows() + rows {
     factor = Fraction.read(decimal) else panic("each factor is a decimal")
     for spelling in spellings.words() { units[spelling] = Unit { measure, factor } }
   }
@@ -119,12 +116,31 @@ fn unit_table() -> Map<Text, Unit> {
   units
 }
 
-// Makes "wt%", "% by weight", "percent (w/w)" and the like.
-fn percent_spellings(bases: Str, ratios: Str) -> Text {
+// Each size of share may be plain, or say what it's by.
+fn share_rows() -> List<Row> {
+  sizes: List<(Str, Str)> = [
+    ("1", "% percent"),
+    ("0.0001", "ppm partspermillion"),
+    ("0.0000001", "ppb partsperbillion"),
+  ]
+
+  var rows = List<Row>()
+  for (factor, signs) in sizes {
+    rows.push((:share, factor, signs))
+    rows.push((:weight_share, factor, share_spellings(signs, "wt weight mass", "w/w wt/wt m/m")))
+    rows.push((:volume_share, factor, share_spellings(signs, "vol volume", "v/v")))
+    rows.push((:mole_share, factor, share_spellings(signs, "mol mole moles molar", "mol/mol")))
+  }
+
+  rows
+}
+
+// Makes "wt%", "ppm by mole", "percent (w/w)" and the like.
+fn share_spellings(signs: Str, bases: Str, ratios: Str) -> Text {
   var spellings = ""
-  for sign in ["%", "percent"] {
+  for sign in signs.words() {
     for basis in bases.words() {
-      spellings.add(" {basis}{sign} {sign}{basis} {sign}by{basis}")
+      spellings.add(" {basis}{sign} {sign}{basis} {sign}by{basis} {sign}ona{basis}basis")
     }
 
     for ratio in ratios.words() { spellings.add(" {ratio}{sign} {sign}{ratio}") }
@@ -133,7 +149,7 @@ fn percent_spellings(bases: Str, ratios: Str) -> Text {
   spellings
 }
 
-// "percent (wt./vol.)" is the longest.
+// "percent (wt./vol.)" and "parts per million on a molar basis" are the longest.
 const max_unit_tokens = 7
 
 // Reads a unit, and returns the position after it. A compound unit that isn't in the table, such as

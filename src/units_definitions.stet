@@ -53,11 +53,11 @@ const wholes: List<(Str, Int)> = [
 fn as_share(spelling: Str) -> Definition? {
   (sign, whole) = try wholes.first_where(each => spelling.contains(each.0))
   percent = Fraction(100, whole)
-  match spelling.replace(sign, "").trim_prefix("by") {
+  match spelling.replace(sign, "").trim_prefix("by").trim_prefix("ona").trim_suffix("basis") {
     "" => (:share, percent)
     "w" | "wt" | "weight" | "mass" | "w/w" | "wt/wt" | "m/m" => (:weight_share, percent)
     "v" | "vol" | "volume" | "v/v" => (:volume_share, percent)
-    "mol" | "mole" | "molar" | "mol/mol" => (:mole_share, percent)
+    "mol" | "mole" | "moles" | "molar" | "mol/mol" => (:mole_share, percent)
     // It's grams in each millilitre.
     "w/v" | "m/v" | "wt/vol" | "weight/volume" => (:mass_per_volume, Fraction(1000, whole))
     else => none
