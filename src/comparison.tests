@@ -240,3 +240,14 @@ test "ppm by mole is compared as a percentage by moles is" {
     expect warnings(wording, plain) == ["only one side says by weight, volume or moles"]
   }
 }
+
+test "another quantity isn't taken for a pH" {
+  other = "The pH is adjusted and the HLB is 10 to 12"
+  expect bars("a pH of 9 to 13", other) == "" and bars("an HLB of 9 to 13", other) == "inside"
+  for passage in [
+    "The pH is adjusted with soda and is then 10 to 12",
+    "The pH of the gel, at 25 °C, is 10 to 12",
+  ] {
+    expect bars("a pH of 9 to 13", passage) == "inside"
+  }
+}
