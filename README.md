@@ -83,6 +83,17 @@ bar. It can still miss:
 It can also leave out a real value that shares its clause with such a word, as in "the maximum yield
 is reached at 12 wt%". No bar doesn't mean no disclosure.
 
+## Which numbers are a pH
+"pH" gives its meaning to the numbers with no unit that follow it in its sentence, but doesn't reach
+into a clause that has a new subject. That's a comma or a conjunction, then a name, and then a verb or
+"of" and a number. So "the pH is adjusted and the HLB is 10 to 12" has no pH range, and "the pH is
+adjusted with soda and is then 10 to 12" has one. "Molecular weight" is read in the same way.
+
+This too goes by lists of words. Another quantity is still taken for a pH if no comma or conjunction
+comes before it, as in "the pH is adjusted to give an HLB of 10 to 12", if its verb isn't a known one,
+or if a comma parts it from its verb. And a real pH is read as a number with no unit after a subject
+that only restates it, as in "the pH is measured and the result is 10 to 12".
+
 ## What's proved
 Each proof is about the calls that finish, so none rules out a crash. The files named `*_meaning.stet`
 spell out the terms.
@@ -131,7 +142,7 @@ spell out the terms.
 
 The rest of rules 8 and 9 in NOTES.md is only tested: the lists of words, a mark that reaches past a
 comma or another number, asides, inequalities, choices of ends, denials, excluded ends, and ends that
-can't be read. So is that an ordinary range gets a bar at all.
+can't be read. So is that an ordinary range gets a bar at all, and which numbers are a pH.
 
 **The queue**
 - Among the questions that she hasn't skipped, one that could complete a claim comes before one that

@@ -9,6 +9,7 @@ part quantities_inequalities
 part quantities_joins
 part quantities_limits
 part quantities_meaning
+part quantities_subjects
 
 import ./fraction { Fraction, is_below, product_of, sum_of }
 import ./prose
@@ -66,11 +67,15 @@ fn read_all(text: Tokens) -> List<Reading> {
     }
   }
 
-  var found = List<Reading>(), subject: Measure? = none, is_subject_used = false, at = 0
+  var found = List<Reading>(), at = 0
+  var subject: Measure? = none, named_at = 0, is_subject_used = false
   while at < text.all.size {
     if can_start(text, at) and read_phrase(text, at) is some(phrase) {
       if phrase.has_letter and is_subject_used { subject = none }
-      for inner in at..phrase.next { subject = named_measure(text, inner) else subject }
+      for inner in at..phrase.next {
+        if named_measure(text, inner) is some(named) { (subject, named_at) = (named, inner) }
+      }
+
       if subject is not none and phrase.quantity(text, at, subject)?.measure == subject {
         is_subject_used = true
       }
@@ -83,8 +88,10 @@ fn read_all(text: Tokens) -> List<Reading> {
     // A subject lasts through "pH of 5 to 6, preferably 5.5", but not into "and an HLB of 12".
     word = text.word(at)
     if named_measure(text, at) is some(named) {
-      (subject, is_subject_used) = (named, false)
-    } else if word is "." | ";" or (is_subject_used and is_name(text, at)) {
+      (subject, named_at, is_subject_used) = (named, at, false)
+    } else if word is "." | ";"
+        or (is_subject_used and is_name(text, at))
+        or (subject is not none and brings_new_subject(text, at, named_at)) {
       subject = none
     }
 
