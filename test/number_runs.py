@@ -1,0 +1,24 @@
+#!/usr/bin/env python3
+"""Opens documents that hold a very long run of numbers."""
+import tempfile
+import time
+from pathlib import Path
+
+from driver import Program
+
+
+def seconds_to_open(run):
+    case = Path(tempfile.mkdtemp(dir="."))
+    (case / "documents").mkdir()
+    (case / "claims.txt").write_text("Claim 1\n- a gel with 5 to 10 wt% glycerol\n")
+    (case / "documents/a.txt").write_text(f"A gel with glycerol {run} wt%.")
+    start = time.monotonic()
+    program = Program(case)
+    program.press("", "A gel with glycerol")
+    seconds = time.monotonic() - start
+    program.quit()
+    return seconds
+
+
+seconds = seconds_to_open(" ".join(["123"] * 40_000))
+assert seconds < 3, f"40,000 three-digit numbers took {seconds:.1f} s"
