@@ -22,3 +22,12 @@ def seconds_to_open(run):
 
 seconds = seconds_to_open(" ".join(["123"] * 40_000))
 assert seconds < 3, f"40,000 three-digit numbers took {seconds:.1f} s"
+
+# Four-digit numbers are never joined into one numeral, so they set the pace for every other run.
+usual = seconds_to_open(" ".join(["1234"] * 40_000))
+for numbers in [["123"], ["100", "000"], ["012"], ["12"], ["1.5", "123"], ["1,234"]]:
+    for gap in [" ", "\t", ",", "."]:
+        seconds = seconds_to_open(gap.join(numbers * (40_000 // len(numbers))))
+        report = f"{numbers} with {gap!r}: {seconds:.2f} s, against {usual:.2f} s"
+        print(report)
+        assert seconds < 3 * usual + 1, report
