@@ -69,16 +69,17 @@ fn plain_spelling(text: Str) -> Text {
 
 // A numeral runs on over a point or a comma between digits, and over a space before three digits.
 fn numeral_size(text: Str) -> Size {
-  var end = text.bytes.skip(1, digits)
+  var end = text.bytes.skip(1, digits), takes_group = is_first_group(text[..end])
   loop {
     next = text.bytes.skip(min(end + 1, text.size), digits)
     is_part = match text.get(end) {
       some('.' | ',') => next > end + 1
-      some(' ') => next == end + 4 and is_grouped(text[..next], ' ')
+      some(' ') => next == end + 4 and takes_group
       else => false
     }
 
     if not is_part { return end + tail_size(text[end..]) }
+    takes_group = takes_group and text[end] == ' '
     end = next
   }
 }
@@ -107,14 +108,17 @@ fn tail_size(text: Str) -> Size {
 const digits = ascii_set("0123456789")
 
 // Whether these are digits in groups of three, such as 1,250,000.
-fn is_grouped(numeral: Str, separator: Ascii) -> Bool {
-  groups = numeral.split(separator).list()
+fn is_grouped(numeral: Str) -> Bool {
+  groups = numeral.split(',').list()
   [first, _, ..] = groups else return false
-  1 <= first.size <= 3
-    and not first.starts_with("0")
-    and groups[1..].all(group => group.size == 3)
-    and groups.all(group => group.bytes.all(byte => byte.is_digit()))
+  is_first_group(first) and groups[1..].all(group => group.size == 3 and are_digits(group))
 }
+
+fn is_first_group(group: Str) -> Bool {
+  1 <= group.size <= 3 and not group.starts_with("0") and are_digits(group)
+}
+
+fn are_digits(text: Str) -> Bool { text.bytes.all(byte => byte.is_digit()) }
 
 // Returns none where it would have to guess: "80 100 mg" may be one number or two.
 fn numeral_value(numeral: Str) -> Fraction? {
@@ -123,7 +127,7 @@ fn numeral_value(numeral: Str) -> Fraction? {
     return if numeral.contains(" 0") { Fraction.read(numeral.replace(" ", "")) } else { none }
   }
 
-  Fraction.read(numeral.replace(",", if is_grouped(whole, ',') { "" } else { "." }))
+  Fraction.read(numeral.replace(",", if is_grouped(whole) { "" } else { "." }))
 }
 
 // The token's text in lower case, or "" beyond either end.
