@@ -103,6 +103,9 @@ spell out the terms.
   heading numbers. Each dash below it gives one feature, with all of its wording. Only comments, blank
   lines and `also:` lines are left out, and no wording comes from below the feature's `also:` line.
   Tidying a line's spaces, telling whether it's indented, and accepting a good file are only tested.
+- If the file is accepted, then for each mention that was found in a feature, the feature's claim has
+  all the features of an earlier claim that meets the mention. Finding the mentions, and telling which
+  claims' numbers meet one, are only tested.
 
 **Coverage**
 - A claim is found fully covered by a document exactly when that one document has a confirmed
@@ -154,6 +157,9 @@ can't be read. So is that an ordinary range gets a bar at all, and which numbers
 **Verdicts**
 - During a sitting, a verdict is given or withdrawn only on its own key, and only for the question
   that's being asked. Undo restores only what the latest change replaced. No other command changes one.
+- `y`, `p`, `n` and `x` change a verdict only if that very question was marked as drawn at least a fifth
+  of a second before. That it's marked only once the terminal has taken it, that the wait starts again
+  after a dropped key or another screen, and that a key in good time counts are only tested.
 - The program accepts a changed verdict only after saving it has succeeded.
 - If verdicts.json is as the program wrote it and the case is unchanged, the next sitting begins with
   exactly the verdicts that were saved.
@@ -168,4 +174,5 @@ to suggest, the order of equally urgent questions, what verdicts.json holds afte
 cut, the chart's other remarks and its escaping, that the screen shows the question that's being
 asked, and how it's laid out. The chart, the overview and a whole sitting are each compared with a
 plain model. test/large.py runs 100 claims against 30 documents of about 100 pages each, which open in
-about 3 seconds.
+about 3 seconds. test/number_runs.py times documents with 40,000 numbers in a row, and test/stalled.py
+presses keys while the terminal takes no output.

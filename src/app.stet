@@ -33,6 +33,8 @@ pub type App {
   claim every method except [answer, undo, commit] {
     identical(@review.verdicts, old @review.verdicts)
   }
+  // Only the view can say that a question has been drawn.
+  claim every method except [mark_drawn] { @sighting is none or @sighting == old @sighting }
   // The verdicts that were set aside are saved again with every change, in the same folder.
   claim every method {
     identical(@unmatched, old @unmatched) and identical(@path, old @path)
@@ -68,6 +70,12 @@ pub fn App.answer(edit self, verdict: Verdict?, now: Duration) {
   claim every each: Question {
     @review.verdicts.get(each) == (old @review).verdicts.get(each)
       or ((old @review).asked() == each and @review.verdicts.get(each) == verdict)
+  }
+
+  // No verdict changes unless that very question was drawn at least a fifth of a second ago.
+  claim every each: Question {
+    @review.verdicts.get(each) == (old @review).verdicts.get(each)
+      or (old @sighting is some(seen) and seen.question == each and now - seen.since >= 200ms)
   }
 
   question = @review.asked() else return

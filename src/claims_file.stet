@@ -13,7 +13,7 @@ part claims_file_meaning
 
 import unicode
 import ./claims { Application, Claim, NewFeature }
-import ./mentions
+import ./mentions { Mention }
 import ./prose
 
 pub table Problem  | message: Str {
@@ -38,6 +38,13 @@ type Line { text: Text, is_indented: Bool }
 
 pub fn parse(text: Str) -> Application {
   claim if succeeds { says_the_same(result, lines_of(text)) }
+  claim if succeeds {
+    every feature in result.features {
+      every mention in mentions.find_all(feature.wording) {
+        includes_one(result, feature.owner, mention)
+      }
+    }
+  }
 
   if prose.lines(text).find_where(may_hide_line) is some(at) {
     fail Mistake { line: at + 1, problem: :hidden_line }
@@ -55,6 +62,12 @@ pub fn parse(text: Str) -> Application {
 // Returns a feature that mentions claims of which its own claim includes none. That claim could be
 // called covered without their features.
 fn find_unmet_mention(application: Application) -> Size? {
+  claim (result is none) == every feature in application.features {
+    every mention in mentions.find_all(feature.wording) {
+      includes_one(application, feature.owner, mention)
+    }
+  }
+
   application.features.find_where(feature => {
     own = application.claims[feature.owner]
     mentions.find_all(feature.wording).any(mention => {

@@ -106,3 +106,13 @@ spec fn has_wordings(features: [NewFeature], written: [[u8]]) -> Bool {
   features.size == written.size
     and every at, feature in features { feature.wording.bytes == written[at] }
 }
+
+// Among the claims that are mentioned, there's another whose every feature this claim has. So no
+// document can cover this claim without covering that one.
+spec fn includes_one(application: Application, at: Size, mention: Mention) -> Bool {
+  stated = application.claims.get(at) else return false
+  any earlier in 0..at {
+    mention.is_met_by(application.claims[earlier].label)
+      and every feature in application.claims[earlier].features { stated.features.has(feature) }
+  }
+}
