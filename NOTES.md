@@ -7,25 +7,8 @@
   before they begin to repeat. The first repeat then counts, for the next question, and the rest don't.
 - **Must the passage itself be in view?** The wait begins when the question is drawn, even if a small
   window or a long feature leaves some or all of the passage to be scrolled to.
-- **Does an overlapping range disclose a feature?** That's a legal judgment, so the program only
-  shows how the ranges lie, and counts whatever the examiner confirms.
-- **May a claim depend on "claim 2 or 3"?** The spec speaks only of claims that include all the
-  features of earlier ones. So "2 and 3" inherits from both, and "2 or 3" is refused, with the
-  advice to write each alternative as a claim of its own.
-- **How wide is "about"?** The spec doesn't say. The numbers are compared as they're written, with a
-  warning beside them.
-- **May one claim's passages come from different examples in a document?** The spec asks only for
-  one document, so they may. The chart cites each passage, for the examiner to weigh.
-- **Is the 12 in "at most 20 wt%, preferably 12 wt%" a value or a tighter limit?** Its own clause
-  doesn't mark it, so it's a point, as after "5 to 20 wt%". After a limit that isn't drawn, such as
-  "the upper limit is 20 wt%", it's taken for another limit.
-- **Should a number be a point unless it's marked as a limit?** It is, so a limit in unknown words, such
-  as "NMT 5%" or "tops out at 12%", is drawn as a value. Drawing points only after known words, such as
-  "contains" or "at", would stop that, and lose many real values. README.md lists the other misses.
-- **Should a paragraph's number count in the middle of a line?** It doesn't, since it may be a citation.
-  So a document that has lost its line breaks, or has only CRs, is all cited by its first number.
-- **Should a passage that a document repeats be cited at each place?** It's cited only at the first,
-  though the second may be in another example.
+- **Does renumbering a claim count as mending its heading?** Changing its "depends on" keeps its verdicts.
+  Turning "Claim 3" into "Claim 3/2" makes another claim, so they're kept in the file but not counted.
 
 ## Rules that must always hold
 1. A claim is called fully covered only when I've confirmed, in one single document, a passage for
@@ -47,19 +30,22 @@
 ### Claims and documents
 - A claim needs a feature of its own, and its heading holds nothing but numbers. A preamble counts
   only if it's listed as a feature. Claims may be numbered like 4a or 4/2.
+- "Depends on 2 or 3" is refused, with the advice to write each alternative as a claim of its own.
 - A claim doesn't meet a mention of itself, so "the gel of claim 3" under a plain "Claim 3a" is refused.
 - "Claim(s) 1" and "claim no. 1" are mentions too. The amount in "claim 2 and 1 to 5 wt% oil" or
   "claim 2 and 1 drop" isn't part of one.
 - An indented line is a heading if it begins with "Claim", or with "claim" and has "depends on" in it.
 - A comment or an `also:` line is refused if it has a lone CR or another unusual line break within it.
+- One claim's passages may come from different examples in a document. The chart cites each passage.
 - The same words in two claims are two features, and each is asked about.
 - Documents are D1, D2 and so on in the order of their file names, so adding one can renumber them.
 - Hidden files in documents/ are ignored. Anything else there that's empty or isn't UTF-8 text stops
   the program, as does a link that leaves the case's folder.
 - A passage is a paragraph, which ends at a blank line or where a line begins with a number such as
-  [0012]. A number in the middle of a sentence counts only if it's the next in turn.
+  [0012]. A number in the middle of a sentence counts only if it's the next in turn. One in the middle
+  of a line never does, so a document that has lost its line breaks is all cited by its first number.
 - A paragraph of over 600 bytes is cut between sentences, and a sentence of over 300 words between
-  words. A passage that's repeated in a document is kept once.
+  words. A passage that's repeated in a document is kept once, and cited at its first place.
 
 ### The queue
 - Up to five passages are suggested for each feature and document. The count of waiting questions is
@@ -72,6 +58,10 @@
   `b` or `c`. A passage's preview in `b` doesn't count toward it.
 
 ### Ranges
+- The program only shows how two ranges lie. An overlap counts only if I confirm it.
+- "About" is taken as exact, with a warning.
+- A number that its own clause doesn't mark is a point, like the 12 in "at most 20 wt%, preferably
+  12 wt%". After a limit that isn't drawn, as in "the upper limit is 20 wt%", it's taken for another limit.
 - "5 to 10" and "between 5 and 10" include both ends. "Less than" and "more than" leave the end out.
 - A range with only an upper limit starts at zero, unless it's a temperature or its unit is missing
   or unknown. A percentage by weight, volume or moles with only a lower limit stops at 100.
@@ -107,8 +97,7 @@
 
 ### Files
 - A verdict on a feature, passage or document that has since been changed or renamed isn't counted.
-  It stays in verdicts.json, is listed in the chart, and counts again if the wording comes back. The same
-  goes for a claim that's renumbered, but changing its "depends on" sets nothing aside.
+  It stays in verdicts.json, is listed in the chart, and counts again if the wording comes back.
 - A verdict that can't be saved is refused, and a damaged verdicts.json stops the program untouched.
 - Only one copy of the program can have a case open.
 - chart.md is overwritten, so keep edits in a copy. After a kill it's out of date until the next sitting
