@@ -27,6 +27,7 @@ pub type App {
   pub screen: Screen = :question,
   pub cursor: Cursor = Cursor {},
   sighting: Sighting? = none,
+  // Gives each wait a timer of its own.
   pub readonly wait_count: Size = 0,
 }
   // No other command changes a verdict.

@@ -28,9 +28,8 @@ pub fn show(edit app: App, is_stalled: Bool = false) {
   ui.key_help()
 }
 
-// Starts the wait for a verdict once the question is drawn. Saving and drawing can be slow, and
-// keys that pile up meanwhile mustn't count, so it's started by a timer, which comes after the
-// frame.
+// Starts the wait for a verdict by a timer, which goes off only after the frame. Saving and drawing
+// can be slow, and the keys that pile up meanwhile mustn't count.
 fn time_question(edit app: App, is_stalled: Bool) {
   shown = if app.screen is :question { app.review.asked() } else { none }
   if ui.has_changed("shown", "{[shown]}") { app.restart_wait() }
