@@ -279,7 +279,7 @@ test "a verdict key counts just when its question has been shown for a fifth of 
     }
 
     gives_verdict = event is :key(:char('y' | 'p' | 'n'), :plain)
-    if gives_verdict and judged is some(question) and age >= 205ms {
+    if gives_verdict and judged is some(question) and age >= 205ms and not desk.session.has_quit() {
       expect after.get(question) is not none
     }
 
