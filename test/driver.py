@@ -12,6 +12,7 @@ from pathlib import Path
 
 ROWS, COLUMNS = 30, 100
 TIME_TO_READ = 0.4  # Seconds. The program asks for 0.2.
+END_OF_FRAME = b"\x1b[?2026l"  # Ends a synchronized update.
 
 
 def screen_text(output):
@@ -46,29 +47,35 @@ class Program:
         """Returns the next output, or nothing once the program has closed the terminal."""
         if not select.select([self.keyboard], [], [], 60)[0]:
             self.process.kill()
-            raise TimeoutError("the program went quiet")
+            raise TimeoutError(f"the program went quiet, showing:\n{screen_text(self.output)}")
         try:
             return os.read(self.keyboard, 65536)
         except OSError:
             return b""
 
+    def read_frame(self):
+        """Reads to the end of a frame. One can come in pieces, and isn't drawn until the last."""
+        while True:
+            output = self.read()
+            assert output, f"it ended, showing:\n{screen_text(self.output)}"
+            self.output += output
+            if self.output.endswith(END_OF_FRAME):
+                return
+
     def press(self, keys, expected):
-        """Types the keys, and waits until the program draws the expected text."""
+        """Types the keys, and waits until the program has drawn a frame with the expected text."""
         os.write(self.keyboard, keys.encode())
         while expected not in screen_text(self.output):
-            output = self.read()
-            assert output, f"it ended without showing {expected!r}: {screen_text(self.output)}"
-            self.output += output
+            self.read_frame()
 
     def confirm(self, count):
         """Says yes to this many questions, leaving each on the screen for long enough."""
         for _ in range(count):
             while select.select([self.keyboard], [], [], TIME_TO_READ)[0]:
-                assert self.process.poll() is None, screen_text(self.output)
-                self.output += self.read()
+                self.read_frame()
             before = self.saved_verdicts()
             os.write(self.keyboard, b"y")
-            self.output += self.read()
+            self.read_frame()
             assert self.saved_verdicts() == before + 1, screen_text(self.output)
 
     def saved_verdicts(self):
