@@ -100,6 +100,15 @@ test "other keys don't wait, and don't make her wait again for the same question
   expect desk.send("u").contains("Undone.")
 }
 
+test "a long feature doesn't push the passage off the screen" {
+  feature = "glycerol{", and also a thickener".repeat(90)}"
+  var desk =
+    Desk(case: samples.case_of("Claim 1\n- {feature}", [("a.txt", "No glycerol thickener.")]))
+  shown = desk.press("")
+  expect desk.press("y").contains("1.1 in D1: confirmed.")
+  expect shown.contains("No glycerol thickener.")
+}
+
 test "a tall window shows the next questions too" {
   var desk = Desk((80, 40))
   expect shows(desk.press(""), ["Next in the queue", "D2  1.2   a xanthan thickener"])
