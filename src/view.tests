@@ -297,6 +297,27 @@ test "a verdict key counts just when its question has been shown for a fifth of 
   }
 }
 
+type Layout { columns: u8, rows: u8, feature_words: u8, passage_words: u8 }
+
+// The feature runs from "Gel" to "omega", and the passage from "Not" to "zeta".
+fn Layout.desk(self) -> Desk {
+  feature = "Gel{" thickener".repeat(@feature_words)} omega"
+  passage = "Not a gel thickener{" whatsoever".repeat(@passage_words)} zeta"
+  case = samples.case_of("Claim 1\n- {feature}", [("a.txt", passage)])
+  Desk((Int(@columns), Int(@rows)), case)
+}
+
+test "whatever the window and the wording, a verdict counts just when its passage is in view" (
+  layout: Layout,
+) {
+  var desk = layout.desk()
+  shown = desk.press("")
+  _ = desk.press("y")
+  is_counted = not desk.app.review.verdicts.list().is_empty()
+  expect is_counted == shown.contains("Not")
+  if layout.columns >= 40 and layout.rows >= 12 { expect is_counted and shown.contains("Gel") }
+}
+
 test "every screen can be drawn at any size" (columns: u8, rows: u8) {
   var desk = Desk((Int(columns), Int(rows)))
   for keys in ["b", "\r", "c", down, "\r"] { _ = desk.press(keys) }
