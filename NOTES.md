@@ -5,8 +5,8 @@
   two, and the claim has to include both. "Claim 1 or 2" is one.
 - **Is a fifth of a second enough against a held key?** Many keyboards pause for longer than that
   before they begin to repeat. The first repeat then counts, for the next question, and the rest don't.
-- **Must the passage itself be in view?** The wait begins when the question is drawn, even if a small
-  window or a long feature leaves some or all of the passage to be scrolled to.
+- **Must the whole passage be in view?** A question opens with at least the start of its passage on the
+  screen. A verdict counts even if I haven't scrolled to the rest, or have scrolled past it.
 - **Does renumbering a claim count as mending its heading?** Changing its "depends on" keeps its verdicts.
   Turning "Claim 3" into "Claim 3/2" makes another claim, so they're kept in the file but not counted.
 
@@ -56,6 +56,8 @@
 - Skips and undo last for one sitting.
 - The wait for a verdict key begins again whenever a question comes back to the screen, as after `u`,
   `b` or `c`. A passage's preview in `b` doesn't count toward it.
+- A feature that would push its passage out of view is cut short, and given in full below the passage.
+  A window that's too small for the start of both says so, and takes no verdict.
 
 ### Ranges
 - The program only shows how two ranges lie. An overlap counts only if I confirm it.

@@ -158,8 +158,9 @@ can't be read. So is that an ordinary range gets a bar at all, and which numbers
 - During a sitting, a verdict is given or withdrawn only on its own key, and only for the question
   that's being asked. Undo restores only what the latest change replaced. No other command changes one.
 - `y`, `p`, `n` and `x` change a verdict only if that very question was marked as drawn at least a fifth
-  of a second before. That it's marked only once the terminal has taken it, that the wait starts again
-  after a dropped key or another screen, and that a key in good time counts are only tested.
+  of a second before. That it's marked only once the terminal has taken it with the start of its passage
+  in view, that the wait starts again after a dropped key or another screen, and that a key in good time
+  counts are only tested.
 - The program accepts a changed verdict only after saving it has succeeded.
 - If verdicts.json is as the program wrote it and the case is unchanged, the next sitting begins with
   exactly the verdicts that were saved.

@@ -10,16 +10,40 @@ import ./review { Review }
 import ./styles
 import ./verdicts { Question }
 
-pub fn show(review: Review, question: Question, columns: Size) {
+// The least room that shows the start of both the feature and the passage.
+const min_columns = 20
+const min_rows = 6
+
+// Returns false if there's no room for the question.
+pub fn show(review: Review, question: Question) -> Bool {
+  var has_room = false
+  ui.with_size((columns, rows) => {
+    has_room = columns >= min_columns and rows >= min_rows
+    if has_room {
+      show_panels(review, question, columns, rows)
+    } else {
+      ui.text("The window is too small for the question, so no verdict counts.", style: styles.bad)
+    }
+  })
+
+  has_room
+}
+
+fn show_panels(review: Review, question: Question, columns: Size, rows: Size) {
   case = review.case
   feature = case.feature(question)
   passage = case.passage(question)
   comparisons = comparison.compare(feature.wording, passage.text)
   highlights = shared_words(case, question) + ranges_view.highlights(comparisons)
 
+  // A long feature mustn't push the passage out of view, so it's cut short and repeated below.
+  feature_room = max(rows / 2, rows - panel_rows(passage.text, columns))
+  is_cut = panel_rows(feature.wording, columns) > feature_room
+  feature_height: ui.Length = if is_cut { :fixed(feature_room) } else { :auto }
+
   // The name makes each question start at its top.
   ui.scroll("{question}", () => {
-    ui.panel(feature_title(case, question.feature), padding: (1, 0), () => {
+    ui.panel(feature_title(case, question.feature), height: feature_height, padding: (1, 0), () => {
       ui.text(feature.wording, style: styles.strong)
     })
 
@@ -27,12 +51,23 @@ pub fn show(review: Review, question: Question, columns: Size) {
       ui.styled_text(tui.styled_runs(passage.text, highlights))
     })
 
+    if is_cut {
+      ui.panel("The whole feature", padding: (1, 0), () => {
+        ui.text(feature.wording, style: styles.strong)
+      })
+    }
+
     ranges_view.show(comparisons, feature.wording, passage.text, columns)
     ui.column(padding: (2, 0), () => {
       ui.text("Does this passage disclose the feature?", style: styles.strong)
       ui.text(stakes(review, question), style: styles.muted)
     })
   })
+}
+
+// The height of a panel of text. Its borders and padding and the scroll bar take five columns.
+fn panel_rows(text: Str, columns: Size) -> Int {
+  tui.wrap([tui.Run { text }], max(columns - 5, 1)).size + 2
 }
 
 fn feature_title(case: Case, feature: Size) -> Text {

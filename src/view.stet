@@ -9,6 +9,7 @@ import ./picker
 import ./question_view
 import ./review { Review }
 import ./styles
+import ./verdicts { Question }
 
 // A window has to be this tall before any of it is given to the rest of the queue.
 const roomy_rows = 30
@@ -16,22 +17,22 @@ const next_rows = 4
 
 // The terminal `is_stalled` if it has yet to take an earlier frame.
 pub fn show(edit app: App, is_stalled: Bool = false) {
-  time_question(edit app, is_stalled)
   title_bar(app.review)
+  var shown: Question? = none
   match app.screen {
-    :question => queue_screen(edit app)
+    :question => shown = queue_screen(edit app)
     :overview => overview_screen(edit app)
     :passages(_, _) => passages_screen(edit app)
   }
 
+  time_question(edit app, shown, is_stalled)
   ui.text(app.notice.text, style: if app.notice.is_warning { styles.bad } else { styles.good })
   ui.key_help()
 }
 
 // Starts the wait for a verdict by a timer, which goes off only after the frame. Saving and drawing
 // can be slow, and the keys that pile up meanwhile mustn't count.
-fn time_question(edit app: App, is_stalled: Bool) {
-  shown = if app.screen is :question { app.review.asked() } else { none }
+fn time_question(edit app: App, shown: Question?, is_stalled: Bool) {
   if ui.has_changed("shown", "{[shown]}") { app.restart_wait() }
   if shown is some(question) and ui.after("wait {app.wait_count}", 1ms) {
     if is_stalled { app.restart_wait() } else { app.mark_drawn(question, ui.elapsed()) }
@@ -50,10 +51,12 @@ fn title_bar(review: Review) {
   })
 }
 
-fn queue_screen(edit app: App) {
+// Returns the question that it drew, if any.
+fn queue_screen(edit app: App) -> Question? {
+  var shown: Question? = none
   if app.review.asked() is some(question) {
-    ui.with_size((columns, rows) => {
-      question_view.show(app.review, question, columns)
+    ui.with_size((_, rows) => {
+      if question_view.show(app.review, question) { shown = question }
       if rows >= roomy_rows { question_view.show_next(app.review, question, next_rows) }
     })
   } else {
@@ -75,6 +78,7 @@ fn queue_screen(edit app: App) {
   if app.review.chosen is not none and ui.is_pressed(:escape) { app.ask(none) }
   if ui.is_pressed(:char('c'), help: "chart") { app.go_to(:overview) }
   leaving_keys(edit app)
+  shown
 }
 
 fn overview_screen(edit app: App) {

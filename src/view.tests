@@ -167,6 +167,7 @@ fn long_or_short(low: Str, high: Str, style: u8) -> Text {
 }
 
 const down = "\x1b[B"
+const page_down = "\x1b[6~"
 const right = "\x1b[C"
 
 // The words on the screen's first line that has this text.
@@ -316,6 +317,27 @@ test "whatever the window and the wording, a verdict counts just when its passag
   is_counted = not desk.app.review.verdicts.list().is_empty()
   expect is_counted == shown.contains("Not")
   if layout.columns >= 40 and layout.rows >= 12 { expect is_counted and shown.contains("Gel") }
+}
+
+test "however long they are, the feature and the passage can be read to their ends" (
+  feature_words: u8,
+  passage_words: u8,
+) {
+  var desk = Layout { columns: 60, rows: 20, feature_words, passage_words }.desk()
+  var seen = desk.press("")
+  for _ in 0..16 { seen += desk.press(page_down) }
+  expect shows(seen, ["omega", "zeta", "Does this"])
+}
+
+test "a question that had no room waits its fifth of a second once it has" {
+  var desk = Desk((80, 5))
+  expect shows(desk.press("y"), ["too small", "wasn't counted"])
+  desk.wait(1s)
+  desk.session.resize((80, 24))
+  expect desk.press("").contains("Does this")
+  _ = desk.send("y")
+  expect desk.app.review.verdicts.list().is_empty()
+  expect desk.press("y").contains("1.1 in D2: confirmed.")
 }
 
 test "every screen can be drawn at any size" (columns: u8, rows: u8) {
