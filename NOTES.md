@@ -1,14 +1,11 @@
 # Notes
 
 ## Open questions about the spec
-- **Is "claim 1 or claim 2" one mention or two?** Each "claim" with a number begins a mention, so it's
-  two, and the claim has to include both. "Claim 1 or 2" is one.
-- **Is a fifth of a second enough against a held key?** Many keyboards pause for longer than that
-  before they begin to repeat. The first repeat then counts, for the next question, and the rest don't.
-- **Must the whole passage be in view?** A question opens with at least the start of its passage on the
-  screen. A verdict counts even if I haven't scrolled to the rest, or have scrolled past it.
-- **Does renumbering a claim count as mending its heading?** Changing its "depends on" keeps its verdicts.
-  Turning "Claim 3" into "Claim 3/2" makes another claim, so they're kept in the file but not counted.
+- **Which choice belongs to which of two claimed ranges with the same words?** Each has its own, by their
+  order. If an edit to `range:` changes how many have those words, there's no telling which is which, so
+  their choices are kept but not counted. Naming each, as in "1 to 3 wt% zinc", avoids that.
+- **Is a number that's misread as a range a claimed range?** It is, like the 80 of "polysorbate 80
+  surfactant" or the 5-7 of "claims 1, 2 and 5-7". The feature is "unstated" until it has a `range:` line.
 
 ## Rules that must always hold
 1. A claim is called fully covered only when I've confirmed, in one single document, a passage for
@@ -25,6 +22,10 @@
 10. No claim is called fully covered while it leaves out the claim that its own wording refers to.
 11. Mending my claims file's headings loses none of my saved verdicts.
 12. No verdict is recorded on a passage that wasn't on my screen before I pressed the key.
+13. A claim is "within" a document only if, for each claimed range, own or inherited, I chose a contained
+    one in a passage that I confirmed there.
+14. The program never chooses a range for me, even where there's only one.
+15. A choice never changes whether a claim is fully covered.
 
 ## Other rules
 ### Claims and documents
@@ -34,8 +35,12 @@
 - A claim doesn't meet a mention of itself, so "the gel of claim 3" under a plain "Claim 3a" is refused.
 - "Claim(s) 1" and "claim no. 1" are mentions too. The amount in "claim 2 and 1 to 5 wt% oil" or
   "claim 2 and 1 drop" isn't part of one.
+- "Claim 1 or claim 2" is one mention, and so is "claim 1, claim 2 or claim 3". "Claim 1 and claim 2" is two.
+- Changing a claim's "depends on" keeps its verdicts. Turning "Claim 3" into "Claim 3/2" makes another
+  claim, so they're kept in the file but not counted.
 - An indented line is a heading if it begins with "Claim", or with "claim" and has "depends on" in it.
-- A comment or an `also:` line is refused if it has a lone CR or another unusual line break within it.
+- A comment, an `also:` line or a `range:` line is refused if it has a lone CR or another unusual line
+  break within it.
 - One claim's passages may come from different examples in a document. The chart cites each passage.
 - The same words in two claims are two features, and each is asked about.
 - Documents are D1, D2 and so on in the order of their file names, so adding one can renumber them.
@@ -51,11 +56,17 @@
 - Up to five passages are suggested for each feature and document. The count of waiting questions is
   of features and documents, and not of passages.
 - First come the questions for a claim that nothing covers yet, by fewest answers to go. Then come
-  those that would give a covered claim another document, then the rest, and last the skipped ones.
-- One confirmed passage ends the questions about that feature in that document.
+  those that would give a covered claim another document, then the rest, then those about a feature
+  that the document is already confirmed to have, and last the skipped ones.
+- One confirmed passage ends the questions about that feature in that document, except while its grade
+  there is overlapping or outside. Those further questions count as waiting.
 - Skips and undo last for one sitting.
 - The wait for a verdict key begins again whenever a question comes back to the screen, as after `u`,
-  `b` or `c`. A passage's preview in `b` doesn't count toward it.
+  `b`, `c` or `r`. A passage's preview in `b` doesn't count toward it.
+- A key that's held can still give one more verdict, if the keyboard pauses for over a fifth of a second
+  before it repeats.
+- A question opens with at least the start of its passage on the screen. A verdict counts even if I
+  haven't scrolled to the rest, or have scrolled past it.
 - A feature that would push its passage out of view is cut short, and given in full below the passage.
   A window that's too small for the start of both says so, and takes no verdict.
 
@@ -96,6 +107,23 @@
 - The letter in "0 < x < 1" isn't matched with the feature's: every number with no unit is drawn.
 - A range's words go below its bar if they don't fit beside it.
 - Bars are to scale, except that ends which differ are moved apart until that can be seen.
+
+### Claimed ranges, choices and grades
+- A feature's claimed ranges are those read in its wording, or else those of its `range:` line. The word
+  search favors passages by the same ones.
+- Several `range:` lines add up, but `none` has to stand alone. An empty line of ranges is refused.
+- A range that I type, or give in a `range:` line, is read by itself. So a pH needs its "pH", and a single
+  number with no unit is written like "x = 12". Its words are all that I wrote for it.
+- A feature with no `range:` line may hide a range if it has a digit outside its read ranges and its
+  mentions of claims. Its confirmed passages are then "unstated". ½, ² and ₂ count as digits.
+- `r` starts on the choice that I have, or else on "unstated". Typing moves to what I type, and Enter
+  takes whatever is pointed at.
+- Only `y` saves choices, and `p`, `n` and `x` remove them. Unsaved ones outlast a look at `b` or `c`, but
+  not another question or an undo.
+- A choice counts only while its claimed range has the same words and can be compared with it. It's kept
+  meanwhile, even through another `y`.
+- From best to worst, the grades are within, overlapping, outside and unstated. A passage has its worst
+  range's, a feature its best passage's, and a claim its worst feature's.
 
 ### Files
 - A verdict on a feature, passage or document that has since been changed or renamed isn't counted.
