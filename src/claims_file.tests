@@ -159,6 +159,13 @@ test "a mention that's met adds nothing to what the heading gives" {
   expect feature_names(application, application.claims.size - 1).join(" ") == expected
 }
 
+test "either of two claims will do after an or, but not after an and" {
+  text = "Claim 1\n- a gel\nClaim 2\n- a paste\nClaim 3/1 depends on 1\n"
+    + "- the product of claim 1 or claim 2, with oil"
+  expect feature_names(parse(text), 2) == ["1.1", "3/1.1"]
+  expect mistake(text.replace(" or ", " and ")) == (6, :unmet_mention)
+}
+
 // Words a mention of claims, from the first of these numbers on. Returns those that it takes in.
 fn written_mention(first: Int, last: Int, style: u8) -> (Text, List<Int>) {
   word = pick(["claim ", "Claims ", "CLAIM ", "claim(s) ", "claim no. "], style / 4)

@@ -27,24 +27,49 @@ fn is_form_of(form: Number, number: Number) -> Bool {
 
 pub fn find_all(wording: Str) -> List<Mention> {
   text = Tokens(wording)
-  var found = List<Mention>()
+  var found = List<Mention>(), next = 0
   for at, token in text.all {
-    if not token.lower is "claim" | "claims" { continue }
+    if at < next or not token.lower is "claim" | "claims" { continue }
     if text.word(at - 1) is "preceding" | "previous" { found.push(:preceding) }
 
-    start = text.after_any(at + 1, ["( s )", "no .", "nos .", "#"]) else at + 1
-    items = read_list(text, start, token.lower == "claims" or text.word(at + 1) == "(")
-    if not items.is_empty() { found.push(:numbered(spans_of(items))) }
+    items = read_alternatives(text, at)
+    next = items.last()?.next else continue
+    found.push(:numbered(spans_of(items)))
   }
 
   found
 }
 
+// Reads "claim 1, claim 2 or claim 3" as one list. A comma with no "or" after it offers no choice.
+fn read_alternatives(text: Tokens, start: Int) -> List<Item> {
+  var items = read_numbers(text, start), count = items.size
+  while items.last()?.next is some(end) {
+    after_or = text.after_any(end, or_words)
+    more = read_numbers(text, after_or else text.after(end, ",") else break)
+    if more.is_empty() { break }
+    items.append(more)
+    if after_or is not none { count = items.size }
+  }
+
+  items.truncate(count)
+  items
+}
+
+// The numbers after the word at `at`, if that's "claim".
+fn read_numbers(text: Tokens, at: Int) -> List<Item> {
+  if not text.word(at) is "claim" | "claims" { return [] }
+
+  start = text.after_any(at + 1, ["( s )", "no .", "nos .", "#"]) else at + 1
+  read_list(text, start, text.word(at) == "claims" or text.word(at + 1) == "(")
+}
+
 // How a number is joined to the one before it.
 type Link = listed | alternative | span_end
 
+const or_words: List<Str> = [", or", "or", ", and / or", "and / or"]
+
 const links: List<(Link, List<Str>)> = [
-  (:alternative, [", or", "or", ", and / or", "and / or"]),
+  (:alternative, or_words),
   (:listed, [", and", "and", ",", "&"]),
   (:span_end, ["to", "through", "thru", "-", "~"]),
 ]

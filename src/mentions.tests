@@ -22,6 +22,19 @@ test "the words after a list don't shorten it, and a number after it doesn't len
   expect met_by("adding the gel of claim 1 to {each("4 mL", "4 parts")} of water") == "1"
 }
 
+test "claims that are offered as alternatives are one mention" {
+  expect met_by("Claim 1{each(" or", ", or", " and/or")} {each("claim", "claim no.")} 2") == "1 2"
+  expect met_by("claim 1, claim 2{each("", ",")} or claim 4") == "1 2 4"
+  expect met_by("claims 1 to 2 or claim 30, and 4 wt% oil") == "1 2 30"
+}
+
+test "claims that are joined in any other way are a mention each" {
+  expect met_by("claim 1{each(" and", ",", ", and", " or the paste of")} claim 2") == "1; 2"
+  expect met_by("claim 1, claim 2 and claim 4") == "1; 2; 4"
+  expect met_by("claim 1 or claim 2{each(" and", ",")} claim 4") == "1 2; 4"
+  expect met_by("claim 1 and claim 2 or claim 4") == "1; 2 4"
+}
+
 test "any claim meets a mention of the preceding ones, unless they're numbered too" {
   all = "1 2 3 3a 3a/2 3b 3/2 3/21 4 30"
   expect met_by("{each("any preceding claim", "the Previous Claims")}, with oil") == all
