@@ -2,7 +2,14 @@
 // known by their positions in the application's lists.
 
 // `synonyms` are other names to search the documents for. They aren't part of the claim.
-pub data Feature { name: Text, owner: Size, wording: Text, synonyms: List<Text> }
+// `ranges` are the examiner's own, if she has replaced those that are read in the wording.
+pub data Feature {
+  name: Text,
+  owner: Size,
+  wording: Text,
+  synonyms: List<Text>,
+  ranges: List<Text>? = none,
+}
 
 // `own` are the features that the claim adds, and `features` has those and all that it inherits.
 pub data Claim { label: Text, parents: List<Size>, own: List<Size>, features: Set<Size> }
@@ -47,7 +54,7 @@ pub spec fn inherits_exactly(claims: [Claim], child: Claim) -> Bool {
   }
 }
 
-pub data NewFeature { wording: Text, synonyms: List<Text> = [] }
+pub data NewFeature { wording: Text, synonyms: List<Text> = [], ranges: List<Text>? = none }
 
 pub spec fn are_distinct(added: [NewFeature]) -> Bool {
   every later in 0..added.size {
@@ -82,6 +89,7 @@ pub fn Application.add_claim(edit self, label: Str, parents: [Size], added: [New
     owner: @claims.size,
     wording: added[at].wording,
     synonyms: added[at].synonyms,
+    ranges: added[at].ranges,
   }))
 
   @claims.push(child)

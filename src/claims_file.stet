@@ -5,7 +5,8 @@
 //       also: SLES; sodium lauryl ether sulfate
 //
 //     Claim 2 depends on 1
-//     - a pH of 5 to 6
+//     - a maximum water content of 2 wt%
+//       range: at most 2 wt%
 //
 // A line that isn't understood is refused, since a limitation that was skipped could make a claim
 // look covered.
@@ -13,6 +14,7 @@ part claims_file_meaning
 
 import unicode
 import ./claims { Application, Claim, NewFeature }
+import ./entered
 import ./mentions { Mention }
 import ./prose
 
@@ -27,7 +29,8 @@ pub table Problem  | message: Str {
   empty_feature    | "this feature is empty"
   repeated_feature | "this claim has the same feature twice"
   hidden_line      | "this line has a break of an unusual kind within it. Type the break again"
-  late_wording     | "a feature's wording goes before \"also:\", and each line of names begins with \"also:\""
+  late_wording     | "a feature's wording goes before \"also:\" and \"range:\", and each line of names or ranges begins with that word"
+  bad_range        | "expected ranges with semicolons between them, each with no digit left over, as in \"range: at most 2 wt%; pH 5 to 7\", or else only \"range: none\""
   unmet_mention    | "this feature mentions a claim that its own claim doesn't include. Add \"depends on\" to the heading, or else write out the part that you mean"
 }
 
@@ -86,10 +89,10 @@ fn first_lines(lines: [Line]) -> List<Int> {
 }
 
 // An editor may show what follows one of these breaks as a line of its own. If that were a feature,
-// it would be lost as part of the comment or the synonyms before it.
+// it would be lost as part of the comment, the synonyms or the ranges before it.
 fn may_hide_line(written: Str) -> Bool {
-  line = unicode.trim(written)
-  (written.starts_with("#") or line.lower_ascii().starts_with("also:"))
+  line = unicode.trim(written).lower_ascii()
+  (written.starts_with("#") or line.starts_with("also:") or line.starts_with("range:"))
     and line.chars.any(char => char is '\r' | '\x0b' | '\x0c' | '\u{85}' | '\u{2028}' | '\u{2029}')
 }
 
@@ -215,14 +218,14 @@ fn is_label(word: Str) -> Bool {
 
 fn read_features(lines: [Line], first: Int) -> List<NewFeature> {
   claim if succeeds { has_wordings(result, wordings(lines)) }
-  claim if succeeds { has_names_last(lines) }
+  claim if succeeds { has_notes_last(lines) }
 
-  var features = List<NewFeature>(), has_names = false
+  var features = List<NewFeature>(), has_notes = false
   for at, line in lines {
     invariant has_wordings(features, wordings(lines[..at]))
-    invariant has_names_last(lines[..at]) and has_names == ends_in_names(lines[..at])
+    invariant has_notes_last(lines[..at]) and has_notes == ends_in_notes(lines[..at])
 
-    add_line(edit features, edit has_names, line) catch problem {
+    add_line(edit features, edit has_notes, line) catch problem {
       fail Mistake { line: first + at, problem }
     }
   }
@@ -230,12 +233,12 @@ fn read_features(lines: [Line], first: Int) -> List<NewFeature> {
   features
 }
 
-// The latest feature `has_names` once it has had an "also:", even an empty one.
-fn add_line(edit features: List<NewFeature>, edit has_names: Bool, line: Line) {
+// The latest feature `has_notes` once it has had a "range:" or an "also:", even an empty one.
+fn add_line(edit features: List<NewFeature>, edit has_notes: Bool, line: Line) {
   if line.text.is_empty() { return }
   if line.text == "-" { fail Problem.empty_feature }
   if line.text.strip_prefix("- ") is some(wording) {
-    has_names = false
+    has_notes = false
     return features.push(NewFeature { wording })
   }
 
@@ -243,13 +246,31 @@ fn add_line(edit features: List<NewFeature>, edit has_names: Bool, line: Line) {
 
   edit feature = features[features.size - 1]
   if line.text.lower_ascii().strip_prefix("also:") is some(names) {
-    has_names = true
-    feature.synonyms.append(names.split(';').filter_map(name => {
-      if name.is_blank() { none } else { Text(name.trim()) }
-    }))
-  } else if has_names {
+    has_notes = true
+    feature.synonyms.append(items_of(names))
+  } else if line.text.lower_ascii().starts_with("range:") {
+    has_notes = true
+
+    // The capitals stay, since mM isn't mm.
+    feature.ranges = with_ranges(feature.ranges, items_of(line.text["range:".size..]))
+  } else if has_notes {
     fail Problem.late_wording
   } else {
     feature.wording.add(" {line.text}")
   }
+}
+
+fn items_of(list: Str) -> List<Text> {
+  list.split(';').filter_map(item => if item.is_blank() { none } else { Text(item.trim()) })
+}
+
+// Adds a `range:` line to the feature's earlier ones. "None" can't be given along with any other.
+fn with_ranges(earlier: List<Text>?, added: [Text]) -> List<Text> {
+  if earlier is none and added is [only] and only.equals_no_case_ascii("none") { return [] }
+  if added.is_empty() or earlier?.is_empty() == true { fail Problem.bad_range }
+  for range in added {
+    _ = entered.read_range(range) catch _ { fail Problem.bad_range }
+  }
+
+  (earlier else []) + added
 }

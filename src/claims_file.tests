@@ -68,7 +68,7 @@ test "a heading that was indented by mistake doesn't become part of a feature" {
 }
 
 test "a feature isn't lost in a comment or a synonym that ends with an unusual break" {
-  line = each("# Amended", "  also: brine")
+  line = each("# Amended", "  also: brine", "  range: 5 wt%")
   end = each("\r", "\x0b", "\x0c", "\u{85}", "\u{2028}", "\u{2029}")
   expect mistake("Claim 1\n- salt\n{line}{end}- ice") == (3, :hidden_line)
   expect parse("Claim 1\n- salt\n{line}{end}\n- ice").features.size == 2
@@ -78,6 +78,30 @@ test "a wrapped line of names doesn't become part of the feature" {
   expect mistake("Claim 1\n- a gel\n  also: jelly;\n  paste")?.0 == 4
   feature = parse("Claim 1\n- a gel\n  with glycerol\n  also: jelly\n  also: paste").features[0]
   expect feature.wording == "a gel with glycerol" and feature.synonyms == ["jelly", "paste"]
+}
+
+fn given_ranges(lines: Str) -> List<Text>? {
+  feature = parse("Claim 1\n- 5 wt% salt\n{lines}\n- ice\n  range: 3 g").features[0]
+  expect feature.wording == "5 wt% salt"
+  feature.ranges
+}
+
+test "a feature can have her own ranges, or none" {
+  expect given_ranges("  also: brine") is none
+  expect given_ranges("  range: {each("none", "None")}")?.size == 0
+  expect given_ranges("  Range: 1 to 5 mM;  pH 7")?.join("|") == "1 to 5 mM|pH 7"
+  expect given_ranges("  range: 5 mM;\n  also: brine\n  range: pH 7")?.join("|") == "5 mM|pH 7"
+}
+
+test "a line of ranges that can't be read, or is out of place, is refused" {
+  first = "Claim 1\n- water\n"
+  ranges = each("", ";", "some", "1.5", "1 g and 2 g", "1 g; 2", "1 g of B3", "none; 1 g")
+  expect mistake("{first}  range: {ranges}") == (3, :bad_range)
+  expect mistake("{first}  range: none\n  range: 1 g") == (4, :bad_range)
+  expect mistake("{first}  range: 1 g\n  range: none") == (4, :bad_range)
+  expect mistake("{first}  range: 1 g\n  and salt") == (4, :late_wording)
+  expect mistake("{first}range: 1 g") == (3, :unknown_line)
+  expect mistake("Claim 1\n  range: 1 g\n- water") == (2, :unknown_line)
 }
 
 test "any text is read or refused" (text: Text) { _ = mistake("Claim 1\n{text}") }
@@ -104,6 +128,7 @@ const feature_layouts: List<Str> = [
   "\t-  _ of\n\tclaim one",
   "- _\n\n# - ice\n  of claim one",
   "- _ of claim one\n  also: brine; ice",
+  "- _ of\n  claim one\n  range: 5 wt%\n  also: ice",
   "- _\n  of\n  claim one\n  also: brine\n  also: ice",
 ]
 

@@ -38,7 +38,7 @@ spec fn states(application: Application, at: Int, lines: [Line]) -> Bool {
   (some(stated), some(heading)) = (application.claims.get(at), lines.first()) else return false
   written = wordings(lines[1..])
   is_headed(application.claims, stated.label, stated.parents, heading_words(heading.text))
-    and has_names_last(lines[1..])
+    and has_notes_last(lines[1..])
     and stated.own.size == written.size
     and every index, feature in stated.own {
       application.features.get(feature) is some(found) and found.wording.bytes == written[index]
@@ -72,7 +72,7 @@ spec fn has_label(claims: [Claim], at: Int, label: [u8]) -> Bool {
   claims.get(at) is some(found) and found.label.bytes == label
 }
 
-// Each dash begins a feature, and any other line but "also:" is added to the latest one. Words
+// Each dash begins a feature, and any other line but a note is added to the latest one. Words
 // above the first dash count as a feature too, so the reader can't pass over them.
 spec fn wordings(lines: [Line]) -> [[u8]] {
   claim result.size >= lines.count(line => line.text.starts_with("- "))
@@ -80,27 +80,29 @@ spec fn wordings(lines: [Line]) -> [[u8]] {
   line = lines.last()?.text.bytes else return []
   earlier = wordings(lines[..lines.size - 1])
   if line.starts_with("- ") { return earlier + [line[2..]] }
-  if line.is_empty() or line.lower_ascii().starts_with("also:") { return earlier }
+  if line.is_empty() or is_note(line) { return earlier }
   latest = earlier.last() else return [line]
   earlier.with_item_at(earlier.size - 1, latest + " " + line)
 }
 
-// Below "also:" and above the next dash, there's nothing that would be taken for wording.
-spec fn has_names_last(lines: [Line]) -> Bool {
+// Below a note and above the next dash, there's nothing that would be taken for wording.
+spec fn has_notes_last(lines: [Line]) -> Bool {
   every at, line in lines {
-    if ends_in_names(lines[..at]) {
-      line.text.is_empty() or line.text.starts_with("- ") or gives_names(line)
+    if ends_in_notes(lines[..at]) {
+      line.text.is_empty() or line.text.starts_with("- ") or is_note(line.text)
     }
   }
 }
 
-// The last feature of these lines has had an "also:".
-spec fn ends_in_names(lines: [Line]) -> Bool {
+// The last feature of these lines has had a note.
+spec fn ends_in_notes(lines: [Line]) -> Bool {
   line = lines.last() else return false
-  not line.text.starts_with("- ") and (gives_names(line) or ends_in_names(lines[..lines.size - 1]))
+  not line.text.starts_with("- ") and (is_note(line.text) or ends_in_notes(lines[..lines.size - 1]))
 }
 
-spec fn gives_names(line: Line) -> Bool { line.text.bytes.lower_ascii().starts_with("also:") }
+spec fn is_note(line: [u8]) -> Bool {
+  line.lower_ascii().starts_with("also:") or line.lower_ascii().starts_with("range:")
+}
 
 spec fn has_wordings(features: [NewFeature], written: [[u8]]) -> Bool {
   features.size == written.size

@@ -26,6 +26,11 @@ test "a verdict follows its words when they move" {
     == [(Question { feature: 1, document: 1, passage: 1 }, :discloses)]
 }
 
+test "a line of ranges doesn't change the words that a verdict is on" {
+  edited = samples.case_of("Claim 1\n- salt\n  range: 1 to 2 wt%", [("b", "Add salt.")])
+  expect decode(edited, saved_yes()).verdicts.list().size == 1
+}
+
 test "a verdict on words that have changed doesn't count, but is kept" {
   edited = match each(0..4) {
     0 => samples.case_of("Claim 1\n- sea salt", [("b", "Add salt.")])
