@@ -1,4 +1,5 @@
 // All that the examiner supplied, and the passages to suggest. It doesn't change while she works.
+import ./claimed_ranges { Claimed }
 import ./claims { Application, Feature }
 import ./documents { Document, Passage }
 import ./matching { Index, Match }
@@ -7,6 +8,8 @@ import ./verdicts { Question }
 pub type Case {
   pub readonly application: Application,
   pub readonly documents: List<Document>,
+  // By feature.
+  pub readonly claimed: List<List<Claimed>>,
   pub readonly index: Index,
   // By feature and then by document, with the best passage first.
   pub readonly suggestions: List<List<List<Match>>>,
@@ -19,13 +22,14 @@ pub fn Case.new(take application: Application, take documents: List<Document>) -
 
   claim identical(result.application, old application) and result.documents == old documents
 
+  claimed = application.features.map(feature => claimed_ranges.of(feature))
   index = Index(documents)
   suggestions = application.features.map(feature => {
     query = index.query(feature)
     List.filled_by(documents.size, document => index.suggest(query, documents, document))
   })
 
-  Case { application, documents, index, suggestions }
+  Case { application, documents, claimed, index, suggestions }
 }
 
 pub spec fn Case.has(self, question: Question) -> Bool {

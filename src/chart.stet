@@ -2,10 +2,10 @@
 part chart_lemmas
 
 import ./case { Case, tag }
+import ./claimed_ranges { Claimed }
 import ./comparison { Disclosed }
 import ./coverage
 import ./findings { Finding }
-import ./quantities { Quantity }
 import ./verdicts { Question, Verdict, Verdicts }
 import ./verdicts_file { Record }
 
@@ -234,47 +234,46 @@ fn quotations_for(
 }
 
 fn quotation(case: Case, question: Question, verdict: Verdict) -> List<Text> {
-  claim every line in range_lines(case.feature(question).wording, case.passage(question).text) {
+  claim every line in range_lines(case.claimed[question.feature], case.passage(question).text) {
     any block in result { says(block, line) }
   }
 
-  wording = case.feature(question).wording
   passage = case.passage(question)
-  lines = range_lines(wording, passage.text)
+  lines = range_lines(case.claimed[question.feature], passage.text)
   blocks: List<Text> = ["{passage.place()}: **{verdict.label}**", "> “{escape(passage.text)}”"]
   if lines.is_empty() { blocks } else { blocks + [joined(lines, "\n")] }
 }
 
-fn range_lines(wording: Str, passage: Str) -> List<Text> {
+fn range_lines(claimed: [Claimed], passage: Str) -> List<Text> {
   claim every line in result {
-    any each in comparison.compare(wording, passage) {
+    any each in comparison.compare(claimed, passage) {
       any found in each.disclosed {
-        line == range_line(each.claimed, found, wording, passage)
-          and comparison.is_told_truly(found, each.claimed)
+        line == range_line(each.claimed, found, passage)
+          and comparison.is_told_truly(found, each.claimed.quantity)
       }
     }
   }
 
-  claim every each in comparison.compare(wording, passage) {
-    every found in each.disclosed {
-      result.has(range_line(each.claimed, found, wording, passage))
-    }
+  claim every each in comparison.compare(claimed, passage) {
+    every found in each.disclosed { result.has(range_line(each.claimed, found, passage)) }
   }
 
-  comparison.compare(wording, passage).flat_map(each => {
-    each.disclosed.map(found => range_line(each.claimed, found, wording, passage))
+  comparison.compare(claimed, passage).flat_map(each => {
+    each.disclosed.map(found => range_line(each.claimed, found, passage))
   })
 }
 
-fn range_line(claimed: Quantity, found: Disclosed, wording: Str, passage: Str) -> Text {
+fn range_line(claimed: Claimed, found: Disclosed, passage: Str) -> Text {
   // Both ranges are quoted whole, with the disclosed one first, as the relation's words need.
   claim result.starts_with(
-    "- “{escape(found.quantity.quote(passage) + found.quantity.following(passage))}” {found.relation.label} the claimed {escape(claimed.quote(wording))}"
+    "- “{escape(found.quantity.quote(passage) + found.quantity.following(passage))}” {found.relation.label} the claimed {escape(claimed.words)}"
   )
 
   ours = escape(found.quantity.quote(passage) + found.quantity.following(passage))
-  cautions = comparison.cautions(claimed, found.quantity).map(caution => " ({caution})").join("")
-  "- “{ours}” {found.relation.label} the claimed {escape(claimed.quote(wording))}{cautions}"
+  cautions =
+    comparison.cautions(claimed.quantity, found.quantity).map(caution => " ({caution})").join("")
+  source = if claimed.is_entered { " (entered by the examiner)" } else { "" }
+  "- “{ours}” {found.relation.label} the claimed {escape(claimed.words)}{source}{cautions}"
 }
 
 fn not_counted(unmatched: [Record]) -> List<Text> {

@@ -145,3 +145,19 @@ test "the chart quotes each range from its first word to its last" {
   expect chart_of(case, [(0, 0, 0, each(Verdict.discloses, Verdict.partly))])
     .contains("\n- “{disclosed}” overlaps, but isn't contained in, the claimed {claimed}")
 }
+
+// The lines below the quotation, once the only passage is confirmed for the only feature.
+fn listed(feature: Str, passage: Str) -> List<Text> {
+  chart =
+    chart_of(samples.case_of("Claim 1\n- {feature}", [("a", passage)]), [(0, 0, 0, :discloses)])
+  chart.lines().filter(line => line.starts_with("- “")).map(line => Text(line))
+}
+
+test "her own ranges replace those of the wording, and are marked" {
+  expect listed("5 to 9 wt% salt\n  range: at most 2 wt%; pH 5 to 6", "Salt is 1 wt%, at pH 7.")
+    == [
+      "- “1 wt%” is contained in the claimed at most 2 wt% (entered by the examiner)",
+      "- “7” is outside the claimed pH 5 to 6 (entered by the examiner)",
+    ]
+  expect listed("5 to 9 wt% salt\n  range: none", "Salt is 1 wt%.").is_empty()
+}

@@ -1,4 +1,5 @@
 // Sets each range of a feature beside the ranges in a passage that measure the same thing.
+import ./claimed_ranges { Claimed }
 import ./quantities { Quantity }
 import ./ranges { Relation }
 import ./units
@@ -7,8 +8,8 @@ pub data Disclosed { quantity: Quantity, relation: Relation }
 
 // `disclosed` is in the passage's order. The program can't tell which of them is about the
 // feature's ingredient, so it keeps them all.
-pub type Comparison { pub readonly claimed: Quantity, pub readonly disclosed: List<Disclosed> }
-  claim every found in @disclosed { is_told_truly(found, @claimed) }
+pub type Comparison { pub readonly claimed: Claimed, pub readonly disclosed: List<Disclosed> }
+  claim every found in @disclosed { is_told_truly(found, @claimed.quantity) }
 
 // They measure the same thing, and the words for the screen and for the chart are both true.
 pub spec fn is_told_truly(found: Disclosed, claimed: Quantity) -> Bool {
@@ -17,26 +18,25 @@ pub spec fn is_told_truly(found: Disclosed, claimed: Quantity) -> Bool {
     and ranges.is_true_of(found.relation.label, found.quantity.range, claimed.range)
 }
 
-pub fn compare(wording: Str, passage: Str) -> List<Comparison> {
+pub fn compare(in_feature: [Claimed], passage: Str) -> List<Comparison> {
   // The claimed ranges are the feature's, and the disclosed ones are the passage's.
   claim every each in result {
-    quantities.find_all(wording).has(each.claimed)
+    in_feature.has(each.claimed)
       and every found in each.disclosed { quantities.find_all(passage).has(found.quantity) }
   }
 
   // No range that could be compared is left out, which could hide an overlap behind an "inside".
-  claim leaves_none_out(result, quantities.find_all(wording), quantities.find_all(passage))
+  claim leaves_none_out(result, in_feature, quantities.find_all(passage))
 
-  in_feature = quantities.find_all(wording)
   if in_feature.is_empty() { return [] }
 
   pair_up(in_feature, quantities.find_all(passage))
 }
 
-spec fn leaves_none_out(all: [Comparison], in_feature: [Quantity], in_passage: [Quantity]) -> Bool {
+spec fn leaves_none_out(all: [Comparison], in_feature: [Claimed], in_passage: [Quantity]) -> Bool {
   every claimed in in_feature {
     every theirs in in_passage {
-      if units.can_compare(theirs.measure, claimed.measure) {
+      if units.can_compare(theirs.measure, claimed.quantity.measure) {
         any each in all { each.claimed == claimed and lists(each.disclosed, theirs) }
       }
     }
@@ -47,7 +47,7 @@ spec fn lists(disclosed: [Disclosed], quantity: Quantity) -> Bool {
   any found in disclosed { found.quantity == quantity }
 }
 
-fn pair_up(in_feature: [Quantity], in_passage: [Quantity]) -> List<Comparison> {
+fn pair_up(in_feature: [Claimed], in_passage: [Quantity]) -> List<Comparison> {
   claim every each in result {
     in_feature.has(each.claimed)
       and every found in each.disclosed { in_passage.has(found.quantity) }
@@ -56,7 +56,7 @@ fn pair_up(in_feature: [Quantity], in_passage: [Quantity]) -> List<Comparison> {
   claim leaves_none_out(result, in_feature, in_passage)
 
   in_feature
-    .map(claimed => Comparison { claimed, disclosed: comparable(claimed, in_passage) })
+    .map(claimed => Comparison { claimed, disclosed: comparable(claimed.quantity, in_passage) })
     .filter(each => not each.disclosed.is_empty() or not may_be_name(each.claimed))
 }
 
@@ -75,8 +75,9 @@ fn comparable(claimed: Quantity, candidates: [Quantity]) -> List<Disclosed> {
 }
 
 // The "80 surfactant" in "a polysorbate 80 surfactant" reads like "12 carbon atoms".
-fn may_be_name(quantity: Quantity) -> Bool {
-  quantity.measure is :other(_) and quantity.range.low == quantity.range.high
+fn may_be_name(claimed: Claimed) -> Bool {
+  range = claimed.quantity.range
+  not claimed.is_entered and claimed.quantity.measure is :other(_) and range.low == range.high
 }
 
 // What the examiner has to weigh, since the numbers alone don't settle it.

@@ -1,5 +1,9 @@
+fn compare_texts(wording: Str, passage: Str) -> List<Comparison> {
+  compare(claimed_ranges.in_wording(wording), passage)
+}
+
 fn relations(wording: Str, passage: Str) -> List<List<Relation>> {
-  compare(wording, passage).map(each => each.disclosed.map(disclosed => disclosed.relation))
+  compare_texts(wording, passage).map(each => each.disclosed.map(disclosed => disclosed.relation))
 }
 
 test "each claimed range meets the passage's ranges of its own kind" {
@@ -18,8 +22,9 @@ test "ends that floats would get wrong are compared exactly" {
 }
 
 test "what the numbers don't settle is pointed out" {
-  warnings = compare("5 to 15 wt%", "6 wt%, about 7 wt% or 8%")
-    .flat_map(each => each.disclosed.map(disclosed => cautions(each.claimed, disclosed.quantity)))
+  warnings = compare_texts("5 to 15 wt%", "6 wt%, about 7 wt% or 8%").flat_map(
+    each => each.disclosed.map(disclosed => cautions(each.claimed.quantity, disclosed.quantity))
+  )
   expect warnings
     == [[], ["\"about\" is taken as exact"], ["only one side says by weight, volume or moles"]]
 }
@@ -55,7 +60,7 @@ test "however two ranges are worded, an overlap is never taken for containment" 
 
 // The passage's bars under the feature's only one, as in "broader, point inside".
 fn bars(wording: Str, passage: Str) -> Text {
-  [only] = compare(wording, passage) else return "not one claimed bar"
+  [only] = compare_texts(wording, passage) else return "not one claimed bar"
   only.disclosed
     .map(found => {
       range = found.quantity.range
@@ -224,8 +229,9 @@ test "\"for example\" doesn't make a range the number of an example" {
 }
 
 fn warnings(wording: Str, passage: Str) -> List<Text> {
-  compare(wording, passage)
-    .flat_map(each => each.disclosed.flat_map(found => cautions(each.claimed, found.quantity)))
+  compare_texts(wording, passage).flat_map(
+    each => each.disclosed.flat_map(found => cautions(each.claimed.quantity, found.quantity))
+  )
 }
 
 test "ppm by mole is compared as a percentage by moles is" {

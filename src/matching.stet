@@ -2,6 +2,7 @@
 // to ask about, and no score ever counts as a verdict.
 import text_search
 import unicode
+import ./claimed_ranges { Claimed }
 import ./claims { Feature }
 import ./comparison
 import ./documents { Document }
@@ -84,7 +85,7 @@ pub fn search_terms(feature: Feature) -> List<Set<Text>> {
 }
 
 // For each of the feature's names, the percentage that each of its terms is worth.
-pub type Query { wording: Text, names: List<List<(Text, F64)>> }
+pub type Query { claimed: List<Claimed>, names: List<List<(Text, F64)>> }
 
 pub fn Index.query(self, feature: Feature) -> Query {
   names = search_terms(feature).map(name => {
@@ -93,7 +94,7 @@ pub fn Index.query(self, feature: Feature) -> Query {
     weights.map(((term, weight)) => (term, 100.0 * weight / total))
   })
 
-  Query { wording: feature.wording, names }
+  Query { claimed: claimed_ranges.of(feature), names }
 }
 
 // A term that no document has counts for little, or it would drown those that can be found.
@@ -129,7 +130,7 @@ pub fn Index.suggest(self, query: Query, documents: [Document], document: Size) 
   leaders = @rank(query, document).filter(each => each.score >= likely_score)
   var scored = leaders.first_items(4 * suggestions_per_document).map(each => {
     text = documents[document].passages[each.passage].text
-    Match { ..each, score: each.score + bonus(query.wording, text) }
+    Match { ..each, score: each.score + bonus(query.claimed, text) }
   })
 
   scored.sort_by(each => -each.score)
@@ -138,8 +139,8 @@ pub fn Index.suggest(self, query: Query, documents: [Document], document: Size) 
   scored.filter(each => 2 * each.score >= top)
 }
 
-fn bonus(wording: Str, passage: Str) -> Int {
-  relations = comparison.compare(wording, passage)
+fn bonus(claimed: [Claimed], passage: Str) -> Int {
+  relations = comparison.compare(claimed, passage)
     .flat_map(each => each.disclosed.map(disclosed => disclosed.relation))
   if relations.any(relation => relation is :same | :inside) { return 2 * range_bonus }
   if relations.any(relation => relation != :apart) { range_bonus } else { 0 }

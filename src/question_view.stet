@@ -33,7 +33,7 @@ fn show_panels(review: Review, question: Question, columns: Size, rows: Size) {
   case = review.case
   feature = case.feature(question)
   passage = case.passage(question)
-  comparisons = comparison.compare(feature.wording, passage.text)
+  comparisons = comparison.compare(case.claimed[question.feature], passage.text)
   highlights = shared_words(case, question) + ranges_view.highlights(comparisons)
 
   // A long feature mustn't push the passage out of view, so it's cut short and repeated below.
@@ -57,7 +57,7 @@ fn show_panels(review: Review, question: Question, columns: Size, rows: Size) {
       })
     }
 
-    ranges_view.show(comparisons, feature.wording, passage.text, columns)
+    ranges_view.show(comparisons, passage.text, columns)
     ui.column(padding: (2, 0), () => {
       ui.text("Does this passage disclose the feature?", style: styles.strong)
       ui.text(stakes(review, question), style: styles.muted)

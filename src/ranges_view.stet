@@ -2,9 +2,9 @@
 import extra/term_ui as ui
 import extra/tui { Run, Style, StyledRange }
 import ./bars
+import ./claimed_ranges { Claimed }
 import ./comparison { Comparison, Disclosed }
-import ./quantities { Quantity }
-import ./ranges { Relation }
+import ./ranges { Range, Relation }
 import ./styles
 
 // More bars than this are drawn in groups, each under the claimed one.
@@ -27,21 +27,22 @@ pub fn highlights(comparisons: [Comparison]) -> List<StyledRange> {
   }))
 }
 
-pub fn show(comparisons: [Comparison], wording: Str, passage: Str, columns: Size) {
+pub fn show(comparisons: [Comparison], passage: Str, columns: Size) {
   if comparisons.is_empty() { return }
 
   ui.panel("Ranges", padding: (1, 0), () => {
     for each in comparisons {
       if each.disclosed.is_empty() {
-        ui.text(nothing_to_compare(each.claimed.quote(wording)), style: styles.muted)
+        ui.text(nothing_to_compare(each.claimed.words), style: styles.muted)
       }
 
       for group in each.disclosed.chunks(group_size) {
-        show_group(each.claimed, group, wording, passage, columns)
+        show_group(each.claimed, group, passage, columns)
       }
 
-      cautions =
-        Set.of(each.disclosed.flat_map(found => comparison.cautions(each.claimed, found.quantity)))
+      cautions = Set.of(
+        each.disclosed.flat_map(found => comparison.cautions(each.claimed.quantity, found.quantity))
+      )
       if not cautions.is_empty() {
         ui.text("Careful: {cautions.keys().join("; ")}.", style: styles.doubtful)
       }
@@ -53,51 +54,71 @@ fn nothing_to_compare(claimed: Str) -> Text {
   "No number in the passage was read as comparable with {claimed}."
 }
 
-fn show_group(claimed: Quantity, group: [Disclosed], wording: Str, passage: Str, columns: Size) {
-  proved require every found in group { comparison.is_told_truly(found, claimed) }
+fn show_group(claimed: Claimed, group: [Disclosed], passage: Str, columns: Size) {
+  proved require every found in group { comparison.is_told_truly(found, claimed.quantity) }
 
   // Each bar has a word that's true of the range that it quotes.
-  claim before show_bar(label, _, quantity, source, _, _) {
+  claim before show_bar(label, _, caption, _, _) {
     if label == "claimed" {
-      quantity == claimed and source == wording
+      caption.range == claimed.quantity.range and caption.quote == claimed.words
     } else {
-      ranges.is_true_of(label, quantity.range, claimed.range) and source == passage
+      ranges.is_true_of(label, caption.range, claimed.quantity.range) and any found in group {
+        caption.range == found.quantity.range and caption.quote == found.quantity.quote(passage)
+      }
     }
   }
 
   // And it's that range's own bar, on the one axis that the group shares.
-  claim before show_bar(_, bar, quantity, _, _, _) {
-    last bars.draw(all, room) returned _ and bars.shows(bar, quantity.range, all, room)
+  claim before show_bar(_, bar, caption, _, _) {
+    last bars.draw(all, room) returned _ and bars.shows(bar, caption.range, all, room)
   }
 
   claim bars.draw.calls.size <= 1
 
   width = max(bars.min_width(group_size + 1), columns * 2 / 5)
-  rows = bars.draw([claimed.range] + group.map(found => found.quantity.range), width)
-  show_bar("claimed", rows[0], claimed, wording, styles.claimed, columns)
+  rows = bars.draw([claimed.quantity.range] + group.map(found => found.quantity.range), width)
+  show_bar("claimed", rows[0], claimed_caption(claimed), styles.claimed, columns)
   for at, found in group {
     style = style_of(found.relation)
-    show_bar(found.relation.word, rows[at + 1], found.quantity, passage, style, columns)
+    show_bar(found.relation.word, rows[at + 1], disclosed_caption(found, passage), style, columns)
+  }
+}
+
+// A range, and the words that go beside its bar.
+type Caption { range: Range, quote: Text, following: Text }
+
+const entered_note = " (entered by the examiner)"
+
+fn claimed_caption(claimed: Claimed) -> Caption {
+  following: Text = if claimed.is_entered { entered_note } else { claimed.following }
+  Caption { range: claimed.quantity.range, quote: claimed.words, following }
+}
+
+fn disclosed_caption(found: Disclosed, passage: Str) -> Caption {
+  Caption {
+    range: found.quantity.range,
+    quote: found.quantity.quote(passage),
+    following: found.quantity.following(passage),
   }
 }
 
 // The quoted words are all that gives a bar's ends, so they go below it if they don't fit beside
 // it.
-fn show_bar(label: Str, bar: [Char], quantity: Quantity, source: Str, style: Style, columns: Size) {
+fn show_bar(label: Str, bar: [Char], caption: Caption, style: Style, columns: Size) {
   // The label is drawn, and so is all of the quotation.
   claim any ui.styled_text(runs, _, _, _, _) returned _ {
     runs.first()?.text == label.pad_end(label_columns)
   }
 
   claim any ui.styled_text(runs, _, _, _, _) returned _ {
-    any run in runs { run.text == quantity.quote(source) }
+    any run in runs { run.text == caption.quote }
   }
 
   drawing = [Run { text: label.pad_end(label_columns), style }]
     + bar.map(char => Run { text: "{char}", style: if char == '┊' { styles.muted } else { style } })
     + [Run { text: " ", style }]
-  quote = Run { text: quantity.quote(source), style }
-  following = Run { text: quantity.following(source), style: styles.muted }
+  quote = Run { text: caption.quote, style }
+  following = Run { text: caption.following, style: styles.muted }
 
   // The ellipsis of a line that's cut takes one column.
   if tui.row_width(drawing + [quote]) < columns - frame_columns {

@@ -145,6 +145,13 @@ test "a long wording keeps its last end on the screen" {
   expect ranges_panel("5 to 15 wt% glycerol", "Glycerol is {wording}.").contains(wording)
 }
 
+test "a range that she gave is drawn in place of the wording's" {
+  panel = ranges_panel("5 to 15 wt% glycerol\n  range: at most 2 wt%", "Glycerol is 1 wt%.", 100)
+  expect shows(panel, ["at most 2 wt% (entered by the examiner)", "inside"])
+  expect not panel.contains("15")
+  expect ranges_panel("glycerol\n  range: 3 psi", "Glycerol.").contains("comparable with 3 psi.")
+}
+
 type Columns = Int where 40 <= it <= 140
 
 test "at any width, the screen quotes the whole of each range that it draws" (
