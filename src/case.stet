@@ -8,8 +8,9 @@ import ./verdicts { Question }
 pub type Case {
   pub readonly application: Application,
   pub readonly documents: List<Document>,
-  // By feature.
+  // These two are by feature.
   pub readonly claimed: List<List<Claimed>>,
+  pub readonly may_hide_range: List<Bool>,
   pub readonly index: Index,
   // By feature and then by document, with the best passage first.
   pub readonly suggestions: List<List<List<Match>>>,
@@ -23,13 +24,14 @@ pub fn Case.new(take application: Application, take documents: List<Document>) -
   claim identical(result.application, old application) and result.documents == old documents
 
   claimed = application.features.map(feature => claimed_ranges.of(feature))
+  may_hide_range = application.features.map(feature => claimed_ranges.may_hide_one(feature))
   index = Index(documents)
   suggestions = application.features.map(feature => {
     query = index.query(feature)
     List.filled_by(documents.size, document => index.suggest(query, documents, document))
   })
 
-  Case { application, documents, claimed, index, suggestions }
+  Case { application, documents, claimed, may_hide_range, index, suggestions }
 }
 
 pub spec fn Case.has(self, question: Question) -> Bool {

@@ -1,6 +1,7 @@
 // The ranges that a feature claims: those read in its wording, or else the examiner's own.
 import ./claims { Feature }
 import ./entered
+import ./mentions
 import ./quantities { Quantity }
 
 // `following` are the next few words of the feature, and `is_entered` is true of a `range:` line's.
@@ -38,4 +39,12 @@ pub fn in_wording(wording: Str) -> List<Claimed> {
     quantity,
     is_entered: false,
   })
+}
+
+// Whether the wording has a digit that may belong to a range which wasn't read.
+pub fn may_hide_one(feature: Feature) -> Bool {
+  if feature.ranges is not none { return false }
+
+  read = quantities.find_all(feature.wording).map(quantity => (quantity.start, quantity.end))
+  entered.has_digit_outside(feature.wording, read + mentions.number_offsets(feature.wording))
 }

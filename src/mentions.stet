@@ -40,6 +40,14 @@ pub fn find_all(wording: Str) -> List<Mention> {
   found
 }
 
+// The byte offsets at which each claim's number begins and ends.
+pub fn number_offsets(wording: Str) -> List<(Size, Size)> {
+  text = Tokens(wording)
+  List
+    .filled_by(text.all.size, at => read_numbers(text, at))
+    .flat_map(items => items.map(item => (text.all[item.start].start, text.all[item.next - 1].end)))
+}
+
 // Reads "claim 1, claim 2 or claim 3" as one list. A comma with no "or" after it offers no choice.
 fn read_alternatives(text: Tokens, start: Int) -> List<Item> {
   var items = read_numbers(text, start), count = items.size
@@ -75,12 +83,12 @@ const links: List<(Link, List<Str>)> = [
 ]
 
 // One number as it's written, or several as in "1,2". `next` is the position after it.
-type Item { written: Text, link: Link, next: Int }
+type Item { written: Text, link: Link, start: Int, next: Int }
 
 fn read_item(text: Tokens, start: Int, link: Link) -> Item? {
   if not text.is_kind(start, :numeral) { return none }
 
-  var item = Item { written: text.word(start), link, next: start + 1 }
+  var item = Item { written: text.word(start), link, start, next: start + 1 }
   while text.is_glued(item.next)
       and (not text.is_kind(item.next, :symbol) or text.word(item.next) == "/") {
     item.written.add(text.word(item.next))

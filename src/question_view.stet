@@ -14,6 +14,10 @@ import ./verdicts { Question }
 const min_columns = 20
 const min_rows = 6
 
+const unread_range_advice: Text =
+  "This feature may have a range that wasn't read, so a yes is unstated. "
+    + "Add a \"range:\" line below it in claims.txt, with its ranges or \"none\"."
+
 // Returns false if there's no room for the question.
 pub fn show(review: Review, question: Question) -> Bool {
   var has_room = false
@@ -55,6 +59,10 @@ fn show_panels(review: Review, question: Question, columns: Size, rows: Size) {
       ui.panel("The whole feature", padding: (1, 0), () => {
         ui.text(feature.wording, style: styles.strong)
       })
+    }
+
+    if case.may_hide_range[question.feature] {
+      ui.column(padding: (2, 0), () => ui.text(unread_range_advice, style: styles.doubtful))
     }
 
     ranges_view.show(comparisons, passage.text, columns)

@@ -152,6 +152,12 @@ test "a range that she gave is drawn in place of the wording's" {
   expect ranges_panel("glycerol\n  range: 3 psi", "Glycerol.").contains("comparable with 3 psi.")
 }
 
+test "a feature that may hide a range asks for a line of them" {
+  (line, is_asked) = each(("", true), ("\n  range: none", false))
+  var desk = Desk(case: samples.case_of("Claim 1\n- vitamin B3{line}", [("a.txt", "Vitamin B3.")]))
+  expect desk.press("").contains("\"range:\" line") == is_asked
+}
+
 type Columns = Int where 40 <= it <= 140
 
 test "at any width, the screen quotes the whole of each range that it draws" (
