@@ -4,7 +4,7 @@ import ./folder
 import ./overview { Cursor }
 import ./picker { Picker }
 import ./queue
-import ./review { Change, Review }
+import ./review { Review }
 import ./verdicts { Question, Verdict }
 import ./verdicts_file { Record }
 
@@ -92,7 +92,7 @@ pub fn App.answer(edit self, verdict: Verdict?, now: Duration) {
     return
   }
 
-  if verdict is none and @review.verdicts.get(question) is none { return }
+  if verdict is none and @review.verdicts.get(question) is none { return @review.drop_draft() }
 
   var next = @review
   next.answer(verdict)
@@ -120,8 +120,9 @@ fn receipt(review: Review, question: Question, verdict: Verdict?) -> Text {
 pub fn App.undo(edit self) {
   claim every each: Question {
     @review.verdicts.get(each) == (old @review).verdicts.get(each)
-      or (old @review).changes.last()
-        == Change { question: each, before: @review.verdicts.get(each) }
+      or ((old @review).changes.last() is some(change)
+        and change.question == each
+        and change.before == @review.verdicts.get(each))
   }
 
   if @review.changes.is_empty() {

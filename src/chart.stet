@@ -266,14 +266,14 @@ fn range_lines(claimed: [Claimed], passage: Str) -> List<Text> {
 fn range_line(claimed: Claimed, found: Disclosed, passage: Str) -> Text {
   // Both ranges are quoted whole, with the disclosed one first, as the relation's words need.
   claim result.starts_with(
-    "- “{escape(found.quantity.quote(passage) + found.quantity.following(passage))}” {found.relation.label} the claimed {escape(claimed.words)}"
+    "- “{escape(found.quantity.quote(passage) + found.quantity.following(passage))}” {found.relation.label} the claimed {escape(claimed.name.words)}"
   )
 
   ours = escape(found.quantity.quote(passage) + found.quantity.following(passage))
   cautions =
     comparison.cautions(claimed.quantity, found.quantity).map(caution => " ({caution})").join("")
   source = if claimed.is_entered { " (entered by the examiner)" } else { "" }
-  "- “{ours}” {found.relation.label} the claimed {escape(claimed.words)}{source}{cautions}"
+  "- “{ours}” {found.relation.label} the claimed {escape(claimed.name.words)}{source}{cautions}"
 }
 
 fn not_counted(unmatched: [Record]) -> List<Text> {

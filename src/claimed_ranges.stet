@@ -4,14 +4,18 @@ import ./entered
 import ./mentions
 import ./quantities { Quantity }
 
+// What a saved choice knows its claimed range by. A feature may have several ranges with the same
+// words, and this is the `nth` of `count`. If the count changes, there's no telling which is which.
+pub data Name { words: Text, nth: Int = 1, count: Int = 1 }
+
 // `following` are the next few words of the feature, and `is_entered` is true of a `range:` line's.
-pub data Claimed { words: Text, following: Text, quantity: Quantity, is_entered: Bool }
+pub data Claimed { name: Name, following: Text, quantity: Quantity, is_entered: Bool }
 
 pub fn of(feature: Feature) -> List<Claimed> {
   claim if feature.ranges is some(given) {
     result.size == given.size and every at, each in result {
       each.is_entered
-        and each.words == given[at]
+        and each.name.words == given[at]
         and quantities.find_all(given[at]) == [each.quantity]
     }
   } else {
@@ -19,26 +23,40 @@ pub fn of(feature: Feature) -> List<Claimed> {
       and every at, each in result { each.quantity == quantities.find_all(feature.wording)[at] }
   }
 
+  // One choice can't serve for two ranges.
+  claim result.all_distinct(each => each.name)
+
   given = feature.ranges else return in_wording(feature.wording)
-  given.map(words => Claimed {
-    words,
+  List.filled_by(given.size, at => Claimed {
+    name: name_of(given, at),
     following: "",
-    quantity: entered.read_range(words) catch _ { panic("claims.txt would have been refused") },
+    quantity: entered.read_range(given[at]) catch _ { panic("claims.txt would have been refused") },
     is_entered: true,
   })
 }
 
 pub fn in_wording(wording: Str) -> List<Claimed> {
   claim every each in result {
-    each.words == each.quantity.quote(wording) and not each.is_entered
+    each.name.words == each.quantity.quote(wording) and not each.is_entered
   }
 
-  quantities.find_all(wording).map(quantity => Claimed {
-    words: quantity.quote(wording),
-    following: quantity.following(wording),
-    quantity,
+  read = quantities.find_all(wording)
+  quotes = read.map(quantity => quantity.quote(wording))
+  List.filled_by(read.size, at => Claimed {
+    name: name_of(quotes, at),
+    following: read[at].following(wording),
+    quantity: read[at],
     is_entered: false,
   })
+}
+
+fn name_of(all: [Text], at: Size) -> Name {
+  words = all[at]
+  Name {
+    words,
+    nth: all[..at].count(each => each == words) + 1,
+    count: all.count(each => each == words),
+  }
 }
 
 // Whether the wording has a digit that may belong to a range which wasn't read.

@@ -26,3 +26,12 @@ test "other digits, and numbers in words, hide nothing" {
     )
   )
 }
+
+test "ranges with the same words have different names" {
+  expect of(worded("1 to 3 wt% betaine, 5 wt% salt and 1 to 3 wt% zinc")).map(each => each.name)
+    == [
+      Name { words: "1 to 3 wt%", nth: 1, count: 2 },
+      Name { words: "5 wt%" },
+      Name { words: "1 to 3 wt%", nth: 2, count: 2 },
+    ]
+}

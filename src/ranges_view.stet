@@ -33,7 +33,7 @@ pub fn show(comparisons: [Comparison], passage: Str, columns: Size) {
   ui.panel("Ranges", padding: (1, 0), () => {
     for each in comparisons {
       if each.disclosed.is_empty() {
-        ui.text(nothing_to_compare(each.claimed.words), style: styles.muted)
+        ui.text(nothing_to_compare(each.claimed.name.words), style: styles.muted)
       }
 
       for group in each.disclosed.chunks(group_size) {
@@ -60,7 +60,7 @@ fn show_group(claimed: Claimed, group: [Disclosed], passage: Str, columns: Size)
   // Each bar has a word that's true of the range that it quotes.
   claim before show_bar(label, _, caption, _, _) {
     if label == "claimed" {
-      caption.range == claimed.quantity.range and caption.quote == claimed.words
+      caption.range == claimed.quantity.range and caption.quote == claimed.name.words
     } else {
       ranges.is_true_of(label, caption.range, claimed.quantity.range) and any found in group {
         caption.range == found.quantity.range and caption.quote == found.quantity.quote(passage)
@@ -91,7 +91,7 @@ const entered_note = " (entered by the examiner)"
 
 fn claimed_caption(claimed: Claimed) -> Caption {
   following: Text = if claimed.is_entered { entered_note } else { claimed.following }
-  Caption { range: claimed.quantity.range, quote: claimed.words, following }
+  Caption { range: claimed.quantity.range, quote: claimed.name.words, following }
 }
 
 fn disclosed_caption(found: Disclosed, passage: Str) -> Caption {

@@ -1,10 +1,13 @@
 // The examiner's work on a case: the question in front of her, and what she can do about it.
 import ./case { Case }
 import ./queue { Entry, Skips }
-import ./verdicts { Question, Verdict, Verdicts }
+import ./verdicts { Choice, Question, Verdict, Verdicts }
 
 // What a question's verdict was before she changed it.
-pub data Change { question: Question, before: Verdict? }
+pub data Change { question: Question, before: Verdict?, choices: List<Choice> }
+
+// Choices that she has made, but hasn't yet saved with a yes.
+pub data Draft { question: Question, choices: List<Choice> }
 
 // The screen copies a Review for each key, so its large parts are Frozen.
 pub type Review {
@@ -14,6 +17,7 @@ pub type Review {
   // A question that she has called up, which comes before the queue.
   pub readonly chosen: Question? = none,
   pub readonly changes: List<Change> = [],
+  pub readonly draft: Draft? = none,
   skips: Skips = Map(),
   skip_count: Size = 0,
 }
@@ -23,6 +27,11 @@ pub type Review {
   claim every method { identical(@case, old @case) }
   // The queue is never out of date.
   claim queue.is_queue(@case, @verdicts, @skips, @waiting)
+  // Choices come only from `rely_on`, and unsaved ones are dropped when another question is asked.
+  claim every method except [rely_on] { @draft is none or @draft == old @draft }
+  claim if @draft is some(unsaved) {
+    unsaved.question == (@chosen else @waiting.first()?.question)
+  }
 
 pub fn Review.new(take case: Case, take verdicts: Verdicts) -> Review {
   claim identical(result.verdicts, old verdicts) and identical(result.case, old case)
@@ -33,6 +42,21 @@ pub fn Review.new(take case: Case, take verdicts: Verdicts) -> Review {
 
 pub fn Review.asked(self) -> Question? { @chosen else @waiting.first()?.question }
 
+// The choices that a yes to this question would save.
+pub fn Review.choices(self, question: Question) -> List<Choice> {
+  if @draft is some(unsaved) and unsaved.question == question { return unsaved.choices }
+  @verdicts.choices(question)
+}
+
+// Makes these her choices for the question that's being asked, without saving them.
+pub fn Review.rely_on(edit self, choices: [Choice]) {
+  claim if @asked() is some(question) { @choices(question) == choices }
+
+  @draft = Draft { question: @asked() else return, choices }
+}
+
+pub fn Review.drop_draft(edit self) { @draft = none }
+
 // Gives a verdict on the question that's being asked, or with none, withdraws its verdict.
 pub fn Review.answer(edit self, verdict: Verdict?) {
   claim every question: Question {
@@ -40,14 +64,39 @@ pub fn Review.answer(edit self, verdict: Verdict?) {
       == if (old self).asked() == question { verdict } else { (old @verdicts).get(question) }
   }
 
+  // Only a yes saves choices, and they're the ones that she had for that question.
+  claim every question: Question {
+    if (old self).asked() != question {
+      @verdicts.choices(question) == (old @verdicts).choices(question)
+    } else if verdict == :discloses {
+      @verdicts.choices(question) == (old self).choices(question)
+    } else {
+      @verdicts.choices(question).is_empty()
+    }
+  }
+
   claim if (old self).asked() is some(question) {
-    @changes == old @changes + [Change { question, before: (old @verdicts).get(question) }]
+    @changes
+      == old @changes + [
+        Change {
+          question,
+          before: (old @verdicts).get(question),
+          choices: (old @verdicts).choices(question),
+        },
+      ]
   }
 
   question = @asked() else return
-  @changes.push(Change { question, before: @verdicts.get(question) })
-  @verdicts.set(question, verdict)
+  choices = @choices(question)
+  @changes.push(Change {
+    question,
+    before: @verdicts.get(question),
+    choices: @verdicts.choices(question),
+  })
+
+  @verdicts.set(question, verdict, choices)
   @chosen = none
+  @draft = none
   @waiting = Frozen.of(queue.build(@case, @verdicts, @skips))
 }
 
@@ -62,9 +111,18 @@ pub fn Review.undo(edit self) {
       }
   }
 
+  claim every question: Question {
+    if (old @changes).last() is some(change) and change.question == question {
+      if change.before == :discloses { @verdicts.choices(question) == change.choices }
+    } else {
+      @verdicts.choices(question) == (old @verdicts).choices(question)
+    }
+  }
+
   change = @changes.pop() else return
-  @verdicts.set(change.question, change.before)
+  @verdicts.set(change.question, change.before, change.choices)
   @chosen = change.question
+  @draft = none
   @waiting = Frozen.of(queue.build(@case, @verdicts, @skips))
 }
 
@@ -75,7 +133,11 @@ pub fn Review.skip(edit self) {
   @skips[question] = @skip_count
   @chosen = none
   @waiting = Frozen.of(queue.build(@case, @verdicts, @skips))
+  if @waiting.first()?.question != question { @draft = none }
 }
 
 // Calls up any question, or with none, goes back to the queue.
-pub fn Review.choose(edit self, question: Question?) { @chosen = question }
+pub fn Review.choose(edit self, question: Question?) {
+  if (question else @waiting.first()?.question) != @asked() { @draft = none }
+  @chosen = question
+}

@@ -1,3 +1,4 @@
+import ./claimed_ranges
 import ./coverage
 import ./samples
 
@@ -27,6 +28,45 @@ test "skipping goes round every question, and records nothing" {
   }
 
   expect Set.of(seen).size == 6 and seen[..6] == seen[6..] and review.verdicts.list().is_empty()
+}
+
+fn typed(range: Str) -> List<Choice> {
+  [Choice { claimed: claimed_ranges.Name { words: "5 to 15 wt%" }, words: range, start: none }]
+}
+
+const glycerol = Question { feature: 0, document: 1, passage: 1 }
+
+test "only a yes saves choices, and undo restores them" {
+  var review = gel_review()
+  review.rely_on(typed("6 wt%"))
+  expect review.verdicts.choices(glycerol).is_empty()
+  review.answer(:discloses)
+  review.choose(glycerol)
+  review.answer(:discloses)
+  expect review.verdicts.choices(glycerol) == typed("6 wt%")
+
+  verdict: Verdict? =
+    each(some(Verdict.discloses), some(Verdict.partly), some(Verdict.does_not), none)
+  review.choose(glycerol)
+  review.rely_on(typed("7 wt%"))
+  review.answer(verdict)
+  expect review.choices(glycerol) == if verdict == :discloses { typed("7 wt%") } else { [] }
+  review.choose(glycerol)
+  review.rely_on(typed("8 wt%"))
+  review.undo()
+  expect review.choices(glycerol) == typed("6 wt%")
+}
+
+test "unsaved choices last until another question is asked" {
+  var review = gel_review()
+  review.rely_on(typed("6 wt%"))
+  review.choose(glycerol)
+  review.choose(none)
+  expect review.choices(glycerol) == typed("6 wt%")
+  if each(true, false) { review.skip() } else { review.choose(Question { ..glycerol, passage: 0 }) }
+  review.choose(glycerol)
+  review.answer(:discloses)
+  expect review.verdicts.choices(glycerol).is_empty()
 }
 
 // A model of the spec, for three claims in a chain and a fourth by itself.

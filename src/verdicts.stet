@@ -1,5 +1,6 @@
 // The examiner's answers. Each is about one feature and one passage, so a claim that inherits the
 // feature has the answer too, with nothing to copy.
+import ./claimed_ranges { Name }
 
 // Only `discloses` counts toward covering a claim.
 pub table Verdict | label: Str {
@@ -11,8 +12,15 @@ pub table Verdict | label: Str {
 // Does this passage of this document disclose this feature?
 pub data Question { feature: Size, document: Size, passage: Size }
 
-// By feature and document, and then by passage.
-pub type Verdicts { given: Map<(Size, Size), Map<Size, Verdict>> = Map() }
+// The range that a yes rests on, for one claimed range. Its `words` begin at the byte offset
+// `start` in the passage, or with none, she typed them.
+pub data Choice { claimed: Name, words: Text, start: Size? }
+
+pub type Verdicts {
+  // By feature and document, and then by passage.
+  given: Map<(Size, Size), Map<Size, Verdict>> = Map(),
+  chosen: Map<Question, List<Choice>> = Map(),
+}
 
 pub fn Verdicts.new() -> Verdicts {
   claim every question: Question { result.get(question) is none }
@@ -25,10 +33,24 @@ pub fn Verdicts.get(self, question: Question) -> Verdict? {
   try by_passage.get(question.passage)
 }
 
+// Only a yes has any.
+pub fn Verdicts.choices(self, question: Question) -> List<Choice> {
+  claim result.is_empty() or @get(question) == :discloses
+
+  if @get(question) != :discloses { return [] }
+  @chosen.get(question) else []
+}
+
 // Gives a verdict, or takes one back.
-pub fn Verdicts.set(edit self, question: Question, verdict: Verdict?) {
+pub fn Verdicts.set(edit self, question: Question, verdict: Verdict?, choices: [Choice] = []) {
   claim @get(question) == verdict
   claim every other: Question { other == question or @get(other) == (old self).get(other) }
+  claim if verdict == :discloses { @choices(question) == choices }
+  claim every other: Question {
+    other == question or @choices(other) == (old self).choices(other)
+  }
+
+  if choices.is_empty() { _ = @chosen.swap_remove(question) } else { @chosen[question] = choices }
 
   edit by_passage = @given.get_or_insert((question.feature, question.document), Map())
   match verdict {

@@ -4,7 +4,7 @@ part verdicts_file_meaning
 
 import json { Json }
 import ./case { Case }
-import ./verdicts { Question, Verdict, Verdicts }
+import ./verdicts { Choice, Question, Verdict, Verdicts }
 
 pub data Record {
   claim_label: Text,
@@ -12,6 +12,7 @@ pub data Record {
   document: Text,
   passage: Text,
   verdict: Verdict,
+  choices: List<Choice> = [],
 }
 
 pub Record is Json { claim_label as "claim" }
@@ -37,12 +38,13 @@ fn file_of(case: Case, verdicts: Verdicts, unmatched: [Record]) -> File {
     holds(case, result.verdicts, verdicts, unmatched) and has_no_repeat(case, result.verdicts)
   }
 
-  records = verdicts.list().map(((question, verdict)) => record_of(case, question, verdict))
+  records = verdicts.list()
+    .map(((question, verdict)) => record_of(case, question, verdict, verdicts.choices(question)))
   File { verdicts: records + unmatched }
 }
 
-fn record_of(case: Case, question: Question, verdict: Verdict) -> Record {
-  claim result.verdict == verdict
+fn record_of(case: Case, question: Question, verdict: Verdict, choices: [Choice]) -> Record {
+  claim result.verdict == verdict and result.choices == choices
   claim is_about(case, result, question)
   claim every other: Question {
     if is_about(case, result, other) { other == question }
@@ -54,6 +56,7 @@ fn record_of(case: Case, question: Question, verdict: Verdict) -> Record {
     document: case.documents[question.document].name,
     passage: case.passage(question).text,
     verdict,
+    choices,
   }
 }
 
@@ -79,7 +82,7 @@ fn match_up(case: Case, records: [Record]) -> Loaded {
 
     if find_question(case, record) is some(question) {
       if loaded.verdicts.get(question) is not none { fail Repeated { position: at + 1 } }
-      loaded.verdicts.set(question, record.verdict)
+      loaded.verdicts.set(question, record.verdict, record.choices)
     } else {
       loaded.unmatched.push(record)
     }

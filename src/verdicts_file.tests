@@ -44,6 +44,26 @@ test "a verdict on words that have changed doesn't count, but is kept" {
   expect encode(edited, loaded.verdicts, loaded.unmatched) == saved_yes()
 }
 
+test "choices are saved with a yes, even while it's set aside" (choices: List<Choice>) {
+  question = Question { feature: 0, document: 0, passage: 0 }
+  var given = Verdicts.new()
+  given.set(question, :discloses, choices)
+  case = samples.case_of("Claim 1\n- salt", [("b", "Add salt.")])
+  edited = samples.case_of("Claim 1\n- sea salt", [("b", "Add salt.")])
+  aside = decode(edited, encode(case, given, []))
+  loaded = decode(case, encode(edited, aside.verdicts, aside.unmatched))
+  expect loaded.verdicts.choices(question) == choices
+}
+
+test "a yes from before there were choices has none" {
+  saved = `{"verdicts": [{"claim": "1", "feature": "2 wt% salt", "document": "b", `
+    + `"passage": "Add 2 wt% salt.", "verdict": "discloses"}]}`
+  loaded = decode(samples.case_of("Claim 1\n- 2 wt% salt", [("b", "Add 2 wt% salt.")]), saved)
+  question = Question { feature: 0, document: 0, passage: 0 }
+  expect loaded.verdicts.get(question) == :discloses
+    and loaded.verdicts.choices(question).is_empty()
+}
+
 test "two verdicts on one question are refused" {
   case = samples.case_of("Claim 1\n- salt", [("b", "Add salt.")])
   first = json.decode<File>(saved_yes()).verdicts[0]

@@ -18,7 +18,10 @@ spec fn is_unmatched(case: Case, record: Record) -> Bool {
 spec fn holds(case: Case, records: [Record], verdicts: Verdicts, unmatched: [Record]) -> Bool {
   (every record in records {
     every question: Question {
-      if is_about(case, record, question) { verdicts.get(question) == record.verdict }
+      if is_about(case, record, question) {
+        verdicts.get(question) == record.verdict
+          and if record.verdict == :discloses { verdicts.choices(question) == record.choices }
+      }
     }
   })
     and (every question: Question {
@@ -41,13 +44,15 @@ spec fn has_no_repeat(case: Case, records: [Record]) -> Bool {
   }
 }
 
-// The next sitting begins with exactly the verdicts that were saved, and those that were set aside.
+// The next sitting begins with exactly the verdicts and choices that were saved, and those that
+// were set aside.
 pub proof fn verdicts_read_back(case: Case, verdicts: Verdicts, unmatched: [Record]) {
   require every record in unmatched { is_unmatched(case, record) }
 
   claim if encode(case, verdicts, unmatched) returns saved {
     decode(case, saved).unmatched == unmatched and every question: Question {
       decode(case, saved).verdicts.get(question) == verdicts.get(question)
+        and decode(case, saved).verdicts.choices(question) == verdicts.choices(question)
     }
   }
 }
