@@ -3,10 +3,10 @@ part chart_lemmas
 
 import ./case { Case, tag }
 import ./claimed_ranges { Claimed }
-import ./comparison { Disclosed }
+import ./comparison { Comparison, Disclosed }
 import ./coverage
 import ./findings { Finding }
-import ./verdicts { Question, Verdict, Verdicts }
+import ./verdicts { Choice, Question, Verdict, Verdicts }
 import ./verdicts_file { Record }
 
 pub fn markdown(case: Case, verdicts: Verdicts, unmatched: [Record]) -> Text {
@@ -25,10 +25,10 @@ pub fn markdown(case: Case, verdicts: Verdicts, unmatched: [Record]) -> Text {
     says(result, standing(case, verdicts, document))
   }
 
-  // Nor is any passage that she confirmed, or any range that was read in it.
+  // Nor is any passage that she confirmed, or the ranges that go with it.
   claim every question: Question {
     if case.has(question) and verdicts.get(question) == some(:discloses) {
-      every block in quotation(case, question, :discloses) { says(result, block) }
+      every block in quotation(case, verdicts, question, :discloses) { says(result, block) }
     }
   }
 
@@ -48,8 +48,9 @@ pub fn markdown(case: Case, verdicts: Verdicts, unmatched: [Record]) -> Text {
 
 const preface: Text = """
   Every verdict here is the examiner's. A claim is fully covered only if one document has confirmed
-  passages for all of its features, including inherited ones. Below a quotation are all its ranges
-  of the feature's kind, even those of other ingredients. This file is rewritten at each sitting.
+  passages for all of its features, including inherited ones. Below a quotation is the range that she
+  chose, or else all its ranges of the claimed kind, even those of other ingredients. This file is
+  rewritten at each sitting.
   """
 
 fn summary(case: Case, verdicts: Verdicts) -> List<Text> {
@@ -169,7 +170,7 @@ fn document_section(case: Case, verdicts: Verdicts, document: Size) -> Text {
     if question.document == document
         and case.has(question)
         and verdicts.get(question) == some(:discloses) {
-      every block in quotation(case, question, :discloses) { says(result, block) }
+      every block in quotation(case, verdicts, question, :discloses) { says(result, block) }
     }
   }
 
@@ -180,7 +181,7 @@ fn document_section(case: Case, verdicts: Verdicts, document: Size) -> Text {
           and question.feature < feature
           and case.has(question)
           and verdicts.get(question) == some(:discloses) {
-        every block in quotation(case, question, :discloses) { quotations.has(block) }
+        every block in quotation(case, verdicts, question, :discloses) { quotations.has(block) }
       }
     }
 
@@ -225,51 +226,68 @@ fn quotations_for(
     if question.feature == feature
         and question.document == document
         and verdicts.get(question) == verdict {
-      every block in quotation(case, question, verdict) { result.has(block) }
+      every block in quotation(case, verdicts, question, verdict) { result.has(block) }
     }
   }
 
-  verdicts.passages(feature, document, verdict)
-    .flat_map(passage => quotation(case, Question { feature, document, passage }, verdict))
+  verdicts.passages(feature, document, verdict).flat_map(
+    passage => quotation(case, verdicts, Question { feature, document, passage }, verdict)
+  )
 }
 
-fn quotation(case: Case, question: Question, verdict: Verdict) -> List<Text> {
-  claim every line in range_lines(case.claimed[question.feature], case.passage(question).text) {
+fn quotation(case: Case, verdicts: Verdicts, question: Question, verdict: Verdict) -> List<Text> {
+  claim every line in range_lines(
+    case.claimed[question.feature],
+    case.passage(question).text,
+    verdicts.choices(question),
+  ) {
     any block in result { says(block, line) }
   }
 
   passage = case.passage(question)
-  lines = range_lines(case.claimed[question.feature], passage.text)
+  lines = range_lines(case.claimed[question.feature], passage.text, verdicts.choices(question))
   blocks: List<Text> = ["{passage.place()}: **{verdict.label}**", "> “{escape(passage.text)}”"]
   if lines.is_empty() { blocks } else { blocks + [joined(lines, "\n")] }
 }
 
-fn range_lines(claimed: [Claimed], passage: Str) -> List<Text> {
+fn range_lines(claimed: [Claimed], passage: Str, choices: [Choice]) -> List<Text> {
   claim every line in result {
-    any each in comparison.compare(claimed, passage) {
-      any found in each.disclosed {
-        line == range_line(each.claimed, found, passage)
-          and comparison.is_told_truly(found, each.claimed.quantity)
-      }
+    any each in comparison.compare(claimed, passage, choices) { lines_for(each, passage).has(line) }
+  }
+
+  claim every each in comparison.compare(claimed, passage, choices) {
+    every line in lines_for(each, passage) { result.has(line) }
+  }
+
+  comparison.compare(claimed, passage, choices).flat_map(each => lines_for(each, passage))
+}
+
+// Lists the range that she chose, or else all that could be compared.
+fn lines_for(compared: Comparison, passage: Str) -> List<Text> {
+  claim if compared.chosen is some(found) {
+    result.size == 1
+      and result[0].starts_with("{range_line(compared.claimed, found, passage)} — relied on")
+  } else {
+    result.size == compared.disclosed.size and every at, found in compared.disclosed {
+      result[at] == range_line(compared.claimed, found, passage)
     }
   }
 
-  claim every each in comparison.compare(claimed, passage) {
-    every found in each.disclosed { result.has(range_line(each.claimed, found, passage)) }
-  }
-
-  comparison.compare(claimed, passage).flat_map(each => {
-    each.disclosed.map(found => range_line(each.claimed, found, passage))
-  })
+  found = compared.chosen
+    else return compared.disclosed.map(each => range_line(compared.claimed, each, passage))
+  source = if found.typed is none { "" } else { ", as entered by the examiner" }
+  ["{range_line(compared.claimed, found, passage)} — relied on{source}"]
 }
 
 fn range_line(claimed: Claimed, found: Disclosed, passage: Str) -> Text {
+  proved require comparison.is_told_truly(found, claimed.quantity)
+
   // Both ranges are quoted whole, with the disclosed one first, as the relation's words need.
   claim result.starts_with(
-    "- “{escape(found.quantity.quote(passage) + found.quantity.following(passage))}” {found.relation.label} the claimed {escape(claimed.name.words)}"
+    "- “{escape(found.quote(passage) + found.following(passage))}” {found.relation.label} the claimed {escape(claimed.name.words)}"
   )
 
-  ours = escape(found.quantity.quote(passage) + found.quantity.following(passage))
+  ours = escape(found.quote(passage) + found.following(passage))
   cautions =
     comparison.cautions(claimed.quantity, found.quantity).map(caution => " ({caution})").join("")
   source = if claimed.is_entered { " (entered by the examiner)" } else { "" }

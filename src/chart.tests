@@ -147,9 +147,10 @@ test "the chart quotes each range from its first word to its last" {
 }
 
 // The lines below the quotation, once the only passage is confirmed for the only feature.
-fn listed(feature: Str, passage: Str) -> List<Text> {
-  chart =
-    chart_of(samples.case_of("Claim 1\n- {feature}", [("a", passage)]), [(0, 0, 0, :discloses)])
+fn listed(feature: Str, passage: Str, choices: [Choice] = []) -> List<Text> {
+  var given = Verdicts.new()
+  given.set(Question { feature: 0, document: 0, passage: 0 }, :discloses, choices)
+  chart = markdown(samples.case_of("Claim 1\n- {feature}", [("a", passage)]), given, [])
   chart.lines().filter(line => line.starts_with("- “")).map(line => Text(line))
 }
 
@@ -160,4 +161,21 @@ test "her own ranges replace those of the wording, and are marked" {
       "- “7” is outside the claimed pH 5 to 6 (entered by the examiner)",
     ]
   expect listed("5 to 9 wt% salt\n  range: none", "Salt is 1 wt%.").is_empty()
+}
+
+test "a claimed range with a choice lists only that one" {
+  passage = "It has 11 wt% SLES and 2.5 wt% betaine, and is made at 20 °C or 30 °C."
+  choice = samples.choice("1 to 3 wt%", passage, "2.5 wt%")
+  expect listed("1 to 3 wt% betaine at 20 to 25 °C", passage, [choice]) == [
+    "- “2.5 wt% betaine” is contained in the claimed 1 to 3 wt% — relied on",
+    "- “20 °C” is contained in the claimed 20 to 25 °C",
+    "- “30 °C” is outside the claimed 20 to 25 °C",
+  ]
+}
+
+test "a range that she typed is marked, and escaped" {
+  choice = samples.choice("12 carbon", "A lauryl group.", "12 carbon *atoms*")
+  expect listed("12 carbon atoms", "A lauryl group.", [choice]) == [
+    `- “12 carbon \*atoms\*” is the same as the claimed 12 carbon — relied on, as entered by the examiner`,
+  ]
 }

@@ -257,3 +257,33 @@ test "another quantity isn't taken for a pH" {
     expect bars("a pH of 9 to 13", passage) == "inside"
   }
 }
+
+fn chosen_words(wording: Str, passage: Str, choice: Choice) -> Text {
+  compare(claimed_ranges.in_wording(wording), passage, [choice])
+    .map(
+      each => each.chosen.map(found => found.quote(passage) + found.following(passage)) else "none"
+    )
+    .join(", ")
+}
+
+test "a choice is of one place in the passage, for one claimed range" {
+  choice = Choice {
+    claimed: claimed_ranges.Name { words: "1 to 3 wt%", nth: 2, count: 2 },
+    words: "2 wt%",
+    start: 15,
+  }
+
+  passage = "2 wt% salt and 2 wt% zinc"
+  expect chosen_words("1 to 3 wt% salt and 1 to 3 wt% zinc", passage, choice) == "none, 2 wt% zinc"
+  expect chosen_words("1 to 2 wt% salt and 1 to 3 wt% zinc", passage, choice) == "none, none"
+}
+
+test "a choice that can't be found or compared doesn't count" {
+  (words, start) =
+    each(("7", some(Size(2))), ("6", some(Size(3))), ("7 wt%", none), ("pH 7 or 8", none))
+  choice = Choice { claimed: claimed_ranges.Name { words: "5 to 9" }, words, start }
+  expect chosen_words("a pH of 5 to 9", "pH 7", choice) == "none"
+  expect chosen_words("a pH of 5 to 9", "pH 7", Choice { ..choice, words: "7", start: 3 }) == "7"
+  expect chosen_words("an HLB of 5 to 9", "pH 7", Choice { ..choice, words: "7", start: 3 })
+    == "none"
+}

@@ -1,7 +1,9 @@
 // A small case that several modules' tests share.
 import ./case { Case }
+import ./claimed_ranges { Name }
 import ./claims_file
 import ./documents { Document }
+import ./verdicts { Choice }
 
 pub const claims_text = """
   Claim 1
@@ -31,4 +33,9 @@ pub fn case_of(claims: Str, documents: [(Str, Str)]) -> Case {
 
 pub fn gel_case() -> Case {
   case_of(claims_text, [("abel.txt", abel), ("baker.txt", baker)])
+}
+
+// Chooses the first of the passage's ranges that has these words, or else types them.
+pub fn choice(claimed: Str, passage: Str, words: Str) -> Choice {
+  Choice { claimed: Name { words: claimed }, words, start: passage.find_bytes(words) }
 }
