@@ -25,6 +25,13 @@ pub type Comparison {
   claim every found in @disclosed { is_told_truly(found, @claimed.quantity) }
   claim if @chosen is some(found) { is_told_truly(found, @claimed.quantity) }
 
+// The passage's ranges, and then her choice if she typed it.
+pub fn Comparison.bars(self) -> List<Disclosed> {
+  claim every found in result { is_told_truly(found, @claimed.quantity) }
+
+  if @chosen is some(found) and found.typed is not none { @disclosed + [found] } else { @disclosed }
+}
+
 // They measure the same thing, and the words for the screen and for the chart are both true.
 pub spec fn is_told_truly(found: Disclosed, claimed: Quantity) -> Bool {
   units.can_compare(found.quantity.measure, claimed.measure)

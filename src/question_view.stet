@@ -37,7 +37,8 @@ fn show_panels(review: Review, question: Question, columns: Size, rows: Size) {
   case = review.case
   feature = case.feature(question)
   passage = case.passage(question)
-  comparisons = comparison.compare(case.claimed[question.feature], passage.text)
+  comparisons =
+    comparison.compare(case.claimed[question.feature], passage.text, review.choices(question))
   highlights = shared_words(case, question) + ranges_view.highlights(comparisons)
 
   // A long feature mustn't push the passage out of view, so it's cut short and repeated below.
@@ -106,6 +107,10 @@ fn stakes(review: Review, question: Question) -> Text {
 
   application = review.case.application
   document = tag(question.document)
+  if review.choices(question) != review.verdicts.choices(question) {
+    return "Your choice of ranges isn't saved until you press y."
+  }
+
   if review.verdicts.get(question) is some(verdict) {
     return "Your verdict so far: {verdict.label}. Press x to withdraw it, or Esc to keep it."
   }

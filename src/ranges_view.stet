@@ -32,17 +32,25 @@ pub fn show(comparisons: [Comparison], passage: Str, columns: Size) {
 
   ui.panel("Ranges", padding: (1, 0), () => {
     for each in comparisons {
-      if each.disclosed.is_empty() {
+      all = each.bars()
+      if all.is_empty() {
         ui.text(nothing_to_compare(each.claimed.name.words), style: styles.muted)
       }
 
-      for group in each.disclosed.chunks(group_size) {
-        show_group(each.claimed, group, passage, columns)
+      for group in all.chunks(group_size) {
+        show_group(each.claimed, group, each.chosen, each.chosen is not none, passage, columns)
       }
 
-      cautions = Set.of(
-        each.disclosed.flat_map(found => comparison.cautions(each.claimed.quantity, found.quantity))
-      )
+      if each.chosen is some(found) {
+        caption = disclosed_caption(found, passage)
+        ui.text(
+          "{pointer(true)}relied on: {caption.quote}{caption.following}",
+          style: styles.strong,
+        )
+      }
+
+      cautions =
+        Set.of(all.flat_map(found => comparison.cautions(each.claimed.quantity, found.quantity)))
       if not cautions.is_empty() {
         ui.text("Careful: {cautions.keys().join("; ")}.", style: styles.doubtful)
       }
@@ -54,22 +62,34 @@ fn nothing_to_compare(claimed: Str) -> Text {
   "No number in the passage was read as comparable with {claimed}."
 }
 
-fn show_group(claimed: Claimed, group: [Disclosed], passage: Str, columns: Size) {
+pub fn pointer(is_marked: Bool) -> Str {
+  if is_marked { "▶ " } else { "  " }
+}
+
+// The group `has_margin` if it leaves room for a pointer to the bar that's `marked`.
+fn show_group(
+  claimed: Claimed,
+  group: [Disclosed],
+  marked: Disclosed?,
+  has_margin: Bool,
+  passage: Str,
+  columns: Size,
+) {
   proved require every found in group { comparison.is_told_truly(found, claimed.quantity) }
 
   // Each bar has a word that's true of the range that it quotes.
-  claim before show_bar(label, _, caption, _, _) {
+  claim before show_bar(_, label, _, caption, _, _) {
     if label == "claimed" {
       caption.range == claimed.quantity.range and caption.quote == claimed.name.words
     } else {
       ranges.is_true_of(label, caption.range, claimed.quantity.range) and any found in group {
-        caption.range == found.quantity.range and caption.quote == found.quantity.quote(passage)
+        caption.range == found.quantity.range and caption.quote == found.quote(passage)
       }
     }
   }
 
   // And it's that range's own bar, on the one axis that the group shares.
-  claim before show_bar(_, bar, caption, _, _) {
+  claim before show_bar(_, _, bar, caption, _, _) {
     last bars.draw(all, room) returned _ and bars.shows(bar, caption.range, all, room)
   }
 
@@ -77,10 +97,19 @@ fn show_group(claimed: Claimed, group: [Disclosed], passage: Str, columns: Size)
 
   width = max(bars.min_width(group_size + 1), columns * 2 / 5)
   rows = bars.draw([claimed.quantity.range] + group.map(found => found.quantity.range), width)
-  show_bar("claimed", rows[0], claimed_caption(claimed), styles.claimed, columns)
+  margin: Str = if has_margin { pointer(false) } else { "" }
+  show_bar(margin, "claimed", rows[0], claimed_caption(claimed), styles.claimed, columns)
   for at, found in group {
     style = style_of(found.relation)
-    show_bar(found.relation.word, rows[at + 1], disclosed_caption(found, passage), style, columns)
+    mark = if marked == found { pointer(true) } else { margin }
+    show_bar(
+      mark,
+      found.relation.word,
+      rows[at + 1],
+      disclosed_caption(found, passage),
+      style,
+      columns,
+    )
   }
 }
 
@@ -95,26 +124,23 @@ fn claimed_caption(claimed: Claimed) -> Caption {
 }
 
 fn disclosed_caption(found: Disclosed, passage: Str) -> Caption {
-  Caption {
-    range: found.quantity.range,
-    quote: found.quantity.quote(passage),
-    following: found.quantity.following(passage),
-  }
+  following: Text = if found.typed is none { found.following(passage) } else { entered_note }
+  Caption { range: found.quantity.range, quote: found.quote(passage), following }
 }
 
 // The quoted words are all that gives a bar's ends, so they go below it if they don't fit beside
 // it.
-fn show_bar(label: Str, bar: [Char], caption: Caption, style: Style, columns: Size) {
+fn show_bar(margin: Str, label: Str, bar: [Char], caption: Caption, style: Style, columns: Size) {
   // The label is drawn, and so is all of the quotation.
   claim any ui.styled_text(runs, _, _, _, _) returned _ {
-    runs.first()?.text == label.pad_end(label_columns)
+    runs.first()?.text == margin + label.pad_end(label_columns)
   }
 
   claim any ui.styled_text(runs, _, _, _, _) returned _ {
     any run in runs { run.text == caption.quote }
   }
 
-  drawing = [Run { text: label.pad_end(label_columns), style }]
+  drawing = [Run { text: margin + label.pad_end(label_columns), style }]
     + bar.map(char => Run { text: "{char}", style: if char == '┊' { styles.muted } else { style } })
     + [Run { text: " ", style }]
   quote = Run { text: caption.quote, style }
@@ -126,7 +152,7 @@ fn show_bar(label: Str, bar: [Char], caption: Caption, style: Style, columns: Si
   } else {
     ui.styled_text(drawing, wraps: false)
     ui.row(() => {
-      ui.label(" ".repeat(label_columns))
+      ui.label(" ".repeat(margin.char_count() + label_columns))
       ui.styled_text([quote, following], width: :fill)
     })
   }
