@@ -1,17 +1,18 @@
 // The state of the interface, and what each of the examiner's commands does to it.
 import ./case { tag }
+import ./chooser { Chooser }
 import ./folder
 import ./overview { Cursor }
 import ./picker { Picker }
 import ./queue
 import ./review { Review }
-import ./verdicts { Question, Verdict }
+import ./verdicts { Choice, Question, Verdict }
 import ./verdicts_file { Record }
 
 // What her last command did.
 pub data Notice { text: Text = "", is_warning: Bool = false }
 
-pub type Screen = question | overview | passages(Picker, is_from_overview: Bool)
+pub type Screen = question | overview | passages(Picker, is_from_overview: Bool) | choosing(Chooser)
 
 // A question that's on the screen, and when the wait for a verdict on it began.
 pub data Sighting { question: Question, since: Duration }
@@ -33,6 +34,10 @@ pub type App {
   // No other command changes a verdict.
   claim every method except [answer, undo, commit] {
     identical(@review.verdicts, old @review.verdicts)
+  }
+  // No other command makes a choice.
+  claim every method except [rely_on, commit] {
+    @review.draft is none or @review.draft == old @review.draft
   }
   // Only the view can say that a question has been drawn.
   claim every method except [mark_drawn] { @sighting is none or @sighting == old @sighting }
@@ -172,6 +177,21 @@ pub fn App.go_to(edit self, take screen: Screen) {
 
 pub fn App.browse(edit self, feature: Size, document: Size) {
   @go_to(:passages(Picker(@review, feature, document), @screen is :overview))
+}
+
+pub fn App.choose_ranges(edit self, question: Question) {
+  if @review.case.claimed[question.feature].is_empty() {
+    @notice = Notice { text: "This feature has no claimed range to choose for.", is_warning: true }
+    return
+  }
+
+  @go_to(:choosing(Chooser(@review.case, question, @review.choices(question))))
+}
+
+// Goes back to the question with these choices, which a yes would save.
+pub fn App.rely_on(edit self, choices: [Choice]) {
+  @review.rely_on(choices)
+  @go_to(:question)
 }
 
 // Puts this question on the screen, or with none, the first one in the queue.

@@ -25,6 +25,14 @@ pub type Comparison {
   claim every found in @disclosed { is_told_truly(found, @claimed.quantity) }
   claim if @chosen is some(found) { is_told_truly(found, @claimed.quantity) }
 
+pub fn Comparison.new(claimed: Claimed, passage: Str, choices: [Choice]) -> Comparison {
+  Comparison {
+    claimed,
+    disclosed: comparable(claimed.quantity, quantities.find_all(passage)),
+    chosen: chosen_range(claimed, passage, choices),
+  }
+}
+
 // The passage's ranges, and then her choice if she typed it.
 pub fn Comparison.bars(self) -> List<Disclosed> {
   claim every found in result { is_told_truly(found, @claimed.quantity) }

@@ -23,6 +23,9 @@ Options is cli.Cli { folder as "FOLDER" }
 claim never uses App.answer except [view.verdict_keys]
 claim never uses App.undo except [view.verdict_keys]
 
+// A range is chosen only on the screen for that.
+claim never uses Review.rely_on except [view.choosing_screen]
+
 // A question is marked as drawn only by the timer that follows its frame.
 claim never uses App.mark_drawn except [view.time_question]
 

@@ -20,11 +20,15 @@ table style_of(relation: Relation) -> Style {
 
 // Marks the passage's ranges in the colors of their bars.
 pub fn highlights(comparisons: [Comparison]) -> List<StyledRange> {
-  comparisons.flat_map(each => each.disclosed.map(found => StyledRange {
+  comparisons.flat_map(each => each.disclosed.map(found => highlight(found)))
+}
+
+pub fn highlight(found: Disclosed) -> StyledRange {
+  StyledRange {
     start: found.quantity.start,
     end: found.quantity.end,
     style: Style { ..style_of(found.relation), underline: true },
-  }))
+  }
 }
 
 pub fn show(comparisons: [Comparison], passage: Str, columns: Size) {
@@ -56,6 +60,21 @@ pub fn show(comparisons: [Comparison], passage: Str, columns: Size) {
       }
     }
   })
+}
+
+// Shows just the group of bars that has the one at `pointed`, or else the first group.
+pub fn show_options(compared: Comparison, pointed: Size?, passage: Str, columns: Size) {
+  all = compared.bars()
+  if all.is_empty() {
+    return ui.text(nothing_to_compare(compared.claimed.name.words), style: styles.muted)
+  }
+
+  first = (pointed else 0) / group_size * group_size
+  group = all[first..].first_items(group_size)
+  show_group(compared.claimed, group, pointed.map(at => all[at]), true, passage, columns)
+  if group.size < all.size {
+    ui.label("  Bars {first + 1} to {first + group.size} of {all.size}", style: styles.muted)
+  }
 }
 
 fn nothing_to_compare(claimed: Str) -> Text {

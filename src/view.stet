@@ -3,6 +3,7 @@
 import extra/term_ui as ui
 import extra/tui { Style }
 import ./app { App, Screen }
+import ./chooser
 import ./findings
 import ./overview
 import ./picker
@@ -23,6 +24,7 @@ pub fn show(edit app: App, is_stalled: Bool = false) {
     :question => shown = queue_screen(edit app)
     :overview => overview_screen(edit app)
     :passages(_, _) => passages_screen(edit app)
+    :choosing(_) => ui.with_size((columns, _) => choosing_screen(edit app, columns))
   }
 
   time_question(edit app, shown, is_stalled)
@@ -71,6 +73,7 @@ fn queue_screen(edit app: App) -> Question? {
 
   verdict_keys(edit app)
   if app.review.asked() is some(question) {
+    if ui.is_pressed(:char('r'), help: "range") { app.choose_ranges(question) }
     if ui.is_pressed(:char('s'), help: "skip") { app.skip() }
     if ui.is_pressed(:char('b'), help: "browse") { app.browse(question.feature, question.document) }
   }
@@ -100,6 +103,17 @@ fn passages_screen(edit app: App) {
   if ui.is_pressed(:escape, help: "back") { app.go_to(back) }
 }
 
+// Letters go to the box for a typed range here.
+fn choosing_screen(edit app: App, columns: Size) {
+  claim before App.rely_on(_, choices) {
+    any chooser.show(_, _, _) returned some(made) { made == choices }
+  }
+
+  :choosing(state) = edit app.screen else return
+  if chooser.show(app.review.case, edit state, columns) is some(choices) { app.rely_on(choices) }
+  if ui.is_pressed(:escape, help: "abandon") { app.go_to(:question) }
+}
+
 fn leaving_keys(edit app: App) {
   if ui.is_pressed(:char('w'), help: "write") { app.write_chart() }
   if ui.is_pressed(:char('q'), help: "quit") { ui.quit() }
@@ -120,7 +134,7 @@ fn verdict_keys(edit app: App) {
   now = ui.elapsed()
   if app.review.asked() is not none {
     if ui.is_pressed(:char('y'), help: "yes") { app.answer(:discloses, now) }
-    if ui.is_pressed(:char('p'), help: "in part") { app.answer(:partly, now) }
+    if ui.is_pressed(:char('p'), help: "part") { app.answer(:partly, now) }
     if ui.is_pressed(:char('n'), help: "no") { app.answer(:does_not, now) }
     if ui.is_pressed(:char('x')) { app.answer(none, now) }
   }

@@ -355,5 +355,105 @@ test "a question that had no room waits its fifth of a second once it has" {
 
 test "every screen can be drawn at any size" (columns: u8, rows: u8) {
   var desk = Desk((Int(columns), Int(rows)))
-  for keys in ["b", "\r", "c", down, "\r"] { _ = desk.press(keys) }
+  for keys in ["r", down, "\r", "r", "1", "\r", "\x1b", "b", "\r", "c", down, "\r"] {
+    _ = desk.press(keys)
+  }
+}
+
+const up = "\x1b[A"
+const escape = "\x1b"
+
+fn desk_for(feature: Str, passage: Str) -> Desk {
+  Desk(case: samples.case_of("Claim 1\n- {feature}", [("a.txt", passage)]))
+}
+
+// The words of the choices that are saved for the first passage.
+fn Desk.saved_choices(self) -> Text {
+  loaded = folder.load_verdicts(".", @app.review.case)
+  choices = loaded.verdicts.choices(Question { feature: 0, document: 0, passage: 0 })
+  choices.map(choice => choice.words).join("; ")
+}
+
+fn heating_desk() -> Desk {
+  desk_for("heating at 60 to 80 °C for 1 to 2 hours", "Heating is at 70 °C or 90 °C for 3 hours.")
+}
+
+test "r takes her through each claimed range, and only y saves what she chose" {
+  var desk = heating_desk()
+  expect shows(desk.press("r"), ["Range 1 of 2: 60 to 80 °C", "▶ unstated", "Heating is at 70"])
+  expect line_with(desk.press(down.repeat(3)), "▶") == "│ ▶ outside ┊ ┊ ● 90 °C │"
+  expect shows(desk.press("{up}\r"), ["Range 2 of 2: 1 to 2 hours", "▶ unstated"])
+  expect shows(desk.press("{down}\r"), ["relied on: 70 °C", "relied on: 3 hours"])
+  expect desk.saved_choices() == ""
+  _ = desk.press("y")
+  expect desk.saved_choices() == "70 °C; 3 hours"
+}
+
+test "nothing is chosen for her, even where there's one bar" {
+  var desk = desk_for("1 to 3 wt% betaine", "Betaine is 2 wt%.")
+  expect desk.press("{each("", "r\r")}y").contains("confirmed") and desk.saved_choices() == ""
+}
+
+test "a confirmed passage reopens with its choices, which she can keep or change" {
+  var desk = heating_desk()
+  expect desk.press("r{down}\r1 h\ryc{down}\r\r")
+    .contains("relied on: 1 h (entered by the examiner)")
+  expect desk.press("r\r\r").contains("Your verdict so far: confirmed.")
+  _ = desk.press("r{up}\r\ry")
+  expect desk.saved_choices() == "1 h"
+}
+
+test "Esc abandons only what she chose since r" {
+  var desk = heating_desk()
+  _ = desk.press("r{down}\r\r")
+  _ = desk.press("r{down}\r{down}{escape}")
+  _ = desk.press("ccy")
+  expect desk.saved_choices() == "70 °C"
+}
+
+test "x drops unsaved choices, and a save that fails doesn't" {
+  var desk = heating_desk()
+  expect not desk.press("r{down}\r\rx").contains("relied on")
+  Fs.free_bytes = 0
+  expect shows(desk.press("r{down}\r\ry"), ["Not saved", "relied on: 70 °C"])
+}
+
+test "a typed range is refused with the reason, until she corrects it or points elsewhere" {
+  var desk = desk_for("a pH of 5 to 6", "The pH is 7.")
+  (typed, reason) = each(
+    ("quxypn", "No range can be read"),
+    ("5.5 to 6", "Begin it with \"pH\""),
+    ("pH 5 and pH 6", "more than one"),
+    ("pH 5 with B3", "has a digit"),
+  )
+  expect shows(desk.press("r{typed}\r"), [reason, typed])
+  expect desk.app.review.verdicts.list().is_empty() and not desk.session.has_quit()
+  (keys, expected) = each(("\x15pH 5.5", "pH 5.5"), (up, "7"))
+  _ = desk.press("{keys}\ry")
+  expect desk.saved_choices() == expected
+}
+
+test "every one of many bars can be reached" {
+  amounts = List.filled_by(30, at => "{at + 1} wt%")
+  var desk = desk_for("1 to 3 wt% betaine", "Betaine is {amounts.join(", then ")}.")
+  _ = desk.press("r")
+  for amount in amounts {
+    expect line_with(desk.press(down), "▶").contains(" {amount}")
+  }
+}
+
+test "the passage can be scrolled while she chooses" {
+  var desk = desk_for("1 to 3 wt% betaine", "Betaine{" whatsoever".repeat(200)} zeta")
+  expect not desk.press("r").contains("zeta") and desk.press(page_down.repeat(3)).contains("zeta")
+}
+
+test "a yes that comes with the last Enter is too soon" {
+  var desk = desk_for("1 to 3 wt% betaine", "Betaine is 2 wt%.")
+  desk.wait(1s)
+  expect shows(desk.send("r{down}\ry"), ["wasn't counted", "relied on: 2 wt%"])
+}
+
+test "r says so if there's no claimed range" {
+  var desk = desk_for("a gel", "A gel with 2 wt% oil.")
+  expect shows(desk.press("r"), ["no claimed range", "Does this"])
 }
