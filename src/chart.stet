@@ -48,9 +48,10 @@ pub fn markdown(case: Case, verdicts: Verdicts, unmatched: [Record]) -> Text {
 
 const preface: Text = """
   Every verdict here is the examiner's. A claim is fully covered only if one document has confirmed
-  passages for all of its features, including inherited ones. Below a quotation is the range that she
-  chose, or else all its ranges of the claimed kind, even those of other ingredients. This file is
-  rewritten at each sitting.
+  passages for all of its features, including inherited ones. A grade in brackets says how the ranges
+  that she chose lie against the claimed ones. Below a quotation is the range that she chose, or else
+  all its ranges of the claimed kind, even those of other ingredients. This file is rewritten at each
+  sitting.
   """
 
 fn summary(case: Case, verdicts: Verdicts) -> List<Text> {
@@ -155,11 +156,12 @@ fn grid(case: Case, verdicts: Verdicts) -> List<Text> {
 fn feature_row(case: Case, verdicts: Verdicts, feature: Size) -> List<Text> {
   claim result.size == case.documents.size + 1 and result[0] == feature_line(case, feature)
   claim every document in 0..case.documents.size {
-    (result[document + 1] == "confirmed") == verdicts.has_confirmed_passage(feature, document)
+    result[document + 1].starts_with("confirmed")
+      == verdicts.has_confirmed_passage(feature, document)
   }
 
   [feature_line(case, feature)] + List.filled_by(case.documents.size, document => {
-    Text(findings.mark(case, verdicts, feature, document).label)
+    findings.mark_words(case, verdicts, feature, document)
   })
 }
 

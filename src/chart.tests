@@ -26,7 +26,7 @@ test "a whole chart" {
 
     | Claim | Finding | D1 | D2 |
     |---|---|---|---|
-    | Claim 1 | Fully covered by D2 | 0/2 | 2/2 |
+    | Claim 1 | Fully covered by D2 (unstated: 1.1) | 0/2 | 2/2 |
     | Claim 2, with all of claim 1 | Not covered: 2.1 unfound | 0/3 | 2/3 |
     | Claim 3, with all of claim 2 | Not covered: 2.1, 3.1 unfound | 0/4 | 2/4 |
 
@@ -41,7 +41,7 @@ test "a whole chart" {
 
     | Feature | D1 | D2 |
     |---|---|---|
-    | 1.1 5 to 15 wt% glycerol | only in part | confirmed |
+    | 1.1 5 to 15 wt% glycerol | only in part | confirmed (unstated) |
     | 1.2 a xanthan thickener | no likely passage | confirmed |
     | 2.1 a pH of 5 to 6 | rejected | not yet judged |
     | 3.1 menthol | no likely passage | no likely passage |

@@ -3,6 +3,7 @@ part findings_meaning
 
 import ./case { Case, tag }
 import ./coverage { covers }
+import ./grades { Grade, Graded }
 import ./verdicts { Question, Verdicts }
 
 // Where one feature stands in one document.
@@ -25,6 +26,20 @@ pub fn mark(case: Case, verdicts: Verdicts, feature: Size, document: Size) -> Ma
   if verdicts.passages(feature, document, :does_not).is_empty() { :nothing } else { :rejected }
 }
 
+// Such as "rejected" or "confirmed (outside)".
+pub fn mark_words(case: Case, verdicts: Verdicts, feature: Size, document: Size) -> Text {
+  claim result.starts_with("confirmed") == verdicts.has_confirmed_passage(feature, document)
+  claim if grades.of_feature(case, verdicts, feature, document) is some(grade) {
+    result == "confirmed ({grade.name})"
+  } else {
+    result == mark(case, verdicts, feature, document).label
+  }
+
+  label = mark(case, verdicts, feature, document).label
+  grade = grades.of_feature(case, verdicts, feature, document) else return label
+  "{label} ({grade.name})"
+}
+
 // How many of the likely passages have no verdict.
 pub fn unjudged(case: Case, verdicts: Verdicts, feature: Size, document: Size) -> Int {
   case.suggestions[feature][document].count(suggested => {
@@ -32,8 +47,11 @@ pub fn unjudged(case: Case, verdicts: Verdicts, feature: Size, document: Size) -
   })
 }
 
+// A document that fully covers a claim.
+pub data Citation { document: Size, graded: Graded? }
+
 pub type Finding =
-  | covered(documents: List<Size>)
+  | covered(cited: List<Citation>)
   | scattered  // Each feature is confirmed somewhere, but no one document has them all.
   | lacking(features: List<Size>)
 
@@ -42,17 +60,33 @@ pub fn for_claims(case: Case, verdicts: Verdicts) -> List<Finding> {
   claim are_right(case, verdicts, result)
 
   unfound = Set.of(coverage.unfound(case.application, verdicts, case.documents.size))
-  List.filled_by(case.application.claims.size, at => finding(case, verdicts, at, unfound))
+  by_document = List.filled_by(case.documents.size, at => grades.of_features(case, verdicts, at))
+  List.filled_by(
+    case.application.claims.size,
+    at => finding(case, verdicts, at, unfound, by_document),
+  )
 }
 
-fn finding(case: Case, verdicts: Verdicts, at: Size, unfound: Set<Size>) -> Finding {
+fn finding(
+  case: Case,
+  verdicts: Verdicts,
+  at: Size,
+  unfound: Set<Size>,
+  by_document: [List<Grade?>],
+) -> Finding {
   require at < case.application.claims.size
   proved require every feature: Size { unfound.has(feature) == is_unfound(case, verdicts, feature) }
 
   claim is_right(case, verdicts, at, result)
 
   documents = coverage.covering(case.application, verdicts, at, case.documents.size)
-  if not documents.is_empty() { return :covered(documents) }
+  if not documents.is_empty() {
+    return :covered(documents.map(document => Citation {
+      document,
+      graded: grades.of_claim(case.application.claims[at], by_document[document]),
+    }))
+  }
+
   lacking = case.application.claims[at].features.keys().filter(feature => unfound.has(feature))
   if lacking.is_empty() { :scattered } else { :lacking(lacking.sorted()) }
 }
@@ -60,7 +94,7 @@ fn finding(case: Case, verdicts: Verdicts, at: Size, unfound: Set<Size>) -> Find
 pub fn Finding.describe(self, case: Case) -> Text {
   claim result.starts_with("Fully covered") == (self is :covered(_))
   claim result.starts_with("Not covered") == (self is not :covered(_))
-  claim if self is :covered(documents) { result == "Fully covered by {citations(documents)}" }
+  claim if self is :covered(cited) { result == "Fully covered by {citations(case, cited)}" }
   claim if self is :lacking(features) {
     result == "Not covered: {feature_names(case, features)} unfound"
   }
@@ -68,14 +102,23 @@ pub fn Finding.describe(self, case: Case) -> Text {
   claim if self is :scattered { not result.contains("unfound") }
 
   match self {
-    :covered(documents) => "Fully covered by {citations(documents)}"
+    :covered(cited) => "Fully covered by {citations(case, cited)}"
     :scattered => "Not covered: every feature is found, but not in one document"
     :lacking(features) => "Not covered: {feature_names(case, features)} unfound"
   }
 }
 
 // Each of the documents covers the claim by itself, which "D1 and D2" wouldn't say.
-fn citations(documents: [Size]) -> Text { documents.map(each => tag(each)).join(", and by ") }
+fn citations(case: Case, cited: [Citation]) -> Text {
+  cited.map(each => each.describe(case)).join(", and by ")
+}
+
+// Such as "D1", "D1 (within)" or "D2 (overlapping: 1.2, 2.1)".
+fn Citation.describe(self, case: Case) -> Text {
+  graded = @graded else return tag(@document)
+  names = if graded.grade == :within { "" } else { ": {feature_names(case, graded.features)}" }
+  "{tag(@document)} ({graded.grade.name}{names})"
+}
 
 pub fn feature_names(case: Case, features: [Size]) -> Text {
   features.map(feature => case.application.features[feature].name).join(", ")

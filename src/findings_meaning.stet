@@ -12,7 +12,7 @@ pub spec fn is_unfound(case: Case, verdicts: Verdicts, feature: Size) -> Bool {
 pub spec fn is_right(case: Case, verdicts: Verdicts, at: Int, found: Finding) -> Bool {
   about = case.application.claims.get(at) else return false
   cites_exactly = every document: Size {
-    (found is :covered(cited) and cited.has(document))
+    (found is :covered(cited) and any each in cited { each.document == document })
       == (document < case.documents.size
         and covers(case.application.claims, verdicts, at, document))
   }

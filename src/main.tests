@@ -152,7 +152,8 @@ test "the chart is written on w, and however the sitting ends" with scenarios {
     }
 
     expect program.wait_for_exit(10s) is not none
-    expect read_file("case/chart.md")?.contains("| Claim 1 | Fully covered by D2 |") == true
+    expect read_file("case/chart.md")?.contains("| Claim 1 | Fully covered by D2 (unstated: 1.1) |")
+      == true
   })
 }
 

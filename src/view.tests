@@ -194,7 +194,7 @@ test "the overview shows each document's coverage, and takes no verdicts" {
   expect line_with(screen, "Claim 1") == "Claim 1 0/2 [FULL]"
   expect line_with(screen, "Claim 3") == "Claim 3, with all of claim 2 0/4 2/4"
   expect line_with(screen, "2.1") == "2.1 a pH of 5 to 6 ? ✗"
-  expect shows(screen, ["D2 baker.txt", "Fully covered by D2."])
+  expect shows(screen, ["D2 baker.txt", "Fully covered by D2 (unstated: 1.1)."])
   expect desk.press(down.repeat(3)).contains("D2 has no confirmed passage for 2.1.")
   _ = desk.press("ypnu")
   expect desk.app.review.verdicts.list().size == 3
