@@ -91,6 +91,11 @@ fn finding(
   if lacking.is_empty() { :scattered } else { :lacking(lacking.sorted()) }
 }
 
+pub fn Finding.citation(self, document: Size) -> Citation? {
+  :covered(cited) = self else return none
+  try cited.first_where(each => each.document == document)
+}
+
 pub fn Finding.describe(self, case: Case) -> Text {
   claim result.starts_with("Fully covered") == (self is :covered(_))
   claim result.starts_with("Not covered") == (self is not :covered(_))
@@ -114,7 +119,7 @@ fn citations(case: Case, cited: [Citation]) -> Text {
 }
 
 // Such as "D1", "D1 (within)" or "D2 (overlapping: 1.2, 2.1)".
-fn Citation.describe(self, case: Case) -> Text {
+pub fn Citation.describe(self, case: Case) -> Text {
   graded = @graded else return tag(@document)
   names = if graded.grade == :within { "" } else { ": {feature_names(case, graded.features)}" }
   "{tag(@document)} ({graded.grade.name}{names})"
@@ -137,14 +142,21 @@ pub fn tally(case: Case, verdicts: Verdicts, at: Size, document: Size) -> Text {
 }
 
 // A claim's cell in the chart on the screen.
-pub fn standing(case: Case, verdicts: Verdicts, at: Size, document: Size) -> Text {
+pub fn standing(case: Case, verdicts: Verdicts, at: Size, found: Finding, document: Size) -> Text {
   require at < case.application.claims.size
 
-  claim (result == "FULL") == covers(case.application.claims, verdicts, at, document)
-  claim result == "FULL" or result == tally(case, verdicts, at, document)
+  claim if is_right(case, verdicts, at, found) and document < case.documents.size {
+    result.starts_with("FULL") == covers(case.application.claims, verdicts, at, document)
+  }
 
-  if coverage.is_covered(case.application, verdicts, at, document) { return "FULL" }
-  tally(case, verdicts, at, document)
+  claim if found.citation(document) is some(cited) {
+    result == "FULL{cited.graded?.grade.symbol else ""}"
+  } else {
+    result == tally(case, verdicts, at, document)
+  }
+
+  cited = found.citation(document) else return tally(case, verdicts, at, document)
+  "FULL{cited.graded?.grade.symbol else ""}"
 }
 
 // Such as "1 of 3 claims fully covered".

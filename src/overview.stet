@@ -6,6 +6,7 @@ import ./case { tag }
 import ./claims { Application }
 import ./coverage
 import ./findings { Finding, Mark }
+import ./grades { Grade }
 import ./review { Review }
 import ./styles
 
@@ -15,6 +16,7 @@ type Row = heading(Size) | feature(Size)
 
 const cell_columns = 8
 const min_wording_columns = 36
+const max_finding_rows = 6
 
 table style_of(mark: Mark) -> Style {
   :confirmed => styles.good
@@ -82,7 +84,8 @@ fn show_row(review: Review, row: Row, claim_findings: [Finding], shown: [Size], 
     cells.size == shown.size and every column, document in shown {
       cells[column].text == cell_text(
         match row {
-          :heading(at) => findings.standing(review.case, review.verdicts, at, document)
+          :heading(at) =>
+            findings.standing(review.case, review.verdicts, at, claim_findings[at], document)
           :feature(at) => Text(findings.mark(review.case, review.verdicts, at, document).symbol)
         },
         selected == document,
@@ -100,7 +103,7 @@ fn show_row(review: Review, row: Row, claim_findings: [Finding], shown: [Size], 
 
       show_line(case.application.heading(at), style, shown.map(document => {
         is_covered = coverage.is_covered(case.application, review.verdicts, at, document)
-        text = findings.standing(case, review.verdicts, at, document)
+        text = findings.standing(case, review.verdicts, at, claim_findings[at], document)
         cell(text, selected == document, if is_covered { style } else { Style {} })
       }))
     }
@@ -133,26 +136,23 @@ fn show_details(review: Review, row: Row, claim_findings: [Finding], document: S
   proved require findings.are_right(review.case, review.verdicts, claim_findings)
 
   claim if row is :heading(at) {
-    any ui.label(text, _, _, _, _) returned _ {
-      text == "{claim_findings[at].describe(review.case)}."
-    }
+    any ui.text(text, _, _, _) returned _ { text == "{claim_findings[at].describe(review.case)}." }
   }
 
   case = review.case
-  ui.panel(case.title(document), height: :fixed(4), padding: (1, 0), () => {
+  height: ui.Length = if row is :heading(_) { :auto } else { :fixed(4) }
+  ui.panel(case.title(document), height: height, padding: (1, 0), () => {
     match row {
       :heading(at) => {
-        ui.label("{claim_findings[at].describe(case)}.")
-        missing = coverage.missing(case.application, review.verdicts, at, document)
-        if not missing.is_empty() {
-          ui.label(
-            "{tag(document)} has no confirmed passage for {findings.feature_names(case, missing)}."
-          )
-        }
+        ui.column(
+          height: :at_most(max_finding_rows),
+          () => ui.text("{claim_findings[at].describe(case)}."),
+        )
+        ui.label(remark(review, at, claim_findings[at], document))
       }
       :feature(at) => {
-        mark = findings.mark(case, review.verdicts, at, document)
-        ui.text("{mark.label}: {case.application.features[at].wording}")
+        mark = findings.mark_words(case, review.verdicts, at, document)
+        ui.text("{mark}: {case.application.features[at].wording}")
       }
     }
   })
@@ -161,4 +161,21 @@ fn show_details(review: Review, row: Row, claim_findings: [Finding], document: S
     Mark.all.map(mark => Run { text: "{mark.symbol} {mark.label}  ", style: style_of(mark) }),
     wraps: false,
   )
+  ui.label(Grade.all.map(grade => "FULL{grade.symbol} {grade.name}").join("  "))
+}
+
+// What the document lacks, or else its own part of a finding that may be too long to show in full.
+fn remark(review: Review, at: Size, found: Finding, document: Size) -> Text {
+  case = review.case
+  if found.citation(document) is some(cited) {
+    is_one_of_many = found is :covered(all) and all.size > 1
+    return if is_one_of_many and cited.graded is not none {
+      "This column: {cited.describe(case)}."
+    } else {
+      ""
+    }
+  }
+
+  missing = coverage.missing(case.application, review.verdicts, at, document)
+  "{tag(document)} has no confirmed passage for {findings.feature_names(case, missing)}."
 }

@@ -191,7 +191,7 @@ fn line_with(screen: Str, text: Str) -> Text {
 test "the overview shows each document's coverage, and takes no verdicts" {
   var desk = Desk()
   screen = desk.press("yync{right}")
-  expect line_with(screen, "Claim 1") == "Claim 1 0/2 [FULL]"
+  expect line_with(screen, "Claim 1") == "Claim 1 0/2 [FULL?]"
   expect line_with(screen, "Claim 3") == "Claim 3, with all of claim 2 0/4 2/4"
   expect line_with(screen, "2.1") == "2.1 a pH of 5 to 6 ? ✗"
   expect shows(screen, ["D2 baker.txt", "Fully covered by D2 (unstated: 1.1)."])
