@@ -3,6 +3,7 @@ import extra/term_ui as ui
 import extra/tui { Style, StyledRange }
 import ./case { Case, tag }
 import ./comparison
+import ./grades
 import ./matching
 import ./queue { Entry }
 import ./ranges_view
@@ -116,7 +117,9 @@ fn stakes(review: Review, question: Question) -> Text {
   }
 
   if review.verdicts.is_confirmed(question.feature, question.document) {
-    return "You've already confirmed another passage of {document} for this feature."
+    grade = grades.of_feature(review.case, review.verdicts, question.feature, question.document)
+    so_far: Text = grade.map(each => " Its grade so far: {each.name}.") else ""
+    return "You've already confirmed another passage of {document} for this feature.{so_far}"
   }
 
   if queue.gain(review.case, review.verdicts, question) is some(gain) {

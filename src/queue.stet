@@ -3,6 +3,7 @@ part queue_meaning
 
 import ./case { Case }
 import ./coverage
+import ./grades
 import ./verdicts { Question, Verdicts }
 
 // A claim that one document could still cover, since each of the `missing` features has a passage
@@ -10,7 +11,8 @@ import ./verdicts { Question, Verdicts }
 pub data Goal { target: Size, is_covered_elsewhere: Bool, missing: Size, promise: Int }
 
 // The next question about one feature and one document. `turn` is 0 unless it has been skipped.
-pub data Entry { question: Question, score: Int, turn: Int, goal: Goal? = none }
+// It `is_follow_up` if another passage is confirmed already, so that only the grade is at stake.
+pub data Entry { question: Question, score: Int, turn: Int, is_follow_up: Bool, goal: Goal? = none }
 
 // For each skipped question, a number that's higher the later it was skipped.
 pub type Skips = Map<Question, Turn>
@@ -33,7 +35,13 @@ pub fn build(case: Case, verdicts: Verdicts, skips: Skips) -> List<Entry> {
   reach =
     List.filled_by(application.features.size, feature => application.claims_with(feature).size)
   entries.sorted_by(
-    entry => (entry.turn, urgency(entry.goal), -reach[entry.question.feature], -entry.score)
+    entry => (
+      entry.turn,
+      entry.is_follow_up,
+      urgency(entry.goal),
+      -reach[entry.question.feature],
+      -entry.score,
+    )
   )
 }
 
@@ -93,7 +101,8 @@ fn document_entries(
   waiting.filter_map(entry => entry)
 }
 
-// One confirmed passage settles a feature for that document, and for every claim that has it.
+// One confirmed passage settles a feature for that document, and for every claim that has it,
+// unless its range only overlaps or lies outside. A later example may then lie inside.
 fn next_entry(
   case: Case,
   verdicts: Verdicts,
@@ -104,12 +113,17 @@ fn next_entry(
   claim is_next(case, verdicts, skips, feature, document, result)
   claim result?.goal is none
 
-  if verdicts.is_confirmed(feature, document) { return none }
+  is_follow_up = verdicts.is_confirmed(feature, document)
+  if is_follow_up
+      and not grades.of_feature(case, verdicts, feature, document)
+        is some(:overlapping | :outside) {
+    return none
+  }
 
   unanswered = case.suggestions[feature][document].filter_map(suggested => {
     question = Question { feature, document, passage: suggested.passage }
     if verdicts.get(question) is not none { return none }
-    Entry { question, score: suggested.score, turn: skips.get(question) else 0 }
+    Entry { question, score: suggested.score, turn: skips.get(question) else 0, is_follow_up }
   })
 
   try unanswered.min_by(entry => entry.turn)

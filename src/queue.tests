@@ -42,3 +42,24 @@ test "a document falls back once it has no passage left for a feature" {
   expect order(samples.case_of(drink, twins), [at(0, 0)], rejected: [at(1, 0)])
     == ["1.1 b", "1.2 b", "2.1 b", "2.1 a"]
 }
+
+// Confirms the first passage with this typed range, and skips the questions about some features.
+fn order_after(words: Str, skipped: [Size] = []) -> List<Text> {
+  claims = "Claim 1\n- 1 to 3 g salt\nClaim 2\n- ice\n- lime"
+  case = samples.case_of(claims, [("a", "Salt, 2 g.\n\nIce.\n\nMore salt, 2 g.")])
+  var given = Verdicts.new()
+  given.set(at(0, 0), :discloses, [samples.choice("1 to 3 g", "", words)])
+  var skips: Skips = Map()
+  for feature in skipped { skips[at(feature, 0)] = 1 }
+  build(case, given, skips).map(entry => case.passage(entry.question).text)
+}
+
+test "an overlapping or outside grade keeps the questions coming, after all other unskipped ones" {
+  words = each("2 to 4 g", "4 g")
+  expect order_after(words) == ["Ice.", "More salt, 2 g."]
+  expect order_after(words, skipped: [1]) == ["More salt, 2 g.", "Ice."]
+}
+
+test "a grade of within or unstated settles the feature" {
+  expect order_after(each("2 g", "")) == ["Ice."]
+}

@@ -17,7 +17,13 @@ spec fn is_open(case: Case, verdicts: Verdicts, question: Question) -> Bool {
   suggested = by_document.get(question.document) else return false
   (any each in suggested { each.passage == question.passage })
     and verdicts.get(question) is none
-    and not verdicts.has_confirmed_passage(question.feature, question.document)
+    and (not is_confirmed(verdicts, question)
+      or grades.of_feature(case, verdicts, question.feature, question.document)
+        is some(:overlapping | :outside))
+}
+
+spec fn is_confirmed(verdicts: Verdicts, question: Question) -> Bool {
+  verdicts.has_confirmed_passage(question.feature, question.document)
 }
 
 spec fn can_be_asked(case: Case, verdicts: Verdicts, feature: Size, document: Size) -> Bool {
@@ -26,13 +32,15 @@ spec fn can_be_asked(case: Case, verdicts: Verdicts, feature: Size, document: Si
   }
 }
 
-// The claim has this question's feature, and a yes to some open questions would cover it.
+// The claim still needs this question's feature, and a yes to some open questions would cover it.
 spec fn could_complete(case: Case, verdicts: Verdicts, question: Question, target: Int) -> Bool {
   aimed = case.application.claims.get(target) else return false
-  aimed.features.has(question.feature) and every feature in aimed.features {
-    verdicts.has_confirmed_passage(feature, question.document)
-      or can_be_asked(case, verdicts, feature, question.document)
-  }
+  aimed.features.has(question.feature)
+    and not is_confirmed(verdicts, question)
+    and every feature in aimed.features {
+      verdicts.has_confirmed_passage(feature, question.document)
+        or can_be_asked(case, verdicts, feature, question.document)
+    }
 }
 
 // This question's feature is the only one of the claim's that the document lacks.
@@ -88,6 +96,7 @@ spec fn has_best_goal(case: Case, verdicts: Verdicts, entry: Entry, count: Int) 
 spec fn is_sound(case: Case, verdicts: Verdicts, skips: Skips, entry: Entry) -> Bool {
   is_open(case, verdicts, entry.question)
     and entry.turn == turn_of(skips, entry.question)
+    and entry.is_follow_up == is_confirmed(verdicts, entry.question)
     and has_best_goal(case, verdicts, entry, case.application.claims.size)
 }
 
@@ -119,6 +128,7 @@ spec fn asks_all(
 
 spec fn may_precede(first: Entry, second: Entry) -> Bool {
   if first.turn != second.turn { return first.turn < second.turn }
+  if first.is_follow_up != second.is_follow_up { return second.is_follow_up }
   goal = second.goal else return true
   is_as_urgent(first.goal, goal.is_covered_elsewhere, goal.missing)
 }
@@ -136,6 +146,7 @@ spec fn is_next(
       and entry.question.document == document
       and is_open(case, verdicts, entry.question)
       and entry.turn == turn_of(skips, entry.question)
+      and entry.is_follow_up == is_confirmed(verdicts, entry.question)
   })
     and every question: Question {
       if question.feature == feature
