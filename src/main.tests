@@ -237,3 +237,276 @@ test "a held key gives one verdict, and presses that are apart give one each" wi
     expect saved_verdicts().count("discloses") == expected
   })
 }
+
+// A case's documents are a.txt and b.txt, and each of their passages is a paragraph.
+fn with_files(claims: Str, documents: [List<Str>], scene: fn()) {
+  scenarios.run(main, autostart: false, () => {
+    write_file("case/claims.txt", claims)
+    for at, passages in documents {
+      write_file("case/documents/{["a", "b"][at]}.txt", passages.join("\n\n"))
+    }
+
+    scene()
+  })
+}
+
+const up = "\x1b[A"
+const down = "\x1b[B"
+
+// Types each run of keys at once, with time to read before and after it.
+fn send(program: HostProcess, runs: [Str]) {
+  for keys in runs {
+    _ = tasks.sleep(300ms)
+    program.type_text(keys)
+  }
+
+  _ = tasks.sleep(300ms)
+}
+
+// Calls up a passage of D1 from the chart on the screen, where its feature is on this row.
+fn reopen(program: HostProcess, row: Int, search: Str) {
+  send(program, ["c{up.repeat(9)}{down.repeat(row)}\r{search}\r"])
+}
+
+// Chooses a bar for each claimed range, counting from 1, and then says yes.
+fn confirm_with(program: HostProcess, bars: [Int]) {
+  send(program, ["r" + bars.map(bar => "{up.repeat(9)}{down.repeat(bar)}\r").join(""), "y"])
+}
+
+fn kill(program: HostProcess) {
+  program.signal(:kill)
+  _ = program.wait_for_exit(1s)
+}
+
+fn written_chart(program: HostProcess) -> Text {
+  send(program, ["w"])
+  read_file("case/chart.md") else panic("w writes the chart")
+}
+
+// The second cell of each of the chart's rows that begins in this way.
+fn cells(program: HostProcess, start: Str) -> List<Text> {
+  written_chart(program)
+    .lines()
+    .filter(line => line.starts_with(start) and line[start.size].is_digit())
+    .map(line => Text(line.split('|').list()[2].trim()))
+}
+
+fn claim_findings(program: HostProcess) -> List<Text> { cells(program, "| Claim ") }
+
+fn is_graded(program: HostProcess, grades: [Str]) -> Bool {
+  claim_findings(program) == grades.map(grade => "Fully covered by D1 ({grade})")
+}
+
+fn listed_ranges(program: HostProcess) -> List<Text> {
+  written_chart(program)
+    .lines()
+    .filter_map(line => line.strip_prefix("- “").map(rest => Text(rest)))
+}
+
+// Starts a sitting in which the shampoo's three features have plain yeses.
+fn with_shampoo(is_saved_earlier: Bool, scene: fn(HostProcess)) {
+  claims = "Claim 1\n- a shampoo\n- 1 to 3 wt% betaine\nClaim 2 depends on 1\n- a pH of 5.5 to 6.5"
+  example = "It has 11 wt% SLES, 2.5 wt% betaine and 1 wt% zinc."
+  saved = `{"verdicts": [{"claim": "1", "feature": "a shampoo", "document": "a.txt", `
+    + `"passage": "A shampoo.", "verdict": "discloses"}, `
+    + `{"claim": "1", "feature": "1 to 3 wt% betaine", "document": "a.txt", `
+    + `"passage": "`
+    + example
+    + `", "verdict": "discloses"}, `
+    + `{"claim": "2", "feature": "a pH of 5.5 to 6.5", "document": "a.txt", `
+    + `"passage": "The pH is 6.5 to 8.", "verdict": "discloses"}]}`
+  with_files(claims, [["A shampoo.", example, "The pH is 6.5 to 8."]], () => {
+    if is_saved_earlier { write_file("case/verdicts.json", saved) }
+    program = start("of 2 claims")
+    if not is_saved_earlier { send(program, ["y", "y", "y"]) }
+    scene(program)
+  })
+}
+
+fn choose_for_shampoo(program: HostProcess) {
+  reopen(program, 2, "betaine")
+  confirm_with(program, [2])
+  reopen(program, 4, "pH")
+  confirm_with(program, [1])
+}
+
+fn expect_shampoo_is_chosen(program: HostProcess) {
+  expect is_graded(program, ["within", "overlapping: 2.1"])
+  expect cells(program, "| ") == ["confirmed", "confirmed (within)", "confirmed (overlapping)"]
+  expect listed_ranges(program) == [
+    "2.5 wt% betaine” is contained in the claimed 1 to 3 wt% — relied on",
+    "6.5 to 8” shares only an end point with the claimed 5.5 to 6.5 — relied on",
+  ]
+}
+
+test "plain yeses are unstated until she chooses, and her choices survive a kill" with scenarios {
+  with_shampoo(each(false, true), program => {
+    expect is_graded(program, ["unstated: 1.2", "unstated: 1.2, 2.1"])
+    expect listed_ranges(program).count(line => line.ends_with("claimed 1 to 3 wt%")) == 3
+    choose_for_shampoo(program)
+    expect_shampoo_is_chosen(program)
+    kill(program)
+    expect_shampoo_is_chosen(start("2 of 2 claims"))
+  })
+}
+
+test "a choice changes only with a yes, and undo brings it back" with scenarios {
+  with_shampoo(false, first => {
+    choose_for_shampoo(first)
+    before = (read_file("case/verdicts.json"), some(written_chart(first)))
+    reopen(first, 2, "betaine")
+    send(first, ["r{up}\r"])
+    expect screen(first).contains("relied on: 11 wt% SLES")
+    send(first, ["q"])
+    expect first.wait_for_exit(1s) == 0
+    expect (read_file("case/verdicts.json"), read_file("case/chart.md")) == before
+
+    second = start("2 of 2 claims")
+    reopen(second, 2, "betaine")
+    confirm_with(second, [1])
+    expect is_graded(second, ["outside: 1.2", "outside: 1.2"])
+    send(second, ["u"])
+    expect_shampoo_is_chosen(second)
+    send(second, ["n"])
+    expect claim_findings(second) == ["Not covered: 1.2 unfound", "Not covered: 1.2 unfound"]
+    send(second, ["u"])
+    expect_shampoo_is_chosen(second)
+  })
+}
+
+test "she can type a table's value" with scenarios {
+  (typed, grade) = each(
+    ("15000 ppm by weight", "within"),
+    ("1.5 to 2.0001 wt%", "overlapping: 1.1"),
+    ("20001 ppm by weight", "outside: 1.1"),
+  )
+  with_files("Claim 1\n- 0.5 to 2 wt% zinc", [["Amounts in wt%\nZinc | 1.5 | 2.5"]], () => {
+    program = start("No number in the passage")
+    send(program, ["r"])
+    refused: List<(Str, Str)> = [
+      ("1.5", "No range can be read"),
+      ("1.5 mol%", "can't be compared"),
+      ("1.5 wt% and 2.5 wt%", "more than one range"),
+    ]
+    for (text, reason) in refused {
+      send(program, ["{text}\r"])
+      expect screen(program).contains(reason)
+      send(program, ["\x7f".repeat(text.size)])
+    }
+
+    press(program, "{typed}\r", "relied on: {typed}")
+    expect read_file("case/verdicts.json") is none
+    send(program, ["y"])
+    expect is_graded(program, [grade])
+    [line] = listed_ranges(program) else panic("one range is listed")
+    expect line.starts_with(typed) and line.ends_with("relied on, as entered by the examiner")
+  })
+}
+
+// Ends the sitting, and begins another with this line added to the claims.
+fn with_range_line(program: HostProcess, claims: Str, ranges: Str) -> HostProcess {
+  kill(program)
+  write_file("case/claims.txt", "{claims}\n  range: {ranges}")
+  start("1 of 1 claim")
+}
+
+test "a choice counts only while its claimed range has the same words" with scenarios {
+  claims = "Claim 1\n- a gel with a maximum water content of 2 wt%"
+  with_files(claims, [["The gel has a water content of 1 wt%."]], () => {
+    var program = start("\"range:\" line")
+    send(program, ["y"])
+    expect is_graded(program, ["unstated: 1.1"])
+    program = with_range_line(program, claims, "at most 2 wt%")
+    expect is_graded(program, ["unstated: 1.1"])
+    reopen(program, 1, "")
+    confirm_with(program, [1])
+    expect is_graded(program, ["within"])
+    program = with_range_line(program, claims, "at most 0.5 wt%")
+    expect is_graded(program, ["unstated: 1.1"])
+
+    // It's kept even if she chooses for the new range meanwhile.
+    if each(false, true) {
+      reopen(program, 1, "")
+      confirm_with(program, [1])
+      expect is_graded(program, ["outside: 1.1"])
+    }
+
+    program = with_range_line(program, claims, "at most 2 wt%")
+    expect is_graded(program, ["within"])
+    kill(program)
+    write_file("case/claims.txt", "{claims}\n  range: some")
+    expect refusal("case").starts_with("claimchart: claims.txt, line 3: ")
+  })
+}
+
+test "a feature with a stray digit is unstated until it has a line of ranges" with scenarios {
+  claims = "Claim 1\n- 5 to 10 wt% glycerol and vitamin B3"
+  with_files(claims, [["It has 7 wt% glycerol and vitamin B3."]], () => {
+    var program = start("\"range:\" line")
+    confirm_with(program, [1])
+    expect is_graded(program, ["unstated: 1.1"])
+    program = with_range_line(program, claims, "5 to 10 wt%")
+    reopen(program, 1, "")
+    confirm_with(program, [1])
+    expect is_graded(program, ["within"])
+    expect claim_findings(with_range_line(program, claims, "none")) == ["Fully covered by D1"]
+  })
+}
+
+test "ranges in different passages don't add up to within" with scenarios {
+  (first, second) =
+    ("Heating is at 70 °C for 3 hours.", "Heating is at 50 to 65 °C for 90 minutes.")
+  with_files("Claim 1\n- heating at 60 to 80 °C for 1 to 2 hours", [[first, second]], () => {
+    program = start(first)
+    confirm_with(program, [1, 1])
+    expect is_graded(program, ["outside: 1.1"]) and screen(program).contains(second)
+    confirm_with(program, [1, 1])
+    expect is_graded(program, ["overlapping: 1.1"])
+  })
+}
+
+// Starts a sitting with the overlapping passage on the screen.
+fn with_later_example(scene: fn(HostProcess)) {
+  documents: List<List<Str>> = [
+    ["Betaine is 2 to 6 wt%.", "Example 1 has 2.5 wt% betaine.", "Xanthan is used."],
+    ["It has 0.5 to 5 wt% betaine."],
+  ]
+  with_files("Claim 1\n- 1 to 3 wt% betaine\nClaim 2\n- xanthan", documents, () => {
+    program = start("Example 1")
+    send(program, ["b2 to 6\r"])
+    expect screen(program).contains("Betaine is 2 to 6 wt%.")
+    scene(program)
+  })
+}
+
+test "after an overlap, a later example is asked about last" with scenarios {
+  with_later_example(program => {
+    confirm_with(program, [1])
+    expect screen(program).contains("3 questions waiting")
+      and screen(program).contains("Xanthan is")
+    press(program, "y", "It has 0.5 to 5 wt% betaine.")
+    confirm_with(program, [1])
+    expect screen(program).contains("Example 1 has")
+      and screen(program).contains("so far: overlapping")
+    confirm_with(program, [1])
+    expect claim_findings(program)
+      == ["Fully covered by D1 (within), and by D2 (overlapping: 1.1)", "Fully covered by D1"]
+  })
+}
+
+test "after a plain yes, a later example isn't asked about" with scenarios {
+  with_later_example(program => press(program, "y", "2 questions waiting"))
+}
+
+test "the numbers in a mention of claims give no grade" with scenarios {
+  claims = "Claim 1\n- a gel\nClaim 2\n- a paste\nClaim 3/1 depends on 1\n"
+    + "- the product of claim 1 or claim 2, with oil"
+  with_files(claims, [["A gel.", "The product has oil."]], () => {
+    program = start("A gel.")
+    send(program, ["y", "y"])
+    expect claim_findings(program)[2] == "Fully covered by D1"
+    kill(program)
+    write_file("case/claims.txt", claims.replace(" or ", " and "))
+    expect refusal("case").starts_with("claimchart: claims.txt, line 6: ")
+  })
+}
