@@ -146,3 +146,100 @@ test "the overview shows what a plain model does" (answers: Answers) {
   covered = needs.count(((_, _, needed)) => documents.any(each => answers.covers(needed, each)))
   expect progress(review.case, review.verdicts) == "{covered} of 4 claims fully covered"
 }
+
+// The same claims with ranges: 3.1 has two, 7.1 has none, and 2.1 may hide one.
+fn ranged_claims() -> Text {
+  claims_text
+    .replace("salt", "3 to 5 g salt for 3 to 5 hours")
+    .replace("ice", "3 to 5 g ice")
+    .replace("lime", "lime\n  range: 3 to 5 g")
+    .replace("mint", "3 to 5 g mint B3")
+}
+
+const claimed_units: List<List<Str>> = [["g", "hours"], ["g"], ["g"], [], ["g"]]
+const grade_names: List<Str> = ["within", "overlapping", "outside", "unstated"]
+
+// What she may choose against a claimed 3 to 5, with its grade's position. The first is no choice.
+const picks: List<(Str, Int)> = [
+  ("", 3),
+  ("4", 0),
+  ("3 to 5", 0),
+  ("3", 0),
+  ("4 to 5", 0),
+  ("2 to 6", 1),
+  ("4 to 6", 1),
+  ("5 to 6", 1),
+  ("6", 2),
+]
+
+// For each document and feature, two passages. The first is always confirmed, and the second may
+// be. Each has a pick for up to two ranges. A third passage is never judged.
+type Passages { picked: [[u8; 2]; 2], is_second_confirmed: Bool }
+type Reliance { by_document: [[Passages; 5]; 2] }
+
+fn Reliance.grade(self, feature: Int, document: Int) -> Int? {
+  if feature == 3 { return none }
+  if feature == 4 { return 3 }
+
+  passages = @by_document[document][feature]
+  passages.picked[..if passages.is_second_confirmed { 2 } else { 1 }]
+    .filter_map(
+      each => each[..claimed_units[feature].size].map(at => picks[at % picks.size].1).max()
+    )
+    .min()
+}
+
+fn Reliance.citation(self, needed: [Int], document: Int) -> Text {
+  worst = needed.filter_map(each => @grade(each, document)).max() else return "D{document + 1}"
+  if worst == 0 { return "D{document + 1} (within)" }
+  names =
+    needed.filter(each => @grade(each, document) == worst).map(each => features[each].cut(' ').0)
+  "D{document + 1} ({grade_names[worst]}: {names.join(", ")})"
+}
+
+fn Reliance.review(self) -> Review {
+  text = ["One", "Two", "Three"].map(word => "{word}: salt, ice, lime, rum, mint B3.").join("\n\n")
+  var given = Verdicts.new()
+  for document, by_feature in @by_document {
+    for feature, passages in by_feature {
+      for passage, picked in passages.picked {
+        choices = List.filled_by(claimed_units[feature].size, at => {
+          unit = claimed_units[feature][at]
+          samples.choice("3 to 5 {unit}", "", "{picks[picked[at] % picks.size].0} {unit}")
+        })
+
+        verdict: Verdict = if passage == 0 or passages.is_second_confirmed {
+          :discloses
+        } else {
+          :partly
+        }
+
+        given.set(Question { feature, document, passage }, verdict, choices)
+      }
+    }
+  }
+
+  Review(samples.case_of(ranged_claims(), [("a", text[..]), ("b", text[..])]), given)
+}
+
+test "the grades and the further questions are those of a plain model" (reliance: Reliance) {
+  review = reliance.review()
+  text = chart.markdown(review.case, review.verdicts, [])
+  for (_, heading, needed) in needs {
+    cited = [0, 1].map(document => reliance.citation(needed, document))
+    expect text.contains("| {heading} | Fully covered by {cited.join(", and by ")} |")
+  }
+
+  for feature, each in review.case.application.features {
+    marks = [0, 1].map(document => {
+      reliance.grade(feature, document).map(at => "confirmed ({grade_names[at]})") else "confirmed"
+    })
+
+    expect text.contains("| {each.name} {each.wording} | {marks.join(" | ")} |")
+    for document in 0..2 {
+      is_waiting =
+        review.waiting.any(entry => entry.question == Question { feature, document, passage: 2 })
+      expect is_waiting == (reliance.grade(feature, document) is some(1 | 2))
+    }
+  }
+}

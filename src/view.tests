@@ -457,3 +457,49 @@ test "r says so if there's no claimed range" {
   var desk = desk_for("a gel", "A gel with 2 wt% oil.")
   expect shows(desk.press("r"), ["no claimed range", "Does this"])
 }
+
+const choosing_keys: List<Str> = [
+  "r",
+  "r{down}\r",
+  "\r",
+  down,
+  up,
+  "7 wt%",
+  "\x15",
+  escape,
+  "y",
+  "y",
+  "p",
+  "x",
+  "u",
+  "s",
+  "b\r",
+  "c",
+]
+
+test "whatever she presses, a yes saves just the choice that's marked on the screen" (
+  picks: List<u8>,
+) {
+  var desk = Desk(), screen = desk.press("")
+  for pick in picks.first_items(40) {
+    keys = choosing_keys[pick % choosing_keys.size]
+    (before, asked) = (desk.app.review.verdicts, desk.app.review.asked())
+    shown = replace(edit screen, desk.press(keys))
+    after = desk.app.review.verdicts
+    is_yes = keys == "y" and shown.contains("Does this")
+    if is_yes and asked is some(question) {
+      expect after.choices(question).size == shown.count("relied on: ")
+      expect after.choices(question).all(choice => shown.contains("relied on: {choice.words}"))
+    }
+
+    loaded = folder.load_verdicts(".", desk.app.review.case).verdicts
+    for (question, _) in after.list() {
+      choices = after.choices(question)
+      expect choices == loaded.choices(question)
+      expect choices.is_empty()
+        or choices == before.choices(question)
+        or keys == "u"
+        or (is_yes and question == asked)
+    }
+  }
+}
