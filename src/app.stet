@@ -1,6 +1,7 @@
 // The state of the interface, and what each of the examiner's commands does to it.
 import ./case { tag }
 import ./chooser { Chooser }
+import ./comparison
 import ./folder
 import ./overview { Cursor }
 import ./picker { Picker }
@@ -188,10 +189,18 @@ pub fn App.choose_ranges(edit self, question: Question) {
   @go_to(:choosing(Chooser(@review.case, question, @review.choices(question))))
 }
 
-// Goes back to the question with these choices, which a yes would save.
+// Goes back to the question with these choices, which a yes would save. The notice repeats them,
+// since a long passage can push their bars out of view.
 pub fn App.rely_on(edit self, choices: [Choice]) {
+  question = @review.asked() else return
+  passage = @review.case.passage(question).text
+  chosen = @review.case.claimed[question.feature].map(claimed => {
+    comparison.chosen_range(claimed, passage, choices)?.quote(passage) else "unstated"
+  })
+
   @review.rely_on(choices)
-  @go_to(:question)
+  @screen = :question
+  @notice = Notice { text: "Chosen: {chosen.join("; ")}. Only y saves that." }
 }
 
 // Puts this question on the screen, or with none, the first one in the queue.

@@ -447,6 +447,11 @@ test "the passage can be scrolled while she chooses" {
   expect not desk.press("r").contains("zeta") and desk.press(page_down.repeat(3)).contains("zeta")
 }
 
+test "her choices are in view even if the passage fills the screen" {
+  var desk = desk_for("1 to 3 wt% betaine at 20 °C", "Betaine{" whatsoever".repeat(200)} is 2 wt%.")
+  expect desk.press("r{down}\r\r").contains("Chosen: 2 wt%; unstated. Only y saves that.")
+}
+
 test "a yes that comes with the last Enter is too soon" {
   var desk = desk_for("1 to 3 wt% betaine", "Betaine is 2 wt%.")
   desk.wait(1s)
