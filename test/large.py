@@ -2,6 +2,7 @@
 """Runs cases far larger than a usual one through every screen, and prints how long each part took."""
 import json
 import random
+import re
 import time
 from pathlib import Path
 
@@ -10,6 +11,7 @@ from driver import Program
 random.seed(1)
 SYLLABLES = ["meth", "eth", "prop", "but", "hex", "oxy", "amin", "chlor", "sulf", "phen", "glyc"]
 CHEMICALS = [a + b + c + "ate" for a in SYLLABLES for b in SYLLABLES for c in SYLLABLES]
+RANGE = r"\d+ to \d+ wt%"
 
 
 def amount():
@@ -28,20 +30,22 @@ def make_case(name, documents):
         Path(name, "documents", f"{number:02}.txt").write_text(text)
 
 
-def work_through(name, answers):
-    def timed(title, action):
-        start = time.monotonic()
-        action()
-        print(f"{name}: {title}: {time.monotonic() - start:.2f} s")
+def timed(title, action):
+    start = time.monotonic()
+    action()
+    print(f"{title}: {time.monotonic() - start:.2f} s")
 
+
+def work_through(name, answers):
     program = Program(name)
-    timed("start", lambda: program.press("", "0 of 100 claims"))
-    timed(f"{answers} verdicts, with pauses", lambda: program.confirm(answers))
-    timed("overview", lambda: program.press("c", "no likely passage"))
-    timed("passages", lambda: program.press("\x1b[B\r", "Type to search"))
-    timed("search", lambda: program.press("zzz", "· 0 passages"))
+    timed(f"{name}: start", lambda: program.press("", "0 of 100 claims"))
+    timed(f"{name}: {answers} verdicts, with pauses", lambda: program.confirm(answers))
+    timed(f"{name}: choice", lambda: program.press("r\x1b[B\r", "Only y saves"))
+    timed(f"{name}: overview", lambda: program.press("c", "no likely passage"))
+    timed(f"{name}: passages", lambda: program.press("\x1b[B\r", "Type to search"))
+    timed(f"{name}: search", lambda: program.press("zzz", "· 0 passages"))
     program.press("\x1b", "no likely passage")
-    timed("chart", program.quit)
+    timed(f"{name}: chart", program.quit)
     assert len(json.loads(Path(name, "verdicts.json").read_text())["verdicts"]) == answers
     assert "| Claim 1 | Fully covered by D" in Path(name, "chart.md").read_text()
 
@@ -57,3 +61,30 @@ work_through("many", 60)
 # A table that lost its layout: 300 KB with no end to a sentence or a paragraph.
 make_case("unbroken", [" ".join(amount() for _ in range(9000))])
 work_through("unbroken", 6)
+
+
+def choose_everywhere(name):
+    """Confirms every feature in every document, each with a choice. Returns how many that is."""
+    wordings = re.findall(r"^- (.*)", Path(name, "claims.txt").read_text(), re.MULTILINE)
+    records = []
+    for path in sorted(Path(name, "documents").iterdir()):
+        for at, (wording, line) in enumerate(zip(wordings, path.read_text().splitlines())):
+            passage = line.split(" ", 1)[1]
+            bar = re.search(RANGE, passage)
+            claimed = {"words": re.search(RANGE, wording)[0]}
+            records.append({
+                "claim": str(at // 3 + 1), "feature": wording, "document": path.name,
+                "passage": passage, "verdict": "discloses",
+                "choices": [{"claimed": claimed, "words": bar[0], "start": bar.start()}],
+            })
+    Path(name, "verdicts.json").write_text(json.dumps({"verdicts": records}))
+    return len(records)
+
+
+count = choose_everywhere("many")
+program = Program("many")
+timed(f"{count} choices: start", lambda: program.press("", "100 of 100 claims"))
+timed(f"{count} choices: a verdict, with its pause", lambda: program.confirm(1))
+timed(f"{count} choices: overview", lambda: program.press("c", "Fully covered by D1 ("))
+timed(f"{count} choices: chart", program.quit)
+assert Path("many/chart.md").read_text().count("relied on") == count
