@@ -44,7 +44,7 @@ pub fn Cursor.feature(self, application: Application) -> Size? {
 pub fn show(review: Review, edit cursor: Cursor) {
   case = review.case
   rows = rows_of(case.application)
-  claim_findings = findings.for_claims(case, review.verdicts)
+  claim_findings = review.claim_findings
   ui.with_size((columns, _) => {
     // The documents are shown a page at a time.
     per_page = max(1, (columns - min_wording_columns) / cell_columns)

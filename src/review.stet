@@ -1,5 +1,6 @@
 // The examiner's work on a case: the question in front of her, and what she can do about it.
 import ./case { Case }
+import ./findings { Finding }
 import ./queue { Entry, Skips }
 import ./verdicts { Choice, Question, Verdict, Verdicts }
 
@@ -14,6 +15,8 @@ pub type Review {
   pub readonly case: Frozen<Case>,
   pub readonly verdicts: Verdicts,
   pub readonly waiting: Frozen<List<Entry>>,
+  // By claim. Grades read their passages again, which is too slow to do for each frame.
+  pub readonly claim_findings: Frozen<List<Finding>>,
   // A question that she has called up, which comes before the queue.
   pub readonly chosen: Question? = none,
   pub readonly changes: List<Change> = [],
@@ -25,7 +28,8 @@ pub type Review {
   claim every method except [answer, undo] { identical(@verdicts, old @verdicts) }
   // A verdict is kept by positions in the case, so the case mustn't change under it.
   claim every method { identical(@case, old @case) }
-  // The queue is never out of date.
+  // The findings and the queue are never out of date.
+  claim findings.are_right(@case, @verdicts, @claim_findings)
   claim queue.is_queue(@case, @verdicts, @skips, @waiting)
   // Choices come only from `rely_on`, and unsaved ones are dropped when another question is asked.
   claim every method except [rely_on] { @draft is none or @draft == old @draft }
@@ -37,7 +41,8 @@ pub fn Review.new(take case: Case, take verdicts: Verdicts) -> Review {
   claim identical(result.verdicts, old verdicts) and identical(result.case, old case)
 
   waiting = queue.build(case, verdicts, Map())
-  Review { case: Frozen.of(case), verdicts, waiting: Frozen.of(waiting) }
+  claim_findings = Frozen.of(findings.for_claims(case, verdicts))
+  Review { case: Frozen.of(case), verdicts, waiting: Frozen.of(waiting), claim_findings }
 }
 
 pub fn Review.asked(self) -> Question? { @chosen else @waiting.first()?.question }
@@ -98,6 +103,7 @@ pub fn Review.answer(edit self, verdict: Verdict?) {
   @chosen = none
   @draft = none
   @waiting = Frozen.of(queue.build(@case, @verdicts, @skips))
+  @claim_findings = Frozen.of(findings.for_claims(@case, @verdicts))
 }
 
 // Takes back her latest change, and asks that question again.
@@ -124,6 +130,7 @@ pub fn Review.undo(edit self) {
   @chosen = change.question
   @draft = none
   @waiting = Frozen.of(queue.build(@case, @verdicts, @skips))
+  @claim_findings = Frozen.of(findings.for_claims(@case, @verdicts))
 }
 
 // Sends the question to the back of the queue, with no verdict.
