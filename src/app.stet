@@ -79,9 +79,11 @@ pub fn App.answer(edit self, verdict: Verdict?, now: Duration) {
       or ((old @review).asked() == each and @review.verdicts.get(each) == verdict)
   }
 
-  // No verdict changes unless that very question was drawn at least a fifth of a second ago.
+  // No verdict or choice changes unless that very question was drawn a fifth of a second ago or
+  // more.
   claim every each: Question {
-    @review.verdicts.get(each) == (old @review).verdicts.get(each)
+    (@review.verdicts.get(each) == (old @review).verdicts.get(each)
+        and @review.verdicts.choices(each) == (old @review).verdicts.choices(each))
       or (old @sighting is some(seen) and seen.question == each and now - seen.since >= 200ms)
   }
 

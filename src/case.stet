@@ -22,6 +22,10 @@ pub fn Case.new(take application: Application, take documents: List<Document>) -
   require Set.of(documents.map(document => document.name)).size == documents.size
 
   claim identical(result.application, old application) and result.documents == old documents
+  claim every at, feature in result.application.features {
+    result.claimed.get(at) == claimed_ranges.of(feature)
+      and result.may_hide_range.get(at) == claimed_ranges.may_hide_one(feature)
+  }
 
   claimed = application.features.map(feature => claimed_ranges.of(feature))
   may_hide_range = application.features.map(feature => claimed_ranges.may_hide_one(feature))

@@ -27,8 +27,9 @@ pub fn of(feature: Feature) -> List<Claimed> {
   claim result.all_distinct(each => each.name)
 
   given = feature.ranges else return in_wording(feature.wording)
+  names = names_of(given)
   List.filled_by(given.size, at => Claimed {
-    name: name_of(given, at),
+    name: names[at],
     following: "",
     quantity: entered.read_range(given[at]) catch _ { panic("claims.txt would have been refused") },
     is_entered: true,
@@ -40,23 +41,37 @@ pub fn in_wording(wording: Str) -> List<Claimed> {
     each.name.words == each.quantity.quote(wording) and not each.is_entered
   }
 
+  claim result.all_distinct(each => each.name)
+
   read = quantities.find_all(wording)
-  quotes = read.map(quantity => quantity.quote(wording))
+  names = names_of(read.map(quantity => quantity.quote(wording)))
   List.filled_by(read.size, at => Claimed {
-    name: name_of(quotes, at),
+    name: names[at],
     following: read[at].following(wording),
     quantity: read[at],
     is_entered: false,
   })
 }
 
-fn name_of(all: [Text], at: Size) -> Name {
-  words = all[at]
-  Name {
-    words,
-    nth: all[..at].count(each => each == words) + 1,
-    count: all.count(each => each == words),
+fn names_of(all: [Text]) -> List<Name> {
+  claim result.size == all.size and every at, name in result { name.words == all[at] }
+  claim every later in 0..result.size {
+    every at in 0..later { result[at] != result[later] }
   }
+
+  var names = List<Name>()
+  for at, words in all {
+    invariant names.size == at and every done, name in names { name.words == all[done] }
+    invariant every name in names { name.nth <= all[..at].count(each => each == name.words) }
+    invariant every later in 0..at {
+      every done in 0..later { names[done] != names[later] }
+    }
+
+    nth = all[..at].count(each => each == words) + 1
+    names.push(Name { words, nth, count: all.count(each => each == words) })
+  }
+
+  names
 }
 
 // Whether the wording has a digit that may belong to a range which wasn't read.

@@ -92,6 +92,10 @@ spec fn lists(disclosed: [Disclosed], quantity: Quantity) -> Bool {
 // The range that she chose for this claimed one, if she has a choice that counts.
 pub fn chosen_range(claimed: Claimed, passage: Str, choices: [Choice]) -> Disclosed? {
   claim if result is some(found) {
+    found.relation == ranges.relate(found.quantity.range, claimed.quantity.range)
+  }
+
+  claim if result is some(found) {
     is_told_truly(found, claimed.quantity) and any choice in choices {
       choice.claimed == claimed.name and names(choice, passage, found.quantity)
     }

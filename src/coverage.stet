@@ -1,6 +1,6 @@
 // What the examiner's verdicts add up to. It's worked out afresh each time, so it can't be stale.
 import ./claims { Application, Claim }
-import ./verdicts { Verdicts }
+import ./verdicts { Question, Verdicts }
 
 // The rule, in the spec's words: this one document has a confirmed passage for each feature that
 // the claim adds, and likewise for every claim that it depends on, however far back.
@@ -133,12 +133,12 @@ pub fn unfound(application: Application, verdicts: Verdicts, documents: Size) ->
   features
 }
 
-spec fn all_confirmed(each: Claim, verdicts: Verdicts, document: Size) -> Bool {
+pub spec fn all_confirmed(each: Claim, verdicts: Verdicts, document: Size) -> Bool {
   every feature in each.features { verdicts.has_confirmed_passage(feature, document) }
 }
 
 // Checking a claim's set of features is the same as walking up through its parents.
-proof fn inherited_features_suffice(
+pub proof fn inherited_features_suffice(
   application: Application,
   verdicts: Verdicts,
   at: Size,
@@ -176,4 +176,19 @@ pub proof fn no_claim_is_covered_cheaply(
   }
 
   claim not is_covered(application, Verdicts.new(), at, document)
+}
+
+// Verdicts that differ only in their choices of range cover the same claims.
+pub proof fn choices_change_no_coverage(
+  application: Application,
+  first: Verdicts,
+  second: Verdicts,
+  at: Size,
+  document: Size,
+) {
+  require at < application.claims.size
+  require every question: Question { first.get(question) == second.get(question) }
+
+  claim is_covered(application, first, at, document)
+    == is_covered(application, second, at, document)
 }

@@ -1,5 +1,5 @@
 import ./claims_file
-import ./verdicts { Question, Verdict }
+import ./verdicts { Verdict }
 
 // Features 0 and 1 are claim 1's, 2 is claim 2's, and 3 is claim 3's.
 fn chain() -> Application {

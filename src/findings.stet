@@ -76,6 +76,10 @@ fn finding(
 ) -> Finding {
   require at < case.application.claims.size
   proved require every feature: Size { unfound.has(feature) == is_unfound(case, verdicts, feature) }
+  proved require by_document.size == case.documents.size
+  proved require every document, each in by_document {
+    grades.are_right(case, verdicts, document, each)
+  }
 
   claim is_right(case, verdicts, at, result)
 
@@ -120,6 +124,13 @@ fn citations(case: Case, cited: [Citation]) -> Text {
 
 // Such as "D1", "D1 (within)" or "D2 (overlapping: 1.2, 2.1)".
 pub fn Citation.describe(self, case: Case) -> Text {
+  claim match @graded {
+    none => result == tag(@document)
+    some(worst) if worst.grade == :within => result == "{tag(@document)} (within)"
+    some(worst) =>
+      result == "{tag(@document)} ({worst.grade.name}: {feature_names(case, worst.features)})"
+  }
+
   graded = @graded else return tag(@document)
   names = if graded.grade == :within { "" } else { ": {feature_names(case, graded.features)}" }
   "{tag(@document)} ({graded.grade.name}{names})"

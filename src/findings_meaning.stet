@@ -18,7 +18,11 @@ pub spec fn is_right(case: Case, verdicts: Verdicts, at: Int, found: Finding) ->
   }
 
   cites_exactly and match found {
-    :covered(cited) => not cited.is_empty()
+    :covered(cited) => not cited.is_empty() and every each in cited {
+      each.document < case.documents.size
+        and covers(case.application.claims, verdicts, at, each.document)
+        and grades.is_right(case, verdicts, about, each.document, each.graded)
+    }
     :scattered => every feature in about.features { not is_unfound(case, verdicts, feature) }
     :lacking(listed) => not listed.is_empty() and every feature: Size {
       listed.has(feature) == (about.features.has(feature) and is_unfound(case, verdicts, feature))
@@ -39,5 +43,31 @@ pub proof fn the_sentence_follows_the_verdicts(case: Case, verdicts: Verdicts, a
   claim if for_claims(case, verdicts) returns found and found[at].describe(case) returns sentence {
     sentence.starts_with("Fully covered")
       == coverage.is_covered_by_any(case.application.claims, verdicts, at, case.documents.size)
+  }
+}
+
+// The harm that must never happen: a claim is called within a document, and so not novel, though
+// one of its ranges, or a parent's, has no contained choice in a passage that she confirmed there.
+pub proof fn within_rests_on_her_choices(
+  case: Case,
+  verdicts: Verdicts,
+  at: Size,
+  cited: List<Citation>,
+) {
+  require at < case.application.claims.size and is_right(case, verdicts, at, :covered(cited))
+
+  claim every each in cited {
+    if each.graded?.grade == :within {
+      every feature in case.application.claims[at].features {
+        grades.has_no_range(case, feature)
+          or grades.is_shown_within(case, verdicts, feature, each.document)
+      }
+    }
+  }
+
+  prove every each in cited {
+    coverage.all_confirmed(case.application.claims[at], verdicts, each.document)
+  } by {
+    coverage.inherited_features_suffice(case.application, verdicts, at, each.document)
   }
 }

@@ -15,13 +15,13 @@ spec fn is_up_to(high: End?, x: Point) -> Bool {
   if end.is_included { not is_below(end.value.point(), x) } else { is_below(x, end.value.point()) }
 }
 
-spec fn is_subset(inner: Range, outer: Range) -> Bool {
+pub spec fn is_subset(inner: Range, outer: Range) -> Bool {
   every x: Point {
     if inner.has(x) { outer.has(x) }
   }
 }
 
-spec fn share_a_value(a: Range, b: Range) -> Bool {
+pub spec fn share_a_value(a: Range, b: Range) -> Bool {
   any x: Point { a.has(x) and b.has(x) }
 }
 
