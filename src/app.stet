@@ -100,7 +100,10 @@ pub fn App.answer(edit self, verdict: Verdict?, now: Duration) {
     return
   }
 
-  if verdict is none and @review.verdicts.get(question) is none { return @review.drop_draft() }
+  if verdict is none and @review.verdicts.get(question) is none {
+    if @review.draft is not none { @notice = Notice { text: "Dropped your choice of ranges." } }
+    return @review.drop_draft()
+  }
 
   var next = @review
   next.answer(verdict)

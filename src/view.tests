@@ -413,7 +413,8 @@ test "Esc abandons only what she chose since r" {
 
 test "x drops unsaved choices, and a save that fails doesn't" {
   var desk = heating_desk()
-  expect not desk.press("r{down}\r\rx").contains("relied on")
+  screen = desk.press("r{down}\r\rx")
+  expect screen.contains("Dropped") and not screen.contains("relied on")
   Fs.free_bytes = 0
   expect shows(desk.press("r{down}\r\ry"), ["Not saved", "relied on: 70 °C"])
 }
