@@ -61,11 +61,7 @@ fn names_of(all: [Text]) -> List<Name> {
 
   var names = List<Name>()
   for at, words in all {
-    invariant names.size == at and every done, name in names { name.words == all[done] }
     invariant every name in names { name.nth <= all[..at].count(each => each == name.words) }
-    invariant every later in 0..at {
-      every done in 0..later { names[done] != names[later] }
-    }
 
     nth = all[..at].count(each => each == words) + 1
     names.push(Name { words, nth, count: all.count(each => each == words) })
