@@ -155,8 +155,9 @@ pub fn tally(case: Case, verdicts: Verdicts, at: Size, document: Size) -> Text {
 // A claim's cell in the chart on the screen.
 pub fn standing(case: Case, verdicts: Verdicts, at: Size, found: Finding, document: Size) -> Text {
   require at < case.application.claims.size
+  proved require is_right(case, verdicts, at, found)
 
-  claim if is_right(case, verdicts, at, found) and document < case.documents.size {
+  claim if document < case.documents.size {
     result.starts_with("FULL") == covers(case.application.claims, verdicts, at, document)
   }
 

@@ -79,6 +79,8 @@ pub fn show(review: Review, edit cursor: Cursor) {
 }
 
 fn show_row(review: Review, row: Row, claim_findings: [Finding], shown: [Size], selected: Size?) {
+  proved require findings.are_right(review.case, review.verdicts, claim_findings)
+
   // Each cell is about its own row and column.
   claim before show_line(_, _, cells) {
     cells.size == shown.size and every column, document in shown {
