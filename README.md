@@ -2,8 +2,9 @@
 
 A full-screen terminal program for a patent examiner. It pairs each feature of an application's
 claims with likely passages of earlier documents, draws their ranges against each other and takes her
-verdict. It asks first what could complete a claim, carries each answer down to the dependent claims,
-and writes a chart of what each document covers and what remains unfound.
+verdict, along with the range that it rests on. It asks first what could complete a claim, carries each
+answer down to the dependent claims, and writes a chart of what each document covers and what remains
+unfound.
 
     ╭ Ranges ──────────────────────────────────────────────────────────╮
     │ claimed         [━━━━━━━━━━]              8 to 14 wt%            │
@@ -33,19 +34,23 @@ Its one argument is a case's folder:
 
     Claim 2 depends on 1
     - a pH of 5.5 to 6.5
+    - a maximum salt content of 2 wt%
+      range: at most 2 wt%
 
-`also:` gives other names to search for. Each line of names begins with it, and wording that comes
-after it is refused. A claim can include several others, as in `Claim 4 depends on 2 and 3`.
+`also:` gives other names to search for, and `range:` your own ranges, as below. Each such line begins
+with its word, and wording that comes after it is refused. A claim can include several others, as in
+`Claim 4 depends on 2 and 3`.
 
-A feature may mention claims, as in "the gel of claim 1 or 2" or "claims 1 to 3". For each mention,
-its own claim has to include at least one of them, directly or through others, or the file is
-refused. 3a and 3/2 count as claim 3, and any "depends on" will do for "preceding claim" or "previous
-claim". The program never adds a dependency itself. It doesn't notice other wordings, such as "claim
-one" or "the foregoing claims".
+A feature may mention claims, as in "the gel of claim 1 or 2", "claim 1 or claim 2" or "claims 1 to 3".
+For each mention, its own claim has to include at least one of them, directly or through others, or the
+file is refused. 3a and 3/2 count as claim 3, and any "depends on" will do for "preceding claim" or
+"previous claim". The program never adds a dependency itself. It doesn't notice other wordings, such as
+"claim one" or "the foregoing claims".
 
 | Key | What it does |
 |-|-|
 | `y` `p` `n` | The passage discloses the feature, does so only in part, or doesn't. Only `y` counts toward a claim |
+| `r` | Chooses the ranges that a yes rests on |
 | `s` | Skips the question for now |
 | `u` `x` | Undoes the last verdict, or withdraws the verdict on the passage that's shown |
 | `b` | Browses and searches all of the document's passages, to judge any of them |
@@ -60,6 +65,33 @@ or typed ahead can't run through the queue. Other keys don't wait.
 The search goes by words, and can miss a passage, so use `b` before you rely on "unfound". Every
 range of the right kind in a passage is drawn, whichever ingredient it's about. NOTES.md says how
 ranges are read.
+
+## Which range a yes rests on
+`r` takes you through the feature's claimed ranges in turn. For each, point at a bar or at "unstated"
+with Up and Down, or type a range that wasn't read, and press Enter. What you type has to read as one
+range that can be compared with the claimed one, with no digit left over. Page Up and Page Down scroll
+the passage, and Esc abandons what you chose since `r`. Only `y` saves your choices. `p`, `n` and `x`
+remove them, and `u` restores them.
+
+| Grade | On the `c` screen | Your choice |
+|-|-|-|
+| within | FULL● | is the same as the claimed range, or inside it |
+| overlapping | FULL◐ | is broader, overlaps or touches |
+| outside | FULL○ | shares no value with it |
+| unstated | FULL? | hasn't been made |
+
+A confirmed passage has the worst grade among its feature's claimed ranges, a feature the best among its
+confirmed passages in a document, and a covered claim the worst among its features, including inherited
+ones. So a finding reads "Fully covered by D1 (within), and by D2 (overlapping: 1.2, 2.1)". While a
+feature is overlapping or outside, the queue goes on to its other likely passages, after all other
+questions that you haven't skipped.
+
+The claimed ranges are those read in the feature's wording. A `range:` line replaces them, as in
+`range: at most 2 wt%; pH 5 to 7` or `range: none`, and editing it keeps your verdicts. A feature with no
+such line is always "unstated" if it has a digit outside its read ranges and its mentions of claims, and
+its question asks for the line. **Numbers in words escape this.** "At most two percent water" is neither
+read nor noticed, so a claim can be "within" with no regard to it until you add the line. Any other
+feature without ranges has no grade.
 
 ## Limits and single values
 Where the words of a number's own clause mark it as a limit or as one end of a range, it's drawn as
@@ -101,8 +133,9 @@ spell out the terms.
 **Reading claims.txt**
 - If the file is accepted, each heading gives one claim, which depends on exactly the claims that the
   heading numbers. Each dash below it gives one feature, with all of its wording. Only comments, blank
-  lines and `also:` lines are left out, and no wording comes from below the feature's `also:` line.
-  Tidying a line's spaces, telling whether it's indented, and accepting a good file are only tested.
+  lines, `also:` lines and `range:` lines are left out, and no wording comes from below either of the
+  last two. Tidying a line's spaces, telling whether it's indented, reading the ranges of a `range:` line
+  and accepting a good file are only tested.
 - If the file is accepted, then for each mention that was found in a feature, the feature's claim has
   all the features of an earlier claim that meets the mention. Finding the mentions, and telling which
   claims' numbers meet one, are only tested.
@@ -116,12 +149,26 @@ spell out the terms.
   covers". Which claims, features and documents a sentence is about is proved, and the names that are
   printed for them are only tested.
 - The chart that's saved has every claim's finding, every unfound feature, what each document covers,
-  and every confirmed passage with its compared ranges. That it has nothing else is only tested.
+  and every confirmed passage. For each claimed range it has the chosen range, marked "relied on", or
+  else all the compared ones. That it has nothing else is only tested.
+
+**Choices and grades**
+- A claim is found "within" a document only if each of its features that has ranges, inherited or not,
+  has one confirmed passage there with a contained choice for every claimed range. Nor is it if a feature
+  was found to have a stray digit. Finding such a digit is only tested.
+- A choice that counts is graded by the numbers in the two ranges. A passage has its worst range's grade,
+  a feature its best passage's, and a claim its worst feature's, and the finding names exactly the
+  features with that grade unless it's "within". That a choice which ought to count does is only tested.
+- No two of a feature's claimed ranges can share a choice.
+- Choices never change which documents cover a claim.
+- A choice is made only on Enter, on the screen that `r` opens. Only `y` saves it, for the question that
+  it was made on, and `p`, `n` and `x` leave none. That Enter takes what's pointed at, that the pointer
+  starts on nothing new, and how choices are marked on the screen are only tested.
 
 **Ranges**
 - Given two ranges, one is called contained in the other exactly when every number in it is in the
   other, and they're called apart exactly when they share none. That covers open and missing ends.
-- Each range that was read in a feature is compared with every range of its kind that was read in the
+- Each of a feature's claimed ranges is compared with every range of its kind that was read in the
   passage.
 - The word beside a bar, such as "inside" or "overlaps", and the chart's "is contained in" and the
   like, are true of the two ranges that were read.
@@ -152,18 +199,19 @@ can't be read. So is that an ordinary range gets a bar at all, and which numbers
   couldn't. A claim that nothing covers comes first, and then the one with fewer answers to go. "Could"
   means that a yes to suggested passages that are still unjudged would cover it.
 - The queue is never out of date, and has a question for each feature and document with such a passage.
-  It never asks about a passage that's judged, or a feature that the document is confirmed to have.
+  It never asks about a passage that's judged. It asks about a feature that the document is confirmed to
+  have just while its grade there is overlapping or outside, and then after all other unskipped questions.
 
 **Verdicts**
 - During a sitting, a verdict is given or withdrawn only on its own key, and only for the question
   that's being asked. Undo restores only what the latest change replaced. No other command changes one.
-- `y`, `p`, `n` and `x` change a verdict only if that very question was marked as drawn at least a fifth
-  of a second before. That it's marked only once the terminal has taken it with the start of its passage
-  in view, that the wait starts again after a dropped key or another screen, and that a key in good time
-  counts are only tested.
+- `y`, `p`, `n` and `x` change a verdict or its choices only if that very question was marked as drawn at
+  least a fifth of a second before. That it's marked only once the terminal has taken it with the start
+  of its passage in view, that the wait starts again after a dropped key or another screen, and that a
+  key in good time counts are only tested.
 - The program accepts a changed verdict only after saving it has succeeded.
 - If verdicts.json is as the program wrote it and the case is unchanged, the next sitting begins with
-  exactly the verdicts that were saved.
+  exactly the verdicts and choices that were saved.
 - After an edit, a saved verdict counts exactly when the case still has a feature and a passage with the
   same words, in the same claim and document. The others are set aside, and are saved again each time.
 
@@ -173,7 +221,7 @@ That no two documents have the same name is checked each time that a case is ope
 Besides what's named above: loading every document and cutting it into passages, choosing the passages
 to suggest, the order of equally urgent questions, what verdicts.json holds after a kill or a power
 cut, the chart's other remarks and its escaping, that the screen shows the question that's being
-asked, and how it's laid out. The chart, the overview and a whole sitting are each compared with a
-plain model. test/large.py runs 100 claims against 30 documents of about 100 pages each, which open in
-about 3 seconds. test/number_runs.py times documents with 40,000 numbers in a row, and test/stalled.py
-presses keys while the terminal takes no output.
+asked, and how it's laid out. The chart, the overview, the grades and a whole sitting are each compared
+with a plain model. test/large.py runs 100 claims against 30 documents of about 100 pages each, which
+open in about 3 seconds, and then again with 9,000 choices. test/number_runs.py times documents with
+40,000 numbers in a row, and test/stalled.py presses keys while the terminal takes no output.
