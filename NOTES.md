@@ -1,11 +1,10 @@
 # Notes
 
 ## Open questions about the spec
-- **Which choice belongs to which of two claimed ranges with the same words?** Each has its own, by their
-  order. If an edit to `range:` changes how many have those words, there's no telling which is which, so
-  their choices are kept but not counted. Naming each, as in "1 to 3 wt% zinc", avoids that.
-- **Is a number that's misread as a range a claimed range?** It is, like the 80 of "polysorbate 80
-  surfactant" or the 5-7 of "claims 1, 2 and 5-7". The feature is "unstated" until it has a `range:` line.
+- **What if a claim that isn't withdrawn depends on one that is?** It still includes that claim's features
+  (rule 1), so dropping them would leave it with no way to be covered, and hide what it lacks (rules 5 and 7).
+  So those features keep their questions, rows and quotations, and the warning about a verdict whose wording
+  has changed. They drop out once every claim that inherits them is withdrawn too.
 
 ## Rules that must always hold
 1. A claim is called fully covered only when I've confirmed, in one single document, a passage for
@@ -16,7 +15,8 @@
 4. What I answer for a claim counts for every claim that depends on it, and I'm not asked again.
 5. A question that could complete a claim comes before one that couldn't.
 6. A verdict that the screen has accepted is never lost.
-7. The chart says what each document covers, and leaves out no feature that's still unfound.
+7. The chart says what each document covers, and leaves out no feature that's still unfound, unless
+   only withdrawn claims have it.
 8. One end of a range, or a limit, is never shown as a single value where its clause marks it as such.
 9. A range that's drawn has every end that its wording gives it, on the screen and in the chart alike.
 10. No claim is called fully covered while it leaves out the claim that its own wording refers to.
@@ -26,11 +26,14 @@
     one in a passage that I confirmed there.
 14. The program never chooses a range for me, even where there's only one.
 15. A choice never changes whether a claim is fully covered.
+16. A withdrawn claim has no finding but "Withdrawn".
+17. When I remove the mark, the claim has all my earlier verdicts and choices again.
+18. A claims file with no mark gives the same questions and chart as it did before there were marks.
 
 ## Other rules
 ### Claims and documents
-- A claim needs a feature of its own, and its heading holds nothing but numbers. A preamble counts
-  only if it's listed as a feature. Claims may be numbered like 4a or 4/2.
+- A claim needs a feature of its own, and its heading holds nothing but numbers and "(withdrawn)".
+  A preamble counts only if it's listed as a feature. Claims may be numbered like 4a or 4/2.
 - "Depends on 2 or 3" is refused, with the advice to write each alternative as a claim of its own.
 - A claim doesn't meet a mention of itself, so "the gel of claim 3" under a plain "Claim 3a" is refused.
 - "Claim(s) 1" and "claim no. 1" are mentions too. The amount in "claim 2 and 1 to 5 wt% oil" or
@@ -51,6 +54,12 @@
   of a line never does, so a document that has lost its line breaks is all cited by its first number.
 - A paragraph of over 600 bytes is cut between sentences, and a sentence of over 300 words between
   words. A passage that's repeated in a document is kept once, and cited at its first place.
+
+### Withdrawn claims
+- The space before "(withdrawn)" may be left out, and a comma there is ignored, as anywhere in a heading.
+- A withdrawn claim's cells are blank. "Claim 4, with all of claim 3" names claim 3 even if it's withdrawn.
+- A verdict on a withdrawn claim gets no warning even if its feature, passage or document has changed,
+  unless a claim that isn't withdrawn inherits from that one. The warning comes once the mark is removed.
 
 ### The queue
 - Up to five passages are suggested for each feature and document. The count of waiting questions is
@@ -111,6 +120,11 @@
 ### Claimed ranges, choices and grades
 - A feature's claimed ranges are those read in its wording, or else those of its `range:` line. The word
   search favors passages by the same ones.
+- A number that's misread as a range, like the 80 of "polysorbate 80 surfactant" or the 5-7 of "claims 1, 2
+  and 5-7", is a claimed range. The feature is "unstated" until it has a `range:` line.
+- Two claimed ranges with the same words each have their own choice, by their order. If an edit to `range:`
+  changes how many have those words, their choices are kept but not counted. Naming each, as in "1 to 3 wt%
+  zinc", avoids that.
 - Several `range:` lines add up, but `none` has to stand alone. An empty line of ranges is refused.
 - A range that I type, or give in a `range:` line, is read by itself. So a pH needs its "pH", and a single
   number with no unit is written like "x = 12". Its words are all that I wrote for it.
@@ -127,7 +141,8 @@
 
 ### Files
 - A verdict on a feature, passage or document that has since been changed or renamed isn't counted.
-  It stays in verdicts.json, is listed in the chart, and counts again if the wording comes back.
+  It stays in verdicts.json, and counts again if the wording comes back. The chart lists it, except as
+  "Withdrawn claims" says.
 - A verdict that can't be saved is refused, and a damaged verdicts.json stops the program untouched.
 - Only one copy of the program can have a case open.
 - chart.md is overwritten, so keep edits in a copy. After a kill it's out of date until the next sitting
