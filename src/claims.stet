@@ -12,7 +12,13 @@ pub data Feature {
 }
 
 // `own` are the features that the claim adds, and `features` has those and all that it inherits.
-pub data Claim { label: Text, parents: List<Size>, own: List<Size>, features: Set<Size> }
+pub data Claim {
+  label: Text,
+  is_withdrawn: Bool,
+  parents: List<Size>,
+  own: List<Size>,
+  features: Set<Size>,
+}
 
 pub type Application {
   pub readonly claims: List<Claim> = [],
@@ -64,7 +70,13 @@ pub spec fn are_distinct(added: [NewFeature]) -> Bool {
 
 pub fn Application.new() -> Application { Application {} }
 
-pub fn Application.add_claim(edit self, label: Str, parents: [Size], added: [NewFeature]) {
+pub fn Application.add_claim(
+  edit self,
+  label: Str,
+  is_withdrawn: Bool,
+  parents: [Size],
+  added: [NewFeature],
+) {
   require not added.is_empty()
   require every parent in parents { parent < @claims.size }
   proved require every each in @claims { each.label != label }
@@ -73,6 +85,7 @@ pub fn Application.add_claim(edit self, label: Str, parents: [Size], added: [New
   // No parent or feature is dropped, which would make the claim too easy to cover.
   claim @claims.last() is some(newest)
     and newest.label == label
+    and newest.is_withdrawn == is_withdrawn
     and newest.parents == parents
     and newest.own.size == added.size
     and every at, feature in newest.own { @features[feature].wording == added[at].wording }
@@ -83,7 +96,14 @@ pub fn Application.add_claim(edit self, label: Str, parents: [Size], added: [New
   claim (old @features).is_prefix_of(@features)
 
   own = List.filled_by(added.size, at => Size(@features.size + at))
-  child = Claim { label, parents, own, features: with_inherited(@claims, parents, own) }
+  child = Claim {
+    label,
+    is_withdrawn,
+    parents,
+    own,
+    features: with_inherited(@claims, parents, own),
+  }
+
   @features.append(List.filled_by(added.size, at => Feature {
     name: "{label}.{at + 1}",
     owner: @claims.size,

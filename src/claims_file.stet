@@ -4,7 +4,7 @@
 //     - 5 to 15 wt% sodium laureth sulfate
 //       also: SLES; sodium lauryl ether sulfate
 //
-//     Claim 2 depends on 1
+//     Claim 2 (withdrawn) depends on 1
 //     - a maximum water content of 2 wt%
 //       range: at most 2 wt%
 //
@@ -20,8 +20,10 @@ import ./prose
 
 pub table Problem  | message: Str {
   no_claims        | "there are no claims. Begin with a line such as \"Claim 1\""
+  all_withdrawn    | "every claim is withdrawn, so there's nothing to examine"
   unknown_line     | "expected \"Claim 1\", \"- a feature\", or an indented line that continues one"
   bad_heading      | "expected only \"Claim 2\" or \"Claim 2 depends on 1\", with the features below"
+  misplaced_mark   | "\"(withdrawn)\" goes straight after the claim's own number, as in \"Claim 4 (withdrawn) depends on 3\""
   alternatives     | "write each alternative as its own claim, such as \"Claim 4/2 depends on 2\""
   repeated_claim   | "there's already a claim with this number"
   unknown_parent   | "a claim can depend only on claims above it"
@@ -42,6 +44,10 @@ type Line { text: Text, is_indented: Bool }
 pub fn parse(text: Str) -> Application {
   claim if succeeds { says_the_same(result, lines_of(text)) }
   claim if succeeds {
+    any each in result.claims { not each.is_withdrawn }
+  }
+
+  claim if succeeds {
     every feature in result.features {
       every mention in mentions.find_all(feature.wording) {
         includes_one(result, feature.owner, mention)
@@ -57,6 +63,10 @@ pub fn parse(text: Str) -> Application {
   application = read_claims(lines)
   if find_unmet_mention(application) is some(feature) {
     fail Mistake { line: first_lines(lines)[feature], problem: :unmet_mention }
+  }
+
+  if application.claims.all(each => each.is_withdrawn) {
+    fail Mistake { line: 1, problem: :all_withdrawn }
   }
 
   application
@@ -177,22 +187,29 @@ fn read_claim(edit application: Application, lines: [Line], first: Int) {
   }
 
   // allow(slow-guard): a claim has only a few parents.
-  application.add_claim(heading.label, heading.parents, features)
+  application.add_claim(heading.label, heading.is_withdrawn, heading.parents, features)
 }
 
-type Heading { label: Text, parents: List<Size> }
+type Heading { label: Text, is_withdrawn: Bool, parents: List<Size> }
 
 fn read_heading(application: Application, heading: Str) -> Heading {
   claim if succeeds {
     is_headed(application.claims, result.label, result.parents, heading_words(heading))
+      and is_marked(result.is_withdrawn, heading_words(heading))
       and every each in application.claims { each.label != result.label }
   }
 
-  lower = heading.lower_ascii().replace(",", " ")
+  lower = heading.lower_ascii().replace(",", " ").replace("(", " (")
   words = lower.trim_end_chars(ascii_set(".:")).words().list()
-  (label, parent_words) = match words {
-    [_, label] if is_label(label) => (label, words[2..])
-    [_, label, "depends", "on", _, ..] if is_label(label) => (label, words[4..])
+  [_, label, ..] = words else fail Problem.bad_heading
+  is_withdrawn = words is [_, _, "(withdrawn)", ..]
+  rest = words[if is_withdrawn { 3 } else { 2 }..]
+  if rest.any(word => word is "(withdrawn)" | "withdrawn") { fail Problem.misplaced_mark }
+  if not is_label(label) { fail Problem.bad_heading }
+
+  parent_words = match rest {
+    [] => rest
+    ["depends", "on", _, ..] => rest[2..]
     else => fail Problem.bad_heading
   }
 
@@ -207,7 +224,7 @@ fn read_heading(application: Application, heading: Str) -> Heading {
   }
 
   if parents.is_empty() and not parent_words.is_empty() { fail Problem.bad_heading }
-  Heading { label, parents }
+  Heading { label, is_withdrawn, parents }
 }
 
 // Such as "4", "4a" or "4/2".

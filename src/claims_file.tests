@@ -61,6 +61,48 @@ test "each mistake is refused, with its line" {
   expect mistake(first + "Claim 3 depends on 1 or 2\n- ice") == (3, :alternatives)
 }
 
+test "a mark after a claim's own number withdraws just that claim" {
+  mark = each(" (withdrawn)", " (Withdrawn)", "  (WITHDRAWN),", "(withdrawn)")
+  application = parse(
+    "Claim 1\n- a gel\nClaim 2{mark}.\n- salt\nClaim 3a{mark} depends on 1 and 2\n- ice\n"
+      + "Claim 4 depends on 3a\n- the gel of\n  claim 2 (withdrawn)"
+  )
+  expect application.claims.map(each => each.is_withdrawn) == [false, true, true, false]
+  expect feature_names(application, 3) == ["1.1", "2.1", "3a.1", "4.1"]
+}
+
+test "a mark anywhere else in a heading is refused" {
+  (heading, problem) = each(
+    ("Claim 2 withdrawn", Problem.misplaced_mark),
+    ("Claim 2 withdrawn depends on 1", Problem.misplaced_mark),
+    ("Claim 2 depends on 1 (withdrawn)", Problem.misplaced_mark),
+    ("Claim 2 depends on (Withdrawn) 1", Problem.misplaced_mark),
+    ("Claim 2 (withdrawn) (withdrawn)", Problem.misplaced_mark),
+    ("Claim 2 (withdrawn) depends on 1(withdrawn)", Problem.misplaced_mark),
+    ("Claim (withdrawn) 2", Problem.bad_heading),
+    ("Claim (withdrawn)", Problem.bad_heading),
+    ("Claim 2 (withdrawn) 1", Problem.bad_heading),
+    ("Claim 2 (canceled)", Problem.bad_heading),
+    ("(withdrawn) Claim 2", Problem.unknown_line),
+  )
+  expect mistake("Claim 1\n- water\n{heading}\n- salt") == (3, problem)
+}
+
+test "a withdrawn claim is checked like any other" {
+  first = "Claim 1\n- water\n"
+  expect mistake(first + "Claim 1 (withdrawn)\n- salt") == (3, :repeated_claim)
+  expect mistake(first + "Claim 2 (withdrawn)") == (3, :no_features)
+  expect mistake(first + "Claim 2 (withdrawn) depends on 3\n- salt") == (3, :unknown_parent)
+  expect mistake(first + "Claim 2 (withdrawn)\n- the water of claim 1") == (4, :unmet_mention)
+  expect mistake(first + "Claim 2 (withdrawn)\n- salt\n  range: some") == (5, :bad_range)
+}
+
+test "a file is refused if every claim is withdrawn" {
+  first = "Claim 1 (withdrawn)\n- water\n"
+  expect mistake(first + each("", "Claim 2 (withdrawn)\n- salt")) == (1, :all_withdrawn)
+  expect mistake(first + "Claim 2 depends on 1\n- salt") is none
+}
+
 test "a heading that was indented by mistake doesn't become part of a feature" {
   application =
     parse("Claim 1\n- water\n  {each("Claim", "claim", "CLAIM")} 2 depends on 1\n  - salt")

@@ -33,11 +33,12 @@ spec fn section(lines: [Line], starts: [Size], at: Int) -> [Line] {
   if start <= end <= lines.size { lines[start..end] } else { [] }
 }
 
-// The claim has its heading's number and parents, and the features below it, word for word.
+// The claim has its heading's number, mark and parents, and the features below it, word for word.
 spec fn states(application: Application, at: Int, lines: [Line]) -> Bool {
   (some(stated), some(heading)) = (application.claims.get(at), lines.first()) else return false
   written = wordings(lines[1..])
   is_headed(application.claims, stated.label, stated.parents, heading_words(heading.text))
+    and is_marked(stated.is_withdrawn, heading_words(heading.text))
     and has_notes_last(lines[1..])
     and stated.own.size == written.size
     and every index, feature in stated.own {
@@ -46,7 +47,11 @@ spec fn states(application: Application, at: Int, lines: [Line]) -> Bool {
 }
 
 spec fn heading_words(heading: [u8]) -> [[u8]] {
-  heading.lower_ascii().replace(",", " ").trim_end_chars(ascii_set(".:")).word_list()
+  heading.lower_ascii()
+    .replace(",", " ")
+    .replace("(", " (")
+    .trim_end_chars(ascii_set(".:"))
+    .word_list()
 }
 
 // The first number is the claim's own. Its parents are the claims with the later numbers, and no
@@ -62,6 +67,12 @@ spec fn is_headed(claims: [Claim], label: [u8], parents: [Size], words: [[u8]]) 
     and every parent in parents {
       any word in words[2..] { has_label(claims, parent, word) }
     }
+}
+
+// The claim is withdrawn just if the mark follows its own number. No later word is the mark.
+spec fn is_marked(is_withdrawn: Bool, words: [[u8]]) -> Bool {
+  is_withdrawn == (words.size > 2 and words[2] == "(withdrawn)")
+    and every at in 3..words.size { words[at] != "(withdrawn)" }
 }
 
 spec fn is_number(word: [u8]) -> Bool {

@@ -510,3 +510,31 @@ test "the numbers in a mention of claims give no grade" with scenarios {
     expect refusal("case").starts_with("claimchart: claims.txt, line 6: ")
   })
 }
+
+// Gives the claims with these numbers the mark.
+fn marked(claims: Str, numbers: [Int]) -> Text {
+  var text = Text(claims)
+  for number in numbers {
+    text = text.replace("Claim {number}", "Claim {number} (withdrawn)")
+  }
+
+  text
+}
+
+const dispenser = "Claim 1\n- a gel\nClaim 2 depends on 1\n- 1 to 3 wt% betaine\n"
+  + "Claim 3\n- a pump\n- a nozzle\nClaim 4 depends on 3\n- a valve"
+
+fn with_dispenser(claims: Str, scene: fn()) {
+  with_files(claims, [["A gel.", "It has 2 wt% betaine.", "A pump.", "A valve."]], scene)
+}
+
+test "it refuses a misplaced mark, a withdrawn claim's mistake, and a mark on every claim"
+    with scenarios {
+  (claims, reason) = each(
+    (marked(dispenser, [1, 2, 3, 4]), "every claim is withdrawn"),
+    (dispenser.replace("Claim 4", "Claim 4 withdrawn"), "line 8: "),
+    (dispenser.replace("on 3", "on 3 (withdrawn)"), "line 8: "),
+    (marked(dispenser, [4]) + "\n  range: some", "line 10: "),
+  )
+  with_dispenser(claims, () => { expect refusal("case").contains(reason) })
+}
