@@ -23,7 +23,10 @@ pub data Claim {
 pub type Application {
   pub readonly claims: List<Claim> = [],
   pub readonly features: List<Feature> = [],
+  // The features to examine. A withdrawn claim's are among them if a pending claim inherits them.
+  pub readonly needed: Set<Size> = Set(),
 }
+  claim every feature: Size { @needed.has(feature) == is_needed(@claims, feature) }
   // A claim depends only on earlier claims, and always adds something.
   claim every at in 0..@claims.size {
     not @claims[at].own.is_empty() and every parent in @claims[at].parents { parent < at }
@@ -50,6 +53,16 @@ pub type Application {
         or @features[at].wording != @features[later].wording
     }
   }
+
+// There's such a claim, and it isn't withdrawn.
+pub spec fn is_pending(claims: [Claim], at: Int) -> Bool {
+  claims.get(at) is some(found) and not found.is_withdrawn
+}
+
+// Some pending claim has the feature, as its own or by inheritance.
+pub spec fn is_needed(claims: [Claim], feature: Size) -> Bool {
+  any each in claims { not each.is_withdrawn and each.features.has(feature) }
+}
 
 pub spec fn inherits_exactly(claims: [Claim], child: Claim) -> Bool {
   every feature: Size {
@@ -112,6 +125,7 @@ pub fn Application.add_claim(
     ranges: added[at].ranges,
   }))
 
+  if not is_withdrawn { @needed.add_all(child.features) }
   @claims.push(child)
 }
 
@@ -141,15 +155,15 @@ pub fn Application.find_claim(self, label: Str) -> Size? {
   @claims.find_where(each => each.label == label)
 }
 
-// Returns the claim that states this feature, followed by those that inherit it.
+// Returns the pending claims that state this feature or inherit it.
 pub fn Application.claims_with(self, feature: Size) -> List<Size> {
   claim every at: Size {
-    result.has(at) == (at < @claims.size and @claims[at].features.has(feature))
+    result.has(at) == (is_pending(@claims, at) and @claims[at].features.has(feature))
   }
 
   var found = List<Size>()
   for at, each in @claims {
-    if each.features.has(feature) { found.push(at) }
+    if not each.is_withdrawn and each.features.has(feature) { found.push(at) }
   }
 
   found

@@ -278,6 +278,11 @@ fn kill(program: HostProcess) {
   _ = program.wait_for_exit(1s)
 }
 
+fn quit(program: HostProcess) {
+  send(program, ["q"])
+  expect program.wait_for_exit(1s) == 0
+}
+
 fn written_chart(program: HostProcess) -> Text {
   send(program, ["w"])
   read_file("case/chart.md") else panic("w writes the chart")
@@ -511,16 +516,6 @@ test "the numbers in a mention of claims give no grade" with scenarios {
   })
 }
 
-// Gives the claims with these numbers the mark.
-fn marked(claims: Str, numbers: [Int]) -> Text {
-  var text = Text(claims)
-  for number in numbers {
-    text = text.replace("Claim {number}", "Claim {number} (withdrawn)")
-  }
-
-  text
-}
-
 const dispenser = "Claim 1\n- a gel\nClaim 2 depends on 1\n- 1 to 3 wt% betaine\n"
   + "Claim 3\n- a pump\n- a nozzle\nClaim 4 depends on 3\n- a valve"
 
@@ -531,10 +526,33 @@ fn with_dispenser(claims: Str, scene: fn()) {
 test "it refuses a misplaced mark, a withdrawn claim's mistake, and a mark on every claim"
     with scenarios {
   (claims, reason) = each(
-    (marked(dispenser, [1, 2, 3, 4]), "every claim is withdrawn"),
+    (samples.marked(dispenser, ["1", "2", "3", "4"]), "every claim is withdrawn"),
     (dispenser.replace("Claim 4", "Claim 4 withdrawn"), "line 8: "),
     (dispenser.replace("on 3", "on 3 (withdrawn)"), "line 8: "),
-    (marked(dispenser, [4]) + "\n  range: some", "line 10: "),
+    (samples.marked(dispenser, ["4"]) + "\n  range: some", "line 10: "),
   )
   with_dispenser(claims, () => { expect refusal("case").contains(reason) })
+}
+
+test "no question comes first for a withdrawn claim's sake, or is said to cover it" with scenarios {
+  claims =
+    "Claim 1\n- a gel\nClaim 2 depends on 1\n- a dye\nClaim 3\n- a pump\n- a nozzle\n- a valve"
+  with_files(claims, [["A gel.", "A pump.", "A nozzle.", "A valve."], ["A gel.", "A dye."]], () => {
+    first = start("of 3 claims")
+    reopen(first, 1, "gel")
+    press(first, "y", "5 questions waiting")
+    expect screen(first).contains("D2 b.txt")
+    quit(first)
+
+    write_file("case/claims.txt", samples.marked(claims, ["2"]))
+    second = start("4 questions waiting")
+    for _ in 0..3 {
+      expect screen(second).contains("Feature 3.") and screen(second).contains("D1 a.txt")
+      send(second, ["y"])
+    }
+
+    expect screen(second).contains("With a yes, D2 fully covers claim 1.")
+    press(second, "y", "1.1 in D2: confirmed. It now fully covers claim 1.")
+    expect screen(second).contains("0 questions waiting")
+  })
 }

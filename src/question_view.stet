@@ -82,7 +82,8 @@ fn panel_rows(text: Str, columns: Size) -> Int {
 
 fn feature_title(case: Case, feature: Size) -> Text {
   name = case.application.features[feature].name
-  heirs = case.application.claims_with(feature)[1..]
+  owner = case.application.features[feature].owner
+  heirs = case.application.claims_with(feature).filter(at => at != owner)
   if heirs.is_empty() { return "Feature {name}" }
   "Feature {name} · inherited by {case.application.name_claims(heirs)}"
 }

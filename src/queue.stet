@@ -2,6 +2,7 @@
 part queue_meaning
 
 import ./case { Case }
+import ./claims
 import ./coverage
 import ./grades
 import ./verdicts { Question, Verdicts }
@@ -73,6 +74,8 @@ fn document_entries(
       if each is some(entry) { has_best_goal(case, verdicts, entry, target) }
     }
 
+    if application.claims[target].is_withdrawn { continue }
+
     missing = coverage.missing(application, verdicts, target, document)
     prove every feature in 0..waiting.size {
       (waiting[feature] is not none) == can_be_asked(case, verdicts, feature, document)
@@ -112,6 +115,8 @@ fn next_entry(
 ) -> Entry? {
   claim is_next(case, verdicts, skips, feature, document, result)
   claim result?.goal is none
+
+  if not case.application.needed.has(feature) { return none }
 
   is_follow_up = verdicts.is_confirmed(feature, document)
   if is_follow_up
@@ -175,7 +180,7 @@ fn urgency(goal: Goal?) -> (Int, Int, Int) {
   (if aimed.is_covered_elsewhere { 1 } else { 0 }, aimed.missing, -aimed.promise)
 }
 
-// The claims that this document would newly cover if the answer were yes.
+// The pending claims that this document would newly cover if the answer were yes.
 pub fn completed_by(case: Case, verdicts: Verdicts, question: Question) -> List<Size> {
   claim every at: Size {
     result.has(at) == is_last_missing(case, verdicts, question, at)

@@ -63,3 +63,30 @@ test "an overlapping or outside grade keeps the questions coming, after all othe
 test "a grade of within or unstated settles the feature" {
   expect order_after(each("2 g", "")) == ["Ice."]
 }
+
+test "a withdrawn claim's features are asked about only while a pending claim inherits them" {
+  claims = "Claim 1\n- salt\nClaim 2 (withdrawn)\n- ice\nClaim 3 _ depends on 2\n- lime"
+  expect order(samples.case_of(claims.replace("_", "(withdrawn)"), twins[..1]), []) == ["1.1 a"]
+
+  case = samples.case_of(claims.replace("_", ""), twins[..1])
+  expect order(case, []) == ["1.1 a", "2.1 a", "3.1 a"]
+
+  var given = Verdicts.new()
+  expect gain(case, given, at(1, 0)) is none
+  given.set(at(2, 0), :discloses)
+  expect gain(case, given, at(1, 0)) == "fully covers claim 3"
+}
+
+test "a withdrawn claim doesn't break a tie for the feature that it inherits" {
+  claims = "Claim 1\n- salt\nClaim 2\n- ice\nClaim 3 _ depends on 2\n- rum"
+  (mark, first) = each(("", "2.1 a"), ("(withdrawn)", "1.1 a"))
+  expect order(samples.case_of(claims.replace("_", mark), twins), [])[0] == first
+}
+
+test "an overlap brings no further question once its claim is withdrawn" {
+  claims = "Claim 1 (withdrawn)\n- 1 to 3 g salt\nClaim 2\n- ice"
+  case = samples.case_of(claims, [("a", "Salt, 2 g.\n\nMore salt, 2 g.")])
+  var given = Verdicts.new()
+  given.set(at(0, 0), :discloses, [samples.choice("1 to 3 g", "", "2 to 4 g")])
+  expect build(case, given, Map()).is_empty()
+}

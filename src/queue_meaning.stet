@@ -11,11 +11,13 @@ pub spec fn is_queue(case: Case, verdicts: Verdicts, skips: Skips, entries: [Ent
     }
 }
 
-// The passage is a likely one with no verdict, and the document has no other that settles it.
+// A pending claim has the feature, the passage is a likely one with no verdict, and the document
+// has no other that settles it.
 spec fn is_open(case: Case, verdicts: Verdicts, question: Question) -> Bool {
   by_document = case.suggestions.get(question.feature) else return false
   suggested = by_document.get(question.document) else return false
-  (any each in suggested { each.passage == question.passage })
+  claims.is_needed(case.application.claims, question.feature)
+    and (any each in suggested { each.passage == question.passage })
     and verdicts.get(question) is none
     and (not is_confirmed(verdicts, question)
       or grades.of_feature(case, verdicts, question.feature, question.document)
@@ -32,10 +34,12 @@ spec fn can_be_asked(case: Case, verdicts: Verdicts, feature: Size, document: Si
   }
 }
 
-// The claim still needs this question's feature, and a yes to some open questions would cover it.
+// The claim is pending and still needs this question's feature, and a yes to some open questions
+// would cover it.
 spec fn could_complete(case: Case, verdicts: Verdicts, question: Question, target: Int) -> Bool {
   aimed = case.application.claims.get(target) else return false
-  aimed.features.has(question.feature)
+  not aimed.is_withdrawn
+    and aimed.features.has(question.feature)
     and not is_confirmed(verdicts, question)
     and every feature in aimed.features {
       verdicts.has_confirmed_passage(feature, question.document)
@@ -43,7 +47,7 @@ spec fn could_complete(case: Case, verdicts: Verdicts, question: Question, targe
     }
 }
 
-// This question's feature is the only one of the claim's that the document lacks.
+// This question's feature is the only one of this pending claim's that the document lacks.
 pub spec fn is_last_missing(
   case: Case,
   verdicts: Verdicts,
@@ -51,9 +55,11 @@ pub spec fn is_last_missing(
   target: Int,
 ) -> Bool {
   aimed = case.application.claims.get(target) else return false
-  aimed.features.has(question.feature) and every feature in aimed.features {
-    verdicts.has_confirmed_passage(feature, question.document) == (feature != question.feature)
-  }
+  not aimed.is_withdrawn
+    and aimed.features.has(question.feature)
+    and every feature in aimed.features {
+      verdicts.has_confirmed_passage(feature, question.document) == (feature != question.feature)
+    }
 }
 
 spec fn is_won(case: Case, verdicts: Verdicts, target: Int) -> Bool {
@@ -216,7 +222,8 @@ pub proof fn a_yes_completes(
   require at < case.application.claims.size
 
   claim completed_by(case, before, question).has(at)
-    == (coverage.is_covered(case.application, after, at, question.document)
+    == (claims.is_pending(case.application.claims, at)
+      and coverage.is_covered(case.application, after, at, question.document)
       and not coverage.is_covered(case.application, before, at, question.document))
 
   prove every feature: Size {

@@ -99,19 +99,21 @@ fn model_covering(log: Log, target: Size) -> List<Size> {
   documents.filter(document => needs[target].all(feature => model_confirms(log, feature, document)))
 }
 
-fn completes_open_claim(log: Log, question: Question) -> Bool {
-  any target in 0..needs.size {
+fn completes_open_claim(log: Log, pending: [Size], question: Question) -> Bool {
+  any target in pending {
     model_covering(log, target).is_empty()
       and not model_covering(log + [(question, :discloses)], target).is_empty()
   }
 }
 
 // The questions whose passage names the feature, and whose answer could still matter.
-fn model_open(case: Case, log: Log) -> List<Question> {
+fn model_open(case: Case, log: Log, pending: [Size]) -> List<Question> {
   var open = List<Question>()
   for document, each in case.documents {
     for passage, paragraph in each.passages {
       feature = words.find_where(word => paragraph.text.starts_with(word)) else continue
+      if not pending.any(target => needs[target].has(feature)) { continue }
+
       question = Question { feature, document, passage }
       is_answered = model_verdicts(log).get(question) is some(some(_))
       if not is_answered and not model_confirms(log, feature, document) { open.push(question) }
@@ -124,6 +126,25 @@ fn model_open(case: Case, log: Log) -> List<Question> {
 type Step = answer(Verdict?) | yes | undo | skip | choose(u8, u8)
 
 test "a review agrees with a model of the spec" (contents: [u16; 3], steps: List<Step>) {
+  expect_agreement(contents, steps, pending: [0, 1, 2, 3])
+}
+
+// Each bit withdraws a claim. A file with all four withdrawn is refused.
+type Marks = Int where 1 <= it <= 14
+
+test "it still does when claims are withdrawn" (
+  contents: [u16; 3],
+  steps: List<Step>,
+  marks: Marks,
+) {
+  targets: List<Size> = [0, 1, 2, 3]
+  expect_agreement(contents, steps, pending: targets.filter(at => ((marks >> at) & 1) == 0))
+}
+
+fn expect_agreement(contents: [u16; 3], steps: [Step], pending: [Size]) {
+  labels: List<Str> = ["1", "2", "3", "4"]
+  claims = samples.marked(chain, labels.filter(label => not pending.any(at => labels[at] == label)))
+
   // Each bit leaves one of a word's two passages out of a document.
   texts = contents.map(
     bits => List
@@ -132,7 +153,7 @@ test "a review agrees with a model of the spec" (contents: [u16; 3], steps: List
       })
       .join("\n\n")
   )
-  case = samples.case_of(chain, [("a", texts[0][..]), ("b", texts[1][..]), ("c", texts[2][..])])
+  case = samples.case_of(claims, [("a", texts[0][..]), ("b", texts[1][..]), ("c", texts[2][..])])
   var review = Review(case, Verdicts.new()), log: Log = [], skipped = Set<Question>()
 
   for step in steps.first_items(25) {
@@ -165,11 +186,11 @@ test "a review agrees with a model of the spec" (contents: [u16; 3], steps: List
         == model_covering(log, target)
     }
 
-    open = model_open(case, log)
+    open = model_open(case, log, pending)
     expect review.waiting.all(entry => open.has(entry.question))
     expect review.waiting.size == Set.of(open.map(each => (each.feature, each.document))).size
-    if open.any(each => not skipped.has(each) and completes_open_claim(log, each)) {
-      expect completes_open_claim(log, review.waiting[0].question)
+    if open.any(each => not skipped.has(each) and completes_open_claim(log, pending, each)) {
+      expect completes_open_claim(log, pending, review.waiting[0].question)
     }
   }
 }

@@ -31,6 +31,17 @@ pub fn case_of(claims: Str, documents: [(Str, Str)]) -> Case {
   Case(application, documents.map(((name, text)) => Document(name, text)))
 }
 
+// Gives the mark to the claims with these numbers.
+pub fn marked(claims: Str, labels: [Str]) -> Text {
+  claims.lines()
+    .map(line => match line.words().list() {
+      ["Claim", label, ..] if labels.has(label) =>
+        line.replace("Claim {label}", "Claim {label} (withdrawn)")
+      else => Text(line)
+    })
+    .join("\n")
+}
+
 pub fn gel_case() -> Case {
   case_of(claims_text, [("abel.txt", abel), ("baker.txt", baker)])
 }

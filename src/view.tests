@@ -65,6 +65,17 @@ test "a question shows the feature, the passage and what hangs on it" {
   expect shows(desk.press("u"), ["0 of 3 claims", "Xanthan thickens"])
 }
 
+test "a feature is said to be inherited only by pending claims" {
+  (label, title) = each(
+    ("1", "Feature 1.1 · inherited by claims 2 and 3 ─"),
+    ("2", "Feature 1.1 · inherited by claim 3 ─"),
+    ("3", "Feature 1.1 · inherited by claim 2 ─"),
+  )
+  claims = samples.marked(samples.claims_text, [label])
+  var desk = Desk(case: samples.case_of(claims, [("a.txt", "It has glycerol.")]))
+  expect desk.press("").contains(title)
+}
+
 test "each key gives its own verdict, until the queue is empty" {
   var desk = Desk()
   _ = desk.press("pnys")
