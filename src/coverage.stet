@@ -1,5 +1,5 @@
 // What the examiner's verdicts add up to. It's worked out afresh each time, so it can't be stale.
-import ./claims { Application, Claim }
+import ./claims { Application, Claim, is_pending }
 import ./verdicts { Question, Verdicts }
 
 // The rule, in the spec's words: this one document has a confirmed passage for each feature that
@@ -84,18 +84,23 @@ pub fn covering(
   found
 }
 
-// The claims that this one document fully covers.
+// The pending claims that this one document fully covers.
 pub fn covered_by(application: Application, verdicts: Verdicts, document: Size) -> List<Size> {
   claim every at: Size {
-    result.has(at) == covers(application.claims, verdicts, at, document)
+    result.has(at)
+      == (is_pending(application.claims, at) and covers(application.claims, verdicts, at, document))
   }
 
   var found = List<Size>()
   for at in 0..application.claims.size {
     invariant every each: Size {
-      found.has(each) == (each < at and covers(application.claims, verdicts, each, document))
+      found.has(each)
+        == (each < at
+          and is_pending(application.claims, each)
+          and covers(application.claims, verdicts, each, document))
     }
 
+    if application.claims[at].is_withdrawn { continue }
     if is_covered(application, verdicts, at, document) { found.push(at) }
   }
 

@@ -2,6 +2,7 @@
 part findings_meaning
 
 import ./case { Case, tag }
+import ./claims { is_pending }
 import ./coverage { covers }
 import ./grades { Grade, Graded }
 import ./verdicts { Question, Verdicts }
@@ -54,6 +55,7 @@ pub type Finding =
   | covered(cited: List<Citation>)
   | scattered  // Each feature is confirmed somewhere, but no one document has them all.
   | lacking(features: List<Size>)
+  | withdrawn
 
 // Returns a finding for each claim.
 pub fn for_claims(case: Case, verdicts: Verdicts) -> List<Finding> {
@@ -83,6 +85,8 @@ fn finding(
 
   claim is_right(case, verdicts, at, result)
 
+  if case.application.claims[at].is_withdrawn { return :withdrawn }
+
   documents = coverage.covering(case.application, verdicts, at, case.documents.size)
   if not documents.is_empty() {
     return :covered(documents.map(document => Citation {
@@ -102,7 +106,8 @@ pub fn Finding.citation(self, document: Size) -> Citation? {
 
 pub fn Finding.describe(self, case: Case) -> Text {
   claim result.starts_with("Fully covered") == (self is :covered(_))
-  claim result.starts_with("Not covered") == (self is not :covered(_))
+  claim result.starts_with("Not covered") == (self is :scattered | :lacking(_))
+  claim (result == "Withdrawn") == (self is :withdrawn)
   claim if self is :covered(cited) { result == "Fully covered by {citations(case, cited)}" }
   claim if self is :lacking(features) {
     result == "Not covered: {feature_names(case, features)} unfound"
@@ -114,6 +119,7 @@ pub fn Finding.describe(self, case: Case) -> Text {
     :covered(cited) => "Fully covered by {citations(case, cited)}"
     :scattered => "Not covered: every feature is found, but not in one document"
     :lacking(features) => "Not covered: {feature_names(case, features)} unfound"
+    :withdrawn => "Withdrawn"
   }
 }
 
@@ -140,13 +146,20 @@ pub fn feature_names(case: Case, features: [Size]) -> Text {
   features.map(feature => case.application.features[feature].name).join(", ")
 }
 
-// Such as "3/5": how many of the claim's features, inherited or not, the document has.
+// Such as "3/5": how many of the claim's features, inherited or not, the document has. A
+// withdrawn claim has no tally.
 pub fn tally(case: Case, verdicts: Verdicts, at: Size, document: Size) -> Text {
   require at < case.application.claims.size
 
   spec features = case.application.claims[at].features
-  claim result
-    == "{features.count(feature => verdicts.has_confirmed_passage(feature, document))}/{features.size}"
+  claim if is_pending(case.application.claims, at) {
+    result
+      == "{features.count(feature => verdicts.has_confirmed_passage(feature, document))}/{features.size}"
+  } else {
+    result.is_empty()
+  }
+
+  if case.application.claims[at].is_withdrawn { return "" }
 
   total = case.application.claims[at].features.size
   "{total - coverage.missing(case.application, verdicts, at, document).size}/{total}"
@@ -158,8 +171,12 @@ pub fn standing(case: Case, verdicts: Verdicts, at: Size, found: Finding, docume
   proved require is_right(case, verdicts, at, found)
 
   claim if document < case.documents.size {
-    result.starts_with("FULL") == covers(case.application.claims, verdicts, at, document)
+    result.starts_with("FULL")
+      == (is_pending(case.application.claims, at)
+        and covers(case.application.claims, verdicts, at, document))
   }
+
+  claim if case.application.claims[at].is_withdrawn { result.is_empty() }
 
   claim if found.citation(document) is some(cited) {
     result == "FULL{cited.graded?.grade.symbol else ""}"
@@ -171,13 +188,22 @@ pub fn standing(case: Case, verdicts: Verdicts, at: Size, found: Finding, docume
   "FULL{cited.graded?.grade.symbol else ""}"
 }
 
-// Such as "1 of 3 claims fully covered".
+// Such as "1 of 3 claims fully covered". Withdrawn claims are in neither number.
 pub fn progress(case: Case, verdicts: Verdicts) -> Text {
-  spec claims = case.application.claims
-  claim result.starts_with(
-    "{range_list(0, claims.size).count(at => coverage.is_covered_by_any(claims, verdicts, at, case.documents.size))} of "
-  )
+  spec all = case.application.claims
+  spec total = all.count(each => not each.is_withdrawn)
+  spec covered = range_list(0, all.size).count(at => {
+    is_pending(all, at) and coverage.is_covered_by_any(all, verdicts, at, case.documents.size)
+  })
 
-  is_covered = coverage.covered_claims(case.application, verdicts, case.documents.size)
-  "{is_covered.count(is_so => is_so)} of {is_covered.size.with_noun("claim", "claims")} fully covered"
+  claim result == "{covered} of {total.with_noun("claim", "claims")} fully covered"
+
+  application = case.application
+  is_covered = coverage.covered_claims(application, verdicts, case.documents.size)
+  counted = List.filled_by(
+    is_covered.size,
+    at => is_covered[at] and not application.claims[at].is_withdrawn,
+  )
+  pending = application.claims.count(each => not each.is_withdrawn)
+  "{counted.count(is_so => is_so)} of {pending.with_noun("claim", "claims")} fully covered"
 }

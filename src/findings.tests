@@ -34,7 +34,18 @@ const documents: List<Int> = [0, 1, 2]
 // For each document, an answer about each feature. A yes is the likeliest, so that claims get
 // covered.
 type Answer = yes | yes_after_no | yes_after_part | partly | no | unanswered
-type Answers { by_document: [[Answer; 5]; 3] }
+type Answers { by_document: [[Answer; 5]; 3], marks: Marks }
+
+// Each bit withdraws a claim. A file with all four withdrawn is refused.
+type Marks = Int where 0 <= it <= 14
+
+fn Answers.is_withdrawn(self, label: Str) -> Bool {
+  any at, each in needs { each.0 == label and ((@marks >> at) & 1) == 1 }
+}
+
+fn Answers.pending(self) -> List<(Str, Str, List<Int>)> {
+  needs.filter(each => not @is_withdrawn(each.0))
+}
 
 fn Answers.is_yes(self, feature: Int, document: Int) -> Bool {
   @by_document[document][feature] is :yes | :yes_after_no | :yes_after_part
@@ -52,7 +63,9 @@ fn Answers.tally(self, needed: [Int], document: Int) -> Text {
   "{needed.count(each => @is_yes(each, document))}/{needed.size}"
 }
 
-fn Answers.sentence(self, needed: [Int]) -> Text {
+fn Answers.sentence(self, label: Str, needed: [Int]) -> Text {
+  if @is_withdrawn(label) { return "Withdrawn" }
+
   cited = documents.filter(each => @covers(needed, each)).map(each => "D{each + 1}")
   unfound = needed.filter(each => @is_unfound(each)).map(each => Text(features[each].cut(' ').0))
   if not cited.is_empty() { return "Fully covered by {cited.join(", and by ")}" }
@@ -80,7 +93,9 @@ fn Answers.review(self) -> Review {
     }
   }
 
-  Review(samples.case_of(claims_text, [("a", text), ("b", text), ("c", text)]), given)
+  marked =
+    samples.marked(claims_text, needs.map(each => each.0).filter(each => @is_withdrawn(each)))
+  Review(samples.case_of(marked, [("a", text), ("b", text), ("c", text)]), given)
 }
 
 table in_words(answer: Answer) -> (Str, Str) {
@@ -91,10 +106,21 @@ table in_words(answer: Answer) -> (Str, Str) {
 }
 
 test "the chart names what a plain model does" (answers: Answers) {
+  expect_chart(Answers { ..answers, marks: 0 })
+  expect_chart(answers)
+}
+
+fn expect_chart(answers: Answers) {
   review = answers.review()
   text = chart.markdown(review.case, review.verdicts, [])
-  var rows = needs.map(((_, heading, needed)) => {
-    "| {heading} | {answers.sentence(needed)} | {documents.map(each => answers.tally(needed, each)).join(" | ")} |"
+  var rows = needs.map(((label, heading, needed)) => {
+    cells = documents.map(each => if answers.is_withdrawn(label) {
+      ""
+    } else {
+      answers.tally(needed, each)
+    })
+
+    "| {heading} | {answers.sentence(label, needed)} | {cells.join(" | ")} |"
   })
 
   var unfound = List<Text>()
@@ -111,13 +137,20 @@ test "the chart names what a plain model does" (answers: Answers) {
 
   standings = lines.filter(line => line.starts_with("Fully covers"))
   for document in documents {
-    labels = needs.filter(((_, _, needed)) => answers.covers(needed, document)).map(each => each.0)
+    labels = answers.pending()
+      .filter(((_, _, needed)) => answers.covers(needed, document))
+      .map(each => each.0)
     named = standings[document].cut('.').0.replace(",", "").words().list()
     expect named.filter(word => word[0].is_digit()) == labels
   }
 }
 
 test "the overview shows what a plain model does" (answers: Answers) {
+  expect_overview(Answers { ..answers, marks: 0 })
+  expect_overview(answers)
+}
+
+fn expect_overview(answers: Answers) {
   review = answers.review()
   var session = ui.Session.new((100, 24)), cursor = Cursor {}
   screen = session
@@ -126,15 +159,18 @@ test "the overview shows what a plain model does" (answers: Answers) {
   lines =
     screen.lines().map(line => line.replace("[", " ").replace("]", " ").words().list().join(" "))
 
-  expect lines[0] == "D1 D2 D3" and screen.contains("{answers.sentence(needs[0].2)}.")
-  for (_, heading, needed) in needs {
+  expect lines[0] == "D1 D2 D3" and screen.contains("{answers.sentence("3", needs[0].2)}.")
+  if answers.is_withdrawn("3") { expect not screen.contains("no confirmed passage") }
+  for (label, heading, needed) in needs {
     cells = documents.map(each => if answers.covers(needed, each) {
       "FULL"
     } else {
       answers.tally(needed, each)
     })
 
-    expect lines.has("{heading} {cells.join(" ")}")
+    expect lines.has(
+      if answers.is_withdrawn(label) { Text(heading) } else { "{heading} {cells.join(" ")}" }
+    )
   }
 
   for at, feature in features {
@@ -143,8 +179,10 @@ test "the overview shows what a plain model does" (answers: Answers) {
     )
   }
 
-  covered = needs.count(((_, _, needed)) => documents.any(each => answers.covers(needed, each)))
-  expect progress(review.case, review.verdicts) == "{covered} of 4 claims fully covered"
+  pending = answers.pending()
+  covered = pending.count(((_, _, needed)) => documents.any(each => answers.covers(needed, each)))
+  expect progress(review.case, review.verdicts)
+    == "{covered} of {pending.size} {if pending.size == 1 { "claim" } else { "claims" }} fully covered"
 }
 
 // The same claims with ranges: 3.1 has two, 7.1 has none, and 2.1 may hide one.

@@ -8,9 +8,11 @@ pub spec fn is_unfound(case: Case, verdicts: Verdicts, feature: Size) -> Bool {
 }
 
 // It cites exactly the documents that cover the claim. If there are none, it lists exactly the
-// claim's unfound features.
+// claim's unfound features. A withdrawn claim has neither.
 pub spec fn is_right(case: Case, verdicts: Verdicts, at: Int, found: Finding) -> Bool {
   about = case.application.claims.get(at) else return false
+  if about.is_withdrawn { return found is :withdrawn }
+
   cites_exactly = every document: Size {
     (found is :covered(cited) and any each in cited { each.document == document })
       == (document < case.documents.size
@@ -27,6 +29,7 @@ pub spec fn is_right(case: Case, verdicts: Verdicts, at: Int, found: Finding) ->
     :lacking(listed) => not listed.is_empty() and every feature: Size {
       listed.has(feature) == (about.features.has(feature) and is_unfound(case, verdicts, feature))
     }
+    :withdrawn => false
   }
 }
 
@@ -36,13 +39,18 @@ pub spec fn are_right(case: Case, verdicts: Verdicts, found: [Finding]) -> Bool 
 }
 
 // The harm that must never happen: a claim's sentence calls it fully covered when no one document
-// covers it, or denies it when one does.
+// covers it, or denies it when one does. Or a withdrawn claim is said to have been examined.
 pub proof fn the_sentence_follows_the_verdicts(case: Case, verdicts: Verdicts, at: Size) {
   require at < case.application.claims.size
 
   claim if for_claims(case, verdicts) returns found and found[at].describe(case) returns sentence {
-    sentence.starts_with("Fully covered")
-      == coverage.is_covered_by_any(case.application.claims, verdicts, at, case.documents.size)
+    if case.application.claims[at].is_withdrawn {
+      sentence == "Withdrawn"
+    } else {
+      sentence != "Withdrawn"
+        and sentence.starts_with("Fully covered")
+          == coverage.is_covered_by_any(case.application.claims, verdicts, at, case.documents.size)
+    }
   }
 }
 

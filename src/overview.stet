@@ -168,6 +168,8 @@ fn show_details(review: Review, row: Row, claim_findings: [Finding], document: S
 
 // What the document lacks, or else its own part of a finding that may be too long to show in full.
 fn remark(review: Review, at: Size, found: Finding, document: Size) -> Text {
+  if found is :withdrawn { return "" }
+
   case = review.case
   if found.citation(document) is some(cited) {
     is_one_of_many = found is :covered(all) and all.size > 1
