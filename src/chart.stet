@@ -3,6 +3,7 @@ part chart_lemmas
 
 import ./case { Case, tag }
 import ./claimed_ranges { Claimed }
+import ./claims { is_needed }
 import ./comparison { Comparison, Disclosed }
 import ./coverage
 import ./findings { Finding }
@@ -25,9 +26,9 @@ pub fn markdown(case: Case, verdicts: Verdicts, unmatched: [Record]) -> Text {
     says(result, standing(case, verdicts, document))
   }
 
-  // Nor is any passage that she confirmed, or the ranges that go with it.
+  // Nor is any passage that she confirmed for a pending claim, or the ranges that go with it.
   claim every question: Question {
-    if case.has(question) and verdicts.get(question) == some(:discloses) {
+    if is_relied_on(case, verdicts, question) {
       every block in quotation(case, verdicts, question, :discloses) { says(result, block) }
     }
   }
@@ -44,6 +45,12 @@ pub fn markdown(case: Case, verdicts: Verdicts, unmatched: [Record]) -> Text {
   }
 
   joined(blocks, "\n\n", ending: "\n")
+}
+
+spec fn is_relied_on(case: Case, verdicts: Verdicts, question: Question) -> Bool {
+  case.has(question)
+    and is_needed(case.application.claims, question.feature)
+    and verdicts.get(question) == some(:discloses)
 }
 
 const preface: Text = """
@@ -149,7 +156,7 @@ fn search_so_far(case: Case, verdicts: Verdicts, feature: Size) -> Text {
 }
 
 fn grid(case: Case, verdicts: Verdicts) -> List<Text> {
-  rows = List.filled_by(case.application.features.size, at => feature_row(case, verdicts, at))
+  rows = needed_features(case).map(at => feature_row(case, verdicts, at))
   ["## Features", table_of(["Feature"] + tags(case), rows)]
 }
 
@@ -169,9 +176,7 @@ fn feature_row(case: Case, verdicts: Verdicts, feature: Size) -> List<Text> {
 fn document_section(case: Case, verdicts: Verdicts, document: Size) -> Text {
   claim says(result, standing(case, verdicts, document))
   claim every question: Question {
-    if question.document == document
-        and case.has(question)
-        and verdicts.get(question) == some(:discloses) {
+    if question.document == document and is_relied_on(case, verdicts, question) {
       every block in quotation(case, verdicts, question, :discloses) { says(result, block) }
     }
   }
@@ -181,11 +186,12 @@ fn document_section(case: Case, verdicts: Verdicts, document: Size) -> Text {
     invariant every question: Question {
       if question.document == document
           and question.feature < feature
-          and case.has(question)
-          and verdicts.get(question) == some(:discloses) {
+          and is_relied_on(case, verdicts, question) {
         every block in quotation(case, verdicts, question, :discloses) { quotations.has(block) }
       }
     }
+
+    if not case.application.needed.has(feature) { continue }
 
     quoted = quotations_for(case, verdicts, feature, document, :discloses)
       + quotations_for(case, verdicts, feature, document, :partly)
@@ -205,9 +211,7 @@ fn standing(case: Case, verdicts: Verdicts, document: Size) -> Text {
   )
 
   covered = coverage.covered_by(case.application, verdicts, document)
-  lacking = List
-    .filled_by(case.application.features.size, at => Size(at))
-    .filter(feature => not verdicts.is_confirmed(feature, document))
+  lacking = needed_features(case).filter(feature => not verdicts.is_confirmed(feature, document))
 
   var text = "Fully covers {case.application.name_claims(covered)}."
   if not lacking.is_empty() {
@@ -310,6 +314,14 @@ fn not_counted(unmatched: [Record]) -> List<Text> {
     "The feature, the passage or the document has changed or gone since these were given.",
     items.join("\n"),
   ]
+}
+
+fn needed_features(case: Case) -> List<Size> {
+  claim every feature: Size {
+    result.has(feature) == is_needed(case.application.claims, feature)
+  }
+
+  case.application.needed.keys().sorted()
 }
 
 fn tags(case: Case) -> List<Text> {

@@ -1,5 +1,5 @@
 // What the examiner's verdicts add up to. It's worked out afresh each time, so it can't be stale.
-import ./claims { Application, Claim, is_pending }
+import ./claims { Application, Claim, is_needed, is_pending }
 import ./verdicts { Question, Verdicts }
 
 // The rule, in the spec's words: this one document has a confirmed passage for each feature that
@@ -119,17 +119,18 @@ pub fn covered_claims(application: Application, verdicts: Verdicts, documents: S
   })
 }
 
-// The features that no document has a confirmed passage for.
+// The pending claims' features that no document has a confirmed passage for.
 pub fn unfound(application: Application, verdicts: Verdicts, documents: Size) -> List<Size> {
   claim every feature: Size {
     result.has(feature)
-      == (feature < application.features.size and every document in 0..documents {
+      == (is_needed(application.claims, feature) and every document in 0..documents {
         not verdicts.has_confirmed_passage(feature, document)
       })
   }
 
   var features = List<Size>()
   for feature in 0..application.features.size {
+    if not application.needed.has(feature) { continue }
     if not any document in 0..documents { verdicts.is_confirmed(feature, document) } {
       features.push(feature)
     }

@@ -2,7 +2,7 @@
 part findings_meaning
 
 import ./case { Case, tag }
-import ./claims { is_pending }
+import ./claims { is_needed, is_pending }
 import ./coverage { covers }
 import ./grades { Grade, Graded }
 import ./verdicts { Question, Verdicts }

@@ -47,6 +47,8 @@ fn Answers.pending(self) -> List<(Str, Str, List<Int>)> {
   needs.filter(each => not @is_withdrawn(each.0))
 }
 
+fn Answers.is_needed(self, feature: Int) -> Bool { @pending().any(each => each.2.has(feature)) }
+
 fn Answers.is_yes(self, feature: Int, document: Int) -> Bool {
   @by_document[document][feature] is :yes | :yes_after_no | :yes_after_part
 }
@@ -125,9 +127,17 @@ fn expect_chart(answers: Answers) {
 
   var unfound = List<Text>()
   for at, feature in features {
+    expect text.contains(feature) == answers.is_needed(at)
+    if not answers.is_needed(at) { continue }
+
     marks = documents.map(each => in_words(answers.by_document[each][at]).0)
     rows.push("| {feature} | {marks.join(" | ")} |")
-    if answers.is_unfound(at) { unfound.push("- {feature}") }
+    if answers.is_unfound(at) {
+      unfound.push("- {feature}")
+      needed_by = text.cut_text("- {feature}\n  - Needed by ").1 else panic("it's listed")
+      expect numbers_in(needed_by.cut('.').0)
+        == answers.pending().filter(each => each.2.has(at)).map(each => Text(each.0))
+    }
   }
 
   lines = text.lines().map(line => Text(line))
@@ -142,7 +152,21 @@ fn expect_chart(answers: Answers) {
       .map(each => each.0)
     named = standings[document].cut('.').0.replace(",", "").words().list()
     expect named.filter(word => word[0].is_digit()) == labels
+
+    lacking =
+      [0, 1, 2, 3, 4].filter(at => answers.is_needed(at) and not answers.is_yes(at, document))
+    expect numbers_in(standings[document].cut('.').1 else "")
+      == lacking.map(at => Text(features[at].cut(' ').0))
   }
+}
+
+fn numbers_in(sentence: Str) -> List<Text> {
+  sentence.trim_suffix(".")
+    .replace(",", "")
+    .words()
+    .list()
+    .filter(word => word[0].is_digit())
+    .map(word => Text(word))
 }
 
 test "the overview shows what a plain model does" (answers: Answers) {
@@ -174,6 +198,11 @@ fn expect_overview(answers: Answers) {
   }
 
   for at, feature in features {
+    if not answers.is_needed(at) {
+      expect not screen.contains(feature)
+      continue
+    }
+
     expect lines.has(
       "{feature} {documents.map(each => in_words(answers.by_document[each][at]).1).join(" ")}"
     )

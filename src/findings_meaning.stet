@@ -1,8 +1,9 @@
 // What each finding tells the examiner.
 part of findings
 
+// A pending claim has the feature, and no document is confirmed to.
 pub spec fn is_unfound(case: Case, verdicts: Verdicts, feature: Size) -> Bool {
-  feature < case.application.features.size and every document: Size {
+  is_needed(case.application.claims, feature) and every document: Size {
     if document < case.documents.size { not verdicts.has_confirmed_passage(feature, document) }
   }
 }

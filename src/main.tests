@@ -556,3 +556,104 @@ test "no question comes first for a withdrawn claim's sake, or is said to cover 
     expect screen(second).contains("0 questions waiting")
   })
 }
+
+// The screen's words, line by line, without the borders.
+fn screen_lines(program: HostProcess) -> List<Text> {
+  screen(program).lines().map(line => line.replace("│", " ").words().list().join(" "))
+}
+
+test "withdrawn claims keep their rows, and take up no other room" with scenarios {
+  claims = samples.marked(dispenser, ["3"]).replace("Claim 4", "Claim 4 (Withdrawn)")
+  with_dispenser(claims, () => {
+    program = start("0 of 2 claims fully covered")
+    expect screen(program).contains("2 questions waiting") and screen(program).contains("A gel.")
+    press(program, "y", "It has 2 wt% betaine.")
+    press(program, "y", "2 of 2 claims fully covered")
+    expect screen(program).contains("0 questions waiting")
+
+    findings: List<Text> = [
+      "Fully covered by D1",
+      "Fully covered by D1 (unstated: 2.1)",
+      "Withdrawn",
+      "Withdrawn",
+    ]
+    chart = written_chart(program)
+    expect claim_findings(program) == findings
+    expect chart.contains("\n| Claim 3 | Withdrawn |  |\n")
+    expect chart.contains("## What remains unfound\n\nEach feature is confirmed in some document.")
+    expect chart.contains("## D1 a.txt\n\nFully covers claims 1 and 2.\n")
+
+    send(program, ["c"])
+    expect screen_lines(program)[6..9] == ["Claim 3", "Claim 4, with all of claim 3", ""]
+    for at, steps in [0, 2, 2, 1] {
+      send(program, [down.repeat(steps)])
+      expect screen_lines(program).has("{findings[at]}.")
+    }
+
+    for word in ["pump", "nozzle", "valve"] {
+      expect not chart.contains(word) and not screen(program).contains(word)
+    }
+  })
+}
+
+fn unfound_names(chart: Str) -> List<Text> {
+  chart.lines()
+    .filter(line => line.starts_with("- ") and line[2].is_digit())
+    .map(line => Text(line[2..].cut(' ').0))
+}
+
+test "a withdrawn claim neither inherits nor needs a feature" with scenarios {
+  with_dispenser(samples.marked(dispenser, ["2"]), () => {
+    program = start("0 of 3 claims fully covered")
+    expect screen(program).contains("3 questions waiting") and screen(program).contains("A gel.")
+    expect not screen(program).contains("inherited")
+    quit(program)
+    chart = read_file("case/chart.md") else panic("quitting writes the chart")
+    expect unfound_names(chart) == ["1.1", "3.1", "3.2", "4.1"]
+    expect chart.contains("- 1.1 a gel\n  - Needed by claim 1. ")
+  })
+}
+
+test "verdicts and choices outlast a sitting in which their claim is withdrawn" with scenarios {
+  with_dispenser(dispenser, () => {
+    first = start("A gel.")
+    press(first, "y", "It has 2 wt% betaine.")
+    confirm_with(first, [1])
+    quit(first)
+
+    write_file("case/claims.txt", samples.marked(dispenser, ["2"]))
+    second = start("1 of 3 claims fully covered")
+    expect not screen(second).contains("Not counted")
+    chart = written_chart(second)
+    expect not chart.contains("betaine") and not chart.contains("aren't counted")
+    expect chart.contains("Fully covers claim 1.")
+    expect screen(second).contains("A pump.")
+    press(second, "y", "3.1 in D1: confirmed.")
+    kill(second)
+
+    write_file("case/claims.txt", dispenser)
+    third = start("2 of 4 claims fully covered")
+    expect screen(third).contains("1 question waiting")
+    expect claim_findings(third)[1] == "Fully covered by D1 (within)"
+    expect listed_ranges(third)
+      == ["2 wt% betaine” is contained in the claimed 1 to 3 wt% — relied on"]
+    expect written_chart(third).contains("| 3.1 a pump | confirmed |")
+  })
+}
+
+test "a pending claim still needs all that it inherits from a withdrawn one" with scenarios {
+  with_dispenser(samples.marked(dispenser, ["1", "2", "3"]), () => {
+    program = start("0 of 1 claim fully covered")
+    expect screen(program).contains("2 questions waiting")
+    expect screen(program).contains("Feature 3.1 · inherited by claim 4")
+    send(program, ["y", "y"])
+    expect claim_findings(program)[2..] == ["Withdrawn", "Not covered: 3.2 unfound"]
+    expect unfound_names(written_chart(program)) == ["3.2"]
+    expect written_chart(program).contains("- 3.2 a nozzle\n  - Needed by claim 4. ")
+
+    reopen(program, 4, "pump")
+    press(program, "y", "3.2 in D1: confirmed. It now fully covers claim 4.")
+    expect claim_findings(program)[2..] == ["Withdrawn", "Fully covered by D1"]
+    expect written_chart(program).contains("Fully covers claim 4.\n\n### 3.1 a pump")
+  })
+}

@@ -1,4 +1,4 @@
-// The chart on the screen: a row for each claim and feature, and a column for each document.
+// The chart on the screen: a row for each claim and needed feature, and a column for each document.
 import unicode
 import extra/term_ui as ui
 import extra/tui { Run, Style }
@@ -30,7 +30,9 @@ fn rows_of(application: Application) -> List<Row> {
   var rows = List<Row>()
   for at, each in application.claims {
     rows.push(:heading(at))
-    for feature in each.own { rows.push(:feature(feature)) }
+    for feature in each.own {
+      if application.needed.has(feature) { rows.push(:feature(feature)) }
+    }
   }
 
   rows
