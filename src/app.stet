@@ -51,8 +51,9 @@ pub fn App.new(take path: Path, take review: Review, take unmatched: List<Record
   claim identical(result.review, old review) and result.unmatched[..] == old unmatched[..]
 
   var notice = Notice {}
-  if not unmatched.is_empty() {
-    count = unmatched.size.with_noun("saved verdict", "saved verdicts")
+  uncounted = verdicts_file.worth_a_warning(review.case, unmatched)
+  if not uncounted.is_empty() {
+    count = uncounted.size.with_noun("saved verdict", "saved verdicts")
     notice = Notice {
       text: "Not counted: {count} on wording that has changed or gone.",
       is_warning: true,

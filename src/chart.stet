@@ -39,7 +39,7 @@ pub fn markdown(case: Case, verdicts: Verdicts, unmatched: [Record]) -> Text {
     + unfound(case, verdicts)
     + grid(case, verdicts)
     + sections
-    + not_counted(unmatched)
+    + not_counted(verdicts_file.worth_a_warning(case, unmatched))
   prove every document in 0..case.documents.size {
     blocks.has(document_section(case, verdicts, document))
   }

@@ -657,3 +657,32 @@ test "a pending claim still needs all that it inherits from a withdrawn one" wit
     expect written_chart(program).contains("Fully covers claim 4.\n\n### 3.1 a pump")
   })
 }
+
+test "an amended claim's old verdict is warned of only while it matters, and is kept meanwhile"
+    with scenarios {
+  with_dispenser(dispenser, () => {
+    var program = start("A gel.")
+    reopen(program, 5, "pump")
+    press(program, "y", "3.1 in D1: confirmed.")
+
+    amended = dispenser.replace("a pump", "a hand pump")
+    sittings: List<(Text, Bool)> = [
+      (samples.marked(amended, ["3", "4"]), false),
+      (samples.marked(amended, ["3"]), true),
+      (amended, true),
+      (dispenser, false),
+    ]
+    for (claims, is_warned) in sittings {
+      kill(program)
+      write_file("case/claims.txt", claims)
+      program = start("fully covered")
+      expect screen(program).contains("Not counted: 1 saved verdict") == is_warned
+      expect written_chart(program).contains("Claim 3, “a pump”") == is_warned
+
+      // This saves the verdicts again.
+      press(program, "nu", "Undone.")
+    }
+
+    expect written_chart(program).contains("| 3.1 a pump | confirmed |")
+  })
+}

@@ -4,6 +4,7 @@ part verdicts_file_meaning
 
 import json { Json }
 import ./case { Case }
+import ./claims
 import ./verdicts { Choice, Question, Verdict, Verdicts }
 
 pub data Record {
@@ -89,6 +90,17 @@ fn match_up(case: Case, records: [Record]) -> Loaded {
   }
 
   loaded
+}
+
+// The unmatched records to warn of. A withdrawn claim's don't matter, unless it's inherited from.
+pub fn worth_a_warning(case: Case, unmatched: [Record]) -> List<Record> {
+  claim every record in unmatched { result.has(record) == not is_moot(case, record) }
+
+  application = case.application
+  unmatched.filter(record => {
+    owner = application.find_claim(record.claim_label) else return true
+    application.claims[owner].own.any(feature => application.needed.has(feature))
+  })
 }
 
 fn find_question(case: Case, record: Record) -> Question? {

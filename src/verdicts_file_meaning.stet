@@ -14,6 +14,15 @@ spec fn is_unmatched(case: Case, record: Record) -> Bool {
   every question: Question { not is_about(case, record, question) }
 }
 
+// The record's claim is withdrawn, and no pending claim inherits its features.
+spec fn is_moot(case: Case, record: Record) -> Bool {
+  any each in case.application.claims {
+    each.label == record.claim_label
+      and each.is_withdrawn
+      and every feature in each.own { not claims.is_needed(case.application.claims, feature) }
+  }
+}
+
 // Each record either counts for its question or is set aside, and there are no other verdicts.
 spec fn holds(case: Case, records: [Record], verdicts: Verdicts, unmatched: [Record]) -> Bool {
   (every record in records {
