@@ -28,7 +28,9 @@ pub fn markdown(case: Case, verdicts: Verdicts, unmatched: [Record]) -> Text {
 
   // Nor is any passage that she confirmed for a pending claim, or the ranges that go with it.
   claim every question: Question {
-    if is_relied_on(case, verdicts, question) {
+    if case.has(question)
+        and is_needed(case.application.claims, question.feature)
+        and verdicts.get(question) == some(:discloses) {
       every block in quotation(case, verdicts, question, :discloses) { says(result, block) }
     }
   }
@@ -45,12 +47,6 @@ pub fn markdown(case: Case, verdicts: Verdicts, unmatched: [Record]) -> Text {
   }
 
   joined(blocks, "\n\n", ending: "\n")
-}
-
-spec fn is_relied_on(case: Case, verdicts: Verdicts, question: Question) -> Bool {
-  case.has(question)
-    and is_needed(case.application.claims, question.feature)
-    and verdicts.get(question) == some(:discloses)
 }
 
 const preface: Text = """
@@ -176,7 +172,10 @@ fn feature_row(case: Case, verdicts: Verdicts, feature: Size) -> List<Text> {
 fn document_section(case: Case, verdicts: Verdicts, document: Size) -> Text {
   claim says(result, standing(case, verdicts, document))
   claim every question: Question {
-    if question.document == document and is_relied_on(case, verdicts, question) {
+    if question.document == document
+        and case.has(question)
+        and is_needed(case.application.claims, question.feature)
+        and verdicts.get(question) == some(:discloses) {
       every block in quotation(case, verdicts, question, :discloses) { says(result, block) }
     }
   }
@@ -186,7 +185,9 @@ fn document_section(case: Case, verdicts: Verdicts, document: Size) -> Text {
     invariant every question: Question {
       if question.document == document
           and question.feature < feature
-          and is_relied_on(case, verdicts, question) {
+          and case.has(question)
+          and is_needed(case.application.claims, question.feature)
+          and verdicts.get(question) == some(:discloses) {
         every block in quotation(case, verdicts, question, :discloses) { quotations.has(block) }
       }
     }

@@ -130,6 +130,13 @@ pub fn unfound(application: Application, verdicts: Verdicts, documents: Size) ->
 
   var features = List<Size>()
   for feature in 0..application.features.size {
+    invariant every each: Size {
+      features.has(each)
+        == (each < feature
+          and application.needed.has(each)
+          and every document in 0..documents { not verdicts.has_confirmed_passage(each, document) })
+    }
+
     if not application.needed.has(feature) { continue }
     if not any document in 0..documents { verdicts.is_confirmed(feature, document) } {
       features.push(feature)

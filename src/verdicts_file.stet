@@ -99,7 +99,8 @@ pub fn worth_a_warning(case: Case, unmatched: [Record]) -> List<Record> {
   application = case.application
   unmatched.filter(record => {
     owner = application.find_claim(record.claim_label) else return true
-    application.claims[owner].own.any(feature => application.needed.has(feature))
+    stated = application.claims[owner]
+    not stated.is_withdrawn or stated.own.any(feature => application.needed.has(feature))
   })
 }
 
