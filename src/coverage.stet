@@ -191,6 +191,21 @@ pub proof fn no_claim_is_covered_cheaply(
   claim not is_covered(application, Verdicts.new(), at, document)
 }
 
+// The harm that must never happen: marking one claim hides something that another still lacks.
+pub proof fn no_pending_claim_loses_an_unfound_feature(
+  application: Application,
+  verdicts: Verdicts,
+  at: Size,
+  feature: Size,
+  documents: Size,
+) {
+  require at < application.claims.size and not application.claims[at].is_withdrawn
+  require application.claims[at].features.has(feature)
+  require every document in 0..documents { not verdicts.has_confirmed_passage(feature, document) }
+
+  claim unfound(application, verdicts, documents).has(feature)
+}
+
 // Verdicts that differ only in their choices of range cover the same claims.
 pub proof fn choices_change_no_coverage(
   application: Application,

@@ -2,7 +2,7 @@
 part queue_meaning
 
 import ./case { Case }
-import ./claims
+import ./claims { Claim }
 import ./coverage
 import ./grades
 import ./verdicts { Question, Verdicts }

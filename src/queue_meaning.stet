@@ -209,6 +209,30 @@ pub proof fn no_hopeless_question_comes_first(
   }
 }
 
+// The harm that must never happen: marking one claim takes away a question that another needs,
+// as it could if the other depends on it.
+pub proof fn no_pending_claim_loses_a_question(
+  case: Case,
+  verdicts: Verdicts,
+  skips: Skips,
+  entries: [Entry],
+  question: Question,
+  target: Claim,
+) {
+  require is_queue(case, verdicts, skips, entries) and case.has(question)
+  require case.application.claims.has(target) and not target.is_withdrawn
+  require target.features.has(question.feature)
+  require case.suggestions.get(question.feature) is some(by_document)
+    and by_document.get(question.document) is some(suggested)
+    and any each in suggested { each.passage == question.passage }
+  require verdicts.get(question) is none and not is_confirmed(verdicts, question)
+
+  claim any entry in entries { stands_for(entry, skips, question) }
+
+  prove is_open(case, verdicts, question)
+  prove asks_all(case, verdicts, skips, entries, question.document)
+}
+
 // The screen promises that a yes completes a claim. It's then kept, by the rule for coverage.
 pub proof fn a_yes_completes(
   case: Case,
