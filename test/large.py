@@ -88,3 +88,15 @@ timed(f"{count} choices: a verdict, with its pause", lambda: program.confirm(1))
 timed(f"{count} choices: overview", lambda: program.press("c", "Fully covered by D1 ("))
 timed(f"{count} choices: chart", program.quit)
 assert Path("many/chart.md").read_text().count("relied on") == count
+
+# Claim 50 still inherits from the withdrawn claims before it, so just half of the features drop out.
+claims = Path("many/claims.txt")
+claims.write_text(re.sub(r"^(Claim (?!50 )\d+)", r"\1 (withdrawn)", claims.read_text(), flags=re.MULTILINE))
+program = Program("many")
+timed("99 withdrawn: start", lambda: program.press("", "1 of 1 claim fully"))
+timed("99 withdrawn: a verdict, with its pause", lambda: program.confirm(1))
+timed("99 withdrawn: overview", lambda: program.press("c", "Withdrawn."))
+timed("99 withdrawn: chart", program.quit)
+chart = Path("many/chart.md").read_text()
+assert chart.count("| Withdrawn |") == 99 and chart.count("relied on") == count // 2
+assert program.saved_verdicts() == count + 2
