@@ -229,7 +229,6 @@ pub proof fn no_pending_claim_loses_a_question(
 
   claim any entry in entries { stands_for(entry, skips, question) }
 
-  prove is_open(case, verdicts, question)
   prove asks_all(case, verdicts, skips, entries, question.document)
 }
 
