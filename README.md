@@ -66,6 +66,20 @@ The search goes by words, and can miss a passage, so use `b` before you rely on 
 range of the right kind in a passage is drawn, whichever ingredient it's about. NOTES.md says how
 ranges are read.
 
+## Withdrawn claims
+Put "(withdrawn)" straight after a claim's own number, in any capitals, as in `Claim 3 (withdrawn)` or
+`Claim 4 (withdrawn) depends on 3`. It's refused anywhere else in a heading, and so is a file in which
+every claim has it. The claim's lines are still read and checked.
+
+A withdrawn claim keeps its row, with the finding "Withdrawn" and blank cells. It's left out of the count
+in the title and of lists such as "Needed by", and the queue does nothing for its sake. Its features drop
+out of the queue, the chart and the `c` screen. Your verdicts and choices on it stay saved, with no
+warning, and count again when you remove the mark.
+
+The mark is for just that claim, and the others are called pending. **A pending claim that depends on a
+withdrawn one still needs all of its features,** so those are still asked about and charted. To drop
+them, mark the dependent claim too.
+
 ## Which range a yes rests on
 `r` takes you through the feature's claimed ranges in turn. For each, point at a bar or at "unstated"
 with Up and Down, or type a range that wasn't read, and press Enter. What you type has to read as one
@@ -136,21 +150,28 @@ spell out the terms.
   lines, `also:` lines and `range:` lines are left out, and no wording comes from below either of the
   last two. Tidying a line's spaces, telling whether it's indented, reading the ranges of a `range:` line
   and accepting a good file are only tested.
+- If the file is accepted, a claim is withdrawn exactly when "(withdrawn)" follows its own number, no later
+  word of a heading is that mark, and some claim is pending.
 - If the file is accepted, then for each mention that was found in a feature, the feature's claim has
   all the features of an earlier claim that meets the mention. Finding the mentions, and telling which
   claims' numbers meet one, are only tested.
 
 **Coverage**
-- A claim is found fully covered by a document exactly when that one document has a confirmed
+- A withdrawn claim's finding is "Withdrawn", and no other claim's is. It has no tally or FULL, and is in
+  neither of the title's numbers.
+- A pending claim is found fully covered by a document exactly when that one document has a confirmed
   passage for each of its features, and for those of every claim that it depends on, however far back.
-- The list of unfound features has exactly those with no confirmed passage in any document.
+- The list of unfound features has exactly those that a pending claim has, as its own or by inheritance,
+  with no confirmed passage in any document.
 - "Fully covered by", "Fully covers", "FULL", "unfound", "confirmed", ✓, a tally such as 2/3 and the
   count in the title all follow those findings. So do "With a yes, D1 fully covers" and "It now fully
   covers". Which claims, features and documents a sentence is about is proved, and the names that are
   printed for them are only tested.
 - The chart that's saved has every claim's finding, every unfound feature, what each document covers,
-  and every confirmed passage. For each claimed range it has the chosen range, marked "relied on", or
-  else all the compared ones. That it has nothing else is only tested.
+  and every passage that's confirmed for a pending claim's feature. For each claimed range it has the
+  chosen range, marked "relied on", or else all the compared ones. That it has nothing else is only tested.
+  So are which features have rows, there and on the `c` screen, and the lists after "Needed by" and
+  "inherited by".
 
 **Choices and grades**
 - A claim is found "within" a document only if each of its features that has ranges, inherited or not,
@@ -197,9 +218,11 @@ can't be read. So is that an ordinary range gets a bar at all, and which numbers
 **The queue**
 - Among the questions that she hasn't skipped, one that could complete a claim comes before one that
   couldn't. A claim that nothing covers comes first, and then the one with fewer answers to go. "Could"
-  means that a yes to suggested passages that are still unjudged would cover it.
-- The queue is never out of date, and has a question for each feature and document with such a passage.
-  It never asks about a passage that's judged. It asks about a feature that the document is confirmed to
+  means that the claim is pending, and that a yes to suggested passages that are still unjudged would
+  cover it.
+- The queue is never out of date, and has a question for each pending claim's feature and each document
+  with such a passage, even if the feature is inherited from a withdrawn claim. It never asks about any
+  other feature, or about a passage that's judged. It asks about a feature that the document is confirmed to
   have just while its grade there is overlapping or outside, and then after all other unskipped questions.
 
 **Verdicts**
@@ -214,6 +237,7 @@ can't be read. So is that an ordinary range gets a bar at all, and which numbers
   exactly the verdicts and choices that were saved.
 - After an edit, a saved verdict counts exactly when the case still has a feature and a passage with the
   same words, in the same claim and document. The others are set aside, and are saved again each time.
+  Adding or removing "(withdrawn)" sets none aside. Which of those set aside get a warning is only tested.
 
 That no two documents have the same name is checked each time that a case is opened.
 
@@ -223,5 +247,6 @@ to suggest, the order of equally urgent questions, what verdicts.json holds afte
 cut, the chart's other remarks and its escaping, that the screen shows the question that's being
 asked, and how it's laid out. The chart, the overview, the grades and a whole sitting are each compared
 with a plain model. test/large.py runs 100 claims against 30 documents of about 100 pages each, which
-open in about 3 seconds, and then again with 9,000 choices. test/number_runs.py times documents with
-40,000 numbers in a row, and test/stalled.py presses keys while the terminal takes no output.
+open in about 3 seconds, and then again with 9,000 choices, and with 99 claims withdrawn.
+test/number_runs.py times documents with 40,000 numbers in a row, and test/stalled.py presses keys while
+the terminal takes no output.
