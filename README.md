@@ -144,17 +144,21 @@ that only restates it, as in "the pH is measured and the result is 10 to 12".
 Each proof is about the calls that finish, so none rules out a crash. The files named `*_meaning.stet`
 spell out the terms.
 
+**Reading a range from its words is only tested.** That covers its digits, its unit, the words that make it a
+limit, and whether its ends are included. The rules below on ranges and grades hold for the ranges as they
+were read, so a misread one can still be called "inside" or "within". REVIEWS.md has examples.
+
 **Reading claims.txt**
 - If the file is accepted, each heading gives one claim, which depends on exactly the claims that the
   heading numbers. Each dash below it gives one feature, with all of its wording. Only comments, blank
   lines, `also:` lines and `range:` lines are left out, and no wording comes from below either of the
   last two. Tidying a line's spaces, telling whether it's indented, reading the ranges of a `range:` line
   and accepting a good file are only tested.
-- If the file is accepted, a claim is withdrawn exactly when "(withdrawn)" follows its own number, no later
-  word of a heading is that mark, and some claim is pending.
-- If the file is accepted, then for each mention that was found in a feature, the feature's claim has
-  all the features of an earlier claim that meets the mention. Finding the mentions, and telling which
-  claims' numbers meet one, are only tested.
+- A claim is withdrawn exactly when "(withdrawn)" follows its own number. The file is refused if that word
+  comes later in a heading, or if every claim is withdrawn.
+- The file is refused if a feature has a mention such as "claim 1 or 2", and its own claim includes none of
+  those claims. One is enough even for "claims 1 and 2". Finding the mentions, and matching their numbers to
+  claims, are only tested.
 
 **Coverage**
 - A withdrawn claim's finding is "Withdrawn", and no other claim's is. It has no tally or FULL, and is in
@@ -167,19 +171,23 @@ spell out the terms.
   count in the title all follow those findings. So do "With a yes, D1 fully covers" and "It now fully
   covers". Which claims, features and documents a sentence is about is proved, and the names that are
   printed for them are only tested.
-- The chart that's saved has every claim's finding, every unfound feature, what each document covers,
-  and every passage that's confirmed for a pending claim's feature. For each claimed range it has the
-  chosen range, marked "relied on", or else all the compared ones. That it has nothing else is only tested.
-  So are which features have rows, there and on the `c` screen, and the lists after "Needed by" and
-  "inherited by".
+- A chart that's saved has every claim's finding, every unfound feature and what each document covers.
+- It has an entry for every passage that's confirmed for a pending claim's feature. Where the passage has
+  ranges to compare, the entry gives the one that you chose, marked "relied on", or else all of them.
+
+The rest of the chart is only tested: that it's saved when you leave, that an entry quotes the right words
+and place under the right heading, that a range you typed appears where none was read, and that there's
+nothing extra. So are which features have rows, there and on the `c` screen, and the lists after "Needed by"
+and "inherited by".
 
 **Choices and grades**
 - A claim is found "within" a document only if each of its features that has ranges, inherited or not,
-  has one confirmed passage there with a contained choice for every claimed range. Nor is it if a feature
-  was found to have a stray digit. Finding such a digit is only tested.
-- A choice that counts is graded by the numbers in the two ranges. A passage has its worst range's grade,
-  a feature its best passage's, and a claim its worst feature's, and the finding names exactly the
-  features with that grade unless it's "within". That a choice which ought to count does is only tested.
+  has one confirmed passage there with a contained choice for every claimed range. It's never "within" if a
+  feature with no `range:` line was found to have a digit outside its ranges. Finding that is only tested.
+- A choice is graded by the numbers in the two ranges. That a good choice is never passed over, leaving
+  "unstated", is only tested.
+- A passage has its worst range's grade, a feature its best passage's, and a claim its worst feature's.
+  Unless that's "within", the finding names exactly the features that have it.
 - No two of a feature's claimed ranges can share a choice.
 - Choices never change which documents cover a claim.
 - A choice is made only on Enter, on the screen that `r` opens. Only `y` saves it, for the question that
@@ -190,24 +198,24 @@ spell out the terms.
 - Given two ranges, one is called contained in the other exactly when every number in it is in the
   other, and they're called apart exactly when they share none. That covers open and missing ends.
 - Each of a feature's claimed ranges is compared with every range of its kind that was read in the
-  passage.
+  passage. Which kinds can be compared is only tested, such as that wt% is never set against vol%.
 - The word beside a bar, such as "inside" or "overlaps", and the chart's "is contained in" and the
   like, are true of the two ranges that were read.
 - A bar runs from one end of its range to the other, with the right mark on each. Among the bars under
   one claimed bar, ends that differ are in different columns, in their exact order.
 - Converting a unit rounds nothing. Every spelling in the table has the factor and offset that are
-  worked out separately from the SI prefixes and the unit's definition. Reading a number's digits, and
-  telling which unit some words name, are only tested.
+  worked out separately from the SI prefixes and the unit's definition.
 
-**Limits and ends.** These begin from the numbers and the marking words that the program recognizes.
+**Limits and ends**
 - A range that's drawn has each end that was read for it, converted from that end's own unit, and its
   quotation reaches the last. A limit that was read alone is never a point, apart from "at most 0".
-- A number isn't read as a single value if "to" or a dash and a second number of its kind, or with an
-  unknown unit, come straight after it. The proof leaves out a second number that's a pH, and a carbon chain such as "C10-14".
-- A number isn't drawn as a single value if it comes straight after "between" or "from" (but not "made
-  from" or the like). Nor is it if a marking word comes before it, with no other number, comma,
-  conjunction or full stop in between. For a passage's last number, the same goes for a word such as
-  "maximum" or "at most" after it. An idiom such as "at least one" marks nothing.
+- The 5 of "5 to 10%" or "5-10%" isn't read as a single value, if the second number is of its kind or has an
+  unknown unit. The proof leaves out a second number that's a pH, and a carbon chain such as "C10-14".
+- A number isn't drawn as a single value straight after "between" or "from" (but not "made from" or the like).
+- Nor is it after a word that was recognized as marking a limit, such as "maximum" or "at most", with no other
+  number, comma, conjunction or full stop in between. Those two also count after a passage's last number.
+  This leaves out "above", "below", "over" and "under", and idioms such as "at least one". "Or more" and
+  "or higher" aren't always recognized.
 - A lower and an upper limit that would make one range aren't drawn apart, if they're within twelve
   numbers of each other and were found to be about the same thing. Finding that is only tested.
 
@@ -216,23 +224,24 @@ comma or another number, asides, inequalities, choices of ends, denials, exclude
 can't be read. So is that an ordinary range gets a bar at all, and which numbers are a pH.
 
 **The queue**
-- Among the questions that she hasn't skipped, one that could complete a claim comes before one that
+- Among the questions that you haven't skipped, one that could complete a claim comes before one that
   couldn't. A claim that nothing covers comes first, and then the one with fewer answers to go. "Could"
   means that the claim is pending, and that a yes to suggested passages that are still unjudged would
   cover it.
-- The queue is never out of date, and has a question for each pending claim's feature and each document
-  with such a passage, even if the feature is inherited from a withdrawn claim. It never asks about any
-  other feature, or about a passage that's judged. It asks about a feature that the document is confirmed to
-  have just while its grade there is overlapping or outside, and then after all other unskipped questions.
+- The queue is never out of date. It asks about just the features that pending claims have, including those
+  inherited from a withdrawn claim, and never about a passage that's judged.
+- Each of those features has a question for each document that still has an unjudged suggested passage, until
+  it's confirmed there. After that it has one just while its grade there is overlapping or outside, and that
+  comes after all other unskipped questions.
 
 **Verdicts**
 - During a sitting, a verdict is given or withdrawn only on its own key, and only for the question
   that's being asked. Undo restores only what the latest change replaced. No other command changes one.
-- `y`, `p`, `n` and `x` change a verdict or its choices only if that very question was marked as drawn at
-  least a fifth of a second before. That it's marked only once the terminal has taken it with the start
-  of its passage in view, that the wait starts again after a dropped key or another screen, and that a
-  key in good time counts are only tested.
-- The program accepts a changed verdict only after saving it has succeeded.
+- `y`, `p`, `n` and `x` change a verdict or its choices only after a wait of a fifth of a second for that
+  very question. The rest is only tested: the wait begins once the start of the passage is on the screen, it
+  begins again after a dropped key or another screen, and a key in good time counts.
+- The program accepts a changed verdict only after saving it has succeeded. Each save replaces all of
+  verdicts.json, so anything else that's put in that file during a sitting is lost.
 - If verdicts.json is as the program wrote it and the case is unchanged, the next sitting begins with
   exactly the verdicts and choices that were saved.
 - After an edit, a saved verdict counts exactly when the case still has a feature and a passage with the
