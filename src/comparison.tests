@@ -287,3 +287,23 @@ test "a choice that can't be found or compared doesn't count" {
   expect chosen_words("an HLB of 5 to 9", "pH 7", Choice { ..choice, words: "7", start: 3 })
     == "none"
 }
+
+test "\"or more\" is a limit before any ingredient" {
+  claimed = "8 to 14 wt% poly(vinyl alcohol)"
+  rest = each(
+    "or more poly(vinyl alcohol)",
+    "or more finely divided silica",
+    "or more partially hydrolyzed PVA",
+    "or greater poly(ethylene glycol)",
+  )
+  expect bars(claimed, "The film has 10 wt% {rest}.") == "overlaps"
+  expect bars("10 to 100 wt%", "The film has 10 wt% {rest}.") == "same"
+  expect bars("10 wt% {rest}", "The film has 20 wt% poly(vinyl alcohol).") == "point inside"
+}
+
+test "\"or more\" needn't be about the amount before it" {
+  claimed = "8 to 14 wt% glycerol"
+  expect bars(claimed, "The gel has 5 to 20 wt% or more preferably 10 to 12 wt% glycerol.")
+    == "broader, inside"
+  expect bars(claimed, "The gel has 10 wt% glycerol and one or more dyes.") == "point inside"
+}

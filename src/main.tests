@@ -686,3 +686,12 @@ test "an amended claim's old verdict is warned of only while it matters, and is 
     expect written_chart(program).contains("| 3.1 a pump | confirmed |")
   })
 }
+
+test "an amount that's above a claimed \"or more\" is within it" with scenarios {
+  claims = "Claim 1\n- 10 wt% or more poly(vinyl alcohol)"
+  with_files(claims, [["The film has 20 wt% poly(vinyl alcohol)."]], () => {
+    program = start("The film has")
+    confirm_with(program, [1])
+    expect is_graded(program, ["within"])
+  })
+}
