@@ -834,3 +834,109 @@ test "a measure that's named in an opening phrase doesn't reach the sentence's s
   expect read("{each("At this pH", "After adjusting the pH")}, the HLB is 10 to 12")
     == "[10,12] bare"
 }
+
+// Ways for a sentence to go on, none of which gives the same thing another amount.
+const sequels: List<Str> = [
+  ".",
+  " glycerol.",
+  " of the gel.",
+  " poly-L-lysine.",
+  " poly 4-vinylphenol.",
+  " jelly and 3 g salt.",
+  " highly purified 2-propanol.",
+  " commonly used solvents with 3 g salt.",
+  " specifically modified starch.",
+  " 1,3-butanediol.",
+  " 316 steel.",
+  " relative to the total weight.",
+  " relative to a total of 3 g.",
+  " depending on the use.",
+  " measured at 3 Pa.",
+  " throughout.",
+  " typically.",
+  " preferably for 3 hours.",
+  " initially, and is then dried.",
+  " than that.",
+  ", and is clear.",
+]
+
+// Whether some bar of this amount's kind leaves out the value, which its sentence allows.
+fn leaves_out(sentence: Str, amount: Str, value: Int) -> Bool {
+  measure = find_all(amount)[0].measure
+  point =
+    Range.of(End { value: Fraction(value) }, End { value: Fraction(value) }) else panic("a point")
+  find_all(sentence)
+    .any(found => found.measure == measure and ranges.relate(found.range, point) == :apart)
+}
+
+test "however its sentence goes on, no bar stops where \"or more\" or the like says it doesn't" {
+  (suffix, beyond) = each(
+    ("or more", 90),
+    ("or greater", 90),
+    ("or higher", 90),
+    ("or above", 90),
+    ("or over", 90),
+    ("or beyond", 90),
+    ("or even more", 90),
+    ("or possibly still higher", 90),
+    ("or, if desired, a little more", 90),
+    ("(or more)", 90),
+    ("or less", 1),
+    ("or lower", 1),
+    ("or below", 1),
+    ("or under", 1),
+    ("or much less", 1),
+  )
+  openings: List<Str> = if beyond > 10 { ["", "1 to ", "up to ", "9 ± "] } else { ["", "9 ± "] }
+  for opening in openings {
+    for amount in ["2 wt%", "2 wt% glycerol", "2 wt% of polysorbate 80", "2 °C"] {
+      for sequel in sequels {
+        sentence = "It has {opening}{amount} {suffix}{sequel}"
+        expect (sentence, leaves_out(sentence, amount, beyond)) == (sentence, false)
+      }
+    }
+  }
+}
+
+test "\"and higher\" and the like aren't lost either" {
+  suffix = each("and higher", "and more", "and above", "and over", "and up", "or hotter")
+  for opening in ["", "8 to "] {
+    for sequel in sequels {
+      sentence = "It is at {opening}10 °C {suffix}{sequel}"
+      expect (sentence, leaves_out(sentence, "10 °C", 90)) == (sentence, false)
+    }
+  }
+}
+
+test "\"or more preferably\" and the like bring in another amount" {
+  adverb = each("preferably", "particularly", "typically", "specifically", "suitably", "usually")
+  for link in [" or more", ", or more", " or even more", " and more", ", and still more"] {
+    for lead in ["", ",", " from", " in the range of", " in an amount of"] {
+      for name in ["", " glycerol"] {
+        sentence = "It has 5 to 20 wt%{name}{link} {adverb}{lead} 10 to 12 wt% glycerol."
+        expect (sentence, read(sentence)) == (sentence, "[5,20] weight_share; [10,12] weight_share")
+      }
+    }
+
+    expect read("It has 5 wt%{link} {adverb} about 8 wt%.")
+      == "[5,5] weight_share; ~[8,8] weight_share"
+  }
+}
+
+test "a comparative that's about something else leaves a range its bar" {
+  rest = each(
+    "glycerol and one or more dyes",
+    "glycerol and three or more dyes",
+    "glycerol and more water",
+    "glycerol or more preferably sorbitol",
+    "glycerol, and more preferably the gel is clear",
+    "ethanol or higher fatty alcohols",
+    "of a trihydric or higher polyol",
+    "glycerol at room temperature or above",
+    "glycerol, for equal or better stability",
+    "glycerol and is stirred for a day or longer",
+    "glycerol, in air or under nitrogen",
+    "glycerol. It may be softer or more fluid",
+  )
+  expect read("It has 8 to 12 wt% {rest}.") == "[8,12] weight_share"
+}
