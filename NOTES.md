@@ -1,10 +1,7 @@
 # Notes
 
 ## Open questions about the spec
-- **What if a claim that isn't withdrawn depends on one that is?** It still includes that claim's features
-  (rule 1), so dropping them would leave it with no way to be covered, and hide what it lacks (rules 5 and 7).
-  So those features keep their questions, rows and quotations, and the warning about a verdict whose wording
-  has changed. They drop out once every claim that inherits them is withdrawn too.
+The reviews' questions are in REVIEWS.md, under "For the owner to decide". There are no others.
 
 ## Rules that must always hold
 1. A claim is called fully covered only when I've confirmed, in one single document, a passage for
@@ -28,7 +25,6 @@
 15. A choice never changes whether a claim is fully covered.
 16. A withdrawn claim has no finding but "Withdrawn".
 17. When I remove the mark, the claim has all my earlier verdicts and choices again.
-18. A claims file with no mark gives the same questions and chart as it did before there were marks.
 
 ## Other rules
 ### Claims and documents
@@ -84,6 +80,11 @@
 - "About" is taken as exact, with a warning.
 - A number that its own clause doesn't mark is a point, like the 12 in "at most 20 wt%, preferably
   12 wt%". After a limit that isn't drawn, as in "the upper limit is 20 wt%", it's taken for another limit.
+- A value, a range or an upper limit that its clause goes on to open with "or more", "and higher", "or even
+  thicker" or the like is drawn as a whole limit or not at all. So "up to 12 wt% or more" isn't drawn. The
+  same goes for "or less", except that "10 to 12 wt% or less" is drawn as 10 to 12.
+- "Or more preferably" and the like bring in another amount. If none follows, the amount before them isn't
+  drawn, and nor is the 5 in "5% or more preferably 8% or more".
 - "5 to 10" and "between 5 and 10" include both ends. "Less than" and "more than" leave the end out.
 - A range with only an upper limit starts at zero, unless it's a temperature or its unit is missing
   or unknown. A percentage by weight, volume or moles with only a lower limit stops at 100.

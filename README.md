@@ -119,6 +119,9 @@ bar. It can still miss:
 - A limit in words that it doesn't know, such as "glycerol tops out at 12 wt%", or a range with none
   of those words and an end that it doesn't know, such as "80 °C to the flash point". Each is drawn as
   a point.
+- An "or more" that seems to be about something else, as in "10 wt% glycerol at room temperature or higher",
+  "10 wt% glycerol and higher loadings" or "10 wt% or more typically 12 wt%". One at the end of a list, as in
+  "5 wt%, 10 wt% or more", opens only the last amount.
 - A limit that's marked only in another clause, another sentence or a table's heading. That includes
   the 12 in "at most 20 wt%, preferably 12 wt%", which is drawn as a point.
 - The other end of a range, if that's in another sentence or passage, or calls the ingredient by
@@ -214,8 +217,8 @@ and "inherited by".
 - A number isn't drawn as a single value straight after "between" or "from" (but not "made from" or the like).
 - Nor is it after a word that was recognized as marking a limit, such as "maximum" or "at most", with no other
   number, comma, conjunction or full stop in between. Those two also count after a passage's last number.
-  This leaves out "above", "below", "over" and "under", and idioms such as "at least one". "Or more" and
-  "or higher" aren't always recognized.
+  This leaves out "above", "below", "over" and "under", and idioms such as "at least one". That "or more",
+  "or higher" and their like are never lost is only tested.
 - A lower and an upper limit that would make one range aren't drawn apart, if they're within twelve
   numbers of each other and were found to be about the same thing. Finding that is only tested.
 

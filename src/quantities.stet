@@ -10,6 +10,7 @@ part quantities_joins
 part quantities_limits
 part quantities_meaning
 part quantities_subjects
+part quantities_suffixes
 
 import ./fraction { Fraction, is_below, product_of, sum_of }
 import ./prose
@@ -53,6 +54,7 @@ fn read_with_care(text: Tokens) -> List<Reading> {
   rule_out_joined(text, edit readings)
   rule_out_choices(text, edit readings)
   rule_out_limits(text, edit readings)
+  rule_out_open_ends(text, edit readings)
   rule_out_halves(text, edit readings)
   readings
 }
@@ -440,6 +442,7 @@ fn with_margin(middle: Limit, margin: Limit) -> Phrase {
     second: Limit { ..middle, unit, value: middle.value.plus(margin.value) },
     next: margin.next,
     is_clear: middle.side == :exact
+      and margin.side == :exact
       and (margin.multiplicand is none or middle.multiplicand is not none)
       and (not has_two_units or (middle.unit == margin.unit and unit?.measure != :share)),
   }

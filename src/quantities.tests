@@ -860,13 +860,14 @@ const sequels: List<Str> = [
   ", and is clear.",
 ]
 
-// Whether some bar of this amount's kind leaves out the value, which its sentence allows.
-fn leaves_out(sentence: Str, amount: Str, value: Int) -> Bool {
+// The bars of this amount's kind that leave out the value.
+fn bars_without(value: Int, amount: Str, sentence: Str) -> List<Text> {
   measure = find_all(amount)[0].measure
   point =
     Range.of(End { value: Fraction(value) }, End { value: Fraction(value) }) else panic("a point")
   find_all(sentence)
-    .any(found => found.measure == measure and ranges.relate(found.range, point) == :apart)
+    .filter(found => found.measure == measure and ranges.relate(found.range, point) == :apart)
+    .map(found => "{found.quote(sentence)}, of: {sentence}")
 }
 
 test "however its sentence goes on, no bar stops where \"or more\" or the like says it doesn't" {
@@ -892,7 +893,7 @@ test "however its sentence goes on, no bar stops where \"or more\" or the like s
     for amount in ["2 wt%", "2 wt% glycerol", "2 wt% of polysorbate 80", "2 °C"] {
       for sequel in sequels {
         sentence = "It has {opening}{amount} {suffix}{sequel}"
-        expect (sentence, leaves_out(sentence, amount, beyond)) == (sentence, false)
+        expect bars_without(beyond, amount, sentence) == []
       }
     }
   }
@@ -902,11 +903,24 @@ test "\"and higher\" and the like aren't lost either" {
   suffix = each("and higher", "and more", "and above", "and over", "and up", "or hotter")
   for opening in ["", "8 to "] {
     for sequel in sequels {
-      sentence = "It is at {opening}10 °C {suffix}{sequel}"
-      expect (sentence, leaves_out(sentence, "10 °C", 90)) == (sentence, false)
+      // After a temperature, "and above 316 steel" reads just like "and above 50 psi".
+      amounts_before: List<Str> = if sequel == " 316 steel." {
+        ["10 wt%"]
+      } else {
+        ["10 wt%", "10 °C"]
+      }
+
+      for amount in amounts_before {
+        expect bars_without(90, amount, "It is at {opening}{amount} {suffix}{sequel}") == []
+      }
     }
   }
+
+  expect read("It is at 10 °C and above 50 psi.") == "[10,10] temperature; (50,) psi"
 }
+
+expect read("5% or more than 8%") == "[5,5] share; (8,) share"
+expect not has_point("5% or more than 5%")
 
 test "\"or more preferably\" and the like bring in another amount" {
   adverb = each("preferably", "particularly", "typically", "specifically", "suitably", "usually")

@@ -108,6 +108,12 @@ fn is_subject(text: Tokens, at: Int) -> Bool {
   is_name(text, at) and not generic_words.has(text.word(at)) and not text.word(at).ends_with("ly")
 }
 
+// Words that carry a sentence on after an amount or its ingredient, and aren't part of a name.
+const trailing_words = prose.word_set("""
+  relative depending compared measured calculated determined expressed dissolved dispersed per
+  throughout during if unless until overall altogether inclusive respectively
+  """)
+
 // The words from `start` on that say what an amount is of, such as "sodium chloride" or "(A)".
 fn name_at(text: Tokens, start: Int) -> List<Text> {
   var name = List<Text>()

@@ -120,7 +120,7 @@ fn read_suffix(text: Tokens, at: Int, limit: Limit) -> (Side, Int)? {
   }
 
   (word, following) = (text.word(at + 1), text.word(at + 2))
-  if following == "than" or following.ends_with("ly") or text.is_kind(at + 2, :numeral) {
+  if following == "than" or may_modify_adverb(text, at + 1) or text.is_kind(at + 2, :numeral) {
     return none
   }
 

@@ -1,0 +1,191 @@
+// "Or more" and its like leave an amount open on one side. Where they couldn't be read as part of a
+// limit, the amount isn't drawn, unless they're plainly about something else.
+part of quantities
+
+// `comparative` is the position of its last word, such as "more".
+type Suffix { start: Int, comparative: Int, side: Side }
+
+// With `more_words` and `less_words`.
+const rising_words = prose.word_set("""
+  over beyond up upward upwards thereabove better bigger thicker wider deeper faster hotter warmer
+  coarser heavier stronger harder denser purer older later
+  """)
+
+const falling_words = prose.word_set(
+  "under lesser worse thinner narrower slower colder cooler finer lighter weaker softer earlier"
+)
+
+// These may come between "or" and the comparative, as may any word that ends in "ly".
+const softeners = prose.word_set(
+  ", even much far still yet somewhat a little bit perhaps sometimes if desired needed necessary"
+)
+
+// After "more", these usually bring in another amount. "Finely" and "poly" don't.
+const preference_adverbs = prose.word_set("""
+  preferably preferentially particularly especially specifically typically usually commonly
+  generally normally frequently likely suitably desirably advantageously beneficially favorably
+  favourably ideally optimally conveniently appropriately practically precisely exactly narrowly
+  importantly
+  """)
+
+// What may come between such an adverb and its amount.
+const amount_leads = prose.word_set(
+  ", from within in at of a an the is still yet range ranges ranging amount concentration level"
+)
+
+// As in "ethanol or lower alcohols".
+const chemical_classes = prose.word_set(
+  "alcohol alkanol alkyl alkane olefin hydrocarbon homolog homologue oligomer aliphatic fatty"
+)
+
+// As in "25 °C or under argon".
+const settings = prose.word_set("""
+  a an air argon nitrogen helium hydrogen oxygen inert vacuum pressure reduced atmospheric ambient
+  normal reflux stirring agitation cooling heating night time
+  """)
+
+// "Or more" is about these themselves, as it is about a number in words.
+const standards = prose.word_set("""
+  temperature pressure point minute hour day week month year equal same similar comparable
+  equivalent at
+  """)
+
+fn comparative_side(word: Str) -> Side? {
+  if rising_words.has(word) { return :lower }
+  if falling_words.has(word) { :upper } else { side_of(word) }
+}
+
+// Finds "or more", "and higher", "or even slightly less" and the like.
+fn suffix_at(text: Tokens, start: Int) -> Suffix? {
+  if not text.word(start) is "or" | "and" { return none }
+
+  for at in start + 1..=start + 2 * max_padding_tokens {
+    word = text.word(at)
+    if text.after(at, "up to") is not none { break }
+    if comparative_side(word) is some(side) { return Suffix { start, comparative: at, side } }
+
+    is_softener = softeners.has(word) or word.ends_with("ly")
+    if not (word == "even" or (text.word(start) == "or" and is_softener)) { break }
+  }
+
+  none
+}
+
+// Whether the "more" or "less" at `at` may belong to an adverb, as in "more preferably 8%" or "more
+// gently at 60 °C".
+fn may_modify_adverb(text: Tokens, at: Int) -> Bool {
+  adverb = text.word(at + 1)
+  text.word(at) is "more" | "less"
+    and adverb.ends_with("ly")
+    and (preference_adverbs.has(adverb)
+      or prose.is_filler(text.word(at + 2))
+      or read_hedged(text, at + 2, true) is not none)
+}
+
+fn rule_out_open_ends(text: Tokens, edit readings: List<Reading>) {
+  claim only_rules_out(old readings, readings)
+
+  are_open = List.filled_by(readings.size, index => is_left_open(text, readings, index))
+  for index in 0..readings.size {
+    if are_open[index] { readings[index].phrase.is_clear = false }
+  }
+}
+
+fn is_left_open(text: Tokens, readings: [Reading], index: Size) -> Bool {
+  reading = readings[index]
+  phrase = reading.phrase
+  is_named = readings.get(index + 1) is some(next) and next.is_in_name(text, phrase.next)
+  later = readings.get(if is_named { index + 2 } else { index + 1 })
+  end = later?.start else text.all.size
+  for at in phrase.next..end {
+    if text.word(at) == "and" and is_any_verb(text, at + 1) { break }
+
+    suffix = suffix_at(text, at) else continue
+    if clause_starts(text, phrase.next, end).any(start => start <= at) { break }
+
+    is_open_already = phrase.is_one_sided() and phrase.first.side == suffix.side
+    if not is_open_already and suffix.may_be_about(text, reading, later) { return true }
+  }
+
+  false
+}
+
+// True for the 80 of "10% polysorbate 80", where the ingredient's name begins at `start`.
+fn Reading.is_in_name(self, text: Tokens, start: Int) -> Bool {
+  @unit().measure is :bare | :other(_)
+    and (is_chain(text, @start) or (start < @start and is_name(text, @start - 1)))
+    and every at in start..@start { is_name(text, at) or text.word(at) == "of" }
+}
+
+// `later` is the next amount after this reading.
+fn Suffix.may_be_about(self, text: Tokens, reading: Reading, later: Reading?) -> Bool {
+  (word, next) = (text.word(@comparative), @comparative + 1)
+  is_or = text.word(@start) == "or"
+  is_adjacent = every at in reading.phrase.next..@start { text.is_kind(at, :symbol) }
+  if not is_adjacent and is_standard(text.word(@start - 1)) { return false }
+
+  is_preposition = word is "above" | "below" | "over" | "under" | "beyond"
+  if later is some(other) and (other.start < next or (is_preposition and other.start == next)) {
+    // "Or above 20%" has its own amount, but not in "2% or above 2%" or "2% or above 316 steel".
+    if other.unit() == reading.unit() {
+      return is_or
+        and is_adjacent
+        and other.phrase.first.value.compare(reading.phrase.first.value) == 0
+    }
+
+    return is_preposition
+      and other.unit().measure is :other(_)
+      and (is_or or (is_adjacent and reading.unit().measure.is_share()))
+  }
+
+  if word is "more" | "less" and preference_adverbs.has(text.word(next)) {
+    has_comma = text.word(@start - 1) == "," or text.word(@start + 1) == ","
+    names_alternative = (has_comma or not is_adjacent)
+      and begins_noun(text, next + 1)
+      and not trailing_words.has(text.word(next + 1))
+      and not text.word(next + 1).ends_with("ed")
+    return not names_alternative
+      and not (later is some(other) and @brings_in(text, reading, other, has_comma or not is_or))
+  }
+
+  if word is "over" | "under" and settings.has(text.word(next)) { return false }
+  if not is_or and text.word(next) == "than" { return text.word(next + 1) is "that" | "this" }
+  if is_adjacent { return true }
+  if is_or {
+    return not (word is "higher" | "lower"
+      and chemical_classes.has(text.word(next).trim_suffix("s")))
+  }
+
+  // "And more water" and "and above the melting point" are about other things.
+  if is_preposition { return not determiners.has(text.word(next)) }
+  not begins_noun(text, next) or trailing_words.has(text.word(next))
+}
+
+fn is_standard(word: Str) -> Bool {
+  endings: List<Str> = ["valent", "hydric", "functional"]  // As in "a trihydric or higher polyol".
+  standards.has(word)
+    or ends_in_words.has(word)
+    or comparative_side(word) is not none
+    or endings.any(ending => word.ends_with(ending))
+}
+
+// Whether this "or more preferably" leads to `other`, as an alternative to the reading. If it
+// `is_set_off` by a comma or "and", any words may come between.
+fn Suffix.brings_in(
+  self,
+  text: Tokens,
+  reading: Reading,
+  other: Reading,
+  is_set_off: Bool,
+) -> Bool {
+  // "5% or more preferably 8% or more" has probably lost a comma.
+  is_echoed = reading.phrase.is_value()
+    and other.phrase.first.side == @side
+    and read_prefix(text, other.start) is none
+
+  units.may_be_alike(reading.unit().measure, other.unit().measure)
+    and (is_set_off or not is_echoed)
+    and every at in @comparative + 2..other.start {
+      if is_set_off { not ends_sentence(text, at) } else { amount_leads.has(text.word(at)) }
+    }
+}
