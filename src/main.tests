@@ -695,3 +695,24 @@ test "an amount that's above a claimed \"or more\" is within it" with scenarios 
     expect is_graded(program, ["within"])
   })
 }
+
+// Three letters that are different for each number below 26³.
+fn letters(number: Int) -> Text {
+  [676, 26, 1].map(place => "{Char(u8(97 + number / place % 26))}").join("")
+}
+
+test "the passages with ranges are asked about first, after any number of mentions" with scenarios {
+  count = each(20, 700)
+  texts = List.filled_by(count, at => "Glycerol is useful in product X{letters(at)}.")
+    + ["The gel has 12 to 20 wt% glycerol.", "The gel has 10 wt% glycerol."]
+  paragraphs = List.filled_by(texts.size, at => "[{(at + 1).zero_pad(4)}] {texts[at]}")
+  with_files("Claim 1\n- 8 to 14 wt% glycerol", [paragraphs.map(text => text[..])], () => {
+    program = start("1 question waiting")
+    for number in [count + 2, count + 1, 1, 2, 3] {
+      expect screen(program).contains("a.txt · [{number.zero_pad(4)}]")
+      send(program, ["n"])
+    }
+
+    expect screen(program).contains("0 questions waiting")
+  })
+}
