@@ -58,3 +58,41 @@ test "only the best few of many passages are suggested" {
   paragraphs = List.filled_by(40, at => "Glycerol, batch {at}.")
   expect suggested("glycerol", paragraphs.map(text => text[..])) == [0, 1, 2, 3, 4]
 }
+
+// What a passage says of the feature's amount, and what that's worth.
+table Amount | words: Str     | worth: Int {
+  unstated   | "some"         | 0
+  apart      | "30 wt%"       | 0
+  unlike     | "10 vol%"      | 0
+  overlap    | "12 to 20 wt%" | 20
+  contained  | "10 wt%"       | 40
+}
+
+type RunSize = Int where 1 <= it <= 40
+
+// Paragraphs in a row that differ only in a word that isn't searched for.
+type Run { amount: Amount, has_both_words: Bool, size: RunSize }
+
+test "wherever they stand, the five best passages by words and ranges are suggested" (
+  runs: [Run; 4],
+) {
+  var paragraphs = List<Text>(), worths = List<Int>()
+  for run in runs {
+    name = if run.has_both_words { "sodium benzoate" } else { "benzoate" }
+    for _ in 0..run.size {
+      paragraphs.push("Batch B{paragraphs.size} has {run.amount.words} {name}.")
+      worths.push(run.amount.worth)
+    }
+  }
+
+  documents = [Document("d", paragraphs.join("\n\n"))]
+  index = Index(documents)
+  wording = "8 to 14 wt% sodium benzoate"
+  query = index.query(Feature { name: "1.1", owner: 0, wording, synonyms: [] })
+  all = index.rank(query, 0)
+    .filter(each => each.score >= 25)
+    .map(each => Match { ..each, score: each.score + worths[each.passage] })
+    .sorted_by(each => -each.score)
+  expect index.suggest(query, documents, 0)
+    == all.first_items(5).filter(each => 2 * each.score >= all[0].score)
+}
