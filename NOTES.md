@@ -25,6 +25,7 @@ The reviews' questions are in REVIEWS.md, under "For the owner to decide". There
 15. A choice never changes whether a claim is fully covered.
 16. A withdrawn claim has no finding but "Withdrawn".
 17. When I remove the mark, the claim has all my earlier verdicts and choices again.
+18. A passage's place in its document never stops its ranges from counting toward suggesting it.
 
 ## Other rules
 ### Claims and documents
@@ -60,6 +61,8 @@ The reviews' questions are in REVIEWS.md, under "For the owner to decide". There
 ### The queue
 - Up to five passages are suggested for each feature and document. The count of waiting questions is
   of features and documents, and not of passages.
+- A passage is suggested by its share of the feature's words, with a bonus for a contained range and a
+  smaller one for an overlap. Of two that are equal in both, the earlier comes first.
 - First come the questions for a claim that nothing covers yet, by fewest answers to go. Then come
   those that would give a covered claim another document, then the rest, then those about a feature
   that the document is already confirmed to have, and last the skipped ones.

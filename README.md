@@ -257,8 +257,9 @@ That no two documents have the same name is checked each time that a case is ope
 Besides what's named above: loading every document and cutting it into passages, choosing the passages
 to suggest, the order of equally urgent questions, what verdicts.json holds after a kill or a power
 cut, the chart's other remarks and its escaping, that the screen shows the question that's being
-asked, and how it's laid out. The chart, the overview, the grades and a whole sitting are each compared
-with a plain model. test/large.py runs 100 claims against 30 documents of about 100 pages each, which
-open in about 3 seconds, and then again with 9,000 choices, and with 99 claims withdrawn.
+asked, and how it's laid out. The suggestions, the chart, the overview, the grades and a whole sitting are
+each compared with a plain model. test/large.py runs 100 claims against 30 documents of about 100 pages each, which
+open in about 3 seconds, and then again with 9,000 choices, with 99 claims withdrawn, and with every
+passage naming every feature's ingredient.
 test/number_runs.py times documents with 40,000 numbers in a row, and test/stalled.py presses keys while
 the terminal takes no output.

@@ -1,4 +1,5 @@
 // All that the examiner supplied, and the passages to suggest. It doesn't change while she works.
+import parallel
 import ./claimed_ranges { Claimed }
 import ./claims { Application, Feature }
 import ./documents { Document, Passage }
@@ -30,11 +31,9 @@ pub fn Case.new(take application: Application, take documents: List<Document>) -
   claimed = application.features.map(feature => claimed_ranges.of(feature))
   may_hide_range = application.features.map(feature => claimed_ranges.may_hide_one(feature))
   index = Index(documents)
-  suggestions = application.features.map(feature => {
-    query = index.query(feature)
-    List.filled_by(documents.size, document => index.suggest(query, documents, document))
-  })
-
+  queries = application.features.map(feature => index.query(feature))
+  by_document = parallel.filled_by(documents.size, at => index.suggest(queries, documents, at))
+  suggestions = List.filled_by(queries.size, feature => by_document.map(each => each[feature]))
   Case { application, documents, claimed, may_hide_range, index, suggestions }
 }
 

@@ -4,10 +4,11 @@ import text_search
 import unicode
 import ./claimed_ranges { Claimed }
 import ./claims { Feature }
-import ./comparison
 import ./documents { Document }
 import ./prose
-import ./quantities
+import ./quantities { Quantity }
+import ./ranges
+import ./units
 
 // A score is the percentage of the feature's words that the passage has, with rare words counting
 // for more, plus a bonus for ranges that meet.
@@ -124,24 +125,55 @@ pub fn Index.rank(self, query: Query, document: Size) -> List<Match> {
     .sorted_by(each => (-each.score, each.passage))
 }
 
-// The few passages that are worth asking about, the best first.
-pub fn Index.suggest(self, query: Query, documents: [Document], document: Size) -> List<Match> {
-  // Reading ranges is slow, so only the leaders are considered for the bonus.
-  leaders = @rank(query, document).filter(each => each.score >= likely_score)
-  var scored = leaders.first_items(4 * suggestions_per_document).map(each => {
-    text = documents[document].passages[each.passage].text
-    Match { ..each, score: each.score + bonus(query.claimed, text) }
-  })
+// For each query, the few passages of this document that are worth asking about, the best first.
+pub fn Index.suggest(
+  self,
+  queries: [Query],
+  documents: [Document],
+  document: Size,
+) -> List<List<Match>> {
+  // Reading ranges is slow, so each passage's are read once at most, for all the queries.
+  var read = Map<Size, List<Quantity>>()
+  queries.map(query => {
+    var best = List<Match>()
+    for each in @rank(query, document) {
+      // The rest have no better words, so none of them could get in even with the whole bonus.
+      to_beat = best.get(suggestions_per_document - 1)?.score else 0
+      if each.score < likely_score or each.score + query.best_bonus() <= to_beat { break }
 
-  scored.sort_by(each => -each.score)
-  top = scored.first()?.score else return []
-  scored.truncate(suggestions_per_document)
-  scored.filter(each => 2 * each.score >= top)
+      score = if query.claimed.is_empty() {
+        each.score
+      } else {
+        text = documents[document].passages[each.passage].text
+        each.score
+          + query.bonus(read.get_or_insert_by(each.passage, () => quantities.find_all(text)))
+      }
+
+      best.insert(best.partition_point(other => other.score >= score), Match { ..each, score })
+      best.truncate(suggestions_per_document)
+    }
+
+    best.filter(each => 2 * each.score >= best[0].score)
+  })
 }
 
-fn bonus(claimed: [Claimed], passage: Str) -> Int {
-  relations = comparison.compare(claimed, passage)
-    .flat_map(each => each.disclosed.map(disclosed => disclosed.relation))
-  if relations.any(relation => relation is :same | :inside) { return 2 * range_bonus }
-  if relations.any(relation => relation != :apart) { range_bonus } else { 0 }
+fn Query.best_bonus(self) -> Int {
+  if @claimed.is_empty() { 0 } else { 2 * range_bonus }
+}
+
+fn Query.bonus(self, disclosed: [Quantity]) -> Int {
+  var bonus = 0
+  for claimed in @claimed {
+    for theirs in disclosed {
+      if not units.can_compare(theirs.measure, claimed.quantity.measure) { continue }
+
+      match ranges.relate(theirs.range, claimed.quantity.range) {
+        :same | :inside => return 2 * range_bonus
+        :apart => {}
+        else => bonus = range_bonus
+      }
+    }
+  }
+
+  bonus
 }

@@ -2,7 +2,7 @@ fn suggested(wording: Str, paragraphs: [Str], synonyms: [Text] = []) -> List<Siz
   documents = [Document("d", paragraphs.join("\n\n"))]
   index = Index(documents)
   query = index.query(Feature { name: "1.1", owner: 0, wording, synonyms })
-  index.suggest(query, documents, 0).map(each => each.passage)
+  index.suggest([query], documents, 0)[0].map(each => each.passage)
 }
 
 expect terms("The Sulphates, thickened with 5 crèmes").map(term => term.text)
@@ -93,6 +93,6 @@ test "wherever they stand, the five best passages by words and ranges are sugges
     .filter(each => each.score >= 25)
     .map(each => Match { ..each, score: each.score + worths[each.passage] })
     .sorted_by(each => -each.score)
-  expect index.suggest(query, documents, 0)
+  expect index.suggest([query], documents, 0)[0]
     == all.first_items(5).filter(each => 2 * each.score >= all[0].score)
 }

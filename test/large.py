@@ -19,13 +19,13 @@ def amount():
     return f"{low} to {low + random.randint(1, 30)} wt% sodium {random.choice(CHEMICALS)}"
 
 
-def make_case(name, documents):
+def make_case(name, documents, feature=amount):
     """Has 100 claims in one chain, with 300 features."""
     Path(name, "documents").mkdir(parents=True)
     with open(f"{name}/claims.txt", "w") as claims:
         for number in range(1, 101):
             claims.write(f"Claim {number}" + (f" depends on {number - 1}\n" if number > 1 else "\n"))
-            claims.writelines(f"- {amount()}\n" for _ in range(3))
+            claims.writelines(f"- {feature()}\n" for _ in range(3))
     for number, text in enumerate(documents):
         Path(name, "documents", f"{number:02}.txt").write_text(text)
 
@@ -61,6 +61,22 @@ work_through("many", 60)
 # A table that lost its layout: 300 KB with no end to a sentence or a paragraph.
 make_case("unbroken", [" ".join(amount() for _ in range(9000))])
 work_through("unbroken", 6)
+
+
+def broad_paragraph(number):
+    return f"[{number:04}] " + " ".join(
+        f"The blend may also have {random.uniform(1, 9):.2f} to {random.uniform(20, 40):.2f} wt% glycerol."
+        for _ in range(8))
+
+
+# The most that there can be to compare: every passage has every feature's words, and only the last
+# has a contained amount.
+example = "\n[0700] The example has 12 wt% glycerol."
+make_case("alike", ["\n".join(map(broad_paragraph, range(700))) + example for _ in range(30)],
+          lambda: f"{random.uniform(10, 11):.3f} to {random.uniform(13, 19):.3f} wt% glycerol")
+program = Program("alike")
+timed("alike: start", lambda: program.press("", "The example has"))
+program.quit()
 
 
 def choose_everywhere(name):
