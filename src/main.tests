@@ -3,7 +3,7 @@ import json { Json }
 import tasks
 import extra/tui
 import server/scenarios {
-  HostProcess, becomes_true, read_file, run_command, start_command, write_file,
+  HostProcess, becomes_true, main_host, read_file, run_command, start_command, write_file,
 }
 import ./samples
 import ./verdicts_file
@@ -714,5 +714,49 @@ test "the passages with ranges are asked about first, after any number of mentio
     }
 
     expect screen(program).contains("0 questions waiting")
+  })
+}
+
+fn with_three_parts(scene: fn()) {
+  claims = "Claim 1\n- a gel\nClaim 2\n- a pump\nClaim 3\n- a valve"
+  with_files(claims, [["A gel.", "A pump.", "A valve."]], scene)
+}
+
+fn remove_verdicts() {
+  main_host().edit_disk((edit disk) => { _ = disk.files.swap_remove("case/verdicts.json") })
+}
+
+test "verdicts that are copied in during a sitting are left alone, and so is the chart"
+    with scenarios {
+  with_three_parts(() => {
+    first = start("A gel.")
+    press(first, "yyy", "3 of 3 claims")
+    quit(first)
+    (saved, chart) = (read_file("case/verdicts.json") else "", read_file("case/chart.md"))
+    remove_verdicts()
+
+    second = start("0 of 3 claims")
+    write_file("case/verdicts.json", saved)
+    press(second, "n", "Not saved: verdicts.json has changed. Quit and reopen the case.")
+    press(second, "w", "The chart isn't written: verdicts.json has changed.")
+    send(second, [each("q", "\x03")])
+    expect second.wait_for_exit(1s) == 1
+    expect second.terminal_output().contains("claimchart: The chart isn't written")
+    expect (read_file("case/verdicts.json"), read_file("case/chart.md")) == (some(saved), chart)
+    _ = start("3 of 3 claims fully covered")
+  })
+}
+
+test "verdicts are still saved if their file has gone, or is an identical copy" with scenarios {
+  with_three_parts(() => {
+    program = start("A gel.")
+    press(program, "y", "1 of 3 claims")
+    saved = read_file("case/verdicts.json") else ""
+    remove_verdicts()
+    expect read_file("case/verdicts.json") is none
+    if each(false, true) { write_file("case/verdicts.json", saved) }
+    press(program, "y", "2 of 3 claims")
+    expect saved_verdicts() == "a gel: discloses, a pump: discloses"
+    quit(program)
   })
 }

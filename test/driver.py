@@ -82,8 +82,8 @@ class Program:
         path = Path(self.folder, "verdicts.json")
         return len(json.loads(path.read_text())["verdicts"]) if path.exists() else 0
 
-    def quit(self, keys="q"):
+    def quit(self, keys="q", exit_code=0):
         os.write(self.keyboard, keys.encode())
         while self.read():
             pass
-        assert self.process.wait() == 0
+        assert self.process.wait() == exit_code
