@@ -520,3 +520,60 @@ test "whatever she presses, a yes saves just the choice that's marked on the scr
     }
   }
 }
+
+// What she does, and what something else may do to verdicts.json meanwhile.
+table Event | keys: Str {
+  yes       | "y"
+  no        | "n"
+  withdraw  | "b\rx"
+  undo      | "u"
+  write     | "w"
+  removed   | ""
+  recopied  | ""
+  replaced  | ""
+  edited    | ""
+}
+
+fn on_disk(name: Str) -> List<u8>? { Fs.files.get(name).map(bytes => copy bytes) }
+
+test "no key changes a file once verdicts.json holds something else, and each works otherwise" (
+  events: [Event; 10],
+) {
+  var desk = Desk(), ours: List<u8>? = none
+  theirs = `{"verdicts": [{"claim": "3", "feature": "menthol", "document": "baker.txt", `
+    + `"passage": "Peppermint oil cools the skin.", "verdict": "discloses"}]}`
+  for event in events {
+    match event {
+      :removed => _ = Fs.files.swap_remove("verdicts.json")
+      :recopied => if ours is some(bytes) { Fs.files["verdicts.json"] = bytes }
+      :replaced => Fs.files["verdicts.json"] = copy theirs.bytes
+      // This keeps the file's size.
+      :edited => if ours is some(bytes) {
+        Fs.files["verdicts.json"] = bytes.replace("baker", "BAKER")
+      }
+      else => {}
+    }
+
+    (file, chart) = (on_disk("verdicts.json"), on_disk("chart.md"))
+    before = desk.app.review.verdicts.list()
+    is_asked = desk.app.review.asked() is not none
+    if event == :withdraw and not is_asked { continue }
+
+    screen = desk.press(event.keys)
+    after = desk.app.review.verdicts.list()
+    if file is not none and file != ours {
+      expect (on_disk("verdicts.json"), on_disk("chart.md"), after) == (file, chart, before)
+      if event == :write or (event is :yes | :no and is_asked) {
+        expect screen.contains("verdicts.json has changed")
+      }
+    } else if not event.keys.is_empty() {
+      expect not screen.contains("has changed")
+      if event == :write { expect screen.contains("Wrote chart.md") }
+      if after != before {
+        expect folder.load_verdicts(".", desk.app.review.case).verdicts.list() == after
+      }
+
+      if on_disk("verdicts.json") != file { ours = on_disk("verdicts.json") }
+    }
+  }
+}
