@@ -26,6 +26,7 @@ The reviews' questions are in REVIEWS.md, under "For the owner to decide". There
 16. A withdrawn claim has no finding but "Withdrawn".
 17. When I remove the mark, the claim has all my earlier verdicts and choices again.
 18. A passage's place in its document never stops its ranges from counting toward suggesting it.
+19. A save never erases verdicts that were put in the file earlier in the sitting.
 
 ## Other rules
 ### Claims and documents
@@ -148,7 +149,10 @@ The reviews' questions are in REVIEWS.md, under "For the owner to decide". There
   It stays in verdicts.json, and counts again if the wording comes back. The chart lists it, except as
   "Withdrawn claims" says.
 - A verdict that can't be saved is refused, and a damaged verdicts.json stops the program untouched.
-- Only one copy of the program can have a case open.
+- Only one copy of the program can have a case open. If its folder is replaced, a second can open the new
+  one, and once either has saved, the other's verdicts are refused.
+- A changed verdicts.json is noticed by its bytes, at each save. If it changes back or goes missing, saving
+  works again. The chart isn't written while verdicts.json can't be read, either.
 - chart.md is overwritten, so keep edits in a copy. After a kill it's out of date until the next sitting
   ends.
 - The exit code is 0 after `q`, 130 after Ctrl-C, 2 for a wrong command line, and 1 if the case can't

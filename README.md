@@ -26,6 +26,11 @@ Its one argument is a case's folder:
 | verdicts.json | Saved at each verdict. The next sitting carries on from it |
 | chart.md | The chart, written on `w` and on leaving |
 
+If something else changes verdicts.json during a sitting, as a restore or file syncing may, every verdict,
+withdrawal and undo is refused, and chart.md isn't written. Quit, which exits with 1, and reopen the case.
+If the file has only gone missing, the next verdict saves them all again. A change that another program makes
+in the very instant of a save can still be lost.
+
     # A line that begins with # is a comment, and an indented line continues a feature.
     Claim 1
     - an aqueous shampoo composition
@@ -243,8 +248,9 @@ can't be read. So is that an ordinary range gets a bar at all, and which numbers
 - `y`, `p`, `n` and `x` change a verdict or its choices only after a wait of a fifth of a second for that
   very question. The rest is only tested: the wait begins once the start of the passage is on the screen, it
   begins again after a dropped key or another screen, and a key in good time counts.
-- The program accepts a changed verdict only after saving it has succeeded. Each save replaces all of
-  verdicts.json, so anything else that's put in that file during a sitting is lost.
+- The program accepts a changed verdict only after saving it has succeeded.
+- It saves verdicts, or the chart, only after finding that verdicts.json is missing or holds just what this
+  sitting last read or saved. That it does save then, and what it says otherwise, are only tested.
 - If verdicts.json is as the program wrote it and the case is unchanged, the next sitting begins with
   exactly the verdicts and choices that were saved.
 - After an edit, a saved verdict counts exactly when the case still has a feature and a passage with the
@@ -261,5 +267,5 @@ asked, and how it's laid out. The suggestions, the chart, the overview, the grad
 each compared with a plain model. test/large.py runs 100 claims against 30 documents of about 100 pages each, which
 open in about 3 seconds, and then again with 9,000 choices, with 99 claims withdrawn, and with every
 passage naming every feature's ingredient.
-test/number_runs.py times documents with 40,000 numbers in a row, and test/stalled.py presses keys while
-the terminal takes no output.
+test/number_runs.py times documents with 40,000 numbers in a row, test/stalled.py presses keys while
+the terminal takes no output, and test/replaced.py replaces a case's folder under an open window.

@@ -25,6 +25,7 @@ pub type App {
   path: Path,
   pub readonly review: Review,
   unmatched: Frozen<List<Record>>,
+  known: folder.Known,
   pub readonly notice: Notice,
   pub screen: Screen = :question,
   pub cursor: Cursor = Cursor {},
@@ -36,6 +37,8 @@ pub type App {
   claim every method except [answer, undo, commit] {
     identical(@review.verdicts, old @review.verdicts)
   }
+  // Only a save changes what verdicts.json is taken to hold.
+  claim every method except [answer, undo, commit] { identical(@known, old @known) }
   // No other command makes a choice.
   claim every method except [rely_on, commit] {
     @review.draft is none or @review.draft == old @review.draft
@@ -47,8 +50,14 @@ pub type App {
     identical(@unmatched, old @unmatched) and identical(@path, old @path)
   }
 
-pub fn App.new(take path: Path, take review: Review, take unmatched: List<Record>) -> App {
+pub fn App.new(
+  take path: Path,
+  take review: Review,
+  take unmatched: List<Record>,
+  take known: folder.Known,
+) -> App {
   claim identical(result.review, old review) and result.unmatched[..] == old unmatched[..]
+  claim identical(result.known, old known)
 
   var notice = Notice {}
   uncounted = verdicts_file.worth_a_warning(review.case, unmatched)
@@ -60,7 +69,7 @@ pub fn App.new(take path: Path, take review: Review, take unmatched: List<Record
     }
   }
 
-  App { path, review, unmatched: Frozen.of(unmatched), notice }
+  App { path, review, unmatched: Frozen.of(unmatched), known, notice }
 }
 
 // No verdict key counts until `mark_drawn` is next called, and then `time_to_see` has passed.
@@ -151,12 +160,17 @@ pub fn App.undo(edit self) {
 fn App.commit(edit self, take next: Review, success: Str) {
   claim identical(@review, old @review) or identical(@review, old next)
   claim identical(@review, old @review)
-    or any folder.save_verdicts(path, saved, set_aside) returned _ {
+    or any folder.save_verdicts(path, saved, set_aside, _) returned _ {
       path == @path and identical(@review, saved) and set_aside == @unmatched[..]
     }
 
-  folder.save_verdicts(@path, next, @unmatched) catch trouble {
-    @notice = Notice { text: "Not saved, so try again: {trouble.message}", is_warning: true }
+  folder.save_verdicts(@path, next, @unmatched, edit @known) catch e {
+    text = match e {
+      folder.Changed(_) => "Not saved: {folder.advice_on_change}"
+      folder.Trouble(trouble) => "Not saved, so try again: {trouble.message}"
+    }
+
+    @notice = Notice { text, is_warning: true }
     return
   }
 
@@ -164,7 +178,7 @@ fn App.commit(edit self, take next: Review, success: Str) {
   @notice = Notice { text: success }
 }
 
-pub fn App.save_chart(self) { folder.save_chart(@path, @review, @unmatched) }
+pub fn App.save_chart(self) { folder.save_chart(@path, @review, @unmatched, @known) }
 
 // Saves the chart in the middle of a sitting.
 pub fn App.write_chart(edit self) {

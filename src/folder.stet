@@ -1,4 +1,5 @@
 // The files in a case's folder. No other module touches the disk.
+import file_changes { Snapshot }
 import io
 import json
 import ./case { Case }
@@ -12,7 +13,7 @@ import ./verdicts_file { Loaded, Record }
 
 pub data Trouble { message: Text }
 
-// Each run saves all the verdicts that it knows of, so a second one would erase the first one's.
+// Each run saves all the verdicts that it knows of, so two couldn't both save.
 pub fn lock(folder: Path) -> io.Lock {
   io.lock("{folder}/", 0s) catch e {
     if e.reason is :busy {
@@ -25,25 +26,39 @@ pub fn lock(folder: Path) -> io.Lock {
 
 fn verdicts_path(folder: Path) -> Path { "{folder}/verdicts.json" }
 
-pub fn load_verdicts(folder: Path, case: Case) -> Loaded {
+// What verdicts.json held when this sitting last read or saved it, or none if it has been missing.
+pub data Known { bytes: Frozen<List<u8>>? = none }
+
+// Replacing a file with these contents erases nothing that this sitting hasn't seen.
+spec fn Known.covers(self, contents: List<u8>?) -> Bool {
+  if contents is some(found) { @bytes is some(ours) and ours[..] == found[..] }
+}
+
+pub fn load_verdicts(folder: Path, case: Case) -> (Loaded, Known) {
   // It starts with no verdicts only if there's no file.
   claim if succeeds {
     (io.read failed io.Error { reason: :missing, .. }) or any io.read(path, _) returned bytes {
-      path == verdicts_path(folder) and identical(result, verdicts_file.decode(case, bytes))
+      path == verdicts_path(folder)
+        and identical(result.0, verdicts_file.decode(case, bytes))
+        and result.1.covers(bytes)
     }
   }
 
   claim if succeeds and io.read failed _ {
-    result.unmatched.is_empty()
-      and every question: Question { result.verdicts.get(question) is none }
+    result.0.unmatched.is_empty()
+      and result.1.bytes is none
+      and every question: Question { result.0.verdicts.get(question) is none }
   }
 
   bytes = io.read(verdicts_path(folder)) catch e {
-    if e.reason is :missing { return Loaded { verdicts: Verdicts.new(), unmatched: [] } }
+    if e.reason is :missing {
+      return (Loaded { verdicts: Verdicts.new(), unmatched: [] }, Known {})
+    }
+
     fail Trouble { message: e.unquoted() }
   }
 
-  verdicts_file.decode(case, bytes) catch e {
+  loaded = verdicts_file.decode(case, bytes) catch e {
     reason = match e {
       json.Error(problem) => "{problem}"
       verdicts_file.Repeated(second) => "verdict {second.position} repeats an earlier question"
@@ -51,29 +66,82 @@ pub fn load_verdicts(folder: Path, case: Case) -> Loaded {
 
     fail Trouble { message: "verdicts.json is damaged: {reason}" }
   }
+
+  (loaded, Known { bytes: Frozen.of(bytes) })
 }
 
-pub fn save_verdicts(folder: Path, review: Review, unmatched: [Record]) {
+// Something else has put other contents in verdicts.json.
+pub data Changed {}
+
+pub const advice_on_change = "verdicts.json has changed. Quit and reopen the case."
+
+fn read_unchanged(folder: Path, known: Known) -> Snapshot {
   claim if succeeds {
-    any io.save(path, bytes, is_durable) returned _ {
+    known.covers(result.bytes) and any file_changes.snapshot(path, _) returned found {
+      path == verdicts_path(folder) and identical(result, found)
+    }
+  }
+
+  found = file_changes.snapshot(verdicts_path(folder)) catch e {
+    fail Trouble { message: e.unquoted() }
+  }
+
+  bytes = found.bytes else return found
+  if known.bytes is some(ours) and ours[..] == bytes[..] { found } else { fail Changed {} }
+}
+
+pub fn save_verdicts(folder: Path, review: Review, unmatched: [Record], edit known: Known) {
+  claim if succeeds {
+    any Snapshot.replace_if_unchanged(_, path, bytes, _) returned _ {
       path == verdicts_path(folder)
-        and is_durable
         and bytes == verdicts_file.encode(review.case, review.verdicts, unmatched).bytes
     }
   }
 
+  // It never writes over contents that the sitting hasn't read or saved.
+  claim never uses files except [files.read, Snapshot.replace_if_unchanged]
+  claim before Snapshot.replace_if_unchanged(replaced, _, _, _) {
+    (old known).covers(replaced.bytes)
+  }
+
+  claim identical(known, old known)
+    or (known.bytes is some(saved)
+      and saved[..] == verdicts_file.encode(review.case, review.verdicts, unmatched).bytes)
+
   text = verdicts_file.encode(review.case, review.verdicts, unmatched)
-  io.save(verdicts_path(folder), text) catch e { fail Trouble { message: e.unquoted() } }
+  saved = Known { bytes: Frozen.of(copy text.bytes) }
+  read_unchanged(folder, known)
+      .replace_if_unchanged(verdicts_path(folder), text) catch io.Error(e) {
+    // A save can fail after its file is in place, and the next try mustn't take that for another's.
+    if (io.read(verdicts_path(folder)) catch _ { [] }) == text.bytes { known = saved }
+    fail Trouble { message: e.unquoted() }
+  }
+
+  known = saved
 }
 
-pub fn save_chart(folder: Path, review: Review, unmatched: [Record]) {
+pub fn save_chart(folder: Path, review: Review, unmatched: [Record], known: Known) {
   claim if succeeds {
     any io.save(_, bytes, _) returned _ {
       bytes == chart.markdown(review.case, review.verdicts, unmatched).bytes
     }
   }
 
+  // A chart of this sitting's verdicts would leave out those that came with another file.
+  claim before io.save(_, _, _) {
+    any read_unchanged(_, checked) returned _ { identical(checked, known) }
+  }
+
   text = chart.markdown(review.case, review.verdicts, unmatched)
+  _ = read_unchanged(folder, known) catch e {
+    reason = match e {
+      Changed(_) => Text(advice_on_change)
+      Trouble(trouble) => trouble.message
+    }
+
+    fail Trouble { message: "The chart isn't written: {reason}" }
+  }
+
   io.save("{folder}/chart.md", text) catch e {
     fail Trouble { message: "the verdicts are saved, but the chart isn't: {e.unquoted()}" }
   }

@@ -52,18 +52,19 @@ fn run_on_screen(edit app: App) -> ui.Ending {
 fn run(path: Path) -> ui.Ending {
   // A sitting begins with just what was loaded, and that's read only once the case is locked.
   claim before folder.load_verdicts(_, _) { folder.lock returned _ }
-  claim before App.new(_, review, unmatched) {
+  claim before App.new(_, review, unmatched, known) {
     any folder.load_verdicts(_, read_for) returned saved {
       identical(review.case, read_for)
-        and identical(review.verdicts, saved.verdicts)
-        and unmatched == saved.unmatched
+        and identical(review.verdicts, saved.0.verdicts)
+        and unmatched == saved.0.unmatched
+        and identical(known, saved.1)
     }
   }
 
   case = folder.load_case(path)
   _lock = folder.lock(path)
-  loaded = folder.load_verdicts(path, case)
-  var app = App(path, Review(case, loaded.verdicts), loaded.unmatched)
+  (loaded, known) = folder.load_verdicts(path, case)
+  var app = App(path, Review(case, loaded.verdicts), loaded.unmatched, known)
   ending = run_on_screen(edit app) catch e {
     fail folder.Trouble { message: "can't use the terminal: {e}" }
   }

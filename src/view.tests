@@ -10,7 +10,10 @@ with Fs, Disk, FileInfo, FileControl = FakeDisk.new()
 type Desk { app: App, session: ui.Session }
 
 fn Desk.new(size: (Int, Int) = (80, 24), take case: Case = samples.gel_case()) -> Desk {
-  var desk = Desk { app: App(".", Review(case, Verdicts.new()), []), session: ui.Session.new(size) }
+  var desk = Desk {
+    app: App(".", Review(case, Verdicts.new()), [], folder.Known {}),
+    session: ui.Session.new(size),
+  }
 
   _ = desk.press("")
   desk
@@ -275,7 +278,7 @@ test "whatever she presses, only a verdict key gives a verdict, on the passage t
       ])
     }
 
-    expect folder.load_verdicts(".", desk.app.review.case).verdicts.list() == after.list()
+    expect folder.load_verdicts(".", desk.app.review.case).0.verdicts.list() == after.list()
   }
 }
 
@@ -380,7 +383,7 @@ fn desk_for(feature: Str, passage: Str) -> Desk {
 
 // The words of the choices that are saved for the first passage.
 fn Desk.saved_choices(self) -> Text {
-  loaded = folder.load_verdicts(".", @app.review.case)
+  loaded = folder.load_verdicts(".", @app.review.case).0
   choices = loaded.verdicts.choices(Question { feature: 0, document: 0, passage: 0 })
   choices.map(choice => choice.words).join("; ")
 }
@@ -509,7 +512,7 @@ test "whatever she presses, a yes saves just the choice that's marked on the scr
       expect after.choices(question).all(choice => shown.contains("relied on: {choice.words}"))
     }
 
-    loaded = folder.load_verdicts(".", desk.app.review.case).verdicts
+    loaded = folder.load_verdicts(".", desk.app.review.case).0.verdicts
     for (question, _) in after.list() {
       choices = after.choices(question)
       expect choices == loaded.choices(question)
@@ -570,7 +573,7 @@ test "no key changes a file once verdicts.json holds something else, and each wo
       expect not screen.contains("has changed")
       if event == :write { expect screen.contains("Wrote chart.md") }
       if after != before {
-        expect folder.load_verdicts(".", desk.app.review.case).verdicts.list() == after
+        expect folder.load_verdicts(".", desk.app.review.case).0.verdicts.list() == after
       }
 
       if on_disk("verdicts.json") != file { ours = on_disk("verdicts.json") }
