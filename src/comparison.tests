@@ -307,3 +307,17 @@ test "\"or more\" needn't be about the amount before it" {
     == "broader, inside"
   expect bars(claimed, "The gel has 10 wt% glycerol and one or more dyes.") == "point inside"
 }
+
+test "limits on two labeled components aren't one range" {
+  claimed = "8 to 14 wt% of component (a)"
+  passage = "The blend has at least 10 wt% of component (_) and at most 12 wt% of component (#)."
+  (first, second) = each(("a", "b"), ("1", "2"))
+  expect bars(claimed, passage.replace("_", first).replace("#", second)) == "overlaps, overlaps"
+
+  for whole in [
+    passage.replace("_", first).replace("#", first),
+    "The blend has at least 10 wt% and at most 12 wt% of component (a).",
+  ] {
+    expect bars(claimed, whole) == "inside" and bars("10 to 12 wt%", whole) == "same"
+  }
+}

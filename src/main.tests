@@ -760,3 +760,13 @@ test "verdicts are still saved if their file has gone, or is an identical copy" 
     quit(program)
   })
 }
+
+test "a feature with a limit on each of two ingredients has two claimed ranges" with scenarios {
+  claims = "Claim 1\n- at least 10 wt% silicon and at most 12 wt% silicon carbide"
+  with_files(claims, [["It has 11 wt% silicon and 40 wt% silicon carbide."]], () => {
+    program = start("It has 11 wt%")
+    press(program, "r", "Range 1 of 2")
+    send(program, ["{down}\r{down}{down}\r", "y"])
+    expect is_graded(program, ["outside: 1.1"])
+  })
+}
