@@ -301,6 +301,11 @@ test "\"or more\" is a limit before any ingredient" {
   expect bars("10 wt% {rest}", "The film has 20 wt% poly(vinyl alcohol).") == "point inside"
 }
 
+test "\"or higher\" after an ingredient is a limit, though the sentence goes on" {
+  rest = each("or higher relative to the total weight", "or lower depending on the use")
+  expect bars("8 to 14 wt% glycerol", "The gel has 10 wt% glycerol {rest}.") == "overlaps"
+}
+
 test "\"or more\" needn't be about the amount before it" {
   claimed = "8 to 14 wt% glycerol"
   expect bars(claimed, "The gel has 5 to 20 wt% or more preferably 10 to 12 wt% glycerol.")

@@ -141,6 +141,10 @@ fn begins_noun(text: Tokens, at: Int) -> Bool {
   is_name(text, at) or text.word(at) is "a" | "an" | "the"
 }
 
+fn begins_name(text: Tokens, at: Int) -> Bool {
+  begins_noun(text, at) and not trailing_words.has(text.word(at))
+}
+
 // Reads the rest of "12% or less" or "12% glycerol or less", but not of "12% ethanol or lower
 // alcohols" or "12% glycerol at room temperature or below".
 fn Limit.read_side(edit self, text: Tokens) {
@@ -154,7 +158,7 @@ fn Limit.read_side(edit self, text: Tokens) {
 
     (side, next) = read_suffix(text, aside.next, self) else continue
     if aside.words > 0 or aside.has_comma {
-      if not text.word(aside.next) is "or" | "and" or begins_noun(text, next) { return }
+      if not text.word(aside.next) is "or" | "and" or begins_name(text, next) { return }
       @name_start = @next
     }
 

@@ -141,8 +141,7 @@ fn Suffix.may_be_about(self, text: Tokens, reading: Reading, later: Reading?) ->
   if word is "more" | "less" and preference_adverbs.has(text.word(next)) {
     has_comma = text.word(@start - 1) == "," or text.word(@start + 1) == ","
     names_alternative = (has_comma or not is_adjacent)
-      and begins_noun(text, next + 1)
-      and not trailing_words.has(text.word(next + 1))
+      and begins_name(text, next + 1)
       and not text.word(next + 1).ends_with("ed")
     return not names_alternative
       and not (later is some(other) and @brings_in(text, reading, other, has_comma or not is_or))
@@ -158,7 +157,7 @@ fn Suffix.may_be_about(self, text: Tokens, reading: Reading, later: Reading?) ->
 
   // "And more water" and "and above the melting point" are about other things.
   if is_preposition { return not determiners.has(text.word(next)) }
-  not begins_noun(text, next) or trailing_words.has(text.word(next))
+  not begins_name(text, next)
 }
 
 fn is_standard(word: Str) -> Bool {
