@@ -27,6 +27,7 @@ The reviews' questions are in REVIEWS.md, under "For the owner to decide". There
 17. When I remove the mark, the claim has all my earlier verdicts and choices again.
 18. A passage's place in its document never stops its ranges from counting toward suggesting it.
 19. A save never erases verdicts that were put in the file earlier in the sitting.
+20. Limits on two differently named ingredients never make one range.
 
 ## Other rules
 ### Claims and documents
@@ -115,6 +116,11 @@ The reviews' questions are in REVIEWS.md, under "For the owner to decide". There
   12%", which may be one.
 - A limit isn't drawn alone if its sentence gives the same thing another end that can't be read with
   it, as in "at least 5%, preferably at least 8%, and preferably at most 20%".
+- An ingredient's name includes its label, whose capitals count, so (a) isn't (A). Two limits each get a bar if
+  the names plainly differ, as "silicon" and "silicon carbide" do. They get none if the names may or may not be
+  the same, as with "carbon" and "carbon black", or if the ends of one "from" or "between" are named differently.
+- A name before the first limit counts too, so "a solids content of at least 10% and less than 12% of water" isn't
+  drawn. After such a name, "12% of the gel" is taken to say what it's a share of.
 - A clause ends at a full stop or a semicolon, or at a comma or a conjunction that brings a new subject.
 - Brackets that restate a value or a range in another unit get no bar. Nor does a number in an aside
   between a range's ends. A single value's restatement keeps its bar if the units can't be compared.

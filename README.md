@@ -131,6 +131,8 @@ bar. It can still miss:
   the 12 in "at most 20 wt%, preferably 12 wt%", which is drawn as a point.
 - The other end of a range, if that's in another sentence or passage, or calls the ingredient by
   another name. Each end is then drawn by itself, as a limit or a point.
+- Two ingredients that are told apart only further off, or where the second could be the whole, as in "silicon is
+  at least 10 wt% and at most 12 wt% of the binder". Their limits are drawn as one range.
 - Words further off that change what a number means, as in "outside 5 to 10%", "20 °C above the melting
   point" or "5 g of salt per litre". Each is drawn as if it stood alone.
 
@@ -229,7 +231,8 @@ and "inherited by".
 
 The rest of rules 8 and 9 in NOTES.md is only tested: the lists of words, a mark that reaches past a
 comma or another number, asides, inequalities, choices of ends, denials, excluded ends, and ends that
-can't be read. So is that an ordinary range gets a bar at all, and which numbers are a pH.
+can't be read. So is that an ordinary range gets a bar at all, that limits on two ingredients aren't
+joined, and which numbers are a pH.
 
 **The queue**
 - Among the questions that you haven't skipped, one that could complete a claim comes before one that

@@ -6,6 +6,7 @@ part quantities_clauses
 part quantities_exclusions
 part quantities_halves
 part quantities_inequalities
+part quantities_ingredients
 part quantities_joins
 part quantities_limits
 part quantities_meaning
@@ -15,7 +16,7 @@ part quantities_suffixes
 import ./fraction { Fraction, is_below, product_of, sum_of }
 import ./prose
 import ./ranges { End, Range }
-import ./tokens { Tokens }
+import ./tokens { Token, Tokens }
 import ./units { Measure, Unit }
 
 // `start` and `end` are the byte offsets of its wording. The range is in the measure's base unit.
@@ -212,7 +213,7 @@ fn read_ends(text: Tokens, at: Int) -> Phrase? {
 
   read_inequality(text, first)
     else read_joined(text, at, first, takes_unit)
-    else read_two_sided(text, first)
+    else read_two_sided(text, at, first)
     else read_list(text, first)
     else Phrase { first, next: first.next }
 }
@@ -343,6 +344,7 @@ fn join_ends(
       and second.side != :lower
       and first.goes_with(second)
       and not reads_two_ways(text, first, aside.next, second)
+      and not may_be_on_two_things(text, first, aside.next, second)
       and not leaves_end_out,
     has_restatement: aside.has_restatement,
   }
@@ -396,7 +398,7 @@ fn read_list(text: Tokens, first: Limit) -> Phrase? {
 }
 
 // Reads the rest of "at least 5% but less than 10%".
-fn read_two_sided(text: Tokens, first: Limit) -> Phrase? {
+fn read_two_sided(text: Tokens, start: Int, first: Limit) -> Phrase? {
   claim if result is some(phrase) { not phrase.is_value() }
 
   if first.side == :exact { return none }
@@ -413,7 +415,11 @@ fn read_two_sided(text: Tokens, first: Limit) -> Phrase? {
     }
 
     second = other else continue
-    if second.side != first.side.opposite or names_differ(text, first, second) { return none }
+    if second.side != first.side.opposite
+        or may_be_on_two_things(text, first, aside.next, second)
+        or follows_other_ingredient(text, start, second) {
+      return none
+    }
 
     (low, high) = if first.side == :lower { (first, second) } else { (second, first) }
     both = Phrase {

@@ -965,10 +965,11 @@ const lookalikes: List<List<Str>> = [
   ["PEG", "PEG 400", "PEG-40", "PEG (Mw 200)", "PEG (Mw 600)"],
   ["silica", "silica (10 nm)", "silica (500 nm)", "silica gel", "silica + alumina"],
   ["a polymer", "another polymer", "a further polymer", "a second polymer"],
+  ["resin", "resin composition", "mixture (a)", "mixture (b)"],
   ["a resin having acid groups", "a resin having amine groups", "a resin"],
   ["said resin", "said filler", "at least one oil", "one or more salts"],
   ["Co", "CO", "In", "As", "Be"],
-  ["glycerol", "2-propanol", "1,3-butanediol", "C12 alcohol"],
+  ["glycerol", "2-propanol", "1,3-butanediol", "C18 alcohol"],
   ["ethylene propylene copolymer", "propylene ethylene copolymer", "poly(ethylene glycol)"],
 ]
 
@@ -1004,7 +1005,13 @@ test "limits on two differently named ingredients never make one range" {
 }
 
 test "an ingredient that's named before its limit counts too" {
-  opening = each("a solids content of", "silicon at", "silicon in an amount of", "Si:")
+  opening = each(
+    "a solids content of",
+    "silicon at",
+    "silicon in an amount of",
+    "Si:",
+    "a content of component (a) of",
+  )
   expect not is_joined("It has {opening} at least 10 wt% and less than 12 wt% of water.")
   for ending in ["", " of the gel", " of the total weight", " relative to the gel", " in water"] {
     expect read("It has {opening} at least 10 wt% and at most 12 wt%{ending}.")

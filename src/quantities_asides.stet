@@ -121,7 +121,7 @@ fn name_at(text: Tokens, start: Int) -> List<Text> {
     word = text.word(at)
     if is_name(text, at) or continues_name(text, at) or text.all[at].text == "A" {
       if not generic_words.has(word) { name.push(word) }
-    } else if not word is "of" | "the" | "a" | "an" | "(" | ")" {
+    } else if not word is "of" | "the" | "said" | "a" | "an" | "(" | ")" {
       break
     }
   }

@@ -108,7 +108,13 @@ fn Reading.is_closed_at(self, theirs: Limit, other: Reading) -> Bool {
 fn Reading.unit(self) -> Unit { @phrase.unit() else Unit { measure: @subject else :bare } }
 
 // What a number is about: the words that name it before and after, as far as they can be told.
-type Topic { sentence: Int, measure: Measure, before: List<Text>, after: List<Text> }
+type Topic {
+  sentence: Int,
+  measure: Measure,
+  before: List<Text>,
+  after: List<Text>,
+  ingredient: List<Text>,
+}
 
 fn Topic.is_like(self, other: Topic) -> Bool {
   @sentence == other.sentence and units.can_compare(@measure, other.measure)
@@ -118,6 +124,7 @@ fn Topic.agrees_with(self, other: Topic) -> Bool {
   @sentence == other.sentence
     and units.may_be_alike(@measure, other.measure)
     and not differ(@before + @after, other.before + other.after)
+    and not are_variants(@ingredient, other.ingredient)
 }
 
 fn find_topics(text: Tokens, readings: [Reading]) -> List<Topic> {
@@ -137,6 +144,7 @@ fn find_topics(text: Tokens, readings: [Reading]) -> List<Topic> {
       measure: reading.unit().measure,
       before: subject_words(text, start, reading.start, is_first),
       after: name_at(text, reading.phrase.first.name_start else reading.phrase.next),
+      ingredient: reading.phrase.first.ingredient(text, text.all.size).name,
     }
 
     // A number with no subject of its own is about the same thing as the last one of its kind.
