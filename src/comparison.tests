@@ -326,3 +326,17 @@ test "limits on two labeled components aren't one range" {
     expect bars(claimed, whole) == "inside" and bars("10 to 12 wt%", whole) == "same"
   }
 }
+
+test "an amount isn't compared with a range in a unit that only begins or looks the same" {
+  (claimed, disclosed) = each(
+    ("1 to 10 MΩ", "5 mΩ"),
+    ("1 to 10 Mrad", "5 mrad"),
+    ("40 to 60 Shore A", "50 Shore D"),
+    ("60 to 90 degree Celsius", "70 degree Fahrenheit"),
+    ("1 to 10 atomic % boron", "5 atomic ppm boron"),
+    ("200 to 400 square meters per gram", "300 square centimeters per gram"),
+  )
+  expect bars(claimed, "It has {disclosed}.") == ""
+}
+
+expect bars("1 to 10 MΩ", "It has 5 MΩ.") == "point inside"

@@ -770,3 +770,14 @@ test "a feature with a limit on each of two ingredients has two claimed ranges" 
     expect is_graded(program, ["outside: 1.1"])
   })
 }
+
+test "the chart quotes the whole of a unit" with scenarios {
+  claims = "Claim 1\n- a hardness of 40 to 60 Shore A"
+  with_files(claims, [["The hardness is 50 Shore A after curing."]], () => {
+    program = start("The hardness is")
+    confirm_with(program, [1])
+    expect is_graded(program, ["within"])
+    expect listed_ranges(program)
+      == ["50 Shore A after curing” is contained in the claimed 40 to 60 Shore A — relied on"]
+  })
+}
