@@ -340,3 +340,103 @@ test "an amount isn't compared with a range in a unit that only begins or looks 
 }
 
 expect bars("1 to 10 MΩ", "It has 5 MΩ.") == "point inside"
+
+// No two units in a row are the same size, or else they measure different things.
+const different_units: List<List<Str>> = [
+  ["Shore A", "Shore D", "Shore OO", "Shore 00", "Shore", "Shore hardness C"],
+  ["Shore-A", "Shore-D", "Shore (B)", "Shore (C)"],
+  ["Rockwell B", "Rockwell C", "Asker C", "Asker F"],
+  ["Saybolt Universal seconds", "Saybolt Furol seconds"],
+  ["degree Celsius", "degree Fahrenheit", "degrees Brix", "degrees Baumé", "degrees", "deg. Plato"],
+  ["° Brix", "° API", "°Bé", "°dH", "degree F", "degree C"],
+  ["atomic %", "atomic ppm", "atomic ppb", "atomic mass units"],
+  ["at%", "at. ppm", "dry wt%", "dry vol%", "% by area", "% by number", "wt%"],
+  ["square meters", "square centimeters", "square feet", "sq. m", "sq. cm", "cubic feet"],
+  ["square meters per gram", "square meters per kilogram", "cubic meters per gram"],
+  ["g per square meter", "g per square foot", "g per cubic meter", "g/sq ft", "g/sq m"],
+  ["fluid ounces", "fluid drams", "US gallons", "US pints", "metric tons", "metric carats"],
+  ["ohm", "ohm cm", "ohm m", "Ω cm", "Ω m", "ohm-inches", "ohm-meters", "ohms per square"],
+  ["watt hours", "watt seconds", "newton meters", "newton centimeters", "N m", "N"],
+  ["milli ohms", "milli amps", "kilo volts", "kilo watts"],
+  ["kg", "kg force", "kg cm", "kg m", "pounds", "pounds force"],
+  ["Pa", "Pa seconds", "Pa m1/2", "meters", "meters squared", "meters cubed"],
+  ["psi gauge", "psi absolute", "bar gauge", "bar absolute", "bar(g)", "dB(A)", "dB(C)"],
+  ["inches", "inches of water", "inches of mercury", "mm", "mm of mercury", "V AC", "V DC"],
+  ["molar", "molar equivalents", "mole fraction", "mole ratio", "mol"],
+  ["g/mL", "g/ML", "μg", "μG", "G/L", "g/L", "cal", "Cal"],
+]
+
+test "units that differ in a later word are never taken for one, and each is quoted whole" {
+  row = each(different_units)
+  for claimed in row {
+    wording = "4 to 6 {claimed}"
+    expect claimed_ranges.in_wording(wording).map(each => each.name.words) == [wording]
+    for ending in [".", " after curing.", " in all.", ", as a rule."] {
+      passages = row.map(disclosed => "It has 5 {disclosed}{ending}")
+      expect (
+        wording,
+        passages.filter(passage => not bars(wording, passage) is "" | "point outside"),
+      ) == (wording, ["It has 5 {claimed}{ending}"])
+    }
+  }
+}
+
+test "a prefix's capital counts before any unit, and in any part of a compound" {
+  root = each(
+    "Ω",
+    "ohm",
+    "ohms",
+    "Ohm",
+    "rad",
+    "rads",
+    "mol",
+    "bar",
+    "Bar",
+    "torr",
+    "bit",
+    "gauss",
+    "eq",
+    "eV",
+    "ev",
+    "Hz",
+    "hz",
+    "Sv",
+    "amp",
+    "J",
+    "W",
+    "rayl",
+    "osm",
+  )
+  for (large, small) in [("M", "m"), ("P", "p")] {
+    for frame in ["_", "_/cm", "_·cm", "_ cm", "g/_", "J per _"] {
+      (ours, theirs) = (frame.replace("_", large + root), frame.replace("_", small + root))
+      expect (ours, bars("4 to 6 {ours}", "It has 5 {theirs}.")) == (ours, "")
+      expect (ours, bars("4 to 6 {ours}", "It has 5 {ours}.")) == (ours, "point inside")
+    }
+  }
+}
+
+test "what follows a whole unit, and how a word is spelled, don't make it another" {
+  (claimed, disclosed) = each(
+    ("phr silica", "phr carbon black"),
+    ("psi", "psi nitrogen"),
+    ("Torr", "torr argon"),
+    ("mesh", "Mesh sieve"),
+    ("parts", "Parts A"),
+    ("months", "month later"),
+    ("carbon atoms", "carbons"),
+    ("degrees", "degree angle"),
+    ("mmol", "mmol L-lysine"),
+    ("g", "g m-xylene"),
+    ("g", "g absolute ethanol"),
+    ("g", "g second polymer"),
+    ("mm", "mm thick"),
+    ("wt%", "wt% micron sized silica"),
+    ("parts by volume", "parts by volume glycerol"),
+    ("mg/kg", "mg/kg body weight"),
+    ("Shore A", "shore A hardness"),
+    ("atomic %", "atomic percent boron"),
+    ("square meters per gram", "square metres/gram"),
+  )
+  expect bars("4 to 6 {claimed}", "It has 5 {disclosed}.") == "point inside"
+}
