@@ -95,9 +95,12 @@ The reviews' questions are in REVIEWS.md, under "For the owner to decide". There
   or unknown. A percentage by weight, volume or moles with only a lower limit stops at 100.
 - Shares by weight, volume and moles aren't compared with each other, whether they're in %, ppm or ppb.
   A plain one is compared with any of them, with a warning. The basis has to stand next to the unit, so
-  "5 ppm of water by mole" is plain. An unknown unit is compared only with the same word.
+  "5 ppm of water by mole" is plain. An unknown unit is compared only with the same words.
 - Capitals count in a symbol, so mW isn't MW, and "Mbar" isn't mbar. Units such as "g L-1", "cm-1" and
   "g/10 min" are unknown ones, and aren't converted. So are "mm Hg", "mg KOH/g" and "% v/w".
+- An M that may be mega is never read as milli, even in text that's all capitals, so "MG/ML" isn't converted.
+- A unit's later words are part of it, as in "Shore A", "ohm cm", "bar gauge", "molar equivalents", "at%" and
+  "% by area". Such a unit isn't converted, so "degree Celsius" isn't compared with °C, nor "bar gauge" with bar.
 - A K straight after a number, or in a molecular weight, may mean thousands. So "77K" isn't drawn, but
   "77 K" is.
 - "1,500" is fifteen hundred, and "1,5" and "0,500" are decimals.
@@ -146,7 +149,8 @@ The reviews' questions are in REVIEWS.md, under "For the owner to decide". There
 - Only `y` saves choices, and `p`, `n` and `x` remove them. Unsaved ones outlast a look at `b` or `c`, but
   not another question or an undo.
 - A choice counts only while its claimed range has the same words and can be compared with it. It's kept
-  meanwhile, even through another `y`.
+  meanwhile, even through another `y`. So one that was saved for "40 to 60 Shore", before all of "Shore A" was
+  read, has to be made again. Its verdict still counts.
 - From best to worst, the grades are within, overlapping, outside and unstated. A passage has its worst
   range's, a feature its best passage's, and a claim its worst feature's.
 

@@ -136,6 +136,11 @@ bar. It can still miss:
 - Words further off that change what a number means, as in "outside 5 to 10%", "20 °C above the melting
   point" or "5 g of salt per litre". Each is drawn as if it stood alone.
 
+Units that aren't in its table go by lists of words too. It can still take two for one if they differ only in a
+later word that it doesn't know, as "seconds Saybolt" and "seconds Redwood" do, or in one that could be the
+ingredient, as "5 mm of water" and "5 mm" do. A scale that's named before its number, as in "a Shore D hardness
+of 50", isn't read. That's a number with no unit, and is compared with any other, with a warning.
+
 It can also leave out a real value that shares its clause with such a word, as in "the maximum yield
 is reached at 12 wt%". No bar doesn't mean no disclosure.
 
@@ -208,7 +213,8 @@ and "inherited by".
 - Given two ranges, one is called contained in the other exactly when every number in it is in the
   other, and they're called apart exactly when they share none. That covers open and missing ends.
 - Each of a feature's claimed ranges is compared with every range of its kind that was read in the
-  passage. Which kinds can be compared is only tested, such as that wt% is never set against vol%.
+  passage. Which kinds can be compared is only tested, such as that wt% is never set against vol%,
+  or Shore A against Shore D.
 - The word beside a bar, such as "inside" or "overlaps", and the chart's "is contained in" and the
   like, are true of the two ranges that were read.
 - A bar runs from one end of its range to the other, with the right mark on each. Among the bars under

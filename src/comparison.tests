@@ -363,6 +363,8 @@ const different_units: List<List<Str>> = [
   ["psi gauge", "psi absolute", "bar gauge", "bar absolute", "bar(g)", "dB(A)", "dB(C)"],
   ["inches", "inches of water", "inches of mercury", "mm", "mm of mercury", "V AC", "V DC"],
   ["molar", "molar equivalents", "mole fraction", "mole ratio", "mol"],
+  ["weight fraction", "weight ratio", "weight parts", "long tons", "foot candles", "foot pounds"],
+  ["points Shore A", "points Shore D", "pounds per square inch gauge", "pounds per square inch"],
   ["g/mL", "g/ML", "μg", "μG", "G/L", "g/L", "cal", "Cal"],
 ]
 

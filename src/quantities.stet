@@ -158,6 +158,7 @@ fn can_start(text: Tokens, at: Int) -> Bool {
 
   // A limit that could be read would have begun at these words.
   if before is "than" | "equal" or hedges.has(before) { return false }
+  if text.after(at - 2, "max .") is not none and text.is_kind(at, :numeral) { return false }
 
   if not text.is_glued(at) or before == "ph" { return true }
   if text.is_kind(at - 1, :symbol) { return not before is "-" | "+" | "/" | "^" | "°" }

@@ -97,7 +97,8 @@ test "a quantity knows where its wording is" {
 const pieces: List<Str> = [
   "5", "10", "0.5", " ", " ", "-", " to ", " and ", "between ", "not ", "less than ", " or more",
   "wt%", "°C", "pH", "C", ":", "±", "/", "(", ")", ".", "about ", "x", "^", "salt", ", ", " or ",
-  "<", "≥", " from ", " maximum ", " is ", " up to ", "; ",
+  "<", "≥", " from ", " maximum ", " is ", " up to ", "; ", " preferably ", " higher", " Shore",
+  " A", " square", "°", " at", " of ", " at least ", " at most ", "Ω", "M",
 ]
 
 test "any wording gives quantities in order, that don't overlap" (choices: List<u8>) {
@@ -1033,4 +1034,18 @@ test "limits that may be on one ingredient aren't drawn apart" {
   ending = each("gives a clear gel", "mixed with water", "(USP)", "is added")
   expect read("At least 10 wt% glycerol and at most 12 wt% glycerol {ending}.") is ""
     | "[10,12] weight_share"
+}
+
+test "no word that marks a limit is taken for part of the unit before it" {
+  opening =
+    each("Tween 80 Content", "Grade 2 standard", "It has 5 mg/tablet", "At 50 Shore", "At 45°")
+  marks = marker_nouns
+    + marker_phrases
+    + fixed_prefixes.flat_map(each => each.2)
+    + ["lower than", "never above", "cannot exceed"]
+  for mark in marks {
+    for sentence in ["{opening} {mark} 12 wt%", "{opening} {mark.upper_ascii()} 12 wt%"] {
+      expect [sentence].filter(each => read(each).contains("[12,12]")) == []
+    }
+  }
 }

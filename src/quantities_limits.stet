@@ -257,7 +257,8 @@ fn Limit.read_unit(edit self, text: Tokens) {
   if @unit is not none { return }
   is_noun = not text.is_glued(@next) and text.after_any(@next, range_words) is none
   noun = if is_noun { units.read_noun(text, @next) } else { none }
-  if (units.read_unit(text, @next) else noun) is some((unit, next)) {
+  if (units.read_unit(text, @next) else units.read_scale(text, @next) else noun)
+      is some((unit, next)) {
     (@unit, @next) = (unit, next)
   } else if text.word(@next) == "°" {
     @next += 1  // In "20° to 30° C." the scale comes last.

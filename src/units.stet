@@ -1,5 +1,6 @@
 // The units that ranges are written in, and which of them can be compared.
 part units_definitions
+part units_words
 
 import ./fraction { Fraction, is_below, product_of, sum_of }
 import ./prose
@@ -94,7 +95,7 @@ fn unit_table() -> Map<Text, Unit> {
     (:mass, "0.000001", "μg ug mcg"),
     (:volume, "1", "L l liter liters litre litres"),
     (:volume, "0.001", "mL ml cc cm3"),
-    (:volume, "0.000001", "μl uL ul"),
+    (:volume, "0.000001", "μL μl uL ul"),
     (:molar_mass, "1", "Da dalton daltons g/mol"),
     (:molar_mass, "1000", "kda kg/mol"),
   ]
@@ -157,6 +158,27 @@ const max_unit_tokens = 7
 pub fn read_unit(text: Tokens, at: Int) -> (Unit, Int)? {
   claim if result is some((_, after)) { after > at }
 
+  (unit, end) = try find_longest(text, at)
+  if unit.measure == :share
+      and (after_bases(text, end) else text.after_any(end, other_bases)) is some(next) {
+    return other_unit(text, at, next, is_known: true)
+  }
+
+  if end_of_compound(text, end, true) == end {
+    (unit, end)
+  } else {
+    other_unit(text, at, end, is_known: true)
+  }
+}
+
+const other_bases: List<Str> = [
+  "by area", "by number", "by count", "by intensity", "by atom", "by atoms", "atomic",
+]
+
+// The longest of the table's spellings that begins at `at`, and the position after it.
+fn find_longest(text: Tokens, at: Int) -> (Unit, Int)? {
+  claim if result is some((_, after)) { after > at }
+
   var spelling = "", found: (Unit, Int)? = none, is_in_parentheses = false
   for next in at..at + max_unit_tokens {
     token = text.all.get(next) else break
@@ -175,12 +197,7 @@ pub fn read_unit(text: Tokens, at: Int) -> (Unit, Int)? {
     }
   }
 
-  (unit, end) = try found
-  if unit.measure == :share and after_bases(text, end) is some(next) {
-    return other_unit(text, at, next)
-  }
-
-  if end_of_compound(text, end) == end { (unit, end) } else { other_unit(text, at, end) }
+  found
 }
 
 fn begins_sentence(text: Tokens, at: Int) -> Bool {
@@ -207,23 +224,25 @@ fn is_basis(text: Tokens, at: Int) -> Bool {
 
 // Reads a word that isn't in the table as a unit of its own, as in "5 psi" or "12 carbon atoms".
 pub fn read_noun(text: Tokens, at: Int) -> (Unit, Int)? {
+  if text.word(at) == "at" {
+    // The "at" of "5 at%" or "5 at. ppm" is short for atomic.
+    (unit, end) = try find_longest(text, text.after_any(at + 1, [". -", ".", "-"]) else at + 1)
+    return if unit.measure == :share { other_unit(text, at, end, is_known: true) } else { none }
+  }
+
   if not text.is_kind(at, :word) or prose.is_filler(text.word(at)) { return none }
   other_unit(text, at, at + 1)
 }
 
-fn other_unit(text: Tokens, start: Int, first_part_end: Int) -> (Unit, Int) {
-  end = end_of_compound(text, first_part_end)
-  (Unit { measure: :other(text.all[start..end].map(token => name_part(token)).join("")) }, end)
-}
-
-// A word loses its capitals and its plural. A symbol keeps them, since MW isn't mW, nor ns N.
-fn name_part(token: Token) -> Text {
-  if token.lower == "per" { return "/" }
-  if token.text is "L" | "mL" | "dL" | "μL" { return token.lower }
-
-  later = token.text[token.text.first_chars(1).size..]
-  is_mixed = later != later.lower_ascii() and token.text != token.text.upper_ascii()
-  if later.size <= 1 or is_mixed { token.text } else { token.lower.trim_suffix("s") }
+// Its first part `is_known` if that's in the table.
+fn other_unit(
+  text: Tokens,
+  start: Int,
+  first_part_end: Int,
+  is_known: Bool = false,
+) -> (Unit, Int) {
+  end = end_of_compound(text, first_part_end, is_known)
+  (Unit { measure: :other(unit_name(text, start, end)) }, end)
 }
 
 // Case matters in a short symbol: mM isn't mm, and Mg is magnesium.
@@ -234,18 +253,27 @@ fn find_unit(spelling: Str) -> Unit? {
   lower = spelling.lower_ascii()
   unit = try known_units.get(lower)
 
-  // The M of "Mbar" may be mega or a capital of milli.
-  may_be_mega =
-    spelling.starts_with("M") and spelling.get(1) == lower.get(1) and known_units.has(lower[1..])
-  if may_be_mega { Unit { measure: :other(spelling) } } else { unit }
+  // The M of "Mbar" or "g/ML" may be mega or a capital of milli, and the G of "G/L" or "μG" no
+  // gram.
+  may_be_mega = any at in 0..spelling.size {
+    spelling[at] == 'M'
+      and (at == 0 or spelling[at - 1] == '/')
+      and known_units.has(lower[at + 1..])
+  }
+
+  is_doubtful = may_be_mega or spelling.starts_with("G/") or spelling == "μG"
+  if is_doubtful { Unit { measure: :other(spelling) } } else { unit }
 }
 
-// Skips what would make the unit before `at` into another one, such as "/kg", "per day" or "²".
-fn end_of_compound(text: Tokens, at: Int) -> Int {
+// Skips what would make the unit before `at` into another one, such as "/kg", "²" or "gauge".
+fn end_of_compound(text: Tokens, at: Int, is_known: Bool) -> Int {
   claim result >= at
 
   var end = at
-  while (after_factor(text, end) else after_power(text, end) else after_qualifier(text, end))
+  while (after_factor(text, end)
+        else after_power(text, end)
+        else after_qualifier(text, end)
+        else after_later_word(text, end, is_known and end == at))
       is some(next) {
     end = next
   }
@@ -288,6 +316,7 @@ fn after_power(text: Tokens, at: Int) -> Int? {
   claim if result is some(end) { end > at }
 
   if text.is_glued(at) {
+    if text.after(at, "1 / 2") is not none { return at + 3 }
     if text.is_kind(at, :superscript) or text.is_kind(at, :numeral) { return at + 1 }
     if text.after_any(at, ["^ -", "^"]) is some(digits) and text.is_kind(digits, :numeral) {
       return digits + 1
