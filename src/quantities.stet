@@ -345,7 +345,8 @@ fn join_ends(
       and second.side != :lower
       and first.goes_with(second)
       and not reads_two_ways(text, first, aside.next, second)
-      and not may_be_on_two_things(text, first, aside.next, second)
+      and (is_setting(first.unit?.measure)
+        or not may_be_on_two_things(text, first, aside.next, second))
       and not leaves_end_out,
     has_restatement: aside.has_restatement,
   }

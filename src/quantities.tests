@@ -1049,3 +1049,20 @@ test "no word that marks a limit is taken for part of the unit before it" {
     }
   }
 }
+
+test "everyday wording that only looks like a suffix, a name or a unit keeps its bar" {
+  (sentence, meant) = each(
+    ("It is stirred at 80 °C and later filtered", "[80,80] temperature"),
+    ("With 5 to 9% glycerol the film is clear and softer", "[5,9] share"),
+    ("It has 5 to 9% of an alkyl or lower alkoxy silane", "[5,9] share"),
+    ("from 20 °C (room temperature) to 80 °C (reflux)", "[20,80] temperature"),
+    ("Between 5% glycerol and 9% glycerol gives good results", "[5,9] share"),
+    ("The filler is 5% or more and 9% or less because it cracks otherwise", "[5,9] share"),
+    ("The filler is at least 5% and at most 9% (dry basis)", "[5,9] share"),
+    ("A filler content of at least 5% and at most 9% is suitable", "[5,9] share"),
+    ("C: 5% or more and 9% or less Si: 1%", "[5,9] share; [1,1] share"),
+    ("Add 2 equiv NaH", "[2,2] equiv"),
+    ("a 2 m gauge length", "[2,2] length"),
+  )
+  expect read(sentence) == meant
+}

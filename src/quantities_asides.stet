@@ -111,7 +111,8 @@ fn is_subject(text: Tokens, at: Int) -> Bool {
 // Words that carry a sentence on after an amount or its ingredient, and aren't part of a name.
 const trailing_words = prose.word_set("""
   relative depending compared measured calculated determined expressed dissolved dispersed per
-  throughout during if unless until overall altogether inclusive respectively
+  throughout during if unless until overall altogether inclusive respectively because since so
+  without gives provides yields leads results allows ensures improves makes produces
   """)
 
 // The words from `start` on that say what an amount is of, such as "sodium chloride" or "(A)".
@@ -158,9 +159,15 @@ fn after_restatement(text: Tokens, phrase: Phrase) -> Int? {
   }
 
   // "At least 50 psi (345 kPa)" is one limit, but "at least 500 cP (25 °C)" has a condition.
-  is_setting = theirs.measure is :temperature | :duration | :acidity
-  if not phrase.is_value() and inner.is_value() and not is_setting { end } else { none }
+  if not phrase.is_value() and inner.is_value() and not is_setting(theirs.measure) {
+    end
+  } else {
+    none
+  }
 }
+
+// Whether it's a condition, and no amount of anything.
+fn is_setting(measure: Measure?) -> Bool { measure is some(:temperature | :duration | :acidity) }
 
 // Whether there's nothing from `start` up to `end` but "more preferably", "for example" or the
 // like.

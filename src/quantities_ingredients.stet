@@ -170,9 +170,14 @@ fn follows_other_ingredient(text: Tokens, start: Int, second: Limit) -> Bool {
   ours = ingredient_at(text, first, end).name
   is_linked = has_word(text, end, start, word => amount_links.has(word))
     or (text.word(first - 1) == "of" and amount_links.has(text.word(first - 2)))
+
+  // The words after "12% (dry basis)" or "12% is" may name nothing, and "12% Si:" begins an entry.
+  is_plain = not theirs.is_definite
+    and not text.word(second.next) is "(" | "is"
+    and theirs.details.first() != ":"
   not ours.is_empty()
     and ours != theirs.name
-    and ((is_linked and not theirs.is_definite) or ours[0] == theirs.name[0])
+    and ((is_linked and is_plain) or ours[0] == theirs.name[0])
 }
 
 const chemical_endings: List<Str> = [

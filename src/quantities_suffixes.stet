@@ -35,7 +35,7 @@ const amount_leads = prose.word_set(
 
 // As in "ethanol or lower alcohols".
 const chemical_classes = prose.word_set(
-  "alcohol alkanol alkyl alkane olefin hydrocarbon homolog homologue oligomer aliphatic fatty"
+  "alcohol alkanol alkyl alkoxy alkane olefin hydrocarbon homolog homologue oligomer aliphatic fatty"
 )
 
 // As in "25 °C or under argon".
@@ -47,7 +47,7 @@ const settings = prose.word_set("""
 // "Or more" is about these themselves, as it is about a number in words.
 const standards = prose.word_set("""
   temperature pressure point minute hour day week month year equal same similar comparable
-  equivalent at
+  equivalent at -
   """)
 
 fn comparative_side(word: Str) -> Side? {
@@ -149,15 +149,16 @@ fn Suffix.may_be_about(self, text: Tokens, reading: Reading, later: Reading?) ->
 
   if word is "over" | "under" and settings.has(text.word(next)) { return false }
   if not is_or and text.word(next) == "than" { return text.word(next + 1) is "that" | "this" }
+  if not is_or and word is "later" | "earlier" { return false }
   if is_adjacent { return true }
   if is_or {
     return not (word is "higher" | "lower"
       and chemical_classes.has(text.word(next).trim_suffix("s")))
   }
 
-  // "And more water" and "and above the melting point" are about other things.
+  // "And more water", "and above the melting point" and "clear and softer" are about other things.
   if is_preposition { return not determiners.has(text.word(next)) }
-  not begins_name(text, next)
+  (side_of(word) is not none or word.starts_with("up")) and not begins_name(text, next)
 }
 
 fn is_standard(word: Str) -> Bool {

@@ -47,8 +47,8 @@ const later_words = prose.word_set("""
   m cm mm ft lb h hr sec seconds minute minutes hour hours meter meters metre metres centimeter
   centimeters centimetre centimetres millimeter millimeters millimetre millimetres inch inches foot
   feet gram grams kilogram kilograms pound pounds ohm ohms Ω volt volts watt watts amp amps ampere
-  amperes rad rads tons ounces gallons candles lamberts moles equivalents force gauge squared cubed
-  shore rockwell % percent ppm ppb
+  amperes rad rads tons ounces gallons candles lamberts moles equivalents force squared cubed shore
+  rockwell % percent ppm ppb
   """)
 
 // These are no unit without another word.
@@ -58,8 +58,10 @@ const modifiers = prose.word_set("""
   """)
 
 // A capital after one of these begins an ingredient, as in "5 Torr Ar".
-const whole_words =
-  prose.word_set("torr tesla gauss hertz poise mesh denier mole part fold carbon week month year")
+const whole_words = prose.word_set("""
+  torr tesla gauss hertz poise mesh denier dtex mole equiv part fold carbon week month year psig
+  psia barg kcal sccm
+  """)
 
 // These say that an amount is a limit or an end, or begin another.
 const stop_words = prose.word_set("""
@@ -113,10 +115,10 @@ fn after_special_word(text: Tokens, at: Int) -> Int? {
       text.after_any(at, proportions)
     "v" | "mv" | "kv" | "volt" | "volts" => text.after_any(at, ["ac", "dc", "rms"])
     "psi" | "bar" | "bars" | "mbar" | "pa" | "kpa" | "mpa" | "atm" | "torr" | "db" =>
-      after_bracketed_letter(text, at) else text.after_any(at, ["absolute", "abs"])
+      after_bracketed_letter(text, at) else text.after_any(at, ["gauge", "absolute", "abs"])
     "mm" | "cm" if text.all[at - 1].text != "mM" => text.after_any(at, ["of mercury", "mercury"])
     "inch" | "inches" | "feet" =>
-      text.after_any(text.after(at, "of") else at, ["mercury", "water", "hg", "absolute"])
+      text.after_any(text.after(at, "of") else at, ["mercury", "water", "hg", "gauge", "absolute"])
     else => none
   }
 }
