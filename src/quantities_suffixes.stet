@@ -101,10 +101,10 @@ fn is_left_open(text: Tokens, readings: [Reading], index: Size) -> Bool {
     if text.word(at) == "and" and is_any_verb(text, at + 1) { break }
 
     suffix = suffix_at(text, at) else continue
-    if clause_starts(text, phrase.next, end).any(start => start <= at) { break }
-
     is_open_already = phrase.is_one_sided() and phrase.first.side == suffix.side
-    if not is_open_already and suffix.may_be_about(text, reading, later) { return true }
+    if not is_open_already and suffix.may_be_about(text, reading, later) {
+      return clause_starts(text, phrase.next, end).all(start => start > at)
+    }
   }
 
   false

@@ -23,6 +23,9 @@ def seconds_to_open(run):
 seconds = seconds_to_open(" ".join(["123"] * 40_000))
 assert seconds < 3, f"40,000 three-digit numbers took {seconds:.1f} s"
 
+seconds = seconds_to_open("7 wt% " + "one or more " * 10_000)
+assert seconds < 3, f"10,000 times \"one or more\" took {seconds:.1f} s"
+
 # Four-digit numbers are never joined into one numeral, so they set the pace for every other run.
 usual = seconds_to_open(" ".join(["1234"] * 40_000))
 for numbers in [["123"], ["100", "000"], ["012"], ["12"], ["1.5", "123"], ["1,234"]]:
