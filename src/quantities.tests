@@ -1013,7 +1013,10 @@ test "an ingredient that's named before its limit counts too" {
     "Si:",
     "a content of component (a) of",
   )
-  expect not is_joined("It has {opening} at least 10 wt% and less than 12 wt% of water.")
+  for unit in ["wt%", "parts by weight", "g/L"] {
+    expect not is_joined("It has {opening} at least 10 {unit} and less than 12 {unit} of water.")
+  }
+
   for ending in ["", " of the gel", " of the total weight", " relative to the gel", " in water"] {
     expect read("It has {opening} at least 10 wt% and at most 12 wt%{ending}.")
       == "[10,12] weight_share"

@@ -58,7 +58,7 @@ fn is_stray_suffix(text: Tokens, at: Int) -> Bool {
   side_at = if is_softened { at + 2 } else { at + 1 }
   match text.word(side_at) {
     "less" => true
-    "more" => not text.word(side_at + 1).ends_with("ly")
+    "more" => not may_modify_adverb(text, side_at)
     "over" | "under" => not begins_noun(text, side_at + 1)
     word => side_of(word) is not none and not begins_noun(text, side_at + 1)
   }

@@ -152,7 +152,8 @@ const amount_links = prose.word_set(
 // `start`. "12% of the gel" only says what it's a share of.
 fn follows_other_ingredient(text: Tokens, start: Int, second: Limit) -> Bool {
   theirs = second.ingredient(text, text.all.size)
-  if not second.is_share() or theirs.is_unnamed() { return false }
+  unit = second.unit else return false
+  if not units.is_concentration(unit.measure) or theirs.is_unnamed() { return false }
 
   var end = start
   while amount_links.has(text.word(end - 1)) or text.word(end - 1) is "of" | "preferably" {

@@ -389,6 +389,6 @@ pub fn may_be_alike(first: Measure, second: Measure) -> Bool {
     or (is_concentration(first) and is_concentration(second))
 }
 
-fn is_concentration(measure: Measure) -> Bool {
+pub fn is_concentration(measure: Measure) -> Bool {
   measure.is_share() or measure is :mass_per_volume | :molarity | :parts_by_weight
 }
