@@ -104,9 +104,11 @@ pub fn save_verdicts(folder: Path, review: Review, unmatched: [Record], edit kno
     (old known).covers(replaced.bytes)
   }
 
-  claim identical(known, old known)
-    or (known.bytes is some(saved)
-      and saved[..] == verdicts_file.encode(review.case, review.verdicts, unmatched).bytes)
+  // What's known changes only to what was saved, which a save that fails has to find in the file.
+  spec written = verdicts_file.encode(review.case, review.verdicts, unmatched).bytes
+  claim (fails and identical(known, old known))
+    or (known.covers(written)
+      and (succeeds or any io.read(_, _) returned found { found == written }))
 
   text = verdicts_file.encode(review.case, review.verdicts, unmatched)
   saved = Known { bytes: Frozen.of(copy text.bytes) }
@@ -129,7 +131,9 @@ pub fn save_chart(folder: Path, review: Review, unmatched: [Record], known: Know
 
   // A chart of this sitting's verdicts would leave out those that came with another file.
   claim before io.save(_, _, _) {
-    any read_unchanged(_, checked) returned _ { identical(checked, known) }
+    any read_unchanged(within, checked) returned _ {
+      within == folder and identical(checked, known)
+    }
   }
 
   text = chart.markdown(review.case, review.verdicts, unmatched)
