@@ -56,6 +56,8 @@ The reviews' questions are in REVIEWS.md, under "For the owner to decide". There
 
 ### Withdrawn claims
 - The space before "(withdrawn)" may be left out, and a comma there is ignored, as anywhere in a heading.
+- A feature that a pending claim inherits from a withdrawn one keeps its questions, rows and quotations. It
+  drops out once every claim that inherits it is withdrawn too.
 - A withdrawn claim's cells are blank. "Claim 4, with all of claim 3" names claim 3 even if it's withdrawn.
 - A verdict on a withdrawn claim gets no warning even if its feature, passage or document has changed,
   unless a claim that isn't withdrawn inherits from that one. The warning comes once the mark is removed.

@@ -26,11 +26,6 @@ Its one argument is a case's folder:
 | verdicts.json | Saved at each verdict. The next sitting carries on from it |
 | chart.md | The chart, written on `w` and on leaving |
 
-If something else changes verdicts.json during a sitting, as a restore or file syncing may, every verdict,
-withdrawal and undo is refused, and chart.md isn't written. Quit, which exits with 1, and reopen the case.
-If the file has only gone missing, the next verdict saves them all again. A change that another program makes
-in the very instant of a save can still be lost.
-
     # A line that begins with # is a comment, and an indented line continues a feature.
     Claim 1
     - an aqueous shampoo composition
@@ -70,6 +65,12 @@ or typed ahead can't run through the queue. Other keys don't wait.
 The search goes by words, and can miss a passage, so use `b` before you rely on "unfound". Every
 range of the right kind in a passage is drawn, whichever ingredient it's about. NOTES.md says how
 ranges are read.
+
+## If verdicts.json changes
+If something else changes verdicts.json during a sitting, as a restore or file syncing may, every verdict,
+withdrawal and undo is refused, and chart.md isn't written. Quit, which exits with 1, and reopen the case.
+If the file has only gone missing, the next verdict saves them all again. A change that another program makes
+in the very instant of a save can still be lost.
 
 ## Withdrawn claims
 Put "(withdrawn)" straight after a claim's own number, in any capitals, as in `Claim 3 (withdrawn)` or
@@ -136,13 +137,15 @@ bar. It can still miss:
 - Words further off that change what a number means, as in "outside 5 to 10%", "20 °C above the melting
   point" or "5 g of salt per litre". Each is drawn as if it stood alone.
 
-Units that aren't in its table go by lists of words too. It can still take two for one if they differ only in a
-later word that it doesn't know, as "seconds Saybolt" and "seconds Redwood" do, or in one that could be the
-ingredient, as "5 mm of water" and "5 mm" do. A scale that's named before its number, as in "a Shore D hardness
-of 50", isn't read. That's a number with no unit, and is compared with any other, with a warning.
-
 It can also leave out a real value that shares its clause with such a word, as in "the maximum yield
 is reached at 12 wt%". No bar doesn't mean no disclosure.
+
+## Units
+A unit is converted exactly, or else compared only with the same words. Those go by lists too, so it can
+still take two for one if they differ only in a later word that it doesn't know, as "seconds Saybolt" and
+"seconds Redwood" do, or in one that could be the ingredient, as "5 mm of water" and "5 mm" do. A scale
+that's named before its number, as in "a Shore D hardness of 50", isn't read. That's a number with no
+unit, and is compared with any other, with a warning.
 
 ## Which numbers are a pH
 "pH" gives its meaning to the numbers with no unit that follow it in its sentence, but doesn't reach
@@ -269,12 +272,12 @@ joined, and which numbers are a pH.
 That no two documents have the same name is checked each time that a case is opened.
 
 ## What's only tested
-Besides what's named above: loading every document and cutting it into passages, choosing the passages
-to suggest, the order of equally urgent questions, what verdicts.json holds after a kill or a power
-cut, the chart's other remarks and its escaping, that the screen shows the question that's being
-asked, and how it's laid out. The suggestions, the chart, the overview, the grades and a whole sitting are
-each compared with a plain model. test/large.py runs 100 claims against 30 documents of about 100 pages each, which
-open in about 3 seconds, and then again with 9,000 choices, with 99 claims withdrawn, and with every
-passage naming every feature's ingredient.
-test/number_runs.py times documents with 40,000 numbers in a row, test/stalled.py presses keys while
-the terminal takes no output, and test/replaced.py replaces a case's folder under an open window.
+Besides what's named above: loading every document and cutting it into passages, choosing the passages to
+suggest, the order of equally urgent questions, what verdicts.json holds after a kill or a power cut, the
+chart's other remarks and its escaping, that the screen shows the question that's being asked, and how
+it's laid out. The suggestions, the chart, the overview, the grades and a whole sitting are each compared
+with a plain model. test/large.py runs 100 claims against 30 documents of about 100 pages each, which open
+in a second or two, and then again with 9,000 choices, with 99 claims withdrawn, and with every passage
+naming every feature's ingredient. test/number_runs.py times documents with 40,000 numbers in a row,
+test/stalled.py presses keys while the terminal takes no output, and test/replaced.py replaces a case's
+folder under an open window.

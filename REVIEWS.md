@@ -1,4 +1,6 @@
 # Reviews
+Fixed since: bugs 1, 2, 5 and 6 of the first review, bugs 2 and 3 of the second, and its point about the first
+20 matches. The owner has settled that a claim keeps the features that it inherits from a withdrawn one.
 
 ## 2027-01-07, at 7a211d0
 Tried, in the built program on a pseudo-terminal: about 270 wordings of ranges; odd headings and mentions of
