@@ -1,3 +1,5 @@
+import ./samples { pick }
+
 fn feature_names(application: Application, at: Size) -> List<Text> {
   application.claims[at].features.keys().map(feature => application.features[feature].name)
 }
@@ -153,8 +155,6 @@ test "any text is read or refused" (text: Text) { _ = mistake("Claim 1\n{text}")
 type Planned { parents: u8, style: u8, layouts: Layouts }
 type Layouts = List<u8> where 1 <= it.size <= 4
 type Plan = List<Planned> where 1 <= it.size <= 8
-
-fn pick(choices: [Str], choice: u8) -> Text { choices[Int(choice) % choices.size] }
 
 fn written_heading(label: Int, parents: [Int], style: u8) -> Text {
   opening = pick(["Claim ", "claim ", "CLAIM  ", "  Claim ", "\n# Claim 9\nClaim\u{a0}"], style)

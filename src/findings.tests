@@ -5,6 +5,7 @@ import ./chart
 import ./overview { Cursor }
 import ./review { Review }
 import ./samples
+import ./screens
 import ./verdicts { Verdict }
 
 // No label is its claim's position, and the last claim has two parents.
@@ -180,8 +181,7 @@ fn expect_overview(answers: Answers) {
   screen = session
     .render((edit provider) => with ui.View = edit provider { overview.show(review, edit cursor) })
     .text()
-  lines =
-    screen.lines().map(line => line.replace("[", " ").replace("]", " ").words().list().join(" "))
+  lines = screens.lines(screen, ignoring: "[]")
 
   expect lines[0] == "D1 D2 D3" and screen.contains("{answers.sentence("3", needs[0].2)}.")
   if answers.is_withdrawn("3") { expect not screen.contains("no confirmed passage") }

@@ -6,6 +6,7 @@ import server/scenarios {
   HostProcess, becomes_true, main_host, read_file, run_command, start_command, write_file,
 }
 import ./samples
+import ./screens { down, up }
 import ./verdicts_file
 
 const case_files: List<(Str, Str)> = [
@@ -249,9 +250,6 @@ fn with_files(claims: Str, documents: [List<Str>], scene: fn()) {
     scene()
   })
 }
-
-const up = "\x1b[A"
-const down = "\x1b[B"
 
 // Types each run of keys at once, with time to read before and after it.
 fn send(program: HostProcess, runs: [Str]) {
@@ -557,11 +555,6 @@ test "no question comes first for a withdrawn claim's sake, or is said to cover 
   })
 }
 
-// The screen's words, line by line, without the borders.
-fn screen_lines(program: HostProcess) -> List<Text> {
-  screen(program).lines().map(line => line.replace("│", " ").words().list().join(" "))
-}
-
 test "withdrawn claims keep their rows, and take up no other room" with scenarios {
   claims = samples.marked(dispenser, ["3"]).replace("Claim 4", "Claim 4 (Withdrawn)")
   with_dispenser(claims, () => {
@@ -584,10 +577,10 @@ test "withdrawn claims keep their rows, and take up no other room" with scenario
     expect chart.contains("## D1 a.txt\n\nFully covers claims 1 and 2.\n")
 
     send(program, ["c"])
-    expect screen_lines(program)[6..9] == ["Claim 3", "Claim 4, with all of claim 3", ""]
+    expect screens.lines(screen(program))[6..9] == ["Claim 3", "Claim 4, with all of claim 3", ""]
     for at, steps in [0, 2, 2, 1] {
       send(program, [down.repeat(steps)])
-      expect screen_lines(program).has("{findings[at]}.")
+      expect screens.lines(screen(program)).has("{findings[at]}.")
     }
 
     for word in ["pump", "nozzle", "valve"] {

@@ -1,4 +1,5 @@
 import ./samples
+import ./screens
 import ./verdicts { Question, Verdicts }
 
 // The screen's words, when each document covers the only claim with one of these typed ranges.
@@ -15,7 +16,7 @@ fn words_with(typed: [Str], take cursor: Cursor) -> Text {
   var session = ui.Session.new((80, 24))
   frame =
     session.render((edit provider) => with ui.View = edit provider { show(review, edit cursor) })
-  frame.text().replace("│", " ").words().list().join(" ")
+  screens.words(frame.text())
 }
 
 test "the cells tell the grades apart, and the finding is given whole" {

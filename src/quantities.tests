@@ -1,3 +1,5 @@
+import ./samples { pick }
+
 fn shown(end: End?) -> Text {
   value = end?.value.to_float() else return ""
   "{value}"
@@ -154,8 +156,6 @@ type Step = Int where 1 <= it <= 6
 type Ends { low: Step, width: Step }
 
 fn Ends.high(self) -> Int { @low + @width }
-
-fn pick(choices: [Str], choice: u8) -> Text { choices[Int(choice) % choices.size] }
 
 fn quotes(sentence: Str) -> List<Text> { find_all(sentence).map(found => found.quote(sentence)) }
 

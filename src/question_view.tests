@@ -1,4 +1,5 @@
 import ./samples
+import ./screens
 import ./verdicts { Verdicts }
 
 const passage_text = "It has 11 wt% SLES and 2.5 wt% betaine."
@@ -12,7 +13,7 @@ fn lines_with(words: Str) -> List<Text> {
   var session = ui.Session.new((90, 24))
   frame =
     session.render((edit provider) => with ui.View = edit provider { _ = show(review, question) })
-  frame.text().lines().map(line => line.replace("│", " ").words().list().join(" "))
+  screens.lines(frame.text())
 }
 
 test "her choice is marked among the bars" {

@@ -1,4 +1,4 @@
-// A small case that several modules' tests share.
+// A small case, and ways to make others, that several modules' tests share.
 import ./case { Case }
 import ./claimed_ranges { Name }
 import ./claims_file
@@ -50,3 +50,6 @@ pub fn gel_case() -> Case {
 pub fn choice(claimed: Str, passage: Str, words: Str) -> Choice {
   Choice { claimed: Name { words: claimed }, words, start: passage.find_bytes(words) }
 }
+
+// Lets a generated byte choose among wordings.
+pub fn pick(choices: [Str], choice: u8) -> Text { choices[Int(choice) % choices.size] }

@@ -3,6 +3,7 @@ import system { FakeDisk }
 import ./case { Case }
 import ./folder
 import ./samples
+import ./screens { down, escape, page_down, right, up }
 import ./verdicts { Question, Verdicts }
 
 with Fs, Disk, FileInfo, FileControl = FakeDisk.new()
@@ -151,7 +152,7 @@ test "ranges are drawn against each other, or it says why not" {
 fn ranges_panel(feature: Str, passage: Str, columns: Int = 80) -> Text {
   var desk = Desk((columns, 60), samples.case_of("Claim 1\n- {feature}", [("a.txt", passage)]))
   panel = desk.press("").cut_text("Ranges").1 else panic("the feature has a range")
-  panel.cut_text("╰").0.replace("│", " ").words().list().join(" ")
+  screens.words(panel.cut_text("╰").0)
 }
 
 test "a long wording keeps its last end on the screen" {
@@ -193,13 +194,9 @@ fn long_or_short(low: Str, high: Str, style: u8) -> Text {
   }
 }
 
-const down = "\x1b[B"
-const page_down = "\x1b[6~"
-const right = "\x1b[C"
-
 // The words on the screen's first line that has this text.
 fn line_with(screen: Str, text: Str) -> Text {
-  (screen.lines().first_where(line => line.contains(text)) else "").words().list().join(" ")
+  screens.words(screen.lines().first_where(line => line.contains(text)) else "", ignoring: "")
 }
 
 test "the overview shows each document's coverage, and takes no verdicts" {
@@ -373,9 +370,6 @@ test "every screen can be drawn at any size" (columns: u8, rows: u8) {
     _ = desk.press(keys)
   }
 }
-
-const up = "\x1b[A"
-const escape = "\x1b"
 
 fn desk_for(feature: Str, passage: Str) -> Desk {
   Desk(case: samples.case_of("Claim 1\n- {feature}", [("a.txt", passage)]))
