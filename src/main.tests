@@ -9,16 +9,21 @@ import ./samples
 import ./screens { down, up }
 import ./verdicts_file
 
-const case_files: List<(Str, Str)> = [
-  ("case/claims.txt", samples.claims_text),
-  ("case/documents/abel.txt", samples.abel),
-  ("case/documents/baker.txt", samples.baker),
-  ("case/documents/.DS_Store", "\x00"),
-]
+// The documents are a.txt and b.txt, and each of their passages is a paragraph. There's always a
+// hidden file beside them, which has to be ignored.
+fn with_case(claims: Str, documents: [List<Str>], scene: fn()) {
+  var files: List<(Text, Text)> = [
+    ("case/claims.txt", claims),
+    ("case/documents/.DS_Store", "\x00"),
+  ]
+  for at, passages in documents {
+    files.push(("case/documents/{["a", "b"][at]}.txt", passages.join("\n\n")))
+  }
 
-fn with_case(scene: fn()) {
-  scenarios.run(main, autostart: false, files: case_files.map(x => (x.0, x.1.bytes)), scene)
+  scenarios.run(main, autostart: false, files: files.map(file => (file.0[..], file.1.bytes)), scene)
 }
+
+const gel_documents: List<List<Str>> = [[samples.abel], [samples.baker]]
 
 fn screen(program: HostProcess) -> Text {
   var pane = tui.Pane.new(80, 24, 0)
@@ -26,29 +31,38 @@ fn screen(program: HostProcess) -> Text {
   pane.frame(0).text()
 }
 
-// Types the keys, with time to read before each, and waits for the screen to show the text.
-fn press(program: HostProcess, keys: Str, expected: Str) {
-  for key in keys.chars {
-    _ = tasks.sleep(300ms)
-    program.type_text("{key}")
+const time_to_read = 300ms
+
+// Types each run of keys at once, with time to read before it. Then it waits just `until` the
+// screen shows that text, or with none, for as long again.
+fn press(program: HostProcess, runs: [Text], until: Str? = none) {
+  for keys in runs {
+    _ = tasks.sleep(time_to_read)
+    program.type_text(keys)
   }
 
-  expect becomes_true(1s, () => screen(program).contains(expected))
+  if until is some(text) {
+    expect becomes_true(1s, () => screen(program).contains(text))
+  } else {
+    _ = tasks.sleep(time_to_read)
+  }
 }
 
 fn start(expected: Str) -> HostProcess {
   program = start_command("case", has_terminal: true)
-  press(program, "", expected)
+  press(program, [], until: expected)
   program
 }
 
 test "q quits, and Ctrl-C isn't a success" with scenarios {
   with_case(
+    samples.claims_text,
+    gel_documents,
     () => for (key, exit_code) in [("q", 0), ("\x03", 130)] {
       program = start("5 to 15 wt% glycerol")
       program.type_text(key)
       expect program.wait_for_exit(1s) == exit_code
-    }
+    },
   )
 }
 
@@ -60,7 +74,7 @@ fn refusal(arguments: Str) -> Text {
 }
 
 test "it says why it can't start" with scenarios {
-  with_case(() => {
+  with_case(samples.claims_text, gel_documents, () => {
     expect refusal("case").starts_with("claimchart: can't use the terminal")
     expect refusal("other").contains("no such file or folder")
     write_file("case/claims.txt", "Claim 1\n- water\nClaim 2\n")
@@ -70,7 +84,7 @@ test "it says why it can't start" with scenarios {
 }
 
 test "a document that can't be read is never passed over" with scenarios {
-  with_case(() => {
+  with_case(samples.claims_text, gel_documents, () => {
     for contents in ["%PDF-1.7", "A\x00 \x00g\x00e\x00l\x00"] {
       write_file("case/documents/cole", contents)
       expect refusal("case") == "claimchart: cole isn't plain text. Save it as text, in UTF-8\n"
@@ -82,26 +96,25 @@ test "a document that can't be read is never passed over" with scenarios {
 }
 
 test "a verdict on the screen survives a kill, and the next run goes on from it" with scenarios {
-  with_case(() => {
+  with_case(samples.claims_text, gel_documents, () => {
     first = start("glycerol")
-    press(first, "y", "confirmed")
-    first.signal(:kill)
-    _ = first.wait_for_exit(1s)
-    press(start("Xanthan thickens"), "y", "1 of 3 claims")
+    press(first, ["y"], until: "confirmed")
+    kill(first)
+    press(start("Xanthan thickens"), ["y"], until: "1 of 3 claims")
   })
 }
 
 test "a second copy can't open a case that's being worked on" with scenarios {
-  with_case(() => {
+  with_case(samples.claims_text, gel_documents, () => {
     first = start("glycerol")
-    press(first, "y", "confirmed")
+    press(first, ["y"], until: "confirmed")
     expect refusal("case") == "claimchart: this case is already open in another window\n"
-    press(first, "y", "1 of 3 claims")
+    press(first, ["y"], until: "1 of 3 claims")
   })
 }
 
 test "damaged verdicts are left alone" with scenarios {
-  with_case(() => {
+  with_case(samples.claims_text, gel_documents, () => {
     write_file("case/verdicts.json", "\{\"verdicts\": [")
     expect refusal("case").starts_with("claimchart: verdicts.json is damaged")
     expect read_file("case/verdicts.json") == "\{\"verdicts\": ["
@@ -109,9 +122,9 @@ test "damaged verdicts are left alone" with scenarios {
 }
 
 test "an amended feature is asked about afresh" with scenarios {
-  with_case(() => {
+  with_case(samples.claims_text, gel_documents, () => {
     first = start("glycerol")
-    press(first, "yy", "1 of 3 claims")
+    press(first, ["y", "y"], until: "1 of 3 claims")
     first.type_text("q")
     _ = first.wait_for_exit(1s)
     write_file("case/claims.txt", samples.claims_text.replace("5 to 15", "5 to 9"))
@@ -122,29 +135,28 @@ test "an amended feature is asked about afresh" with scenarios {
 
 test "a verdict that was set aside outlasts later sittings, and counts when its words are back"
     with scenarios {
-  with_case(() => {
+  with_case(samples.claims_text, gel_documents, () => {
     amended = samples.claims_text.replace("5 to 15", "5 to 9")
-    sittings: List<(Str, Str, Str, Str)> = [
-      (samples.claims_text, "0 of 3 claims", "yy", "1 of 3 claims"),
-      (amended, "Not counted: 1 saved verdict", "n", "rejected"),
-      (samples.claims_text, "Not counted: 1 saved verdict", "y", "2 of 3 claims"),
+    sittings: List<(Str, Str, List<Text>, Str)> = [
+      (samples.claims_text, "0 of 3 claims", ["y", "y"], "1 of 3 claims"),
+      (amended, "Not counted: 1 saved verdict", ["n"], "rejected"),
+      (samples.claims_text, "Not counted: 1 saved verdict", ["y"], "2 of 3 claims"),
     ]
     for (claims, at_first, keys, at_last) in sittings {
       write_file("case/claims.txt", claims)
       program = start(at_first)
-      press(program, keys, at_last)
-      program.signal(:kill)
-      _ = program.wait_for_exit(1s)
+      press(program, keys, until: at_last)
+      kill(program)
     }
   })
 }
 
 test "the chart is written on w, and however the sitting ends" with scenarios {
-  with_case(() => {
+  with_case(samples.claims_text, gel_documents, () => {
     program = start("glycerol")
-    press(program, "yw", "Wrote chart.md")
+    press(program, ["y", "w"], until: "Wrote chart.md")
     expect read_file("case/chart.md")?.contains("Not covered: 1.2 unfound") == true
-    press(program, "y", "1 of 3 claims")
+    press(program, ["y"], until: "1 of 3 claims")
     match each(0..4) {
       0 => program.type_text("q")
       1 => program.type_text("\x03")
@@ -159,10 +171,10 @@ test "the chart is written on w, and however the sitting ends" with scenarios {
 }
 
 test "a chart that can't be written is a failure" with scenarios {
-  with_case(() => {
+  with_case(samples.claims_text, gel_documents, () => {
     write_file("case/chart.md/in-the-way", "")
     program = start("glycerol")
-    press(program, "w", "but the chart isn't")
+    press(program, ["w"], until: "but the chart isn't")
     program.type_text("q")
     expect program.wait_for_exit(1s) == 1
   })
@@ -173,9 +185,7 @@ test "a claim that leaves out the one it mentions is refused, and mending it los
   claims = "Claim 1\n- 2 wt% xanthan\nClaim 2\n- the gel of claim 1, with glycerol\n"
   saved = `{"verdicts": [{"claim": "2", "feature": "the gel of claim 1, with glycerol", `
     + `"document": "a.txt", "passage": "The gel has glycerol.", "verdict": "discloses"}]}`
-  scenarios.run(main, autostart: false, () => {
-    write_file("case/claims.txt", claims)
-    write_file("case/documents/a.txt", "The gel has glycerol.")
+  with_case(claims, [["The gel has glycerol."]], () => {
     write_file("case/verdicts.json", saved)
     write_file("case/chart.md", "An earlier chart")
     message = refusal("case")
@@ -186,26 +196,21 @@ test "a claim that leaves out the one it mentions is refused, and mending it los
 
     write_file("case/claims.txt", claims.replace("Claim 2", "Claim 2 depends on 1"))
     program = start("0 of 2 claims")
-    press(program, "w", "Wrote chart.md")
+    press(program, ["w"], until: "Wrote chart.md")
     expect read_file("case/chart.md")
         ?.contains("| Claim 2, with all of claim 1 | Not covered: 1.1 unfound | 1/2 |")
       == true
   })
 }
 
-// Opens a case with four questions, and waits for a second after the first one appears.
-fn with_four_questions(scene: fn(HostProcess)) {
-  scenarios.run(main, autostart: false, () => {
-    write_file("case/claims.txt", "Claim 1\n- a gel\n- glycerol\n- xanthan\n- water")
-    write_file(
-      "case/documents/a.txt",
-      "A gel.\n\nNo glycerol is used.\n\nXanthan is avoided.\n\nIt is free of water.",
-    )
-    program = start("A gel.")
-    _ = tasks.sleep(1s)
-    scene(program)
-  })
-}
+const four_features = "Claim 1\n- a gel\n- glycerol\n- xanthan\n- water"
+
+const four_passages: List<Str> = [
+  "A gel.",
+  "No glycerol is used.",
+  "Xanthan is avoided.",
+  "It is free of water.",
+]
 
 fn saved_verdicts() -> Text {
   file = json.decode<SavedFile>(read_file("case/verdicts.json") else "")
@@ -216,19 +221,23 @@ data SavedFile { verdicts: List<verdicts_file.Record> }
 SavedFile is Json
 
 test "keys that are typed ahead confirm nothing that she hasn't seen" with scenarios {
-  with_four_questions(program => {
+  with_case(four_features, [four_passages], () => {
+    program = start("A gel.")
+    _ = tasks.sleep(1s)
     program.type_text("yyyy")
     _ = tasks.sleep(1s)
     expect saved_verdicts() == "a gel: discloses"
     expect screen(program).contains("No glycerol") and screen(program).contains("wasn't counted")
-    press(program, "n", "rejected")
+    press(program, ["n"], until: "rejected")
     expect saved_verdicts() == "a gel: discloses, glycerol: does_not"
   })
 }
 
 test "a held key gives one verdict, and presses that are apart give one each" with scenarios {
   (presses, gap, expected) = each((60, 1s / 30, 1), (4, 500ms, 4))
-  with_four_questions(program => {
+  with_case(four_features, [four_passages], () => {
+    program = start("A gel.")
+    _ = tasks.sleep(1s)
     for _ in 0..presses {
       program.type_text("y")
       _ = tasks.sleep(gap)
@@ -239,36 +248,14 @@ test "a held key gives one verdict, and presses that are apart give one each" wi
   })
 }
 
-// A case's documents are a.txt and b.txt, and each of their passages is a paragraph.
-fn with_files(claims: Str, documents: [List<Str>], scene: fn()) {
-  scenarios.run(main, autostart: false, () => {
-    write_file("case/claims.txt", claims)
-    for at, passages in documents {
-      write_file("case/documents/{["a", "b"][at]}.txt", passages.join("\n\n"))
-    }
-
-    scene()
-  })
-}
-
-// Types each run of keys at once, with time to read before and after it.
-fn send(program: HostProcess, runs: [Str]) {
-  for keys in runs {
-    _ = tasks.sleep(300ms)
-    program.type_text(keys)
-  }
-
-  _ = tasks.sleep(300ms)
-}
-
 // Calls up a passage of D1 from the chart on the screen, where its feature is on this row.
 fn reopen(program: HostProcess, row: Int, search: Str) {
-  send(program, ["c{up.repeat(9)}{down.repeat(row)}\r{search}\r"])
+  press(program, ["c{up.repeat(9)}{down.repeat(row)}\r{search}\r"])
 }
 
 // Chooses a bar for each claimed range, counting from 1, and then says yes.
 fn confirm_with(program: HostProcess, bars: [Int]) {
-  send(program, ["r" + bars.map(bar => "{up.repeat(9)}{down.repeat(bar)}\r").join(""), "y"])
+  press(program, ["r" + bars.map(bar => "{up.repeat(9)}{down.repeat(bar)}\r").join(""), "y"])
 }
 
 fn kill(program: HostProcess) {
@@ -277,12 +264,12 @@ fn kill(program: HostProcess) {
 }
 
 fn quit(program: HostProcess) {
-  send(program, ["q"])
+  press(program, ["q"])
   expect program.wait_for_exit(1s) == 0
 }
 
 fn written_chart(program: HostProcess) -> Text {
-  send(program, ["w"])
+  press(program, ["w"])
   read_file("case/chart.md") else panic("w writes the chart")
 }
 
@@ -318,10 +305,10 @@ fn with_shampoo(is_saved_earlier: Bool, scene: fn(HostProcess)) {
     + `", "verdict": "discloses"}, `
     + `{"claim": "2", "feature": "a pH of 5.5 to 6.5", "document": "a.txt", `
     + `"passage": "The pH is 6.5 to 8.", "verdict": "discloses"}]}`
-  with_files(claims, [["A shampoo.", example, "The pH is 6.5 to 8."]], () => {
+  with_case(claims, [["A shampoo.", example, "The pH is 6.5 to 8."]], () => {
     if is_saved_earlier { write_file("case/verdicts.json", saved) }
     program = start("of 2 claims")
-    if not is_saved_earlier { send(program, ["y", "y", "y"]) }
+    if not is_saved_earlier { press(program, ["y", "y", "y"]) }
     scene(program)
   })
 }
@@ -358,21 +345,20 @@ test "a choice changes only with a yes, and undo brings it back" with scenarios 
     choose_for_shampoo(first)
     before = (read_file("case/verdicts.json"), some(written_chart(first)))
     reopen(first, 2, "betaine")
-    send(first, ["r{up}\r"])
+    press(first, ["r{up}\r"])
     expect screen(first).contains("relied on: 11 wt% SLES")
-    send(first, ["q"])
-    expect first.wait_for_exit(1s) == 0
+    quit(first)
     expect (read_file("case/verdicts.json"), read_file("case/chart.md")) == before
 
     second = start("2 of 2 claims")
     reopen(second, 2, "betaine")
     confirm_with(second, [1])
     expect is_graded(second, ["outside: 1.2", "outside: 1.2"])
-    send(second, ["u"])
+    press(second, ["u"])
     expect_shampoo_is_chosen(second)
-    send(second, ["n"])
+    press(second, ["n"])
     expect claim_findings(second) == ["Not covered: 1.2 unfound", "Not covered: 1.2 unfound"]
-    send(second, ["u"])
+    press(second, ["u"])
     expect_shampoo_is_chosen(second)
   })
 }
@@ -383,23 +369,23 @@ test "she can type a table's value" with scenarios {
     ("1.5 to 2.0001 wt%", "overlapping: 1.1"),
     ("20001 ppm by weight", "outside: 1.1"),
   )
-  with_files("Claim 1\n- 0.5 to 2 wt% zinc", [["Amounts in wt%\nZinc | 1.5 | 2.5"]], () => {
+  with_case("Claim 1\n- 0.5 to 2 wt% zinc", [["Amounts in wt%\nZinc | 1.5 | 2.5"]], () => {
     program = start("No number in the passage")
-    send(program, ["r"])
+    press(program, ["r"])
     refused: List<(Str, Str)> = [
       ("1.5", "No range can be read"),
       ("1.5 mol%", "can't be compared"),
       ("1.5 wt% and 2.5 wt%", "more than one range"),
     ]
     for (text, reason) in refused {
-      send(program, ["{text}\r"])
+      press(program, ["{text}\r"])
       expect screen(program).contains(reason)
-      send(program, ["\x7f".repeat(text.size)])
+      press(program, ["\x7f".repeat(text.size)])
     }
 
-    press(program, "{typed}\r", "relied on: {typed}")
+    press(program, typed.char_list().map(key => "{key}") + ["\r"], until: "relied on: {typed}")
     expect read_file("case/verdicts.json") is none
-    send(program, ["y"])
+    press(program, ["y"])
     expect is_graded(program, [grade])
     [line] = listed_ranges(program) else panic("one range is listed")
     expect line.starts_with(typed) and line.ends_with("relied on, as entered by the examiner")
@@ -407,7 +393,7 @@ test "she can type a table's value" with scenarios {
 }
 
 // Ends the sitting, and begins another with this line added to the claims.
-fn with_range_line(program: HostProcess, claims: Str, ranges: Str) -> HostProcess {
+fn restart_with_ranges(program: HostProcess, claims: Str, ranges: Str) -> HostProcess {
   kill(program)
   write_file("case/claims.txt", "{claims}\n  range: {ranges}")
   start("1 of 1 claim")
@@ -415,16 +401,16 @@ fn with_range_line(program: HostProcess, claims: Str, ranges: Str) -> HostProces
 
 test "a choice counts only while its claimed range has the same words" with scenarios {
   claims = "Claim 1\n- a gel with a maximum water content of 2 wt%"
-  with_files(claims, [["The gel has a water content of 1 wt%."]], () => {
+  with_case(claims, [["The gel has a water content of 1 wt%."]], () => {
     var program = start("\"range:\" line")
-    send(program, ["y"])
+    press(program, ["y"])
     expect is_graded(program, ["unstated: 1.1"])
-    program = with_range_line(program, claims, "at most 2 wt%")
+    program = restart_with_ranges(program, claims, "at most 2 wt%")
     expect is_graded(program, ["unstated: 1.1"])
     reopen(program, 1, "")
     confirm_with(program, [1])
     expect is_graded(program, ["within"])
-    program = with_range_line(program, claims, "at most 0.5 wt%")
+    program = restart_with_ranges(program, claims, "at most 0.5 wt%")
     expect is_graded(program, ["unstated: 1.1"])
 
     // It's kept even if she chooses for the new range meanwhile.
@@ -434,7 +420,7 @@ test "a choice counts only while its claimed range has the same words" with scen
       expect is_graded(program, ["outside: 1.1"])
     }
 
-    program = with_range_line(program, claims, "at most 2 wt%")
+    program = restart_with_ranges(program, claims, "at most 2 wt%")
     expect is_graded(program, ["within"])
     kill(program)
     write_file("case/claims.txt", "{claims}\n  range: some")
@@ -444,22 +430,22 @@ test "a choice counts only while its claimed range has the same words" with scen
 
 test "a feature with a stray digit is unstated until it has a line of ranges" with scenarios {
   claims = "Claim 1\n- 5 to 10 wt% glycerol and vitamin B3"
-  with_files(claims, [["It has 7 wt% glycerol and vitamin B3."]], () => {
+  with_case(claims, [["It has 7 wt% glycerol and vitamin B3."]], () => {
     var program = start("\"range:\" line")
     confirm_with(program, [1])
     expect is_graded(program, ["unstated: 1.1"])
-    program = with_range_line(program, claims, "5 to 10 wt%")
+    program = restart_with_ranges(program, claims, "5 to 10 wt%")
     reopen(program, 1, "")
     confirm_with(program, [1])
     expect is_graded(program, ["within"])
-    expect claim_findings(with_range_line(program, claims, "none")) == ["Fully covered by D1"]
+    expect claim_findings(restart_with_ranges(program, claims, "none")) == ["Fully covered by D1"]
   })
 }
 
 test "ranges in different passages don't add up to within" with scenarios {
   (first, second) =
     ("Heating is at 70 °C for 3 hours.", "Heating is at 50 to 65 °C for 90 minutes.")
-  with_files("Claim 1\n- heating at 60 to 80 °C for 1 to 2 hours", [[first, second]], () => {
+  with_case("Claim 1\n- heating at 60 to 80 °C for 1 to 2 hours", [[first, second]], () => {
     program = start(first)
     confirm_with(program, [1, 1])
     expect is_graded(program, ["outside: 1.1"]) and screen(program).contains(second)
@@ -474,9 +460,9 @@ fn with_later_example(scene: fn(HostProcess)) {
     ["Betaine is 2 to 6 wt%.", "Example 1 has 2.5 wt% betaine.", "Xanthan is used."],
     ["It has 0.5 to 5 wt% betaine."],
   ]
-  with_files("Claim 1\n- 1 to 3 wt% betaine\nClaim 2\n- xanthan", documents, () => {
+  with_case("Claim 1\n- 1 to 3 wt% betaine\nClaim 2\n- xanthan", documents, () => {
     program = start("Example 1")
-    send(program, ["b2 to 6\r"])
+    press(program, ["b2 to 6\r"])
     expect screen(program).contains("Betaine is 2 to 6 wt%.")
     scene(program)
   })
@@ -487,7 +473,7 @@ test "after an overlap, a later example is asked about last" with scenarios {
     confirm_with(program, [1])
     expect screen(program).contains("3 questions waiting")
       and screen(program).contains("Xanthan is")
-    press(program, "y", "It has 0.5 to 5 wt% betaine.")
+    press(program, ["y"], until: "It has 0.5 to 5 wt% betaine.")
     confirm_with(program, [1])
     expect screen(program).contains("Example 1 has")
       and screen(program).contains("so far: overlapping")
@@ -498,15 +484,15 @@ test "after an overlap, a later example is asked about last" with scenarios {
 }
 
 test "after a plain yes, a later example isn't asked about" with scenarios {
-  with_later_example(program => press(program, "y", "2 questions waiting"))
+  with_later_example(program => press(program, ["y"], until: "2 questions waiting"))
 }
 
 test "the numbers in a mention of claims give no grade" with scenarios {
   claims = "Claim 1\n- a gel\nClaim 2\n- a paste\nClaim 3/1 depends on 1\n"
     + "- the product of claim 1 or claim 2, with oil"
-  with_files(claims, [["A gel.", "The product has oil."]], () => {
+  with_case(claims, [["A gel.", "The product has oil."]], () => {
     program = start("A gel.")
-    send(program, ["y", "y"])
+    press(program, ["y", "y"])
     expect claim_findings(program)[2] == "Fully covered by D1"
     kill(program)
     write_file("case/claims.txt", claims.replace(" or ", " and "))
@@ -518,7 +504,7 @@ const dispenser = "Claim 1\n- a gel\nClaim 2 depends on 1\n- 1 to 3 wt% betaine\
   + "Claim 3\n- a pump\n- a nozzle\nClaim 4 depends on 3\n- a valve"
 
 fn with_dispenser(claims: Str, scene: fn()) {
-  with_files(claims, [["A gel.", "It has 2 wt% betaine.", "A pump.", "A valve."]], scene)
+  with_case(claims, [["A gel.", "It has 2 wt% betaine.", "A pump.", "A valve."]], scene)
 }
 
 test "it refuses a misplaced mark, a withdrawn claim's mistake, and a mark on every claim"
@@ -535,10 +521,10 @@ test "it refuses a misplaced mark, a withdrawn claim's mistake, and a mark on ev
 test "no question comes first for a withdrawn claim's sake, or is said to cover it" with scenarios {
   claims =
     "Claim 1\n- a gel\nClaim 2 depends on 1\n- a dye\nClaim 3\n- a pump\n- a nozzle\n- a valve"
-  with_files(claims, [["A gel.", "A pump.", "A nozzle.", "A valve."], ["A gel.", "A dye."]], () => {
+  with_case(claims, [["A gel.", "A pump.", "A nozzle.", "A valve."], ["A gel.", "A dye."]], () => {
     first = start("of 3 claims")
     reopen(first, 1, "gel")
-    press(first, "y", "5 questions waiting")
+    press(first, ["y"], until: "5 questions waiting")
     expect screen(first).contains("D2 b.txt")
     quit(first)
 
@@ -546,11 +532,11 @@ test "no question comes first for a withdrawn claim's sake, or is said to cover 
     second = start("4 questions waiting")
     for _ in 0..3 {
       expect screen(second).contains("Feature 3.") and screen(second).contains("D1 a.txt")
-      send(second, ["y"])
+      press(second, ["y"])
     }
 
     expect screen(second).contains("With a yes, D2 fully covers claim 1.")
-    press(second, "y", "1.1 in D2: confirmed. It now fully covers claim 1.")
+    press(second, ["y"], until: "1.1 in D2: confirmed. It now fully covers claim 1.")
     expect screen(second).contains("0 questions waiting")
   })
 }
@@ -560,8 +546,8 @@ test "withdrawn claims keep their rows, and take up no other room" with scenario
   with_dispenser(claims, () => {
     program = start("0 of 2 claims fully covered")
     expect screen(program).contains("2 questions waiting") and screen(program).contains("A gel.")
-    press(program, "y", "It has 2 wt% betaine.")
-    press(program, "y", "2 of 2 claims fully covered")
+    press(program, ["y"], until: "It has 2 wt% betaine.")
+    press(program, ["y"], until: "2 of 2 claims fully covered")
     expect screen(program).contains("0 questions waiting")
 
     findings: List<Text> = [
@@ -576,10 +562,10 @@ test "withdrawn claims keep their rows, and take up no other room" with scenario
     expect chart.contains("## What remains unfound\n\nEach feature is confirmed in some document.")
     expect chart.contains("## D1 a.txt\n\nFully covers claims 1 and 2.\n")
 
-    send(program, ["c"])
+    press(program, ["c"])
     expect screens.lines(screen(program))[6..9] == ["Claim 3", "Claim 4, with all of claim 3", ""]
     for at, steps in [0, 2, 2, 1] {
-      send(program, [down.repeat(steps)])
+      press(program, [down.repeat(steps)])
       expect screens.lines(screen(program)).has("{findings[at]}.")
     }
 
@@ -610,7 +596,7 @@ test "a withdrawn claim neither inherits nor needs a feature" with scenarios {
 test "verdicts and choices outlast a sitting in which their claim is withdrawn" with scenarios {
   with_dispenser(dispenser, () => {
     first = start("A gel.")
-    press(first, "y", "It has 2 wt% betaine.")
+    press(first, ["y"], until: "It has 2 wt% betaine.")
     confirm_with(first, [1])
     quit(first)
 
@@ -621,7 +607,7 @@ test "verdicts and choices outlast a sitting in which their claim is withdrawn" 
     expect not chart.contains("betaine") and not chart.contains("aren't counted")
     expect chart.contains("Fully covers claim 1.")
     expect screen(second).contains("A pump.")
-    press(second, "y", "3.1 in D1: confirmed.")
+    press(second, ["y"], until: "3.1 in D1: confirmed.")
     kill(second)
 
     write_file("case/claims.txt", dispenser)
@@ -639,13 +625,13 @@ test "a pending claim still needs all that it inherits from a withdrawn one" wit
     program = start("0 of 1 claim fully covered")
     expect screen(program).contains("2 questions waiting")
     expect screen(program).contains("Feature 3.1 · inherited by claim 4")
-    send(program, ["y", "y"])
+    press(program, ["y", "y"])
     expect claim_findings(program)[2..] == ["Withdrawn", "Not covered: 3.2 unfound"]
     expect unfound_names(written_chart(program)) == ["3.2"]
     expect written_chart(program).contains("- 3.2 a nozzle\n  - Needed by claim 4. ")
 
     reopen(program, 4, "pump")
-    press(program, "y", "3.2 in D1: confirmed. It now fully covers claim 4.")
+    press(program, ["y"], until: "3.2 in D1: confirmed. It now fully covers claim 4.")
     expect claim_findings(program)[2..] == ["Withdrawn", "Fully covered by D1"]
     expect written_chart(program).contains("Fully covers claim 4.\n\n### 3.1 a pump")
   })
@@ -656,7 +642,7 @@ test "an amended claim's old verdict is warned of only while it matters, and is 
   with_dispenser(dispenser, () => {
     var program = start("A gel.")
     reopen(program, 5, "pump")
-    press(program, "y", "3.1 in D1: confirmed.")
+    press(program, ["y"], until: "3.1 in D1: confirmed.")
 
     amended = dispenser.replace("a pump", "a hand pump")
     sittings: List<(Text, Bool)> = [
@@ -673,7 +659,7 @@ test "an amended claim's old verdict is warned of only while it matters, and is 
       expect written_chart(program).contains("Claim 3, “a pump”") == is_warned
 
       // This saves the verdicts again.
-      press(program, "nu", "Undone.")
+      press(program, ["n", "u"], until: "Undone.")
     }
 
     expect written_chart(program).contains("| 3.1 a pump | confirmed |")
@@ -682,7 +668,7 @@ test "an amended claim's old verdict is warned of only while it matters, and is 
 
 test "an amount that's above a claimed \"or more\" is within it" with scenarios {
   claims = "Claim 1\n- 10 wt% or more poly(vinyl alcohol)"
-  with_files(claims, [["The film has 20 wt% poly(vinyl alcohol)."]], () => {
+  with_case(claims, [["The film has 20 wt% poly(vinyl alcohol)."]], () => {
     program = start("The film has")
     confirm_with(program, [1])
     expect is_graded(program, ["within"])
@@ -699,11 +685,11 @@ test "the passages with ranges are asked about first, after any number of mentio
   texts = List.filled_by(count, at => "Glycerol is useful in product X{letters(at)}.")
     + ["The gel has 12 to 20 wt% glycerol.", "The gel has 10 wt% glycerol."]
   paragraphs = List.filled_by(texts.size, at => "[{(at + 1).zero_pad(4)}] {texts[at]}")
-  with_files("Claim 1\n- 8 to 14 wt% glycerol", [paragraphs.map(text => text[..])], () => {
+  with_case("Claim 1\n- 8 to 14 wt% glycerol", [paragraphs.map(text => text[..])], () => {
     program = start("1 question waiting")
     for number in [count + 2, count + 1, 1, 2, 3] {
       expect screen(program).contains("a.txt · [{number.zero_pad(4)}]")
-      send(program, ["n"])
+      press(program, ["n"])
     }
 
     expect screen(program).contains("0 questions waiting")
@@ -712,7 +698,7 @@ test "the passages with ranges are asked about first, after any number of mentio
 
 fn with_three_parts(scene: fn()) {
   claims = "Claim 1\n- a gel\nClaim 2\n- a pump\nClaim 3\n- a valve"
-  with_files(claims, [["A gel.", "A pump.", "A valve."]], scene)
+  with_case(claims, [["A gel.", "A pump.", "A valve."]], scene)
 }
 
 fn remove_verdicts() {
@@ -723,16 +709,16 @@ test "verdicts that are copied in during a sitting are left alone, and so is the
     with scenarios {
   with_three_parts(() => {
     first = start("A gel.")
-    press(first, "yyy", "3 of 3 claims")
+    press(first, ["y", "y", "y"], until: "3 of 3 claims")
     quit(first)
     (saved, chart) = (read_file("case/verdicts.json") else "", read_file("case/chart.md"))
     remove_verdicts()
 
     second = start("0 of 3 claims")
     write_file("case/verdicts.json", saved)
-    press(second, "n", "Not saved: verdicts.json has changed. Quit and reopen the case.")
-    press(second, "w", "The chart isn't written: verdicts.json has changed.")
-    send(second, [each("q", "\x03")])
+    press(second, ["n"], until: "Not saved: verdicts.json has changed. Quit and reopen the case.")
+    press(second, ["w"], until: "The chart isn't written: verdicts.json has changed.")
+    press(second, [each("q", "\x03")])
     expect second.wait_for_exit(1s) == 1
     expect second.terminal_output().contains("claimchart: The chart isn't written")
     expect (read_file("case/verdicts.json"), read_file("case/chart.md")) == (some(saved), chart)
@@ -743,12 +729,12 @@ test "verdicts that are copied in during a sitting are left alone, and so is the
 test "verdicts are still saved if their file has gone, or is an identical copy" with scenarios {
   with_three_parts(() => {
     program = start("A gel.")
-    press(program, "y", "1 of 3 claims")
+    press(program, ["y"], until: "1 of 3 claims")
     saved = read_file("case/verdicts.json") else ""
     remove_verdicts()
     expect read_file("case/verdicts.json") is none
     if each(false, true) { write_file("case/verdicts.json", saved) }
-    press(program, "y", "2 of 3 claims")
+    press(program, ["y"], until: "2 of 3 claims")
     expect saved_verdicts() == "a gel: discloses, a pump: discloses"
     quit(program)
   })
@@ -756,17 +742,17 @@ test "verdicts are still saved if their file has gone, or is an identical copy" 
 
 test "a feature with a limit on each of two ingredients has two claimed ranges" with scenarios {
   claims = "Claim 1\n- at least 10 wt% silicon and at most 12 wt% silicon carbide"
-  with_files(claims, [["It has 11 wt% silicon and 40 wt% silicon carbide."]], () => {
+  with_case(claims, [["It has 11 wt% silicon and 40 wt% silicon carbide."]], () => {
     program = start("It has 11 wt%")
-    press(program, "r", "Range 1 of 2")
-    send(program, ["{down}\r{down}{down}\r", "y"])
+    press(program, ["r"], until: "Range 1 of 2")
+    press(program, ["{down}\r{down}{down}\r", "y"])
     expect is_graded(program, ["outside: 1.1"])
   })
 }
 
 test "the chart quotes the whole of a unit" with scenarios {
   claims = "Claim 1\n- a hardness of 40 to 60 Shore A"
-  with_files(claims, [["The hardness is 50 Shore A after curing."]], () => {
+  with_case(claims, [["The hardness is 50 Shore A after curing."]], () => {
     program = start("The hardness is")
     confirm_with(program, [1])
     expect is_graded(program, ["within"])
