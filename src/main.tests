@@ -9,6 +9,8 @@ import ./samples
 import ./screens { down, up }
 import ./verdicts_file
 
+// --- Cases ---
+
 // The documents are a.txt and b.txt, and each of their passages is a paragraph. There's always a
 // hidden file beside them, which has to be ignored.
 fn with_case(claims: Str, documents: [List<Str>], scene: fn()) {
@@ -25,13 +27,47 @@ fn with_case(claims: Str, documents: [List<Str>], scene: fn()) {
 
 const gel_documents: List<List<Str>> = [[samples.abel], [samples.baker]]
 
+const dispenser = "Claim 1\n- a gel\nClaim 2 depends on 1\n- 1 to 3 wt% betaine\n"
+  + "Claim 3\n- a pump\n- a nozzle\nClaim 4 depends on 3\n- a valve"
+
+fn with_dispenser(claims: Str, scene: fn()) {
+  with_case(claims, [["A gel.", "It has 2 wt% betaine.", "A pump.", "A valve."]], scene)
+}
+
+fn with_three_parts(scene: fn()) {
+  claims = "Claim 1\n- a gel\nClaim 2\n- a pump\nClaim 3\n- a valve"
+  with_case(claims, [["A gel.", "A pump.", "A valve."]], scene)
+}
+
+// Starts a sitting in which the shampoo's three features have plain yeses.
+fn with_shampoo(is_saved_earlier: Bool, scene: fn(HostProcess)) {
+  claims = "Claim 1\n- a shampoo\n- 1 to 3 wt% betaine\nClaim 2 depends on 1\n- a pH of 5.5 to 6.5"
+  example = "It has 11 wt% SLES, 2.5 wt% betaine and 1 wt% zinc."
+  saved = `{"verdicts": [{"claim": "1", "feature": "a shampoo", "document": "a.txt", `
+    + `"passage": "A shampoo.", "verdict": "discloses"}, `
+    + `{"claim": "1", "feature": "1 to 3 wt% betaine", "document": "a.txt", `
+    + `"passage": "`
+    + example
+    + `", "verdict": "discloses"}, `
+    + `{"claim": "2", "feature": "a pH of 5.5 to 6.5", "document": "a.txt", `
+    + `"passage": "The pH is 6.5 to 8.", "verdict": "discloses"}]}`
+  with_case(claims, [["A shampoo.", example, "The pH is 6.5 to 8."]], () => {
+    if is_saved_earlier { write_file("case/verdicts.json", saved) }
+    program = start("of 2 claims")
+    if not is_saved_earlier { press(program, ["y", "y", "y"]) }
+    scene(program)
+  })
+}
+
+// --- Running the program ---
+
+const time_to_read = 300ms
+
 fn screen(program: HostProcess) -> Text {
   var pane = tui.Pane.new(80, 24, 0)
   _ = pane.push(program.terminal_output().bytes)
   pane.frame(0).text()
 }
-
-const time_to_read = 300ms
 
 // Types each run of keys at once, with time to read before it. Then it waits just `until` the
 // screen shows that text, or with none, for as long again.
@@ -54,6 +90,96 @@ fn start(expected: Str) -> HostProcess {
   program
 }
 
+// Runs the program where it has to refuse, and returns what it says.
+fn refusal(arguments: Str) -> Text {
+  outcome = run_command(arguments)
+  expect outcome.exit_code == 1
+  outcome.stderr
+}
+
+fn kill(program: HostProcess) {
+  program.signal(:kill)
+  _ = program.wait_for_exit(1s)
+}
+
+fn quit(program: HostProcess) {
+  press(program, ["q"])
+  expect program.wait_for_exit(1s) == 0
+}
+
+// Calls up a passage of D1 from the chart on the screen, where its feature is on this row.
+fn reopen(program: HostProcess, row: Int, search: Str) {
+  press(program, ["c{up.repeat(9)}{down.repeat(row)}\r{search}\r"])
+}
+
+// Chooses a bar for each claimed range, counting from 1, and then says yes.
+fn confirm_with(program: HostProcess, bars: [Int]) {
+  press(program, ["r" + bars.map(bar => "{up.repeat(9)}{down.repeat(bar)}\r").join(""), "y"])
+}
+
+fn choose_for_shampoo(program: HostProcess) {
+  reopen(program, 2, "betaine")
+  confirm_with(program, [2])
+  reopen(program, 4, "pH")
+  confirm_with(program, [1])
+}
+
+// --- Reading its files ---
+
+data SavedFile { verdicts: List<verdicts_file.Record> }
+SavedFile is Json
+
+fn saved_verdicts() -> Text {
+  file = json.decode<SavedFile>(read_file("case/verdicts.json") else "")
+  file.verdicts.map(record => "{record.feature}: {record.verdict.name}").join(", ")
+}
+
+fn remove_verdicts() {
+  main_host().edit_disk((edit disk) => { _ = disk.files.swap_remove("case/verdicts.json") })
+}
+
+fn written_chart(program: HostProcess) -> Text {
+  press(program, ["w"])
+  read_file("case/chart.md") else panic("w writes the chart")
+}
+
+// The second cell of each of the chart's rows that begins in this way.
+fn cells(program: HostProcess, start: Str) -> List<Text> {
+  written_chart(program)
+    .lines()
+    .filter(line => line.starts_with(start) and line[start.size].is_digit())
+    .map(line => Text(line.split('|').list()[2].trim()))
+}
+
+fn claim_findings(program: HostProcess) -> List<Text> { cells(program, "| Claim ") }
+
+fn is_graded(program: HostProcess, grades: [Str]) -> Bool {
+  claim_findings(program) == grades.map(grade => "Fully covered by D1 ({grade})")
+}
+
+fn listed_ranges(program: HostProcess) -> List<Text> {
+  written_chart(program)
+    .lines()
+    .filter_map(line => line.strip_prefix("- “").map(rest => Text(rest)))
+}
+
+fn unfound_names(chart: Str) -> List<Text> {
+  chart.lines()
+    .filter(line => line.starts_with("- ") and line[2].is_digit())
+    .map(line => Text(line[2..].cut(' ').0))
+}
+
+fn expect_shampoo_is_chosen(program: HostProcess) {
+  expect is_graded(program, ["within", "overlapping: 2.1"])
+  expect cells(program, "| ") == ["confirmed", "confirmed (within)", "confirmed (overlapping)"]
+  expect listed_ranges(program) == [
+    "2.5 wt% betaine” is contained in the claimed 1 to 3 wt% — relied on",
+    "6.5 to 8” shares only an end point with the claimed 5.5 to 6.5 — relied on",
+  ]
+}
+
+// --- Opening a case, and leaving it ---
+
 test "q quits, and Ctrl-C isn't a success" with scenarios {
   with_case(
     samples.claims_text,
@@ -64,13 +190,6 @@ test "q quits, and Ctrl-C isn't a success" with scenarios {
       expect program.wait_for_exit(1s) == exit_code
     },
   )
-}
-
-// Runs the program where it has to refuse, and returns what it says.
-fn refusal(arguments: Str) -> Text {
-  outcome = run_command(arguments)
-  expect outcome.exit_code == 1
-  outcome.stderr
 }
 
 test "it says why it can't start" with scenarios {
@@ -95,21 +214,141 @@ test "a document that can't be read is never passed over" with scenarios {
   })
 }
 
-test "a verdict on the screen survives a kill, and the next run goes on from it" with scenarios {
-  with_case(samples.claims_text, gel_documents, () => {
-    first = start("glycerol")
-    press(first, ["y"], until: "confirmed")
-    kill(first)
-    press(start("Xanthan thickens"), ["y"], until: "1 of 3 claims")
-  })
-}
-
 test "a second copy can't open a case that's being worked on" with scenarios {
   with_case(samples.claims_text, gel_documents, () => {
     first = start("glycerol")
     press(first, ["y"], until: "confirmed")
     expect refusal("case") == "claimchart: this case is already open in another window\n"
     press(first, ["y"], until: "1 of 3 claims")
+  })
+}
+
+test "a claim that leaves out the one it mentions is refused, and mending it loses no verdict"
+    with scenarios {
+  claims = "Claim 1\n- 2 wt% xanthan\nClaim 2\n- the gel of claim 1, with glycerol\n"
+  saved = `{"verdicts": [{"claim": "2", "feature": "the gel of claim 1, with glycerol", `
+    + `"document": "a.txt", "passage": "The gel has glycerol.", "verdict": "discloses"}]}`
+  with_case(claims, [["The gel has glycerol."]], () => {
+    write_file("case/verdicts.json", saved)
+    write_file("case/chart.md", "An earlier chart")
+    message = refusal("case")
+    expect message.starts_with("claimchart: claims.txt, line 4: ")
+    expect message.contains("\"depends on\"") and message.contains("write out the part")
+    expect read_file("case/verdicts.json") == saved
+    expect read_file("case/chart.md") == "An earlier chart"
+
+    write_file("case/claims.txt", claims.replace("Claim 2", "Claim 2 depends on 1"))
+    program = start("0 of 2 claims")
+    press(program, ["w"], until: "Wrote chart.md")
+    expect read_file("case/chart.md")
+        ?.contains("| Claim 2, with all of claim 1 | Not covered: 1.1 unfound | 1/2 |")
+      == true
+  })
+}
+
+// --- Verdict keys ---
+
+const four_features = "Claim 1\n- a gel\n- glycerol\n- xanthan\n- water"
+
+const four_passages: List<Str> = [
+  "A gel.",
+  "No glycerol is used.",
+  "Xanthan is avoided.",
+  "It is free of water.",
+]
+
+test "keys that are typed ahead confirm nothing that she hasn't seen" with scenarios {
+  with_case(four_features, [four_passages], () => {
+    program = start("A gel.")
+    _ = tasks.sleep(1s)
+    program.type_text("yyyy")
+    _ = tasks.sleep(1s)
+    expect saved_verdicts() == "a gel: discloses"
+    expect screen(program).contains("No glycerol") and screen(program).contains("wasn't counted")
+    press(program, ["n"], until: "rejected")
+    expect saved_verdicts() == "a gel: discloses, glycerol: does_not"
+  })
+}
+
+test "a held key gives one verdict, and presses that are apart give one each" with scenarios {
+  (presses, gap, expected) = each((60, 1s / 30, 1), (4, 500ms, 4))
+  with_case(four_features, [four_passages], () => {
+    program = start("A gel.")
+    _ = tasks.sleep(1s)
+    for _ in 0..presses {
+      program.type_text("y")
+      _ = tasks.sleep(gap)
+    }
+
+    _ = tasks.sleep(1s)
+    expect saved_verdicts().count("discloses") == expected
+  })
+}
+
+// --- The order of questions ---
+
+// Three letters that are different for each number below 26³.
+fn letters(number: Int) -> Text {
+  [676, 26, 1].map(place => "{Char(u8(97 + number / place % 26))}").join("")
+}
+
+test "the passages with ranges are asked about first, after any number of mentions" with scenarios {
+  count = each(20, 700)
+  texts = List.filled_by(count, at => "Glycerol is useful in product X{letters(at)}.")
+    + ["The gel has 12 to 20 wt% glycerol.", "The gel has 10 wt% glycerol."]
+  paragraphs = List.filled_by(texts.size, at => "[{(at + 1).zero_pad(4)}] {texts[at]}")
+  with_case("Claim 1\n- 8 to 14 wt% glycerol", [paragraphs.map(text => text[..])], () => {
+    program = start("1 question waiting")
+    for number in [count + 2, count + 1, 1, 2, 3] {
+      expect screen(program).contains("a.txt · [{number.zero_pad(4)}]")
+      press(program, ["n"])
+    }
+
+    expect screen(program).contains("0 questions waiting")
+  })
+}
+
+// Starts a sitting with the overlapping passage on the screen.
+fn with_later_example(scene: fn(HostProcess)) {
+  documents: List<List<Str>> = [
+    ["Betaine is 2 to 6 wt%.", "Example 1 has 2.5 wt% betaine.", "Xanthan is used."],
+    ["It has 0.5 to 5 wt% betaine."],
+  ]
+  with_case("Claim 1\n- 1 to 3 wt% betaine\nClaim 2\n- xanthan", documents, () => {
+    program = start("Example 1")
+    press(program, ["b2 to 6\r"])
+    expect screen(program).contains("Betaine is 2 to 6 wt%.")
+    scene(program)
+  })
+}
+
+test "after an overlap, a later example is asked about last" with scenarios {
+  with_later_example(program => {
+    confirm_with(program, [1])
+    expect screen(program).contains("3 questions waiting")
+      and screen(program).contains("Xanthan is")
+    press(program, ["y"], until: "It has 0.5 to 5 wt% betaine.")
+    confirm_with(program, [1])
+    expect screen(program).contains("Example 1 has")
+      and screen(program).contains("so far: overlapping")
+    confirm_with(program, [1])
+    expect claim_findings(program)
+      == ["Fully covered by D1 (within), and by D2 (overlapping: 1.1)", "Fully covered by D1"]
+  })
+}
+
+test "after a plain yes, a later example isn't asked about" with scenarios {
+  with_later_example(program => press(program, ["y"], until: "2 questions waiting"))
+}
+
+// --- Saved verdicts ---
+
+test "a verdict on the screen survives a kill, and the next run goes on from it" with scenarios {
+  with_case(samples.claims_text, gel_documents, () => {
+    first = start("glycerol")
+    press(first, ["y"], until: "confirmed")
+    kill(first)
+    press(start("Xanthan thickens"), ["y"], until: "1 of 3 claims")
   })
 }
 
@@ -151,6 +390,43 @@ test "a verdict that was set aside outlasts later sittings, and counts when its 
   })
 }
 
+test "verdicts that are copied in during a sitting are left alone, and so is the chart"
+    with scenarios {
+  with_three_parts(() => {
+    first = start("A gel.")
+    press(first, ["y", "y", "y"], until: "3 of 3 claims")
+    quit(first)
+    (saved, chart) = (read_file("case/verdicts.json") else "", read_file("case/chart.md"))
+    remove_verdicts()
+
+    second = start("0 of 3 claims")
+    write_file("case/verdicts.json", saved)
+    press(second, ["n"], until: "Not saved: verdicts.json has changed. Quit and reopen the case.")
+    press(second, ["w"], until: "The chart isn't written: verdicts.json has changed.")
+    press(second, [each("q", "\x03")])
+    expect second.wait_for_exit(1s) == 1
+    expect second.terminal_output().contains("claimchart: The chart isn't written")
+    expect (read_file("case/verdicts.json"), read_file("case/chart.md")) == (some(saved), chart)
+    _ = start("3 of 3 claims fully covered")
+  })
+}
+
+test "verdicts are still saved if their file has gone, or is an identical copy" with scenarios {
+  with_three_parts(() => {
+    program = start("A gel.")
+    press(program, ["y"], until: "1 of 3 claims")
+    saved = read_file("case/verdicts.json") else ""
+    remove_verdicts()
+    expect read_file("case/verdicts.json") is none
+    if each(false, true) { write_file("case/verdicts.json", saved) }
+    press(program, ["y"], until: "2 of 3 claims")
+    expect saved_verdicts() == "a gel: discloses, a pump: discloses"
+    quit(program)
+  })
+}
+
+// --- The chart ---
+
 test "the chart is written on w, and however the sitting ends" with scenarios {
   with_case(samples.claims_text, gel_documents, () => {
     program = start("glycerol")
@@ -180,154 +456,18 @@ test "a chart that can't be written is a failure" with scenarios {
   })
 }
 
-test "a claim that leaves out the one it mentions is refused, and mending it loses no verdict"
-    with scenarios {
-  claims = "Claim 1\n- 2 wt% xanthan\nClaim 2\n- the gel of claim 1, with glycerol\n"
-  saved = `{"verdicts": [{"claim": "2", "feature": "the gel of claim 1, with glycerol", `
-    + `"document": "a.txt", "passage": "The gel has glycerol.", "verdict": "discloses"}]}`
-  with_case(claims, [["The gel has glycerol."]], () => {
-    write_file("case/verdicts.json", saved)
-    write_file("case/chart.md", "An earlier chart")
-    message = refusal("case")
-    expect message.starts_with("claimchart: claims.txt, line 4: ")
-    expect message.contains("\"depends on\"") and message.contains("write out the part")
-    expect read_file("case/verdicts.json") == saved
-    expect read_file("case/chart.md") == "An earlier chart"
-
-    write_file("case/claims.txt", claims.replace("Claim 2", "Claim 2 depends on 1"))
-    program = start("0 of 2 claims")
-    press(program, ["w"], until: "Wrote chart.md")
-    expect read_file("case/chart.md")
-        ?.contains("| Claim 2, with all of claim 1 | Not covered: 1.1 unfound | 1/2 |")
-      == true
+test "the chart quotes the whole of a unit" with scenarios {
+  claims = "Claim 1\n- a hardness of 40 to 60 Shore A"
+  with_case(claims, [["The hardness is 50 Shore A after curing."]], () => {
+    program = start("The hardness is")
+    confirm_with(program, [1])
+    expect is_graded(program, ["within"])
+    expect listed_ranges(program)
+      == ["50 Shore A after curing” is contained in the claimed 40 to 60 Shore A — relied on"]
   })
 }
 
-const four_features = "Claim 1\n- a gel\n- glycerol\n- xanthan\n- water"
-
-const four_passages: List<Str> = [
-  "A gel.",
-  "No glycerol is used.",
-  "Xanthan is avoided.",
-  "It is free of water.",
-]
-
-fn saved_verdicts() -> Text {
-  file = json.decode<SavedFile>(read_file("case/verdicts.json") else "")
-  file.verdicts.map(record => "{record.feature}: {record.verdict.name}").join(", ")
-}
-
-data SavedFile { verdicts: List<verdicts_file.Record> }
-SavedFile is Json
-
-test "keys that are typed ahead confirm nothing that she hasn't seen" with scenarios {
-  with_case(four_features, [four_passages], () => {
-    program = start("A gel.")
-    _ = tasks.sleep(1s)
-    program.type_text("yyyy")
-    _ = tasks.sleep(1s)
-    expect saved_verdicts() == "a gel: discloses"
-    expect screen(program).contains("No glycerol") and screen(program).contains("wasn't counted")
-    press(program, ["n"], until: "rejected")
-    expect saved_verdicts() == "a gel: discloses, glycerol: does_not"
-  })
-}
-
-test "a held key gives one verdict, and presses that are apart give one each" with scenarios {
-  (presses, gap, expected) = each((60, 1s / 30, 1), (4, 500ms, 4))
-  with_case(four_features, [four_passages], () => {
-    program = start("A gel.")
-    _ = tasks.sleep(1s)
-    for _ in 0..presses {
-      program.type_text("y")
-      _ = tasks.sleep(gap)
-    }
-
-    _ = tasks.sleep(1s)
-    expect saved_verdicts().count("discloses") == expected
-  })
-}
-
-// Calls up a passage of D1 from the chart on the screen, where its feature is on this row.
-fn reopen(program: HostProcess, row: Int, search: Str) {
-  press(program, ["c{up.repeat(9)}{down.repeat(row)}\r{search}\r"])
-}
-
-// Chooses a bar for each claimed range, counting from 1, and then says yes.
-fn confirm_with(program: HostProcess, bars: [Int]) {
-  press(program, ["r" + bars.map(bar => "{up.repeat(9)}{down.repeat(bar)}\r").join(""), "y"])
-}
-
-fn kill(program: HostProcess) {
-  program.signal(:kill)
-  _ = program.wait_for_exit(1s)
-}
-
-fn quit(program: HostProcess) {
-  press(program, ["q"])
-  expect program.wait_for_exit(1s) == 0
-}
-
-fn written_chart(program: HostProcess) -> Text {
-  press(program, ["w"])
-  read_file("case/chart.md") else panic("w writes the chart")
-}
-
-// The second cell of each of the chart's rows that begins in this way.
-fn cells(program: HostProcess, start: Str) -> List<Text> {
-  written_chart(program)
-    .lines()
-    .filter(line => line.starts_with(start) and line[start.size].is_digit())
-    .map(line => Text(line.split('|').list()[2].trim()))
-}
-
-fn claim_findings(program: HostProcess) -> List<Text> { cells(program, "| Claim ") }
-
-fn is_graded(program: HostProcess, grades: [Str]) -> Bool {
-  claim_findings(program) == grades.map(grade => "Fully covered by D1 ({grade})")
-}
-
-fn listed_ranges(program: HostProcess) -> List<Text> {
-  written_chart(program)
-    .lines()
-    .filter_map(line => line.strip_prefix("- “").map(rest => Text(rest)))
-}
-
-// Starts a sitting in which the shampoo's three features have plain yeses.
-fn with_shampoo(is_saved_earlier: Bool, scene: fn(HostProcess)) {
-  claims = "Claim 1\n- a shampoo\n- 1 to 3 wt% betaine\nClaim 2 depends on 1\n- a pH of 5.5 to 6.5"
-  example = "It has 11 wt% SLES, 2.5 wt% betaine and 1 wt% zinc."
-  saved = `{"verdicts": [{"claim": "1", "feature": "a shampoo", "document": "a.txt", `
-    + `"passage": "A shampoo.", "verdict": "discloses"}, `
-    + `{"claim": "1", "feature": "1 to 3 wt% betaine", "document": "a.txt", `
-    + `"passage": "`
-    + example
-    + `", "verdict": "discloses"}, `
-    + `{"claim": "2", "feature": "a pH of 5.5 to 6.5", "document": "a.txt", `
-    + `"passage": "The pH is 6.5 to 8.", "verdict": "discloses"}]}`
-  with_case(claims, [["A shampoo.", example, "The pH is 6.5 to 8."]], () => {
-    if is_saved_earlier { write_file("case/verdicts.json", saved) }
-    program = start("of 2 claims")
-    if not is_saved_earlier { press(program, ["y", "y", "y"]) }
-    scene(program)
-  })
-}
-
-fn choose_for_shampoo(program: HostProcess) {
-  reopen(program, 2, "betaine")
-  confirm_with(program, [2])
-  reopen(program, 4, "pH")
-  confirm_with(program, [1])
-}
-
-fn expect_shampoo_is_chosen(program: HostProcess) {
-  expect is_graded(program, ["within", "overlapping: 2.1"])
-  expect cells(program, "| ") == ["confirmed", "confirmed (within)", "confirmed (overlapping)"]
-  expect listed_ranges(program) == [
-    "2.5 wt% betaine” is contained in the claimed 1 to 3 wt% — relied on",
-    "6.5 to 8” shares only an end point with the claimed 5.5 to 6.5 — relied on",
-  ]
-}
+// --- Choices and grades ---
 
 test "plain yeses are unstated until she chooses, and her choices survive a kill" with scenarios {
   with_shampoo(each(false, true), program => {
@@ -392,6 +532,39 @@ test "she can type a table's value" with scenarios {
   })
 }
 
+test "ranges in different passages don't add up to within" with scenarios {
+  (first, second) =
+    ("Heating is at 70 °C for 3 hours.", "Heating is at 50 to 65 °C for 90 minutes.")
+  with_case("Claim 1\n- heating at 60 to 80 °C for 1 to 2 hours", [[first, second]], () => {
+    program = start(first)
+    confirm_with(program, [1, 1])
+    expect is_graded(program, ["outside: 1.1"]) and screen(program).contains(second)
+    confirm_with(program, [1, 1])
+    expect is_graded(program, ["overlapping: 1.1"])
+  })
+}
+
+test "an amount that's above a claimed \"or more\" is within it" with scenarios {
+  claims = "Claim 1\n- 10 wt% or more poly(vinyl alcohol)"
+  with_case(claims, [["The film has 20 wt% poly(vinyl alcohol)."]], () => {
+    program = start("The film has")
+    confirm_with(program, [1])
+    expect is_graded(program, ["within"])
+  })
+}
+
+test "a feature with a limit on each of two ingredients has two claimed ranges" with scenarios {
+  claims = "Claim 1\n- at least 10 wt% silicon and at most 12 wt% silicon carbide"
+  with_case(claims, [["It has 11 wt% silicon and 40 wt% silicon carbide."]], () => {
+    program = start("It has 11 wt%")
+    press(program, ["r"], until: "Range 1 of 2")
+    press(program, ["{down}\r{down}{down}\r", "y"])
+    expect is_graded(program, ["outside: 1.1"])
+  })
+}
+
+// --- Claimed ranges ---
+
 // Ends the sitting, and begins another with this line added to the claims.
 fn restart_with_ranges(program: HostProcess, claims: Str, ranges: Str) -> HostProcess {
   kill(program)
@@ -442,51 +615,6 @@ test "a feature with a stray digit is unstated until it has a line of ranges" wi
   })
 }
 
-test "ranges in different passages don't add up to within" with scenarios {
-  (first, second) =
-    ("Heating is at 70 °C for 3 hours.", "Heating is at 50 to 65 °C for 90 minutes.")
-  with_case("Claim 1\n- heating at 60 to 80 °C for 1 to 2 hours", [[first, second]], () => {
-    program = start(first)
-    confirm_with(program, [1, 1])
-    expect is_graded(program, ["outside: 1.1"]) and screen(program).contains(second)
-    confirm_with(program, [1, 1])
-    expect is_graded(program, ["overlapping: 1.1"])
-  })
-}
-
-// Starts a sitting with the overlapping passage on the screen.
-fn with_later_example(scene: fn(HostProcess)) {
-  documents: List<List<Str>> = [
-    ["Betaine is 2 to 6 wt%.", "Example 1 has 2.5 wt% betaine.", "Xanthan is used."],
-    ["It has 0.5 to 5 wt% betaine."],
-  ]
-  with_case("Claim 1\n- 1 to 3 wt% betaine\nClaim 2\n- xanthan", documents, () => {
-    program = start("Example 1")
-    press(program, ["b2 to 6\r"])
-    expect screen(program).contains("Betaine is 2 to 6 wt%.")
-    scene(program)
-  })
-}
-
-test "after an overlap, a later example is asked about last" with scenarios {
-  with_later_example(program => {
-    confirm_with(program, [1])
-    expect screen(program).contains("3 questions waiting")
-      and screen(program).contains("Xanthan is")
-    press(program, ["y"], until: "It has 0.5 to 5 wt% betaine.")
-    confirm_with(program, [1])
-    expect screen(program).contains("Example 1 has")
-      and screen(program).contains("so far: overlapping")
-    confirm_with(program, [1])
-    expect claim_findings(program)
-      == ["Fully covered by D1 (within), and by D2 (overlapping: 1.1)", "Fully covered by D1"]
-  })
-}
-
-test "after a plain yes, a later example isn't asked about" with scenarios {
-  with_later_example(program => press(program, ["y"], until: "2 questions waiting"))
-}
-
 test "the numbers in a mention of claims give no grade" with scenarios {
   claims = "Claim 1\n- a gel\nClaim 2\n- a paste\nClaim 3/1 depends on 1\n"
     + "- the product of claim 1 or claim 2, with oil"
@@ -500,12 +628,7 @@ test "the numbers in a mention of claims give no grade" with scenarios {
   })
 }
 
-const dispenser = "Claim 1\n- a gel\nClaim 2 depends on 1\n- 1 to 3 wt% betaine\n"
-  + "Claim 3\n- a pump\n- a nozzle\nClaim 4 depends on 3\n- a valve"
-
-fn with_dispenser(claims: Str, scene: fn()) {
-  with_case(claims, [["A gel.", "It has 2 wt% betaine.", "A pump.", "A valve."]], scene)
-}
+// --- Withdrawn claims ---
 
 test "it refuses a misplaced mark, a withdrawn claim's mistake, and a mark on every claim"
     with scenarios {
@@ -573,12 +696,6 @@ test "withdrawn claims keep their rows, and take up no other room" with scenario
       expect not chart.contains(word) and not screen(program).contains(word)
     }
   })
-}
-
-fn unfound_names(chart: Str) -> List<Text> {
-  chart.lines()
-    .filter(line => line.starts_with("- ") and line[2].is_digit())
-    .map(line => Text(line[2..].cut(' ').0))
 }
 
 test "a withdrawn claim neither inherits nor needs a feature" with scenarios {
@@ -663,100 +780,5 @@ test "an amended claim's old verdict is warned of only while it matters, and is 
     }
 
     expect written_chart(program).contains("| 3.1 a pump | confirmed |")
-  })
-}
-
-test "an amount that's above a claimed \"or more\" is within it" with scenarios {
-  claims = "Claim 1\n- 10 wt% or more poly(vinyl alcohol)"
-  with_case(claims, [["The film has 20 wt% poly(vinyl alcohol)."]], () => {
-    program = start("The film has")
-    confirm_with(program, [1])
-    expect is_graded(program, ["within"])
-  })
-}
-
-// Three letters that are different for each number below 26³.
-fn letters(number: Int) -> Text {
-  [676, 26, 1].map(place => "{Char(u8(97 + number / place % 26))}").join("")
-}
-
-test "the passages with ranges are asked about first, after any number of mentions" with scenarios {
-  count = each(20, 700)
-  texts = List.filled_by(count, at => "Glycerol is useful in product X{letters(at)}.")
-    + ["The gel has 12 to 20 wt% glycerol.", "The gel has 10 wt% glycerol."]
-  paragraphs = List.filled_by(texts.size, at => "[{(at + 1).zero_pad(4)}] {texts[at]}")
-  with_case("Claim 1\n- 8 to 14 wt% glycerol", [paragraphs.map(text => text[..])], () => {
-    program = start("1 question waiting")
-    for number in [count + 2, count + 1, 1, 2, 3] {
-      expect screen(program).contains("a.txt · [{number.zero_pad(4)}]")
-      press(program, ["n"])
-    }
-
-    expect screen(program).contains("0 questions waiting")
-  })
-}
-
-fn with_three_parts(scene: fn()) {
-  claims = "Claim 1\n- a gel\nClaim 2\n- a pump\nClaim 3\n- a valve"
-  with_case(claims, [["A gel.", "A pump.", "A valve."]], scene)
-}
-
-fn remove_verdicts() {
-  main_host().edit_disk((edit disk) => { _ = disk.files.swap_remove("case/verdicts.json") })
-}
-
-test "verdicts that are copied in during a sitting are left alone, and so is the chart"
-    with scenarios {
-  with_three_parts(() => {
-    first = start("A gel.")
-    press(first, ["y", "y", "y"], until: "3 of 3 claims")
-    quit(first)
-    (saved, chart) = (read_file("case/verdicts.json") else "", read_file("case/chart.md"))
-    remove_verdicts()
-
-    second = start("0 of 3 claims")
-    write_file("case/verdicts.json", saved)
-    press(second, ["n"], until: "Not saved: verdicts.json has changed. Quit and reopen the case.")
-    press(second, ["w"], until: "The chart isn't written: verdicts.json has changed.")
-    press(second, [each("q", "\x03")])
-    expect second.wait_for_exit(1s) == 1
-    expect second.terminal_output().contains("claimchart: The chart isn't written")
-    expect (read_file("case/verdicts.json"), read_file("case/chart.md")) == (some(saved), chart)
-    _ = start("3 of 3 claims fully covered")
-  })
-}
-
-test "verdicts are still saved if their file has gone, or is an identical copy" with scenarios {
-  with_three_parts(() => {
-    program = start("A gel.")
-    press(program, ["y"], until: "1 of 3 claims")
-    saved = read_file("case/verdicts.json") else ""
-    remove_verdicts()
-    expect read_file("case/verdicts.json") is none
-    if each(false, true) { write_file("case/verdicts.json", saved) }
-    press(program, ["y"], until: "2 of 3 claims")
-    expect saved_verdicts() == "a gel: discloses, a pump: discloses"
-    quit(program)
-  })
-}
-
-test "a feature with a limit on each of two ingredients has two claimed ranges" with scenarios {
-  claims = "Claim 1\n- at least 10 wt% silicon and at most 12 wt% silicon carbide"
-  with_case(claims, [["It has 11 wt% silicon and 40 wt% silicon carbide."]], () => {
-    program = start("It has 11 wt%")
-    press(program, ["r"], until: "Range 1 of 2")
-    press(program, ["{down}\r{down}{down}\r", "y"])
-    expect is_graded(program, ["outside: 1.1"])
-  })
-}
-
-test "the chart quotes the whole of a unit" with scenarios {
-  claims = "Claim 1\n- a hardness of 40 to 60 Shore A"
-  with_case(claims, [["The hardness is 50 Shore A after curing."]], () => {
-    program = start("The hardness is")
-    confirm_with(program, [1])
-    expect is_graded(program, ["within"])
-    expect listed_ranges(program)
-      == ["50 Shore A after curing” is contained in the claimed 40 to 60 Shore A — relied on"]
   })
 }

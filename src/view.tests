@@ -8,6 +8,8 @@ import ./verdicts { Question, Verdicts }
 
 with Fs, Disk, FileInfo, FileControl = FakeDisk.new()
 
+// --- Driving the view ---
+
 type Desk { app: App, session: ui.Session }
 
 fn Desk.new(size: (Int, Int) = (80, 24), take case: Case = samples.gel_case()) -> Desk {
@@ -18,6 +20,15 @@ fn Desk.new(size: (Int, Int) = (80, 24), take case: Case = samples.gel_case()) -
 
   _ = desk.press("")
   desk
+}
+
+// Has one feature and one passage.
+fn desk_for(feature: Str, passage: Str, size: (Int, Int) = (80, 24)) -> Desk {
+  Desk(size, samples.case_of("Claim 1\n- {feature}", [("a.txt", passage)]))
+}
+
+fn heating_desk() -> Desk {
+  desk_for("heating at 60 to 80 °C for 1 to 2 hours", "Heating is at 70 °C or 90 °C for 3 hours.")
 }
 
 // Types the keys, with time to read before each verdict, and returns the text on the screen.
@@ -52,7 +63,32 @@ fn Desk.wait(edit self, time: Duration) {
   }
 }
 
+fn Desk.shown(edit self) -> Question? {
+  if @press("").contains("Does this") { @app.review.asked() } else { none }
+}
+
+// The words of the choices that are saved for the first passage.
+fn Desk.saved_choices(self) -> Text {
+  loaded = folder.load_verdicts(".", @app.review.case).0
+  choices = loaded.verdicts.choices(Question { feature: 0, document: 0, passage: 0 })
+  choices.map(choice => choice.words).join("; ")
+}
+
 fn shows(screen: Str, parts: [Str]) -> Bool { parts.all(part => screen.contains(part)) }
+
+// The words on the screen's first line that has this text.
+fn line_with(screen: Str, text: Str) -> Text {
+  screens.words(screen.lines().first_where(line => line.contains(text)) else "", ignoring: "")
+}
+
+// The words in the panel of ranges, on one line, for a case with one feature and one passage.
+fn ranges_panel(feature: Str, passage: Str, columns: Int = 80) -> Text {
+  var desk = desk_for(feature, passage, (columns, 60))
+  panel = desk.press("").cut_text("Ranges").1 else panic("the feature has a range")
+  screens.words(panel.cut_text("╰").0)
+}
+
+// --- A question ---
 
 test "a question shows the feature, the passage and what hangs on it" {
   var desk = Desk()
@@ -79,6 +115,64 @@ test "a feature is said to be inherited only by pending claims" {
   var desk = Desk(case: samples.case_of(claims, [("a.txt", "It has glycerol.")]))
   expect desk.press("").contains(title)
 }
+
+test "a tall window shows the next questions too" {
+  var desk = Desk((80, 40))
+  expect shows(desk.press(""), ["Next in the queue", "D2  1.2   a xanthan thickener"])
+}
+
+test "a feature that may hide a range asks for a line of them" {
+  (line, is_asked) = each(("", true), ("\n  range: none", false))
+  var desk = desk_for("vitamin B3{line}", "Vitamin B3.")
+  expect desk.press("").contains("\"range:\" line") == is_asked
+}
+
+// --- Its ranges ---
+
+test "ranges are drawn against each other, or it says why not" {
+  var desk = Desk()
+  expect shows(desk.press(""), [
+    "claimed    [━━━━━━━━━━━━━━━━━]            5 to 15 wt% glycerol",
+    "overlaps   ┊        [━━━━━━━━━━━━━━━━━]   10 to 20 wt% glycerol",
+  ])
+  expect desk.press("n")
+    .contains("No number in the passage was read as comparable with 5 to 15 wt%.")
+}
+
+test "a long wording keeps its last end on the screen" {
+  wording = "not less than 8 wt% and not more than 20 wt%"
+  expect ranges_panel("5 to 15 wt% glycerol", "Glycerol is {wording}.").contains(wording)
+}
+
+test "a range that she gave is drawn in place of the wording's" {
+  panel = ranges_panel("5 to 15 wt% glycerol\n  range: at most 2 wt%", "Glycerol is 1 wt%.", 100)
+  expect shows(panel, ["at most 2 wt% (entered by the examiner)", "inside"])
+  expect not panel.contains("15")
+  expect ranges_panel("glycerol\n  range: 3 psi", "Glycerol.").contains("comparable with 3 psi.")
+}
+
+type Columns = Int where 40 <= it <= 140
+
+fn long_or_short(low: Str, high: Str, style: u8) -> Text {
+  match style % 5 {
+    0 => "{low}-{high} wt%"
+    1 => "about {low}% by weight to about {high}% by weight"
+    2 => "between {low} wt% of the gel and {high} wt%"
+    3 => "{low} wt%, based on the total weight of the composition, to {high} wt%"
+    else => "greater than or equal to {low} weight percent but less than {high} weight percent"
+  }
+}
+
+test "at any width, the screen quotes the whole of each range that it draws" (
+  columns: Columns,
+  styles: [u8; 2],
+) {
+  (claimed, disclosed) = (long_or_short("5", "15", styles[0]), long_or_short("8", "20", styles[1]))
+  panel = ranges_panel("glycerol at {claimed}", "Glycerol is {disclosed} in the gel.", columns)
+  expect shows(panel, [claimed[..], disclosed[..]])
+}
+
+// --- Verdict keys, and the wait for them ---
 
 test "each key gives its own verdict, until the queue is empty" {
   var desk = Desk()
@@ -115,89 +209,133 @@ test "other keys don't wait, and don't make her wait again for the same question
   expect desk.send("u").contains("Undone.")
 }
 
+test "whatever she presses, only a verdict key gives a verdict, on the passage that's shown" (
+  choices: List<u8>,
+) {
+  var desk = Desk(), screen = desk.press("")
+  for choice in choices.first_items(40) {
+    desk.wait(1s)
+    events = desk.session.active_events()
+    event = events[choice % events.size]
+    before = desk.app.review.verdicts
+    desk.session.send_event(event)
+    shown = replace(edit screen, desk.press(""))
+
+    after = desk.app.review.verdicts
+    for (question, _) in before.list() + after.list() {
+      if before.get(question) == after.get(question) or event is :key(:char('u'), _) { continue }
+
+      case = desk.app.review.case
+      expect event is :key(:char('y' | 'p' | 'n' | 'x'), :plain)
+      expect shows(shown, [
+        case.feature(question).wording[..],
+        case.passage(question).text[..],
+        "Does this",
+      ])
+    }
+
+    expect folder.load_verdicts(".", desk.app.review.case).0.verdicts.list() == after.list()
+  }
+}
+
+// She waits and presses a key, and a y may arrive along with it.
+type Step { pause: u8, key: u8, has_yes: Bool }
+type Steps = List<Step> where it.size <= 30
+
+const pauses: List<Duration> = [0ms, 33ms, 100ms, 199ms, 205ms, 205ms, 1s, 1s]
+
+test "a verdict key counts just when its question has been shown for a fifth of a second" (
+  steps: Steps,
+) {
+  // `age` is the time since the question appeared, or since a key was dropped.
+  var desk = Desk(), shown = desk.shown(), age = 0ms
+  for step in steps {
+    pause = pauses[step.pause % pauses.size]
+    desk.wait(pause)
+    age += pause
+
+    before = desk.app.review.verdicts
+    events = desk.session.active_events()
+    event = events[step.key % events.size]
+    desk.session.send_event(event)
+    if step.has_yes { desk.session.send_keys("y") }
+    judged = replace(edit shown, desk.shown())
+
+    after = desk.app.review.verdicts
+    for (question, _) in before.list() + after.list() {
+      if before.get(question) == after.get(question) or event is :key(:char('u'), _) { continue }
+      expect question == judged and age >= 200ms
+    }
+
+    gives_verdict = event is :key(:char('y' | 'p' | 'n'), :plain)
+    if gives_verdict and judged is some(question) and age >= 205ms and not desk.session.has_quit() {
+      expect after.get(question) is not none
+    }
+
+    is_dropped = (gives_verdict or event is :key(:char('x'), :plain)) and age <= 200ms
+    if shown != judged or is_dropped or step.has_yes { age = 0ms }
+  }
+}
+
+// --- Long wording and small windows ---
+
+type Layout { columns: u8, rows: u8, feature_words: u8, passage_words: u8 }
+
+// The feature runs from "Gel" to "omega", and the passage from "Not" to "zeta".
+fn Layout.desk(self) -> Desk {
+  feature = "Gel{" thickener".repeat(@feature_words)} omega"
+  passage = "Not a gel thickener{" whatsoever".repeat(@passage_words)} zeta"
+  desk_for(feature, passage, (Int(@columns), Int(@rows)))
+}
+
 test "a long feature doesn't push the passage off the screen" {
   feature = "glycerol{", and also a thickener".repeat(90)}"
-  var desk =
-    Desk(case: samples.case_of("Claim 1\n- {feature}", [("a.txt", "No glycerol thickener.")]))
+  var desk = desk_for(feature, "No glycerol thickener.")
   shown = desk.press("")
   expect desk.press("y").contains("1.1 in D1: confirmed.")
   expect shown.contains("No glycerol thickener.")
 }
 
-test "a tall window shows the next questions too" {
-  var desk = Desk((80, 40))
-  expect shows(desk.press(""), ["Next in the queue", "D2  1.2   a xanthan thickener"])
+test "whatever the window and the wording, a verdict counts just when its passage is in view" (
+  layout: Layout,
+) {
+  var desk = layout.desk()
+  shown = desk.press("")
+  _ = desk.press("y")
+  is_counted = not desk.app.review.verdicts.list().is_empty()
+  expect is_counted == shown.contains("Not")
+  if layout.columns >= 40 and layout.rows >= 12 { expect is_counted and shown.contains("Gel") }
 }
 
-test "a verdict that can't be saved isn't accepted, and can be given again" {
-  var desk = Desk()
-  Fs.free_bytes = 0
-  expect shows(desk.press("y"), ["Not saved", "10 to 20 wt% glycerol"])
+test "however long they are, the feature and the passage can be read to their ends" (
+  feature_words: u8,
+  passage_words: u8,
+) {
+  var desk = Layout { columns: 60, rows: 20, feature_words, passage_words }.desk()
+  var seen = desk.press("")
+  for _ in 0..16 { seen += desk.press(page_down) }
+  expect shows(seen, ["omega", "zeta", "Does this"])
+}
+
+test "a question that had no room waits its fifth of a second once it has" {
+  var desk = Desk((80, 5))
+  expect shows(desk.press("y"), ["too small", "wasn't counted"])
+  desk.wait(1s)
+  desk.session.resize((80, 24))
+  expect desk.press("").contains("Does this")
+  _ = desk.send("y")
   expect desk.app.review.verdicts.list().is_empty()
-  Fs.free_bytes = 1_000_000
   expect desk.press("y").contains("1.1 in D2: confirmed.")
 }
 
-test "ranges are drawn against each other, or it says why not" {
-  var desk = Desk()
-  expect shows(desk.press(""), [
-    "claimed    [━━━━━━━━━━━━━━━━━]            5 to 15 wt% glycerol",
-    "overlaps   ┊        [━━━━━━━━━━━━━━━━━]   10 to 20 wt% glycerol",
-  ])
-  expect desk.press("n")
-    .contains("No number in the passage was read as comparable with 5 to 15 wt%.")
-}
-
-// The words in the panel of ranges, on one line, for a case with one feature and one passage.
-fn ranges_panel(feature: Str, passage: Str, columns: Int = 80) -> Text {
-  var desk = Desk((columns, 60), samples.case_of("Claim 1\n- {feature}", [("a.txt", passage)]))
-  panel = desk.press("").cut_text("Ranges").1 else panic("the feature has a range")
-  screens.words(panel.cut_text("╰").0)
-}
-
-test "a long wording keeps its last end on the screen" {
-  wording = "not less than 8 wt% and not more than 20 wt%"
-  expect ranges_panel("5 to 15 wt% glycerol", "Glycerol is {wording}.").contains(wording)
-}
-
-test "a range that she gave is drawn in place of the wording's" {
-  panel = ranges_panel("5 to 15 wt% glycerol\n  range: at most 2 wt%", "Glycerol is 1 wt%.", 100)
-  expect shows(panel, ["at most 2 wt% (entered by the examiner)", "inside"])
-  expect not panel.contains("15")
-  expect ranges_panel("glycerol\n  range: 3 psi", "Glycerol.").contains("comparable with 3 psi.")
-}
-
-test "a feature that may hide a range asks for a line of them" {
-  (line, is_asked) = each(("", true), ("\n  range: none", false))
-  var desk = Desk(case: samples.case_of("Claim 1\n- vitamin B3{line}", [("a.txt", "Vitamin B3.")]))
-  expect desk.press("").contains("\"range:\" line") == is_asked
-}
-
-type Columns = Int where 40 <= it <= 140
-
-test "at any width, the screen quotes the whole of each range that it draws" (
-  columns: Columns,
-  styles: [u8; 2],
-) {
-  (claimed, disclosed) = (long_or_short("5", "15", styles[0]), long_or_short("8", "20", styles[1]))
-  panel = ranges_panel("glycerol at {claimed}", "Glycerol is {disclosed} in the gel.", columns)
-  expect shows(panel, [claimed[..], disclosed[..]])
-}
-
-fn long_or_short(low: Str, high: Str, style: u8) -> Text {
-  match style % 5 {
-    0 => "{low}-{high} wt%"
-    1 => "about {low}% by weight to about {high}% by weight"
-    2 => "between {low} wt% of the gel and {high} wt%"
-    3 => "{low} wt%, based on the total weight of the composition, to {high} wt%"
-    else => "greater than or equal to {low} weight percent but less than {high} weight percent"
+test "every screen can be drawn at any size" (columns: u8, rows: u8) {
+  var desk = Desk((Int(columns), Int(rows)))
+  for keys in ["r", down, "\r", "r", "1", "\r", "\x1b", "b", "\r", "c", down, "\r"] {
+    _ = desk.press(keys)
   }
 }
 
-// The words on the screen's first line that has this text.
-fn line_with(screen: Str, text: Str) -> Text {
-  screens.words(screen.lines().first_where(line => line.contains(text)) else "", ignoring: "")
-}
+// --- The overview and the list of passages ---
 
 test "the overview shows each document's coverage, and takes no verdicts" {
   var desk = Desk()
@@ -250,141 +388,7 @@ test "Esc goes back to where she came from" {
   expect desk.press("\x1b").contains("Claim 2, with all of claim 1")
 }
 
-test "whatever she presses, only a verdict key gives a verdict, on the passage that's shown" (
-  choices: List<u8>,
-) {
-  var desk = Desk(), screen = desk.press("")
-  for choice in choices.first_items(40) {
-    desk.wait(1s)
-    events = desk.session.active_events()
-    event = events[choice % events.size]
-    before = desk.app.review.verdicts
-    desk.session.send_event(event)
-    shown = replace(edit screen, desk.press(""))
-
-    after = desk.app.review.verdicts
-    for (question, _) in before.list() + after.list() {
-      if before.get(question) == after.get(question) or event is :key(:char('u'), _) { continue }
-
-      case = desk.app.review.case
-      expect event is :key(:char('y' | 'p' | 'n' | 'x'), :plain)
-      expect shows(shown, [
-        case.feature(question).wording[..],
-        case.passage(question).text[..],
-        "Does this",
-      ])
-    }
-
-    expect folder.load_verdicts(".", desk.app.review.case).0.verdicts.list() == after.list()
-  }
-}
-
-// She waits and presses a key, and a y may arrive along with it.
-type Step { pause: u8, key: u8, has_yes: Bool }
-type Steps = List<Step> where it.size <= 30
-
-const pauses: List<Duration> = [0ms, 33ms, 100ms, 199ms, 205ms, 205ms, 1s, 1s]
-
-fn Desk.shown(edit self) -> Question? {
-  if @press("").contains("Does this") { @app.review.asked() } else { none }
-}
-
-test "a verdict key counts just when its question has been shown for a fifth of a second" (
-  steps: Steps,
-) {
-  // `age` is the time since the question appeared, or since a key was dropped.
-  var desk = Desk(), shown = desk.shown(), age = 0ms
-  for step in steps {
-    pause = pauses[step.pause % pauses.size]
-    desk.wait(pause)
-    age += pause
-
-    before = desk.app.review.verdicts
-    events = desk.session.active_events()
-    event = events[step.key % events.size]
-    desk.session.send_event(event)
-    if step.has_yes { desk.session.send_keys("y") }
-    judged = replace(edit shown, desk.shown())
-
-    after = desk.app.review.verdicts
-    for (question, _) in before.list() + after.list() {
-      if before.get(question) == after.get(question) or event is :key(:char('u'), _) { continue }
-      expect question == judged and age >= 200ms
-    }
-
-    gives_verdict = event is :key(:char('y' | 'p' | 'n'), :plain)
-    if gives_verdict and judged is some(question) and age >= 205ms and not desk.session.has_quit() {
-      expect after.get(question) is not none
-    }
-
-    is_dropped = (gives_verdict or event is :key(:char('x'), :plain)) and age <= 200ms
-    if shown != judged or is_dropped or step.has_yes { age = 0ms }
-  }
-}
-
-type Layout { columns: u8, rows: u8, feature_words: u8, passage_words: u8 }
-
-// The feature runs from "Gel" to "omega", and the passage from "Not" to "zeta".
-fn Layout.desk(self) -> Desk {
-  feature = "Gel{" thickener".repeat(@feature_words)} omega"
-  passage = "Not a gel thickener{" whatsoever".repeat(@passage_words)} zeta"
-  case = samples.case_of("Claim 1\n- {feature}", [("a.txt", passage)])
-  Desk((Int(@columns), Int(@rows)), case)
-}
-
-test "whatever the window and the wording, a verdict counts just when its passage is in view" (
-  layout: Layout,
-) {
-  var desk = layout.desk()
-  shown = desk.press("")
-  _ = desk.press("y")
-  is_counted = not desk.app.review.verdicts.list().is_empty()
-  expect is_counted == shown.contains("Not")
-  if layout.columns >= 40 and layout.rows >= 12 { expect is_counted and shown.contains("Gel") }
-}
-
-test "however long they are, the feature and the passage can be read to their ends" (
-  feature_words: u8,
-  passage_words: u8,
-) {
-  var desk = Layout { columns: 60, rows: 20, feature_words, passage_words }.desk()
-  var seen = desk.press("")
-  for _ in 0..16 { seen += desk.press(page_down) }
-  expect shows(seen, ["omega", "zeta", "Does this"])
-}
-
-test "a question that had no room waits its fifth of a second once it has" {
-  var desk = Desk((80, 5))
-  expect shows(desk.press("y"), ["too small", "wasn't counted"])
-  desk.wait(1s)
-  desk.session.resize((80, 24))
-  expect desk.press("").contains("Does this")
-  _ = desk.send("y")
-  expect desk.app.review.verdicts.list().is_empty()
-  expect desk.press("y").contains("1.1 in D2: confirmed.")
-}
-
-test "every screen can be drawn at any size" (columns: u8, rows: u8) {
-  var desk = Desk((Int(columns), Int(rows)))
-  for keys in ["r", down, "\r", "r", "1", "\r", "\x1b", "b", "\r", "c", down, "\r"] {
-    _ = desk.press(keys)
-  }
-}
-
-fn desk_for(feature: Str, passage: Str) -> Desk {
-  Desk(case: samples.case_of("Claim 1\n- {feature}", [("a.txt", passage)]))
-}
-
-// The words of the choices that are saved for the first passage.
-fn Desk.saved_choices(self) -> Text {
-  loaded = folder.load_verdicts(".", @app.review.case).0
-  choices = loaded.verdicts.choices(Question { feature: 0, document: 0, passage: 0 })
-  choices.map(choice => choice.words).join("; ")
-}
-
-fn heating_desk() -> Desk {
-  desk_for("heating at 60 to 80 °C for 1 to 2 hours", "Heating is at 70 °C or 90 °C for 3 hours.")
-}
+// --- Choosing ranges ---
 
 test "r takes her through each claimed range, and only y saves what she chose" {
   var desk = heating_desk()
@@ -516,6 +520,17 @@ test "whatever she presses, a yes saves just the choice that's marked on the scr
         or (is_yes and question == asked)
     }
   }
+}
+
+// --- Saving ---
+
+test "a verdict that can't be saved isn't accepted, and can be given again" {
+  var desk = Desk()
+  Fs.free_bytes = 0
+  expect shows(desk.press("y"), ["Not saved", "10 to 20 wt% glycerol"])
+  expect desk.app.review.verdicts.list().is_empty()
+  Fs.free_bytes = 1_000_000
+  expect desk.press("y").contains("1.1 in D2: confirmed.")
 }
 
 // What she does, and what something else may do to verdicts.json meanwhile.
