@@ -1,7 +1,7 @@
 // Finds the ranges and single values in a sentence. Wording that can't be read with confidence is
 // passed over, since a wrong picture would mislead the examiner more than a missing one.
+part quantities_alternatives
 part quantities_asides
-part quantities_choices
 part quantities_clauses
 part quantities_exclusions
 part quantities_halves
@@ -53,7 +53,7 @@ fn read_with_care(text: Tokens) -> List<Reading> {
 
   var readings = read_all(text)
   rule_out_joined(text, edit readings)
-  rule_out_choices(text, edit readings)
+  rule_out_alternatives(text, edit readings)
   rule_out_limits(text, edit readings)
   rule_out_open_ends(text, edit readings)
   rule_out_halves(text, edit readings)

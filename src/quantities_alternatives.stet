@@ -1,10 +1,10 @@
-// A range with a choice of ends, as in "from 6, 8 or 10% to 20 or 30%", is many ranges. None of
+// A range with alternative ends, as in "from 6, 8 or 10% to 20 or 30%", is many ranges. None of
 // them is drawn, and nor is any of its numbers.
 part of quantities
 
 const separators: List<Str> = [", or", "or", ","]
 
-fn rule_out_choices(text: Tokens, edit readings: List<Reading>) {
+fn rule_out_alternatives(text: Tokens, edit readings: List<Reading>) {
   claim only_rules_out(old readings, readings)
 
   for index in 0..readings.size {
