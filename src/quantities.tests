@@ -1,4 +1,4 @@
-import ./wordings { Ends, expect_right_or_absent, fragments, framed, quotes, read }
+import ./wordings { Ends, bars, expect_right_or_absent, fragments, framed, glycerol, quotes, read }
 
 // --- Any range ---
 
@@ -113,6 +113,11 @@ test "the words that lead up to a range don't change it" (ends: Ends, frame: u8)
 
 expect read("The yield for Example 3 rose, as in Table 2 - 5 wt%") == ""
 
+test "\"for example\" doesn't make a range the number of an example" {
+  expect bars(glycerol, "It has glycerol, for example 8 to 12 wt%") == "inside"
+  expect bars(glycerol, "It has glycerol, for example 8 wt% or more and 12 wt% or less") == "inside"
+}
+
 // --- Two ends, or two amounts ---
 
 test "a range isn't taken for two single values" {
@@ -202,3 +207,9 @@ test "a part that two ends may share isn't given to just one of them" {
 }
 
 expect read("5 °C--80 °C") == ""
+
+test "a range that changes its unit isn't taken for two values" {
+  expect bars("50 to 200 MPa", "It is pressed at 100 MPa to 2 GPa") == ""
+  expect bars("0.5 to 2 h", "It is aged for at least 1 hour and at most 2 weeks") == ""
+  expect bars("1 to 9 mg/kg", "Give 5 mg/kg body weight to 50 mg/kg body weight") == ""
+}

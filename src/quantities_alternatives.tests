@@ -1,5 +1,5 @@
 import ./samples { pick }
-import ./wordings { read }
+import ./wordings { bars, glycerol, read }
 
 type Count = Int where 1 <= it <= 3
 
@@ -35,4 +35,10 @@ test "a list of whole ranges, or of values, is still drawn" {
   expect read("60 to 80 °C or 25 °C") == "[60,80] temperature; [25,25] temperature"
   expect read("1 to 5 g/to 8") == "[1,5] g/to"
   expect read("x<1, 2≤y≤3") == "(,1) bare; [2,3] bare"
+}
+
+test "alternative ends aren't drawn as values" {
+  passage = "Glycerol is present from 6 wt%, 8 wt%, or 10 wt% to 20 wt%, 25 wt%, or 30 wt%"
+  expect bars(glycerol, passage) == ""
+  expect bars(glycerol, "Glycerol is present from 6 wt% to 20 wt%, 14 wt%, or 12 wt%") == ""
 }

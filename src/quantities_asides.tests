@@ -1,5 +1,5 @@
 import ./samples { pick }
-import ./wordings { Ends, framed, read }
+import ./wordings { Ends, bars, framed, read }
 
 // The frames with two ends, whose first words say that a limit is coming.
 type Opened = u8 where it is 0 | 1 | 4
@@ -56,4 +56,11 @@ test "separate amounts aren't joined across an aside" {
   expect read("at least 2% salt and at most 9% oil") == "[2,) share; [0,9] share"
   expect read("at least 2% of (A) and at most 9% of (B)") == "[2,) share; [0,9] share"
   expect read("It was at 70° C. Heat it to 90° C.") == "[70,70] temperature; [90,90] temperature"
+}
+
+test "an aside doesn't split a range" {
+  heated = "It is heated at from 70° C. (158° F.) to 90° C. (194° F.)"
+  expect bars("heating at 60 to 80 °C", heated) == "overlaps"
+  based = "Glycerol is present from 8 wt%, based on the total weight of the composition, to 20 wt%"
+  expect bars("5 to 15 wt% glycerol", based) == "overlaps"
 }

@@ -1,5 +1,5 @@
 import ./samples { pick }
-import ./wordings { has_point, read }
+import ./wordings { bars, glycerol, has_point, read }
 
 // In each of these, _ is a limit or one end of a range.
 const limit_clauses: List<Str> = [
@@ -109,4 +109,20 @@ test "a range uses up the words that introduce it" {
   expect read("12 wt% glycerol, at a pH {opening} 5 to 7") == "[12,12] weight_share; [5,7] acidity"
   expect read("over a period of 1 min under a pressure of 5 Pa or under argon")
     == "[60,60] duration; [5,5] pressure"
+}
+
+test "a limit isn't drawn as a single value" {
+  expect bars(glycerol, "The gel contains 12 wt% glycerol or less") == "overlaps"
+  expect bars(glycerol, "The gel contains 8 wt% or over of glycerol") == "overlaps"
+  expect bars(glycerol, "Glycerol is added up to a concentration of 12 wt%") == ""
+  expect bars(glycerol, "The upper limit of the glycerol content is preferably 12 wt%") == ""
+  expect bars(glycerol, "The maximum glycerol content is 12 wt%") == ""
+}
+
+test "a real single value is still a point" {
+  expect bars(glycerol, "Glycerol is present at 12 wt%") == "point inside"
+  expect bars(glycerol, "Glycerol is present at 5 to 20 wt%, preferably 12 wt%")
+    == "broader, point inside"
+  expect bars(glycerol, "Example 1 has 12 wt% glycerol and water to 100 wt%")
+    == "point inside, point outside"
 }

@@ -1,4 +1,4 @@
-import ./wordings { quotes, read }
+import ./wordings { bars, quotes, read }
 
 test "no bar takes in an end that its sentence excludes" {
   (range, end) = each(
@@ -39,4 +39,10 @@ test "a range keeps its bar if zero is excluded, or something that's no end" {
   expect quotes("up to 5% Si, not including 0%, and Mn") == ["up to 5% Si, not including 0%"]
   expect read("1 to 5% solids{each(" (excluding water)", ", exclusive of water,")}")
     == "[1,5] share"
+}
+
+test "an end that's excluded afterwards isn't drawn as included" {
+  expect bars("0.5% or less (excluding 0%) of Si", "It has 0 to 0.3% Si") == "overlaps"
+  expect bars("0% Si", "It has Si: 0.5% or less (not including 0%)") == "outside"
+  expect bars("5 to 10 wt% (exclusive) glycerol", "It has 10 wt% glycerol") == "not one claimed bar"
 }

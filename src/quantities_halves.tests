@@ -1,5 +1,5 @@
 import ./samples { pick }
-import ./wordings { Ends, read }
+import ./wordings { Ends, bars, glycerol, read }
 
 const lower_limits: List<Str> = [
   "glycerol is at least _",
@@ -63,4 +63,10 @@ test "the limits of different things are each drawn" {
   expect read(wording) == "[5,) share; [0,9] share"
   expect read("x ≥ 1 and y ≤ 2") == "[1,) bare; (,2] bare"
   expect read("at least 5%, preferably at least 8%") == "[5,) share; [8,) share"
+}
+
+test "a range isn't drawn without one of its ends" {
+  expect bars("at least 5 wt% glycerol, with an upper limit of 15 wt%", "Glycerol is 30 wt%")
+    == "not one claimed bar"
+  expect bars(glycerol, "Glycerol is at least 8 wt%, and preferably at most 12 wt%") == ""
 }

@@ -1,5 +1,5 @@
 import ./samples { pick }
-import ./wordings { Ends, quotes, read }
+import ./wordings { Ends, bars, quotes, read }
 
 test "an inequality has both its ends, whichever way it's written" (
   ends: Ends,
@@ -44,4 +44,18 @@ test "each inequality has its own subject" {
   expect read("The pH x satisfies 5 ≤ x ≤ 7") == "[5,7] acidity"
   expect read("Tween 20 < 5 wt%, at 25 °C >99% pure")
     == "[0,5) weight_share; [25,25] temperature; (99,) share"
+}
+
+test "a letter between two limits is one range" {
+  (passage, expected) = each(
+    ("The oxide has 0 < x < 1", "overlaps"),
+    ("The oxide has 0.95 ≤ x ≤ 1.05", "inside"),
+    ("The oxide has 0<x≤0.9", "touches"),
+    ("The oxide has 0 < x < 0.9", "outside"),
+    ("The oxide has 1.1 ≥ x ≥ 0.9", "same"),
+    ("In the oxide, x is 0.5", "point outside"),
+  )
+  expect bars("LixCoO2 where 0.9 ≤ x ≤ 1.1", passage) == expected
+  expect bars("5 to 15 wt% glycerol", "The glycerol content x satisfies 8 wt% ≤ x ≤ 20 wt%")
+    == "overlaps"
 }

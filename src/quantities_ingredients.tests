@@ -1,4 +1,4 @@
-import ./wordings { quotes, read }
+import ./wordings { bars, quotes, read }
 
 // The names in each row are of different ingredients, however alike they look.
 const lookalikes: List<List<Str>> = [
@@ -81,4 +81,18 @@ test "limits that may be on one ingredient aren't drawn apart" {
   ending = each("gives a clear gel", "mixed with water", "(USP)", "is added")
   expect read("At least 10 wt% glycerol and at most 12 wt% glycerol {ending}.") is ""
     | "[10,12] weight_share"
+}
+
+test "limits on two labeled components aren't one range" {
+  claimed = "8 to 14 wt% of component (a)"
+  passage = "The blend has at least 10 wt% of component (_) and at most 12 wt% of component (#)."
+  (first, second) = each(("a", "b"), ("1", "2"))
+  expect bars(claimed, passage.replace("_", first).replace("#", second)) == "overlaps, overlaps"
+
+  for whole in [
+    passage.replace("_", first).replace("#", first),
+    "The blend has at least 10 wt% and at most 12 wt% of component (a).",
+  ] {
+    expect bars(claimed, whole) == "inside" and bars("10 to 12 wt%", whole) == "same"
+  }
 }

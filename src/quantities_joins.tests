@@ -1,4 +1,4 @@
-import ./wordings { expect_right_or_absent, fragments, read }
+import ./wordings { bars, expect_right_or_absent, fragments, glycerol, read }
 
 test "whatever joins its ends, a range is drawn whole or not at all" {
   joiner = each(
@@ -61,4 +61,22 @@ test "a time in two units is one time" {
   expect_right_or_absent("for 30 min to {time}", "[1800,5400] duration")
   expect_right_or_absent("for {time} to 3 h", "[5400,10800] duration")
   expect read("for 30 min and 1 h") == "[1800,1800] duration; [3600,3600] duration"
+}
+
+test "an end isn't drawn alone because the rest of its range is oddly written" {
+  heating = "heating at 25 to 85 °C"
+  expect bars(heating, "It is heated at 20° to 30° C.") == "overlaps"
+  expect bars(glycerol, "It has 2˜10 wt % glycerol") == "overlaps"
+  expect bars(glycerol, "It has 2 to almost 10 wt% glycerol") == ""
+  expect bars(heating, "It is heated at 80 °C to reflux") == ""
+  expect bars("below 90 °C", "It is kept above room temperature and below 80 °C") == ""
+}
+
+test "part of a number isn't taken for the whole of it" {
+  expect bars("4 to 6 wt% glycerol", "It has 0·5 wt% glycerol") == ""
+  expect bars("10 to 40 °C", "It is kept at from − 20 to 30 °C") == ""
+  expect bars("0.5 to 1 h", "It is stirred for 30 minutes to 1 hour 30 minutes") == ""
+  expect bars("a ratio of 1:2 to 10:1", "The ratio is 1:2-10") == ""
+  expect bars("1 to 3 million Da", "It has 500,000 to 2 million Da") == "not one claimed bar"
+  expect bars("1000000 to 3000000 Da", "It has 500,000 to 2 million Da") == "overlaps"
 }

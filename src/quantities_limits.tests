@@ -1,4 +1,4 @@
-import ./wordings { expect_right_or_absent, read }
+import ./wordings { bars, expect_right_or_absent, read }
 
 test "a limit isn't taken for a single value, or for its opposite" {
   for wording in [
@@ -113,4 +113,9 @@ test "no word that marks a limit is taken for part of the unit before it" {
       expect [sentence].filter(each => read(each).contains("[12,12]")) == []
     }
   }
+}
+
+test "a limit that's denied isn't drawn as its opposite" {
+  expect bars("at least 3 wt% glycerol", "The glycerol doesn't exceed 5 wt%") == ""
+  expect bars("at least 3 wt% glycerol", "It's not less than 1 wt% or more than 5 wt%") == ""
 }

@@ -1,5 +1,5 @@
 import ./samples { pick }
-import ./wordings { Ends, framed, read }
+import ./wordings { Ends, bars, framed, read }
 
 const named_measures: List<(Str, Str)> = [("pH", "acidity"), ("molecular weight", "molar_mass")]
 
@@ -80,4 +80,26 @@ test "a named measure reaches its range as long as no other subject comes" {
 test "a measure that's named in an opening phrase doesn't reach the sentence's subject" {
   expect read("{each("At this pH", "After adjusting the pH")}, the HLB is 10 to 12")
     == "[10,12] bare"
+}
+
+test "pH may come before each number" {
+  (passage, expected) = each(
+    ("It is buffered from pH 6 to pH 8", "overlaps"),
+    ("It is buffered between pH 6 and pH 8", "overlaps"),
+    ("It is kept below pH 6", "overlaps"),
+    ("It is kept above pH 7", "outside"),
+  )
+  expect bars("a pH of 5 to 7", passage) == expected
+  expect bars("from pH 5 to pH 7", "The pH is 6") == "point inside"
+}
+
+test "another quantity isn't taken for a pH" {
+  other = "The pH is adjusted and the HLB is 10 to 12"
+  expect bars("a pH of 9 to 13", other) == "" and bars("an HLB of 9 to 13", other) == "inside"
+  for passage in [
+    "The pH is adjusted with soda and is then 10 to 12",
+    "The pH of the gel, at 25 °C, is 10 to 12",
+  ] {
+    expect bars("a pH of 9 to 13", passage) == "inside"
+  }
 }

@@ -1,4 +1,4 @@
-import ./wordings { has_point, read }
+import ./wordings { bars, has_point, read }
 
 // Ways for a sentence to go on, none of which gives the same thing another amount.
 const sequels: List<Str> = [
@@ -118,4 +118,29 @@ test "a comparative that's about something else leaves a range its bar" {
     "glycerol. It may be softer or more fluid",
   )
   expect read("It has 8 to 12 wt% {rest}.") == "[8,12] weight_share"
+}
+
+test "\"or more\" is a limit before any ingredient" {
+  claimed = "8 to 14 wt% poly(vinyl alcohol)"
+  rest = each(
+    "or more poly(vinyl alcohol)",
+    "or more finely divided silica",
+    "or more partially hydrolyzed PVA",
+    "or greater poly(ethylene glycol)",
+  )
+  expect bars(claimed, "The film has 10 wt% {rest}.") == "overlaps"
+  expect bars("10 to 100 wt%", "The film has 10 wt% {rest}.") == "same"
+  expect bars("10 wt% {rest}", "The film has 20 wt% poly(vinyl alcohol).") == "point inside"
+}
+
+test "\"or higher\" after an ingredient is a limit, though the sentence goes on" {
+  rest = each("or higher relative to the total weight", "or lower depending on the use")
+  expect bars("8 to 14 wt% glycerol", "The gel has 10 wt% glycerol {rest}.") == "overlaps"
+}
+
+test "\"or more\" needn't be about the amount before it" {
+  claimed = "8 to 14 wt% glycerol"
+  expect bars(claimed, "The gel has 5 to 20 wt% or more preferably 10 to 12 wt% glycerol.")
+    == "broader, inside"
+  expect bars(claimed, "The gel has 10 wt% glycerol and one or more dyes.") == "point inside"
 }

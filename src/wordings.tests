@@ -1,4 +1,6 @@
 // Ways to word a range and to see how it's read, for the tests of quantities and of units.
+import ./claimed_ranges
+import ./comparison
 import ./quantities { find_all }
 import ./ranges { End }
 
@@ -40,6 +42,21 @@ pub fn expect_right_or_absent(wording: Str, meant: Str) {
   found = read(wording)
   if not found.is_empty() { expect "{wording}: {found}" == "{wording}: {meant}" }
 }
+
+// The passage's bars under the feature's only one, as in "broader, point inside".
+pub fn bars(wording: Str, passage: Str) -> Text {
+  [only] = comparison.compare(claimed_ranges.in_wording(wording), passage)
+    else return "not one claimed bar"
+  only.disclosed
+    .map(found => {
+      range = found.quantity.range
+      "{if range.low == range.high { "point " } else { "" }}{found.relation.word}"
+    })
+    .join(", ")
+}
+
+// A feature for those bars to lie under.
+pub const glycerol = "5 to 15 wt% glycerol"
 
 // A test words a range with these ends, and expects to read those and no others.
 pub data Ends { low: Step, width: Step }
