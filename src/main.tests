@@ -27,6 +27,8 @@ fn with_case(claims: Str, documents: [List<Str>], scene: fn()) {
 
 const gel_documents: List<List<Str>> = [[samples.abel], [samples.baker]]
 
+const gel_and_pump = "Claim 1\n- a gel\n- a pump"
+
 const dispenser = "Claim 1\n- a gel\nClaim 2 depends on 1\n- 1 to 3 wt% betaine\n"
   + "Claim 3\n- a pump\n- a nozzle\nClaim 4 depends on 3\n- a valve"
 
@@ -63,8 +65,9 @@ fn with_shampoo(is_saved_earlier: Bool, scene: fn(HostProcess)) {
 
 const time_to_read = 300ms
 
-fn screen(program: HostProcess) -> Text {
-  var pane = tui.Pane.new(80, 24, 0)
+// A test that has resized the window gives its size.
+fn screen(program: HostProcess, columns: Int = 80, rows: Int = 24) -> Text {
+  var pane = tui.Pane.new(columns, rows, 0)
   _ = pane.push(program.terminal_output().bytes)
   pane.frame(0).text()
 }
@@ -138,6 +141,12 @@ fn remove_verdicts() {
   main_host().edit_disk((edit disk) => { _ = disk.files.swap_remove("case/verdicts.json") })
 }
 
+fn file_names() -> List<Text> {
+  var names = List<Text>()
+  main_host().edit_disk((edit disk) => { names = disk.files.keys().sorted() })
+  names
+}
+
 fn written_chart(program: HostProcess) -> Text {
   press(program, ["w"])
   read_file("case/chart.md") else panic("w writes the chart")
@@ -190,6 +199,28 @@ test "q quits, and Ctrl-C isn't a success" with scenarios {
       expect program.wait_for_exit(1s) == exit_code
     },
   )
+}
+
+test "it takes one folder, no more and no less" with scenarios {
+  with_three_parts(() => { expect run_command(each("", "case case")).exit_code == 2 })
+}
+
+test "a case whose only document is hidden is refused, and no file is written" with scenarios {
+  with_case("Claim 1\n- a gel", [], () => {
+    before = file_names()
+    expect refusal("case") == "claimchart: the folder documents has no documents in it\n"
+    expect file_names() == before
+  })
+}
+
+test "a sitting with nothing to undo says so, and ends by saying where the chart is"
+    with scenarios {
+  with_case("Claim 1\n- a gel", [["A gel."]], () => {
+    program = start_command("case/", has_terminal: true)
+    press(program, ["u"], until: "Nothing to undo in this sitting.")
+    quit(program)
+    expect program.terminal_output().contains("The chart is in case/chart.md")
+  })
 }
 
 test "it says why it can't start" with scenarios {
@@ -341,6 +372,19 @@ test "after a plain yes, a later example isn't asked about" with scenarios {
   with_later_example(program => press(program, ["y"], until: "2 questions waiting"))
 }
 
+test "a skipped question waits in the queue, and skipping saves no verdict" with scenarios {
+  with_case(gel_and_pump, [["A gel.", "A pump."]], () => {
+    program = start("A gel.")
+    program.resize(80, 45)
+    press(program, ["s"])
+    (question, some(next)) = screen(program, rows: 45).cut_text("Next in the queue")
+      else panic("a tall window shows the queue")
+    expect question.contains("A pump.") and next.contains("(skipped) a gel")
+    quit(program)
+    expect read_file("case/chart.md") is not none and read_file("case/verdicts.json") is none
+  })
+}
+
 // --- Saved verdicts ---
 
 test "a verdict on the screen survives a kill, and the next run goes on from it" with scenarios {
@@ -425,6 +469,30 @@ test "verdicts are still saved if their file has gone, or is an identical copy" 
   })
 }
 
+test "nothing is saved while a folder is in the place of verdicts.json" with scenarios {
+  with_case("Claim 1\n- a gel", [["A gel."]], () => {
+    program = start("A gel.")
+    main_host().edit_disk((edit disk) => { disk.folders["case/verdicts.json"] = true })
+    press(program, ["y"], until: "Not saved, so try again:")
+    press(program, ["w"], until: "The chart isn't written:")
+    main_host().edit_disk((edit disk) => { _ = disk.folders.swap_remove("case/verdicts.json") })
+    press(program, ["y"], until: "1.1 in D1: confirmed.")
+    expect saved_verdicts() == "a gel: discloses"
+  })
+}
+
+test "a file that has one verdict twice is damaged" with scenarios {
+  with_case("Claim 1\n- a gel", [["A gel."]], () => {
+    program = start("A gel.")
+    press(program, ["y"], until: "confirmed")
+    quit(program)
+    saved = json.decode<SavedFile>(read_file("case/verdicts.json") else "").verdicts
+    write_file("case/verdicts.json", json.encode(SavedFile { verdicts: saved + saved }))
+    expect refusal("case")
+      == "claimchart: verdicts.json is damaged: verdict 2 repeats an earlier question\n"
+  })
+}
+
 // --- The chart ---
 
 test "the chart is written on w, and however the sitting ends" with scenarios {
@@ -464,6 +532,23 @@ test "the chart quotes the whole of a unit" with scenarios {
     expect is_graded(program, ["within"])
     expect listed_ranges(program)
       == ["50 Shore A after curing” is contained in the claimed 40 to 60 Shore A — relied on"]
+  })
+}
+
+test "a feature that's disclosed only in part is unfound, and the chart says by what"
+    with scenarios {
+  with_case(gel_and_pump, [["A gel.", "A sprayer."]], () => {
+    program = start("A gel.")
+    expect screens.words(screen(program))
+      .contains("This can't complete a claim yet: D1 has no likely passage for another feature.")
+    press(program, ["p"])
+    reopen(program, 2, "sprayer")
+    expect screen(program).contains("A sprayer.")
+    expect screen(program).contains("You chose this passage yourself.")
+    quit(program)
+    expect read_file("case/chart.md")
+        ?.contains("- 1.1 a gel\n  - Needed by claim 1. Disclosed only in part by D1.\n")
+      == true
   })
 }
 
@@ -560,6 +645,33 @@ test "a feature with a limit on each of two ingredients has two claimed ranges" 
     press(program, ["r"], until: "Range 1 of 2")
     press(program, ["{down}\r{down}{down}\r", "y"])
     expect is_graded(program, ["outside: 1.1"])
+  })
+}
+
+test "bars come in groups of four, and a chosen one keeps its warnings in the chart"
+    with scenarios {
+  passage = "Glycerol is 2 wt%, then 4 wt%, then 6 wt%, then 8 wt%, then about 10%, then 16 wt%."
+  with_case("Claim 1\n- 8 to 14 wt% glycerol", [[passage]], () => {
+    program = start("Glycerol is")
+    program.resize(130, 45)
+    press(program, [])
+    panel = screen(program, 130, 45).cut_text("Ranges").1 else panic("the feature has a range")
+    rows = screens.lines(panel)[1..10]
+    expect rows[..8].map(row => Text(row.cut(' ').0))
+      == ["claimed", "outside", "outside", "outside", "inside", "claimed", "inside", "outside"]
+    expect rows[8]
+      == `Careful: "about" is taken as exact; only one side says by weight, volume or moles.`
+
+    press(program, ["r"])
+    expect screen(program, 130, 45).contains("Bars 1 to 4 of 6")
+    press(program, [down.repeat(5)])
+    expect screen(program, 130, 45).contains("Bars 5 to 6 of 6")
+    press(program, ["\r", "y"])
+    expect is_graded(program, ["within"])
+    expect listed_ranges(program) == [
+      `about 10%” is contained in the claimed 8 to 14 wt% ("about" is taken as exact) `
+        + "(only one side says by weight, volume or moles) — relied on",
+    ]
   })
 }
 

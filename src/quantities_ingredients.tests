@@ -96,3 +96,14 @@ test "limits on two labeled components aren't one range" {
     expect bars(claimed, whole) == "inside" and bars("10 to 12 wt%", whole) == "same"
   }
 }
+
+test "two limits are one bar, two or none, as their names are the same, different or in doubt" {
+  (name, expected) = each(
+    ("Glycerol", "inside"),
+    ("of the glycerol", "inside"),
+    ("glycerol stearate", "overlaps, overlaps"),
+    ("glycerol blend", ""),
+  )
+  passage = "The gel has at least 9 wt% glycerol and at most 12 wt% {name}."
+  expect bars("8 to 14 wt% glycerol", passage) == expected
+}

@@ -144,3 +144,14 @@ test "\"or more\" needn't be about the amount before it" {
     == "broader, inside"
   expect bars(claimed, "The gel has 10 wt% glycerol and one or more dyes.") == "point inside"
 }
+
+test "only a plain comparative is drawn as a limit, and any other takes the bar away" {
+  expect bars("a size of 10 to 50 nm", "The size is 20 nm or smaller.") == "overlaps"
+  expect bars("a size of 10 to 50 nm", "The size is 20 nm or finer.") == ""
+}
+
+test "after an ingredient, \"and up\" is about its amount, but \"and better\" needn't be" {
+  claimed = "8 to 14 wt% glycerol"
+  expect bars(claimed, "The gel has 10 wt% glycerol and up.") == ""
+  expect bars(claimed, "The gel has 10 wt% glycerol and better stability.") == "point inside"
+}
