@@ -42,26 +42,10 @@ fn marker_at(text: Tokens, at: Int) -> Marker? {
   if text.after(at - 1, "to limit") is not none { return :lead }
   if text.after(at - 1, "a range of") is some(next) and is_subject(text, next) { return none }
   if text.after_any(at, marker_nouns) is not none { return :noun }
-  if text.after_any(at, marker_phrases) is not none or is_stray_suffix(text, at) { return :phrase }
+  if text.after_any(at, marker_phrases) is not none { return :phrase }
+  if suffix_at(text, at) is some(suffix) and suffix.marks_clause(text) { return :phrase }
   is_prefix = read_plain_prefix(text, at) is not none and not prepositions.has(text.word(at))
   if is_prefix or text.after_any(at, marker_leads) is not none { :lead } else { none }
-}
-
-// An "or less" that's too far from its number to have been read with it.
-fn is_stray_suffix(text: Tokens, at: Int) -> Bool {
-  if text.word(at) == "and" {
-    return text.word(at + 1) == "up" and text.word(at + 2) != "to"
-  }
-
-  if text.word(at) != "or" { return false }
-  is_softened = text.word(at + 1) is "even" | "much" | "slightly" | "somewhat"
-  side_at = if is_softened { at + 2 } else { at + 1 }
-  match text.word(side_at) {
-    "less" => true
-    "more" => not may_modify_adverb(text, side_at)
-    "over" | "under" => not begins_noun(text, side_at + 1)
-    word => side_of(word) is not none and not begins_noun(text, side_at + 1)
-  }
 }
 
 // The markers from `start` up to `end`, with their positions.

@@ -113,28 +113,14 @@ fn read_plain_prefix(text: Tokens, at: Int) -> Prefix? {
   none
 }
 
-// Reads the "or more" in "5% or more", but not in "5%, or more preferably 8%" or "or more than 8%".
-fn read_suffix(text: Tokens, at: Int, limit: Limit) -> (Side, Int)? {
+// Reads the words after an amount that make it a limit, as in "5% or more" and "5% max".
+fn read_side_words(text: Tokens, at: Int, amount: Limit) -> (Side, Int)? {
   if text.word(at) is "max" | "maximum" | "minimum" and not text.is_kind(at + 1, :numeral) {
     return (if text.word(at) == "minimum" { :lower } else { :upper }, at + 1)
   }
 
-  (word, following) = (text.word(at + 1), text.word(at + 2))
-  if following == "than" or may_modify_adverb(text, at + 1) or text.is_kind(at + 2, :numeral) {
-    return none
-  }
-
-  side: Side = match (text.word(at), word) {
-    ("or" | "and", "over") => :lower
-    ("or" | "and", "under") => :upper
-    ("or", _) | ("and", "above" | "below") => try side_of(word)
-    else => return none
-  }
-
-  // "25 °C or under argon" isn't a limit, but "8% or over glycerol" is.
-  is_preposition = word is "over" | "under" and begins_noun(text, at + 2)
-  if is_preposition and not (text.word(at) == "or" and limit.is_share()) { return none }
-  (side, at + 2)
+  suffix = try suffix_at(text, at)
+  if suffix.makes_limit(text, amount) { (suffix.side, suffix.next) } else { none }
 }
 
 fn begins_noun(text: Tokens, at: Int) -> Bool {
@@ -156,7 +142,7 @@ fn Limit.read_side(edit self, text: Tokens) {
       return
     }
 
-    (side, next) = read_suffix(text, aside.next, self) else continue
+    (side, next) = read_side_words(text, aside.next, self) else continue
     if aside.words > 0 or aside.has_comma {
       if not text.word(aside.next) is "or" | "and" or begins_name(text, next) { return }
       @name_start = @next

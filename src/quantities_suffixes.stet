@@ -1,9 +1,28 @@
-// "Or more" and its like leave an amount open on one side. Where they couldn't be read as part of a
-// limit, the amount isn't drawn, unless they're plainly about something else.
+// "Or more" and its like leave an amount open on one side. `suffix_at` finds them all, and is the
+// place to add a wording. Three questions are asked of what it finds, and the more harm a wrong yes
+// would do, the fewer wordings a question accepts:
+// - `makes_limit` has the amount drawn as a limit, so a wrong yes would draw a false bar.
+// - `marks_clause` can take the bar from a single value on either side of it, or further off.
+// - `may_be_about` takes the bar from just the amount before it, if that wasn't read as the limit.
 part of quantities
 
-// `comparative` is the position of its last word, such as "more".
-type Suffix { start: Int, comparative: Int, side: Side }
+// `start` is the position of its "or" or "and", and `next` is the one after its comparative. Any
+// words between those two soften it, as in "or even more".
+type Suffix { start: Int, next: Int, side: Side, is_or: Bool }
+
+fn Suffix.comparative(self, text: Tokens) -> Str { text.word(@next - 1) }
+
+fn Suffix.softener_count(self) -> Int { @next - @start - 2 }
+
+// True for "or more", "or lower" and "or over", but not for "or finer" or "or better", which may
+// speak of some other quality than the amount.
+fn Suffix.is_plain(self, text: Tokens) -> Bool {
+  side_of(@comparative(text)) is not none or @comparative(text) is "over" | "under"
+}
+
+fn Suffix.is_preposition(self, text: Tokens) -> Bool {
+  @comparative(text) is "above" | "below" | "over" | "under" | "beyond"
+}
 
 // With `more_words` and `less_words`.
 const rising_words = prose.word_set("""
@@ -19,6 +38,9 @@ const falling_words = prose.word_set(
 const softeners = prose.word_set(
   ", even much far still yet somewhat a little bit perhaps sometimes if desired needed necessary"
 )
+
+// The softeners that only say by how much.
+const degree_adverbs = prose.word_set("even much slightly somewhat")
 
 // After "more", these usually bring in another amount. "Finely" and "poly" don't.
 const preference_adverbs = prose.word_set("""
@@ -55,31 +77,70 @@ fn comparative_side(word: Str) -> Side? {
   if falling_words.has(word) { :upper } else { side_of(word) }
 }
 
+// How many words may soften it. "Or, if desired, a little bit more" has seven, with its commas.
+const max_softener_tokens = 7
+
 // Finds "or more", "and higher", "or even slightly less" and the like.
 fn suffix_at(text: Tokens, start: Int) -> Suffix? {
+  claim if result is some(found) { found.next > start }
+
   if not text.word(start) is "or" | "and" { return none }
 
-  for at in start + 1..=start + 2 * max_padding_tokens {
+  is_or = text.word(start) == "or"
+  for at in start + 1..=start + 1 + max_softener_tokens {
     word = text.word(at)
     if text.after(at, "up to") is not none { break }
-    if comparative_side(word) is some(side) { return Suffix { start, comparative: at, side } }
+    if comparative_side(word) is some(side) { return Suffix { start, next: at + 1, side, is_or } }
 
     is_softener = softeners.has(word) or word.ends_with("ly")
-    if not (word == "even" or (text.word(start) == "or" and is_softener)) { break }
+    if not (word == "even" or (is_or and is_softener)) { break }
   }
 
   none
 }
 
-// Whether the "more" or "less" at `at` may belong to an adverb, as in "more preferably 8%" or "more
+// Whether it surely makes a limit of the amount before it.
+fn Suffix.makes_limit(self, text: Tokens, amount: Limit) -> Bool {
+  // "And more" and "and higher" often go on to something else, as "and above" seldom does.
+  is_sure_wording = @is_plain(text) and @softener_count() == 0 and (@is_or or @is_preposition(text))
+
+  // As in "or more than 8%", "or above 8%" and "or more preferably 8%".
+  has_own_amount =
+    text.word(@next) == "than" or text.is_kind(@next, :numeral) or @may_modify_adverb(text)
+
+  // "25 °C or under argon" isn't a limit, but "8% or over glycerol" is.
+  has_own_noun = @comparative(text) is "over" | "under"
+    and begins_noun(text, @next)
+    and not (@is_or and amount.is_share())
+  is_sure_wording and not has_own_amount and not has_own_noun
+}
+
+// Whether it marks a limit even if it's too far from its number to have been read with it.
+fn Suffix.marks_clause(self, text: Tokens) -> Bool {
+  // Far from a number, "and" usually just carries the sentence on.
+  if not @is_or { return @comparative(text) == "up" and @softener_count() == 0 }
+
+  is_sure_wording = @is_plain(text)
+    and (@softener_count() == 0
+      or (@softener_count() == 1 and degree_adverbs.has(text.word(@start + 1))))
+
+  // A noun after "or more" is what's counted, but "or lower alcohols" describes its noun.
+  is_sure_wording and match @comparative(text) {
+    "less" => true
+    "more" => not @may_modify_adverb(text)
+    else => not begins_noun(text, @next)
+  }
+}
+
+// Whether its "more" or "less" may belong to an adverb, as in "or more preferably 8%" or "or more
 // gently at 60 °C".
-fn may_modify_adverb(text: Tokens, at: Int) -> Bool {
-  adverb = text.word(at + 1)
-  text.word(at) is "more" | "less"
+fn Suffix.may_modify_adverb(self, text: Tokens) -> Bool {
+  adverb = text.word(@next)
+  @comparative(text) is "more" | "less"
     and adverb.ends_with("ly")
     and (preference_adverbs.has(adverb)
-      or prose.is_filler(text.word(at + 2))
-      or read_hedged(text, at + 2, true) is not none)
+      or prose.is_filler(text.word(@next + 1))
+      or read_hedged(text, @next + 1, true) is not none)
 }
 
 fn rule_out_open_ends(text: Tokens, edit readings: List<Reading>) {
@@ -119,12 +180,12 @@ fn Reading.is_in_name(self, text: Tokens, start: Int) -> Bool {
 
 // `later` is the next amount after this reading.
 fn Suffix.may_be_about(self, text: Tokens, reading: Reading, later: Reading?) -> Bool {
-  (word, next) = (text.word(@comparative), @comparative + 1)
-  is_or = text.word(@start) == "or"
+  (word, next) = (@comparative(text), @next)
+  is_or = @is_or
   is_adjacent = every at in reading.phrase.next..@start { text.is_kind(at, :symbol) }
   if not is_adjacent and is_standard(text.word(@start - 1)) { return false }
 
-  is_preposition = word is "above" | "below" | "over" | "under" | "beyond"
+  is_preposition = @is_preposition(text)
   if later is some(other) and (other.start < next or (is_preposition and other.start == next)) {
     // "Or above 20%" has its own amount, but not in "2% or above 2%" or "2% or above 316 steel".
     if other.unit() == reading.unit() {
@@ -185,7 +246,7 @@ fn Suffix.brings_in(
 
   units.may_be_alike(reading.unit().measure, other.unit().measure)
     and (is_set_off or not is_echoed)
-    and every at in @comparative + 2..other.start {
+    and every at in @next + 1..other.start {
       if is_set_off { not ends_sentence(text, at) } else { amount_leads.has(text.word(at)) }
     }
 }
