@@ -10,6 +10,7 @@ part quantities_ingredients
 part quantities_joins
 part quantities_limits
 part quantities_meaning
+part quantities_names
 part quantities_subjects
 part quantities_suffixes
 
@@ -317,13 +318,13 @@ fn join_ends(
   if aside.next > first.next {
     may_share_unit = is_opened and aside.words == 0
     if (second.unit is none or first.unit is none) and not may_share_unit { return none }
-    if joiner == "up" and names_differ(text, first, second) { return none }
+    if joiner == "up" and first.surely_differs(text, second) { return none }
     if not is_opened {
       // "5 g of salt to 100 g of water" is two amounts, but "5% salt to 10%" could be either.
       if aside.has_comma and joiner != "to" { return none }
       if aside.words > 0 {
-        is_one_thing = not first.name(text).is_empty()
-          and not names_differ(text, first, second)
+        is_one_thing = not first.keywords(text).is_empty()
+          and not first.surely_differs(text, second)
           and text.word(aside.next - 1) != "relative"
         are_shares = first.is_share() and second.is_share()
         is_doubtful = (is_one_thing or are_shares) and first.side == :exact
@@ -345,8 +346,7 @@ fn join_ends(
       and second.side != :lower
       and first.goes_with(second)
       and not reads_two_ways(text, first, aside.next, second)
-      and (is_setting(first.unit?.measure)
-        or not may_be_on_two_things(text, first, aside.next, second))
+      and (is_setting(first.unit?.measure) or not first.may_differ(text, aside.next, second))
       and not leaves_end_out,
     has_restatement: aside.has_restatement,
   }
@@ -418,7 +418,7 @@ fn read_two_sided(text: Tokens, start: Int, first: Limit) -> Phrase? {
 
     second = other else continue
     if second.side != first.side.opposite
-        or may_be_on_two_things(text, first, aside.next, second)
+        or first.may_differ(text, aside.next, second)
         or follows_other_ingredient(text, start, second) {
       return none
     }

@@ -51,7 +51,7 @@ fn rule_out_alternatives(text: Tokens, edit readings: List<Reading>) {
 // The items may each name the same ingredient, as in "20% salt or 30% salt".
 fn is_listed(text: Tokens, earlier: Reading, later: Reading) -> Bool {
   var end = text.after(earlier.phrase.next, ".") else earlier.phrase.next
-  for word in name_at(text, later.phrase.next) { end = text.after(end, word) else end }
+  for word in keywords_at(text, later.phrase.next) { end = text.after(end, word) else end }
   text.after_any(end, separators) == later.start
 }
 

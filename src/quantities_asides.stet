@@ -115,33 +115,6 @@ const trailing_words = prose.word_set("""
   without gives provides yields leads results allows ensures improves makes produces
   """)
 
-// The words from `start` on that say what an amount is of, such as "sodium chloride" or "(A)".
-fn name_at(text: Tokens, start: Int) -> List<Text> {
-  var name = List<Text>()
-  for at in start..text.all.size {
-    word = text.word(at)
-    if is_name(text, at) or continues_name(text, at) or text.all[at].text == "A" {
-      if not generic_words.has(word) { name.push(word) }
-    } else if not word is "of" | "the" | "said" | "a" | "an" | "(" | ")" {
-      break
-    }
-  }
-
-  name
-}
-
-fn Limit.name(self, text: Tokens) -> List<Text> { name_at(text, @name_start else @next) }
-
-// True for "at least 2% salt" and "at most 9% oil", which aren't the two ends of one range.
-fn names_differ(text: Tokens, first: Limit, second: Limit) -> Bool {
-  differ(first.name(text), second.name(text))
-}
-
-// One name may be the other with more words, or missing.
-fn differ(ours: [Text], theirs: [Text]) -> Bool {
-  not ours.all(word => theirs.has(word)) and not theirs.all(word => ours.has(word))
-}
-
 // Returns the position after "(158° F.)", if that only says the phrase again in another unit.
 fn after_restatement(text: Tokens, phrase: Phrase) -> Int? {
   claim if result is some(after) { after > phrase.next }

@@ -231,12 +231,12 @@ fn Clause.continues_with(self, text: Tokens, start: Int, reading: Reading) -> Bo
 
   is_linked = @has_noun or has_word(text, start, reading.start, word => word == "to")
   limit.may_go_with(reading.phrase.first)
-    and (is_linked or not names_differ(text, limit, reading.phrase.first))
+    and (is_linked or not limit.surely_differs(text, reading.phrase.first))
 }
 
 // True for the 7 in ", but 7% glycerol was used".
 fn Reading.begins_clause(self, text: Tokens) -> Bool {
-  name_size = name_at(text, @phrase.next).size
+  name_size = keywords_at(text, @phrase.next).size
   text.after_any(@start - 2, [", and", ", but"]) is not none
     and name_size > 0
     and is_verb(text, @phrase.next + name_size)

@@ -107,14 +107,8 @@ fn Reading.is_closed_at(self, theirs: Limit, other: Reading) -> Bool {
 
 fn Reading.unit(self) -> Unit { @phrase.unit() else Unit { measure: @subject else :bare } }
 
-// What a number is about: the words that name it before and after, as far as they can be told.
-type Topic {
-  sentence: Int,
-  measure: Measure,
-  before: List<Text>,
-  after: List<Text>,
-  ingredient: List<Text>,
-}
+// What a number is about, as far as that can be told.
+type Topic { sentence: Int, measure: Measure, ingredient: Ingredient }
 
 fn Topic.is_like(self, other: Topic) -> Bool {
   @sentence == other.sentence and units.can_compare(@measure, other.measure)
@@ -123,8 +117,7 @@ fn Topic.is_like(self, other: Topic) -> Bool {
 fn Topic.agrees_with(self, other: Topic) -> Bool {
   @sentence == other.sentence
     and units.may_be_alike(@measure, other.measure)
-    and not differ(@before + @after, other.before + other.after)
-    and not are_variants(@ingredient, other.ingredient)
+    and not @ingredient.surely_differs(other.ingredient)
 }
 
 fn find_topics(text: Tokens, readings: [Reading]) -> List<Topic> {
@@ -142,16 +135,12 @@ fn find_topics(text: Tokens, readings: [Reading]) -> List<Topic> {
     var topic = Topic {
       sentence,
       measure: reading.unit().measure,
-      before: subject_words(text, start, reading.start, is_first),
-      after: name_at(text, reading.phrase.first.name_start else reading.phrase.next),
-      ingredient: reading.phrase.first.ingredient(text, text.all.size).name,
+      ingredient: reading.ingredient(text, start, is_first),
     }
 
-    // A number with no subject of its own is about the same thing as the last one of its kind.
-    recent = topics.last_items(max_numbers_apart)
-    if topic.before.is_empty() and recent.last_where(each => each.is_like(topic)) is some(earlier) {
-      topic.before = earlier.before
-      if topic.after.is_empty() { topic.after = earlier.after }
+    if topics.last_items(max_numbers_apart).last_where(each => each.is_like(topic))
+        is some(earlier) {
+      topic.ingredient.carry_on_from(earlier.ingredient)
     }
 
     topics.push(topic)
@@ -161,20 +150,3 @@ fn find_topics(text: Tokens, readings: [Reading]) -> List<Topic> {
 }
 
 const helping_verbs: List<Str> = ["must", "shall", "will", "would", "do", "does", "never", "kept"]
-
-// The words that name a subject, without those of remarks such as "from the viewpoint of cost".
-// Unless the number `is_first` in its sentence, the first words belong to the number before it.
-fn subject_words(text: Tokens, start: Int, end: Int, is_first: Bool) -> List<Text> {
-  var words = List<Text>(), counts = is_first
-  for at in start..end {
-    word = text.word(at)
-    if is_break(text, at) or word is "with" | ";" {
-      counts = not is_remark(text.word(at + 1)) and text.after(at + 1, "e . g") is none
-    } else if counts and is_subject(text, at) and marker_at(text, at) is none {
-      is_grammar = helping_verbs.has(word) or word.ends_with("ed") or side_of(word) is not none
-      if not is_grammar and word != "upper" { words.push(word) }
-    }
-  }
-
-  words
-}

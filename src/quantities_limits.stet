@@ -146,7 +146,7 @@ fn Limit.read_side(edit self, text: Tokens) {
     if aside.words > 0 or aside.has_comma {
       if not text.word(aside.next) is "or" | "and" or begins_name(text, next) { return }
       @name_start = @next
-    } else if aside.next > @next and name_at(text, next).is_empty() and is_label(text, @next) {
+    } else if aside.next > @next and keywords_at(text, next).is_empty() and is_label(text, @next) {
       @name_start = @next
     }
 
