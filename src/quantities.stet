@@ -4,6 +4,7 @@ part quantities_alternatives
 part quantities_asides
 part quantities_clauses
 part quantities_exclusions
+part quantities_grammar
 part quantities_halves
 part quantities_inequalities
 part quantities_ingredients
@@ -63,6 +64,11 @@ fn read_with_care(text: Tokens) -> List<Reading> {
 
 // A phrase, where it starts, and the measure that was named before it.
 type Reading { start: Int, phrase: Phrase, subject: Measure? }
+
+fn Reading.unit(self) -> Unit { @phrase.unit() else Unit { measure: @subject else :bare } }
+
+// Where the words between this reading and the one before it begin.
+fn gap_start(readings: [Reading], index: Int) -> Int { readings.get(index - 1)?.phrase.next else 0 }
 
 fn read_all(text: Tokens) -> List<Reading> {
   claim every reading in result {
@@ -129,10 +135,6 @@ fn named_measure(text: Tokens, at: Int) -> Measure? {
 
   is_mw = text.word(at) == "mw" and not text.is_kind(at - 1, :numeral)  // "5 mW" is a power.
   if is_mw or text.after(at - 1, "molecular weight") is not none { :molar_mass } else { none }
-}
-
-fn is_name(text: Tokens, at: Int) -> Bool {
-  text.is_kind(at, :word) and not prose.is_filler(text.word(at))
 }
 
 const references: List<Str> = [
@@ -239,10 +241,6 @@ fn follows_denial(text: Tokens, at: Int) -> Bool {
   }
 
   false
-}
-
-fn is_denial(text: Tokens, at: Int) -> Bool {
-  denials.has(text.word(at)) or (text.word(at) == "t" and text.word(at - 1) is "'" | "’")
 }
 
 // Returns the position after "not less than 5% or more than 9%", whose "not" may deny both limits.

@@ -41,17 +41,6 @@ fn asides(text: Tokens, start: Int, is_opened: Bool) -> List<Aside> {
   }
 }
 
-fn has_numeral(text: Tokens, start: Int, end: Int) -> Bool {
-  text.all[start..end].any(token => token.kind == :numeral)
-}
-
-// The later parts of "PEG-40" or "water/ethanol".
-fn continues_name(text: Tokens, at: Int) -> Bool {
-  is_link = text.word(at) is "-" | "/" and text.is_kind(at - 1, :word) and text.is_glued(at + 1)
-  is_part = text.is_kind(at, :numeral) and not text.word(at - 1) is "(" | "["
-  text.is_glued(at) and (is_link or is_part)
-}
-
 fn after_brackets(text: Tokens, start: Int) -> Int? {
   claim if result is some(end) { end > start }
 
@@ -82,31 +71,16 @@ fn after_remark(text: Tokens, comma: Int) -> Int? {
   none
 }
 
-// A semicolon counts too. The point in "90° C. (194° F.)" or "max. 5%" doesn't.
-fn ends_sentence(text: Tokens, at: Int) -> Bool {
-  if text.word(at) != "." { return text.word(at) == ";" }
-  next = text.all.get(at + 1) else return true
-  before = text.word(at - 1)
-  is_abbreviation = text.is_kind(at - 1, :word) and (before.size <= 3 or before == "approx")
-  not next.is_glued and (next.text.get(0) is some('A'..='Z') or not is_abbreviation)
-}
-
 const verbs: List<Str> = [
   "is", "are", "was", "were", "be", "has", "have", "had", "contains", "contain", "contained",
   "comprises", "comprise", "comprised", "includes", "include", "included", "uses", "used",
 ]
-
-fn is_verb(text: Tokens, at: Int) -> Bool { verbs.has(text.word(at)) }
 
 // Words that could be said of any ingredient.
 const generic_words: List<Str> = [
   "composition", "formulation", "mixture", "weight", "mass", "content", "concentration", "level",
   "proportion", "embodiment", "embodiments", "aspect", "some", "other", "another", "still", "yet",
 ]
-
-fn is_subject(text: Tokens, at: Int) -> Bool {
-  is_name(text, at) and not generic_words.has(text.word(at)) and not text.word(at).ends_with("ly")
-}
 
 // Words that carry a sentence on after an amount or its ingredient, and aren't part of a name.
 const trailing_words = prose.word_set("""
@@ -141,13 +115,3 @@ fn after_restatement(text: Tokens, phrase: Phrase) -> Int? {
 
 // Whether it's a condition, and no amount of anything.
 fn is_setting(measure: Measure?) -> Bool { measure is some(:temperature | :duration | :acidity) }
-
-// Whether there's nothing from `start` up to `end` but "more preferably", "for example" or the
-// like.
-fn are_adverbs(text: Tokens, start: Int, end: Int) -> Bool {
-  not has_word(text, start, end, word => not is_adverb(word) and not word is "." | ",")
-}
-
-fn is_adverb(word: Str) -> Bool {
-  word.ends_with("ly") or word is "or" | "more" | "most" | "even" | "for" | "example" | "e" | "g"
-}

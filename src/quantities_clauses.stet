@@ -72,16 +72,6 @@ fn markers(text: Tokens, start: Int, end: Int) -> List<(Int, Marker)> {
   found
 }
 
-fn is_break(text: Tokens, at: Int) -> Bool {
-  text.word(at) is "," | "and" | "but" | "while" | "whereas" | "where" | "wherein" | "although"
-}
-
-fn is_copula(word: Str) -> Bool { word is "is" | "are" | "was" | "were" | "be" | ":" | "=" }
-
-fn has_word(text: Tokens, start: Int, end: Int, accepts: fn(Str) -> Bool) -> Bool {
-  text.all[start..end].any(token => accepts(token.lower))
-}
-
 // Where clauses begin, among the words between two numbers. A clause ends with its sentence, or,
 // once it has had a verb or a number, at a comma or a conjunction that brings a new subject.
 fn clause_starts(text: Tokens, start: Int, end: Int) -> List<Int> {
@@ -110,12 +100,6 @@ fn clause_starts(text: Tokens, start: Int, end: Int) -> List<Int> {
   }
 
   found
-}
-
-// Whether this word begins a remark, such as "when it's dry" or "from the viewpoint of cost".
-fn is_remark(word: Str) -> Bool {
-  word is "when" | "if" | "which" | "as" | "based" | "relative" | "from" | "for" | "in" | "on"
-    | "to"
 }
 
 // True for "the gel has" and "glycerol at", but not for "more preferably" or "that of glycerol is".

@@ -49,9 +49,6 @@ fn is_half(text: Tokens, readings: [Reading], topics: [Topic], index: Size) -> B
 
 fn Phrase.is_one_sided(self) -> Bool { @is_clear and @second is none and @first.side != :exact }
 
-// Where the words between this reading and the one before it begin.
-fn gap_start(readings: [Reading], index: Int) -> Int { readings.get(index - 1)?.phrase.next else 0 }
-
 // True for "from a trace up to 5%" and "above 60 °C but below the boiling point".
 fn Reading.has_end_in_words(self, text: Tokens, start: Int) -> Bool {
   limit = @phrase.first
@@ -105,8 +102,6 @@ fn Reading.is_closed_at(self, theirs: Limit, other: Reading) -> Bool {
   if ours.side == :lower { order > 0 } else { order < 0 }
 }
 
-fn Reading.unit(self) -> Unit { @phrase.unit() else Unit { measure: @subject else :bare } }
-
 // What a number is about, as far as that can be told.
 type Topic { sentence: Int, measure: Measure, ingredient: Ingredient }
 
@@ -138,8 +133,10 @@ fn find_topics(text: Tokens, readings: [Reading]) -> List<Topic> {
       ingredient: reading.ingredient(text, start, is_first),
     }
 
-    if topics.last_items(max_numbers_apart).last_where(each => each.is_like(topic))
-        is some(earlier) {
+    // A number with no subject of its own is about the same thing as the last one of its kind.
+    recent = topics.last_items(max_numbers_apart)
+    if topic.ingredient.has_no_subject()
+        and recent.last_where(each => each.is_like(topic)) is some(earlier) {
       topic.ingredient.carry_on_from(earlier.ingredient)
     }
 

@@ -79,10 +79,10 @@ fn Reading.ingredient(self, text: Tokens, start: Int, is_first: Bool) -> Ingredi
   }
 }
 
-// A number with no subject of its own is about the same thing as an earlier one.
-fn Ingredient.carry_on_from(edit self, earlier: Ingredient) {
-  if not @before.is_empty() { return }
+fn Ingredient.has_no_subject(self) -> Bool { @before.is_empty() }
 
+// Takes an earlier number's subject, and its name too if this one has none.
+fn Ingredient.carry_on_from(edit self, earlier: Ingredient) {
   @before = earlier.before
   if @after.is_empty() { @after = earlier.after }
 }

@@ -105,10 +105,6 @@ fn joined_end(text: Tokens, start: Int) -> Int? {
   none
 }
 
-fn is_abbreviation_point(text: Tokens, at: Int) -> Bool {
-  text.word(at) == "." and text.is_kind(at - 1, :word) and not ends_sentence(text, at)
-}
-
 fn is_padding(word: Str) -> Bool {
   word.ends_with("ly")
     or side_of(word) is not none

@@ -123,14 +123,6 @@ fn read_side_words(text: Tokens, at: Int, amount: Limit) -> (Side, Int)? {
   if suffix.makes_limit(text, amount) { (suffix.side, suffix.next) } else { none }
 }
 
-fn begins_noun(text: Tokens, at: Int) -> Bool {
-  is_name(text, at) or text.word(at) is "a" | "an" | "the"
-}
-
-fn begins_name(text: Tokens, at: Int) -> Bool {
-  begins_noun(text, at) and not trailing_words.has(text.word(at))
-}
-
 // Reads the rest of "12% or less" or "12% glycerol or less", but not of "12% ethanol or lower
 // alcohols" or "12% glycerol at room temperature or below".
 fn Limit.read_side(edit self, text: Tokens) {

@@ -26,17 +26,6 @@ fn brings_new_subject(text: Tokens, link: Int, named_at: Int) -> Bool {
     or has_had_verb(text, link, named_at)
 }
 
-fn is_link(text: Tokens, at: Int) -> Bool { is_break(text, at) or conjunctions.has(text.word(at)) }
-
-fn is_any_verb(text: Tokens, at: Int) -> Bool {
-  word = text.word(at)
-  is_verb(text, at)
-    or is_copula(word)
-    or helping_verbs.has(word)
-    or measuring_verbs.has(word)
-    or (word.ends_with("ed") and not determiners.has(text.word(at - 1)))
-}
-
 // True for "the HLB is" and "an HLB of 12", but not for "is then", "it is" or "kept at".
 fn names_subject(text: Tokens, start: Int) -> Bool {
   var is_named = false
