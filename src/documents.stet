@@ -105,7 +105,7 @@ fn Paragraph.passages(self) -> List<Passage> {
   passages
 }
 
-const abbreviations: List<Str> = ["e.g.", "i.e.", "wt.", "vol.", "u.s.", "pat.", "no.", "approx."]
+const abbreviations = prose.word_set("e.g. i.e. wt. vol. u.s. pat. no. approx.")
 
 fn ends_sentence(word: Str, next_word: Str) -> Bool {
   word.ends_with(".")

@@ -20,6 +20,7 @@ import ./prose
 import ./ranges { End, Range }
 import ./tokens { Token, Tokens }
 import ./units { Measure, Unit }
+import ./vocabulary { Side, comparative_side, side_of }
 
 // `start` and `end` are the byte offsets of its wording. The range is in the measure's base unit.
 pub data Quantity { start: Size, end: Size, measure: Measure, range: Range, is_approximate: Bool }
@@ -120,7 +121,7 @@ pub fn amount_words(sentence: Str) -> Set<Size> {
     limit = read_limit(text, start, true) else continue
     if limit.unit?.measure is some(:other(_)) { continue }
 
-    end = limit.name_start else text.after_any(limit.next, range_words) else limit.next
+    end = limit.name_start else text.after_any(limit.next, vocabulary.range_words) else limit.next
     for at in start..end {
       if named_measure(text, at) is none { _ = starts.add(text.all[at].start) }
     }
@@ -137,15 +138,11 @@ fn named_measure(text: Tokens, at: Int) -> Measure? {
   if is_mw or text.after(at - 1, "molecular weight") is not none { :molar_mass } else { none }
 }
 
-const references: List<Str> = [
-  "claim", "example", "table", "fig", "figure", "step", "formula", "paragraph", "sample", "page",
-]
-
 // True for the 3 in "for Example 3", but not in "for example 3 to 5" or "in this step 3 to 5%".
 fn is_reference(text: Tokens, at: Int) -> Bool {
   is_for_example = text.word(at - 2) == "for" and text.all[at - 1].text == "example"
   text.is_kind(at, :numeral)
-    and references.has(text.word(at - 1).trim_suffix("s"))
+    and vocabulary.references.has(text.word(at - 1).trim_suffix("s"))
     and not is_for_example
     and text.word(at - 2) != "this"
 }
@@ -160,7 +157,7 @@ fn can_start(text: Tokens, at: Int) -> Bool {
   }
 
   // A limit that could be read would have begun at these words.
-  if before is "than" | "equal" or hedges.has(before) { return false }
+  if before is "than" | "equal" or vocabulary.hedges.has(before) { return false }
   if text.after(at - 2, "max .") is not none and text.is_kind(at, :numeral) { return false }
 
   if not text.is_glued(at) or before == "ph" { return true }
@@ -182,8 +179,6 @@ type Phrase {
   claim @first.next <= @next and if @second is some(last) { last.next <= @next }
 
 fn Phrase.is_value(self) -> Bool { @is_clear and @second is none and @first.side == :exact }
-
-const range_words: List<Str> = ["to", "up to", "through", "thru", "-", "~"]
 
 fn read_phrase(text: Tokens, at: Int) -> Phrase? {
   phrase = try read_ends(text, at)
@@ -270,7 +265,12 @@ fn read_joined(text: Tokens, start: Int, first: Limit, takes_unit: Bool) -> Phra
 
   is_between = text.word(start) == "between"
   is_opened = is_between or text.word(start - 1) == "from"
-  joiners: List<Str> = if is_between { range_words + ["and"] } else { range_words }
+  joiners: List<Str> = if is_between {
+    vocabulary.range_words + ["and"]
+  } else {
+    vocabulary.range_words
+  }
+
   for index, aside in asides(text, first.next, is_opened) {
     invariant index == 0
       or is_between
@@ -361,7 +361,7 @@ fn reads_two_ways(text: Tokens, first: Limit, joiner: Int, second: Limit) -> Boo
   // The 2 in "1 hour to 2 or 3 weeks" isn't in hours.
   awaits_unit = first.unit is not none
     and second.unit is none
-    and text.after_any(second.next, separators) is some(next)
+    and text.after_any(second.next, vocabulary.separators) is some(next)
     and read_limit(text, next, true) is some(item)
     and not first.goes_with(item)
     and first.may_go_with(item)
@@ -386,7 +386,7 @@ fn read_list(text: Tokens, first: Limit) -> Phrase? {
   if first.side == :exact { return none }
 
   var end = first.next, unit = first.unit
-  while text.after_any(end, separators) is some(next)
+  while text.after_any(end, vocabulary.separators) is some(next)
       and read_limit(text, next, true) is some(item)
       and item.side == :exact
       and read_sign(text, item.next) is none
@@ -471,7 +471,7 @@ fn Phrase.quantity(self, text: Tokens, start: Int, subject: Measure?) -> Quantit
   if is_lone_number and not introduces_value(text, start - 1, subject) { return none }
 
   // "pH 5 to 7" is quoted by its numbers, but "pH 5 to pH 7" would read oddly that way.
-  after_label = text.after_any(start, ph_labels) else start
+  after_label = text.after_any(start, vocabulary.ph_labels) else start
   is_repeated = text.all[after_label..@next].any(token => token.lower == "ph")
   Quantity {
     start: text.all[if is_repeated { start } else { after_label }].start,

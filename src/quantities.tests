@@ -104,7 +104,8 @@ test "names, references and unclear wording give no range" {
 
 test "the words that lead up to a range don't change it" (ends: Ends, frame: u8) {
   (wording, _) = framed(ends, "{ends.low} wt%", "{ends.high()} wt%", "[0", frame)
-  leads = references.map(word => "In this {word}") + ["For example", "Such as", "Preferably"]
+  leads =
+    vocabulary.references.map(word => "In this {word}") + ["For example", "Such as", "Preferably"]
   for lead in leads { expect read("{lead} {wording} is used") == read(wording) }
 
   expect read("It takes for example {ends.low} to {ends.high()} s")

@@ -2,8 +2,6 @@
 // them is drawn, and nor is any of its numbers.
 part of quantities
 
-const separators: List<Str> = [", or", "or", ","]
-
 fn rule_out_alternatives(text: Tokens, edit readings: List<Reading>) {
   claim only_rules_out(old readings, readings)
 
@@ -52,7 +50,7 @@ fn rule_out_alternatives(text: Tokens, edit readings: List<Reading>) {
 fn is_listed(text: Tokens, earlier: Reading, later: Reading) -> Bool {
   var end = text.after(earlier.phrase.next, ".") else earlier.phrase.next
   for word in keywords_at(text, later.phrase.next) { end = text.after(end, word) else end }
-  text.after_any(end, separators) == later.start
+  text.after_any(end, vocabulary.separators) == later.start
 }
 
 fn has_or(text: Tokens, earlier: Reading, later: Reading) -> Bool {

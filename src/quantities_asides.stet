@@ -71,24 +71,6 @@ fn after_remark(text: Tokens, comma: Int) -> Int? {
   none
 }
 
-const verbs: List<Str> = [
-  "is", "are", "was", "were", "be", "has", "have", "had", "contains", "contain", "contained",
-  "comprises", "comprise", "comprised", "includes", "include", "included", "uses", "used",
-]
-
-// Words that could be said of any ingredient.
-const generic_words: List<Str> = [
-  "composition", "formulation", "mixture", "weight", "mass", "content", "concentration", "level",
-  "proportion", "embodiment", "embodiments", "aspect", "some", "other", "another", "still", "yet",
-]
-
-// Words that carry a sentence on after an amount or its ingredient, and aren't part of a name.
-const trailing_words = prose.word_set("""
-  relative depending compared measured calculated determined expressed dissolved dispersed per
-  throughout during if unless until overall altogether inclusive respectively because since so
-  without gives provides yields leads results allows ensures improves makes produces
-  """)
-
 // Returns the position after "(158° F.)", if that only says the phrase again in another unit.
 fn after_restatement(text: Tokens, phrase: Phrase) -> Int? {
   claim if result is some(after) { after > phrase.next }

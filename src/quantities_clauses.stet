@@ -9,43 +9,15 @@ table Marker | can_follow: Bool {
   lead       | false
 }
 
-const marker_nouns: List<Str> = [
-  "limit", "limits", "limited to", "restricted to", "capped at", "maximum", "maximal", "maximally",
-  "max", "minimum", "minimal", "minimally", "min", "highest", "lowest", "threshold", "ceiling",
-  "upper end", "lower end", "high end", "low end", "upper bound", "lower bound", "exceeded",
-]
-
-const marker_phrases: List<Str> = [
-  "range", "ranges", "ranged", "ranging", "at least", "at most", "at the least", "at the most",
-  "at the very least", "at the very most",
-  "upward", "upwards", "downward", "downwards", "onward", "onwards", "±", "plus or",
-]
-
-// These come before a number, as do the words that `read_plain_prefix` knows.
-const marker_leads: List<Str> = ["% to", "room temperature to", "ambient temperature to"]
-
-// These have so many senses that they count only where they lead straight to the number.
-const prepositions: List<Str> = [
-  "from", "between", "above", "below", "over", "under", "beyond", "within", "than",
-]
-
-// Phrases with a marker in them that limit no number.
-const idioms: List<Str> = """
-  at least one, at least two, at least a portion, at least part, at least partly, at least partially,
-  one or more, two or more, more than one, not limited to, for maximum, for minimum, wide range,
-  broad range, in this range, within this range, the claimed range, temperature or below,
-  temperature or lower, temperature or above, temperature or higher
-  """.split(',')
-  .map(idiom => idiom.trim())
-
 fn marker_at(text: Tokens, at: Int) -> Marker? {
   if text.after(at - 1, "to limit") is not none { return :lead }
   if text.after(at - 1, "a range of") is some(next) and is_subject(text, next) { return none }
-  if text.after_any(at, marker_nouns) is not none { return :noun }
-  if text.after_any(at, marker_phrases) is not none { return :phrase }
+  if text.after_any(at, vocabulary.marker_nouns) is not none { return :noun }
+  if text.after_any(at, vocabulary.marker_phrases) is not none { return :phrase }
   if suffix_at(text, at) is some(suffix) and suffix.marks_clause(text) { return :phrase }
-  is_prefix = read_plain_prefix(text, at) is not none and not prepositions.has(text.word(at))
-  if is_prefix or text.after_any(at, marker_leads) is not none { :lead } else { none }
+  is_prefix =
+    read_plain_prefix(text, at) is not none and not vocabulary.prepositions.has(text.word(at))
+  if is_prefix or text.after_any(at, vocabulary.marker_leads) is not none { :lead } else { none }
 }
 
 // The markers from `start` up to `end`, with their positions.
@@ -60,7 +32,7 @@ fn markers(text: Tokens, start: Int, end: Int) -> List<(Int, Marker)> {
   while at < end {
     invariant at >= start
 
-    if text.after_any(at, idioms) is some(next) {
+    if text.after_any(at, vocabulary.idioms) is some(next) {
       at = next
       continue
     }
@@ -109,7 +81,7 @@ fn has_subject(text: Tokens, start: Int, end: Int) -> Bool {
 
   opening = text.word(start)
   if stop < end and is_remark(opening) { return false }
-  if has_word(text, start, stop, word => verbs.has(word) and not is_copula(word)) { return true }
+  if has_word(text, start, stop, word => vocabulary.containing_verbs.has(word)) { return true }
   if is_remark(opening) or opening is "that" | "of" { return false }
 
   var is_named = false
@@ -138,8 +110,8 @@ fn Reading.follows_preposition(self, text: Tokens, start: Int) -> Bool {
 
   for at in reverse start..@start {
     word = text.word(at)
-    if prepositions.has(word) {
-      is_source = word == "from" and sources.has(text.word(at - 1))
+    if vocabulary.prepositions.has(word) {
+      is_source = word == "from" and vocabulary.sources.has(text.word(at - 1))
       return not is_source and not is_condition(word, @phrase.first)
     }
 
@@ -155,7 +127,7 @@ fn Reading.ends_opened_range(self, text: Tokens, start: Int) -> Bool {
   joiner = if text.word(@start) == "up" { "to" } else { text.word(@start - 1) }
   for at in reverse start..@start {
     if (text.word(at), joiner) is ("from", "to" | "through") | ("between", "and") {
-      return at < @start - 1 and not sources.has(text.word(at - 1))
+      return at < @start - 1 and not vocabulary.sources.has(text.word(at - 1))
     }
 
     if text.word(at) is "," | "at" | "with" or is_verb(text, at) or ends_sentence(text, at) {
@@ -165,12 +137,6 @@ fn Reading.ends_opened_range(self, text: Tokens, start: Int) -> Bool {
 
   false
 }
-
-// "A gel made from 12% glycerol" is no range.
-const sources: List<Str> = [
-  "made", "prepared", "obtained", "formed", "produced", "derived", "cast", "selected", "chosen",
-  "apart", "aside",
-]
 
 // Whether a marker before `end` looks back to it, as in "12% is the maximum". It `has_next` if
 // the clause goes on with another number at `end`.

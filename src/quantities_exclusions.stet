@@ -1,11 +1,6 @@
 // Words after a range that take an end away from it, as in "0.5% or less (excluding 0%)".
 part of quantities
 
-const exclusions: List<Str> = [
-  "excluding", "excluded", "excludes", "exclusive", "except", "not including", "not included",
-  "not include", "not inclusive",
-]
-
 // Returns the phrase with those words, if it has any. It's clear only if they exclude just a low
 // end of zero.
 fn read_exclusion(text: Tokens, phrase: Phrase) -> Phrase? {
@@ -62,7 +57,7 @@ fn after_exclusion(text: Tokens, start: Int) -> Int? {
 }
 
 fn is_exclusion(text: Tokens, at: Int) -> Bool {
-  text.after_any(at, exclusions) is not none
+  text.after_any(at, vocabulary.exclusions) is not none
     or (text.word(at) == "not" and text.is_kind(at + 1, :numeral))
 }
 

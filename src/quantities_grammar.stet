@@ -31,7 +31,9 @@ fn is_break(text: Tokens, at: Int) -> Bool {
 }
 
 // The same, or one of the weaker conjunctions, such as "or" and "until".
-fn is_link(text: Tokens, at: Int) -> Bool { is_break(text, at) or conjunctions.has(text.word(at)) }
+fn is_link(text: Tokens, at: Int) -> Bool {
+  is_break(text, at) or vocabulary.conjunctions.has(text.word(at))
+}
 
 // Whether this word begins a remark, such as "when it's dry" or "from the viewpoint of cost".
 fn is_remark(word: Str) -> Bool {
@@ -41,19 +43,19 @@ fn is_remark(word: Str) -> Bool {
 
 // --- Verbs ---
 
-fn is_copula(word: Str) -> Bool { word is "is" | "are" | "was" | "were" | "be" | ":" | "=" }
+fn is_copula(word: Str) -> Bool { vocabulary.copulas.has(word) or word is ":" | "=" }
 
 // Whether it's surely a verb.
-fn is_verb(text: Tokens, at: Int) -> Bool { verbs.has(text.word(at)) }
+fn is_verb(text: Tokens, at: Int) -> Bool { vocabulary.verbs.has(text.word(at)) }
 
 // Whether it may be one. That takes in nouns such as "ranges", and adjectives such as "purified".
 fn is_any_verb(text: Tokens, at: Int) -> Bool {
   word = text.word(at)
   is_verb(text, at)
     or is_copula(word)
-    or helping_verbs.has(word)
-    or measuring_verbs.has(word)
-    or (word.ends_with("ed") and not determiners.has(text.word(at - 1)))
+    or vocabulary.helping_verbs.has(word)
+    or vocabulary.measuring_verbs.has(word)
+    or (word.ends_with("ed") and not vocabulary.determiners.has(text.word(at - 1)))
 }
 
 // --- Names ---
@@ -65,7 +67,9 @@ fn is_name(text: Tokens, at: Int) -> Bool {
 
 // A name that could tell one ingredient from another.
 fn is_subject(text: Tokens, at: Int) -> Bool {
-  is_name(text, at) and not generic_words.has(text.word(at)) and not text.word(at).ends_with("ly")
+  is_name(text, at)
+    and not vocabulary.generic_words.has(text.word(at))
+    and not text.word(at).ends_with("ly")
 }
 
 // The later parts of "PEG-40" or "water/ethanol".
@@ -81,7 +85,7 @@ fn begins_noun(text: Tokens, at: Int) -> Bool {
 
 // The same, but not for a word that only carries the sentence on.
 fn begins_name(text: Tokens, at: Int) -> Bool {
-  begins_noun(text, at) and not trailing_words.has(text.word(at))
+  begins_noun(text, at) and not vocabulary.trailing_words.has(text.word(at))
 }
 
 // --- Adverbs and denials ---
@@ -98,5 +102,5 @@ fn are_adverbs(text: Tokens, start: Int, end: Int) -> Bool {
 
 // The "t" is that of "isn't".
 fn is_denial(text: Tokens, at: Int) -> Bool {
-  denials.has(text.word(at)) or (text.word(at) == "t" and text.word(at - 1) is "'" | "’")
+  vocabulary.denials.has(text.word(at)) or (text.word(at) == "t" and text.word(at - 1) is "'" | "’")
 }

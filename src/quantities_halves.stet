@@ -70,7 +70,7 @@ fn Reading.has_end_in_words(self, text: Tokens, start: Int) -> Bool {
 
 fn is_limit_in_words(text: Tokens, at: Int, side: Side) -> Bool {
   // "At least one oil" limits no amount, but "at least one hour" does.
-  is_idiom = text.after_any(at, idioms) is some(next)
+  is_idiom = text.after_any(at, vocabulary.idioms) is some(next)
     and after_unit(text, next) == next
     and text.word(next) != "half"
   read_prefix(text, at)?.side == side
@@ -145,5 +145,3 @@ fn find_topics(text: Tokens, readings: [Reading]) -> List<Topic> {
 
   topics
 }
-
-const helping_verbs: List<Str> = ["must", "shall", "will", "would", "do", "does", "never", "kept"]

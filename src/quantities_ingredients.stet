@@ -16,11 +16,6 @@ fn Limit.may_differ(self, text: Tokens, link: Int, later: Limit) -> Bool {
       or ours.details.has("(") != theirs.details.has("("))
 }
 
-// What leads from a name to its amount, as in "silicon in an amount of".
-const amount_links = prose.word_set(
-  ": is are was were be must should present used at in an amount content concentration level"
-)
-
 // True for "a solids content of at least 10% and less than 12% of water", whose first limit is at
 // `start`. "12% of the gel" only says what it's a share of.
 fn follows_other_ingredient(text: Tokens, start: Int, second: Limit) -> Bool {
@@ -29,7 +24,8 @@ fn follows_other_ingredient(text: Tokens, start: Int, second: Limit) -> Bool {
   if not units.is_concentration(unit.measure) or theirs.is_unnamed() { return false }
 
   var end = start
-  while amount_links.has(text.word(end - 1)) or text.word(end - 1) is "of" | "preferably" {
+  while vocabulary.amount_links.has(text.word(end - 1))
+      or text.word(end - 1) is "of" | "preferably" {
     end -= 1
   }
 
@@ -42,8 +38,8 @@ fn follows_other_ingredient(text: Tokens, start: Int, second: Limit) -> Bool {
   }
 
   ours = full_name_at(text, first, end).words
-  is_linked = has_word(text, end, start, word => amount_links.has(word))
-    or (text.word(first - 1) == "of" and amount_links.has(text.word(first - 2)))
+  is_linked = has_word(text, end, start, word => vocabulary.amount_links.has(word))
+    or (text.word(first - 1) == "of" and vocabulary.amount_links.has(text.word(first - 2)))
 
   // The words after "12% (dry basis)" or "12% is" may name nothing, and "12% Si:" begins an entry.
   is_plain = not theirs.is_definite
@@ -97,9 +93,6 @@ fn Ingredient.surely_differs(self, other: Ingredient) -> Bool {
 
   // The last word of "glycerol gives" may be no part of the name, but a chemical's name is.
   added = ours.get(theirs.size) else theirs.get(ours.size) else ""
-  have_other_words(ours, theirs) or chemical_endings.any(ending => added.ends_with(ending))
+  have_other_words(ours, theirs)
+    or vocabulary.chemical_endings.any(ending => added.ends_with(ending))
 }
-
-const chemical_endings: List<Str> = [
-  "ide", "ate", "ite", "ol", "ane", "ene", "acid", "oil", "ester", "ether",
-]

@@ -2,17 +2,6 @@
 // then only a piece of a range or of a number, and isn't drawn.
 part of quantities
 
-// Any other symbol between two numbers may be a sign for "to".
-const parting_symbols: List<Str> =
-  `, ; : . ( ) [ ] { } | + = & / * • · " ' “ ” ‘ ’ @ # % ° ± × < > ≤ ≥ ≦ ≧ ⩽ ⩾ ®`.words().list()
-
-const ends_in_words: List<Str> = """
-  zero one two three four five six seven eight nine ten eleven twelve thirteen fourteen fifteen
-  sixteen seventeen eighteen nineteen twenty thirty forty fifty sixty seventy eighty ninety hundred
-  half reflux boiling melting room ambient rt overnight saturation trace
-  """.words()
-  .list()
-
 const max_padding_tokens = 4  // How many may come between "to" and an end.
 
 fn rule_out_joined(text: Tokens, edit readings: List<Reading>) {
@@ -54,7 +43,8 @@ fn is_piece_of_range(text: Tokens, readings: [Reading], index: Size) -> Bool {
 
 // As in "5 g to 100 mL", which `join_ends` has weighed and kept apart.
 fn are_two_amounts(text: Tokens, earlier: Reading, later: Reading) -> Bool {
-  earlier.phrase.is_value() and text.after_any(earlier.phrase.next, range_words) == later.start
+  earlier.phrase.is_value()
+    and text.after_any(earlier.phrase.next, vocabulary.range_words) == later.start
 }
 
 // True for "− 20 °C", whose dash may be a sign, "(1 to 5) × 10⁶" and each half of "1 h 30 min".
@@ -83,7 +73,7 @@ fn are_one_time(text: Tokens, earlier: Reading, later: Reading) -> Bool {
 }
 
 fn is_end_like(text: Tokens, at: Int) -> Bool {
-  text.is_kind(at, :numeral) or ends_in_words.has(text.word(at))
+  text.is_kind(at, :numeral) or vocabulary.ends_in_words.has(text.word(at))
 }
 
 // Skips the "hours" of "twelve hours".
@@ -94,8 +84,8 @@ fn joined_end(text: Tokens, start: Int) -> Int? {
   var joiner = start
   while text.word(joiner) is ")" | "]" | "°" or is_abbreviation_point(text, joiner) { joiner += 1 }
 
-  is_sign = text.is_kind(joiner, :symbol) and not parting_symbols.has(text.word(joiner))
-  next = text.after_any(joiner, range_words + [". ."])
+  is_sign = text.is_kind(joiner, :symbol) and not vocabulary.parting_symbols.has(text.word(joiner))
+  next = text.after_any(joiner, vocabulary.range_words + [". ."])
     else if is_sign { joiner + 1 } else { return none }
   for at in next..=next + max_padding_tokens {
     if is_end_like(text, at) { return at }

@@ -1,12 +1,6 @@
 // One number with the words around it, such as "at least about 5 wt%" or "40 °C or lower".
 part of quantities
 
-table Side | opposite: Side {
-  exact    | :exact
-  lower    | :upper
-  upper    | :lower
-}
-
 // `next` is the position after it.
 type Limit {
   value: Fraction,
@@ -41,50 +35,14 @@ fn Limit.is_ratio(self) -> Bool { @unit?.measure == :ratio }
 
 fn Limit.is_share(self) -> Bool { @unit?.measure.is_share() == true }
 
-const more_words: List<Str> = ["more", "greater", "higher", "larger", "longer", "above"]
-const less_words: List<Str> = ["less", "fewer", "lower", "smaller", "shorter", "below"]
-const denials: List<Str> = ["no", "not", "never", "cannot", "without", "neither", "nor"]
-const hedges: List<Str> = ["about", "approximately", "approx .", "around", "ca .", "~", "≈"]
-
-fn side_of(word: Str) -> Side? {
-  if more_words.has(word) { :lower } else if less_words.has(word) { :upper } else { none }
-}
-
 // The words before a number that make it a limit. `next` is the position after them.
 type Prefix { side: Side, is_included: Bool, next: Int }
 
-// Longer phrases come before those that they begin with.
-const fixed_prefixes: List<(Side, Bool, List<Str>)> = [
-  (
-    :lower,
-    true,
-    [
-      "at least", "a minimum of", "minimum", "min .", "as low as", "as little as", "at or above",
-      "≥", "≧", "⩾", "> =",
-    ],
-  ),
-  (
-    :upper,
-    true,
-    [
-      "at most", "a maximum of", "maximum", "max .", "max", "as high as", "as much as",
-      "at or below", "≤", "≦", "⩽", "< =",
-    ],
-  ),
-  (
-    :upper,
-    false,
-    ["up to but not including", "up to , but not including ,", "below", "under", "<"],
-  ),
-  (:upper, true, ["up to and including", "up to"]),
-  (:lower, false, ["above", "over", "in excess of", "exceeding", "exceeds", "exceed", ">"]),
-]
-
 fn read_prefix(text: Tokens, at: Int) -> Prefix? {
   // "Not more than 5" is the opposite of "more than 5".
-  if text.after_any(at, denials) is some(after_not) {
-    links: List<Str> = ["be", "to", "contain", "comprise", "include", "have"]
-    denied = try read_plain_prefix(text, text.after_any(after_not, links) else after_not)
+  if text.after_any(at, vocabulary.denials) is some(after_not) {
+    denied =
+      try read_plain_prefix(text, text.after_any(after_not, vocabulary.denial_links) else after_not)
     return Prefix {
       side: denied.side.opposite,
       is_included: not denied.is_included,
@@ -106,7 +64,7 @@ fn read_plain_prefix(text: Tokens, at: Int) -> Prefix? {
     return Prefix { side, is_included, next: or_equal else comparative + 2 }
   }
 
-  for (side, is_included, phrases) in fixed_prefixes {
+  for (side, is_included, phrases) in vocabulary.fixed_prefixes {
     if text.after_any(at, phrases) is some(next) { return Prefix { side, is_included, next } }
   }
 
@@ -169,15 +127,18 @@ fn is_condition(word: Str, amount: Limit) -> Bool {
   (word, amount.unit?.measure) is ("over", some(:duration)) | ("under", some(:pressure))
 }
 
-const ph_labels: List<Str> = ["a ph value of", "a ph of", "ph value of", "ph of", "ph =", "ph"]
-
 // Reads "about 5%", "about pH 7" or "a pH of about 7".
 fn read_hedged(text: Tokens, at: Int, takes_unit: Bool) -> Limit? {
   claim if result is some(read) { read.next > at }
 
-  after_hedge = text.after_any(at, hedges)
-  after_label = text.after_any(after_hedge else at, ph_labels)
-  last_hedge = if after_label is some(next) { text.after_any(next, hedges) } else { none }
+  after_hedge = text.after_any(at, vocabulary.hedges)
+  after_label = text.after_any(after_hedge else at, vocabulary.ph_labels)
+  last_hedge = if after_label is some(next) {
+    text.after_any(next, vocabulary.hedges)
+  } else {
+    none
+  }
+
   number_at = last_hedge else after_label else after_hedge else at
 
   var limit = try read_amount(text, number_at, takes_unit and after_label is none)
@@ -233,7 +194,7 @@ fn Limit.read_unit(edit self, text: Tokens) {
   claim @next >= old @next
 
   if @unit is not none { return }
-  is_noun = not text.is_glued(@next) and text.after_any(@next, range_words) is none
+  is_noun = not text.is_glued(@next) and text.after_any(@next, vocabulary.range_words) is none
   noun = if is_noun { units.read_noun(text, @next) } else { none }
   if (units.read_unit(text, @next) else units.read_scale(text, @next) else noun)
       is some((unit, next)) {

@@ -104,9 +104,9 @@ test "a unit's letters may belong to another unit" {
 test "no word that marks a limit is taken for part of the unit before it" {
   opening =
     each("Tween 80 Content", "Grade 2 standard", "It has 5 mg/tablet", "At 50 Shore", "At 45°")
-  marks = marker_nouns
-    + marker_phrases
-    + fixed_prefixes.flat_map(each => each.2)
+  marks = vocabulary.marker_nouns
+    + vocabulary.marker_phrases
+    + vocabulary.fixed_prefixes.flat_map(each => each.2)
     + ["lower than", "never above", "cannot exceed"]
   for mark in marks {
     for sentence in ["{opening} {mark} 12 wt%", "{opening} {mark.upper_ascii()} 12 wt%"] {

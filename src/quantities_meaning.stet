@@ -101,7 +101,7 @@ spec fn is_led_up_to(text: Tokens, reading: Reading, start: Int) -> Bool {
     or (start < reading.start and text.word(reading.start - 1) == "between")
     or (start < reading.start
       and text.word(reading.start - 1) == "from"
-      and not sources.has(text.word(reading.start - 2)))
+      and not vocabulary.sources.has(text.word(reading.start - 2)))
 }
 
 // No comma, conjunction or full stop comes between, so it's all one clause.
@@ -111,7 +111,7 @@ spec fn is_unbroken(text: Tokens, start: Int, end: Int) -> Bool {
 
 spec fn is_outside_idioms(text: Tokens, start: Int, at: Int) -> Bool {
   every opening in start..at + 1 {
-    if text.after_any(opening, idioms) is some(end) { end <= at }
+    if text.after_any(opening, vocabulary.idioms) is some(end) { end <= at }
   }
 }
 
@@ -124,7 +124,7 @@ spec fn begins_clause_at(text: Tokens, first: Int, start: Int, number: Int) -> B
 // leaves out "5 g to 100 mL", "solution 2 to pH 7" and "C10-14 alkyl".
 spec fn has_second_end(text: Tokens, first: Limit) -> Bool {
   (first.next < 2 or text.word(first.next - 2) != "c")
-    and text.after_any(first.next, range_words) is some(next)
+    and text.after_any(first.next, vocabulary.range_words) is some(next)
     and read_limit(text, next, not first.is_ph()) is some(second)
     and first.may_go_with(second)
     and not second.is_ph()

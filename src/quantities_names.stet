@@ -12,7 +12,7 @@ fn keywords_at(text: Tokens, start: Int) -> List<Text> {
   for at in start..text.all.size {
     word = text.word(at)
     if is_name(text, at) or continues_name(text, at) or text.all[at].text == "A" {
-      if not generic_words.has(word) { found.push(word) }
+      if not vocabulary.generic_words.has(word) { found.push(word) }
     } else if not word is "of" | "the" | "said" | "a" | "an" | "(" | ")" {
       break
     }
@@ -33,7 +33,8 @@ fn keywords_before(text: Tokens, start: Int, end: Int, is_first: Bool) -> List<T
     if is_break(text, at) or word is "with" | ";" {
       counts = not is_remark(text.word(at + 1)) and text.after(at + 1, "e . g") is none
     } else if counts and is_subject(text, at) and marker_at(text, at) is none {
-      is_grammar = helping_verbs.has(word) or word.ends_with("ed") or side_of(word) is not none
+      is_grammar =
+        vocabulary.helping_verbs.has(word) or word.ends_with("ed") or side_of(word) is not none
       if not is_grammar and word != "upper" { words.push(word) }
     }
   }
@@ -46,11 +47,6 @@ fn keywords_before(text: Tokens, start: Int, end: Int, is_first: Bool) -> List<T
 type FullName { words: List<Text>, details: List<Text>, is_definite: Bool }
 
 const max_name_tokens = 24  // How much of a full name is read, with its details.
-
-const name_openings: List<Str> = [
-  "of", "the", "said", "total", "each", "is", "being", "at least one", "one or more", "two or more",
-  "by dry weight", "by weight",
-]
 
 // Reads the name that's given from `start` on, and before `stop`.
 fn full_name_at(text: Tokens, start: Int, stop: Int) -> FullName {
@@ -85,7 +81,7 @@ fn after_opening(text: Tokens, at: Int) -> Int? {
     return next
   }
 
-  text.after_any(at, name_openings) else after_bracketed_amount(text, at)
+  text.after_any(at, vocabulary.name_openings) else after_bracketed_amount(text, at)
 }
 
 // Skips "(140 °F)" or "(10 nm)", but not "(1)".
@@ -107,7 +103,8 @@ fn has_unit(text: Tokens, at: Int) -> Bool {
 fn is_bracketed_remark(text: Tokens, at: Int) -> Bool {
   opening = text.word(at + 1)
   text.word(at) is "(" | "["
-    and ((is_remark(opening) and not is_element(text, at + 1)) or trailing_words.has(opening))
+    and ((is_remark(opening) and not is_element(text, at + 1))
+      or vocabulary.trailing_words.has(opening))
 }
 
 // These symbols are spelled like words of grammar.
@@ -128,7 +125,9 @@ fn after_name_part(text: Tokens, at: Int, is_first: Bool) -> Int? {
     "of" => not next is "the" | "said" | "total"
     "and" | "or" => not is_first and lists_another(text, at)
     else => is_element(text, at)
-      or (begins_name(text, at) and is_name(text, at) and not preference_adverbs.has(word))
+      or (begins_name(text, at)
+        and is_name(text, at)
+        and not vocabulary.preference_adverbs.has(word))
   }
 
   if is_part { at + 1 } else { none }
@@ -167,5 +166,5 @@ fn Limit.full_name(self, text: Tokens, stop: Int) -> FullName {
 
 // "12% of the composition" names no ingredient.
 fn FullName.is_unnamed(self) -> Bool {
-  @words.is_empty() or (@is_definite and @words.all(word => generic_words.has(word)))
+  @words.is_empty() or (@is_definite and @words.all(word => vocabulary.generic_words.has(word)))
 }

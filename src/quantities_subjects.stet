@@ -2,17 +2,6 @@
 // subject. That's a comma or a conjunction, then a name, and then a verb.
 part of quantities
 
-const conjunctions: List<Str> = ["or", "so", "that", "until", "when", "if", "because", "since"]
-const determiners: List<Str> = ["the", "a", "an", "its", "their"]
-const linking_adverbs: List<Str> = ["thus", "therefore", "hence", "still", "now", "again", "often"]
-
-// With those in `verbs` and `helping_verbs`, and any word that ends in "ed".
-const measuring_verbs: List<Str> = """
-  should may can set held brought ranges lies lay varies reaches remains stays becomes equals rises
-  falls drops increases decreases
-  """.words()
-  .list()
-
 // Whether such a clause begins after `link`. The measure was named at `named_at`.
 fn brings_new_subject(text: Tokens, link: Int, named_at: Int) -> Bool {
   // The pH carries on after ", if soda is used,".
@@ -22,7 +11,7 @@ fn brings_new_subject(text: Tokens, link: Int, named_at: Int) -> Bool {
   if not is_link(text, link) or is_aside or not names_subject(text, link + 1) { return false }
 
   // Without a verb so far, "the pH of the gel and the cream" is all one subject.
-  (text.word(link) == "," and determiners.has(text.word(link + 1)))
+  (text.word(link) == "," and vocabulary.determiners.has(text.word(link + 1)))
     or has_had_verb(text, link, named_at)
 }
 
@@ -37,8 +26,8 @@ fn names_subject(text: Tokens, start: Int) -> Bool {
       return is_named
     }
 
-    is_named =
-      is_named or (is_name(text, at) and not is_adverb(word) and not linking_adverbs.has(word))
+    is_named = is_named
+      or (is_name(text, at) and not is_adverb(word) and not vocabulary.linking_adverbs.has(word))
   }
 
   false

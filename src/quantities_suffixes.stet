@@ -24,59 +24,6 @@ fn Suffix.is_preposition(self, text: Tokens) -> Bool {
   @comparative(text) is "above" | "below" | "over" | "under" | "beyond"
 }
 
-// With `more_words` and `less_words`.
-const rising_words = prose.word_set("""
-  over beyond up upward upwards thereabove better bigger thicker wider deeper faster hotter warmer
-  coarser heavier stronger harder denser purer older later
-  """)
-
-const falling_words = prose.word_set(
-  "under lesser worse thinner narrower slower colder cooler finer lighter weaker softer earlier"
-)
-
-// These may come between "or" and the comparative, as may any word that ends in "ly".
-const softeners = prose.word_set(
-  ", even much far still yet somewhat a little bit perhaps sometimes if desired needed necessary"
-)
-
-// The softeners that only say by how much.
-const degree_adverbs = prose.word_set("even much slightly somewhat")
-
-// After "more", these usually bring in another amount. "Finely" and "poly" don't.
-const preference_adverbs = prose.word_set("""
-  preferably preferentially particularly especially specifically typically usually commonly
-  generally normally frequently likely suitably desirably advantageously beneficially favorably
-  favourably ideally optimally conveniently appropriately practically precisely exactly narrowly
-  importantly
-  """)
-
-// What may come between such an adverb and its amount.
-const amount_leads = prose.word_set(
-  ", from within in at of a an the is still yet range ranges ranging amount concentration level"
-)
-
-// As in "ethanol or lower alcohols".
-const chemical_classes = prose.word_set(
-  "alcohol alkanol alkyl alkoxy alkane olefin hydrocarbon homolog homologue oligomer aliphatic fatty"
-)
-
-// As in "25 °C or under argon".
-const settings = prose.word_set("""
-  a an air argon nitrogen helium hydrogen oxygen inert vacuum pressure reduced atmospheric ambient
-  normal reflux stirring agitation cooling heating night time
-  """)
-
-// "Or more" is about these themselves, as it is about a number in words.
-const standards = prose.word_set("""
-  temperature pressure point minute hour day week month year equal same similar comparable
-  equivalent at -
-  """)
-
-fn comparative_side(word: Str) -> Side? {
-  if rising_words.has(word) { return :lower }
-  if falling_words.has(word) { :upper } else { side_of(word) }
-}
-
 // How many words may soften it. "Or, if desired, a little bit more" has seven, with its commas.
 const max_softener_tokens = 7
 
@@ -92,7 +39,7 @@ fn suffix_at(text: Tokens, start: Int) -> Suffix? {
     if text.after(at, "up to") is not none { break }
     if comparative_side(word) is some(side) { return Suffix { start, next: at + 1, side, is_or } }
 
-    is_softener = softeners.has(word) or word.ends_with("ly")
+    is_softener = vocabulary.softeners.has(word) or word.ends_with("ly")
     if not (word == "even" or (is_or and is_softener)) { break }
   }
 
@@ -122,7 +69,7 @@ fn Suffix.marks_clause(self, text: Tokens) -> Bool {
 
   is_sure_wording = @is_plain(text)
     and (@softener_count() == 0
-      or (@softener_count() == 1 and degree_adverbs.has(text.word(@start + 1))))
+      or (@softener_count() == 1 and vocabulary.degree_adverbs.has(text.word(@start + 1))))
 
   // A noun after "or more" is what's counted, but "or lower alcohols" describes its noun.
   is_sure_wording and match @comparative(text) {
@@ -138,7 +85,7 @@ fn Suffix.may_modify_adverb(self, text: Tokens) -> Bool {
   adverb = text.word(@next)
   @comparative(text) is "more" | "less"
     and adverb.ends_with("ly")
-    and (preference_adverbs.has(adverb)
+    and (vocabulary.preference_adverbs.has(adverb)
       or prose.is_filler(text.word(@next + 1))
       or read_hedged(text, @next + 1, true) is not none)
 }
@@ -199,7 +146,7 @@ fn Suffix.may_be_about(self, text: Tokens, reading: Reading, later: Reading?) ->
       and (is_or or (is_adjacent and reading.unit().measure.is_share()))
   }
 
-  if word is "more" | "less" and preference_adverbs.has(text.word(next)) {
+  if word is "more" | "less" and vocabulary.preference_adverbs.has(text.word(next)) {
     has_comma = text.word(@start - 1) == "," or text.word(@start + 1) == ","
     names_alternative = (has_comma or not is_adjacent)
       and begins_name(text, next + 1)
@@ -208,26 +155,25 @@ fn Suffix.may_be_about(self, text: Tokens, reading: Reading, later: Reading?) ->
       and not (later is some(other) and @brings_in(text, reading, other, has_comma or not is_or))
   }
 
-  if word is "over" | "under" and settings.has(text.word(next)) { return false }
+  if word is "over" | "under" and vocabulary.settings.has(text.word(next)) { return false }
   if not is_or and text.word(next) == "than" { return text.word(next + 1) is "that" | "this" }
   if not is_or and word is "later" | "earlier" { return false }
   if is_adjacent { return true }
   if is_or {
     return not (word is "higher" | "lower"
-      and chemical_classes.has(text.word(next).trim_suffix("s")))
+      and vocabulary.chemical_classes.has(text.word(next).trim_suffix("s")))
   }
 
   // "And more water", "and above the melting point" and "clear and softer" are about other things.
-  if is_preposition { return not determiners.has(text.word(next)) }
+  if is_preposition { return not vocabulary.determiners.has(text.word(next)) }
   (side_of(word) is not none or word.starts_with("up")) and not begins_name(text, next)
 }
 
 fn is_standard(word: Str) -> Bool {
-  endings: List<Str> = ["valent", "hydric", "functional"]  // As in "a trihydric or higher polyol".
-  standards.has(word)
-    or ends_in_words.has(word)
+  vocabulary.standards.has(word)
+    or vocabulary.ends_in_words.has(word)
     or comparative_side(word) is not none
-    or endings.any(ending => word.ends_with(ending))
+    or vocabulary.valence_endings.any(ending => word.ends_with(ending))
 }
 
 // Whether this "or more preferably" leads to `other`, as an alternative to the reading. If it
@@ -247,6 +193,10 @@ fn Suffix.brings_in(
   units.may_be_alike(reading.unit().measure, other.unit().measure)
     and (is_set_off or not is_echoed)
     and every at in @next + 1..other.start {
-      if is_set_off { not ends_sentence(text, at) } else { amount_leads.has(text.word(at)) }
+      if is_set_off {
+        not ends_sentence(text, at)
+      } else {
+        vocabulary.amount_leads.has(text.word(at))
+      }
     }
 }

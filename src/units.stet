@@ -5,6 +5,7 @@ part units_words
 import ./fraction { Fraction, is_below, product_of, sum_of }
 import ./prose
 import ./tokens { Token, Tokens }
+import ./vocabulary
 
 // What a number measures. Each has one base unit, which the table below converts to.
 pub type Measure =

@@ -64,12 +64,7 @@ const whole_words = prose.word_set("""
   """)
 
 // These say that an amount is a limit or an end, or begin another.
-const stop_words = prose.word_set("""
-  limit limits limited max maximum maximal maximally min minimum minimal minimally exceed exceeds
-  exceeding exceeded upper lower high low highest lowest threshold ceiling ranged restricted capped
-  through thru plus upward upwards downward downwards onward onwards beyond never cannot without
-  neither nor ph
-  """)
+const stop_words = vocabulary.limit_openings.union(prose.word_set("ph"))
 
 // Skips a later word of the unit that ends at `at`. If that `is_known`, it's whole in itself.
 fn after_later_word(text: Tokens, at: Int, is_known: Bool) -> Int? {
