@@ -90,6 +90,7 @@ fn Suffix.may_modify_adverb(self, text: Tokens) -> Bool {
       or read_hedged(text, @next + 1, true) is not none)
 }
 
+// Makes each amount unclear that a suffix may leave open, unless it was read as open on that side.
 fn rule_out_open_ends(text: Tokens, edit readings: List<Reading>) {
   claim only_rules_out(old readings, readings)
 
@@ -125,55 +126,75 @@ fn Reading.is_in_name(self, text: Tokens, start: Int) -> Bool {
     and every at in start..@start { is_name(text, at) or text.word(at) == "of" }
 }
 
-// `later` is the next amount after this reading.
+// Whether it may leave this reading open. In doubt it does, since a bar that stops short could be
+// taken for a contained one. `later` is the next amount.
 fn Suffix.may_be_about(self, text: Tokens, reading: Reading, later: Reading?) -> Bool {
-  (word, next) = (@comparative(text), @next)
-  is_or = @is_or
-  is_adjacent = every at in reading.phrase.next..@start { text.is_kind(at, :symbol) }
+  is_adjacent = @is_adjacent(text, reading)
+
+  // As in "5% glycerol at room temperature or above".
   if not is_adjacent and is_standard(text.word(@start - 1)) { return false }
-
-  is_preposition = @is_preposition(text)
-  if later is some(other) and (other.start < next or (is_preposition and other.start == next)) {
-    // "Or above 20%" has its own amount, but not in "2% or above 2%" or "2% or above 316 steel".
-    if other.unit() == reading.unit() {
-      return is_or
-        and is_adjacent
-        and other.phrase.first.value.compare(reading.phrase.first.value) == 0
-    }
-
-    return is_preposition
-      and other.unit().measure is :other(_)
-      and (is_or or (is_adjacent and reading.unit().measure.is_share()))
+  if later is some(other) and @runs_into(text, other) {
+    return @may_still_be_about(text, reading, other)
   }
 
-  if word is "more" | "less" and vocabulary.preference_adverbs.has(text.word(next)) {
-    has_comma = text.word(@start - 1) == "," or text.word(@start + 1) == ","
-    names_alternative = (has_comma or not is_adjacent)
-      and begins_name(text, next + 1)
-      and not text.word(next + 1).ends_with("ed")
-    return not names_alternative
-      and not (later is some(other) and @brings_in(text, reading, other, has_comma or not is_or))
-  }
+  if @states_preference(text) { return not @offers_alternative(text, reading, later) }
 
-  if word is "over" | "under" and vocabulary.settings.has(text.word(next)) { return false }
-  if not is_or and text.word(next) == "than" { return text.word(next + 1) is "that" | "this" }
-  if not is_or and word is "later" | "earlier" { return false }
-  if is_adjacent { return true }
-  if is_or {
-    return not (word is "higher" | "lower"
-      and vocabulary.chemical_classes.has(text.word(next).trim_suffix("s")))
-  }
-
-  // "And more water", "and above the melting point" and "clear and softer" are about other things.
-  if is_preposition { return not vocabulary.determiners.has(text.word(next)) }
-  (side_of(word) is not none or word.starts_with("up")) and not begins_name(text, next)
+  // "And more than that" points back at the amount.
+  if text.after_any(@next, ["than that", "than this"]) is not none { return true }
+  if @has_other_sense(text) { return false }
+  is_adjacent or @may_reach_past_name(text)
 }
 
+// Whether no word comes between the reading and its "or" or "and".
+fn Suffix.is_adjacent(self, text: Tokens, reading: Reading) -> Bool {
+  every at in reading.phrase.next..@start { text.is_kind(at, :symbol) }
+}
+
+// Whether "or more" after this word is about the word itself.
 fn is_standard(word: Str) -> Bool {
   vocabulary.standards.has(word)
     or vocabulary.ends_in_words.has(word)
     or comparative_side(word) is not none
     or vocabulary.valence_endings.any(ending => word.ends_with(ending))
+}
+
+// Whether it seems to be the start of the other amount, as in "or more than 8%" or "or above 20%".
+fn Suffix.runs_into(self, text: Tokens, other: Reading) -> Bool {
+  other.start < @next or (@is_preposition(text) and other.start == @next)
+}
+
+// Whether it may be about the reading after all, though it runs into the other amount.
+fn Suffix.may_still_be_about(self, text: Tokens, reading: Reading, other: Reading) -> Bool {
+  // "2% or above 2%" is one limit, said twice.
+  if other.unit() == reading.unit() {
+    return @is_or
+      and @is_adjacent(text, reading)
+      and other.phrase.first.value.compare(reading.phrase.first.value) == 0
+  }
+
+  // The number in "2% or above 316 steel" may be part of a name. After "and", that's likely only of
+  // a share, since "10 °C and above 50 psi" reads just the same.
+  @is_preposition(text)
+    and other.unit().measure is :other(_)
+    and (@is_or or (@is_adjacent(text, reading) and reading.unit().measure.is_share()))
+}
+
+// True for "or more preferably" and "or less typically".
+fn Suffix.states_preference(self, text: Tokens) -> Bool {
+  @comparative(text) is "more" | "less" and vocabulary.preference_adverbs.has(text.word(@next))
+}
+
+// Whether something that's preferred follows. If nothing does, the adverb has no use for the
+// "more".
+fn Suffix.offers_alternative(self, text: Tokens, reading: Reading, later: Reading?) -> Bool {
+  has_comma = text.word(@start - 1) == "," or text.word(@start + 1) == ","
+
+  // As in "5% glycerol or more preferably sorbitol". In "5% or more commonly used solvents" and "5%
+  // or more typically glycerol", the name is that of the amount's own ingredient.
+  names_one = (has_comma or not @is_adjacent(text, reading))
+    and begins_name(text, @next + 1)
+    and not text.word(@next + 1).ends_with("ed")
+  names_one or (later is some(other) and @brings_in(text, reading, other, has_comma or not @is_or))
 }
 
 // Whether this "or more preferably" leads to `other`, as an alternative to the reading. If it
@@ -199,4 +220,26 @@ fn Suffix.brings_in(
         vocabulary.amount_leads.has(text.word(at))
       }
     }
+}
+
+// True for "or under argon", "and more than half" and "and later filtered".
+fn Suffix.has_other_sense(self, text: Tokens) -> Bool {
+  (word, following) = (@comparative(text), text.word(@next))
+  (word is "over" | "under" and vocabulary.settings.has(following))
+    or (not @is_or and (following == "than" or word is "later" | "earlier"))
+}
+
+// Whether it may be about an amount whose ingredient comes between, as in "5% glycerol and up".
+fn Suffix.may_reach_past_name(self, text: Tokens) -> Bool {
+  (word, following) = (@comparative(text), text.word(@next))
+
+  // "Or" may, unless it offers another ingredient, as in "ethanol or lower alcohols".
+  if @is_or {
+    is_class = vocabulary.chemical_classes.has(following.trim_suffix("s"))
+    return not (word is "higher" | "lower" and is_class)
+  }
+
+  // "And above the melting point", "and more water" and "clear and softer" are about other things.
+  if @is_preposition(text) { return not vocabulary.determiners.has(following) }
+  (side_of(word) is not none or word.starts_with("up")) and not begins_name(text, @next)
 }
