@@ -3,6 +3,7 @@
 part quantities_alternatives
 part quantities_asides
 part quantities_clauses
+part quantities_ends
 part quantities_exclusions
 part quantities_grammar
 part quantities_halves
@@ -252,133 +253,6 @@ fn after_denied_pair(text: Tokens, start: Int, first: Limit) -> Int? {
   none
 }
 
-// Reads the rest of "5 to 10%" or "between 5% of the gel and 10%". Taking those for two single
-// values would be the worst mistake, since one could be inside a range that the whole only
-// overlaps.
-fn read_joined(text: Tokens, start: Int, first: Limit, takes_unit: Bool) -> Phrase? {
-  claim if result is some(phrase) { not phrase.is_value() }
-  claim if text.word(start) != "between"
-      and takes_unit == not first.is_ph()
-      and has_second_end(text, first) {
-    result is not none
-  }
-
-  is_between = text.word(start) == "between"
-  is_opened = is_between or text.word(start - 1) == "from"
-  joiners: List<Str> = if is_between {
-    vocabulary.range_words + ["and"]
-  } else {
-    vocabulary.range_words
-  }
-
-  for index, aside in asides(text, first.next, is_opened) {
-    invariant index == 0
-      or is_between
-      or takes_unit == first.is_ph()
-      or not has_second_end(text, first)
-
-    join = aside.next
-    next = text.after_any(join, joiners) else continue
-    if join > first.next and continues_name(text, join) { continue }
-
-    ends_chain = text.word(join - 2) == "c" and text.is_glued(next)  // As in "C10-14 alkyl".
-    if read_limit(text, next, takes_unit and not ends_chain) is some(second) {
-      return join_ends(text, start, is_opened, first, aside, second)
-    }
-
-    if join == first.next and text.is_kind(next, :numeral) {
-      return Phrase.unclear(first, first.next)
-    }
-  }
-
-  none
-}
-
-// Returns none if they're two amounts, and not the ends of a range.
-fn join_ends(
-  text: Tokens,
-  start: Int,
-  is_opened: Bool,
-  first: Limit,
-  aside: Aside,
-  second: Limit,
-) -> Phrase? {
-  proved require first.next <= second.next
-
-  joiner = text.word(aside.next)
-  if not first.may_go_with(second) { return none }
-
-  // "Bring solution 2 to pH 7".
-  if second.is_ph() and first.unit is none and not is_opened and is_name(text, start - 1) {
-    return none
-  }
-
-  if aside.next > first.next {
-    may_share_unit = is_opened and aside.words == 0
-    if (second.unit is none or first.unit is none) and not may_share_unit { return none }
-    if joiner == "up" and first.surely_differs(text, second) { return none }
-    if not is_opened {
-      // "5 g of salt to 100 g of water" is two amounts, but "5% salt to 10%" could be either.
-      if aside.has_comma and joiner != "to" { return none }
-      if aside.words > 0 {
-        is_one_thing = not first.keywords(text).is_empty()
-          and not first.surely_differs(text, second)
-          and text.word(aside.next - 1) != "relative"
-        are_shares = first.is_share() and second.is_share()
-        is_doubtful = (is_one_thing or are_shares) and first.side == :exact
-        return if is_doubtful { Phrase.unclear(first, second.next) } else { none }
-      }
-
-      if first.unit?.measure is some(:mass | :volume) and not aside.has_restatement { return none }
-    }
-  }
-
-  leaves_end_out = text.all[first.next..aside.next].any(
-    token => token.lower == "not" or token.lower.starts_with("exclu")
-  )
-  Phrase {
-    first,
-    second,
-    next: second.next,
-    is_clear: first.side != :upper
-      and second.side != :lower
-      and first.goes_with(second)
-      and not reads_two_ways(text, first, aside.next, second)
-      and (is_setting(first.unit?.measure) or not first.may_differ(text, aside.next, second))
-      and not leaves_end_out,
-    has_restatement: aside.has_restatement,
-  }
-}
-
-// Whether an end may mean something else than it would alone. `joiner` is where the "to" is.
-fn reads_two_ways(text: Tokens, first: Limit, joiner: Int, second: Limit) -> Bool {
-  // "10-3 M" is more likely a power of ten that lost its superscript than a falling range, and
-  // "5 °C--80 °C" a long dash.
-  is_odd_fall = text.word(joiner) == "-"
-    and (first.unit is none or text.word(joiner + 1) == "-")
-    and first.value.compare(second.value) > 0
-
-  // The 2 in "1 hour to 2 or 3 weeks" isn't in hours.
-  awaits_unit = first.unit is not none
-    and second.unit is none
-    and text.after_any(second.next, vocabulary.separators) is some(next)
-    and read_limit(text, next, true) is some(item)
-    and not first.goes_with(item)
-    and first.may_go_with(item)
-
-  // The 1 in "1 to 5 million" may be a million, but not the 1,000 in "1,000 to 5 million".
-  shares_multiplier = first.unit is none
-    and first.multiplicand is none
-    and second.multiplicand is some(written)
-    and not (written.compare(first.value) < 0 and first.value.compare(second.value) < 0)
-
-  // The ends of "1:2-10" and "10 to 50:100" share a term. In "2 to 5:1" that changes nothing.
-  shares_term = first.is_ratio() != second.is_ratio()
-    and (first.is_ratio() or text.word(second.next - 1) != "1")
-
-  is_odd_fall or awaits_unit or shares_multiplier or shares_term
-}
-
 // Reads the rest of "at least 5, 10 or 15%", whose later numbers aren't single values.
 fn read_list(text: Tokens, first: Limit) -> Phrase? {
   claim if result is some(phrase) { not phrase.is_value() }
@@ -395,46 +269,6 @@ fn read_list(text: Tokens, first: Limit) -> Phrase? {
   }
 
   if end == first.next { none } else { Phrase.unclear(Limit { ..first, unit }, end) }
-}
-
-// Reads the rest of "at least 5% but less than 10%".
-fn read_two_sided(text: Tokens, start: Int, first: Limit) -> Phrase? {
-  claim if result is some(phrase) { not phrase.is_value() }
-
-  if first.side == :exact { return none }
-
-  for aside in asides(text, first.next, true) {
-    is_adjacent = aside.next <= (text.after(first.next, ",") else first.next)
-    next = text.after_any(aside.next, ["and", "but"]) else aside.next
-    if next == aside.next and not is_adjacent { continue }
-
-    other = if first.is_ph() {
-      read_limit_without_noun(text, next)
-    } else {
-      read_limit(text, next, true)
-    }
-
-    second = other else continue
-    if second.side != first.side.opposite
-        or first.may_differ(text, aside.next, second)
-        or follows_other_ingredient(text, start, second) {
-      return none
-    }
-
-    (low, high) = if first.side == :lower { (first, second) } else { (second, first) }
-    both = Phrase {
-      first: low,
-      second: high,
-      next: second.next,
-      has_restatement: aside.has_restatement,
-    }
-
-    // "Below 5 °C and above 40 °C" is two ranges.
-    is_range = both.range(both.unit() else Unit { measure: :bare }) is not none
-    return if first.goes_with(second) and is_range { both } else { none }
-  }
-
-  none
 }
 
 // Reads "5.5 ± 0.2". In "100 °C ± 5%" or "10% ± 5%" the margin may be relative.
