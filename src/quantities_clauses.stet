@@ -174,6 +174,34 @@ fn last_break(text: Tokens, start: Int, end: Int) -> Int? {
 // is the last one that wasn't drawn, whose alternatives may follow.
 type Clause { has_noun: Bool = false, is_waiting: Bool = false, limit: Limit? = none }
 
+// Takes in the words from `start` up to a number at `end`.
+fn Clause.read_lead_up(edit self, text: Tokens, start: Int, end: Int) {
+  claim every at in start..end {
+    if marker_at(text, at) is not none and is_outside_idioms(text, start, at) { @is_waiting }
+  }
+
+  found = markers(text, start, end)
+  @has_noun = @has_noun or found.any(((_, marker)) => marker == :noun)
+
+  // A noun waits again at each "is", as in "the upper limit of polysorbate 80 is 5%".
+  @is_waiting =
+    @is_waiting or not found.is_empty() or (@has_noun and has_word(text, start, end, is_copula))
+}
+
+// Takes in a number, which `is_limit` if it's a single value that was found to be marked.
+fn Clause.move_past(edit self, text: Tokens, reading: Reading, is_limit: Bool) {
+  // Alternatives may follow any limit that isn't drawn, and any range that's given as a "maximum".
+  phrase = reading.phrase
+  if is_limit or not phrase.is_clear or (@is_waiting and @has_noun) {
+    @limit = Limit { ..phrase.first, unit: phrase.unit(), next: phrase.next }
+  }
+
+  // The C12 in "up to a C12 alcohol content of 5%" isn't what the marker was waiting for.
+  if is_introduced(text, reading.start) and not is_chain(text, reading.start) {
+    @is_waiting = false
+  }
+}
+
 // True for the 10 in "the maximum is 12%, preferably 10%".
 fn Clause.continues_with(self, text: Tokens, start: Int, reading: Reading) -> Bool {
   limit = @limit else return false
@@ -199,6 +227,7 @@ fn rule_out_limits(text: Tokens, edit readings: List<Reading>) {
 
   if not readings.any(reading => reading.phrase.is_value()) { return }
 
+  // The words before a number count from `start` on, and `starts` are where clauses begin in them.
   var clause = Clause {}, start = 0
   var starts = clause_starts(text, 0, readings[0].start)
   for index in 0..readings.size {
@@ -222,12 +251,9 @@ fn rule_out_limits(text: Tokens, edit readings: List<Reading>) {
     phrase = reading.phrase
     if starts.last() is some(first) { (clause, start) = (Clause {}, first) }
 
-    before = markers(text, start, reading.start)
-    clause.has_noun = clause.has_noun or before.any(((_, marker)) => marker == :noun)
-    clause.is_waiting = clause.is_waiting
-      or not before.is_empty()
-      or (clause.has_noun and has_word(text, start, reading.start, is_copula))
+    clause.read_lead_up(text, start, reading.start)
 
+    // The words after it count only as far as the next number, or the end of its clause.
     end = readings.get(index + 1)?.start else text.all.size
     starts = clause_starts(text, phrase.next, end)
     has_next = starts.is_empty() and index + 1 < readings.size
@@ -240,15 +266,9 @@ fn rule_out_limits(text: Tokens, edit readings: List<Reading>) {
         or reading.ends_opened_range(text, start)
         or clause.continues_with(text, start, reading))
 
-    if is_limit or not phrase.is_clear or (clause.is_waiting and clause.has_noun) {
-      clause.limit = Limit { ..phrase.first, unit: phrase.unit(), next: phrase.next }
-    }
+    clause.move_past(text, reading, is_limit)
 
-    // The C12 in "up to a C12 alcohol content of 5%" isn't what the marker was waiting for.
-    if is_introduced(text, reading.start) and not is_chain(text, reading.start) {
-      clause.is_waiting = false
-    }
-
+    // A marker that looked back doesn't reach past a comma or a conjunction to the next number too.
     start = if looks_back {
       last_break(text, phrase.next, end) else phrase.next
     } else {
