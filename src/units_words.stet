@@ -70,32 +70,56 @@ const stop_words = vocabulary.limit_openings.union(prose.word_set("ph"))
 fn after_later_word(text: Tokens, at: Int, is_known: Bool) -> Int? {
   claim if result is some(end) { end >= at }
 
+  // After "%" or a bracket, the next word is the ingredient's.
   if not text.is_kind(at - 1, :word) { return none }
   if after_special_word(text, at) is some(end) { return end }
 
-  before = text.word(at - 1)
-  is_linked = (text.word(at) == "-" and text.is_glued(at) and text.is_glued(at + 1))
-    or (text.word(at) == "." and before is "sq" | "cu" | "fl" | "deg")
-  next = if is_linked { at + 1 } else { at }
-  token = try text.all.get(next)
-  is_word = token.kind == :word or token.text == "%"
-
-  // The m of "m-xylene" isn't a metre.
-  begins_name = text.word(next + 1) == "-" and text.is_kind(next + 2, :word)
-  is_later = later_words.has(if token.text.size <= 2 { token.text } else { token.lower })
-  if is_word and is_later and not begins_name { return next + 1 }
+  next = if is_word_link(text, at) { at + 1 } else { at }
+  if changes_any_unit(text, next) { return next + 1 }
   if is_known { return none }
-  if is_degree(before) {
+
+  // Only a scale goes with "degree", so "degree angle" is just degrees.
+  if is_degree(text.word(at - 1)) {
     return if is_scale(text, next) { next + 1 } else { none }
   }
 
-  is_modifier = modifiers.has(before)
-  if not is_modifier and is_whole(text, at - 1) { return none }
-  if find_longest(text, next) is some((_, end)) and not stop_words.has(token.lower) { return end }
-  if token.text == "(" { return after_bracketed_letter(text, next) }
+  after_missing_part(text, at - 1, next)
+}
 
-  is_label = (token.text is "A" | "00" | "000" or (before, token.text) is ("shore", "a"))
+// True for the hyphen of "ohm-meters" and the point of "sq. cm".
+fn is_word_link(text: Tokens, at: Int) -> Bool {
+  (text.word(at) == "-" and text.is_glued(at) and text.is_glued(at + 1))
+    or (text.word(at) == "." and text.word(at - 1) is "sq" | "cu" | "fl" | "deg")
+}
+
+// Whether it's one of `later_words`. Capitals count in a symbol, and the m of "m-xylene" isn't one.
+fn changes_any_unit(text: Tokens, at: Int) -> Bool {
+  token = text.all.get(at) else return false
+  begins_name = text.word(at + 1) == "-" and text.is_kind(at + 2, :word)
+  (token.kind == :word or token.text == "%")
+    and later_words.has(if token.text.size <= 2 { token.text } else { token.lower })
+    and not begins_name
+}
+
+// The word at `last` may be just the start of an unknown unit, as "square" and "Shore" are. If so,
+// this skips the rest of it, which would begin at `next`.
+fn after_missing_part(text: Tokens, last: Int, next: Int) -> Int? {
+  claim if result is some(end) { end >= next }
+
+  token = try text.all.get(next)
+  is_modifier = modifiers.has(text.word(last))
+  if not is_modifier and is_whole(text, last) { return none }
+
+  // A unit from the table, as in "dry wt%". The "min" of "content min. 5%" isn't minutes.
+  if find_longest(text, next) is some((_, end)) and not stop_words.has(token.lower) { return end }
+
+  // A scale's label, as in "Shore (B)", "Shore A" or "Shore 00", though "a" is a filler.
+  if token.text == "(" { return after_bracketed_letter(text, next) }
+  is_label = (token.text is "A" | "00" | "000" or (text.word(last), token.text) is ("shore", "a"))
     and text.after_any(next, ["a minimum of", "a maximum of"]) is none
+
+  // A modifier needs another word. After any other, a word in lower case is usually the ingredient,
+  // but the capitals of "Saybolt Furol" and the letter of "Asker c" belong to the unit.
   is_part =
     is_modifier or token.text != token.lower or token.text.size == 1 or token.text == "units"
   if is_label or (is_part and is_plain_word(text, next)) { next + 1 } else { none }
