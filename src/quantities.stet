@@ -148,22 +148,38 @@ fn is_reference(text: Tokens, at: Int) -> Bool {
     and text.word(at - 2) != "this"
 }
 
-// Rules out the numbers in "PEG-40", "H2O" and "Example 3", and the tail of an unreadable range.
+// Whether a phrase may begin here, and not in the middle of something else.
 fn can_start(text: Tokens, at: Int) -> Bool {
-  before = text.word(at - 1)
-  if is_reference(text, at) { return false }
-  if before is "to" | "-" | "~" | "/" | ":" | "x" | "×" | "·" | "±"
-      and text.is_kind(at - 2, :numeral) {
-    return false
+  not is_reference(text, at)
+    and not follows_unread_number(text, at)
+    and not follows_unread_prefix(text, at)
+    and not is_inside_word(text, at)
+}
+
+// True for the tail of a range, a ratio or a product. If that could have been read, its phrase
+// would have begun at the number before.
+fn follows_unread_number(text: Tokens, at: Int) -> Bool {
+  text.word(at - 1) is "to" | "-" | "~" | "/" | ":" | "x" | "×" | "·" | "±"
+    and text.is_kind(at - 2, :numeral)
+}
+
+// Likewise, a limit that could have been read would have begun at the words that end here. The
+// "max" of "Tween 80 content max. 12%" was taken for the 80's. Since its point may also end a
+// sentence, it counts only straight before a numeral.
+fn follows_unread_prefix(text: Tokens, at: Int) -> Bool {
+  match text.word(at - 1) {
+    "than" | "equal" => true
+    "." => text.word(at - 2) == "max" and text.is_kind(at, :numeral)
+    word => vocabulary.hedges.has(word)
   }
+}
 
-  // A limit that could be read would have begun at these words.
-  if before is "than" | "equal" or vocabulary.hedges.has(before) { return false }
-  if text.after(at - 2, "max .") is not none and text.is_kind(at, :numeral) { return false }
-
-  if not text.is_glued(at) or before == "ph" { return true }
-  if text.is_kind(at - 1, :symbol) { return not before is "-" | "+" | "/" | "^" | "°" }
-  text.word(at) is "<" | ">" | "≤" | "≥"
+// True for the numbers in "PEG-40" and "H2O", but not in "pH7", "(5%)" or "x<1".
+fn is_inside_word(text: Tokens, at: Int) -> Bool {
+  before = text.word(at - 1)
+  if not text.is_glued(at) or before == "ph" { return false }
+  if text.is_kind(at - 1, :symbol) { return before is "-" | "+" | "/" | "^" | "°" }
+  not text.word(at) is "<" | ">" | "≤" | "≥"
 }
 
 // One limit or two, the lower one first if their words say which that is. `next` is the position
@@ -224,6 +240,8 @@ fn Phrase.unclear(take first: Limit, next: Int) -> Phrase {
   Phrase { first, next, is_clear: false }
 }
 
+const max_denial_tokens = 6  // How far before a limit its denial is looked for.
+
 // As in "must not be allowed to exceed 5%", where the limit means the opposite of what it says.
 fn follows_denial(text: Tokens, at: Int) -> Bool {
   if text.after_any(at - 2, ["free of", "free from"]) is not none
@@ -231,7 +249,7 @@ fn follows_denial(text: Tokens, at: Int) -> Bool {
     return true
   }
 
-  for before in reverse at - max_aside_tokens..at {
+  for before in reverse at - max_denial_tokens..at {
     if is_denial(text, before) { return true }
     if text.is_kind(before, :numeral) or text.word(before) is "." | ";" { return false }
   }

@@ -4,7 +4,7 @@ part of quantities
 // `next` is the position after it, and `words` counts those that aren't set off.
 type Aside { next: Int, words: Int = 0, has_comma: Bool = false, has_restatement: Bool = false }
 
-const max_aside_tokens = 6  // How many words may come between the parts of one range.
+const max_aside_words = 6  // How many words may come between the parts of one range.
 const max_bracket_depth = 2
 
 // Each place from `start` on where a range could carry on, the nearest first. An aside may be
@@ -18,7 +18,7 @@ fn asides(text: Tokens, start: Int, is_opened: Bool) -> List<Aside> {
   loop {
     at = aside.next
     may_be_long = may_be_long or text.word(at) is "based" | "relative"
-    has_room = aside.words < max_aside_tokens or (may_be_long and not is_verb(text, at))
+    has_room = aside.words < max_aside_words or (may_be_long and not is_verb(text, at))
     if text.word(at) == "," {
       found.push(Aside { ..aside, next: at + 1, has_comma: true })
       if after_remark(text, at) is some(next) {

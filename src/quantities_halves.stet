@@ -2,7 +2,7 @@
 // take in numbers that the sentence rules out, so it isn't drawn.
 part of quantities
 
-const max_numbers_apart = 12  // How far apart the two halves of a range are looked for.
+const max_numbers_apart = 12  // How far off a number's other half, or its subject, is looked for.
 
 fn rule_out_halves(text: Tokens, edit readings: List<Reading>) {
   claim only_rules_out(old readings, readings)
@@ -49,6 +49,8 @@ fn is_half(text: Tokens, readings: [Reading], topics: [Topic], index: Size) -> B
 
 fn Phrase.is_one_sided(self) -> Bool { @is_clear and @second is none and @first.side != :exact }
 
+const max_end_tokens = 12  // How far before an "and" an end in words is looked for.
+
 // True for "from a trace up to 5%" and "above 60 °C but below the boiling point".
 fn Reading.has_end_in_words(self, text: Tokens, start: Int) -> Bool {
   limit = @phrase.first
@@ -62,10 +64,9 @@ fn Reading.has_end_in_words(self, text: Tokens, start: Int) -> Bool {
 
   // The other end may come first, a few words before the "and".
   link = @start - 1
-  text.word(link) is "and" | "but"
-    and any before in max(start, link - 2 * max_aside_tokens)..link - 1 {
-      is_limit_in_words(text, before, limit.side.opposite)
-    }
+  text.word(link) is "and" | "but" and any before in max(start, link - max_end_tokens)..link - 1 {
+    is_limit_in_words(text, before, limit.side.opposite)
+  }
 }
 
 fn is_limit_in_words(text: Tokens, at: Int, side: Side) -> Bool {

@@ -2,7 +2,7 @@
 // then only a piece of a range or of a number, and isn't drawn.
 part of quantities
 
-const max_padding_tokens = 4  // How many may come between "to" and an end.
+const max_padding_tokens = 4  // How many may come between "to" and an end, as "very nearly" does.
 
 fn rule_out_joined(text: Tokens, edit readings: List<Reading>) {
   claim only_rules_out(old readings, readings)
