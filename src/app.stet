@@ -225,6 +225,6 @@ pub fn App.rely_on(edit self, choices: [Choice]) {
 
 // Puts this question on the screen, or with none, the first one in the queue.
 pub fn App.ask(edit self, question: Question?) {
-  @review.choose(question)
+  @review.call_up(question)
   @go_to(:question)
 }

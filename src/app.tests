@@ -17,7 +17,7 @@ test "a power cut loses no verdict that was accepted" {
 
   // The one that was being saved may have reached the disk too.
   accepted = app.review.verdicts.list()
-  kept = folder.load_verdicts(".", case).0.verdicts.list()
+  kept = folder.load_verdicts(".", case).verdicts.list()
   expect kept.first_items(accepted.size) == accepted and kept.size <= accepted.size + 1
 }
 

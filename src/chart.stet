@@ -11,7 +11,7 @@ import ./verdicts { Choice, Question, Verdict, Verdicts }
 import ./verdicts_file { Record }
 
 pub fn markdown(case: Case, verdicts: Verdicts, unmatched: [Record]) -> Text {
-  // No claim's finding, unfound feature or document's standing is left out.
+  // No claim's finding, unfound feature or document's summary is left out.
   claim every at, finding in findings.for_claims(case, verdicts) {
     says(result, table_line(claim_row(case, verdicts, at, finding)))
   }
@@ -23,7 +23,7 @@ pub fn markdown(case: Case, verdicts: Verdicts, unmatched: [Record]) -> Text {
   }
 
   claim every document in 0..case.documents.size {
-    says(result, standing(case, verdicts, document))
+    says(result, coverage_summary(case, verdicts, document))
   }
 
   // Nor is any passage that she confirmed for a pending claim, or the ranges that go with it.
@@ -170,7 +170,7 @@ fn feature_row(case: Case, verdicts: Verdicts, feature: Size) -> List<Text> {
 
 // One document's section, which quotes each passage that she accepted in whole or in part.
 fn document_section(case: Case, verdicts: Verdicts, document: Size) -> Text {
-  claim says(result, standing(case, verdicts, document))
+  claim says(result, coverage_summary(case, verdicts, document))
   claim every question: Question {
     if question.document == document
         and case.has(question)
@@ -202,11 +202,11 @@ fn document_section(case: Case, verdicts: Verdicts, document: Size) -> Text {
   }
 
   heading = "## {escape(case.title(document))}"
-  joined([heading, standing(case, verdicts, document)] + quotations, "\n\n")
+  joined([heading, coverage_summary(case, verdicts, document)] + quotations, "\n\n")
 }
 
 // What one document covers, and what it lacks.
-fn standing(case: Case, verdicts: Verdicts, document: Size) -> Text {
+fn coverage_summary(case: Case, verdicts: Verdicts, document: Size) -> Text {
   claim result.starts_with(
     "Fully covers {case.application.name_claims(coverage.covered_by(case.application, verdicts, document))}."
   )

@@ -166,7 +166,13 @@ pub fn tally(case: Case, verdicts: Verdicts, at: Size, document: Size) -> Text {
 }
 
 // A claim's cell in the chart on the screen.
-pub fn standing(case: Case, verdicts: Verdicts, at: Size, found: Finding, document: Size) -> Text {
+pub fn claim_cell(
+  case: Case,
+  verdicts: Verdicts,
+  at: Size,
+  found: Finding,
+  document: Size,
+) -> Text {
   require at < case.application.claims.size
   proved require is_right(case, verdicts, at, found)
 

@@ -146,17 +146,17 @@ fn expect_chart(answers: Answers) {
     == rows
   expect lines.filter(line => line.starts_with("- ") and not line.starts_with("- D")) == unfound
 
-  standings = lines.filter(line => line.starts_with("Fully covers"))
+  summaries = lines.filter(line => line.starts_with("Fully covers"))
   for document in documents {
     labels = answers.pending()
       .filter(((_, _, needed)) => answers.covers(needed, document))
       .map(each => each.0)
-    named = standings[document].cut('.').0.replace(",", "").words().list()
+    named = summaries[document].cut('.').0.replace(",", "").words().list()
     expect named.filter(word => word[0].is_digit()) == labels
 
     lacking =
       [0, 1, 2, 3, 4].filter(at => answers.is_needed(at) and not answers.is_yes(at, document))
-    expect numbers_in(standings[document].cut('.').1 else "")
+    expect numbers_in(summaries[document].cut('.').1 else "")
       == lacking.map(at => Text(features[at].cut(' ').0))
   }
 }

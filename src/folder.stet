@@ -34,25 +34,29 @@ spec fn Known.covers(self, contents: List<u8>?) -> Bool {
   if contents is some(found) { @bytes is some(ours) and ours[..] == found[..] }
 }
 
-pub fn load_verdicts(folder: Path, case: Case) -> (Loaded, Known) {
+// What a sitting begins with. `unmatched` are the verdicts that are set aside.
+pub data Saved { verdicts: Verdicts, unmatched: List<Record>, known: Known }
+
+pub fn load_verdicts(folder: Path, case: Case) -> Saved {
   // It starts with no verdicts only if there's no file.
   claim if succeeds {
     (io.read failed io.Error { reason: :missing, .. }) or any io.read(path, _) returned bytes {
       path == verdicts_path(folder)
-        and identical(result.0, verdicts_file.decode(case, bytes))
-        and result.1.covers(bytes)
+        and identical(result.verdicts, verdicts_file.decode(case, bytes).verdicts)
+        and identical(result.unmatched, verdicts_file.decode(case, bytes).unmatched)
+        and result.known.covers(bytes)
     }
   }
 
   claim if succeeds and io.read failed _ {
-    result.0.unmatched.is_empty()
-      and result.1.bytes is none
-      and every question: Question { result.0.verdicts.get(question) is none }
+    result.unmatched.is_empty()
+      and result.known.bytes is none
+      and every question: Question { result.verdicts.get(question) is none }
   }
 
   bytes = io.read(verdicts_path(folder)) catch e {
     if e.reason is :missing {
-      return (Loaded { verdicts: Verdicts.new(), unmatched: [] }, Known {})
+      return Saved { verdicts: Verdicts.new(), unmatched: [], known: Known {} }
     }
 
     fail Trouble { message: e.unquoted() }
@@ -67,7 +71,8 @@ pub fn load_verdicts(folder: Path, case: Case) -> (Loaded, Known) {
     fail Trouble { message: "verdicts.json is damaged: {reason}" }
   }
 
-  (loaded, Known { bytes: Frozen.of(bytes) })
+  Loaded { verdicts, unmatched } = take loaded
+  Saved { verdicts, unmatched, known: Known { bytes: Frozen.of(bytes) } }
 }
 
 // Something else has put other contents in verdicts.json.

@@ -55,16 +55,16 @@ fn run(path: Path) -> ui.Ending {
   claim before App.new(_, review, unmatched, known) {
     any folder.load_verdicts(_, read_for) returned saved {
       identical(review.case, read_for)
-        and identical(review.verdicts, saved.0.verdicts)
-        and unmatched == saved.0.unmatched
-        and identical(known, saved.1)
+        and identical(review.verdicts, saved.verdicts)
+        and unmatched == saved.unmatched
+        and identical(known, saved.known)
     }
   }
 
   case = folder.load_case(path)
   _lock = folder.lock(path)
-  (loaded, known) = folder.load_verdicts(path, case)
-  var app = App(path, Review(case, loaded.verdicts), loaded.unmatched, known)
+  loaded = folder.load_verdicts(path, case)
+  var app = App(path, Review(case, loaded.verdicts), loaded.unmatched, loaded.known)
   ending = run_on_screen(edit app) catch e {
     fail folder.Trouble { message: "can't use the terminal: {e}" }
   }

@@ -15,7 +15,8 @@ import ./units
 pub data Match { passage: Size, score: Int }
 
 const likely_score = 25
-const range_bonus = 20
+const overlap_bonus = 20
+const contained_bonus = 2 * overlap_bonus
 const suggestions_per_document = 5
 
 // For each document, the passages that have each term.
@@ -158,7 +159,7 @@ pub fn Index.suggest(
 }
 
 fn Query.best_bonus(self) -> Int {
-  if @claimed.is_empty() { 0 } else { 2 * range_bonus }
+  if @claimed.is_empty() { 0 } else { contained_bonus }
 }
 
 fn Query.bonus(self, disclosed: [Quantity]) -> Int {
@@ -168,9 +169,9 @@ fn Query.bonus(self, disclosed: [Quantity]) -> Int {
       if not units.can_compare(theirs.measure, claimed.quantity.measure) { continue }
 
       match ranges.relate(theirs.range, claimed.quantity.range) {
-        :same | :inside => return 2 * range_bonus
+        :same | :inside => return contained_bonus
         :apart => {}
-        else => bonus = range_bonus
+        else => bonus = overlap_bonus
       }
     }
   }

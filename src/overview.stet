@@ -89,7 +89,7 @@ fn show_row(review: Review, row: Row, claim_findings: [Finding], shown: [Size], 
       cells[column].text == cell_text(
         match row {
           :heading(at) =>
-            findings.standing(review.case, review.verdicts, at, claim_findings[at], document)
+            findings.claim_cell(review.case, review.verdicts, at, claim_findings[at], document)
           :feature(at) => Text(findings.mark(review.case, review.verdicts, at, document).symbol)
         },
         selected == document,
@@ -107,7 +107,7 @@ fn show_row(review: Review, row: Row, claim_findings: [Finding], shown: [Size], 
 
       show_line(case.application.heading(at), style, shown.map(document => {
         is_covered = coverage.is_covered(case.application, review.verdicts, at, document)
-        text = findings.standing(case, review.verdicts, at, claim_findings[at], document)
+        text = findings.claim_cell(case, review.verdicts, at, claim_findings[at], document)
         cell(text, selected == document, if is_covered { style } else { Style {} })
       }))
     }

@@ -18,7 +18,7 @@ pub type Review {
   // By claim. Grades read their passages again, which is too slow to do for each frame.
   pub readonly claim_findings: Frozen<List<Finding>>,
   // A question that she has called up, which comes before the queue.
-  pub readonly chosen: Question? = none,
+  pub readonly called_up: Question? = none,
   pub readonly changes: List<Change> = [],
   pub readonly draft: Draft? = none,
   skips: Skips = Map(),
@@ -34,7 +34,7 @@ pub type Review {
   // Choices come only from `rely_on`, and unsaved ones are dropped when another question is asked.
   claim every method except [rely_on] { @draft is none or @draft == old @draft }
   claim if @draft is some(unsaved) {
-    unsaved.question == (@chosen else @waiting.first()?.question)
+    unsaved.question == (@called_up else @waiting.first()?.question)
   }
 
 pub fn Review.new(take case: Case, take verdicts: Verdicts) -> Review {
@@ -45,7 +45,7 @@ pub fn Review.new(take case: Case, take verdicts: Verdicts) -> Review {
   Review { case: Frozen.of(case), verdicts, waiting: Frozen.of(waiting), claim_findings }
 }
 
-pub fn Review.asked(self) -> Question? { @chosen else @waiting.first()?.question }
+pub fn Review.asked(self) -> Question? { @called_up else @waiting.first()?.question }
 
 // The choices that a yes to this question would save.
 pub fn Review.choices(self, question: Question) -> List<Choice> {
@@ -100,7 +100,7 @@ pub fn Review.answer(edit self, verdict: Verdict?) {
   })
 
   @verdicts.set(question, verdict, choices)
-  @chosen = none
+  @called_up = none
   @draft = none
   @waiting = Frozen.of(queue.build(@case, @verdicts, @skips))
   @claim_findings = Frozen.of(findings.for_claims(@case, @verdicts))
@@ -127,7 +127,7 @@ pub fn Review.undo(edit self) {
 
   change = @changes.pop() else return
   @verdicts.set(change.question, change.before, change.choices)
-  @chosen = change.question
+  @called_up = change.question
   @draft = none
   @waiting = Frozen.of(queue.build(@case, @verdicts, @skips))
   @claim_findings = Frozen.of(findings.for_claims(@case, @verdicts))
@@ -138,13 +138,13 @@ pub fn Review.skip(edit self) {
   question = @asked() else return
   @skip_count += 1
   @skips[question] = @skip_count
-  @chosen = none
+  @called_up = none
   @waiting = Frozen.of(queue.build(@case, @verdicts, @skips))
   if @waiting.first()?.question != question { @draft = none }
 }
 
 // Calls up any question, or with none, goes back to the queue.
-pub fn Review.choose(edit self, question: Question?) {
+pub fn Review.call_up(edit self, question: Question?) {
   if (question else @waiting.first()?.question) != @asked() { @draft = none }
-  @chosen = question
+  @called_up = question
 }

@@ -41,17 +41,17 @@ test "only a yes saves choices, and undo restores them" {
   review.rely_on(typed("6 wt%"))
   expect review.verdicts.choices(glycerol).is_empty()
   review.answer(:discloses)
-  review.choose(glycerol)
+  review.call_up(glycerol)
   review.answer(:discloses)
   expect review.verdicts.choices(glycerol) == typed("6 wt%")
 
   verdict: Verdict? =
     each(some(Verdict.discloses), some(Verdict.partly), some(Verdict.does_not), none)
-  review.choose(glycerol)
+  review.call_up(glycerol)
   review.rely_on(typed("7 wt%"))
   review.answer(verdict)
   expect review.choices(glycerol) == if verdict == :discloses { typed("7 wt%") } else { [] }
-  review.choose(glycerol)
+  review.call_up(glycerol)
   review.rely_on(typed("8 wt%"))
   review.undo()
   expect review.choices(glycerol) == typed("6 wt%")
@@ -60,11 +60,16 @@ test "only a yes saves choices, and undo restores them" {
 test "unsaved choices last until another question is asked" {
   var review = gel_review()
   review.rely_on(typed("6 wt%"))
-  review.choose(glycerol)
-  review.choose(none)
+  review.call_up(glycerol)
+  review.call_up(none)
   expect review.choices(glycerol) == typed("6 wt%")
-  if each(true, false) { review.skip() } else { review.choose(Question { ..glycerol, passage: 0 }) }
-  review.choose(glycerol)
+  if each(true, false) {
+    review.skip()
+  } else {
+    review.call_up(Question { ..glycerol, passage: 0 })
+  }
+
+  review.call_up(glycerol)
   review.answer(:discloses)
   expect review.verdicts.choices(glycerol).is_empty()
 }
@@ -123,7 +128,7 @@ fn model_open(case: Case, log: Log, pending: [Size]) -> List<Question> {
   open
 }
 
-type Step = answer(Verdict?) | yes | undo | skip | choose(u8, u8)
+type Step = answer(Verdict?) | yes | undo | skip | call_up(u8, u8)
 
 test "a review agrees with a model of the spec" (contents: [u16; 3], steps: List<Step>) {
   expect_agreement(contents, steps, pending: [0, 1, 2, 3])
@@ -172,7 +177,8 @@ fn expect_agreement(contents: [u16; 3], steps: [Step], pending: [Size]) {
         review.skip()
         if asked is some(question) { _ = skipped.add(question) }
       }
-      :choose(a, b) => review.choose(Question { feature: a % 5, document: a % 3, passage: b % 10 })
+      :call_up(a, b) =>
+        review.call_up(Question { feature: a % 5, document: a % 3, passage: b % 10 })
     }
 
     expect Map.of_pairs(

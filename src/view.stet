@@ -78,7 +78,7 @@ fn queue_screen(edit app: App) -> Question? {
     if ui.is_pressed(:char('b'), help: "browse") { app.browse(question.feature, question.document) }
   }
 
-  if app.review.chosen is not none and ui.is_pressed(:escape) { app.ask(none) }
+  if app.review.called_up is not none and ui.is_pressed(:escape) { app.ask(none) }
   if ui.is_pressed(:char('c'), help: "chart") { app.go_to(:overview) }
   leaving_keys(edit app)
   shown

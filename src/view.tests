@@ -69,7 +69,7 @@ fn Desk.shown(edit self) -> Question? {
 
 // The words of the choices that are saved for the first passage.
 fn Desk.saved_choices(self) -> Text {
-  loaded = folder.load_verdicts(".", @app.review.case).0
+  loaded = folder.load_verdicts(".", @app.review.case)
   choices = loaded.verdicts.choices(Question { feature: 0, document: 0, passage: 0 })
   choices.map(choice => choice.words).join("; ")
 }
@@ -234,7 +234,7 @@ test "whatever she presses, only a verdict key gives a verdict, on the passage t
       ])
     }
 
-    expect folder.load_verdicts(".", desk.app.review.case).0.verdicts.list() == after.list()
+    expect folder.load_verdicts(".", desk.app.review.case).verdicts.list() == after.list()
   }
 }
 
@@ -510,7 +510,7 @@ test "whatever she presses, a yes saves just the choice that's marked on the scr
       expect after.choices(question).all(choice => shown.contains("relied on: {choice.words}"))
     }
 
-    loaded = folder.load_verdicts(".", desk.app.review.case).0.verdicts
+    loaded = folder.load_verdicts(".", desk.app.review.case).verdicts
     for (question, _) in after.list() {
       choices = after.choices(question)
       expect choices == loaded.choices(question)
@@ -582,7 +582,7 @@ test "no key changes a file once verdicts.json holds something else, and each wo
       expect not screen.contains("has changed")
       if event == :write { expect screen.contains("Wrote chart.md") }
       if after != before {
-        expect folder.load_verdicts(".", desk.app.review.case).0.verdicts.list() == after
+        expect folder.load_verdicts(".", desk.app.review.case).verdicts.list() == after
       }
 
       if on_disk("verdicts.json") != file { ours = on_disk("verdicts.json") }
