@@ -26,9 +26,19 @@ pub type Comparison {
   claim if @chosen is some(found) { is_told_truly(found, @claimed.quantity) }
 
 pub fn Comparison.new(claimed: Claimed, passage: Str, choices: [Choice]) -> Comparison {
+  Comparison.among(claimed, passage, quantities.find_all(passage), choices)
+}
+
+// Reading a passage is slow, so several claimed ranges can share the ranges that are `in_passage`.
+fn Comparison.among(
+  claimed: Claimed,
+  passage: Str,
+  in_passage: [Quantity],
+  choices: [Choice],
+) -> Comparison {
   Comparison {
     claimed,
-    disclosed: comparable(claimed.quantity, quantities.find_all(passage)),
+    disclosed: comparable(claimed.quantity, in_passage),
     chosen: chosen_range(claimed, passage, choices),
   }
 }
@@ -63,11 +73,7 @@ pub fn compare(in_feature: [Claimed], passage: Str, choices: [Choice] = []) -> L
 
   in_passage = quantities.find_all(passage)
   in_feature
-    .map(claimed => Comparison {
-      claimed,
-      disclosed: comparable(claimed.quantity, in_passage),
-      chosen: chosen_range(claimed, passage, choices),
-    })
+    .map(claimed => Comparison.among(claimed, passage, in_passage, choices))
     .filter(
       each => not each.disclosed.is_empty()
         or each.chosen is not none

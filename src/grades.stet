@@ -6,7 +6,7 @@ import ./claimed_ranges { Claimed }
 import ./claims { Claim }
 import ./comparison
 import ./quantities { Quantity }
-import ./ranges { Relation }
+import ./ranges { Fit }
 import ./units
 import ./verdicts { Choice, Question, Verdicts }
 
@@ -18,10 +18,10 @@ pub table Grade | symbol: Str {
   unstated      | "?"
 }
 
-table of_relation(relation: Relation) -> Grade {
-  :same or :inside                    => :within
-  :surrounds or :overlaps or :touches => :overlapping
-  :apart                              => :outside
+table of_fit(fit: Fit) -> Grade {
+  :contained   => :within
+  :overlapping => :overlapping
+  :outside     => :outside
 }
 
 fn of_range(claimed: Claimed, passage: Str, choices: [Choice]) -> Grade {
@@ -37,7 +37,7 @@ fn of_range(claimed: Claimed, passage: Str, choices: [Choice]) -> Grade {
   claim if result == :within { has_contained_choice(claimed, passage, choices) }
 
   found = comparison.chosen_range(claimed, passage, choices) else return :unstated
-  of_relation(found.relation)
+  of_fit(found.relation.fit)
 }
 
 // The worst among the feature's claimed ranges.

@@ -168,10 +168,10 @@ fn Query.bonus(self, disclosed: [Quantity]) -> Int {
     for theirs in disclosed {
       if not units.can_compare(theirs.measure, claimed.quantity.measure) { continue }
 
-      match ranges.relate(theirs.range, claimed.quantity.range) {
-        :same | :inside => return contained_bonus
-        :apart => {}
-        else => bonus = overlap_bonus
+      match ranges.relate(theirs.range, claimed.quantity.range).fit {
+        :contained => return contained_bonus
+        :overlapping => bonus = overlap_bonus
+        :outside => {}
       }
     }
   }

@@ -75,9 +75,9 @@ fn show_panels(review: Review, question: Question, columns: Size, rows: Size) {
   })
 }
 
-// The height of a panel of text. Its borders and padding and the scroll bar take five columns.
+// The height of a panel of text, with a row for each border.
 fn panel_rows(text: Str, columns: Size) -> Int {
-  tui.wrap([tui.Run { text }], max(columns - 5, 1)).size + 2
+  tui.wrap([tui.Run { text }], max(columns - ranges_view.frame_columns, 1)).size + 2
 }
 
 fn feature_title(case: Case, feature: Size) -> Text {

@@ -10,13 +10,16 @@ pub type Range { pub readonly low: End?, pub readonly high: End? }
   // A range is never empty.
   claim ends_meet(@low, @high)
 
-pub table Relation | word: Str  | label: Str {
-  same             | "same"     | "is the same as"
-  inside           | "inside"   | "is contained in"
-  surrounds        | "broader"  | "is broader than"
-  overlaps         | "overlaps" | "overlaps, but isn't contained in,"
-  touches          | "touches"  | "shares only an end point with"
-  apart            | "outside"  | "is outside"
+// The three groups of relations that a grade, a color and a search's bonus each go by.
+pub type Fit = contained | overlapping | outside
+
+pub table Relation | fit: Fit     | word: Str  | label: Str {
+  same             | :contained   | "same"     | "is the same as"
+  inside           | :contained   | "inside"   | "is contained in"
+  surrounds        | :overlapping | "broader"  | "is broader than"
+  overlaps         | :overlapping | "overlaps" | "overlaps, but isn't contained in,"
+  touches          | :overlapping | "touches"  | "shares only an end point with"
+  apart            | :outside     | "outside"  | "is outside"
 }
 
 // Returns none if no number lies between the ends.

@@ -4,18 +4,18 @@ import extra/tui { Run, Style, StyledRange }
 import ./bars
 import ./claimed_ranges { Claimed }
 import ./comparison { Comparison, Disclosed }
-import ./ranges { Range, Relation }
+import ./ranges { Fit, Range }
 import ./styles
 
 // More bars than this are drawn in groups, each under the claimed one.
 const group_size = 4
 const label_columns = 9
-const frame_columns = 5  // The panel's border and padding, and the scroll bar's column.
+pub const frame_columns = 5  // A panel's border and padding, and the scroll bar's column.
 
-table style_of(relation: Relation) -> Style {
-  :same or :inside                    => styles.good
-  :surrounds or :overlaps or :touches => styles.doubtful
-  :apart                              => styles.bad
+table style_of(fit: Fit) -> Style {
+  :contained   => styles.good
+  :overlapping => styles.doubtful
+  :outside     => styles.bad
 }
 
 // Marks the passage's ranges in the colors of their bars.
@@ -27,7 +27,7 @@ pub fn highlight(found: Disclosed) -> StyledRange {
   StyledRange {
     start: found.quantity.start,
     end: found.quantity.end,
-    style: Style { ..style_of(found.relation), underline: true },
+    style: Style { ..style_of(found.relation.fit), underline: true },
   }
 }
 
@@ -119,7 +119,7 @@ fn show_group(
   margin: Str = if has_margin { pointer(false) } else { "" }
   show_bar(margin, "claimed", rows[0], claimed_caption(claimed), styles.claimed, columns)
   for at, found in group {
-    style = style_of(found.relation)
+    style = style_of(found.relation.fit)
     mark = if marked == found { pointer(true) } else { margin }
     show_bar(
       mark,

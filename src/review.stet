@@ -99,11 +99,7 @@ pub fn Review.answer(edit self, verdict: Verdict?) {
     choices: @verdicts.choices(question),
   })
 
-  @verdicts.set(question, verdict, choices)
-  @called_up = none
-  @draft = none
-  @waiting = Frozen.of(queue.build(@case, @verdicts, @skips))
-  @claim_findings = Frozen.of(findings.for_claims(@case, @verdicts))
+  set_verdict(edit self, question, verdict, choices, then_ask: none)
 }
 
 // Takes back her latest change, and asks that question again.
@@ -126,11 +122,23 @@ pub fn Review.undo(edit self) {
   }
 
   change = @changes.pop() else return
-  @verdicts.set(change.question, change.before, change.choices)
-  @called_up = change.question
-  @draft = none
-  @waiting = Frozen.of(queue.build(@case, @verdicts, @skips))
-  @claim_findings = Frozen.of(findings.for_claims(@case, @verdicts))
+  set_verdict(edit self, change.question, change.before, change.choices, then_ask: change.question)
+}
+
+// Changes a verdict, and brings the queue and the findings up to date with it. It isn't a method,
+// so that the claim above still lets only `answer` and `undo` call it.
+inline fn set_verdict(
+  edit review: Review,
+  question: Question,
+  verdict: Verdict?,
+  choices: [Choice],
+  then_ask: Question?,
+) {
+  review.verdicts.set(question, verdict, choices)
+  review.called_up = then_ask
+  review.draft = none
+  review.waiting = Frozen.of(queue.build(review.case, review.verdicts, review.skips))
+  review.claim_findings = Frozen.of(findings.for_claims(review.case, review.verdicts))
 }
 
 // Sends the question to the back of the queue, with no verdict.
