@@ -184,8 +184,7 @@ fn Suffix.states_preference(self, text: Tokens) -> Bool {
   @comparative(text) is "more" | "less" and vocabulary.preference_adverbs.has(text.word(@next))
 }
 
-// Whether something that's preferred follows. If nothing does, the adverb has no use for the
-// "more".
+// Whether the thing that's preferred follows. If it doesn't, the "more" may be the amount's.
 fn Suffix.offers_alternative(self, text: Tokens, reading: Reading, later: Reading?) -> Bool {
   has_comma = text.word(@start - 1) == "," or text.word(@start + 1) == ","
 
