@@ -58,7 +58,7 @@ fn read_plain_prefix(text: Tokens, at: Int) -> Prefix? {
 
   after_equal = text.after_any(at, ["equal to or", "equal or"])
   comparative = after_equal else at
-  if side_of(text.word(comparative)) is some(side) and text.word(comparative + 1) == "than" {
+  if text.word(comparative + 1) == "than" and side_of(text.word(comparative)) is some(side) {
     or_equal = text.after_any(comparative + 2, ["or equal to", "or equal"])
     is_included = after_equal is not none or or_equal is not none
     return Prefix { side, is_included, next: or_equal else comparative + 2 }
