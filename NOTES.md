@@ -1,8 +1,5 @@
 # Notes
 
-## Open questions about the spec
-The reviews' questions are in REVIEWS.md, under "For the owner to decide". There are no others.
-
 ## Rules that must always hold
 1. A claim is called fully covered only when I've confirmed, in one single document, a passage for
    every one of its features, including those it inherits.
