@@ -57,7 +57,8 @@ spec fn only_rules_out(before: [Reading], after: [Reading]) -> Bool {
   }
 }
 
-// Rule 8 in NOTES.md: no reading that's still a single value is marked as a limit or an end.
+// Part of rule 8 in NOTES.md: no reading that's still a single value is marked as a limit or an
+// end.
 spec fn has_no_marked_value(text: Tokens, readings: [Reading]) -> Bool {
   every at, reading in readings {
     if reading.phrase.is_value() {
