@@ -4,6 +4,11 @@ fn feature_names(application: Application, at: Size) -> List<Text> {
   application.claims[at].features.keys().map(feature => application.features[feature].name)
 }
 
+fn mistake(text: Str) -> (Int, Problem)? {
+  _ = parse(text) catch e { return (e.line, e.problem) }
+  none
+}
+
 test "a claim inherits through every generation, and from several parents" {
   application = parse("""
     Claim 1
@@ -39,11 +44,6 @@ test "a feature can wrap, and have synonyms" {
       synonyms: ["nacl", "1,2-diol"],
     },
   ]
-}
-
-fn mistake(text: Str) -> (Int, Problem)? {
-  _ = parse(text) catch e { return (e.line, e.problem) }
-  none
 }
 
 test "each mistake is refused, with its line" {

@@ -10,16 +10,16 @@ fn order(case: Case, confirmed: [Question], rejected: [Question] = []) -> List<T
   })
 }
 
-test "a document that could cover a claim comes before a better match that couldn't" {
-  expect order(samples.gel_case(), [])
-    == ["1.1 baker.txt", "1.2 baker.txt", "2.1 baker.txt", "1.1 abel.txt", "2.1 abel.txt"]
-}
-
 const twins: List<(Str, Str)> = [("a", "salt\n\nice\n\nlime"), ("b", "salt\n\nice\n\nlime")]
 const drink = "Claim 1\n- salt\n- ice\nClaim 2 depends on 1\n- lime"
 
 fn at(feature: Size, document: Size) -> Question {
   Question { feature, document, passage: feature }
+}
+
+test "a document that could cover a claim comes before a better match that couldn't" {
+  expect order(samples.gel_case(), [])
+    == ["1.1 baker.txt", "1.2 baker.txt", "2.1 baker.txt", "1.1 abel.txt", "2.1 abel.txt"]
 }
 
 test "the last missing feature of a claim comes first" {

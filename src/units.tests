@@ -7,6 +7,8 @@ fn amount(written: Str) -> (Measure, Fraction) {
   (unit.measure, unit.to_base(value))
 }
 
+fn measure_of(written: Str) -> Measure? { read_unit(Tokens("5 {written}"), 1)?.0.measure }
+
 test "conversions are exact" {
   equal_amounts: List<List<Str>> = [
     ["1 wt%", "1 wt. %", "1 wt.-%", "1% by weight", "1 % (w/w)", "1 Weight Percent", "10000 ppmw"],
@@ -55,8 +57,6 @@ test "percentages of different things aren't compared" {
   expect not can_compare(:share, :mass_per_volume)
   expect can_compare(:share, :mole_share) and can_compare(:weight_share, :share)
 }
-
-fn measure_of(written: Str) -> Measure? { read_unit(Tokens("5 {written}"), 1)?.0.measure }
 
 test "no unit with more to it is taken for the unit alone" {
   rest = each(
